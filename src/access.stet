@@ -4,7 +4,7 @@ import server/backend { User }
 import ./roles { Role }
 import ./state { Recipe, State }
 
-pub fn is_editor(user: User) -> Bool { user.role >= Role.staff.rank() }
+pub fn is_editor(user: User) -> Bool { user.role >= Role.editor.rank() }
 pub fn is_admin(user: User) -> Bool { user.role >= Role.admin.rank() }
 
 // Recipes are published, so even a visitor may read them. The newest comes first.

@@ -16,15 +16,15 @@ fn is_allowed(user_id: Str, role: Int = 0, make_edit: fn(edit State)) -> Bool {
   tx.broken_rule is none  // It's an Error, whose text() is the rule's message, or else its name.
 }
 
-test "only staff can set someone else's name" {
+test "only editors can set someone else's name" {
   expect is_allowed("ann", current => current.names.put("ann", "Ann"))
   expect not is_allowed("bo", current => current.names.put("ann", "Ann"))
-  expect is_allowed("bo", Role.staff.rank(), current => current.names.put("ann", "Ann"))
+  expect is_allowed("bo", Role.editor.rank(), current => current.names.put("ann", "Ann"))
 }
 
 test "only an editor can change a recipe" {
   role = each(Role.all)
-  is_editor = role != :member
+  is_editor = role != :cook
   expect is_allowed("edie", role.rank(), db => db.recipes.put("other", posted())) == is_editor
   expect is_allowed("edie", role.rank(), db => db.recipes.remove("new")) == is_editor
 }
