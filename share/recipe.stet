@@ -38,3 +38,15 @@ pub data Content {
 pub fn is_filled_in(text: Str, max_characters: Int) -> Bool {
   not unicode.trim(text).is_empty() and text.char_count() <= max_characters
 }
+
+// Trims the text, and leaves one plain space between its words.
+pub fn tidy(text: Str) -> Text {
+  var spaced = ""
+  for character in unicode.trim(text).chars {
+    spaced.push_char(if character.is_space() { ' ' } else { character })
+  }
+
+  spaced.words().list().join(" ")
+}
+
+pub fn spelling_key(text: Str) -> Text { unicode.name_key(tidy(text)) }

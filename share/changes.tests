@@ -1,0 +1,28 @@
+test "a change reads as a cook would say it" {
+  expect Change.left_out("walnuts").label() == "Left out the walnuts"
+  expect Change.doubled("garlic").label() == "Doubled the garlic"
+  expect replacing("butter", "oil").label() == "Replaced the butter with oil"
+  expect Change.other("Added chili").label() == "Added chili"
+}
+
+test "capitals and spacing don't make a different change" {
+  oil = replacing("butter", "olive oil")
+  expect oil.is_same_as(replacing("butter", each("Olive Oil", " olive  oil ", "olive\u{a0}oil")))
+  expect not oil.is_same_as(replacing("butter", "oil"))
+  expect not oil.is_same_as(replacing("lard", "olive oil"))
+}
+
+test "an ingredient is changed only once, and no change is listed twice" {
+  expect are_compatible([])
+  expect are_compatible([:doubled("salt"), :left_out("egg"), :other("Fried"), :other("Iced")])
+  expect not are_compatible([:doubled("salt"), :other("Fried"), :left_out("salt")])
+  expect not are_compatible([replacing("salt", "miso"), replacing("salt", "soy")])
+  expect not are_compatible([:other("Fried"), :other("Fried")])
+}
+
+test "changes fit a recipe only if it has each ingredient that they name" {
+  ingredients = [Ingredient { id: 1, amount: "1 tsp", name: "salt" }]
+  expect fit([:doubled("salt"), :other("Added egg")], ingredients)
+  expect not fit([:doubled("salt"), :left_out("egg")], ingredients)
+  expect not fit([replacing("egg", "salt")], ingredients)
+}
