@@ -1,0 +1,50 @@
+// Stars, their averages, and when one average counts as better than another.
+import ./changes { Change }
+
+pub type Stars = Int where 1 <= it <= 5, "Choose from 1 to 5 stars."
+
+// The part of a review that's counted.
+pub data Rating { stars: Stars, changes: List<Change> }
+
+// A group of cooks, and the sum of the stars that they gave.
+pub data Tally { cooks: Size, stars: Size }
+
+// The average in tenths of a star, rounded to the nearest, with halves going up.
+pub fn Tally.tenths(self) -> Int? {
+  claim (result is none) == (@cooks == 0)
+  claim if result is some(tenths) { -@cooks < 2 * (tenths * @cooks - 10 * @stars) <= @cooks }
+
+  if @cooks == 0 { return none }
+  (20 * @stars + @cooks) / (2 * @cooks)
+}
+
+// This compares the rounded averages, so that a reader can check it against the figures shown.
+pub fn Tally.lead_over(self, other: Tally) -> Int? { (try @tenths()) - (try other.tenths()) }
+
+// A verdict needs this many cooks on each side, and averages that are this many tenths apart.
+pub const min_cooks = 3
+pub const min_lead = 3
+
+pub type Verdict = helps | no_difference | hurts | too_early
+
+pub fn verdict(changed: Tally, as_written: Tally) -> Verdict {
+  spec has_enough = changed.cooks >= 3 and as_written.cooks >= 3
+  spec gain = (changed.tenths() else 0) - (as_written.tenths() else 0)
+  claim (result == :too_early) == (not has_enough)
+  claim (result == :helps) == (has_enough and gain >= 3)
+  claim (result == :hurts) == (has_enough and gain <= -3)
+
+  // Rounding never has us recommend a change whose cooks liked the dish no better, or warn against
+  // one whose cooks liked it as much.
+  claim if result == :helps {
+    changed.stars * as_written.cooks > as_written.stars * changed.cooks
+  }
+
+  claim if result == :hurts {
+    changed.stars * as_written.cooks < as_written.stars * changed.cooks
+  }
+
+  lead = changed.lead_over(as_written) else return :too_early
+  if min(changed.cooks, as_written.cooks) < min_cooks { return :too_early }
+  if lead >= min_lead { :helps } else if lead <= -min_lead { :hurts } else { :no_difference }
+}

@@ -1,0 +1,24 @@
+fn tally(stars: [Int]) -> Tally { Tally { cooks: stars.size, stars: stars.sum() } }
+
+test "an average is rounded to the nearest tenth" {
+  expect tally([]).tenths() == none
+  expect tally([5, 5, 4]).tenths() == 47
+  expect tally([5, 4, 4]).tenths() == 43
+  expect tally([5, 4, 4, 4]).tenths() == 43
+}
+
+test "a verdict needs three cooks on each side" {
+  expect verdict(tally([5, 5]), tally([1, 1, 1])) == :too_early
+  expect verdict(tally([5, 5, 5]), tally([1, 1])) == :too_early
+  expect verdict(tally([5, 5, 5]), tally([])) == :too_early
+  expect verdict(tally([5, 5, 5]), tally([1, 1, 1])) == :helps
+}
+
+test "a change has to move the rating by 0.3 stars" {
+  as_written = tally([4, 4, 4])
+  expect verdict(tally([5, 4, 4]), as_written) == :helps
+  expect verdict(tally([5, 4, 4, 4, 4]), as_written) == :no_difference
+  expect verdict(tally([5, 4, 3]), as_written) == :no_difference
+  expect verdict(tally([3, 4, 4, 4, 4]), as_written) == :no_difference
+  expect verdict(tally([3, 4, 4]), as_written) == :hurts
+}

@@ -1,0 +1,98 @@
+// What a recipe's ratings add up to. This is where the cooks who followed it are kept apart from
+// those who changed it.
+import ../share/changes { Change }
+import ../share/ratings { Rating, Tally, Verdict, verdict }
+
+// How one change fared with the cooks who made it and no other.
+pub data Trial { change: Change, tally: Tally, verdict: Verdict }
+
+pub data Findings { headline: Tally, trials: List<Trial> }
+
+pub fn of(all: [Rating]) -> Findings {
+  claim is_tally_of(result.headline, all.filter(rating => rating.changes.size == 0))
+  claim every trial in result.trials { is_fair(trial, all, result.headline) }
+  claim every rating in all {
+    if rating.changes.size == 1 {
+      any trial in result.trials { trial.change == rating.changes[0] }
+    }
+  }
+
+  headline = tally_with(all, [])
+  var trials = single_changes(all).map(change => trial_of(all, change, headline))
+  trials.sort_by(trial => (Int(trial.verdict), -(trial.tally.tenths() else 0), -trial.tally.cooks))
+  Findings { headline, trials }
+}
+
+spec fn is_fair(trial: Trial, all: [Rating], headline: Tally) -> Bool {
+  is_tally_of(trial.tally, all.filter(rating => made_only(rating, trial.change)))
+    and trial.verdict == verdict(trial.tally, headline)
+}
+
+spec fn made_only(rating: Rating, change: Change) -> Bool {
+  rating.changes.size == 1 and rating.changes[0] == change
+}
+
+spec fn is_tally_of(tally: Tally, group: [Rating]) -> Bool {
+  tally.cooks == group.size and tally.stars == group.sum(rating => rating.stars)
+}
+
+// However a cook who changed something rates the dish, the headline stays as it was.
+pub proof fn changes_never_move_the_headline(
+  earlier: [Rating],
+  added: Rating,
+  later: [Rating],
+  with_it: [Rating],
+  without_it: [Rating],
+) {
+  require with_it == earlier + [added] + later and without_it == earlier + later
+  claim if added.changes.size > 0 { of(with_it).headline == of(without_it).headline }
+}
+
+// However a cook who changed several things rates it, no change gains or loses by that.
+pub proof fn several_changes_move_no_trial(
+  earlier: [Rating],
+  added: Rating,
+  later: [Rating],
+  with_it: [Rating],
+  without_it: [Rating],
+) {
+  require with_it == earlier + [added] + later and without_it == earlier + later
+  claim every trial in of(with_it).trials {
+    every other in of(without_it).trials {
+      if added.changes.size > 1 and trial.change == other.change { trial.tally == other.tally }
+    }
+  }
+}
+
+// Counts the cooks who made exactly these changes.
+fn tally_with(all: [Rating], made: [Change]) -> Tally {
+  var tally = Tally { cooks: 0, stars: 0 }
+  for rating in all {
+    if rating.changes == made {
+      tally.cooks += 1
+      tally.stars += rating.stars
+    }
+  }
+
+  tally
+}
+
+fn trial_of(all: [Rating], change: Change, headline: Tally) -> Trial {
+  claim result.change == change and is_fair(result, all, headline)
+
+  tally = tally_with(all, [change])
+  Trial { change, tally, verdict: verdict(tally, headline) }
+}
+
+fn single_changes(all: [Rating]) -> List<Change> {
+  claim every rating in all {
+    if rating.changes.size == 1 { result.has(rating.changes[0]) }
+  }
+
+  var found = List<Change>()
+  for rating in all {
+    if rating.changes is [change] and not found.has(change) { found.push(change) }
+  }
+
+  found
+}

@@ -1,0 +1,37 @@
+const more_salt = Change.doubled("salt")
+const no_salt = Change.left_out("salt")
+const no_egg = Change.left_out("egg")
+const fried = Change.other("Fried it")
+
+fn rated(stars: [ratings.Stars], made: [Change]) -> List<Rating> {
+  stars.map(given => Rating { stars: given, changes: made })
+}
+
+test "a recipe that nobody has reviewed has no findings" {
+  expect of([]) == Findings { headline: Tally { cooks: 0, stars: 0 }, trials: [] }
+}
+
+test "each cook is counted in one place at most" {
+  found = of(rated([5], [no_egg]) + rated([1, 1], [no_egg, fried]) + rated([3, 4], []))
+  expect found.headline == Tally { cooks: 2, stars: 7 }
+  expect found.trials
+    == [Trial { change: no_egg, tally: Tally { cooks: 1, stars: 5 }, verdict: :too_early }]
+}
+
+test "the best change comes first, and one that too few have tried comes last" {
+  all = rated([5], [fried])
+    + rated([1, 2, 2], [no_salt])
+    + rated([4, 4, 4, 4], [no_egg])
+    + rated([5, 4, 5], [more_salt])
+    + rated([3, 3, 3], [])
+  expect of(all).trials.map(trial => trial.change) == [more_salt, no_egg, no_salt, fried]
+}
+
+test "a review with several changes makes no difference to the findings" (
+  picks: List<(ratings.Stars, u8)>,
+  stars: ratings.Stars,
+) {
+  choices: List<List<Change>> = [[], [no_egg], [fried], [no_egg, no_salt]]
+  all = picks.map(pick => Rating { stars: pick.0, changes: choices[pick.1 % 4] })
+  expect of(rated([stars], [fried, no_egg]) + all) == of(all)
+}
