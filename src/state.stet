@@ -3,7 +3,10 @@
 import server/members
 import server/saved_state
 import server/store
+import ../share/changes
+import ../share/ratings { Rating }
 import ../share/recipe { Content }
+import ../share/review { Comment }
 import ./roles { Role }
 
 // A form shows the message that follows each `where`.
@@ -12,10 +15,25 @@ pub type UserName = Text
 
 pub data Recipe { content: Content, editor_id: Text, posted_at: Moment }
 
+pub data Review { rating: Rating, comment: Comment, written_at: Moment }
+
+// A recipe's id and then a cook's, so a cook can't have two reviews of one recipe.
+pub type ReviewKey = (Text, Text)
+
+pub data ReviewIndexes { cook: store.Index<Text> }
+
+pub ReviewIndexes is store.Indexes<ReviewKey, Review> {
+  fn add_keys(edit self, key: ReviewKey, _review: Review) { @cook.add(key.1) }
+}
+
 pub type State {
   // By user id. Show these to others, and not email addresses.
   pub names: store.Table<Text, UserName> = store.Table(),
   pub recipes: store.Table<Text, Recipe> = store.Table(),  // by id
+  pub reviews: store.Table<ReviewKey, Review, store.InMemory, ReviewIndexes> = store.Table(),
+
+  // When each recipe was first reviewed, by its id. A lock outlasts the review that made it.
+  pub locks: store.Table<Text, Moment> = store.Table(),
 }
 
 pub State is store.Tables
@@ -41,7 +59,7 @@ pub State is saved_state.Stored {
   // This runs after every change, whichever mutation, job or sign-up made it. If a rule is broken,
   // nothing is saved. Each `proved require` says that no mutation can break that rule.
   fn rules(before: State, after: State, edit tx: saved_state.Tx) {
-    State { names, recipes } = after
+    State { names, recipes, reviews, locks } = after
 
     only_own_name = names.all_changes(before.names, (member_id, _, _) => member_id == tx.user_id)
     tx.guard_rule(
@@ -52,5 +70,45 @@ pub State is saved_state.Stored {
     by_editor = recipes.all_changes(before.recipes, (_, _, _) => tx.role >= Role.editor.rank())
     kept_by_editor = tx.keeps_rule("only an editor can change a recipe", by_editor)
     proved require kept_by_editor
+
+    same_ingredients = recipes.all_changes(before.recipes, (id, old_recipe, new_recipe) => {
+      not locks.has(id) or old_recipe?.content.ingredients == new_recipe?.content.ingredients
+    })
+
+    kept_ingredients = tx.keeps_rule("a reviewed recipe keeps its ingredients", same_ingredients)
+    proved require kept_ingredients
+
+    stays_locked = locks.all_old_rows(before.locks, _ => false)
+    kept_locks = tx.keeps_rule("a recipe is never unlocked", stays_locked)
+    proved require kept_locks
+
+    only_own_review = reviews.all_changes(before.reviews, (key, _, _) => key.1 == tx.user_id)
+    kept_authors = tx.keeps_rule("only its cook can write or alter a review", only_own_review)
+    proved require kept_authors
+
+    not_own_recipe = reviews.all_changes(before.reviews, (key, _, saved) => {
+      saved is none or recipes.get(key.0)?.editor_id != key.1
+    })
+
+    kept_impartial = tx.keeps_rule("nobody rates a recipe that they posted", not_own_recipe)
+    proved require kept_impartial
+  }
+
+  fn invariants(before: State, after: State, edit checks: saved_state.Checks) {
+    State { recipes, reviews, locks, .. } = after
+
+    is_locked =
+      reviews.all_changes(before.reviews, (key, _, saved) => saved is none or locks.has(key.0))
+    kept_locked = checks.keeps_rule("a review locks its recipe", is_locked)
+    proved require kept_locked
+
+    makes_sense = reviews.all_changes(before.reviews, (key, _, saved) => {
+      made = saved?.rating.changes else return true
+      cooked = recipes.get(key.0) else return false
+      changes.fit(made, cooked.content.ingredients) and changes.are_compatible(made)
+    })
+
+    kept_sense = checks.keeps_rule("a review's changes fit its recipe and each other", makes_sense)
+    proved require kept_sense
   }
 }

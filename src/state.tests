@@ -6,10 +6,18 @@ fn posted() -> Recipe {
   Recipe { content: banana_bread(), editor_id: "edie", posted_at: Moment.epoch() }
 }
 
-// Returns whether the rules let `user_id` make this edit, starting from a State with one recipe.
+fn reviewed(made: List<changes.Change> = []) -> Review {
+  Review { rating: Rating { stars: 4, changes: made }, comment: "", written_at: Moment.epoch() }
+}
+
+// Returns whether the rules let `user_id` make this edit. Edie has posted two recipes, and Ann has
+// reviewed the old one.
 fn is_allowed(user_id: Str, role: Int = 0, make_edit: fn(edit State)) -> Bool {
   var before = State {}
   before.recipes.insert("new", posted())
+  before.recipes.insert("old", posted())
+  before.reviews.insert(("old", "ann"), reviewed())
+  before.locks.insert("old", Moment.epoch())
   var after = copy before, tx = saved_state.fake_tx(user_id, Moment.epoch(), role)
   make_edit(edit after)
   saved_state.run_rules(before, after, edit tx)
@@ -27,4 +35,55 @@ test "only an editor can change a recipe" {
   is_editor = role != :cook
   expect is_allowed("edie", role.rank(), db => db.recipes.put("other", posted())) == is_editor
   expect is_allowed("edie", role.rank(), db => db.recipes.remove("new")) == is_editor
+}
+
+test "a reviewed recipe keeps its ingredients, even from an admin" {
+  var altered = posted()
+  match each(0..4) {
+    0 => altered.content.ingredients[0].amount = "4"
+    1 => altered.content.ingredients[0].name = "plantains"
+    2 => altered.content.ingredients.swap(0, 1)
+    else => _ = altered.content.ingredients.pop()
+  }
+
+  admin = Role.admin.rank()
+  expect is_allowed("al", admin, db => db.recipes.put("new", altered))
+  expect not is_allowed("al", admin, db => db.recipes.put("old", altered))
+  expect not is_allowed("al", admin, db => db.recipes.remove("old"))
+}
+
+test "the rest of a reviewed recipe can still be edited" {
+  var retitled = posted()
+  retitled.content.title = "Banana loaf"
+  expect is_allowed("edie", Role.editor.rank(), db => db.recipes.put("old", retitled))
+}
+
+test "a review locks its recipe, for good" {
+  expect not is_allowed("bo", db => db.reviews.put(("new", "bo"), reviewed()))
+  expect not is_allowed("al", Role.admin.rank(), db => db.locks.remove("old"))
+}
+
+test "only its cook can write or alter a review" {
+  fried = reviewed([:other("Fried it")])
+  expect is_allowed("ann", db => db.reviews.put(("old", "ann"), fried))
+  expect not is_allowed(
+    "al",
+    Role.admin.rank(),
+    db => db.reviews.put(("old", each("ann", "bo")), fried),
+  )
+  expect not is_allowed("edie", Role.editor.rank(), db => db.reviews.remove(("old", "ann")))
+}
+
+test "nobody rates a recipe that they posted" {
+  expect not is_allowed("edie", db => db.reviews.put(("old", "edie"), reviewed()))
+}
+
+fn may_report(made: List<changes.Change>) -> Bool {
+  is_allowed("bo", db => db.reviews.put(("old", "bo"), reviewed(made)))
+}
+
+test "a review's changes fit its recipe and each other" {
+  expect may_report([:doubled("sugar"), :left_out("walnuts")])
+  expect not may_report([:doubled("garlic")])
+  expect not may_report([:doubled("sugar"), :left_out("sugar")])
 }
