@@ -9,6 +9,21 @@
 
 .brand { font-family: var(--font-heading); font-size: 1.2rem }
 
+main { overflow-wrap: anywhere }
+h1 { font-size: 2rem }
+h2 { font-size: 1.5rem }
+
+.eyebrow {
+  font-size: .78rem;
+  font-weight: 700;
+  letter-spacing: .08em;
+  text-transform: uppercase;
+  color: var(--primary-text);
+}
+
+.facts { display: flex; flex-wrap: wrap; gap: .4rem 1.25rem; margin: 0; padding: 0 }
+.facts li { display: flex; align-items: center; gap: .4rem; margin: 0; color: var(--muted-foreground) }
+
 /* Signing in */
 .sign-in-dialog { width: 24rem; padding: 0; border: 0 }
 .sign-in { width: 100%; max-width: 24rem; margin-inline: auto }

@@ -8,6 +8,6 @@ view CatalogScreen() at "/" in WidePage {
   <h1>"Recipes"</h1>
   if @cards.is_empty() { <p class="empty">"No recipes have been posted yet."</p> }
   <ul class="list">
-    for card in @cards { <li>{card.title}</li> }
+    for card in @cards { <li><a href="/recipes/{card.id}">{card.title}</a></li> }
   </ul>
 }

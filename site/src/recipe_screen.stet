@@ -1,0 +1,32 @@
+// One recipe.
+import icons { Icon }
+import ../../src/recipes { RecipePage }
+import ./layout { WidePage }
+import ./recipe_text { IngredientList, MethodSteps }
+import ./wording
+
+view RecipeScreen(id: Text) at "/recipes/{id}" in WidePage {
+  live dish = await Server.recipes.get(id)
+
+  <title>{@dish.content.title}</title>
+  <Introduction dish={@dish}/>
+  <div class="recipe-text">
+    <IngredientList dish={@dish}/>
+    <MethodSteps dish={@dish}/>
+  </div>
+}
+
+view Introduction(dish: RecipePage) {
+  content = dish.content
+
+  <div class="introduction stack">
+    <p class="eyebrow">{content.course.label}</p>
+    <h1>{content.title}</h1>
+    if not content.summary.is_blank() { <p class="summary">{content.summary}</p> }
+    <ul class="facts">
+      <li><Icon name={icons.clock}/>{wording.minutes(content.minutes)}</li>
+      <li><Icon name={icons.users}/>"Serves {content.servings}"</li>
+      <li><Icon name={icons.pen_line}/>"{dish.editor}, {wording.day(dish.posted_at)}"</li>
+    </ul>
+  </div>
+}

@@ -1,0 +1,23 @@
+section { align-content: start }
+ul, ol { margin: 0; padding: 0; list-style: none }
+
+.ingredients { display: grid; grid-template-columns: fit-content(40%) 1fr; column-gap: 1rem }
+
+.ingredients li {
+  display: grid;
+  grid-column: 1 / -1;
+  grid-template-columns: subgrid;
+  margin: 0;
+  padding-block: .55rem;
+  border-bottom: 1px dotted var(--border);
+}
+
+.steps { display: grid; gap: 1rem; counter-reset: step; font-size: 1.05rem; line-height: 1.6 }
+.steps li { display: grid; grid-template-columns: 2.25rem 1fr; align-items: baseline; margin: 0 }
+
+.steps li::before {
+  counter-increment: step;
+  content: counter(step);
+  font: 700 1.4rem var(--font-heading);
+  color: var(--primary-text);
+}
