@@ -1,5 +1,6 @@
 // What the screens share.
 import avatar { Avatar }
+import drafts
 import icons { Icon }
 import router
 import widgets/dialog
@@ -27,6 +28,12 @@ pub view Layout(children: view()) {
           <Icon name={icons.book_open}/>
           "Recipes"
         </a>
+        if @me?.is_editor == true {
+          <a href="/new" aria-current={if router.segments() is ["new"] { "page" }}>
+            <Icon name={icons.plus}/>
+            "Post a recipe"
+          </a>
+        }
       </nav>
       <div class="row">
         if @me is some(profile) { <AccountMenu profile={profile}/> } else { <SignInButton/> }
@@ -34,6 +41,7 @@ pub view Layout(children: view()) {
     </header>
     children()
   </div>
+  <drafts.UnsavedDrafts/>
   <dialog.ConfirmDialog/>
   <toasts.ToastList/>
 
