@@ -28,3 +28,9 @@
 
 ### Recipes
 - Once someone has reviewed a recipe, nobody can alter its ingredients, their amounts or their order, and nobody can delete it.
+
+## Other rules
+- A cook has to say whether they made it as written or changed something. There's no default.
+- Changes that differ only in capitals or spacing are the same change, and keep the first cook's spelling.
+- An ingredient can't be replaced with itself.
+- A recipe can't list two ingredients with the same name.

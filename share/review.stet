@@ -1,3 +1,20 @@
 // What a cook writes. A form shows the message that follows each `where`.
+import ./changes { Change }
+import ./ratings { Stars }
 
 pub type Comment = Text where it.char_count() <= 2_000, "Keep your comment to 2,000 characters."
+
+pub type SomeChanges = List<Change>
+  where 1 <= it.size <= 80, "Tick what you changed: at least one thing, and at most 80."
+
+// A cook has to say which it was, so that nobody enters the headline rating by skipping a question.
+pub type Cooking = as_written | changed(SomeChanges)
+
+pub data Entry { stars: Stars, cooking: Cooking, comment: Comment }
+
+pub fn Cooking.changes(self) -> List<Change> {
+  match self {
+    :as_written => []
+    :changed(made) => made
+  }
+}

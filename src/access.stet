@@ -3,7 +3,7 @@
 import calls
 import server/backend { User }
 import ./roles { Role }
-import ./state { Recipe, State }
+import ./state { Recipe, Review, State }
 
 pub fn is_editor(user: User) -> Bool { user.role >= Role.editor.rank() }
 pub fn is_admin(user: User) -> Bool { user.role >= Role.admin.rank() }
@@ -13,4 +13,25 @@ pub fn listed_recipes(db: State) -> List<(Text, Recipe)> { db.recipes.all().reve
 
 pub fn recipe(db: State, id: Str) -> Recipe {
   db.recipes.get(id) else fail calls.not_found("That recipe isn't here. It may have been deleted.")
+}
+
+// Returns why this cook may not review the recipe, or none if they may.
+pub fn review_refusal(cook_id: Str, saved: Recipe) -> Text? {
+  if saved.editor_id == cook_id { return "You posted this recipe, so it's for others to rate." }
+  none
+}
+
+pub fn recipe_to_review(db: State, cook_id: Str, id: Str) -> Recipe {
+  saved = recipe(db, id)
+  if review_refusal(cook_id, saved) is some(reason) { fail calls.forbidden(reason) }
+  saved
+}
+
+// Reviews are published too. Each comes with its cook's id.
+pub fn reviews_of(db: State, recipe_id: Str) -> List<(Text, Review)> {
+  db.reviews.all().under(recipe_id).map(row => (row.key().1, row.value()))
+}
+
+pub fn own_review(db: State, cook_id: Str, recipe_id: Str) -> Review? {
+  db.reviews.get((recipe_id, cook_id))
 }

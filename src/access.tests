@@ -5,6 +5,7 @@ import ./account { joined, signed_in }
 import ./examples { banana_bread }
 import ./main { play }
 import ./people { invited }
+import ./reviewing { rate }
 import ./editor
 
 // This fails if a user can see or change what's another's, or use what's only for staff. It finds
@@ -49,7 +50,8 @@ fn set_up_users(name: Str) -> Customer {
   expect signed_out.post("/_calls/sign_out", "").status() == 204
   ((clerk, _), (leaver, leaver_id)) =
     (invited("clerk-{name}", :editor), invited("left-{name}", :editor))
-  _ = admin.send(Server.editor.post(banana_bread()))
+  id = admin.send(Server.editor.post(banana_bread()))
+  for cook in [copy user, copy leaver] { rate(cook, id, 4, [], comment: "Cooked by {name}") }
   Customer {
     people: [user],
     staff: [copy admin, copy clerk],  // They may see every user's data.

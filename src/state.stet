@@ -38,6 +38,12 @@ pub type State {
 
 pub State is store.Tables
 
+// Saves the caller's review, and locks the recipe if this is its first.
+pub fn State.put_review(edit self, tx: saved_state.Tx, recipe_id: Str, take saved: Review) {
+  @reviews.put((recipe_id, tx.user_id), saved)
+  if not @locks.has(recipe_id) { @locks.insert(recipe_id, tx.now) }
+}
+
 pub const database = saved_state.Database<State>.new()
 
 // Users sign in with an email address that they've shown is theirs. Their session is in a cookie.
