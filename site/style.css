@@ -5,6 +5,9 @@
 :root {
   --font-size: 15px;
   --font-heading: "Iowan Old Style", Charter, Georgia, "Liberation Serif", serif;
+  --paper: light-dark(#fdf8f0, #241f1b);
+  --star: light-dark(#d4850a, #f2b23c);
+  --no-star: light-dark(#ddd5cb, #4d4640);
 }
 
 .brand { font-family: var(--font-heading); font-size: 1.2rem }

@@ -2,6 +2,7 @@
 // user themselves.
 import calls
 import server/backend { User }
+import ../share/ratings { Rating }
 import ./roles { Role }
 import ./state { Recipe, Review, State }
 
@@ -30,6 +31,10 @@ pub fn recipe_to_review(db: State, cook_id: Str, id: Str) -> Recipe {
 // Reviews are published too. Each comes with its cook's id.
 pub fn reviews_of(db: State, recipe_id: Str) -> List<(Text, Review)> {
   db.reviews.all().under(recipe_id).map(row => (row.key().1, row.value()))
+}
+
+pub fn ratings_of(db: State, recipe_id: Str) -> List<Rating> {
+  db.reviews.all().under(recipe_id).map(row => row.value().rating)
 }
 
 pub fn own_review(db: State, cook_id: Str, recipe_id: Str) -> Review? {

@@ -1,3 +1,4 @@
+import calls { Edit }
 import server/access_test { Customer }
 import server/scenarios { anonymous }
 import server/two_worlds
@@ -5,7 +6,7 @@ import ./account { joined, signed_in }
 import ./examples { banana_bread }
 import ./main { play }
 import ./people { invited }
-import ./reviewing { rate }
+import ./reviewing { entry, rate }
 import ./editor
 
 // This fails if a user can see or change what's another's, or use what's only for staff. It finds
@@ -28,12 +29,15 @@ test "only editors can tell what a cook's email address is" with scenarios {
   set_time_limit(5m)
   two_worlds.run(play, worlds => {
     (admin, (bo, _)) = (signed_in("admin"), invited("bo"))
+    id = admin.send(Server.editor.post(banana_bread()))
     _ = worlds.secretly_either(
       owner: admin,
       outsiders: [bo, anonymous()],
       () => admin.post_call(Server.people.invite("Ann", "ann@example.com", :cook)),
       () => admin.post_call(Server.people.invite("Ann", "amy@example.com", :cook)),
     )
+    rate(bo, id, 4, [])
+    _ = bo.send(Server.reviewing.update(id, Edit.of(entry(4), entry(5))))
   })
 }
 
@@ -51,7 +55,9 @@ fn set_up_users(name: Str) -> Customer {
   ((clerk, _), (leaver, leaver_id)) =
     (invited("clerk-{name}", :editor), invited("left-{name}", :editor))
   id = admin.send(Server.editor.post(banana_bread()))
-  for cook in [copy user, copy leaver] { rate(cook, id, 4, [], comment: "Cooked by {name}") }
+  rate(user, id, 4, [:doubled("sugar")], comment: "Cooked by {name}")
+  rate(leaver, id, 4, [])
+  _ = admin.send(Server.editor.post(banana_bread()))
   Customer {
     people: [user],
     staff: [copy admin, copy clerk],  // They may see every user's data.

@@ -1,17 +1,41 @@
-// One recipe, as anyone may read it.
+// One recipe and what its reviews show, as anyone may read them.
+import ../share/ratings { Rating }
 import ../share/recipe { Content }
 import ./access
 import ./account
+import ./findings { Findings }
 import ./state { State }
 
-pub data RecipePage { id: Text, content: Content, editor: Text, posted_at: Moment }
+pub data StarCount { key stars: Int, cooks: Int }
+
+// `spread` breaks down the headline rating, from five stars to one.
+pub data RecipePage {
+  id: Text,
+  content: Content,
+  editor: Text,
+  posted_at: Moment,
+  findings: Findings,
+  spread: List<StarCount>,
+  review_count: Int,
+}
 
 export query get(db: State, id: Text) -> RecipePage by anyone {
   saved = access.recipe(db, id)
+  all = access.ratings_of(db, id)
   RecipePage {
     id,
     content: saved.content,
     editor: account.name_of(db, saved.editor_id),
     posted_at: saved.posted_at,
+    findings: findings.of(all),
+    spread: spread_of(all),
+    review_count: all.size,
   }
+}
+
+fn spread_of(all: [Rating]) -> List<StarCount> {
+  [5, 4, 3, 2, 1].map(stars => StarCount {
+    stars,
+    cooks: all.count(rating => rating.changes.is_empty() and rating.stars == stars),
+  })
 }

@@ -1,8 +1,30 @@
 import test_tabs { css, open_tab }
 import server/scenarios
+import ../share/changes { Change, replacing }
+import ../share/ratings { Stars }
+import ./account { joined }
 import ./editor { posted }
 import ./examples { banana_bread }
 import ./main { play }
+import ./reviewing { rate }
+
+// Posts a recipe that 15 cooks have reviewed, and returns its id. All their stars average 3.2.
+pub fn well_reviewed() -> Text {
+  groups: List<(List<Change>, List<Stars>)> = [
+    ([], [4, 3, 4, 4]),                   // 3.75
+    ([:doubled("cinnamon")], [5, 5, 4]),  // 4.67
+    ([:left_out("sugar")], [2, 1, 3]),
+    ([replacing("butter", "olive oil")], [5]),
+    ([:doubled("cinnamon"), :left_out("walnuts")], [1, 2, 2, 3]),
+  ]
+
+  id = posted(banana_bread())
+  for group, (made, stars) in groups {
+    for at, given in stars { rate(joined("cook{group}{at}"), id, given, made) }
+  }
+
+  id
+}
 
 test "a visitor reads a recipe" with scenarios, test_tabs {
   play(() => {
@@ -22,5 +44,31 @@ test "a visitor reads a recipe" with scenarios, test_tabs {
 test "a link to a recipe that isn't there says so" with scenarios, test_tabs {
   play(() => {
     expect open_tab("/recipes/gone").is_visible("That recipe isn't here. It may have been deleted.")
+  })
+}
+
+test "the headline and its bars count only the cooks who changed nothing"
+    with scenarios, test_tabs {
+  play(() => {
+    rate(joined("ann"), posted(banana_bread()), 1, [])  // This is another recipe's.
+    tab = open_tab("/recipes/{well_reviewed()}")
+    expect tab.texts(css(".headline .average")) == ["3.8"]
+    expect tab.attribute(css(".headline .stars"), "style")?.contains("76%") == true
+    expect tab.texts(css(".headline p"))
+      == ["From 4 cooks who changed nothing", "Not counted: 11 who changed something"]
+    expect tab.texts(css(".spread .count")) == ["0", "3", "1", "0", "0"]
+    expect tab.attribute(css(".spread li:nth-child(2) .track div"), "style")?.contains("75%")
+      == true
+  })
+}
+
+test "there's no headline until someone makes it as written" with scenarios, test_tabs {
+  play(() => {
+    (id, ann) = (posted(banana_bread()), joined("ann"))
+    rate(ann, id, 5, [:other("Added rum")])
+    tab = open_tab("/recipes/{id}")
+    expect tab.is_visible("Nobody has rated it as written yet")
+    rate(joined("bo"), id, 2, [])
+    expect test_tabs.becomes_true(10s, () => tab.texts(css(".headline .average")) == ["2.0"])
   })
 }

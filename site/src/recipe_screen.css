@@ -2,6 +2,18 @@ h1 { font-size: clamp(2rem, 5vw, 2.9rem); line-height: 1.1 }
 .introduction { --gap: .75rem }
 .summary { max-width: 40rem; font-size: 1.1rem; color: var(--muted-foreground) }
 
+.scoreboard {
+  display: flex;
+  flex-wrap: wrap;
+  align-items: center;
+  justify-content: space-between;
+  gap: 1.25rem 3rem;
+  padding: clamp(1rem, 3vw, 1.75rem);
+  border: 1px solid var(--border);
+  border-radius: 1rem;
+  background: var(--paper);
+}
+
 .recipe-text {
   display: grid;
   grid-template-columns: minmax(0, 2fr) minmax(0, 3fr);

@@ -1,6 +1,7 @@
 // One recipe.
 import icons { Icon }
 import ../../src/recipes { RecipePage }
+import ./headline { Headline }
 import ./layout { WidePage }
 import ./recipe_text { IngredientList, MethodSteps }
 import ./wording
@@ -10,6 +11,7 @@ view RecipeScreen(id: Text) at "/recipes/{id}" in WidePage {
 
   <title>{@dish.content.title}</title>
   <Introduction dish={@dish}/>
+  <div class="scoreboard"><Headline dish={@dish}/></div>
   <div class="recipe-text">
     <IngredientList dish={@dish}/>
     <MethodSteps dish={@dish}/>

@@ -12,3 +12,7 @@ expect [45, 60, 135].map(minutes) == ["45 min", "1 hr", "2 hr 15 min"]
 pub fn day(moment: Moment) -> Text {
   locale.date(locale.local_date(moment) else time.date(moment))
 }
+
+pub fn average(tenths: Int) -> Text { "{tenths / 10}.{tenths % 10}" }
+
+pub fn cooks(count: Int) -> Text { count.with_noun("cook", "cooks") }

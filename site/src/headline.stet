@@ -1,0 +1,36 @@
+// The rating from the cooks who changed nothing.
+import ../../src/recipes { RecipePage }
+import ./stars { StarRow }
+import ./wording
+
+pub view Headline(dish: RecipePage) {
+  tally = dish.findings.headline
+  left_out = dish.review_count - tally.cooks
+
+  <div class="headline">
+    if tally.tenths() is some(tenths) { <strong class="average">{wording.average(tenths)}</strong> }
+    <div>
+      <h2 class="eyebrow">"Made as written"</h2>
+      if tally.tenths() is some(tenths) {
+        <div class="large"><StarRow tenths={tenths}/></div>
+        <p>"From {wording.cooks(tally.cooks)} who changed nothing"</p>
+      } else {
+        <p class="unrated">"Nobody has rated it as written yet"</p>
+      }
+      if left_out > 0 {
+        <p class="muted">"Not counted: {left_out.with_commas()} who changed something"</p>
+      }
+    </div>
+  </div>
+  if tally.cooks > 0 {
+    <ul class="spread" aria-label="Ratings from cooks who changed nothing">
+      for count in dish.spread {
+        <li>
+          <span>"{count.stars} ★"</span>
+          <div class="track"><div style.width="{100 * count.cooks / tally.cooks}%"></div></div>
+          <span class="count">{count.cooks.with_commas()}</span>
+        </li>
+      }
+    </ul>
+  }
+}
