@@ -72,3 +72,45 @@ test "there's no headline until someone makes it as written" with scenarios, tes
     expect test_tabs.becomes_true(10s, () => tab.texts(css(".headline .average")) == ["2.0"])
   })
 }
+
+test "a change that helps is listed with the cooks who made it alone" with scenarios, test_tabs {
+  play(() => {
+    tab = open_tab("/recipes/{well_reviewed()}")
+    expect tab.texts(css(".improvements h3")) == ["Doubled the cinnamon"]
+    expect tab.texts(css(".improvements .lead")) == ["+0.9"]
+    expect tab.texts(css(".improvements p")) == ["4.7 stars from 3 cooks who changed only this"]
+    expect tab.count(css(".tip")) == 1
+    expect tab.texts(css(".ingredients li:nth-child(5) .tip")) == ["Try doubling it"]
+  })
+}
+
+fn column(tab: test_tabs.BrowserTab, number: Int) -> List<Text> {
+  tab.texts(css("#comparison tbody tr > :nth-child({number})"))
+}
+
+test "every single change is compared with the headline" with scenarios, test_tabs {
+  play(() => {
+    tab = open_tab("/recipes/{well_reviewed()}")
+    expect column(tab, 1)
+      == ["Doubled the cinnamon", "Left out the sugar", "Replaced the butter with olive oil"]
+    expect column(tab, 2) == ["3", "3", "1"]
+    expect column(tab, 3) == ["4.7", "2.0", "5.0"]
+    expect column(tab, 4) == ["+0.9", "−1.8", "+1.2"]
+    expect column(tab, 5) == ["Seems to help", "Seems to hurt", "Too early to tell"]
+    expect tab.attribute(css(".bar.is-behind"), "style")?.contains("22.5%") == true
+  })
+}
+
+test "the page says why no change can be recommended yet" with scenarios, test_tabs {
+  play(() => {
+    id = posted(banana_bread())
+    tab = open_tab("/recipes/{id}")
+    expect tab.is_visible("Nobody has tried changing just one thing yet.")
+    rate(joined("ann"), id, 5, [:other("Added rum")])
+    tab.reload()
+    expect column(tab, 4) == ["Nothing to compare"]
+    rate(joined("bo"), id, 2, [])
+    tab.reload()
+    expect tab.has_text(css("main"), "made as written by 2 more cooks.")
+  })
+}

@@ -1,7 +1,9 @@
 // One recipe.
 import icons { Icon }
 import ../../src/recipes { RecipePage }
+import ./comparison { Comparison }
 import ./headline { Headline }
+import ./improvements { Improvements }
 import ./layout { WidePage }
 import ./recipe_text { IngredientList, MethodSteps }
 import ./wording
@@ -12,10 +14,12 @@ view RecipeScreen(id: Text) at "/recipes/{id}" in WidePage {
   <title>{@dish.content.title}</title>
   <Introduction dish={@dish}/>
   <div class="scoreboard"><Headline dish={@dish}/></div>
+  <Improvements found={@dish.findings}/>
   <div class="recipe-text">
     <IngredientList dish={@dish}/>
     <MethodSteps dish={@dish}/>
   </div>
+  if not @dish.findings.trials.is_empty() { <Comparison found={@dish.findings}/> }
 }
 
 view Introduction(dish: RecipePage) {

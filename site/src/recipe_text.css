@@ -12,6 +12,8 @@ ul, ol { margin: 0; padding: 0; list-style: none }
   border-bottom: 1px dotted var(--border);
 }
 
+.tip { display: block; font-weight: 600; color: var(--success) }
+
 .steps { display: grid; gap: 1rem; counter-reset: step; font-size: 1.05rem; line-height: 1.6 }
 .steps li { display: grid; grid-template-columns: 2.25rem 1fr; align-items: baseline; margin: 0 }
 

@@ -1,14 +1,23 @@
 // The recipe as it was written.
 import ../../src/recipes { RecipePage }
+import ./wording
 
 pub view IngredientList(dish: RecipePage) {
+  helpful = dish.findings.trials.filter(trial => trial.verdict == :helps)
+
   <section class="stack">
     <h2>"Ingredients"</h2>
     <ul class="ingredients">
       for ingredient in dish.content.ingredients {
         <li>
           <strong>{ingredient.amount}</strong>
-          <div><span>{ingredient.name}</span></div>
+          <div>
+            <span>{ingredient.name}</span>
+            for trial in helpful.filter(it => it.change.ingredient() == ingredient.name)
+                key trial.change.label() {
+              <small class="tip">{wording.tip(trial.change)}</small>
+            }
+          </div>
         </li>
       }
     </ul>

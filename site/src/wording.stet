@@ -1,6 +1,7 @@
-// How figures are put into words.
+// How figures and advice are put into words.
 import locale
 import time
+import ../../share/changes { Change }
 
 pub fn minutes(total: Int) -> Text {
   (hours, rest) = (total / 60, total % 60)
@@ -16,3 +17,19 @@ pub fn day(moment: Moment) -> Text {
 pub fn average(tenths: Int) -> Text { "{tenths / 10}.{tenths % 10}" }
 
 pub fn cooks(count: Int) -> Text { count.with_noun("cook", "cooks") }
+
+pub fn lead(tenths: Int) -> Text {
+  sign = if tenths > 0 { "+" } else if tenths < 0 { "−" } else { "" }
+  "{sign}{average(tenths.abs())}"
+}
+
+expect [12, 0, -3].map(lead) == ["+1.2", "0.0", "−0.3"]
+
+pub fn tip(change: Change) -> Text {
+  match change {
+    :left_out(_) => "Try leaving it out"
+    :doubled(_) => "Try doubling it"
+    :replaced(swap) => "Try {swap.substitute} instead"
+    :other(words) => words
+  }
+}

@@ -1,0 +1,29 @@
+.improvements {
+  display: grid;
+  grid-template-columns: repeat(auto-fill, minmax(min(100%, 24rem), 1fr));
+  gap: .75rem;
+  margin: 0;
+  padding: 0;
+}
+
+li {
+  display: flex;
+  align-items: center;
+  gap: 1rem;
+  margin: 0;
+  padding: 1rem 1.25rem;
+  border-radius: .75rem;
+  background: var(--success-soft);
+}
+
+h3 { font: 600 1.05rem var(--font-sans) }
+p { font-size: .9rem; color: var(--muted-foreground) }
+
+.lead {
+  display: flex;
+  flex: none;
+  align-items: center;
+  gap: .35rem;
+  font: 700 1.7rem var(--font-heading);
+  color: var(--success);
+}

@@ -1,0 +1,52 @@
+// The changes that seem to help, which go beneath the headline rating.
+import icons { Icon }
+import ../../share/ratings { Tally, min_cooks }
+import ../../src/findings { Findings, Trial }
+import ./wording
+
+pub view Improvements(found: Findings) {
+  helpful = found.trials.filter(trial => trial.verdict == :helps)
+
+  <div class="stack">
+    <div class="row">
+      <h2>"Changes that seem to help"</h2>
+      if not found.trials.is_empty() {
+        <a class="end" href="#comparison">"Compare every change"</a>
+      }
+    </div>
+    if helpful.is_empty() {
+      <p class="muted">{why_none(found)}</p>
+    } else {
+      <ul class="improvements">
+        for trial in helpful key trial.change.label() {
+          <Improvement trial={trial} headline={found.headline}/>
+        }
+      </ul>
+    }
+  </div>
+}
+
+fn why_none(found: Findings) -> Text {
+  if found.trials.is_empty() { return "Nobody has tried changing just one thing yet." }
+  missing = min_cooks - found.headline.cooks
+  if missing > 0 {
+    return "No change can be judged until the recipe has been made as written by {missing.with_noun("more cook", "more cooks")}."
+  }
+
+  "None so far. It takes a clearly better average from at least {min_cooks} cooks."
+}
+
+view Improvement(trial: Trial, headline: Tally) {
+  lead = trial.tally.lead_over(headline) else return
+  tenths = trial.tally.tenths() else return
+
+  <li>
+    <strong class="lead"><Icon name={icons.trending_up}/>{wording.lead(lead)}</strong>
+    <div>
+      <h3>{trial.change.label()}</h3>
+      <p>
+        "{wording.average(tenths)} stars from {wording.cooks(trial.tally.cooks)} who changed only this"
+      </p>
+    </div>
+  </li>
+}
