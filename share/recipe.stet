@@ -23,6 +23,8 @@ pub table Course | label: Str {
 // The id only tells a form's rows apart. Reviews refer to an ingredient by its name.
 pub data Ingredient { key id: Int, amount: Amount, name: Food }
 
+pub fn Ingredient.label(self) -> Text { tidy("{@amount} {@name}") }
+
 pub type Ingredients = List<Ingredient> where 1 <= it.size <= 60, "List from 1 to 60 ingredients."
 
 pub data Content {

@@ -7,11 +7,11 @@ import ./examples { banana_bread }
 import ./main { play }
 import ./people { invited }
 import ./reviewing { entry, rate }
-import ./editor
+import ./catalog
+import ./editor { posted }
 
-// This fails if a user can see or change what's another's, or use what's only for staff. It finds
-// each export by itself, so keep it when you replace the example. If the app is meant to share
-// something, list that here.
+// This fails if a user can see or change what's another's, or use what's only for editors. It finds
+// each export by itself, so list here any that's meant for everyone.
 test "each route keeps users apart" with scenarios {
   set_time_limit(5m)
   access_test.run(play, set_up_users, [
@@ -19,17 +19,17 @@ test "each route keeps users apart" with scenarios {
     :shared("/_calls/reset/*"),
     :shared("/_calls/catalog/list"),
     :shared("/_calls/recipes/get"),
+    :shared_input("POST /_calls/reviewing/add", "recipe_id"),
   ])
 }
 
 // The test above lets a `:shared` route send anything. This one plays a scene twice, changing only
-// a secret, and fails if any route then sends an outsider something different. Copy it for each
-// thing that your app hides, such as a private title or a bid.
+// a secret, and fails if any route then sends an outsider something different.
 test "only editors can tell what a cook's email address is" with scenarios {
   set_time_limit(5m)
   two_worlds.run(play, worlds => {
     (admin, (bo, _)) = (signed_in("admin"), invited("bo"))
-    id = admin.send(Server.editor.post(banana_bread()))
+    id = posted(banana_bread())
     _ = worlds.secretly_either(
       owner: admin,
       outsiders: [bo, anonymous()],
@@ -54,10 +54,11 @@ fn set_up_users(name: Str) -> Customer {
   expect signed_out.post("/_calls/sign_out", "").status() == 204
   ((clerk, _), (leaver, leaver_id)) =
     (invited("clerk-{name}", :editor), invited("left-{name}", :editor))
-  id = admin.send(Server.editor.post(banana_bread()))
-  rate(user, id, 4, [:doubled("sugar")], comment: "Cooked by {name}")
-  rate(leaver, id, 4, [])
-  _ = admin.send(Server.editor.post(banana_bread()))
+  for _ in 0..3 { _ = posted(banana_bread()) }
+  cards = user.send(Server.catalog.list())
+  rate(user, cards[0].id, 4, [:doubled("sugar")], comment: "Cooked by {name}")
+  rate(user, cards[1].id, 3, [])
+  rate(leaver, cards[0].id, 4, [])
   Customer {
     people: [user],
     staff: [copy admin, copy clerk],  // They may see every user's data.

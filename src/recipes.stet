@@ -1,4 +1,5 @@
 // One recipe and what its reviews show, as anyone may read them.
+import server/backend { User }
 import ../share/ratings { Rating }
 import ../share/recipe { Content }
 import ./access
@@ -17,10 +18,13 @@ pub data RecipePage {
   findings: Findings,
   spread: List<StarCount>,
   review_count: Int,
+  my_rating: Rating?,
+  review_refusal: Text?,
 }
 
-export query get(db: State, id: Text) -> RecipePage by anyone {
+export query get(user: User?, db: State, id: Text) -> RecipePage by anyone {
   saved = access.recipe(db, id)
+  reader_id = user?.id else ""
   all = access.ratings_of(db, id)
   RecipePage {
     id,
@@ -30,6 +34,8 @@ export query get(db: State, id: Text) -> RecipePage by anyone {
     findings: findings.of(all),
     spread: spread_of(all),
     review_count: all.size,
+    my_rating: access.own_review(db, reader_id, id)?.rating,
+    review_refusal: access.review_refusal(reader_id, saved),
   }
 }
 

@@ -1,7 +1,8 @@
+import test_tabs { BrowserTab, css, open_tab }
 import server/scenarios { TestClient, anonymous }
 import ../share/changes { replacing }
 import ../share/ratings { Stars }
-import ./account { joined, signed_in }
+import ./account { joined, sign_in_by_form, signed_in }
 import ./editor { posted }
 import ./examples { banana_bread }
 import ./main { play }
@@ -76,5 +77,74 @@ test "a change that's typed again joins the earlier cook's, and the commonest co
     rate(joined("bo"), id, 4, [replacing("butter", "Olive Oil")])
     expect cy.send(Server.reviewing.sheet(id)).earlier
       == [replacing("butter", "olive oil"), :doubled("sugar")]
+  })
+}
+
+// ## Through the page
+
+fn begin_review(cook: TestClient, id: Str, answer: Str) -> BrowserTab {
+  tab = cook.open_tab("/recipes/{id}/review")
+  tab.click("4 stars")
+  tab.click(answer)
+  tab
+}
+
+test "a visitor signs in to review, and has to say whether they followed the recipe"
+    with scenarios, test_tabs {
+  play(() => {
+    (id, ann) = (posted(banana_bread()), joined("ann"))
+    tab = open_tab("/recipes/{id}")
+    tab.click("I made this")
+    sign_in_by_form(tab, "ann", "a-password")
+    tab.click("4 stars")
+    tab.click("Post review")
+    expect tab.count(css(".field-error")) == 1 and review_by(ann, id) == none
+
+    tab.click("I changed something")
+    tab.click("Post review")
+    expect tab.has_text(css("form"), "Tick what you changed") and review_by(ann, id) == none
+
+    tab.click("I made it as written")
+    expect tab.is_visible("Your stars will count toward the headline rating.")
+    tab.click("Post review")
+    expect tab.texts(css(".headline .average")) == ["4.0"]
+      and tab.is_visible("You gave it 4 stars.")
+  })
+}
+
+test "a cook ticks an earlier cook's change, which unticks another to that ingredient"
+    with scenarios, test_tabs {
+  play(() => {
+    (id, bo) = (posted(banana_bread()), joined("bo"))
+    rate(joined("ann"), id, 5, [replacing("butter", "oil")])
+    tab = begin_review(bo, id, "I changed something")
+    tab.click("Doubled the butter")
+    tab.click("Left out the walnuts")
+    expect tab.has_text(css(".alert"), "its stars won't be counted")
+    tab.click("Replaced the butter with oil")
+    tab.click("Left out the walnuts")
+    expect tab.has_text(css(".alert"), "count toward “Replaced the butter with oil”")
+    tab.click("Post review")
+    expect review_by(bo, id) == entry(4, [replacing("butter", "oil")])
+  })
+}
+
+test "a cook who owns up to a change leaves the headline, and can then withdraw"
+    with scenarios, test_tabs {
+  play(() => {
+    (id, ann) = (posted(banana_bread()), joined("ann"))
+    rate(ann, id, 5, [])
+    tab = ann.open_tab("/recipes/{id}")
+    tab.click("Edit your review")
+    tab.click("I changed something")
+    tab.click("Doubled the sugar")
+    tab.click("Save review")
+    expect tab.is_visible("Nobody has rated it as written yet")
+    expect review_by(ann, id) == entry(5, [:doubled("sugar")])
+
+    tab.click("Edit your review")
+    tab.click("Withdraw review")
+    tab.click("Withdraw")
+    expect tab.is_visible("I made this") and review_by(ann, id) == none
   })
 }

@@ -14,6 +14,8 @@ h1 { font-size: clamp(2rem, 5vw, 2.9rem); line-height: 1.1 }
   background: var(--paper);
 }
 
+.prompt { display: grid; flex: 0 1 15rem; gap: .4rem; text-align: center }
+
 .recipe-text {
   display: grid;
   grid-template-columns: minmax(0, 2fr) minmax(0, 3fr);
@@ -23,5 +25,6 @@ h1 { font-size: clamp(2rem, 5vw, 2.9rem); line-height: 1.1 }
 }
 
 @media (max-width: 50rem) {
+  .prompt { flex-grow: 1 }
   .recipe-text { grid-template-columns: minmax(0, 1fr) }
 }

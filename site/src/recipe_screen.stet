@@ -13,7 +13,7 @@ view RecipeScreen(id: Text) at "/recipes/{id}" in WidePage {
 
   <title>{@dish.content.title}</title>
   <Introduction dish={@dish}/>
-  <div class="scoreboard"><Headline dish={@dish}/></div>
+  <div class="scoreboard"><Headline dish={@dish}/><ReviewPrompt dish={@dish}/></div>
   <Improvements found={@dish.findings}/>
   <div class="recipe-text">
     <IngredientList dish={@dish}/>
@@ -34,5 +34,21 @@ view Introduction(dish: RecipePage) {
       <li><Icon name={icons.users}/>"Serves {content.servings}"</li>
       <li><Icon name={icons.pen_line}/>"{dish.editor}, {wording.day(dish.posted_at)}"</li>
     </ul>
+  </div>
+}
+
+view ReviewPrompt(dish: RecipePage) {
+  <div class="prompt">
+    if dish.review_refusal is some(reason) {
+      <p class="muted">{reason}</p>
+    } else if dish.my_rating is some(mine) {
+      <a class="button" href="/recipes/{dish.id}/review">"Edit your review"</a>
+      <small>"You gave it {mine.stars.with_noun("star", "stars")}."</small>
+    } else {
+      <a class="button primary" href="/recipes/{dish.id}/review">
+        <Icon name={icons.cooking_pot}/>"I made this"
+      </a>
+      <small>"Rate it, and tick what you changed."</small>
+    }
   </div>
 }

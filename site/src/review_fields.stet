@@ -1,0 +1,107 @@
+// The questions that a review answers.
+import editing { Draft }
+import ../../share/changes { Change }
+import ../../share/review { Cooking, Entry }
+import ../../src/reviewing { Sheet }
+import ./change_picker { ChangePicker }
+
+const star_words: List<Text> = [
+  "Wouldn't make it again",
+  "Disappointing",
+  "Fine",
+  "Very good",
+  "A keeper",
+]
+
+pub view ReviewFields(edit entry: Draft<Entry>, sheet: Sheet) {
+  live ticked = @entry.cooking.changed.filter_map(row => row.value())
+
+  // Ticking a change unticks any other to the same ingredient.
+  fn tick(change: Change) {
+    @entry.cooking.changed.retain(row => row.value()?.clashes_with(change) == false)
+    @entry.cooking.changed.push(Draft.of(change))
+  }
+
+  <StarPicker entry={edit @entry}/>
+  <fieldset>
+    <legend>"Did you follow the recipe?"</legend>
+    <div class="answers">
+      <label class="answer">
+        <input
+          type="radio"
+          aria-label="I made it as written"
+          value="as_written"
+          checked={edit @entry.cooking}
+        />
+        <span>
+          <strong>"I made it as written"</strong><small>"Nothing added, swapped or left out"</small>
+        </span>
+      </label>
+      <label class="answer">
+        <input
+          type="radio"
+          aria-label="I changed something"
+          value="changed"
+          checked={edit @entry.cooking}
+        />
+        <span>
+          <strong>"I changed something"</strong><small>"Even a small thing counts"</small>
+        </span>
+      </label>
+    </div>
+  </fieldset>
+  if @entry.cooking.changed.is_on() {
+    <div tabindex="-1" form-part={edit @entry.cooking.changed}>
+      <ChangePicker
+        sheet={sheet}
+        ticked={@ticked}
+        on.tick={tick(value)}
+        on.untick={@entry.cooking.changed.retain(row => row.value() != value)}
+      />
+    </div>
+  } else {
+    <p class="muted">"As written: {sheet.ingredients.map(it => it.label()).join("; ")}."</p>
+  }
+  <div>
+    <label>
+      "Anything to tell other cooks?"
+      <textarea rows="3" value={edit @entry.comment}></textarea>
+      <small>"Your name and your review are public."</small>
+    </label>
+  </div>
+  if @entry.cooking.value() is some(cooking) {
+    <p class="alert" role="status">{how_it_counts(cooking)}</p>
+  }
+}
+
+fn how_it_counts(cooking: Cooking) -> Text {
+  match cooking.changes() {
+    [] => "Your stars will count toward the headline rating."
+    [change] => "Your stars will count toward “{change.label()}”, and not the headline rating."
+    else => "Your review will be shown, but its stars won't be counted, since nobody could tell which change made the difference."
+  }
+}
+
+view StarPicker(edit entry: Draft<Entry>) {
+  live given = @entry.stars.value()
+
+  <fieldset>
+    <legend>"How was it?"</legend>
+    <div class="star-picker">
+      for stars in 1..=5 {
+        <label class="star" class.is-lit={stars <= (@given else 0)}>
+          <input
+            type="radio"
+            aria-label={stars.with_noun("star", "stars")}
+            value="{stars}"
+            checked={edit @entry.stars}
+          />
+          <span aria-hidden="true">"★"</span>
+        </label>
+      }
+      if @given is some(stars) {
+        <span class="muted star-word">{star_words[stars - 1]}</span>
+      }
+    </div>
+  </fieldset>
+}

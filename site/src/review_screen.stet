@@ -1,0 +1,93 @@
+// Where a cook writes their review of a recipe, edits it or withdraws it.
+import calls
+import drafts
+import editing { Draft }
+import router
+import widgets/dialog
+import widgets/toasts
+import ../../share/review { Entry }
+import ../../src/reviewing { Sheet }
+import ./layout { NarrowPage }
+import ./review_fields { ReviewFields }
+
+view ReviewScreen(id: Text) at "/recipes/{id}/review" in NarrowPage {
+  live sheet = await Server.reviewing.sheet(id)
+
+  <title>"Review {@sheet.title}"</title>
+  <div><p class="eyebrow">"Your review"</p><h1>{@sheet.title}</h1></div>
+  if @sheet.mine is some(mine) {
+    <EditForm sheet={@sheet} mine={mine}/>
+  } else {
+    <AddForm sheet={@sheet}/>
+  }
+}
+
+fn finish(recipe_id: Str, message: Str) {
+  toasts.show(message, kind: :success)
+  router.push("/recipes/{recipe_id}")
+}
+
+view AddForm(sheet: Sheet) {
+  var draft = Draft<Entry>.blank()
+  live ingredients = calls.deciding_on(sheet.ingredients)
+
+  <form
+    edits={edit @draft}
+    key={sheet.recipe_id}
+    on.submit={
+      await Server.reviewing.add(sheet.recipe_id, @ingredients.seen, form)
+      finish(sheet.recipe_id, "Thank you. Your review is in.")
+    }
+  >
+    <drafts.Autosave name="review"/>
+    <ReviewFields entry={edit @draft} sheet={sheet}/>
+    <footer>
+      <button
+        type="button"
+        on.click={
+          form.reset()
+          router.push("/recipes/{sheet.recipe_id}")
+        }
+      >
+        "Cancel"
+      </button>
+      <button class="primary">"Post review"</button>
+    </footer>
+  </form>
+}
+
+view EditForm(sheet: Sheet, mine: Entry) {
+  var draft = Draft.of(mine)
+  live decision = calls.deciding_on(mine)
+
+  <form
+    edits={edit @draft}
+    key={sheet.recipe_id}
+    on.submit={
+      await Server.reviewing.update(sheet.recipe_id, form)
+      finish(sheet.recipe_id, "Your review has been saved.")
+    }
+  >
+    <ReviewFields entry={edit @draft} sheet={sheet}/>
+    <footer>
+      <button
+        type="button"
+        class="ghost"
+        on.click={
+          if await dialog.confirm(
+            "Withdraw your review?",
+            accept: "Withdraw",
+            is_destructive: true,
+          ) {
+            await Server.reviewing.withdraw(sheet.recipe_id, @decision.seen)
+            finish(sheet.recipe_id, "Your review has been withdrawn.")
+          }
+        }
+      >
+        "Withdraw review"
+      </button>
+      <button type="button" on.click={router.push("/recipes/{sheet.recipe_id}")}>"Cancel"</button>
+      <button class="primary">"Save review"</button>
+    </footer>
+  </form>
+}
