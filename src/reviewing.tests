@@ -148,3 +148,40 @@ test "a cook who owns up to a change leaves the headline, and can then withdraw"
     expect tab.is_visible("I made this") and review_by(ann, id) == none
   })
 }
+
+test "a cook adds new changes, and the next cook can tick them" with scenarios, test_tabs {
+  play(() => {
+    (id, ann) = (posted(banana_bread()), joined("ann"))
+    tab = begin_review(ann, id, "I changed something")
+    tab.click("Replace the walnuts")
+    tab.click("Add change")
+    expect tab.is_visible("Say what it was, in up to 100 characters.")
+    tab.type("What replaced the walnuts?", "pecans")
+    tab.press("enter")
+    tab.click("Something else…")
+    tab.type("What else did you change?", "Added rum")
+    tab.click("Add change")
+    tab.click("Post review")
+    expect review_by(ann, id) == entry(4, [replacing("walnuts", "pecans"), :other("Added rum")])
+
+    next = begin_review(joined("bo"), id, "I changed something")
+    expect not next.is_checked("Replaced the walnuts with pecans")
+      and not next.is_checked("Added rum")
+  })
+}
+
+test "ticks survive a reload, and a lost reply posts the review once" with scenarios, test_tabs {
+  play(() => {
+    (id, ann) = (posted(banana_bread()), joined("ann"))
+    tab = begin_review(ann, id, "I changed something")
+    tab.click("Doubled the sugar")
+    tab.click("Replace the walnuts")
+    tab.type("What replaced the walnuts?", "pecans")
+    tab.click("Add change")
+    tab.reload()
+    tab.set_network(:lost_reply(1))
+    tab.click("Post review")
+    expect test_tabs.becomes_true(30s, () => tab.is_visible("You gave it 4 stars."))
+    expect review_by(ann, id) == entry(4, [:doubled("sugar"), replacing("walnuts", "pecans")])
+  })
+}

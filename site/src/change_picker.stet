@@ -1,29 +1,53 @@
 // The changes that a cook can tick. Each ingredient has the two that are always possible, and the
 // replacements that earlier cooks have tried.
-import ../../share/changes { Change, Wording, replacing }
+import editing { Draft }
+import icons { Icon }
+import ../../share/changes { Change }
 import ../../share/recipe { Food }
+import ../../share/review { Entry }
 import ../../src/reviewing { Sheet }
+import ./new_change { Question }
 
-pub view ChangePicker(sheet: Sheet, ticked: List<Change>, on.tick: Change, on.untick: Change) {
-  live known = sheet.earlier + ticked.filter(change => not sheet.earlier.has(change))
+// Ticking a change unticks any other to the same ingredient.
+pub fn tick(edit entry: Draft<Entry>, change: Change) {
+  entry.cooking.changed.retain(row => row.value()?.clashes_with(change) == false)
+  entry.cooking.changed.push(Draft.of(change))
+}
 
-  <div class="picker">
+fn ticked(entry: Draft<Entry>) -> List<Change> {
+  entry.cooking.changed.filter_map(row => row.value())
+}
+
+pub view ChangePicker(edit entry: Draft<Entry>, sheet: Sheet, on.ask: Question) {
+  live known = sheet.earlier + ticked(@entry).filter(change => not sheet.earlier.has(change))
+
+  <div tabindex="-1" form-part={edit @entry.cooking.changed}>
     for ingredient in sheet.ingredients {
       <ChangeRow
+        entry={edit @entry}
         title={ingredient.label()}
         offered={offered_for(ingredient.name, @known)}
-        ticked={ticked}
-        on.tick={on.tick(value)}
-        on.untick={on.untick(value)}
-      />
+      >
+        <button
+          type="button"
+          class="ghost small"
+          aria-label="Replace the {ingredient.name}"
+          on.click={on.ask(:substitute_for(ingredient.name))}
+        >
+          <Icon name={icons.arrow_left_right}/>
+          "Replaced…"
+        </button>
+      </ChangeRow>
     }
     <ChangeRow
+      entry={edit @entry}
       title="Anything else"
       offered={@known.filter(change => change is :other(_))}
-      ticked={ticked}
-      on.tick={on.tick(value)}
-      on.untick={on.untick(value)}
-    />
+    >
+      <button type="button" class="ghost small" on.click={on.ask(:anything_else)}>
+        <Icon name={icons.plus}/>"Something else…"
+      </button>
+    </ChangeRow>
   </div>
 }
 
@@ -32,36 +56,31 @@ fn offered_for(name: Food, known: [Change]) -> List<Change> {
   standard + known.filter(change => change is :replaced(swap) and swap.ingredient == name)
 }
 
-view ChangeRow(
-  title: Text,
-  offered: List<Change>,
-  ticked: List<Change>,
-  on.tick: Change,
-  on.untick: Change,
-) {
+view ChangeRow(edit entry: Draft<Entry>, title: Text, offered: List<Change>, children: view()) {
   <div class="line" role="group" aria-label={title}>
     <span>{title}</span>
     <div class="ticks">
-      for change in offered key change.label() {
-        <label class="tick">
-          <input
-            type="checkbox"
-            aria-label={change.label()}
-            checked={ticked.has(change)}
-            on.change={if checked { on.tick(change) } else { on.untick(change) }}
-          />
-          {short_label(change)}
-        </label>
-      }
+      for change in offered key change { <ChangeBox entry={edit @entry} change={change}/> }
+      children()
     </div>
   </div>
 }
 
-fn short_label(change: Change) -> Text {
-  match change {
-    :left_out(_) => "Left out"
-    :doubled(_) => "Doubled"
-    :replaced(swap) => "Replaced with {swap.substitute}"
-    :other(words) => words
-  }
+view ChangeBox(edit entry: Draft<Entry>, change: Change) {
+  fn untick() { @entry.cooking.changed.retain(row => row.value() != change) }
+
+  <label class="tick">
+    <input
+      type="checkbox"
+      aria-label={change.label()}
+      checked={ticked(@entry).has(change)}
+      on.change={if checked { tick(edit @entry, change) } else { untick() }}
+    />
+    match change {
+      :left_out(_) => "Left out"
+      :doubled(_) => "Doubled"
+      :replaced(swap) => "Replaced with {swap.substitute}"
+      :other(words) => "{words}"
+    }
+  </label>
 }

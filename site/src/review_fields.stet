@@ -1,9 +1,9 @@
 // The questions that a review answers.
 import editing { Draft }
-import ../../share/changes { Change }
 import ../../share/review { Cooking, Entry }
 import ../../src/reviewing { Sheet }
 import ./change_picker { ChangePicker }
+import ./new_change { Question }
 
 const star_words: List<Text> = [
   "Wouldn't make it again",
@@ -13,15 +13,7 @@ const star_words: List<Text> = [
   "A keeper",
 ]
 
-pub view ReviewFields(edit entry: Draft<Entry>, sheet: Sheet) {
-  live ticked = @entry.cooking.changed.filter_map(row => row.value())
-
-  // Ticking a change unticks any other to the same ingredient.
-  fn tick(change: Change) {
-    @entry.cooking.changed.retain(row => row.value()?.clashes_with(change) == false)
-    @entry.cooking.changed.push(Draft.of(change))
-  }
-
+pub view ReviewFields(edit entry: Draft<Entry>, sheet: Sheet, on.ask: Question) {
   <StarPicker entry={edit @entry}/>
   <fieldset>
     <legend>"Did you follow the recipe?"</legend>
@@ -51,14 +43,7 @@ pub view ReviewFields(edit entry: Draft<Entry>, sheet: Sheet) {
     </div>
   </fieldset>
   if @entry.cooking.changed.is_on() {
-    <div tabindex="-1" form-part={edit @entry.cooking.changed}>
-      <ChangePicker
-        sheet={sheet}
-        ticked={@ticked}
-        on.tick={tick(value)}
-        on.untick={@entry.cooking.changed.retain(row => row.value() != value)}
-      />
-    </div>
+    <ChangePicker entry={edit @entry} sheet={sheet} on.ask={on.ask(value)}/>
   } else {
     <p class="muted">"As written: {sheet.ingredients.map(it => it.label()).join("; ")}."</p>
   }

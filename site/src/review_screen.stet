@@ -7,7 +7,9 @@ import widgets/dialog
 import widgets/toasts
 import ../../share/review { Entry }
 import ../../src/reviewing { Sheet }
+import ./change_picker { tick }
 import ./layout { NarrowPage }
+import ./new_change { NewChangeDialog, Question }
 import ./review_fields { ReviewFields }
 
 view ReviewScreen(id: Text) at "/recipes/{id}/review" in NarrowPage {
@@ -29,6 +31,7 @@ fn finish(recipe_id: Str, message: Str) {
 
 view AddForm(sheet: Sheet) {
   var draft = Draft<Entry>.blank()
+  var question: Question? = none
   live ingredients = calls.deciding_on(sheet.ingredients)
 
   <form
@@ -40,7 +43,7 @@ view AddForm(sheet: Sheet) {
     }
   >
     <drafts.Autosave name="review"/>
-    <ReviewFields entry={edit @draft} sheet={sheet}/>
+    <ReviewFields entry={edit @draft} sheet={sheet} on.ask={@question = value}/>
     <footer>
       <button
         type="button"
@@ -54,10 +57,16 @@ view AddForm(sheet: Sheet) {
       <button class="primary">"Post review"</button>
     </footer>
   </form>
+  <NewChangeDialog
+    question={edit @question}
+    earlier={sheet.earlier}
+    on.add={tick(edit @draft, value)}
+  />
 }
 
 view EditForm(sheet: Sheet, mine: Entry) {
   var draft = Draft.of(mine)
+  var question: Question? = none
   live decision = calls.deciding_on(mine)
 
   <form
@@ -68,7 +77,7 @@ view EditForm(sheet: Sheet, mine: Entry) {
       finish(sheet.recipe_id, "Your review has been saved.")
     }
   >
-    <ReviewFields entry={edit @draft} sheet={sheet}/>
+    <ReviewFields entry={edit @draft} sheet={sheet} on.ask={@question = value}/>
     <footer>
       <button
         type="button"
@@ -90,4 +99,9 @@ view EditForm(sheet: Sheet, mine: Entry) {
       <button class="primary">"Save review"</button>
     </footer>
   </form>
+  <NewChangeDialog
+    question={edit @question}
+    earlier={sheet.earlier}
+    on.add={tick(edit @draft, value)}
+  />
 }
