@@ -5,7 +5,7 @@
 :root {
   --font-size: 15px;
   --font-heading: "Iowan Old Style", Charter, Georgia, "Liberation Serif", serif;
-  --paper: light-dark(#fdf8f0, #241f1b);
+  --paper: light-dark(#fff, #241f1b);
   --star: light-dark(#d4850a, #f2b23c);
   --no-star: light-dark(#ddd5cb, #4d4640);
 }
@@ -14,7 +14,10 @@
 
 main { overflow-wrap: anywhere }
 h1 { font-size: 2rem }
-h2 { font-size: 1.5rem }
+h2 { font-family: var(--font-heading); font-size: 1.6rem }
+main form { max-width: none }
+
+.eyebrow + h1 { margin-top: .25rem }
 
 .eyebrow {
   font-size: .78rem;

@@ -1,4 +1,4 @@
-.gap { display: inline-flex; align-items: center; gap: .5rem; color: var(--muted-foreground) }
+.gap { display: inline-flex; align-items: center; gap: .5rem; vertical-align: middle; color: var(--muted-foreground) }
 .gap strong { min-width: 2.4rem; text-align: end; white-space: nowrap }
 .gap-helps { color: var(--success) }
 .gap-hurts { color: var(--destructive) }

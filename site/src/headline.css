@@ -1,6 +1,7 @@
 .headline { display: flex; align-items: center; gap: 1.25rem }
 h2 { font-family: var(--font-sans); font-size: .78rem }
 .average { flex: none; font: 700 clamp(3.2rem, 9vw, 5rem) / 1 var(--font-heading) }
+p { margin: .15rem 0 0 }
 .large { font-size: 1.5rem }
 .unrated { font: 1.4rem / 1.6 var(--font-heading) }
 

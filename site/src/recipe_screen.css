@@ -10,6 +10,7 @@ h1 { font-size: clamp(2rem, 5vw, 2.9rem); line-height: 1.1 }
   gap: 1.25rem 3rem;
   padding: clamp(1rem, 3vw, 1.75rem);
   border: 1px solid var(--border);
+  margin-block: .75rem 1rem;
   border-radius: 1rem;
   background: var(--paper);
 }
@@ -20,8 +21,7 @@ h1 { font-size: clamp(2rem, 5vw, 2.9rem); line-height: 1.1 }
   display: grid;
   grid-template-columns: minmax(0, 2fr) minmax(0, 3fr);
   gap: 2rem 3.5rem;
-  padding-top: 1.75rem;
-  border-top: 1px solid var(--border);
+  margin-top: 1.75rem;
 }
 
 @media (max-width: 50rem) {

@@ -1,4 +1,4 @@
-section { align-content: start }
+section { align-content: start; padding-top: .75rem; border-top: 2px solid var(--foreground) }
 ul, ol { margin: 0; padding: 0; list-style: none }
 
 .ingredients { display: grid; grid-template-columns: fit-content(40%) 1fr; column-gap: 1rem }
