@@ -6,7 +6,17 @@ pub type Stars = Int where 1 <= it <= 5, "Choose from 1 to 5 stars."
 // The part of a review that's counted.
 pub data Rating { stars: Stars, changes: List<Change> }
 
-// A group of cooks, and the sum of the stars that they gave.
+pub type Group = as_written | one_change | several_changes
+
+pub fn Rating.group(self) -> Group {
+  match @changes.size {
+    0 => :as_written
+    1 => :one_change
+    else => :several_changes
+  }
+}
+
+// A number of cooks, and the sum of the stars that they gave.
 pub data Tally { cooks: Size, stars: Size }
 
 // The average in tenths of a star, rounded to the nearest, with halves going up.

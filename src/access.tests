@@ -19,6 +19,7 @@ test "each route keeps users apart" with scenarios {
     :shared("/_calls/reset/*"),
     :shared("/_calls/catalog/list"),
     :shared("/_calls/recipes/get"),
+    :shared("/_calls/reviews/list"),
     :shared_input("POST /_calls/reviewing/add", "recipe_id"),
   ])
 }

@@ -1,15 +1,23 @@
 // One recipe.
 import icons { Icon }
+import ../../share/ratings { Group }
 import ../../src/recipes { RecipePage }
+import ../../src/reviews
 import ./comparison { Comparison }
 import ./headline { Headline }
 import ./improvements { Improvements }
 import ./layout { WidePage }
 import ./recipe_text { IngredientList, MethodSteps }
+import ./review_list { Reviews }
 import ./wording
 
-view RecipeScreen(id: Text) at "/recipes/{id}" in WidePage {
+view RecipeScreen(
+  id: Text,
+  edit group: Group = :as_written,
+  edit page: Int = 1,
+) at "/recipes/{id}" in WidePage {
   live dish = await Server.recipes.get(id)
+  live listed = await Server.reviews.list(id, @group, @page)
 
   <title>{@dish.content.title}</title>
   <Introduction dish={@dish}/>
@@ -20,6 +28,7 @@ view RecipeScreen(id: Text) at "/recipes/{id}" in WidePage {
     <MethodSteps dish={@dish}/>
   </div>
   if not @dish.findings.trials.is_empty() { <Comparison found={@dish.findings}/> }
+  <Reviews list={@listed} group={edit @group} page={edit @page}/>
 }
 
 view Introduction(dish: RecipePage) {

@@ -1,0 +1,70 @@
+// A recipe's reviews, with a tab for each way that they're counted.
+import avatar { Avatar }
+import extra/data_table/pagination { Pagination }
+import widgets/relative_time { RelativeTime }
+import widgets/tabs
+import ../../share/ratings { Group, Rating }
+import ../../src/reviews { ReviewList, ShownReview }
+import ./stars { StarRow }
+
+pub view Reviews(list: ReviewList, edit group: Group, edit page: Int) {
+  <section id="reviews">
+    <h2>"Reviews"</h2>
+    <tabs.Tabs
+      id="groups"
+      aria-label="Kinds of review"
+      items={Group.all}
+      selected={@group}
+      on.select={
+        @group = value
+        @page = 1
+      }
+    >
+      view label(tab) { "{title_of(tab)} ({list.counts[Int(tab)]})" }
+    </tabs.Tabs>
+    <tabs.Panel id="groups">
+      <p class="muted">{how_counted(@group)}</p>
+      if list.page.items.is_empty() { <p class="empty">"There are no such reviews yet."</p> }
+      <ul class="reviews">
+        for shown in list.page.items { <ReviewItem shown={shown}/> }
+      </ul>
+      if list.page.last > 1 {
+        <Pagination page={list.page.number} page_count={list.page.last} on.change={@page = value}/>
+      }
+    </tabs.Panel>
+  </section>
+}
+
+table title_of(group: Group) -> Str {
+  :as_written      => "As written"
+  :one_change      => "One change"
+  :several_changes => "Several"
+}
+
+table how_counted(group: Group) -> Str {
+  :as_written      => "These cooks changed nothing. They alone make up the headline rating."
+  :one_change      => "Each of these is evidence for the one change that its cook made."
+  :several_changes => "These cooks changed several things, so their stars count toward no rating."
+}
+
+view ReviewItem(shown: ShownReview) {
+  <li>
+    <Avatar name={shown.cook}/>
+    <div class="stack">
+      <div class="row">
+        <strong>{shown.cook}</strong>
+        <small class="muted"><RelativeTime at={shown.written_at} is_past={true}/></small>
+      </div>
+      <RatingLine rating={shown.rating}/>
+      if not shown.comment.is_blank() { <p class="comment">{shown.comment.trim()}</p> }
+    </div>
+  </li>
+}
+
+pub view RatingLine(rating: Rating) {
+  <div class="row">
+    <StarRow tenths={rating.stars * 10}/>
+    if rating.changes.is_empty() { <span class="badge primary">"Made it as written"</span> }
+    for change in rating.changes key change { <span class="badge">{change.label()}</span> }
+  </div>
+}

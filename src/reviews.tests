@@ -1,0 +1,35 @@
+import test_tabs { css, open_tab }
+import server/scenarios
+import ./account { joined }
+import ./editor { posted }
+import ./examples { banana_bread }
+import ./main { play }
+import ./recipes { well_reviewed }
+import ./reviewing { rate }
+
+test "reviews are grouped by how they're counted, with the newest first" with scenarios, test_tabs {
+  play(() => {
+    tab = open_tab("/recipes/{well_reviewed()}")
+    expect tab.texts(css("[role=tab]")) == ["As written (4)", "One change (7)", "Several (4)"]
+    expect tab.texts(css(".reviews strong")) == ["cook03", "cook02", "cook01", "cook00"]
+    tab.click("One change (7)")
+    expect tab.texts(css(".reviews li:first-child .badge"))
+      == ["Replaced the butter with olive oil"]
+    tab.click("Several (4)")
+    expect tab.texts(css(".reviews li:first-child .badge"))
+      == ["Doubled the cinnamon", "Left out the walnuts"]
+    expect tab.attribute(css(".reviews li:first-child .stars"), "aria-label")
+      == "3.0 out of 5 stars"
+  })
+}
+
+test "the oldest of eleven reviews is on the second page" with scenarios, test_tabs {
+  play(() => {
+    id = posted(banana_bread())
+    for number in 1..=11 {
+      rate(joined("cook{number}"), id, 4, [], comment: "Loaf {number}")
+    }
+
+    expect open_tab("/recipes/{id}?page=2").texts(css(".comment")) == ["Loaf 1"]
+  })
+}
