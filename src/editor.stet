@@ -1,18 +1,61 @@
 // What editors do to recipes.
-import calls
+import calls { Edit, Seen }
 import server/backend { Staff, Tx }
 import ../share/recipe { Content }
+import ./access
 import ./state { Recipe, State }
 
 export mutation post(_: Staff, edit db: State, edit tx: Tx, content: Content) -> Text {
-  check_names_differ(content)
+  check_ingredients_differ(content)
   id = tx.new_id()
   db.recipes.insert(id, Recipe { content, editor_id: tx.user_id, posted_at: tx.now })
   id
 }
 
-// "Doubled the butter" has to mean just one line of the list.
-fn check_names_differ(content: Content) {
+pub data Manuscript { content: Content, is_locked: Bool }
+
+export query manuscript(_: Staff, db: State, id: Text) -> Manuscript {
+  Manuscript { content: access.recipe(db, id).content, is_locked: db.locks.has(id) }
+}
+
+export mutation update(
+  _: Staff,
+  edit db: State,
+  edit tx: Tx,
+  id: Text,
+  change: Edit<Content>,
+) -> Content {
+  var saved = access.recipe(db, id)
+  content = change.over(saved.content)
+  check_ingredients_differ(content)
+  if db.locks.has(id) {
+    if content.ingredients != saved.content.ingredients {
+      fail calls.invalid("Someone has reviewed this recipe, so its ingredients can't change.")
+    }
+
+    if content.method != saved.content.method { saved.method_revised_at = tx.now }
+  }
+
+  saved.content = content
+  db.recipes.put(id, saved)
+  content
+}
+
+export mutation delete(_: Staff, edit db: State, id: Text, seen: Seen<Content>) {
+  seen.check_unchanged(access.recipe(db, id).content)
+  if db.locks.has(id) {
+    fail calls.invalid("Someone has reviewed this recipe, so it can't be deleted.")
+  }
+
+  db.recipes.remove(id)
+}
+
+fn check_ingredients_differ(content: Content) {
+  if Set.of(content.ingredients.map(it => it.id)).size != content.ingredients.size {
+    fail calls.invalid("Each ingredient needs an id of its own.")
+  }
+
+  // "Doubled the butter" has to mean just one line of the list.
   var names = Set<Text>()
   for at, ingredient in content.ingredients {
     if not names.add(recipe.spelling_key(ingredient.name)) {

@@ -1,8 +1,10 @@
+import tasks
 import test_tabs { BrowserTab, css }
 import server/scenarios { anonymous, kill, start }
 import ./account { joined, signed_in }
 import ./examples { banana_bread }
 import ./main { play }
+import ./reviewing { begin_review, entry, rate, review_by }
 import ./catalog
 
 // Has the admin post a recipe, and returns its id.
@@ -24,6 +26,44 @@ test "a recipe is posted once, even if it's sent again after a restart" with sce
     start([])
     expect same_call.send(Server.editor.post(banana_bread())) == id
     expect anonymous().send(Server.catalog.list()).size == 1
+  })
+}
+
+fn with_more_butter() -> Content {
+  var content = banana_bread()
+  content.ingredients[1].amount = "200 g"
+  content
+}
+
+test "a reviewed recipe's ingredients stay locked after a withdrawal and a restart" with scenarios {
+  play(() => {
+    (id, ann, admin) = (posted(banana_bread()), joined("ann"), signed_in("admin"))
+    rate(ann, id, 4, [])
+    ann.send(Server.reviewing.withdraw(id, Seen.of(entry(4))))
+    kill()
+    start([])
+    expect admin.send(Server.editor.update(id, Edit.of(banana_bread(), with_more_butter()))) fails e
+      and e.message.contains("its ingredients can't change")
+    expect admin.send(Server.editor.delete(id, Seen.of(banana_bread()))) fails e
+      and e.message.contains("can't be deleted")
+  })
+}
+
+test "of a first review and an edit to the ingredients that cross, just one is saved"
+    with scenarios {
+  play(() => {
+    (id, ann, admin) = (posted(banana_bread()), joined("ann"), signed_in("admin"))
+    cooked: List<recipe.Ingredient> = banana_bread().ingredients
+    var calls_to_race: List<scenarios.Call> = [
+      ann.new_call(Server.reviewing.add(id, Seen.of(cooked), entry(4))),
+      admin.new_call(Server.editor.update(id, Edit.of(banana_bread(), with_more_butter()))),
+    ]
+
+    if each(false, true) { calls_to_race.reverse() }
+    replies = tasks.map(calls_to_race, call => call.send())
+    expect replies.count(reply => reply.status() < 300) == 1
+    is_unaltered = admin.send(Server.editor.manuscript(id)).content == banana_bread()
+    expect is_unaltered == (review_by(ann, id) is not none)
   })
 }
 
@@ -73,5 +113,66 @@ test "a cook isn't offered the form" with scenarios, test_tabs {
     expect not tab.is_visible("Post a recipe")
     tab.visit("/new")
     expect tab.is_visible("Only an editor can post a recipe.")
+  })
+}
+
+test "a review that arrives during an edit locks the ingredients, and the rest is saved"
+    with scenarios, test_tabs {
+  play(() => {
+    id = posted(banana_bread())
+    tab = signed_in("admin").open_tab("/recipes/{id}/edit")
+    tab.type("Amount 2", "200 g")
+    tab.type("Method", "Mix and bake.")
+    rate(joined("ann"), id, 4, [])
+    expect test_tabs.becomes_true(10s, () => tab.has_text(css("form"), "ingredients are locked"))
+    tab.click("Save recipe")
+    expect tab.texts(css(".ingredients strong"))[1] == "115 g"
+    expect tab.texts(css(".steps li")) == ["Mix and bake."]
+    expect tab.is_visible("The method was edited on Mar 1, 2027, after the first review.")
+  })
+}
+
+test "a cook is stopped once if the ingredients change under their review"
+    with scenarios, test_tabs {
+  play(() => {
+    (id, ann) = (posted(banana_bread()), joined("ann"))
+    tab = begin_review(ann, id, "I made it as written")
+    _ = signed_in("admin")
+      .send(Server.editor.update(id, Edit.of(banana_bread(), with_more_butter())))
+    test_tabs.wait(each(0s, 10s))
+    tab.click("Post review")
+    expect tab.has_text(css(".form-error"), "changed") and review_by(ann, id) == none
+    expect tab.has_text(css("form"), "200 g butter")
+    tab.click("Post review")
+    expect review_by(ann, id) == entry(4)
+  })
+}
+
+test "a tick on an ingredient that the editor has since removed can be unticked"
+    with scenarios, test_tabs {
+  play(() => {
+    (id, ann) = (posted(banana_bread()), joined("ann"))
+    tab = begin_review(ann, id, "I changed something")
+    tab.click("Doubled the sugar")
+    tab.click("Left out the walnuts")
+    var nutless = banana_bread()
+    _ = nutless.ingredients.pop()
+    _ = signed_in("admin").send(Server.editor.update(id, Edit.of(banana_bread(), nutless)))
+    tab.reload()
+    tab.click("Left out the walnuts")
+    tab.click("Post review")
+    expect review_by(ann, id) == entry(4, [:doubled("sugar")])
+  })
+}
+
+test "only an editor is offered a way to delete a recipe" with scenarios, test_tabs {
+  play(() => {
+    id = posted(banana_bread())
+    expect not joined("ann").open_tab("/recipes/{id}").is_visible("Manage")
+    tab = signed_in("admin").open_tab("/recipes/{id}")
+    tab.click("Manage")
+    tab.click("Delete recipe")
+    tab.click("Delete")
+    expect tab.is_visible("No recipes have been posted yet.")
   })
 }

@@ -15,6 +15,9 @@ pub data RecipePage {
   content: Content,
   editor: Text,
   posted_at: Moment,
+  method_revised_at: Moment?,
+  is_locked: Bool,
+  may_edit: Bool,
   findings: Findings,
   spread: List<StarCount>,
   review_count: Int,
@@ -31,6 +34,9 @@ export query get(user: User?, db: State, id: Text) -> RecipePage by anyone {
     content: saved.content,
     editor: account.name_of(db, saved.editor_id),
     posted_at: saved.posted_at,
+    method_revised_at: saved.method_revised_at,
+    is_locked: db.locks.has(id),
+    may_edit: user is some(reader) and access.is_editor(reader),
     findings: findings.of(all),
     spread: spread_of(all),
     review_count: all.size,

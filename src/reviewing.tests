@@ -82,7 +82,7 @@ test "a change that's typed again joins the earlier cook's, and the commonest co
 
 // ## Through the page
 
-fn begin_review(cook: TestClient, id: Str, answer: Str) -> BrowserTab {
+pub fn begin_review(cook: TestClient, id: Str, answer: Str) -> BrowserTab {
   tab = cook.open_tab("/recipes/{id}/review")
   tab.click("4 stars")
   tab.click(answer)

@@ -13,7 +13,12 @@ import ./roles { Role }
 pub type UserName = Text
   where not it.is_blank() and it.char_count() <= 100, "Enter a name of up to 100 characters."
 
-pub data Recipe { content: Content, editor_id: Text, posted_at: Moment }
+pub data Recipe {
+  content: Content,
+  editor_id: Text,
+  posted_at: Moment,
+  method_revised_at: Moment? = none,  // when the method was last edited, if that was after a review
+}
 
 pub data Review { rating: Rating, comment: Comment, written_at: Moment }
 

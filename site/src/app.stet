@@ -5,6 +5,7 @@ import site
 import ./layout { NarrowPage }
 import ./account_screen
 import ./catalog_screen
+import ./edit_screen
 import ./people_screen
 import ./post_screen
 import ./recipe_screen

@@ -21,7 +21,17 @@ fn ticked(entry: Draft<Entry>) -> List<Change> {
 pub view ChangePicker(edit entry: Draft<Entry>, sheet: Sheet, on.ask: Question) {
   live known = sheet.earlier + ticked(@entry).filter(change => not sheet.earlier.has(change))
 
+  // Until the first review is in, the editor may remove an ingredient that has been ticked here.
+  live orphans = ticked(@entry).filter(change => not changes.fit([change], sheet.ingredients))
+
   <div tabindex="-1" form-part={edit @entry.cooking.changed}>
+    for change in @orphans key change {
+      <ChangeRow
+        entry={edit @entry}
+        title="{change.ingredient() else ""} (no longer in the recipe)"
+        offered={[change]}
+      />
+    }
     for ingredient in sheet.ingredients {
       <ChangeRow
         entry={edit @entry}

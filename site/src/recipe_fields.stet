@@ -5,7 +5,7 @@ import extra/sortable { Sortable }
 import ../../share/recipe { Content, Course, Ingredient }
 import ./layout { Field }
 
-pub view RecipeFields(edit content: Draft<Content>) {
+pub view RecipeFields(edit content: Draft<Content>, is_locked: Bool = false) {
   <Field label="Title" value={edit @content.title} required/>
   <div>
     <label>"Introduction" <textarea rows="2" value={edit @content.summary}></textarea></label>
@@ -22,17 +22,29 @@ pub view RecipeFields(edit content: Draft<Content>) {
     <Field label="Serves" inputmode="numeric" value={edit @content.servings} required/>
     <Field label="Minutes" inputmode="numeric" value={edit @content.minutes} required/>
   </div>
-  <hgroup>
-    <h2>"Ingredients"</h2>
-    <p>"Check these carefully. The first review locks them for good."</p>
-  </hgroup>
-  <IngredientRows content={edit @content}/>
+  if is_locked {
+    <LockedIngredients content={@content}/>
+  } else {
+    <IngredientRows content={edit @content}/>
+  }
   <hgroup>
     <h2>"Method"</h2><p>"Put each step on a line of its own. They're numbered for you."</p>
   </hgroup>
   <div>
     <textarea class="method" aria-label="Method" value={edit @content.method} required></textarea>
   </div>
+}
+
+view LockedIngredients(content: Draft<Content>) {
+  <h2>"Ingredients"</h2>
+  <p class="alert warning" role="status">
+    <Icon name={icons.lock}/>"Someone has reviewed this recipe, so its ingredients are locked."
+  </p>
+  <ul class="locked">
+    for ingredient in content.ingredients.filter_map(row => row.value()) {
+      <li>{ingredient.label()}</li>
+    }
+  </ul>
 }
 
 view IngredientRows(edit content: Draft<Content>) {
@@ -44,6 +56,10 @@ view IngredientRows(edit content: Draft<Content>) {
     Window.focus("amount-{id}")
   }
 
+  <hgroup>
+    <h2>"Ingredients"</h2>
+    <p>"Check these carefully. The first review locks them for good."</p>
+  </hgroup>
   <Sortable
     class="ingredient-rows"
     items={@ids}

@@ -4,6 +4,7 @@ import ../../share/ratings { Group }
 import ../../src/recipes { RecipePage }
 import ../../src/reviews
 import ./comparison { Comparison }
+import ./editor_menu { EditorMenu }
 import ./headline { Headline }
 import ./improvements { Improvements }
 import ./layout { WidePage }
@@ -43,6 +44,7 @@ view Introduction(dish: RecipePage) {
       <li><Icon name={icons.users}/>"Serves {content.servings}"</li>
       <li><Icon name={icons.pen_line}/>"{dish.editor}, {wording.day(dish.posted_at)}"</li>
     </ul>
+    if dish.may_edit { <div class="row"><EditorMenu dish={dish}/></div> }
   </div>
 }
 

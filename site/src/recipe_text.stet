@@ -21,6 +21,11 @@ pub view IngredientList(dish: RecipePage) {
         </li>
       }
     </ul>
+    if dish.is_locked {
+      <small class="muted">
+        "This list hasn't changed since the first review, and never will."
+      </small>
+    }
   </section>
 }
 
@@ -32,5 +37,10 @@ pub view MethodSteps(dish: RecipePage) {
     <ol class="steps">
       for at, step in steps key at { <li>{step}</li> }
     </ol>
+    if dish.method_revised_at is some(moment) {
+      <small class="muted">
+        "The method was edited on {wording.day(moment)}, after the first review."
+      </small>
+    }
   </section>
 }
