@@ -34,3 +34,5 @@
 - Changes that differ only in capitals or spacing are the same change, and keep the first cook's spelling.
 - An ingredient can't be replaced with itself.
 - A recipe can't list two ingredients with the same name.
+- “Top rated” goes by the headline rating, but recipes that fewer than 3 cooks have made as written come after the rest. “Needs cooks” starts with those that the fewest have made as written.
+- A search looks for each word in a recipe's title and its ingredients' names.

@@ -56,7 +56,7 @@ fn set_up_users(name: Str) -> Customer {
   ((clerk, _), (leaver, leaver_id)) =
     (invited("clerk-{name}", :editor), invited("left-{name}", :editor))
   for _ in 0..3 { _ = posted(banana_bread()) }
-  cards = user.send(Server.catalog.list())
+  cards = user.send(Server.catalog.list()).items
   rate(user, cards[0].id, 4, [:doubled("sugar")], comment: "Cooked by {name}")
   rate(user, cards[1].id, 3, [])
   rate(leaver, cards[0].id, 4, [])

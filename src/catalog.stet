@@ -1,15 +1,66 @@
 // The list of recipes on the first screen.
-import ../share/recipe { Course }
+import text_search
+import ../share/ratings { Tally, min_cooks }
+import ../share/recipe { Content, Course }
 import ./access
+import ./findings { Trial }
+import ./paging { Paged }
 import ./state { Recipe, State }
 
-pub data Card { key id: Text, title: Text, course: Course, minutes: Int }
-
-fn card(id: Str, saved: Recipe) -> Card {
-  content = saved.content
-  Card { id, title: content.title, course: content.course, minutes: content.minutes }
+pub data Card {
+  key id: Text,
+  title: Text,
+  course: Course,
+  minutes: Int,
+  headline: Tally,
+  best_change: Trial?,
 }
 
-export query list(db: State) -> List<Card> by anyone {
-  access.listed_recipes(db).map(((id, saved)) => card(id, saved))
+pub type Order = newest | top_rated | needs_cooks
+
+const page_size = 12
+
+export query list(
+  db: State,
+  search: Text = "",
+  course: Course? = none,
+  order: Order = :newest,
+  page: Int = 1,
+) -> Paged<Card> by anyone {
+  var cards = access.listed_recipes(db)
+    .filter(
+      ((_, saved)) => (course is none or course == saved.content.course)
+        and mentions(saved.content, search)
+    )
+    .map(((id, saved)) => card(db, id, saved))
+  match order {
+    :newest => {}
+    :top_rated => cards.sort_by(it => rank(it.headline))
+    :needs_cooks => cards.sort_by(it => it.headline.cooks)
+  }
+
+  paging.page_of(cards, page, page_size)
+}
+
+pub fn card(db: State, id: Str, saved: Recipe) -> Card {
+  found = findings.of(access.ratings_of(db, id))
+  Card {
+    id,
+    title: saved.content.title,
+    course: saved.content.course,
+    minutes: saved.content.minutes,
+    headline: found.headline,
+    best_change: found.trials.first_where(trial => trial.verdict == :helps),
+  }
+}
+
+// Each word has to be in the title or in an ingredient's name.
+fn mentions(content: Content, search: Str) -> Bool {
+  text = "{content.title} {content.ingredients.map(it => it.name).join(" ")}"
+  search.words().list().all(word => text_search.contains(text, word))
+}
+
+// The lowest comes first. One cook's five stars don't put a recipe above those that many have made.
+fn rank(headline: Tally) -> (Bool, Int, Int) {
+  (headline.cooks < min_cooks, -(headline.tenths() else 0), -headline.cooks)
 }

@@ -1,9 +1,54 @@
-import test_tabs { open_tab }
+import test_tabs { css, open_tab }
 import server/scenarios
+import ./account { joined }
+import ./editor { posted }
+import ./examples { banana_bread, lentil_soup }
 import ./main { play }
+import ./recipes { well_reviewed }
+import ./reviewing { rate }
 
 test "a new server tells a visitor that it has no recipes" with scenarios, test_tabs {
   play(() => {
     expect open_tab("/").is_visible("No recipes have been posted yet.")
+  })
+}
+
+test "cards show the headline rating and the best change, and can be put in order"
+    with scenarios, test_tabs {
+  play(() => {
+    _ = posted(Content { ..banana_bread(), title: "Muffins" })
+    _ = well_reviewed()
+    soup = posted(lentil_soup())
+    rate(joined("ann"), soup, 4, [])
+    rate(joined("bo"), soup, 5, [:doubled("lemon")])
+
+    tab = open_tab("/")
+    expect tab.texts(css(".cards h3")) == ["Lentil soup", "Banana bread", "Muffins"]
+    expect tab.texts(css(".rating strong")) == ["4.0", "3.8"]
+    expect tab.texts(css(".rating small"))
+      == ["1 cook, as written", "4 cooks, as written", "Not yet rated as written"]
+    expect tab.texts(css(".best")) == ["+0.9 Doubled the cinnamon (3 cooks)"]
+    tab.type("Order", "Top rated")
+    expect tab.texts(css(".cards h3")) == ["Banana bread", "Lentil soup", "Muffins"]
+    tab.type("Order", "Needs cooks")
+    expect tab.texts(css(".cards h3")) == ["Muffins", "Lentil soup", "Banana bread"]
+  })
+}
+
+test "a recipe on a later page is found by its course or its ingredients"
+    with scenarios, test_tabs {
+  play(() => {
+    _ = posted(lentil_soup())
+    for _ in 0..12 { _ = posted(banana_bread()) }
+    expect open_tab("/?page=2").texts(css(".cards h3")) == ["Lentil soup"]
+
+    tab = open_tab("/")
+    tab.type("Search", "LEMON soup")
+    test_tabs.wait(1s)
+    expect tab.texts(css(".cards h3")) == ["Lentil soup"]
+    tab.type("Course", "Baking")
+    expect tab.is_visible("No recipe matches that.")
+    tab.type("Course", "All courses")
+    expect tab.texts(css(".cards h3")) == ["Lentil soup"]
   })
 }

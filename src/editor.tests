@@ -25,7 +25,7 @@ test "a recipe is posted once, even if it's sent again after a restart" with sce
     kill()
     start([])
     expect same_call.send(Server.editor.post(banana_bread())) == id
-    expect anonymous().send(Server.catalog.list()).size == 1
+    expect anonymous().send(Server.catalog.list()).items.size == 1
   })
 }
 

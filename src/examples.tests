@@ -19,3 +19,19 @@ pub fn banana_bread() -> Content {
     method: "Mash the bananas with the butter and sugar.\n\nFold in the rest.\nBake for an hour.",
   }
 }
+
+pub fn lentil_soup() -> Content {
+  Content {
+    title: "Lentil soup",
+    summary: "",
+    course: :soup,
+    servings: 4,
+    minutes: 35,
+    ingredients: [
+      Ingredient { id: 1, amount: "200 g", name: "red lentils" },
+      Ingredient { id: 2, amount: "1", name: "lemon" },
+      Ingredient { id: 3, amount: "", name: "salt" },
+    ],
+    method: "Simmer the lentils until they collapse.\nSeason with the lemon and salt.",
+  }
+}

@@ -1,13 +1,56 @@
-// The first screen, which lists the recipes.
-import ../../src/catalog
+// The first screen, where people find a recipe.
+import extra/data_table/pagination { Pagination }
+import ../../share/recipe { Course }
+import ../../src/catalog { Order }
 import ./layout { WidePage }
+import ./recipe_cards { RecipeCards }
 
-view CatalogScreen() at "/" in WidePage {
-  live cards = await Server.catalog.list()
+view CatalogScreen(
+  edit search: Text = "",
+  edit course: Course? = none,
+  edit order: Order = :newest,
+  edit page: Int = 1,
+) at "/" in WidePage {
+  live found =
+    await Server.catalog.list(search: @search, course: @course, order: @order, page: @page)
 
-  <h1>"Recipes"</h1>
-  if @cards.is_empty() { <p class="empty">"No recipes have been posted yet."</p> }
-  <ul class="list">
-    for card in @cards { <li><a href="/recipes/{card.id}">{card.title}</a></li> }
-  </ul>
+  <div class="masthead">
+    <h1>"Rated by cooks who " <em>"followed the recipe."</em></h1>
+    <p>
+      "Changed something? Tell us what. We compare each change with the original, and list the ones that seem to help."
+    </p>
+  </div>
+  <div class="filters" role="search">
+    <input
+      type="search"
+      aria-label="Search"
+      placeholder="Search by dish or ingredient"
+      value={edit @search}
+      on.input={@page = 1}
+    />
+    <select aria-label="Course" value={edit @course} on.change={@page = 1}>
+      <option value="">"All courses"</option>
+      for choice in Course.all { <option value={choice.name}>{choice.label}</option> }
+    </select>
+    <select aria-label="Order" value={edit @order} on.change={@page = 1}>
+      for choice in Order.all { <option value={choice.name}>{label_of(choice)}</option> }
+    </select>
+  </div>
+  if not @found.items.is_empty() {
+    <h2 class="sr-only">"Recipes"</h2>
+    <RecipeCards cards={@found.items}/>
+  } else if @search.is_blank() and @course is none {
+    <p class="empty">"No recipes have been posted yet."</p>
+  } else {
+    <p class="empty">"No recipe matches that."</p>
+  }
+  if @found.last > 1 {
+    <Pagination page={@found.number} page_count={@found.last} on.change={@page = value}/>
+  }
+}
+
+table label_of(order: Order) -> Str {
+  :newest      => "Newest"
+  :top_rated   => "Top rated"
+  :needs_cooks => "Needs cooks"
 }

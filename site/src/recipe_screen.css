@@ -2,6 +2,13 @@ h1 { font-size: clamp(2rem, 5vw, 2.9rem); line-height: 1.1 }
 .introduction { --gap: .75rem }
 .summary { max-width: 40rem; font-size: 1.1rem; color: var(--muted-foreground) }
 
+.opening {
+  display: grid;
+  grid-template-columns: minmax(0, 3fr) minmax(0, 2fr);
+  align-items: center;
+  gap: 1.25rem 3rem;
+}
+
 .scoreboard {
   display: flex;
   flex-wrap: wrap;
@@ -26,5 +33,5 @@ h1 { font-size: clamp(2rem, 5vw, 2.9rem); line-height: 1.1 }
 
 @media (max-width: 50rem) {
   .prompt { flex-grow: 1 }
-  .recipe-text { grid-template-columns: minmax(0, 1fr) }
+  .opening, .recipe-text { grid-template-columns: minmax(0, 1fr) }
 }

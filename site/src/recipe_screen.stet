@@ -4,6 +4,7 @@ import ../../share/ratings { Group }
 import ../../src/recipes { RecipePage }
 import ../../src/reviews
 import ./comparison { Comparison }
+import ./cover { Cover }
 import ./editor_menu { EditorMenu }
 import ./headline { Headline }
 import ./improvements { Improvements }
@@ -21,7 +22,7 @@ view RecipeScreen(
   live listed = await Server.reviews.list(id, @group, @page)
 
   <title>{@dish.content.title}</title>
-  <Introduction dish={@dish}/>
+  <div class="opening"><Introduction dish={@dish}/><Cover course={@dish.content.course}/></div>
   <div class="scoreboard"><Headline dish={@dish}/><ReviewPrompt dish={@dish}/></div>
   <Improvements found={@dish.findings}/>
   <div class="recipe-text">
