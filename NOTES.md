@@ -36,3 +36,4 @@
 - A recipe can't list two ingredients with the same name.
 - “Top rated” goes by the headline rating, but recipes that fewer than 3 cooks have made as written come after the rest. “Needs cooks” starts with those that the fewest have made as written.
 - A search looks for each word in a recipe's title and its ingredients' names.
+- To improve a locked recipe, an editor posts a new version. It starts with no reviews, and the two link to each other.

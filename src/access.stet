@@ -16,6 +16,15 @@ pub fn recipe(db: State, id: Str) -> Recipe {
   db.recipes.get(id) else fail calls.not_found("That recipe isn't here. It may have been deleted.")
 }
 
+pub fn original_of(db: State, saved: Recipe) -> (Text, Recipe)? {
+  id = try saved.based_on
+  (id, try db.recipes.get(id))
+}
+
+pub fn versions_of(db: State, id: Str) -> List<(Text, Recipe)> {
+  db.recipes.all_with_key(it => it.based_on, id).to_list()
+}
+
 // Returns why this cook may not review the recipe, or none if they may.
 pub fn review_refusal(cook_id: Str, saved: Recipe) -> Text? {
   if saved.editor_id == cook_id { return "You posted this recipe, so it's for others to rate." }

@@ -6,9 +6,25 @@ import ./access
 import ./state { Recipe, State }
 
 export mutation post(_: Staff, edit db: State, edit tx: Tx, content: Content) -> Text {
+  insert(edit db, edit tx, content, none)
+}
+
+// The new version starts with no reviews, and the original keeps its own.
+export mutation post_version(
+  _: Staff,
+  edit db: State,
+  edit tx: Tx,
+  original_id: Text,
+  content: Content,
+) -> Text {
+  _ = access.recipe(db, original_id)
+  insert(edit db, edit tx, content, original_id)
+}
+
+fn insert(edit db: State, edit tx: Tx, content: Content, based_on: Text?) -> Text {
   check_ingredients_differ(content)
   id = tx.new_id()
-  db.recipes.insert(id, Recipe { content, editor_id: tx.user_id, posted_at: tx.now })
+  db.recipes.insert(id, Recipe { content, editor_id: tx.user_id, posted_at: tx.now, based_on })
   id
 }
 

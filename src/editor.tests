@@ -4,6 +4,7 @@ import server/scenarios { anonymous, kill, start }
 import ./account { joined, signed_in }
 import ./examples { banana_bread }
 import ./main { play }
+import ./recipes { well_reviewed }
 import ./reviewing { begin_review, entry, rate, review_by }
 import ./catalog
 
@@ -174,5 +175,23 @@ test "only an editor is offered a way to delete a recipe" with scenarios, test_t
     tab.click("Delete recipe")
     tab.click("Delete")
     expect tab.is_visible("No recipes have been posted yet.")
+  })
+}
+
+test "an editor adopts a change in a new version, which has no reviews" with scenarios, test_tabs {
+  play(() => {
+    id = well_reviewed()
+    expect not joined("ann").open_tab("/recipes/{id}").is_visible("Adopt")
+    tab = signed_in("admin").open_tab("/recipes/{id}")
+    tab.click("Adopt: Doubled the cinnamon")
+    tab.type("Title", "Spiced banana bread")
+    tab.click("Post new version")
+    expect tab.texts(css(".ingredients strong"))
+      == ["3", "115 g", "150 g", "250 g", "2 × 1/2 tsp", "60 g"]
+    expect tab.is_visible("Nobody has rated it as written yet")
+
+    tab.click("Banana bread")
+    expect tab.texts(css(".ingredients strong"))[4] == "1/2 tsp"
+    expect tab.texts(css(".headline .average")) == ["3.8"] and tab.is_visible("Spiced banana bread")
   })
 }

@@ -5,8 +5,9 @@ import ../share/recipe { Content }
 import ./access
 import ./account
 import ./findings { Findings }
-import ./state { State }
+import ./state { Recipe, State }
 
+pub data RecipeLink { key id: Text, title: Text }
 pub data StarCount { key stars: Int, cooks: Int }
 
 // `spread` breaks down the headline rating, from five stars to one.
@@ -16,6 +17,8 @@ pub data RecipePage {
   editor: Text,
   posted_at: Moment,
   method_revised_at: Moment?,
+  original: RecipeLink?,
+  versions: List<RecipeLink>,
   is_locked: Bool,
   may_edit: Bool,
   findings: Findings,
@@ -35,6 +38,8 @@ export query get(user: User?, db: State, id: Text) -> RecipePage by anyone {
     editor: account.name_of(db, saved.editor_id),
     posted_at: saved.posted_at,
     method_revised_at: saved.method_revised_at,
+    original: access.original_of(db, saved).map(link_to),
+    versions: access.versions_of(db, id).map(link_to),
     is_locked: db.locks.has(id),
     may_edit: user is some(reader) and access.is_editor(reader),
     findings: findings.of(all),
@@ -43,6 +48,10 @@ export query get(user: User?, db: State, id: Text) -> RecipePage by anyone {
     my_rating: access.own_review(db, reader_id, id)?.rating,
     review_refusal: access.review_refusal(reader_id, saved),
   }
+}
+
+fn link_to(row: (Text, Recipe)) -> RecipeLink {
+  RecipeLink { id: row.0, title: row.1.content.title }
 }
 
 fn spread_of(all: [Rating]) -> List<StarCount> {

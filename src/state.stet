@@ -17,7 +17,16 @@ pub data Recipe {
   content: Content,
   editor_id: Text,
   posted_at: Moment,
+  based_on: Text? = none,             // the id of the recipe that this is a new version of
   method_revised_at: Moment? = none,  // when the method was last edited, if that was after a review
+}
+
+pub data RecipeIndexes { based_on: store.Index<Text> }
+
+pub RecipeIndexes is store.Indexes<Text, Recipe> {
+  fn add_keys(edit self, _id: Text, saved: Recipe) {
+    if saved.based_on is some(original) { @based_on.add(original) }
+  }
 }
 
 pub data Review { rating: Rating, comment: Comment, written_at: Moment }
@@ -34,7 +43,7 @@ pub ReviewIndexes is store.Indexes<ReviewKey, Review> {
 pub type State {
   // By user id. Show these to others, and not email addresses.
   pub names: store.Table<Text, UserName> = store.Table(),
-  pub recipes: store.Table<Text, Recipe> = store.Table(),  // by id
+  pub recipes: store.Table<Text, Recipe, store.InMemory, RecipeIndexes> = store.Table(),  // by id
   pub reviews: store.Table<ReviewKey, Review, store.InMemory, ReviewIndexes> = store.Table(),
 
   // When each recipe was first reviewed, by its id. A lock outlasts the review that made it.

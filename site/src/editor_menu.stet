@@ -26,6 +26,7 @@ pub view EditorMenu(dish: RecipePage) {
   <menus.Menu>
     view label() { "Manage" <Icon name={icons.chevron_down}/> }
     <menus.MenuLink href="/recipes/{dish.id}/edit">"Edit recipe"</menus.MenuLink>
+    <menus.MenuLink href="/recipes/{dish.id}/new-version">"Post a new version"</menus.MenuLink>
     if not dish.is_locked {
       <menus.MenuItem on.click={delete()}>"Delete recipe"</menus.MenuItem>
     }

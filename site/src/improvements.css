@@ -18,6 +18,7 @@ li {
 
 h3 { font: 600 1.05rem var(--font-sans) }
 p { font-size: .9rem; color: var(--muted-foreground) }
+.adopt { flex: none; margin-inline-start: auto; background: var(--paper) }
 
 .lead {
   display: flex;

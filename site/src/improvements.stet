@@ -2,9 +2,11 @@
 import icons { Icon }
 import ../../share/ratings { Tally, min_cooks }
 import ../../src/findings { Findings, Trial }
+import ../../src/recipes { RecipePage }
 import ./wording
 
-pub view Improvements(found: Findings) {
+pub view Improvements(dish: RecipePage) {
+  found = dish.findings
   helpful = found.trials.filter(trial => trial.verdict == :helps)
 
   <div class="stack">
@@ -19,7 +21,18 @@ pub view Improvements(found: Findings) {
     } else {
       <ul class="improvements">
         for trial in helpful key trial.change.label() {
-          <Improvement trial={trial} headline={found.headline}/>
+          <Improvement trial={trial} headline={found.headline}>
+            if dish.may_edit {
+              label = trial.change.label()
+              <a
+                class="button small adopt"
+                aria-label="Adopt: {label}"
+                href="/recipes/{dish.id}/new-version?adopt={label}"
+              >
+                "Adopt"
+              </a>
+            }
+          </Improvement>
         }
       </ul>
     }
@@ -36,7 +49,7 @@ fn why_none(found: Findings) -> Text {
   "None so far. It takes a clearly better average from at least {min_cooks} cooks."
 }
 
-view Improvement(trial: Trial, headline: Tally) {
+view Improvement(trial: Trial, headline: Tally, children: view()) {
   lead = trial.tally.lead_over(headline) else return
   tenths = trial.tally.tenths() else return
 
@@ -48,5 +61,6 @@ view Improvement(trial: Trial, headline: Tally) {
         "{wording.average(tenths)} stars from {wording.cooks(trial.tally.cooks)} who changed only this"
       </p>
     </div>
+    children()
   </li>
 }

@@ -38,7 +38,8 @@ pub view RecipeFields(edit content: Draft<Content>, is_locked: Bool = false) {
 view LockedIngredients(content: Draft<Content>) {
   <h2>"Ingredients"</h2>
   <p class="alert warning" role="status">
-    <Icon name={icons.lock}/>"Someone has reviewed this recipe, so its ingredients are locked."
+    <Icon name={icons.lock}/>
+    "Someone has reviewed this recipe, so its ingredients are locked. To change them, post a new version."
   </p>
   <ul class="locked">
     for ingredient in content.ingredients.filter_map(row => row.value()) {

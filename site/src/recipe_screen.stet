@@ -24,7 +24,7 @@ view RecipeScreen(
   <title>{@dish.content.title}</title>
   <div class="opening"><Introduction dish={@dish}/><Cover course={@dish.content.course}/></div>
   <div class="scoreboard"><Headline dish={@dish}/><ReviewPrompt dish={@dish}/></div>
-  <Improvements found={@dish.findings}/>
+  <Improvements dish={@dish}/>
   <div class="recipe-text">
     <IngredientList dish={@dish}/>
     <MethodSteps dish={@dish}/>
@@ -45,6 +45,12 @@ view Introduction(dish: RecipePage) {
       <li><Icon name={icons.users}/>"Serves {content.servings}"</li>
       <li><Icon name={icons.pen_line}/>"{dish.editor}, {wording.day(dish.posted_at)}"</li>
     </ul>
+    if dish.original is some(original) {
+      <p>"This is a new version of " <a href="/recipes/{original.id}">{original.title}</a> "."</p>
+    }
+    for version in dish.versions {
+      <p>"There's a newer version: " <a href="/recipes/{version.id}">{version.title}</a> "."</p>
+    }
     if dish.may_edit { <div class="row"><EditorMenu dish={dish}/></div> }
   </div>
 }
