@@ -37,3 +37,4 @@
 - “Top rated” goes by the headline rating, but recipes that fewer than 3 cooks have made as written come after the rest. “Needs cooks” starts with those that the fewest have made as written.
 - A search looks for each word in a recipe's title and its ingredients' names.
 - To improve a locked recipe, an editor posts a new version. It starts with no reviews, and the two link to each other.
+- An editor can retire a recipe, and bring it back. A retired one leaves the list and takes no new reviews, but its link works, and its cooks can still edit or withdraw theirs.

@@ -1,7 +1,7 @@
 // Who may do what. Queries and mutations get their rows from these functions, and don't test the
 // user themselves.
 import calls
-import server/backend { User }
+import server/backend { Staff, User }
 import ../share/ratings { Rating }
 import ./roles { Role }
 import ./state { Recipe, Review, State }
@@ -10,7 +10,14 @@ pub fn is_editor(user: User) -> Bool { user.role >= Role.editor.rank() }
 pub fn is_admin(user: User) -> Bool { user.role >= Role.admin.rank() }
 
 // Recipes are published, so even a visitor may read them. The newest comes first.
-pub fn listed_recipes(db: State) -> List<(Text, Recipe)> { db.recipes.all().reversed().to_list() }
+pub fn listed_recipes(db: State) -> List<(Text, Recipe)> {
+  db.recipes.all().reversed().to_list().filter(((_, saved)) => not saved.is_retired)
+}
+
+// Only editors get a list of these, though anyone can follow a link to one.
+pub fn retired_recipes(db: State, _editor: Staff) -> List<(Text, Recipe)> {
+  db.recipes.all().reversed().to_list().filter(((_, saved)) => saved.is_retired)
+}
 
 pub fn recipe(db: State, id: Str) -> Recipe {
   db.recipes.get(id) else fail calls.not_found("That recipe isn't here. It may have been deleted.")
@@ -25,15 +32,23 @@ pub fn versions_of(db: State, id: Str) -> List<(Text, Recipe)> {
   db.recipes.all_with_key(it => it.based_on, id).to_list()
 }
 
-// Returns why this cook may not review the recipe, or none if they may.
-pub fn review_refusal(cook_id: Str, saved: Recipe) -> Text? {
+// Returns why this cook may not review the recipe, or none if they may. One who has a review can
+// always correct it.
+pub fn review_refusal(cook_id: Str, saved: Recipe, has_review: Bool) -> Text? {
   if saved.editor_id == cook_id { return "You posted this recipe, so it's for others to rate." }
+  if saved.is_retired and not has_review {
+    return "This recipe is retired, and takes no new reviews."
+  }
+
   none
 }
 
 pub fn recipe_to_review(db: State, cook_id: Str, id: Str) -> Recipe {
   saved = recipe(db, id)
-  if review_refusal(cook_id, saved) is some(reason) { fail calls.forbidden(reason) }
+  if review_refusal(cook_id, saved, has_review: db.reviews.has((id, cook_id))) is some(reason) {
+    fail calls.forbidden(reason)
+  }
+
   saved
 }
 

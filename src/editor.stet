@@ -3,6 +3,7 @@ import calls { Edit, Seen }
 import server/backend { Staff, Tx }
 import ../share/recipe { Content }
 import ./access
+import ./catalog { Card }
 import ./state { Recipe, State }
 
 export mutation post(_: Staff, edit db: State, edit tx: Tx, content: Content) -> Text {
@@ -60,10 +61,20 @@ export mutation update(
 export mutation delete(_: Staff, edit db: State, id: Text, seen: Seen<Content>) {
   seen.check_unchanged(access.recipe(db, id).content)
   if db.locks.has(id) {
-    fail calls.invalid("Someone has reviewed this recipe, so it can't be deleted.")
+    fail calls.invalid(
+      "Someone has reviewed this recipe, so it can't be deleted. You can retire it."
+    )
   }
 
   db.recipes.remove(id)
+}
+
+export mutation set_retired(_: Staff, edit db: State, id: Text, is_retired: Bool) {
+  db.recipes.put(id, Recipe { ..access.recipe(db, id), is_retired })
+}
+
+export query retired(staff: Staff, db: State) -> List<Card> {
+  access.retired_recipes(db, staff).map(((id, saved)) => catalog.card(db, id, saved))
 }
 
 fn check_ingredients_differ(content: Content) {

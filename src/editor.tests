@@ -195,3 +195,28 @@ test "an editor adopts a change in a new version, which has no reviews" with sce
     expect tab.texts(css(".headline .average")) == ["3.8"] and tab.is_visible("Spiced banana bread")
   })
 }
+
+test "a retired recipe leaves the list and takes no new reviews, until it's brought back"
+    with scenarios, test_tabs {
+  play(() => {
+    (id, ann, bo) = (posted(banana_bread()), joined("ann"), joined("bo"))
+    rate(ann, id, 4, [])
+    tab = signed_in("admin").open_tab("/recipes/{id}")
+    tab.click("Manage")
+    expect not tab.is_visible("Delete recipe")
+    tab.click("Retire recipe")
+    expect bo.send(Server.catalog.list()).items.is_empty()
+    expect not bo.open_tab("/recipes/{id}").is_visible("I made this")
+    cooked: List<recipe.Ingredient> = banana_bread().ingredients
+    adding = Server.reviewing.add(id, Seen.of(cooked), entry(5))
+    expect bo.send(adding) fails e and e.message.contains("is retired")
+    _ = ann.send(Server.reviewing.update(id, Edit.of(entry(4), entry(2))))
+
+    tab.visit("/retired")
+    tab.click("Banana bread")
+    tab.click("Manage")
+    tab.click("Bring back recipe")
+    bo.send(adding)
+    expect bo.send(Server.catalog.list()).items[0].headline.tenths() == 35
+  })
+}

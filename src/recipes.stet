@@ -19,6 +19,7 @@ pub data RecipePage {
   method_revised_at: Moment?,
   original: RecipeLink?,
   versions: List<RecipeLink>,
+  is_retired: Bool,
   is_locked: Bool,
   may_edit: Bool,
   findings: Findings,
@@ -31,6 +32,7 @@ pub data RecipePage {
 export query get(user: User?, db: State, id: Text) -> RecipePage by anyone {
   saved = access.recipe(db, id)
   reader_id = user?.id else ""
+  my_rating = access.own_review(db, reader_id, id)?.rating
   all = access.ratings_of(db, id)
   RecipePage {
     id,
@@ -40,13 +42,14 @@ export query get(user: User?, db: State, id: Text) -> RecipePage by anyone {
     method_revised_at: saved.method_revised_at,
     original: access.original_of(db, saved).map(link_to),
     versions: access.versions_of(db, id).map(link_to),
+    is_retired: saved.is_retired,
     is_locked: db.locks.has(id),
     may_edit: user is some(reader) and access.is_editor(reader),
     findings: findings.of(all),
     spread: spread_of(all),
     review_count: all.size,
-    my_rating: access.own_review(db, reader_id, id)?.rating,
-    review_refusal: access.review_refusal(reader_id, saved),
+    my_rating,
+    review_refusal: access.review_refusal(reader_id, saved, has_review: my_rating is not none),
   }
 }
 

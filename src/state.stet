@@ -17,6 +17,7 @@ pub data Recipe {
   content: Content,
   editor_id: Text,
   posted_at: Moment,
+  is_retired: Bool = false,
   based_on: Text? = none,             // the id of the recipe that this is a new version of
   method_revised_at: Moment? = none,  // when the method was last edited, if that was after a review
 }

@@ -1,7 +1,8 @@
-// The first screen, where people find a recipe.
+// The first screen, where people find a recipe, and the editors' list of retired ones.
 import extra/data_table/pagination { Pagination }
 import ../../share/recipe { Course }
 import ../../src/catalog { Order }
+import ../../src/editor
 import ./layout { WidePage }
 import ./recipe_cards { RecipeCards }
 
@@ -53,4 +54,16 @@ table label_of(order: Order) -> Str {
   :newest      => "Newest"
   :top_rated   => "Top rated"
   :needs_cooks => "Needs cooks"
+}
+
+view RetiredScreen() at "/retired" in WidePage {
+  live cards = await Server.editor.retired()
+
+  <title>"Retired recipes"</title>
+  <hgroup>
+    <h1>"Retired recipes"</h1>
+    <p>"These are off the list and take no new reviews, but their links still work."</p>
+  </hgroup>
+  if @cards.is_empty() { <p class="empty">"No recipe has been retired."</p> }
+  <RecipeCards cards={@cards}/>
 }

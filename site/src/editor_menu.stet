@@ -27,6 +27,9 @@ pub view EditorMenu(dish: RecipePage) {
     view label() { "Manage" <Icon name={icons.chevron_down}/> }
     <menus.MenuLink href="/recipes/{dish.id}/edit">"Edit recipe"</menus.MenuLink>
     <menus.MenuLink href="/recipes/{dish.id}/new-version">"Post a new version"</menus.MenuLink>
+    <menus.MenuItem on.click={Server.editor.set_retired(dish.id, not dish.is_retired)}>
+      if dish.is_retired { "Bring back recipe" } else { "Retire recipe" }
+    </menus.MenuItem>
     if not dish.is_locked {
       <menus.MenuItem on.click={delete()}>"Delete recipe"</menus.MenuItem>
     }

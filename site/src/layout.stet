@@ -60,7 +60,11 @@ view AccountMenu(profile: Profile) {
       <span class="wide-only">{profile.name}</span>
     }
     <menus.MenuLink href="/account">"Your account"</menus.MenuLink>
-    if profile.is_editor { <menus.MenuLink href="/people">"People"</menus.MenuLink> }
+    if profile.is_editor {
+      <menus.MenuLink href="/people">"People"</menus.MenuLink> <menus.MenuLink href="/retired">
+        "Retired recipes"
+      </menus.MenuLink>
+    }
     <menus.MenuItem on.click={Server.sign_out("/")}>"Sign out"</menus.MenuItem>
   </menus.Menu>
 }

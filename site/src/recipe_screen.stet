@@ -37,7 +37,11 @@ view Introduction(dish: RecipePage) {
   content = dish.content
 
   <div class="introduction stack">
-    <p class="eyebrow">{content.course.label}</p>
+    <div class="row">
+      <p class="eyebrow">{content.course.label}</p> if dish.is_retired {
+        <span class="badge warning">"Retired"</span>
+      }
+    </div>
     <h1>{content.title}</h1>
     if not content.summary.is_blank() { <p class="summary">{content.summary}</p> }
     <ul class="facts">
