@@ -4,7 +4,7 @@ import calls
 import server/backend { Staff, User }
 import ../share/ratings { Rating }
 import ./roles { Role }
-import ./state { Recipe, Review, State }
+import ./state { Photo, Recipe, Review, State }
 
 pub fn is_editor(user: User) -> Bool { user.role >= Role.editor.rank() }
 pub fn is_admin(user: User) -> Bool { user.role >= Role.admin.rank() }
@@ -22,6 +22,8 @@ pub fn retired_recipes(db: State, _editor: Staff) -> List<(Text, Recipe)> {
 pub fn recipe(db: State, id: Str) -> Recipe {
   db.recipes.get(id) else fail calls.not_found("That recipe isn't here. It may have been deleted.")
 }
+
+pub fn photo(db: State, recipe_id: Str) -> Photo? { db.recipes.get(recipe_id)?.photo }
 
 pub fn original_of(db: State, saved: Recipe) -> (Text, Recipe)? {
   id = try saved.based_on

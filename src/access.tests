@@ -6,6 +6,7 @@ import ./account { joined, signed_in }
 import ./examples { banana_bread }
 import ./main { play }
 import ./people { invited }
+import ./photos { one_pixel }
 import ./reviewing { entry, rate }
 import ./catalog
 import ./editor { posted }
@@ -19,6 +20,7 @@ test "each route keeps users apart" with scenarios {
     :shared("/_calls/reset/*"),
     :shared("/_calls/catalog/list"),
     :shared("/_calls/recipes/get"),
+    :shared("GET /photos/:id"),
     :shared("/_calls/reviews/list"),
     :shared_input("POST /_calls/reviewing/add", "recipe_id"),
   ])
@@ -60,10 +62,12 @@ fn set_up_users(name: Str) -> Customer {
   rate(user, cards[0].id, 4, [:doubled("sugar")], comment: "Cooked by {name}")
   rate(user, cards[1].id, 3, [])
   rate(leaver, cards[0].id, 4, [])
+  admin.send(Server.photos.set(cards[0].id, one_pixel()))
+  _ = admin.send(Server.editor.post_version(cards[0].id, banana_bread()))
   Customer {
     people: [user],
     staff: [copy admin, copy clerk],  // They may see every user's data.
-    staff_only: ["/_calls/people/*", "/_calls/editor/*"],
+    staff_only: ["/_calls/people/*", "/_calls/editor/*", "/_calls/photos/*"],
     refused: [(signed_out, "/_calls/account/profile"), (clerk, only_for_admins)],
     leavers: [(leaver, admin.new_call(Server.people.set_disabled(leaver_id, true)))],
   }

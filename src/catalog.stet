@@ -12,6 +12,7 @@ pub data Card {
   title: Text,
   course: Course,
   minutes: Int,
+  photo_id: Text?,
   headline: Tally,
   best_change: Trial?,
 }
@@ -49,6 +50,7 @@ pub fn card(db: State, id: Str, saved: Recipe) -> Card {
     title: saved.content.title,
     course: saved.content.course,
     minutes: saved.content.minutes,
+    photo_id: saved.photo?.id,
     headline: found.headline,
     best_change: found.trials.first_where(trial => trial.verdict == :helps),
   }

@@ -14,6 +14,7 @@ pub data StarCount { key stars: Int, cooks: Int }
 pub data RecipePage {
   id: Text,
   content: Content,
+  photo_id: Text?,
   editor: Text,
   posted_at: Moment,
   method_revised_at: Moment?,
@@ -37,6 +38,7 @@ export query get(user: User?, db: State, id: Text) -> RecipePage by anyone {
   RecipePage {
     id,
     content: saved.content,
+    photo_id: saved.photo?.id,
     editor: account.name_of(db, saved.editor_id),
     posted_at: saved.posted_at,
     method_revised_at: saved.method_revised_at,

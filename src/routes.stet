@@ -1,11 +1,13 @@
 // The server's routes.
 import server/backend
 import server/http
+import server/verbs { Verbs }
 import ./account
 import ./account_mail
 import ./catalog
 import ./editor
 import ./people
+import ./photos
 import ./recipes
 import ./reset
 import ./reviewing
@@ -25,10 +27,12 @@ pub fn add(edit router: backend.Router) {
   catalog.add_routes(edit router)
   editor.add_routes(edit router)
   people.add_routes(edit router)
+  photos.add_routes(edit router)
   recipes.add_routes(edit router)
   reset.add_routes(edit router)
   reviewing.add_routes(edit router)
   reviews.add_routes(edit router)
+  router.stream("GET /photos/:id", photos.send)
   backend.add_sign_out(edit router, database)
   router.background(() => account_mail.send_codes(database))
   router.background(() => account_mail.send_links(database))

@@ -1,5 +1,6 @@
 // What the server saves, and the rules that it follows. Rows are held in memory, and each change is
 // synced to a log on disk before the reply is sent.
+import server/backend_uploads { SavedFile }
 import server/members
 import server/saved_state
 import server/store
@@ -13,10 +14,14 @@ import ./roles { Role }
 pub type UserName = Text
   where not it.is_blank() and it.char_count() <= 100, "Enter a name of up to 100 characters."
 
+// Each photo has its own id, so that a page can tell when one has been replaced.
+pub data Photo { id: Text, file: SavedFile }
+
 pub data Recipe {
   content: Content,
   editor_id: Text,
   posted_at: Moment,
+  photo: Photo? = none,
   is_retired: Bool = false,
   based_on: Text? = none,             // the id of the recipe that this is a new version of
   method_revised_at: Moment? = none,  // when the method was last edited, if that was after a review
@@ -75,6 +80,7 @@ pub const store_options: saved_state.Options = saved_state.Options {
 pub State is saved_state.Stored {
   keeps_members = true
   keeps_jobs = true
+  keeps_files = true
   staff_role = Role.editor.rank()  // The lowest rank for an export that takes `Staff`.
 
   // This runs after every change, whichever mutation, job or sign-up made it. If a rule is broken,

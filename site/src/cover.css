@@ -1,4 +1,4 @@
-.cover { width: 100%; aspect-ratio: 16 / 9; border-radius: .75rem }
+.cover { width: 100%; aspect-ratio: 16 / 9; border-radius: .75rem; object-fit: cover }
 
 .cloth {
   --stripe: color-mix(in srgb, var(--dye) 17%, transparent);

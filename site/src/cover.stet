@@ -1,8 +1,16 @@
 import icons { Icon }
 import ../../share/recipe { Course }
 
+pub view Cover(recipe_id: Str, photo_id: Text?, course: Course) {
+  if photo_id is some(version) {
+    <img class="cover" src="/photos/{recipe_id}?version={version}" alt="" loading="lazy"/>
+  } else {
+    <Placeholder course={course}/>
+  }
+}
+
 // A plate on a checked cloth, in the course's color.
-pub view Cover(course: Course) {
+view Placeholder(course: Course) {
   <div class="cover cloth cloth-{course.name}" aria-hidden="true">
     <div class="plate">
       match course {

@@ -5,6 +5,7 @@ import router
 import widgets/dialog
 import widgets/menus
 import ../../src/editor
+import ../../src/photos
 import ../../src/recipes { RecipePage }
 
 pub view EditorMenu(dish: RecipePage) {
@@ -27,6 +28,11 @@ pub view EditorMenu(dish: RecipePage) {
     view label() { "Manage" <Icon name={icons.chevron_down}/> }
     <menus.MenuLink href="/recipes/{dish.id}/edit">"Edit recipe"</menus.MenuLink>
     <menus.MenuLink href="/recipes/{dish.id}/new-version">"Post a new version"</menus.MenuLink>
+    if dish.photo_id is some(photo_id) {
+      <menus.MenuItem on.click={Server.photos.remove(dish.id, photo_id)}>
+        "Remove photo"
+      </menus.MenuItem>
+    }
     <menus.MenuItem on.click={Server.editor.set_retired(dish.id, not dish.is_retired)}>
       if dish.is_retired { "Bring back recipe" } else { "Retire recipe" }
     </menus.MenuItem>

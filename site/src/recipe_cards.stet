@@ -12,7 +12,7 @@ pub view RecipeCards(cards: List<Card>) {
 
 view RecipeCard(card: Card) {
   <li>
-    <Cover course={card.course}/>
+    <Cover recipe_id={card.id} photo_id={card.photo_id} course={card.course}/>
     <p class="eyebrow">"{card.course.label} · {wording.minutes(card.minutes)}"</p>
     <h3><a href="/recipes/{card.id}">{card.title}</a></h3>
     <div class="rating">

@@ -9,6 +9,7 @@ import ./editor_menu { EditorMenu }
 import ./headline { Headline }
 import ./improvements { Improvements }
 import ./layout { WidePage }
+import ./photo_button { PhotoButton }
 import ./recipe_text { IngredientList, MethodSteps }
 import ./review_list { Reviews }
 import ./wording
@@ -22,7 +23,10 @@ view RecipeScreen(
   live listed = await Server.reviews.list(id, @group, @page)
 
   <title>{@dish.content.title}</title>
-  <div class="opening"><Introduction dish={@dish}/><Cover course={@dish.content.course}/></div>
+  <div class="opening">
+    <Introduction dish={@dish}/>
+    <Cover recipe_id={id} photo_id={@dish.photo_id} course={@dish.content.course}/>
+  </div>
   <div class="scoreboard"><Headline dish={@dish}/><ReviewPrompt dish={@dish}/></div>
   <Improvements dish={@dish}/>
   <div class="recipe-text">
@@ -55,7 +59,12 @@ view Introduction(dish: RecipePage) {
     for version in dish.versions {
       <p>"There's a newer version: " <a href="/recipes/{version.id}">{version.title}</a> "."</p>
     }
-    if dish.may_edit { <div class="row"><EditorMenu dish={dish}/></div> }
+    if dish.may_edit {
+      <div class="row">
+        <EditorMenu dish={dish}/>
+        <PhotoButton recipe_id={dish.id} has_photo={dish.photo_id is not none}/>
+      </div>
+    }
   </div>
 }
 

@@ -1,0 +1,40 @@
+import codec
+import test_tabs { css }
+import server/scenarios { anonymous }
+import ./account { joined, signed_in }
+import ./editor { posted }
+import ./examples { banana_bread }
+import ./main { play }
+
+pub fn one_pixel() -> calls.Upload<3_000_000> {
+  png = "iVBORw0KGgoAAAANSUhEUgAAAAEAAAABCAYAAAAfFcSJAAAADUlEQVR42mP8z8DwHwAFBQIAX8jx0gAAAABJRU5ErkJggg=="
+  bytes = codec.from_base64(png) else panic("that's Base64")
+  calls.Upload { client_file_name: "loaf.png", client_content_type: "image/png", bytes }
+}
+
+test "an editor adds a photo that anyone can see, and removes it" with scenarios, test_tabs {
+  play(() => {
+    id = posted(banana_bread())
+    tab = signed_in("admin").open_tab("/recipes/{id}")
+    tab.add_file("loaf.png", "image/png", one_pixel().bytes)
+    tab.type(css("input[type=file]"), "loaf.png")
+    expect test_tabs.becomes_true(30s, () => tab.count(css("img.cover")) == 1)
+    expect anonymous().get("/photos/{id}").header("content-type") == "image/jpeg"
+    tab.click("Manage")
+    tab.click("Remove photo")
+    expect anonymous().get("/photos/{id}").status() == 404
+  })
+}
+
+test "a cook's photo, a file that's no picture and a stale removal are refused" with scenarios {
+  play(() => {
+    (id, admin) = (posted(banana_bread()), signed_in("admin"))
+    expect joined("ann").send(Server.photos.set(id, one_pixel())) fails e and e.kind is :forbidden
+    var script = one_pixel()
+    script.bytes = "<script></script>".bytes
+    expect admin.send(Server.photos.set(id, script)) fails e
+      and e.message.contains("isn't a picture")
+    admin.send(Server.photos.set(id, one_pixel()))
+    expect admin.send(Server.photos.remove(id, "older")) fails e and e.message.contains("replaced")
+  })
+}
