@@ -12,6 +12,7 @@
 - A cook is anyone who has signed in. They can review a recipe, and edit or withdraw their own review.
 - An editor can also post and edit recipes, and invite or disable cooks. Nobody else can change a recipe.
 - An admin can do all that an editor can, and gives out the roles.
+- Nobody else can see or change which recipes a cook has saved.
 - Only editors and admins can see someone's email address.
 
 ### Ratings

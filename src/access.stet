@@ -2,6 +2,7 @@
 // user themselves.
 import calls
 import server/backend { Staff, User }
+import server/private_rows
 import ../share/ratings { Rating }
 import ./roles { Role }
 import ./state { Photo, Recipe, Review, State }
@@ -65,4 +66,21 @@ pub fn ratings_of(db: State, recipe_id: Str) -> List<Rating> {
 
 pub fn own_review(db: State, cook_id: Str, recipe_id: Str) -> Review? {
   db.reviews.get((recipe_id, cook_id))
+}
+
+// Each comes with its recipe's id.
+pub fn own_reviews(db: State, user: User) -> List<(Text, Review)> {
+  db.reviews.all_with_key(it => it.cook, user.id).map(row => (row.key().0, row.value()))
+}
+
+pub fn saved_ids(db: State, user: User) -> List<Text> {
+  claim if not result.is_empty() { db.boxes.row(user.id)?.owner == user.id }
+
+  stored = db.boxes.get(user.id) else return []
+  stored.read(private_rows.read_as(user.id))?.recipe_ids else []
+}
+
+// This leaves out any that has been deleted since.
+pub fn saved_recipes(db: State, user: User) -> List<(Text, Recipe)> {
+  db.recipes.get_all(saved_ids(db, user))
 }

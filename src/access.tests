@@ -4,12 +4,14 @@ import server/scenarios { anonymous }
 import server/two_worlds
 import ./account { joined, signed_in }
 import ./examples { banana_bread }
+import ./kitchen
 import ./main { play }
 import ./people { invited }
 import ./photos { one_pixel }
 import ./reviewing { entry, rate }
 import ./catalog
 import ./editor { posted }
+import ./reviews
 
 // This fails if a user can see or change what's another's, or use what's only for editors. It finds
 // each export by itself, so list here any that's meant for everyone.
@@ -23,6 +25,7 @@ test "each route keeps users apart" with scenarios {
     :shared("GET /photos/:id"),
     :shared("/_calls/reviews/list"),
     :shared_input("POST /_calls/reviewing/add", "recipe_id"),
+    :shared_input("POST /_calls/kitchen/set_saved", "recipe_id"),
   ])
 }
 
@@ -39,9 +42,31 @@ test "only editors can tell what a cook's email address is" with scenarios {
       () => admin.post_call(Server.people.invite("Ann", "ann@example.com", :cook)),
       () => admin.post_call(Server.people.invite("Ann", "amy@example.com", :cook)),
     )
-    rate(bo, id, 4, [])
-    _ = bo.send(Server.reviewing.update(id, Edit.of(entry(4), entry(5))))
+    look_around(bo, id)
   })
+}
+
+test "nobody else can tell which recipes a cook has saved" with scenarios {
+  set_time_limit(5m)
+  two_worlds.run(play, worlds => {
+    (id, ann, (bo, _)) = (posted(banana_bread()), joined("ann"), invited("bo", :admin))
+    _ = worlds.secretly(
+      owner: ann,
+      outsiders: [bo, anonymous()],
+      () => ann.post_call(Server.kitchen.set_saved(id, true)),
+    )
+    look_around(bo, id)
+  })
+}
+
+// These are the calls whose arguments two_worlds can't make up.
+fn look_around(outsider: scenarios.TestClient, id: Str) {
+  rate(outsider, id, 4, [])
+  _ = outsider.send(Server.reviewing.update(id, Edit.of(entry(4), entry(5))))
+  for client in [copy outsider, anonymous()] {
+    _ = client.send(Server.reviews.list(id, :as_written, 1))
+    _ = client.post_call(Server.photos.set(id, one_pixel()))
+  }
 }
 
 // List what a lower role may use after `except`, so that a route that's added later is refused too.

@@ -22,6 +22,7 @@ pub data RecipePage {
   versions: List<RecipeLink>,
   is_retired: Bool,
   is_locked: Bool,
+  is_saved: Bool?,  // This is none for a visitor.
   may_edit: Bool,
   findings: Findings,
   spread: List<StarCount>,
@@ -46,6 +47,7 @@ export query get(user: User?, db: State, id: Text) -> RecipePage by anyone {
     versions: access.versions_of(db, id).map(link_to),
     is_retired: saved.is_retired,
     is_locked: db.locks.has(id),
+    is_saved: user.map(cook => access.saved_ids(db, cook).has(id)),
     may_edit: user is some(reader) and access.is_editor(reader),
     findings: findings.of(all),
     spread: spread_of(all),

@@ -6,6 +6,7 @@ import ./account
 import ./account_mail
 import ./catalog
 import ./editor
+import ./kitchen
 import ./people
 import ./photos
 import ./recipes
@@ -26,6 +27,7 @@ pub fn add(edit router: backend.Router) {
   account.add_routes(edit router)
   catalog.add_routes(edit router)
   editor.add_routes(edit router)
+  kitchen.add_routes(edit router)
   people.add_routes(edit router)
   photos.add_routes(edit router)
   recipes.add_routes(edit router)

@@ -2,6 +2,7 @@
 // synced to a log on disk before the reply is sent.
 import server/backend_uploads { SavedFile }
 import server/members
+import server/private_rows { Private }
 import server/saved_state
 import server/store
 import ../share/changes
@@ -46,11 +47,15 @@ pub ReviewIndexes is store.Indexes<ReviewKey, Review> {
   fn add_keys(edit self, key: ReviewKey, _review: Review) { @cook.add(key.1) }
 }
 
+// The recipes that a cook has saved. Nobody else may see which.
+pub data RecipeBox { recipe_ids: List<Text> }
+
 pub type State {
   // By user id. Show these to others, and not email addresses.
   pub names: store.Table<Text, UserName> = store.Table(),
   pub recipes: store.Table<Text, Recipe, store.InMemory, RecipeIndexes> = store.Table(),  // by id
   pub reviews: store.Table<ReviewKey, Review, store.InMemory, ReviewIndexes> = store.Table(),
+  pub boxes: store.Table<Text, Private<RecipeBox>> = store.Table(),  // by user id
 
   // When each recipe was first reviewed, by its id. A lock outlasts the review that made it.
   pub locks: store.Table<Text, Moment> = store.Table(),
@@ -86,7 +91,7 @@ pub State is saved_state.Stored {
   // This runs after every change, whichever mutation, job or sign-up made it. If a rule is broken,
   // nothing is saved. Each `proved require` says that no mutation can break that rule.
   fn rules(before: State, after: State, edit tx: saved_state.Tx) {
-    State { names, recipes, reviews, locks } = after
+    State { names, recipes, reviews, boxes, locks } = after
 
     only_own_name = names.all_changes(before.names, (member_id, _, _) => member_id == tx.user_id)
     tx.guard_rule(
@@ -119,6 +124,10 @@ pub State is saved_state.Stored {
 
     kept_impartial = tx.keeps_rule("nobody rates a recipe that they posted", not_own_recipe)
     proved require kept_impartial
+
+    only_own_box = boxes.all_changes(before.boxes, (cook_id, _, _) => cook_id == tx.user_id)
+    kept_boxes = tx.keeps_rule("only its cook can change a recipe box", only_own_box)
+    proved require kept_boxes
   }
 
   fn invariants(before: State, after: State, edit checks: saved_state.Checks) {

@@ -87,3 +87,9 @@ test "a review's changes fit its recipe and each other" {
   expect not may_report([:doubled("garlic")])
   expect not may_report([:doubled("sugar"), :left_out("sugar")])
 }
+
+test "only its cook can change a recipe box" {
+  box = Private("ann", RecipeBox { recipe_ids: ["new"] })
+  expect is_allowed("ann", db => db.boxes.put("ann", box))
+  expect not is_allowed("al", Role.admin.rank(), db => db.boxes.put("ann", box))
+}

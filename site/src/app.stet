@@ -6,6 +6,7 @@ import ./layout { NarrowPage }
 import ./account_screen
 import ./catalog_screen
 import ./edit_screen
+import ./kitchen_screen
 import ./people_screen
 import ./post_screen
 import ./recipe_screen

@@ -23,18 +23,7 @@ pub view Layout(children: view()) {
   <div class="shell" class.signed-out={Server.session_ended}>
     <header>
       <a class="brand" href="/"><Icon name={icons.chef_hat}/>"Made It as Written"</a>
-      <nav aria-label="Main">
-        <a href="/" aria-current={if router.segments().is_empty() { "page" }}>
-          <Icon name={icons.book_open}/>
-          "Recipes"
-        </a>
-        if @me?.is_editor == true {
-          <a href="/new" aria-current={if router.segments() is ["new"] { "page" }}>
-            <Icon name={icons.plus}/>
-            "Post a recipe"
-          </a>
-        }
-      </nav>
+      <Navigation me={@me}/>
       <div class="row">
         if @me is some(profile) { <AccountMenu profile={profile}/> } else { <SignInButton/> }
       </div>
@@ -52,6 +41,22 @@ pub view Layout(children: view()) {
 pub view WidePage(children: view()) in Layout { <main class="flow">children()</main> }
 
 pub view NarrowPage(children: view()) in Layout { <main class="flow narrow">children()</main> }
+
+view Navigation(me: Profile?) {
+  <nav aria-label="Main">
+    <a href="/" aria-current={if router.segments().is_empty() { "page" }}>
+      <Icon name={icons.book_open}/>"Recipes"
+    </a>
+    <a href="/kitchen" aria-current={if router.segments() is ["kitchen"] { "page" }}>
+      <Icon name={icons.bookmark}/>"My kitchen"
+    </a>
+    if me?.is_editor == true {
+      <a href="/new" aria-current={if router.segments() is ["new"] { "page" }}>
+        <Icon name={icons.plus}/>"Post a recipe"
+      </a>
+    }
+  </nav>
+}
 
 view AccountMenu(profile: Profile) {
   <menus.Menu aria-label="Account menu" class="ghost">

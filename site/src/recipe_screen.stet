@@ -1,6 +1,7 @@
 // One recipe.
 import icons { Icon }
 import ../../share/ratings { Group }
+import ../../src/kitchen
 import ../../src/recipes { RecipePage }
 import ../../src/reviews
 import ./comparison { Comparison }
@@ -59,13 +60,24 @@ view Introduction(dish: RecipePage) {
     for version in dish.versions {
       <p>"There's a newer version: " <a href="/recipes/{version.id}">{version.title}</a> "."</p>
     }
-    if dish.may_edit {
-      <div class="row">
+    <div class="row">
+      if dish.is_saved is some(is_saved) { <SaveButton recipe_id={dish.id} is_saved={is_saved}/> }
+      if dish.may_edit {
         <EditorMenu dish={dish}/>
         <PhotoButton recipe_id={dish.id} has_photo={dish.photo_id is not none}/>
-      </div>
-    }
+      }
+    </div>
   </div>
+}
+
+view SaveButton(recipe_id: Text, is_saved: Bool) {
+  <button on.click={await Server.kitchen.set_saved(recipe_id, not is_saved)}>
+    if is_saved {
+      <Icon name={icons.bookmark_check}/> "Saved"
+    } else {
+      <Icon name={icons.bookmark}/> "Save"
+    }
+  </button>
 }
 
 view ReviewPrompt(dish: RecipePage) {
