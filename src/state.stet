@@ -104,7 +104,8 @@ pub State is saved_state.Stored {
     proved require kept_by_editor
 
     same_ingredients = recipes.all_changes(before.recipes, (id, old_recipe, new_recipe) => {
-      not locks.has(id) or old_recipe?.content.ingredients == new_recipe?.content.ingredients
+      previous = old_recipe else return true
+      not locks.has(id) or new_recipe?.content.ingredients == previous.content.ingredients
     })
 
     kept_ingredients = tx.keeps_rule("a reviewed recipe keeps its ingredients", same_ingredients)
