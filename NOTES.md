@@ -11,7 +11,7 @@
 - A visitor can read the recipes, their ratings and their reviews, and can change nothing.
 - A cook is anyone who has signed in. They can review a recipe, and edit or withdraw their own review.
 - An editor can also post and edit recipes, and invite or disable cooks. Nobody else can change a recipe.
-- An admin can do all that an editor can, and gives out the roles.
+- An admin can do all that an editor can, gives out the roles, and can remove a review.
 - Nobody else can see or change which recipes a cook has saved.
 - Only editors and admins can see someone's email address.
 
@@ -24,6 +24,7 @@
 ### Reviews
 - A cook counts once for each recipe.
 - Nobody can write or alter a review in someone else's name.
+- Only an admin can remove someone else's review, and the recipe then says how many have been removed.
 - Nobody rates a recipe that they posted.
 - What a review left out, doubled or replaced is one of that recipe's ingredients, and no ingredient is changed twice in one review.
 

@@ -64,7 +64,7 @@ pub fn ratings_of(db: State, recipe_id: Str) -> List<Rating> {
   db.reviews.all().under(recipe_id).map(row => row.value().rating)
 }
 
-pub fn own_review(db: State, cook_id: Str, recipe_id: Str) -> Review? {
+pub fn review_by(db: State, cook_id: Str, recipe_id: Str) -> Review? {
   db.reviews.get((recipe_id, cook_id))
 }
 

@@ -92,8 +92,14 @@ fn set_up_users(name: Str) -> Customer {
   Customer {
     people: [user],
     staff: [copy admin, copy clerk],  // They may see every user's data.
-    staff_only: ["/_calls/people/*", "/_calls/editor/*", "/_calls/photos/*"],
-    refused: [(signed_out, "/_calls/account/profile"), (clerk, only_for_admins)],
+    staff_only: [
+      "/_calls/people/*", "/_calls/editor/*", "/_calls/photos/*", "/_calls/moderation/*",
+    ],
+    refused: [
+      (signed_out, "/_calls/account/profile"),
+      (copy clerk, only_for_admins),
+      (clerk, "/_calls/moderation/*"),
+    ],
     leavers: [(leaver, admin.new_call(Server.people.set_disabled(leaver_id, true)))],
   }
 }

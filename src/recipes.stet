@@ -24,9 +24,11 @@ pub data RecipePage {
   is_locked: Bool,
   is_saved: Bool?,  // This is none for a visitor.
   may_edit: Bool,
+  may_moderate: Bool,
   findings: Findings,
   spread: List<StarCount>,
   review_count: Int,
+  removed_reviews: Int,
   my_rating: Rating?,
   review_refusal: Text?,
 }
@@ -34,7 +36,7 @@ pub data RecipePage {
 export query get(user: User?, db: State, id: Text) -> RecipePage by anyone {
   saved = access.recipe(db, id)
   reader_id = user?.id else ""
-  my_rating = access.own_review(db, reader_id, id)?.rating
+  my_rating = access.review_by(db, reader_id, id)?.rating
   all = access.ratings_of(db, id)
   RecipePage {
     id,
@@ -49,9 +51,11 @@ export query get(user: User?, db: State, id: Text) -> RecipePage by anyone {
     is_locked: db.locks.has(id),
     is_saved: user.map(cook => access.saved_ids(db, cook).has(id)),
     may_edit: user is some(reader) and access.is_editor(reader),
+    may_moderate: user is some(reader) and access.is_admin(reader),
     findings: findings.of(all),
     spread: spread_of(all),
     review_count: all.size,
+    removed_reviews: saved.removed_reviews,
     my_rating,
     review_refusal: access.review_refusal(reader_id, saved, has_review: my_rating is not none),
   }

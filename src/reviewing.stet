@@ -25,7 +25,7 @@ export query sheet(user: User, db: State, recipe_id: Text) -> Sheet {
     title: cooked.content.title,
     ingredients: cooked.content.ingredients,
     earlier: changes_by_others(db, user.id, recipe_id),
-    mine: access.own_review(db, user.id, recipe_id).map(entry_of),
+    mine: access.review_by(db, user.id, recipe_id).map(entry_of),
   }
 }
 
@@ -40,7 +40,7 @@ export mutation add(
   entry: Entry,
 ) {
   cooked = access.recipe_to_review(db, tx.user_id, recipe_id)
-  if access.own_review(db, tx.user_id, recipe_id) is not none {
+  if access.review_by(db, tx.user_id, recipe_id) is not none {
     fail calls.invalid("You've already reviewed this recipe. You can edit that review instead.")
   }
 
@@ -61,7 +61,7 @@ export mutation update(
   change: Edit<Entry>,
 ) -> Entry {
   cooked = access.recipe_to_review(db, tx.user_id, recipe_id)
-  saved = access.own_review(db, tx.user_id, recipe_id)
+  saved = access.review_by(db, tx.user_id, recipe_id)
     else fail calls.not_found("You have no review of this recipe to edit.")
   entry = change.over(entry_of(saved))
   rating =
@@ -72,7 +72,7 @@ export mutation update(
 }
 
 export mutation withdraw(_: User, edit db: State, edit tx: Tx, recipe_id: Text, seen: Seen<Entry>) {
-  saved = access.own_review(db, tx.user_id, recipe_id) else return
+  saved = access.review_by(db, tx.user_id, recipe_id) else return
   seen.check_unchanged(entry_of(saved))
   db.reviews.remove((recipe_id, tx.user_id))
 }

@@ -28,7 +28,7 @@ export query list(db: State, recipe_id: Text, group: Group, page: Int) -> Review
   }
 }
 
-fn shown(db: State, cook_id: Str, saved: Review) -> ShownReview {
+pub fn shown(db: State, cook_id: Str, saved: Review) -> ShownReview {
   ShownReview {
     cook_id,
     cook: account.name_of(db, cook_id),

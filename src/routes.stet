@@ -7,6 +7,7 @@ import ./account_mail
 import ./catalog
 import ./editor
 import ./kitchen
+import ./moderation
 import ./people
 import ./photos
 import ./recipes
@@ -28,6 +29,7 @@ pub fn add(edit router: backend.Router) {
   catalog.add_routes(edit router)
   editor.add_routes(edit router)
   kitchen.add_routes(edit router)
+  moderation.add_routes(edit router)
   people.add_routes(edit router)
   photos.add_routes(edit router)
   recipes.add_routes(edit router)

@@ -24,6 +24,7 @@ pub data Recipe {
   posted_at: Moment,
   photo: Photo? = none,
   is_retired: Bool = false,
+  removed_reviews: Int = 0,           // how many an admin has removed
   based_on: Text? = none,             // the id of the recipe that this is a new version of
   method_revised_at: Moment? = none,  // when the method was last edited, if that was after a review
 }
@@ -67,6 +68,10 @@ pub State is store.Tables
 pub fn State.put_review(edit self, tx: saved_state.Tx, recipe_id: Str, take saved: Review) {
   @reviews.put((recipe_id, tx.user_id), saved)
   if not @locks.has(recipe_id) { @locks.insert(recipe_id, tx.now) }
+}
+
+fn State.removed_from(self, recipe_id: Str) -> Int {
+  @recipes.get(recipe_id)?.removed_reviews else 0
 }
 
 pub const database = saved_state.Database<State>.new()
@@ -115,9 +120,19 @@ pub State is saved_state.Stored {
     kept_locks = tx.keeps_rule("a recipe is never unlocked", stays_locked)
     proved require kept_locks
 
-    only_own_review = reviews.all_changes(before.reviews, (key, _, _) => key.1 == tx.user_id)
+    only_own_review =
+      reviews.all_changes(before.reviews, (key, _, saved) => saved is none or key.1 == tx.user_id)
     kept_authors = tx.keeps_rule("only its cook can write or alter a review", only_own_review)
     proved require kept_authors
+
+    removed_openly = reviews.all_changes(before.reviews, (key, _, saved) => {
+      if saved is not none or key.1 == tx.user_id { return true }
+      tx.role >= Role.admin.rank() and after.removed_from(key.0) > before.removed_from(key.0)
+    })
+
+    kept_removals =
+      tx.keeps_rule("only an admin removes another's review, and it's counted", removed_openly)
+    proved require kept_removals
 
     not_own_recipe = reviews.all_changes(before.reviews, (key, _, saved) => {
       saved is none or recipes.get(key.0)?.editor_id != key.1

@@ -93,3 +93,13 @@ test "only its cook can change a recipe box" {
   expect is_allowed("ann", db => db.boxes.put("ann", box))
   expect not is_allowed("al", Role.admin.rank(), db => db.boxes.put("ann", box))
 }
+
+test "only an admin removes another's review, and it's counted" {
+  (role, removed_reviews) = (each(Role.all), each(0, 1))
+  allowed = is_allowed("al", role.rank(), db => {
+    db.reviews.remove(("old", "ann"))
+    db.recipes.put("old", Recipe { ..posted(), removed_reviews })
+  })
+
+  expect allowed == (role == :admin and removed_reviews == 1)
+}

@@ -35,7 +35,7 @@ view RecipeScreen(
     <MethodSteps dish={@dish}/>
   </div>
   if not @dish.findings.trials.is_empty() { <Comparison found={@dish.findings}/> }
-  <Reviews list={@listed} group={edit @group} page={edit @page}/>
+  <Reviews dish={@dish} list={@listed} group={edit @group} page={edit @page}/>
 }
 
 view Introduction(dish: RecipePage) {

@@ -1,15 +1,24 @@
 // A recipe's reviews, with a tab for each way that they're counted.
 import avatar { Avatar }
+import calls
 import extra/data_table/pagination { Pagination }
+import widgets/dialog
 import widgets/relative_time { RelativeTime }
 import widgets/tabs
 import ../../share/ratings { Group, Rating }
+import ../../src/moderation
+import ../../src/recipes { RecipePage }
 import ../../src/reviews { ReviewList, ShownReview }
 import ./stars { StarRow }
 
-pub view Reviews(list: ReviewList, edit group: Group, edit page: Int) {
+pub view Reviews(dish: RecipePage, list: ReviewList, edit group: Group, edit page: Int) {
   <section id="reviews">
     <h2>"Reviews"</h2>
+    if dish.removed_reviews > 0 {
+      <p class="muted">
+        "An admin has removed {dish.removed_reviews.with_noun("review", "reviews")} of this recipe."
+      </p>
+    }
     <tabs.Tabs
       id="groups"
       aria-label="Kinds of review"
@@ -26,7 +35,11 @@ pub view Reviews(list: ReviewList, edit group: Group, edit page: Int) {
       <p class="muted">{how_counted(@group)}</p>
       if list.page.items.is_empty() { <p class="empty">"There are no such reviews yet."</p> }
       <ul class="reviews">
-        for shown in list.page.items { <ReviewItem shown={shown}/> }
+        for shown in list.page.items {
+          <ReviewItem shown={shown}>
+            if dish.may_moderate { <RemoveButton recipe_id={dish.id} shown={shown}/> }
+          </ReviewItem>
+        }
       </ul>
       if list.page.last > 1 {
         <Pagination page={list.page.number} page_count={list.page.last} on.change={@page = value}/>
@@ -47,18 +60,45 @@ table how_counted(group: Group) -> Str {
   :several_changes => "These cooks changed several things, so their stars count toward no rating."
 }
 
-view ReviewItem(shown: ShownReview) {
+view ReviewItem(shown: ShownReview, children: view()) {
   <li>
     <Avatar name={shown.cook}/>
     <div class="stack">
       <div class="row">
         <strong>{shown.cook}</strong>
         <small class="muted"><RelativeTime at={shown.written_at} is_past={true}/></small>
+        children()
       </div>
       <RatingLine rating={shown.rating}/>
       if not shown.comment.is_blank() { <p class="comment">{shown.comment.trim()}</p> }
     </div>
   </li>
+}
+
+view RemoveButton(recipe_id: Text, shown: ShownReview) {
+  live decision = calls.deciding_on(shown)
+
+  action remove() {
+    skip if running
+
+    is_sure = await dialog.confirm(
+      "Remove the review by {shown.cook}?",
+      detail: "This is for spam and abuse. Readers will be told that a review was removed.",
+      accept: "Remove it",
+      is_destructive: true,
+    )
+    if is_sure {
+      await Server.moderation.remove_review(recipe_id, @decision.seen)
+    }
+  }
+
+  <button
+    class="ghost small end"
+    aria-label="Remove the review by {shown.cook}"
+    on.click={remove()}
+  >
+    "Remove"
+  </button>
 }
 
 pub view RatingLine(rating: Rating) {

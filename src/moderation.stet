@@ -1,0 +1,25 @@
+// Anyone can join and reviews are public, so an admin has to be able to remove spam and abuse. The
+// recipe then says how many have been removed, so that its rating can't be quietly groomed.
+import calls { Seen }
+import server/backend { Staff, Tx }
+import ./access
+import ./reviews { ShownReview }
+import ./roles
+import ./state { State }
+
+export mutation remove_review(
+  _: Staff,
+  edit db: State,
+  edit tx: Tx,
+  recipe_id: Text,
+  seen: Seen<ShownReview>,
+) {
+  roles.check_at_least(tx.role, :admin)
+  cook_id = seen.value.cook_id
+  saved = access.review_by(db, cook_id, recipe_id) else return
+  seen.check_unchanged(reviews.shown(db, cook_id, saved))
+  var reviewed = access.recipe(db, recipe_id)
+  reviewed.removed_reviews += 1
+  db.recipes.put(recipe_id, reviewed)
+  db.reviews.remove((recipe_id, cook_id))
+}
