@@ -15,7 +15,7 @@
 main { overflow-wrap: anywhere }
 h1 { font-size: 2rem }
 h2 { font-family: var(--font-heading); font-size: 1.6rem }
-main form { max-width: none }
+main form, main .alert { max-width: none }
 
 .eyebrow + h1 { margin-top: .25rem }
 

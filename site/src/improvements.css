@@ -1,3 +1,5 @@
+.heading { justify-content: space-between }
+
 .improvements {
   display: grid;
   grid-template-columns: repeat(auto-fill, minmax(min(100%, 24rem), 1fr));

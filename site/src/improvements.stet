@@ -10,10 +10,10 @@ pub view Improvements(dish: RecipePage) {
   helpful = found.trials.filter(trial => trial.verdict == :helps)
 
   <div class="stack">
-    <div class="row">
+    <div class="row heading">
       <h2>"Changes that seem to help"</h2>
       if not found.trials.is_empty() {
-        <a class="end" href="#comparison">"Compare every change"</a>
+        <a href="#comparison">"Compare every change"</a>
       }
     </div>
     if helpful.is_empty() {
@@ -35,6 +35,9 @@ pub view Improvements(dish: RecipePage) {
           </Improvement>
         }
       </ul>
+      if helpful.size > 1 {
+        <small class="muted">"Each was tried on its own, so they may not work together."</small>
+      }
     }
   </div>
 }

@@ -17,7 +17,7 @@ h1 { font-size: clamp(2rem, 5vw, 2.9rem); line-height: 1.1 }
   gap: 1.25rem 3rem;
   padding: clamp(1rem, 3vw, 1.75rem);
   border: 1px solid var(--border);
-  margin-block: .75rem 1rem;
+  margin-block: 1.5rem 2rem;
   border-radius: 1rem;
   background: var(--paper);
 }
@@ -28,7 +28,7 @@ h1 { font-size: clamp(2rem, 5vw, 2.9rem); line-height: 1.1 }
   display: grid;
   grid-template-columns: minmax(0, 2fr) minmax(0, 3fr);
   gap: 2rem 3.5rem;
-  margin-top: 1.75rem;
+  margin-top: 2.5rem;
 }
 
 @media (max-width: 50rem) {

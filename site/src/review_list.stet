@@ -1,6 +1,7 @@
 // A recipe's reviews, with a tab for each way that they're counted.
 import avatar { Avatar }
 import calls
+import icons { Icon }
 import extra/data_table/pagination { Pagination }
 import widgets/dialog
 import widgets/relative_time { RelativeTime }
@@ -104,7 +105,9 @@ view RemoveButton(recipe_id: Text, shown: ShownReview) {
 pub view RatingLine(rating: Rating) {
   <div class="row">
     <StarRow tenths={rating.stars * 10}/>
-    if rating.changes.is_empty() { <span class="badge primary">"Made it as written"</span> }
+    if rating.changes.is_empty() {
+      <span class="badge success"><Icon name={icons.check}/>"Made it as written"</span>
+    }
     for change in rating.changes key change { <span class="badge">{change.label()}</span> }
   </div>
 }
