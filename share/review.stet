@@ -4,8 +4,8 @@ import ./ratings { Stars }
 
 pub type Comment = Text where it.char_count() <= 2_000, "Keep your comment to 2,000 characters."
 
-pub type SomeChanges = List<Change>
-  where 1 <= it.size <= 80, "Tick what you changed: at least one thing, and at most 80."
+pub type FewChanges = List<Change> where it.size <= 80, "Tick no more than 80 changes."
+pub type SomeChanges = FewChanges where it.size >= 1, "Tick what you changed."
 
 // A cook has to say which it was, so that nobody enters the headline rating by skipping a question.
 pub type Cooking = as_written | changed(SomeChanges)

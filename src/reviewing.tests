@@ -185,3 +185,13 @@ test "ticks survive a reload, and a lost reply posts the review once" with scena
     expect review_by(ann, id) == entry(4, [:doubled("sugar"), replacing("walnuts", "pecans")])
   })
 }
+
+test "the reminder to tick a change goes once one is ticked" with scenarios, test_tabs {
+  play(() => {
+    tab = begin_review(joined("ann"), posted(banana_bread()), "I changed something")
+    tab.click("Post review")
+    expect tab.texts(css(".field-error")) == ["Tick what you changed."]
+    tab.click("Doubled the sugar")
+    expect tab.count(css(".field-error")) == 0
+  })
+}

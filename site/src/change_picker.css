@@ -1,3 +1,5 @@
+.picker { gap: 0 }
+
 .line {
   display: grid;
   grid-template-columns: 11rem minmax(0, 1fr);

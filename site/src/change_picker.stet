@@ -24,7 +24,7 @@ pub view ChangePicker(edit entry: Draft<Entry>, sheet: Sheet, on.ask: Question) 
   // Until the first review is in, the editor may remove an ingredient that has been ticked here.
   live orphans = ticked(@entry).filter(change => not changes.fit([change], sheet.ingredients))
 
-  <div tabindex="-1" form-part={edit @entry.cooking.changed}>
+  <fieldset class="picker" aria-label="What you changed">
     for change in @orphans key change {
       <ChangeRow
         entry={edit @entry}
@@ -58,7 +58,7 @@ pub view ChangePicker(edit entry: Draft<Entry>, sheet: Sheet, on.ask: Question) 
         <Icon name={icons.plus}/>"Something else…"
       </button>
     </ChangeRow>
-  </div>
+  </fieldset>
 }
 
 fn offered_for(name: Food, known: [Change]) -> List<Change> {
@@ -82,6 +82,7 @@ view ChangeBox(edit entry: Draft<Entry>, change: Change) {
   <label class="tick">
     <input
       type="checkbox"
+      form-part={edit @entry.cooking.changed}
       aria-label={change.label()}
       checked={ticked(@entry).has(change)}
       on.change={if checked { tick(edit @entry, change) } else { untick() }}
