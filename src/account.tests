@@ -81,3 +81,15 @@ test "nobody joins without the code that was mailed to their address" with scena
     expect anonymous().send(Server.account.sign_in("bo@example.com", "a-password")) fails _
   })
 }
+
+test "a visitor joins, and changes the name that others see" with scenarios, test_tabs {
+  play(() => {
+    tab = open_tab("/")
+    tab.click("Sign in or join")
+    join_by_form(tab, "ann")
+    tab.visit("/account")
+    tab.type("Name", "Ann Lee")
+    tab.click("Change name")
+    expect tab.is_visible("Your reviews are signed Ann Lee.")
+  })
+}

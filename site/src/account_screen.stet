@@ -1,4 +1,5 @@
 // A user's own account.
+import editing { Draft }
 import ../../src/account
 import ./layout { Field, NarrowPage }
 
@@ -8,6 +9,7 @@ view AccountScreen() at "/account" in NarrowPage {
 
   <title>"Your account"</title>
   <hgroup><h1>"Your account"</h1><p>"Your reviews are signed {@profile.name}."</p></hgroup>
+  <NameForm name={account.UserName(@profile.name)}/>
   <form
     class="card"
     on.submit={
@@ -35,5 +37,14 @@ view AccountScreen() at "/account" in NarrowPage {
     <p role="status">
       if @is_changed { "Your password has been changed." }
     </p>
+  </form>
+}
+
+view NameForm(name: account.UserName) {
+  var draft = Draft.of(name)
+
+  <form class="card" edits={edit @draft} key={1} on.submit={await Server.account.rename(form)}>
+    <Field label="Name" value={edit @draft} required autocomplete="name"/>
+    <button>"Change name"</button>
   </form>
 }
