@@ -1,9 +1,10 @@
-import calls { Edit }
+import calls { Edit, Seen }
 import server/access_test { Customer }
-import server/scenarios { anonymous }
+import server/request_search
+import server/scenarios { TestClient, anonymous }
 import server/two_worlds
 import ./account { joined, signed_in }
-import ./examples { banana_bread }
+import ./examples { banana_bread, lentil_soup }
 import ./kitchen
 import ./main { play }
 import ./people { invited }
@@ -29,7 +30,12 @@ test "each route keeps users apart" with scenarios {
   ])
 }
 
-// The test above lets a `:shared` route send anything. This one plays a scene twice, changing only
+test "no request breaks a rule or panics" (seed: request_search.Seed) with scenarios {
+  set_time_limit(10m)
+  request_search.run(play, seed, set_up_users)
+}
+
+// The first test lets a `:shared` route send anything. This one plays a scene twice, changing only
 // a secret, and fails if any route then sends an outsider something different.
 test "only editors can tell what a cook's email address is" with scenarios {
   set_time_limit(5m)
@@ -60,7 +66,7 @@ test "nobody else can tell which recipes a cook has saved" with scenarios {
 }
 
 // These are the calls whose arguments two_worlds can't make up.
-fn look_around(outsider: scenarios.TestClient, id: Str) {
+fn look_around(outsider: TestClient, id: Str) {
   rate(outsider, id, 4, [])
   _ = outsider.send(Server.reviewing.update(id, Edit.of(entry(4), entry(5))))
   for client in [copy outsider, anonymous()] {
@@ -82,13 +88,7 @@ fn set_up_users(name: Str) -> Customer {
   expect signed_out.post("/_calls/sign_out", "").status() == 204
   ((clerk, _), (leaver, leaver_id)) =
     (invited("clerk-{name}", :editor), invited("left-{name}", :editor))
-  for _ in 0..3 { _ = posted(banana_bread()) }
-  cards = user.send(Server.catalog.list()).items
-  rate(user, cards[0].id, 4, [:doubled("sugar")], comment: "Cooked by {name}")
-  rate(user, cards[1].id, 3, [])
-  rate(leaver, cards[0].id, 4, [])
-  admin.send(Server.photos.set(cards[0].id, one_pixel()))
-  _ = admin.send(Server.editor.post_version(cards[0].id, banana_bread()))
+  use_everything(name, user, leaver, admin)
   Customer {
     people: [user],
     staff: [copy admin, copy clerk],  // They may see every user's data.
@@ -102,4 +102,19 @@ fn set_up_users(name: Str) -> Customer {
     ],
     leavers: [(leaver, admin.new_call(Server.people.set_disabled(leaver_id, true)))],
   }
+}
+
+// The tests above copy these calls, and vary them.
+fn use_everything(name: Str, cook: TestClient, other_cook: TestClient, admin: TestClient) {
+  mistake = posted(banana_bread())
+  _ = admin.send(Server.editor.update(mistake, Edit.of(banana_bread(), lentil_soup())))
+  admin.send(Server.editor.delete(mistake, Seen.of(lentil_soup())))
+
+  for _ in 0..3 { _ = posted(banana_bread()) }
+  cards = cook.send(Server.catalog.list()).items
+  rate(cook, cards[0].id, 4, [:doubled("sugar")], comment: "Cooked by {name}")
+  rate(cook, cards[1].id, 3, [])
+  rate(other_cook, cards[0].id, 4, [])
+  admin.send(Server.photos.set(cards[0].id, one_pixel()))
+  _ = admin.send(Server.editor.post_version(cards[0].id, banana_bread()))
 }

@@ -1,3 +1,4 @@
+import tasks
 import test_tabs { BrowserTab, css, open_tab }
 import server/scenarios { TestClient, anonymous }
 import ../share/changes { replacing }
@@ -6,6 +7,7 @@ import ./account { joined, sign_in_by_form, signed_in }
 import ./editor { posted }
 import ./examples { banana_bread }
 import ./main { play }
+import ./recipes
 
 pub fn entry(stars: Stars, made: List<Change> = [], comment: Text = "") -> Entry {
   Entry { stars, cooking: if made.is_empty() { :as_written } else { :changed(made) }, comment }
@@ -77,6 +79,36 @@ test "a change that's typed again joins the earlier cook's, and the commonest co
     rate(joined("bo"), id, 4, [replacing("butter", "Olive Oil")])
     expect cy.send(Server.reviewing.sheet(id)).earlier
       == [replacing("butter", "olive oil"), :doubled("sugar")]
+  })
+}
+
+test "cooks who add the same new change at once are counted together, and once each"
+    with scenarios {
+  play(() => {
+    id = posted(banana_bread())
+    cooked: List<Ingredient> = banana_bread().ingredients
+    posts = [("ann", "pecans"), ("bo", "Pecans"), ("cy", "PECANS ")].map(((name, nuts)) => {
+      joined(name)
+        .new_call(Server.reviewing.add(id, Seen.of(cooked), entry(5, [replacing("walnuts", nuts)])))
+    })
+
+    _ = tasks.map(posts + posts, call => call.send())
+    scenarios.power_loss()
+    scenarios.start([])
+    found = anonymous().send(Server.recipes.get(id)).findings
+    expect found.headline.cooks == 0 and found.trials.map(trial => trial.tally.cooks) == [3]
+  })
+}
+
+test "a caller can't send impossible stars, or an empty list of changes" with scenarios {
+  play(() => {
+    (id, ann) = (posted(banana_bread()), joined("ann"))
+    cooked: List<Ingredient> = banana_bread().ingredients
+    valid = ann.new_call(Server.reviewing.add(id, Seen.of(cooked), entry(4, [:other("Iced")]))).body
+    (part, forged) =
+      each((`"stars":4`, `"stars":6`), (`"stars":4`, `"stars":0`), (`{"other":"Iced"}`, ""))
+    expect ann.post("/_calls/reviewing/add", valid.replace(part, forged)).status() == 400
+    expect ann.post("/_calls/reviewing/add", valid).status() == 200
   })
 }
 
