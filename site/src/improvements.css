@@ -10,14 +10,16 @@
 
 li {
   display: flex;
+  flex-wrap: wrap;
   align-items: center;
-  gap: 1rem;
+  gap: .5rem 1rem;
   margin: 0;
   padding: 1rem 1.25rem;
   border-radius: .75rem;
   background: var(--success-soft);
 }
 
+li > div { flex: 1 1 11rem }
 h3 { font: 600 1.05rem var(--font-sans) }
 p { font-size: .9rem; color: var(--muted-foreground) }
 .adopt { flex: none; margin-inline-start: auto; background: var(--paper) }
