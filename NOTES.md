@@ -40,3 +40,5 @@
 - A search looks for each word in a recipe's title and its ingredients' names.
 - To improve a locked recipe, an editor posts a new version. It starts with no reviews, and the two link to each other.
 - An editor can retire a recipe, and bring it back. A retired one leaves the list and takes no new reviews, but its link works, and its cooks can still edit or withdraw theirs.
+- A disabled cook's reviews still count, until an admin removes them.
+- The page shrinks a recipe's photo to 1,200 pixels before it's sent, which also drops any record of where it was taken.

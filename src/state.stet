@@ -48,7 +48,7 @@ pub ReviewIndexes is store.Indexes<ReviewKey, Review> {
   fn add_keys(edit self, key: ReviewKey, _review: Review) { @cook.add(key.1) }
 }
 
-// The recipes that a cook has saved. Nobody else may see which.
+// The recipes that a cook has saved, in that order. Nobody else may see which.
 pub data RecipeBox { recipe_ids: List<Text> }
 
 pub type State {

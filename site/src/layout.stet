@@ -66,9 +66,8 @@ view AccountMenu(profile: Profile) {
     }
     <menus.MenuLink href="/account">"Your account"</menus.MenuLink>
     if profile.is_editor {
-      <menus.MenuLink href="/people">"People"</menus.MenuLink> <menus.MenuLink href="/retired">
-        "Retired recipes"
-      </menus.MenuLink>
+      <menus.MenuLink href="/people">"People"</menus.MenuLink>
+      <menus.MenuLink href="/retired">"Retired recipes"</menus.MenuLink>
     }
     <menus.MenuItem on.click={Server.sign_out("/")}>"Sign out"</menus.MenuItem>
   </menus.Menu>

@@ -43,7 +43,8 @@ view Introduction(dish: RecipePage) {
 
   <div class="introduction stack">
     <div class="row">
-      <p class="eyebrow">{content.course.label}</p> if dish.is_retired {
+      <p class="eyebrow">{content.course.label}</p>
+      if dish.is_retired {
         <span class="badge warning">"Retired"</span>
       }
     </div>

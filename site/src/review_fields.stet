@@ -22,7 +22,8 @@ pub view ReviewFields(edit entry: Draft<Entry>, sheet: Sheet, on.ask: Question) 
         <input
           type="radio"
           aria-label="I made it as written"
-          name="cooking" value="as_written"
+          name="cooking"
+          value="as_written"
           checked={edit @entry.cooking}
         />
         <span>
@@ -33,7 +34,8 @@ pub view ReviewFields(edit entry: Draft<Entry>, sheet: Sheet, on.ask: Question) 
         <input
           type="radio"
           aria-label="I changed something"
-          name="cooking" value="changed"
+          name="cooking"
+          value="changed"
           checked={edit @entry.cooking}
         />
         <span>
@@ -78,7 +80,8 @@ view StarPicker(edit entry: Draft<Entry>) {
           <input
             type="radio"
             aria-label={stars.with_noun("star", "stars")}
-            name="stars" value="{stars}"
+            name="stars"
+            value="{stars}"
             checked={edit @entry.stars}
           />
           <span aria-hidden="true">"★"</span>
