@@ -17,6 +17,16 @@ pub fn of(all: [Rating]) -> Findings {
     }
   }
 
+  // A change is listed just once, and only if someone made it alone.
+  claim every trial in result.trials { trial.tally.cooks >= 1 }
+  claim every j in 0..result.trials.size {
+    every i in 0..j { result.trials[i].change != result.trials[j].change }
+  }
+
+  claim every j in 0..result.trials.size {
+    every i in 0..j { may_precede(result.trials[i], result.trials[j]) }
+  }
+
   headline = tally_with(all, [])
   var trials = single_changes(all).map(change => trial_of(all, change, headline))
   trials.sort_by(trial => (Int(trial.verdict), -(trial.tally.tenths() else 0), -trial.tally.cooks))
@@ -26,6 +36,12 @@ pub fn of(all: [Rating]) -> Findings {
 spec fn is_fair(trial: Trial, all: [Rating], headline: Tally) -> Bool {
   is_tally_of(trial.tally, all.filter(rating => made_only(rating, trial.change)))
     and trial.verdict == verdict(trial.tally, headline)
+}
+
+// The changes that seem to help come first, with the best rated at their head.
+spec fn may_precede(first: Trial, second: Trial) -> Bool {
+  second.verdict != :helps
+    or (first.verdict == :helps and (first.tally.tenths() else 0) >= (second.tally.tenths() else 0))
 }
 
 spec fn made_only(rating: Rating, change: Change) -> Bool {
@@ -87,6 +103,14 @@ fn trial_of(all: [Rating], change: Change, headline: Tally) -> Trial {
 fn single_changes(all: [Rating]) -> List<Change> {
   claim every rating in all {
     if rating.changes.size == 1 { result.has(rating.changes[0]) }
+  }
+
+  claim every change in result {
+    any rating in all { made_only(rating, change) }
+  }
+
+  claim every j in 0..result.size {
+    every i in 0..j { result[i] != result[j] }
   }
 
   var found = List<Change>()

@@ -35,3 +35,16 @@ test "a review with several changes makes no difference to the findings" (
   all = picks.map(pick => Rating { stars: pick.0, changes: choices[pick.1 % 4] })
   expect of(rated([stars], [fried, no_egg]) + all) == of(all)
 }
+
+test "a change is listed once, and only if someone made it alone" {
+  all = rated([5], [no_egg])
+    + rated([5, 5, 5], [fried, no_salt])
+    + rated([3], [])
+    + rated([2], [no_egg])
+  expect of(all).trials.map(trial => (trial.change, trial.tally.cooks)) == [(no_egg, 2)]
+}
+
+test "of two changes with the same rating, the one that more cooks made comes first" {
+  all = rated([5, 5, 5], [fried]) + rated([5, 5, 5, 5], [no_egg]) + rated([3, 3, 3], [])
+  expect of(all).trials.map(trial => trial.change) == [no_egg, fried]
+}
