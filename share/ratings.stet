@@ -9,6 +9,9 @@ pub data Rating { stars: Stars, changes: List<Change> }
 pub type Group = as_written | one_change | several_changes
 
 pub fn Rating.group(self) -> Group {
+  claim (result == :as_written) == (@changes.size == 0)
+  claim (result == :one_change) == (@changes.size == 1)
+
   match @changes.size {
     0 => :as_written
     1 => :one_change
@@ -29,7 +32,12 @@ pub fn Tally.tenths(self) -> Int? {
 }
 
 // This compares the rounded averages, so that a reader can check it against the figures shown.
-pub fn Tally.lead_over(self, other: Tally) -> Int? { (try @tenths()) - (try other.tenths()) }
+pub fn Tally.lead_over(self, other: Tally) -> Int? {
+  claim (result is none) == (@cooks == 0 or other.cooks == 0)
+  claim if result is some(lead) { (other.tenths() else 0) + lead == (@tenths() else 0) }
+
+  (try @tenths()) - (try other.tenths())
+}
 
 // A verdict needs this many cooks on each side, and averages that are this many tenths apart.
 pub const min_cooks = 3

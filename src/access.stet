@@ -5,7 +5,7 @@ import server/backend { Staff, User }
 import server/private_rows
 import ../share/ratings { Rating }
 import ./roles { Role }
-import ./state { Photo, Recipe, Review, State }
+import ./state { Photo, Recipe, Review, ReviewKey, State }
 
 pub fn is_editor(user: User) -> Bool { user.role >= Role.editor.rank() }
 pub fn is_admin(user: User) -> Bool { user.role >= Role.admin.rank() }
@@ -55,13 +55,30 @@ pub fn recipe_to_review(db: State, cook_id: Str, id: Str) -> Recipe {
   saved
 }
 
-// Reviews are published too. Each comes with its cook's id.
+// Reviews are published too.
+fn review_rows(db: State, recipe_id: Str) -> List<(ReviewKey, Review)> {
+  claim identical(result, db.saved_reviews(recipe_id))
+
+  rows = db.reviews.all().under(recipe_id).to_list()
+  // The two lists have the same rows, and each is in the order of their keys.
+  proof same_members_sorted(rows, db.saved_reviews(recipe_id), (a, b) => a.0 < b.0)
+  rows
+}
+
+// Each comes with its cook's id.
 pub fn reviews_of(db: State, recipe_id: Str) -> List<(Text, Review)> {
-  db.reviews.all().under(recipe_id).map(row => (row.key().1, row.value()))
+  claim result == db.saved_reviews(recipe_id).map(row => (row.0.1, row.1))
+
+  review_rows(db, recipe_id).map(((key, saved)) => (key.1, saved))
 }
 
 pub fn ratings_of(db: State, recipe_id: Str) -> List<Rating> {
-  db.reviews.all().under(recipe_id).map(row => row.value().rating)
+  claim result == db.saved_ratings(recipe_id)
+
+  // The list of recipes reads every review, so this moves each rating where `map` would copy it.
+  var found = List<Rating>()
+  for (_, saved) in take review_rows(db, recipe_id) { found.push(take saved.rating) }
+  found
 }
 
 pub fn review_by(db: State, cook_id: Str, recipe_id: Str) -> Review? {

@@ -28,6 +28,8 @@ export query list(
   order: Order = :newest,
   page: Int = 1,
 ) -> Paged<Card> by anyone {
+  claim succeeds and every shown in result.items { is_accurate(shown, db) }
+
   var cards = access.listed_recipes(db)
     .filter(
       ((_, saved)) => (course is none or course == saved.content.course)
@@ -44,7 +46,12 @@ export query list(
 }
 
 pub fn card(db: State, id: Str, saved: Recipe) -> Card {
+  claim result.id == id and result.title == saved.content.title
+  claim is_accurate(result, db)
+
   found = findings.of(access.ratings_of(db, id))
+  best_change = found.trials.first_where(trial => trial.verdict == :helps)
+  proof findings.first_that_helps_is_best(found, db.saved_ratings(id))
   Card {
     id,
     title: saved.content.title,
@@ -52,8 +59,15 @@ pub fn card(db: State, id: Str, saved: Recipe) -> Card {
     minutes: saved.content.minutes,
     photo_id: saved.photo?.id,
     headline: found.headline,
-    best_change: found.trials.first_where(trial => trial.verdict == :helps),
+    best_change,
   }
+}
+
+// A card has its own recipe's headline rating, and the best of the changes that seem to help it.
+pub spec fn is_accurate(shown: Card, db: State) -> Bool {
+  all = db.saved_ratings(shown.id)
+  findings.is_headline(shown.headline, all)
+    and findings.is_best(shown.best_change, all, shown.headline)
 }
 
 // Each word has to be in the title or in an ingredient's name.

@@ -74,6 +74,8 @@ export mutation set_retired(_: Staff, edit db: State, id: Text, is_retired: Bool
 }
 
 export query retired(staff: Staff, db: State) -> List<Card> {
+  claim succeeds and every card in result { catalog.is_accurate(card, db) }
+
   access.retired_recipes(db, staff).map(((id, saved)) => catalog.card(db, id, saved))
 }
 

@@ -9,23 +9,9 @@ pub data Trial { change: Change, tally: Tally, verdict: Verdict }
 pub data Findings { headline: Tally, trials: List<Trial> }
 
 pub fn of(all: [Rating]) -> Findings {
-  claim is_tally_of(result.headline, all.filter(rating => rating.changes.size == 0))
-  claim every trial in result.trials { is_fair(trial, all, result.headline) }
-  claim every rating in all {
-    if rating.changes.size == 1 {
-      any trial in result.trials { trial.change == rating.changes[0] }
-    }
-  }
-
-  // A change is listed just once, and only if someone made it alone.
-  claim every trial in result.trials { trial.tally.cooks >= 1 }
-  claim every j in 0..result.trials.size {
-    every i in 0..j { result.trials[i].change != result.trials[j].change }
-  }
-
-  claim every j in 0..result.trials.size {
-    every i in 0..j { may_precede(result.trials[i], result.trials[j]) }
-  }
+  claim is_headline(result.headline, all)
+  claim are_trials(result.trials, all, result.headline)
+  claim are_in_order(result.trials)
 
   headline = tally_with(all, [])
   var trials = single_changes(all).map(change => trial_of(all, change, headline))
@@ -33,15 +19,47 @@ pub fn of(all: [Rating]) -> Findings {
   Findings { headline, trials }
 }
 
-spec fn is_fair(trial: Trial, all: [Rating], headline: Tally) -> Bool {
-  is_tally_of(trial.tally, all.filter(rating => made_only(rating, trial.change)))
-    and trial.verdict == verdict(trial.tally, headline)
+pub spec fn is_headline(tally: Tally, all: [Rating]) -> Bool {
+  is_tally_of(tally, all.filter(rating => rating.changes.size == 0))
+}
+
+// A change is listed if someone made it alone, and only then, and just once.
+pub spec fn are_trials(trials: [Trial], all: [Rating], headline: Tally) -> Bool {
+  are_fair = every trial in trials { is_fair(trial, all, headline) and trial.tally.cooks >= 1 }
+  are_complete = every rating in all {
+    if rating.changes.size == 1 { any trial in trials { trial.change == rating.changes[0] } }
+  }
+
+  are_distinct = every j in 0..trials.size { every i in 0..j { trials[i].change != trials[j].change } }
+  are_fair and are_complete and are_distinct
 }
 
 // The changes that seem to help come first, with the best rated at their head.
-spec fn may_precede(first: Trial, second: Trial) -> Bool {
-  second.verdict != :helps
-    or (first.verdict == :helps and (first.tally.tenths() else 0) >= (second.tally.tenths() else 0))
+pub spec fn are_in_order(trials: [Trial]) -> Bool {
+  every j in 0..trials.size {
+    every i in 0..j {
+      if trials[j].verdict == :helps { helps_as_much(trials[i], trials[j]) }
+    }
+  }
+}
+
+// Of all the changes that seem to help, `best` is rated highest. It's none only if none does.
+pub spec fn is_best(best: Trial?, all: [Rating], headline: Tally) -> Bool {
+  is_helpful = if best is some(trial) { trial.verdict == :helps and is_fair(trial, all, headline) }
+  is_helpful and every other: Trial {
+    if other.verdict == :helps and is_fair(other, all, headline) {
+      best is some(trial) and helps_as_much(trial, other)
+    }
+  }
+}
+
+spec fn helps_as_much(trial: Trial, other: Trial) -> Bool {
+  trial.verdict == :helps and (trial.tally.tenths() else 0) >= (other.tally.tenths() else 0)
+}
+
+pub spec fn is_fair(trial: Trial, all: [Rating], headline: Tally) -> Bool {
+  is_tally_of(trial.tally, all.filter(rating => made_only(rating, trial.change)))
+    and trial.verdict == verdict(trial.tally, headline)
 }
 
 spec fn made_only(rating: Rating, change: Change) -> Bool {
@@ -77,6 +95,19 @@ pub proof fn several_changes_move_no_trial(
     every other in of(without_it).trials {
       if added.changes.size > 1 and trial.change == other.change { trial.tally == other.tally }
     }
+  }
+}
+
+pub proof fn first_that_helps_is_best(found: Findings, all: [Rating]) {
+  require are_trials(found.trials, all, found.headline) and are_in_order(found.trials)
+  claim is_best(found.trials.first_where(trial => trial.verdict == :helps), all, found.headline)
+
+  prove every trial: Trial {
+    if trial.verdict == :helps and is_fair(trial, all, found.headline) { found.trials.has(trial) }
+  } by {
+    prove trial.tally.cooks >= 1
+    prove any rating in all { made_only(rating, trial.change) }
+    prove any listed in found.trials { listed.change == trial.change }
   }
 }
 

@@ -1,6 +1,6 @@
 // One recipe and what its reviews show, as anyone may read them.
 import server/backend { User }
-import ../share/ratings { Rating }
+import ../share/ratings { Rating, Tally }
 import ../share/recipe { Content }
 import ./access
 import ./account
@@ -34,6 +34,18 @@ pub data RecipePage {
 }
 
 export query get(user: User?, db: State, id: Text) -> RecipePage by anyone {
+  spec rated = db.saved_ratings(id)
+  claim succeeds == (db.recipes.row(id) is not none)
+  claim if succeeds { shows_ratings(result, rated) }
+  claim if succeeds and db.recipes.row(id) is some(row) {
+    result.id == id and shows_recipe(result, row)
+  }
+
+  claim if succeeds { result.is_locked == (db.locks.row(id) is not none) }
+  claim if succeeds and user is some(cook) {
+    result.my_rating == db.reviews.row((id, cook.id))?.rating
+  }
+
   saved = access.recipe(db, id)
   reader_id = user?.id else ""
   my_rating = access.review_by(db, reader_id, id)?.rating
@@ -61,13 +73,60 @@ export query get(user: User?, db: State, id: Text) -> RecipePage by anyone {
   }
 }
 
+spec fn shows_ratings(page: RecipePage, all: [Rating]) -> Bool {
+  found = page.findings
+  findings.is_headline(found.headline, all)
+    and findings.are_trials(found.trials, all, found.headline)
+    and findings.are_in_order(found.trials)
+    and is_spread(page.spread, all)
+    and adds_up_to(page.spread, found.headline)
+    and page.review_count == all.size
+}
+
+// Readers are told of the removals and revisions that could have affected the ratings.
+spec fn shows_recipe(page: RecipePage, saved: Recipe) -> Bool {
+  page.content == saved.content
+    and page.removed_reviews == saved.removed_reviews
+    and page.method_revised_at == saved.method_revised_at
+}
+
+spec fn is_spread(spread: [StarCount], all: [Rating]) -> Bool {
+  spread.size == 5 and every at in 0..5 {
+    spread[at].stars == 5 - at and spread[at].cooks == gave(all, 5 - at)
+  }
+}
+
+spec fn gave(all: [Rating], stars: Int) -> Int {
+  all.count(rating => rating.changes.size == 0 and rating.stars == stars)
+}
+
+spec fn adds_up_to(spread: [StarCount], headline: Tally) -> Bool {
+  spread.sum(bar => bar.cooks) == headline.cooks
+    and spread.sum(bar => bar.stars * bar.cooks) == headline.stars
+}
+
 fn link_to(row: (Text, Recipe)) -> RecipeLink {
   RecipeLink { id: row.0, title: row.1.content.title }
 }
 
 fn spread_of(all: [Rating]) -> List<StarCount> {
+  claim is_spread(result, all)
+  claim every headline: Tally {
+    if findings.is_headline(headline, all) { adds_up_to(result, headline) }
+  }
+
+  proof bars_cover_the_headline(all)
   [5, 4, 3, 2, 1].map(stars => StarCount {
     stars,
     cooks: all.count(rating => rating.changes.is_empty() and rating.stars == stars),
   })
+}
+
+proof fn bars_cover_the_headline(all: [Rating]) {
+  spec as_written = all.filter(rating => rating.changes.size == 0)
+  claim as_written.size == gave(all, 5) + gave(all, 4) + gave(all, 3) + gave(all, 2) + gave(all, 1)
+  claim as_written.sum(rating => rating.stars)
+    == 5 * gave(all, 5) + 4 * gave(all, 4) + 3 * gave(all, 3) + 2 * gave(all, 2) + gave(all, 1)
+
+  if all.size > 0 { bars_cover_the_headline(all[..all.size - 1]) }
 }

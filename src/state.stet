@@ -70,6 +70,16 @@ pub fn State.put_review(edit self, tx: saved_state.Tx, recipe_id: Str, take save
   if not @locks.has(recipe_id) { @locks.insert(recipe_id, tx.now) }
 }
 
+// What the claims mean by a recipe's reviews. This looks through the whole table, so it doesn't
+// depend on how src/access.stet finds them.
+pub spec fn State.saved_reviews(self, recipe_id: Str) -> [(ReviewKey, Review)] {
+  @reviews.entries().filter(row => row.0.0 == recipe_id)
+}
+
+pub spec fn State.saved_ratings(self, recipe_id: Str) -> [Rating] {
+  @saved_reviews(recipe_id).map(row => row.1.rating)
+}
+
 fn State.removed_from(self, recipe_id: Str) -> Int {
   @recipes.get(recipe_id)?.removed_reviews else 0
 }
