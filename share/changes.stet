@@ -1,5 +1,5 @@
 // The ways in which a cook can depart from a recipe.
-import ./recipe { Food, Ingredient, is_filled_in }
+import ./recipe { Food, Ingredient, is_filled_in, read_alike }
 
 pub type Wording = Text where is_filled_in(it, 100), "Say what it was, in up to 100 characters."
 
@@ -30,9 +30,18 @@ pub fn Change.label(self) -> Text {
   }
 }
 
-// Two cooks made the same change if its labels differ only in capitals and spacing.
+// Tells changes apart in a link or a table. Their labels don't, since a name can have "with" in it.
+pub fn Change.id(self) -> Text { "{@ingredient()?.size else 0}:{@label()}" }
+
+// Two cooks made the same change if they only differ in capitals and spacing.
 pub fn Change.is_same_as(self, other: Change) -> Bool {
-  recipe.spelling_key(@label()) == recipe.spelling_key(other.label())
+  match (self, other) {
+    (:left_out(a), :left_out(b)) | (:doubled(a), :doubled(b)) => read_alike(a, b)
+    (:replaced(a), :replaced(b)) =>
+      read_alike(a.ingredient, b.ingredient) and read_alike(a.substitute, b.substitute)
+    (:other(a), :other(b)) => read_alike(a, b)
+    else => false
+  }
 }
 
 // Nobody can both leave an ingredient out and double it.

@@ -52,3 +52,5 @@ pub fn tidy(text: Str) -> Text {
 }
 
 pub fn spelling_key(text: Str) -> Text { unicode.name_key(tidy(text)) }
+
+pub fn read_alike(a: Str, b: Str) -> Bool { spelling_key(a) == spelling_key(b) }

@@ -114,3 +114,27 @@ test "the page says why no change can be recommended yet" with scenarios, test_t
     expect tab.has_text(css("main"), "made as written by 2 more cooks.")
   })
 }
+
+test "two changes whose labels read the same are rated, shown and adopted apart"
+    with scenarios, test_tabs {
+  play(() => {
+    var content = banana_bread()
+    content.ingredients[5].name = "sugar with spice"
+    id = posted(content)
+    groups: List<(List<Change>, Stars)> = [
+      ([], 3),
+      ([replacing("sugar", "spice with honey")], 5),
+      ([replacing("sugar with spice", "honey")], 4),
+    ]
+
+    for group, (made, stars) in groups {
+      for at in 0..3 { rate(joined("cook{group}{at}"), id, stars, made) }
+    }
+
+    tab = account.signed_in("admin").open_tab("/recipes/{id}")
+    expect column(tab, 3) == ["5.0", "4.0"]
+    expect tab.texts(css(".tip")) == ["Try spice with honey instead", "Try honey instead"]
+    tab.click(css(".improvements li:nth-child(2) .adopt"))
+    expect tab.value("Ingredient 3") == "sugar" and tab.value("Ingredient 6") == "honey"
+  })
+}

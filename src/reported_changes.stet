@@ -1,23 +1,31 @@
 // Checks the changes that a cook reports, and matches them with earlier cooks'.
 import calls
 import ../share/changes { Change, Wording, replacing }
-import ../share/recipe { Ingredient, spelling_key }
+import ../share/recipe { Ingredient, read_alike }
 
 // Returns the changes as they're to be saved. One that's already known takes the known spelling, so
 // that "Olive oil" and "olive oil" are counted together.
 pub fn accept(reported: [Change], ingredients: [Ingredient], earlier: [Change]) -> List<Change> {
   // No change is lost, which could put a review in the headline or make it evidence for another.
-  claim if succeeds { result.size == reported.size }
+  claim if succeeds { are_as_reported(result, reported) }
   claim if succeeds {
     changes.fit(result, ingredients) and changes.are_compatible(result)
   }
 
-  if reported.any(replaces_with_itself) {
+  claim if succeeds {
+    every change in result {
+      if change is :replaced(swap) { not read_alike(swap.ingredient, swap.substitute) }
+    }
+  }
+
+  claim if reported.is_empty() { succeeds }
+
+  known = standard_changes(ingredients) + earlier
+  made = reported.map(change => respelled(change, ingredients, known))
+  if made.any(replaces_with_itself) {
     fail calls.invalid("An ingredient can't replace itself. Say what you used instead.")
   }
 
-  known = standard_changes(ingredients) + earlier
-  made = reported.map(change => respelled(change, known))
   if not changes.fit(made, ingredients) {
     fail calls.invalid("You've changed an ingredient that isn't in this recipe.")
   }
@@ -29,15 +37,57 @@ pub fn accept(reported: [Change], ingredients: [Ingredient], earlier: [Change]) 
   made
 }
 
+pub spec fn are_as_reported(saved: [Change], reported: [Change]) -> Bool {
+  saved.size == reported.size
+    and every at in 0..saved.size { is_as_reported(saved[at], reported[at]) }
+}
+
+// A change keeps its kind and its ingredient. Only "something else" can become another kind, and
+// only if its words are that change's label.
+spec fn is_as_reported(saved: Change, reported: Change) -> Bool {
+  opaque
+  match (saved, reported) {
+    (:left_out(a), :left_out(b)) | (:doubled(a), :doubled(b)) => read_alike(a, b)
+    (:replaced(a), :replaced(b)) =>
+      read_alike(a.ingredient, b.ingredient) and is_as_typed(a.substitute, b.substitute)
+    (_, :other(wording)) => is_as_typed(saved.label(), wording)
+    else => false
+  }
+}
+
+spec fn is_as_typed(saved: Str, typed: Str) -> Bool {
+  saved == recipe.tidy(typed) or read_alike(saved, typed)
+}
+
 fn replaces_with_itself(change: Change) -> Bool {
-  change is :replaced(swap) and spelling_key(swap.ingredient) == spelling_key(swap.substitute)
+  change is :replaced(swap) and read_alike(swap.ingredient, swap.substitute)
 }
 
 fn standard_changes(ingredients: [Ingredient]) -> List<Change> {
   ingredients.map(it => Change.left_out(it.name)) + ingredients.map(it => Change.doubled(it.name))
 }
 
-fn respelled(change: Change, known: [Change]) -> Change {
+// A cook who types "Doubled the sugar" under "something else" is counted with those who ticked it.
+fn spelled_out(change: Change, ingredients: [Ingredient], known: [Change]) -> Change? {
+  claim if result is some(tick) { is_as_reported(tick, change) }
+
+  :other(wording) = change else return none
+  ticks = known + ingredients.filter_map(it => as_replacement(wording, it))
+  ticks.first_where(tick => tick is not :other(_) and read_alike(tick.label(), wording))
+}
+
+// What these words would mean if they began with "Replaced the", this ingredient and "with".
+fn as_replacement(wording: Str, ingredient: Ingredient) -> Change? {
+  words = recipe.tidy(wording).words().list()
+  skipped = recipe.tidy("Replaced the {ingredient.name} with").words().list().size
+  if words.size <= skipped { return none }
+  replacing(ingredient.name, try Wording.of(words[skipped..].join(" ")))
+}
+
+fn respelled(change: Change, ingredients: [Ingredient], known: [Change]) -> Change {
+  claim if succeeds { is_as_reported(result, change) }
+
+  if spelled_out(change, ingredients, known) is some(tick) { return tick }
   if known.first_where(other => other.is_same_as(change)) is some(same) { return same }
   match change {
     :replaced(swap) => replacing(swap.ingredient, tidied(swap.substitute))

@@ -6,12 +6,13 @@ import ../../src/findings { Findings, Trial }
 import ./wording
 
 // The rating and the lead are in tenths of a star.
-data Line { change: Text, cooks: Int, rating: Int?, lead: Int?, verdict: Verdict }
+data Line { id: Text, change: Text, cooks: Int, rating: Int?, lead: Int?, verdict: Verdict }
 
 Line is fields.Fields
 
 fn line_for(trial: Trial, headline: Tally) -> Line {
   Line {
+    id: trial.change.id(),
     change: trial.change.label(),
     cooks: trial.tally.cooks,
     rating: trial.tally.tenths(),
@@ -29,7 +30,7 @@ pub view Comparison(found: Findings) {
     data_table.column("verdict", "Verdict"),
   ]
   live lines = found.trials.map(trial => line_for(trial, found.headline))
-  live table = data_table.table(@lines, line => line.change, @columns)
+  live table = data_table.table(@lines, line => line.id, @columns)
 
   <section id="comparison">
     <hgroup>

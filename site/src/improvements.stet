@@ -20,14 +20,13 @@ pub view Improvements(dish: RecipePage) {
       <p class="muted">{why_none(found)}</p>
     } else {
       <ul class="improvements">
-        for trial in helpful key trial.change.label() {
+        for trial in helpful key trial.change {
           <Improvement trial={trial} headline={found.headline}>
             if dish.may_edit {
-              label = trial.change.label()
               <a
                 class="button small adopt"
-                aria-label="Adopt: {label}"
-                href="/recipes/{dish.id}/new-version?adopt={label}"
+                aria-label="Adopt: {trial.change.label()}"
+                href="/recipes/{dish.id}/new-version?adopt={trial.change.id()}"
               >
                 "Adopt"
               </a>

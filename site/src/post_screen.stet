@@ -44,11 +44,11 @@ view PostForm() {
   </form>
 }
 
-// `adopt` is the label of a change to start from.
+// `adopt` is the id of a change to start from.
 view NewVersionScreen(id: Text, adopt: Text = "") at "/recipes/{id}/new-version" in NarrowPage {
   live original = await Server.editor.manuscript(id)
   live dish = await Server.recipes.get(id)
-  live adopted = @dish.findings.trials.first_where(trial => trial.change.label() == adopt)?.change
+  live adopted = @dish.findings.trials.first_where(trial => trial.change.id() == adopt)?.change
   var draft = Draft<Content>.blank()
     .preset((edit content) => content.set(starting_point(@original.content, @adopted)))
 

@@ -14,7 +14,7 @@ pub view IngredientList(dish: RecipePage) {
           <div>
             <span>{ingredient.name}</span>
             for trial in helpful.filter(it => it.change.ingredient() == ingredient.name)
-                key trial.change.label() {
+                key trial.change {
               <small class="tip">{wording.tip(trial.change)}</small>
             }
           </div>
