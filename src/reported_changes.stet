@@ -18,6 +18,13 @@ pub fn accept(reported: [Change], ingredients: [Ingredient], earlier: [Change]) 
     }
   }
 
+  // One change in two spellings would count as several, and so as evidence for nothing.
+  claim if succeeds {
+    every j in 0..result.size {
+      every i in 0..j { not result[i].is_same_as(result[j]) }
+    }
+  }
+
   claim if reported.is_empty() { succeeds }
 
   known = standard_changes(ingredients) + earlier
@@ -30,7 +37,7 @@ pub fn accept(reported: [Change], ingredients: [Ingredient], earlier: [Change]) 
     fail calls.invalid("You've changed an ingredient that isn't in this recipe.")
   }
 
-  if not changes.are_compatible(made) {
+  if not changes.are_compatible(made) or has_repeats(made) {
     fail calls.invalid("List each change once, and only one for each ingredient.")
   }
 
@@ -57,6 +64,14 @@ spec fn is_as_reported(saved: Change, reported: Change) -> Bool {
 
 spec fn is_as_typed(saved: Str, typed: Str) -> Bool {
   saved == recipe.tidy(typed) or read_alike(saved, typed)
+}
+
+fn has_repeats(made: [Change]) -> Bool {
+  for at, change in made {
+    if made[..at].any(other => other.is_same_as(change)) { return true }
+  }
+
+  false
 }
 
 fn replaces_with_itself(change: Change) -> Bool {

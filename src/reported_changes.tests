@@ -38,3 +38,8 @@ test "other words are saved as they were typed" {
   )
   expect accepted([typed]) == [typed]
 }
+
+test "one change can't be listed twice in different spellings" {
+  expect accepted([:other("Added rum"), :other("added  RUM")]) fails e
+    and e.message.contains("List each change once")
+}

@@ -227,3 +227,19 @@ test "the reminder to tick a change goes once one is ticked" with scenarios, tes
     expect tab.count(css(".field-error")) == 0
   })
 }
+
+test "a change that a cook types twice is ticked once, and counts as their only change"
+    with scenarios, test_tabs {
+  play(() => {
+    (id, ann) = (posted(banana_bread()), joined("ann"))
+    tab = begin_review(ann, id, "I changed something")
+    for typed in ["added RUM", "Added rum"] {
+      tab.click("Something else…")
+      tab.type("What else did you change?", typed)
+      tab.click("Add change")
+    }
+
+    tab.click("Post review")
+    expect review_by(ann, id) == entry(4, [:other("Added rum")])
+  })
+}
