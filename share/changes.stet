@@ -50,12 +50,28 @@ pub fn Change.clashes_with(self, other: Change) -> Bool {
 }
 
 pub fn are_compatible(changes: [Change]) -> Bool {
+  claim if result {
+    every name: Text { changes.count(change => alters(change, name)) <= 1 }
+  }
+
   changes.all(change => changes.count(other => change.clashes_with(other)) == 1)
 }
 
 pub fn fit(changes: [Change], ingredients: [Ingredient]) -> Bool {
+  claim result == every change in changes {
+    change is :other(_) or any ingredient in ingredients { alters(change, ingredient.name) }
+  }
+
   changes.all(change => {
     name = change.ingredient() else return true
     ingredients.any(ingredient => ingredient.name == name)
   })
+}
+
+spec fn alters(change: Change, name: Str) -> Bool {
+  match change {
+    :left_out(food) | :doubled(food) => food == name
+    :replaced(swap) => swap.ingredient == name
+    :other(_) => false
+  }
 }

@@ -26,3 +26,13 @@ test "changes fit a recipe only if it has each ingredient that they name" {
   expect not fit([:doubled("salt"), :left_out("egg")], ingredients)
   expect not fit([replacing("egg", "salt")], ingredients)
 }
+
+test "tidying a change never makes it a different one" (pieces: List<u8>, extra: Text) {
+  choices = [" ", "\n", "\t", "\u{a0}", "\u{2003}", "\u{200b}", "e", "\u{301}", "É", "Oil"]
+  typed: Text = "{pieces.map(piece => choices[piece % 10]).join("")}{extra}"
+  expect read_alike(recipe.tidy(typed), typed)
+}
+
+test "tidying changes only the spaces" {
+  expect recipe.tidy("\t Crème\u{a0} fraîche,\n30% ") == "Crème fraîche, 30%"
+}

@@ -101,6 +101,9 @@ fn as_replacement(wording: Str, ingredient: Ingredient) -> Change? {
 
 fn respelled(change: Change, ingredients: [Ingredient], known: [Change]) -> Change {
   claim if succeeds { is_as_reported(result, change) }
+  claim if succeeds and known.any(other => other.is_same_as(change)) {
+    known.has(result) or (change is :other(_) and result is :replaced(_))
+  }
 
   if spelled_out(change, ingredients, known) is some(tick) { return tick }
   if known.first_where(other => other.is_same_as(change)) is some(same) { return same }

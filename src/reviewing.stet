@@ -7,7 +7,7 @@ import ../share/recipe { Ingredient }
 import ../share/review { Entry, SomeChanges }
 import ./access
 import ./reported_changes
-import ./state { Review, State }
+import ./state { Review, ReviewKey, State }
 
 // `earlier` has the changes that other cooks have reported, the commonest first.
 pub data Sheet {
@@ -39,6 +39,21 @@ export mutation add(
   seen: Seen<List<Ingredient>>,
   entry: Entry,
 ) {
+  spec key = (recipe_id, old tx.user_id)
+  claim if succeeds {
+    (old db).reviews.row(key) is none and is_saved(entry, db, key)
+  }
+
+  claim if succeeds { db.reviews.differs_only_at(old db.reviews, key) }
+  claim if succeeds { db.recipes.row(recipe_id)?.content.ingredients == seen.value }
+
+  // Nobody who followed the recipe is kept out of the headline, whatever their stars.
+  claim if (old db).recipes.row(recipe_id) is some(row) and (old db).reviews.row(key) is none {
+    is_open = row.editor_id != key.1 and not row.is_retired
+    is_current = identical(seen, Seen.of(seen.value)) and seen.value == row.content.ingredients
+    if is_open and is_current and entry.cooking is :as_written { succeeds }
+  }
+
   cooked = access.recipe_to_review(db, tx.user_id, recipe_id)
   if access.review_by(db, tx.user_id, recipe_id) is not none {
     fail calls.invalid("You've already reviewed this recipe. You can edit that review instead.")
@@ -60,6 +75,14 @@ export mutation update(
   recipe_id: Text,
   change: Edit<Entry>,
 ) -> Entry {
+  spec key = (recipe_id, old tx.user_id)
+  claim if succeeds {
+    (old db).reviews.row(key) is some(previous)
+      and is_saved(change.over(entry_of(previous)), db, key)
+  }
+
+  claim if succeeds { db.reviews.differs_only_at(old db.reviews, key) }
+
   cooked = access.recipe_to_review(db, tx.user_id, recipe_id)
   saved = access.review_by(db, tx.user_id, recipe_id)
     else fail calls.not_found("You have no review of this recipe to edit.")
@@ -72,16 +95,33 @@ export mutation update(
 }
 
 export mutation withdraw(_: User, edit db: State, edit tx: Tx, recipe_id: Text, seen: Seen<Entry>) {
+  spec key = (recipe_id, old tx.user_id)
+  claim if succeeds {
+    db.reviews.row(key) is none and db.reviews.differs_only_at(old db.reviews, key)
+  }
+
   saved = access.review_by(db, tx.user_id, recipe_id) else return
   seen.check_unchanged(entry_of(saved))
   db.reviews.remove((recipe_id, tx.user_id))
 }
 
+spec fn is_saved(entry: Entry, db: State, key: ReviewKey) -> Bool {
+  db.reviews.row(key) is some(saved)
+    and saved.comment == entry.comment
+    and is_rating_of(saved.rating, entry)
+}
+
+// A review is saved with the cook's stars, and with just the changes that they reported.
+spec fn is_rating_of(rating: Rating, entry: Entry) -> Bool {
+  rating.stars == entry.stars and match entry.cooking {
+    :as_written => rating.changes.size == 0
+    :changed(made) =>
+      rating.changes.size > 0 and reported_changes.are_as_reported(rating.changes, made)
+  }
+}
+
 fn rating_of(entry: Entry, ingredients: [Ingredient], earlier: [Change]) -> Rating {
-  // A review is saved with the cook's stars, and with as many changes as they reported.
-  claim if succeeds { result.stars == entry.stars }
-  claim if succeeds { result.changes.is_empty() == (entry.cooking is :as_written) }
-  claim if succeeds and entry.cooking is :changed(made) { result.changes.size == made.size }
+  claim if succeeds { is_rating_of(result, entry) }
 
   Rating {
     stars: entry.stars,
