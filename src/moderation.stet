@@ -14,6 +14,11 @@ export mutation remove_review(
   recipe_id: Text,
   seen: Seen<ShownReview>,
 ) {
+  spec key = (recipe_id, seen.value.cook_id)
+  claim if succeeds {
+    db.reviews.row(key) is none and db.reviews.differs_only_at(old db.reviews, key)
+  }
+
   roles.check_at_least(tx.role, :admin)
   cook_id = seen.value.cook_id
   saved = access.review_by(db, cook_id, recipe_id) else return

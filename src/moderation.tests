@@ -1,3 +1,4 @@
+import tasks
 import test_tabs { css, open_tab }
 import server/scenarios
 import ./account { joined, signed_in }
@@ -5,6 +6,7 @@ import ./editor { posted }
 import ./examples { banana_bread }
 import ./main { play }
 import ./people { invited }
+import ./recipes
 import ./reviewing { rate }
 
 test "an admin removes a review, and the recipe says so" with scenarios, test_tabs {
@@ -29,5 +31,21 @@ test "an editor can't remove a review" with scenarios, test_tabs {
     expect not edie.open_tab("/recipes/{id}").is_visible("Remove the review by ann")
     seen = Seen.of(edie.send(Server.reviews.list(id, :as_written, 1)).page.items[0])
     expect edie.send(Server.moderation.remove_review(id, seen)) fails e and e.kind is :forbidden
+  })
+}
+
+test "admins who remove reviews at the same time count each of them once" with scenarios {
+  play(() => {
+    (id, first, (second, _)) = (posted(banana_bread()), signed_in("admin"), invited("al", :admin))
+    for name in ["ann", "bo", "cy"] { rate(joined(name), id, 1, []) }
+    shown = first.send(Server.reviews.list(id, :as_written, 1)).page.items
+    removals = shown[..2].flat_map(item => {
+      removing = Server.moderation.remove_review(id, Seen.of(item))
+      [first.new_call(removing), second.new_call(removing)]
+    })
+
+    expect tasks.map(removals, call => call.send()).all(reply => reply.status() == 200)
+    dish = first.send(Server.recipes.get(id))
+    expect dish.removed_reviews == 2 and dish.review_count == 1
   })
 }

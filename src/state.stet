@@ -84,6 +84,21 @@ fn State.removed_from(self, recipe_id: Str) -> Int {
   @recipes.get(recipe_id)?.removed_reviews else 0
 }
 
+// Whether a change raised a recipe's count of removals by the number of other people's reviews that
+// went. An admin's own may be counted or not, since they can either remove it or withdraw it.
+fn counts_removals(before: State, after: State, tx: saved_state.Tx, recipe_id: Str) -> Bool {
+  rise = after.removed_from(recipe_id) - before.removed_from(recipe_id)
+  gone = before.count_others(recipe_id, tx.user_id) - after.count_others(recipe_id, tx.user_id)
+  own = (recipe_id, tx.user_id)
+  removed_own =
+    tx.role >= Role.admin.rank() and before.reviews.has(own) and not after.reviews.has(own)
+  rise == gone or (removed_own and rise == gone + 1)
+}
+
+fn State.count_others(self, recipe_id: Str, cook_id: Str) -> Int {
+  @reviews.count_under(recipe_id) - if @reviews.has((recipe_id, cook_id)) { 1 } else { 0 }
+}
+
 pub const database = saved_state.Database<State>.new()
 
 // Users sign in with an email address that they've shown is theirs. Their session is in a cookie.
@@ -143,6 +158,20 @@ pub State is saved_state.Stored {
     kept_removals =
       tx.keeps_rule("only an admin removes another's review, and it's counted", removed_openly)
     proved require kept_removals
+
+    is_counted = reviews.all_changes(before.reviews, (key, _, saved) => {
+      saved is not none or counts_removals(before, after, tx, key.0)
+    })
+
+    kept_counted = tx.keeps_rule("each removal adds one to its recipe's count", is_counted)
+    proved require kept_counted
+
+    has_true_count = recipes.all_changes(before.recipes, (id, _, new_recipe) => {
+      new_recipe is none or counts_removals(before, after, tx, id)
+    })
+
+    kept_count = tx.keeps_rule("only a removal moves a recipe's count", has_true_count)
+    proved require kept_count
 
     not_own_recipe = reviews.all_changes(before.reviews, (key, _, saved) => {
       saved is none or recipes.get(key.0)?.editor_id != key.1

@@ -10,14 +10,17 @@ fn reviewed(made: List<changes.Change> = []) -> Review {
   Review { rating: Rating { stars: 4, changes: made }, comment: "", written_at: Moment.epoch() }
 }
 
-// Returns whether the rules let `user_id` make this edit. Edie has posted two recipes, and Ann has
-// reviewed the old one.
+// Returns whether the rules let `user_id` make this edit. Edie has posted three recipes. Ann has
+// reviewed the old one, and the busy one has three reviews, now that five have been removed.
 fn is_allowed(user_id: Str, role: Int = 0, make_edit: fn(edit State)) -> Bool {
   var before = State {}
   before.recipes.insert("new", posted())
   before.recipes.insert("old", posted())
   before.reviews.insert(("old", "ann"), reviewed())
   before.locks.insert("old", Moment.epoch())
+  before.recipes.insert("busy", Recipe { ..posted(), removed_reviews: 5 })
+  for cook_id in ["al", "ann", "bo"] { before.reviews.insert(("busy", cook_id), reviewed()) }
+  before.locks.insert("busy", Moment.epoch())
   var after = copy before, tx = saved_state.fake_tx(user_id, Moment.epoch(), role)
   make_edit(edit after)
   saved_state.run_rules(before, after, edit tx)
@@ -102,4 +105,39 @@ test "only an admin removes another's review, and it's counted" {
   })
 
   expect allowed == (role == :admin and removed_reviews == 1)
+}
+
+// Returns which counts Al may leave on the busy recipe, if he removes these cooks' reviews.
+fn allowed_counts(role: Role, cook_ids: [Str]) -> List<Int> {
+  [0, 4, 5, 6, 7, 8, 9].filter(removed_reviews => is_allowed("al", role.rank(), db => {
+    for cook_id in cook_ids { db.reviews.remove(("busy", cook_id)) }
+    db.recipes.put("busy", Recipe { ..posted(), removed_reviews })
+  }))
+}
+
+test "the count of removals rises by one for each review, and never falls" {
+  expect allowed_counts(each(Role.editor, :admin), []) == [5]
+  expect allowed_counts(:admin, ["ann"]) == [6]
+  expect allowed_counts(:admin, ["ann", "bo"]) == [7]
+}
+
+test "only an admin can count their own review as removed" {
+  expect allowed_counts(:admin, ["al"]) == [5, 6]
+  expect allowed_counts(:editor, ["al"]) == [5]
+}
+
+test "an admin can't hide a removal behind a review of their own" {
+  removed_reviews = each(6, 7)
+  allowed = is_allowed("cy", Role.admin.rank(), db => {
+    for cook_id in ["ann", "bo"] { db.reviews.remove(("busy", cook_id)) }
+    db.reviews.put(("busy", "cy"), reviewed())
+    db.recipes.put("busy", Recipe { ..posted(), removed_reviews })
+  })
+
+  expect allowed == (removed_reviews == 7)
+}
+
+test "a recipe starts with no removals" {
+  miscounted = Recipe { ..posted(), removed_reviews: each(-1, 1) }
+  expect not is_allowed("edie", Role.admin.rank(), db => db.recipes.put("other", miscounted))
 }
