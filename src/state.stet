@@ -133,6 +133,28 @@ pub State is saved_state.Stored {
     kept_by_editor = tx.keeps_rule("only an editor can change a recipe", by_editor)
     proved require kept_by_editor
 
+    same_poster = recipes.all_changes(before.recipes, (_, old_recipe, new_recipe) => {
+      saved = new_recipe else return true
+      saved.editor_id == (old_recipe?.editor_id else tx.user_id)
+    })
+
+    kept_poster = tx.keeps_rule("a recipe stays in the name of whoever posted it", same_poster)
+    proved require kept_poster
+
+    revised_openly = recipes.all_changes(before.recipes, (id, old_recipe, new_recipe) => {
+      saved = new_recipe else return true
+      previous = old_recipe else return saved.method_revised_at is none
+      if locks.has(id) and saved.content.method != previous.content.method {
+        saved.method_revised_at == tx.now
+      } else {
+        saved.method_revised_at == previous.method_revised_at
+      }
+    })
+
+    kept_revisions =
+      tx.keeps_rule("a reviewed recipe says when its method last changed", revised_openly)
+    proved require kept_revisions
+
     same_ingredients = recipes.all_changes(before.recipes, (id, old_recipe, new_recipe) => {
       previous = old_recipe else return true
       not locks.has(id) or new_recipe?.content.ingredients == previous.content.ingredients

@@ -2,6 +2,9 @@
 // would notice if a rule were weakened or removed.
 import ./examples { banana_bread }
 
+const yesterday = Moment.epoch() + 24h
+const today = yesterday + 24h
+
 fn posted() -> Recipe {
   Recipe { content: banana_bread(), editor_id: "edie", posted_at: Moment.epoch() }
 }
@@ -10,18 +13,27 @@ fn reviewed(made: List<changes.Change> = []) -> Review {
   Review { rating: Rating { stars: 4, changes: made }, comment: "", written_at: Moment.epoch() }
 }
 
-// Returns whether the rules let `user_id` make this edit. Edie has posted three recipes. Ann has
-// reviewed the old one, and the busy one has three reviews, now that five have been removed.
+// Edie has posted four recipes. Ann has reviewed all but the new one, and two more cooks have
+// reviewed the busy one.
+fn example() -> State {
+  var db = State {}
+  db.recipes.insert("new", posted())
+  db.recipes.insert("old", posted())
+  db.recipes.insert("busy", Recipe { ..posted(), removed_reviews: 5 })
+  db.recipes.insert("revised", Recipe { ..posted(), method_revised_at: yesterday })
+  for id in ["old", "busy", "revised"] {
+    db.reviews.insert((id, "ann"), reviewed())
+    db.locks.insert(id, Moment.epoch())
+  }
+
+  for cook_id in ["al", "bo"] { db.reviews.insert(("busy", cook_id), reviewed()) }
+  db
+}
+
+// Returns whether the rules let `user_id` make this edit to the example.
 fn is_allowed(user_id: Str, role: Int = 0, make_edit: fn(edit State)) -> Bool {
-  var before = State {}
-  before.recipes.insert("new", posted())
-  before.recipes.insert("old", posted())
-  before.reviews.insert(("old", "ann"), reviewed())
-  before.locks.insert("old", Moment.epoch())
-  before.recipes.insert("busy", Recipe { ..posted(), removed_reviews: 5 })
-  for cook_id in ["al", "ann", "bo"] { before.reviews.insert(("busy", cook_id), reviewed()) }
-  before.locks.insert("busy", Moment.epoch())
-  var after = copy before, tx = saved_state.fake_tx(user_id, Moment.epoch(), role)
+  before = example()
+  var after = copy before, tx = saved_state.fake_tx(user_id, today, role)
   make_edit(edit after)
   saved_state.run_rules(before, after, edit tx)
   tx.broken_rule is none  // It's an Error, whose text() is the rule's message, or else its name.
@@ -140,4 +152,31 @@ test "an admin can't hide a removal behind a review of their own" {
 test "a recipe starts with no removals" {
   miscounted = Recipe { ..posted(), removed_reviews: each(-1, 1) }
   expect not is_allowed("edie", Role.admin.rank(), db => db.recipes.put("other", miscounted))
+}
+
+test "a recipe stays in the name of whoever posted it" {
+  (admin, as_al) = (Role.admin.rank(), Recipe { ..posted(), editor_id: "al" })
+  expect is_allowed("al", admin, db => db.recipes.put("other", as_al))
+  expect not is_allowed("edie", admin, db => db.recipes.put("other", as_al))
+  (user_id, id) = (each("al", "edie"), each("new", "old"))
+  expect not is_allowed(user_id, admin, db => db.recipes.put(id, as_al))
+}
+
+// Returns which dates Edie may leave on a recipe, if she gives it this method.
+fn allowed_dates(id: Str, method: Text) -> List<Moment?> {
+  dates: List<Moment?> = [none, yesterday, today]
+  dates.filter(date => is_allowed("edie", Role.editor.rank(), db => {
+    _ = db.recipes.update(id, saved => {
+      saved.content.method = method
+      saved.method_revised_at = date
+    })
+  }))
+}
+
+test "a reviewed recipe says when its method last changed" {
+  same = banana_bread().method
+  expect allowed_dates(each("old", "revised"), "Fry it.") == [some(today)]
+  expect allowed_dates("revised", same) == [some(yesterday)]
+  expect allowed_dates("old", same) == [none]
+  expect allowed_dates("new", "Fry it.") == [none]
 }
