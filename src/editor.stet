@@ -80,6 +80,8 @@ export query retired(staff: Staff, db: State) -> List<Card> {
 }
 
 fn check_ingredients_differ(content: Content) {
+  claim if succeeds { state.are_named_apart(content.ingredients) }
+
   if Set.of(content.ingredients.map(it => it.id)).size != content.ingredients.size {
     fail calls.invalid("Each ingredient needs an id of its own.")
   }

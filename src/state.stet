@@ -7,7 +7,7 @@ import server/saved_state
 import server/store
 import ../share/changes
 import ../share/ratings { Rating }
-import ../share/recipe { Content }
+import ../share/recipe { Content, Ingredient, Ingredients }
 import ../share/review { Comment }
 import ./roles { Role }
 
@@ -99,6 +99,24 @@ fn State.count_others(self, recipe_id: Str, cook_id: Str) -> Int {
   @reviews.count_under(recipe_id) - if @reviews.has((recipe_id, cook_id)) { 1 } else { 0 }
 }
 
+fn have_different_names(ingredients: Ingredients) -> Bool {
+  claim result == are_named_apart(ingredients)
+
+  for at, ingredient in ingredients {
+    if ingredients[..at].any(it => recipe.read_alike(it.name, ingredient.name)) { return false }
+  }
+
+  true
+}
+
+pub spec fn are_named_apart(ingredients: [Ingredient]) -> Bool {
+  every j in 0..ingredients.size {
+    every i in 0..j {
+      not recipe.read_alike(ingredients[i].name, ingredients[j].name)
+    }
+  }
+}
+
 pub const database = saved_state.Database<State>.new()
 
 // Users sign in with an email address that they've shown is theirs. Their session is in a cookie.
@@ -124,10 +142,11 @@ pub State is saved_state.Stored {
     State { names, recipes, reviews, boxes, locks } = after
 
     only_own_name = names.all_changes(before.names, (member_id, _, _) => member_id == tx.user_id)
-    tx.guard_rule(
+    kept_names = tx.keeps_rule(
       "only editors can set someone else's name",
       only_own_name or tx.role >= Role.editor.rank(),
     )
+    proved require kept_names
 
     by_editor = recipes.all_changes(before.recipes, (_, _, _) => tx.role >= Role.editor.rank())
     kept_by_editor = tx.keeps_rule("only an editor can change a recipe", by_editor)
@@ -162,6 +181,18 @@ pub State is saved_state.Stored {
 
     kept_ingredients = tx.keeps_rule("a reviewed recipe keeps its ingredients", same_ingredients)
     proved require kept_ingredients
+
+    names_differ = recipes.all_new_values(
+      before.recipes,
+      saved => saved.content.ingredients,
+      have_different_names,
+    )
+    kept_different = tx.keeps_rule("a recipe lists each ingredient once", names_differ)
+    proved require kept_different
+
+    locked_by_review = locks.all_changes(before.locks, (id, _, _) => reviews.has((id, tx.user_id)))
+    kept_open = tx.keeps_rule("only a review locks a recipe", locked_by_review)
+    proved require kept_open
 
     stays_locked = locks.all_old_rows(before.locks, _ => false)
     kept_locks = tx.keeps_rule("a recipe is never unlocked", stays_locked)
@@ -202,7 +233,17 @@ pub State is saved_state.Stored {
     kept_impartial = tx.keeps_rule("nobody rates a recipe that they posted", not_own_recipe)
     proved require kept_impartial
 
-    only_own_box = boxes.all_changes(before.boxes, (cook_id, _, _) => cook_id == tx.user_id)
+    not_retired = reviews.all_changes(before.reviews, (key, previous, _) => {
+      previous is not none or recipes.get(key.0)?.is_retired == false
+    })
+
+    kept_retired = tx.keeps_rule("a retired recipe takes no new reviews", not_retired)
+    proved require kept_retired
+
+    only_own_box = boxes.all_changes(before.boxes, (cook_id, _, box) => {
+      cook_id == tx.user_id and (box is none or box?.owner == cook_id)
+    })
+
     kept_boxes = tx.keeps_rule("only its cook can change a recipe box", only_own_box)
     proved require kept_boxes
   }

@@ -13,7 +13,7 @@ fn reviewed(made: List<changes.Change> = []) -> Review {
   Review { rating: Rating { stars: 4, changes: made }, comment: "", written_at: Moment.epoch() }
 }
 
-// Edie has posted four recipes. Ann has reviewed all but the new one, and two more cooks have
+// Edie has posted five recipes. Ann has reviewed all but the new one, and two more cooks have
 // reviewed the busy one.
 fn example() -> State {
   var db = State {}
@@ -21,7 +21,8 @@ fn example() -> State {
   db.recipes.insert("old", posted())
   db.recipes.insert("busy", Recipe { ..posted(), removed_reviews: 5 })
   db.recipes.insert("revised", Recipe { ..posted(), method_revised_at: yesterday })
-  for id in ["old", "busy", "revised"] {
+  db.recipes.insert("retired", Recipe { ..posted(), is_retired: true })
+  for id in ["old", "busy", "revised", "retired"] {
     db.reviews.insert((id, "ann"), reviewed())
     db.locks.insert(id, Moment.epoch())
   }
@@ -76,6 +77,7 @@ test "the rest of a reviewed recipe can still be edited" {
 test "a review locks its recipe, for good" {
   expect not is_allowed("bo", db => db.reviews.put(("new", "bo"), reviewed()))
   expect not is_allowed("al", Role.admin.rank(), db => db.locks.remove("old"))
+  expect not is_allowed("ann", db => db.locks.remove("old"))
 }
 
 test "only its cook can write or alter a review" {
@@ -107,6 +109,7 @@ test "only its cook can change a recipe box" {
   box = Private("ann", RecipeBox { recipe_ids: ["new"] })
   expect is_allowed("ann", db => db.boxes.put("ann", box))
   expect not is_allowed("al", Role.admin.rank(), db => db.boxes.put("ann", box))
+  expect not is_allowed("bo", db => db.boxes.put("bo", box))
 }
 
 test "only an admin removes another's review, and it's counted" {
@@ -179,4 +182,30 @@ test "a reviewed recipe says when its method last changed" {
   expect allowed_dates("revised", same) == [some(yesterday)]
   expect allowed_dates("old", same) == [none]
   expect allowed_dates("new", "Fry it.") == [none]
+}
+
+test "only a review locks a recipe" {
+  is_reviewed = each(false, true)
+  allowed = is_allowed("bo", db => {
+    db.locks.put("new", today)
+    if is_reviewed { db.reviews.put(("new", "bo"), reviewed()) }
+  })
+
+  expect allowed == is_reviewed
+}
+
+test "a retired recipe takes no new reviews, but its cooks can edit or withdraw theirs" {
+  expect not is_allowed("bo", db => db.reviews.put(("retired", "bo"), reviewed()))
+  expect is_allowed("ann", db => db.reviews.put(("retired", "ann"), reviewed([:doubled("sugar")])))
+  expect is_allowed("ann", db => db.reviews.remove(("retired", "ann")))
+}
+
+test "a recipe lists each ingredient once" {
+  var altered = posted()
+  altered.content.ingredients[5].name = each("butter", " BUTTER")
+  expect not is_allowed(
+    "edie",
+    Role.editor.rank(),
+    db => db.recipes.put(each("new", "other"), altered),
+  )
 }
