@@ -60,6 +60,7 @@ fn review_rows(db: State, recipe_id: Str) -> List<(ReviewKey, Review)> {
   claim identical(result, db.saved_reviews(recipe_id))
 
   rows = db.reviews.all().under(recipe_id).to_list()
+
   // The two lists have the same rows, and each is in the order of their keys.
   proof same_members_sorted(rows, db.saved_reviews(recipe_id), (a, b) => a.0 < b.0)
   rows

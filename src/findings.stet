@@ -27,10 +27,15 @@ pub spec fn is_headline(tally: Tally, all: [Rating]) -> Bool {
 pub spec fn are_trials(trials: [Trial], all: [Rating], headline: Tally) -> Bool {
   are_fair = every trial in trials { is_fair(trial, all, headline) and trial.tally.cooks >= 1 }
   are_complete = every rating in all {
-    if rating.changes.size == 1 { any trial in trials { trial.change == rating.changes[0] } }
+    if rating.changes.size == 1 {
+      any trial in trials { trial.change == rating.changes[0] }
+    }
   }
 
-  are_distinct = every j in 0..trials.size { every i in 0..j { trials[i].change != trials[j].change } }
+  are_distinct = every j in 0..trials.size {
+    every i in 0..j { trials[i].change != trials[j].change }
+  }
+
   are_fair and are_complete and are_distinct
 }
 

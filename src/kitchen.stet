@@ -12,7 +12,9 @@ pub data Cooked { key recipe_id: Text, title: Text, rating: Rating, written_at: 
 pub data Kitchen { saved: List<Card>, cooked: List<Cooked> }
 
 export query mine(user: User, db: State) -> Kitchen {
-  claim if succeeds { every card in result.saved { catalog.is_accurate(card, db) } }
+  claim if succeeds {
+    every card in result.saved { catalog.is_accurate(card, db) }
+  }
 
   saved = access.saved_recipes(db, user).map(((id, row)) => catalog.card(db, id, row))
   cooked = access.own_reviews(db, user).map(((recipe_id, row)) => Cooked {

@@ -10,7 +10,11 @@ import ./new_change { Question }
 
 // Ticking a change unticks any other to the same ingredient, and any other spelling of it.
 pub fn tick(edit entry: Draft<Entry>, change: Change) {
-  entry.cooking.changed.retain(row => row.value() is some(other) and not other.clashes_with(change) and not other.is_same_as(change))
+  entry.cooking.changed.retain(
+    row => row.value() is some(other)
+      and not other.clashes_with(change)
+      and not other.is_same_as(change)
+  )
   entry.cooking.changed.push(Draft.of(change))
 }
 
