@@ -1,17 +1,18 @@
 import calls { Edit, Seen }
 import server/access_test { Customer }
 import server/request_search
-import server/scenarios { TestClient, anonymous }
+import server/scenarios { Reply, TestClient, anonymous, checkpoint }
 import server/two_worlds
-import ./account { joined, signed_in }
+import ./account { joined, mailed_code, signed_in }
 import ./examples { banana_bread, lentil_soup }
 import ./kitchen
 import ./main { play }
-import ./people { invited }
+import ./people { id_of, invited }
 import ./photos { one_pixel }
 import ./reviewing { entry, rate }
 import ./catalog
 import ./editor { posted }
+import ./reset
 import ./reviews
 
 // This fails if a user can see or change what's another's, or use what's only for editors. It finds
@@ -52,6 +53,37 @@ test "only editors can tell what a cook's email address is" with scenarios {
   })
 }
 
+// The outsiders are handed the scene's passwords, so they could sign in as her. The test above
+// covers a sign-in by someone who doesn't have one.
+test "a review or a recipe doesn't give away its writer's email address" with scenarios {
+  set_time_limit(5m)
+  two_worlds.run(
+    play,
+    worlds => {
+      (admin, (bo, _)) = (signed_in("admin"), invited("bo"))
+      id = posted(banana_bread())
+      _ = worlds.secretly_either(
+        owner: admin,
+        outsiders: [bo, anonymous()],
+        () => write_as_ann(admin, "ann", id),
+        () => write_as_ann(admin, "amy", id),
+      )
+      look_around(bo, id)
+    },
+    except: ["POST /_calls/account/sign_in"],
+  )
+}
+
+// Ann becomes an editor with this mailbox, reviews the recipe, and posts a new version of it.
+fn write_as_ann(admin: TestClient, mailbox: Str, id: Str) -> Reply {
+  since = checkpoint()
+  admin.send(Server.people.invite("Ann", "{mailbox}@example.com", :editor))
+  anonymous().send(Server.reset.set_password(mailed_code(mailbox, since), "a-password"))
+  ann = signed_in(mailbox)
+  rate(ann, id, 5, [])
+  ann.post_call(Server.editor.post_version(id, lentil_soup()))
+}
+
 test "nobody else can tell which recipes a cook has saved" with scenarios {
   set_time_limit(5m)
   two_worlds.run(play, worlds => {
@@ -62,6 +94,7 @@ test "nobody else can tell which recipes a cook has saved" with scenarios {
       () => ann.post_call(Server.kitchen.set_saved(id, true)),
     )
     look_around(bo, id)
+    invite_by_mistake(bo, "cy")
   })
 }
 
@@ -73,6 +106,11 @@ fn look_around(outsider: TestClient, id: Str) {
     _ = client.send(Server.reviews.list(id, :as_written, 1))
     _ = client.post_call(Server.photos.set(id, one_pixel()))
   }
+}
+
+fn invite_by_mistake(admin: TestClient, name: Str) {
+  admin.send(Server.people.invite(name, "{name}@example.com", :cook))
+  admin.send(Server.people.withdraw(id_of(admin, name)))
 }
 
 // List what a lower role may use after `except`, so that a route that's added later is refused too.
@@ -106,6 +144,8 @@ fn set_up_users(name: Str) -> Customer {
 
 // The tests above copy these calls, and vary them.
 fn use_everything(name: Str, cook: TestClient, other_cook: TestClient, admin: TestClient) {
+  invite_by_mistake(admin, "typo-{name}")
+  admin.send(Server.people.invite("Pending", "pending-{name}@example.com", :cook))
   mistake = posted(banana_bread())
   _ = admin.send(Server.editor.update(mistake, Edit.of(banana_bread(), lentil_soup())))
   admin.send(Server.editor.delete(mistake, Seen.of(lentil_soup())))

@@ -19,6 +19,10 @@ pub data Sheet {
 }
 
 export query sheet(user: User, db: State, recipe_id: Text) -> Sheet {
+  claim if succeeds {
+    result.mine == db.reviews.row((recipe_id, user.id)).map(entry_of)
+  }
+
   cooked = access.recipe_to_review(db, user.id, recipe_id)
   Sheet {
     recipe_id,
@@ -130,13 +134,17 @@ fn rating_of(entry: Entry, ingredients: [Ingredient], earlier: [Change]) -> Rati
 }
 
 fn entry_of(saved: Review) -> Entry {
+  // Otherwise a cook who only came to edit their comment could be moved into the headline.
+  claim result.stars == saved.rating.stars and result.comment == saved.comment
+  claim match result.cooking {
+    :as_written => saved.rating.changes.size == 0
+    :changed(made) => saved.rating.changes == made
+  }
+
+  made = saved.rating.changes
   Entry {
     stars: saved.rating.stars,
-    cooking: if SomeChanges.of(saved.rating.changes) is some(made) {
-      :changed(made)
-    } else {
-      :as_written
-    },
+    cooking: if made.is_empty() { :as_written } else { :changed(SomeChanges(made)) },
     comment: saved.comment,
   }
 }
