@@ -34,7 +34,8 @@ test "an editor can't remove a review" with scenarios, test_tabs {
   })
 }
 
-test "admins who remove reviews at the same time count each of them once" with scenarios {
+test "admins who remove reviews at the same time count each of them once"
+    with scenarios, test_tabs {
   play(() => {
     (id, first, (second, _)) = (posted(banana_bread()), signed_in("admin"), invited("al", :admin))
     for name in ["ann", "bo", "cy"] { rate(joined(name), id, 1, []) }
@@ -47,5 +48,6 @@ test "admins who remove reviews at the same time count each of them once" with s
     expect tasks.map(removals, call => call.send()).all(reply => reply.status() == 200)
     dish = first.send(Server.recipes.get(id))
     expect dish.removed_reviews == 2 and dish.review_count == 1
+    expect open_tab("/recipes/{id}").is_visible("An admin has removed 2 reviews of this recipe.")
   })
 }

@@ -2,7 +2,7 @@ import test_tabs { css, open_tab }
 import server/scenarios
 import ../share/changes { Change, replacing }
 import ../share/ratings { Stars }
-import ./account { joined }
+import ./account { joined, signed_in }
 import ./editor { posted }
 import ./examples { banana_bread }
 import ./main { play }
@@ -19,11 +19,15 @@ pub fn well_reviewed() -> Text {
   ]
 
   id = posted(banana_bread())
+  rate_in_groups(id, groups)
+  id
+}
+
+// Has a new cook give each of a group's stars, with that group's changes.
+fn rate_in_groups(id: Str, groups: [(List<Change>, List<Stars>)]) {
   for group, (made, stars) in groups {
     for at, given in stars { rate(joined("cook{group}{at}"), id, given, made) }
   }
-
-  id
 }
 
 test "a visitor reads a recipe" with scenarios, test_tabs {
@@ -121,20 +125,42 @@ test "two changes whose labels read the same are rated, shown and adopted apart"
     var content = banana_bread()
     content.ingredients[5].name = "sugar with spice"
     id = posted(content)
-    groups: List<(List<Change>, Stars)> = [
-      ([], 3),
-      ([replacing("sugar", "spice with honey")], 5),
-      ([replacing("sugar with spice", "honey")], 4),
-    ]
+    rate_in_groups(id, [
+      ([], [3, 3, 3]),
+      ([replacing("sugar", "spice with honey")], [5, 5, 5]),
+      ([replacing("sugar with spice", "honey")], [4, 4, 4]),
+    ])
 
-    for group, (made, stars) in groups {
-      for at in 0..3 { rate(joined("cook{group}{at}"), id, stars, made) }
-    }
-
-    tab = account.signed_in("admin").open_tab("/recipes/{id}")
+    tab = signed_in("admin").open_tab("/recipes/{id}")
     expect column(tab, 3) == ["5.0", "4.0"]
     expect tab.texts(css(".tip")) == ["Try spice with honey instead", "Try honey instead"]
     tab.click(css(".improvements li:nth-child(2) .adopt"))
     expect tab.value("Ingredient 3") == "sugar" and tab.value("Ingredient 6") == "honey"
+  })
+}
+
+test "only a clear lead is recommended, and each change has its own count of cooks"
+    with scenarios, test_tabs {
+  play(() => {
+    id = posted(banana_bread())
+    rate_in_groups(id, [
+      ([], [3, 3, 3]),
+      ([:left_out("walnuts")], [4, 3, 3, 3, 3, 3]),
+      ([:doubled("sugar")], [4, 4, 4, 4, 4]),
+      ([replacing("butter", "oil")], [5, 5, 4, 4]),
+    ])
+
+    tab = open_tab("/")
+    expect tab.texts(css(".best")) == ["+1.5 Replaced the butter with oil (4 cooks)"]
+    tab.click("Banana bread")
+    expect tab.texts(css(".improvements h3"))
+      == ["Replaced the butter with oil", "Doubled the sugar"]
+    expect tab.texts(css(".improvements p")) == [
+      "4.5 stars from 4 cooks who changed only this",
+      "4.0 stars from 5 cooks who changed only this",
+    ]
+    expect tab.texts(css(".tip")) == ["Try oil instead", "Try doubling it"]
+    expect column(tab, 2) == ["4", "5", "6"]
+    expect column(tab, 5) == ["Seems to help", "Seems to help", "No clear difference"]
   })
 }
