@@ -52,3 +52,8 @@ test "a recipe on a later page is found by its course or its ingredients"
     expect tab.texts(css(".cards h3")) == ["Lentil soup"]
   })
 }
+
+test "a search needs every one of its words" {
+  expect mentions(lentil_soup(), "soup lemon")
+  expect not mentions(lentil_soup(), "lemon bread")
+}

@@ -68,6 +68,22 @@ test "of a first review and an edit to the ingredients that cross, just one is s
   })
 }
 
+test "a recipe isn't deleted if it has been edited since the editor looked" with scenarios {
+  play(() => {
+    (id, admin) = (posted(banana_bread()), signed_in("admin"))
+    _ = admin.send(Server.editor.update(id, Edit.of(banana_bread(), with_more_butter())))
+    expect admin.send(Server.editor.delete(id, Seen.of(banana_bread()))) fails e
+      and e.message.contains("changed")
+    expect admin.send(Server.editor.manuscript(id)).content == with_more_butter()
+  })
+}
+
+test "two ingredients can't share an id, which the page tells their rows apart by" {
+  var content = banana_bread()
+  content.ingredients[1].id = content.ingredients[0].id
+  expect check_ingredients_differ(content) fails e and e.message.contains("an id of its own")
+}
+
 // ## Through the page
 
 fn fill_in_toast(tab: BrowserTab) {

@@ -1,6 +1,7 @@
+import calls { Seen }
 import test_tabs { css }
 import server/scenarios
-import ./account { joined }
+import ./account { joined, signed_in }
 import ./editor { posted }
 import ./examples { banana_bread, lentil_soup }
 import ./main { play }
@@ -26,5 +27,15 @@ test "a cook's kitchen has what they've saved and reviewed, and nobody else's"
     tab.back()
     tab.click("Saved")
     expect ann.send(Server.kitchen.mine()).saved.is_empty()
+  })
+}
+
+test "saved recipes are listed once each, with the latest first, until they're deleted"
+    with scenarios {
+  play(() => {
+    (ids, ann) = (List.filled_by(3, _ => posted(banana_bread())), joined("ann"))
+    for at in [0, 1, 2, 2] { ann.send(Server.kitchen.set_saved(ids[at], true)) }
+    signed_in("admin").send(Server.editor.delete(ids[1], Seen.of(banana_bread())))
+    expect ann.send(Server.kitchen.mine()).saved.map(card => card.id) == [ids[2], ids[0]]
   })
 }

@@ -7,7 +7,7 @@ import ./examples { banana_bread }
 import ./main { play }
 import ./people { invited }
 import ./recipes
-import ./reviewing { rate }
+import ./reviewing { entry, rate }
 
 test "an admin removes a review, and the recipe says so" with scenarios, test_tabs {
   play(() => {
@@ -49,5 +49,32 @@ test "admins who remove reviews at the same time count each of them once"
     dish = first.send(Server.recipes.get(id))
     expect dish.removed_reviews == 2 and dish.review_count == 1
     expect open_tab("/recipes/{id}").is_visible("An admin has removed 2 reviews of this recipe.")
+  })
+}
+
+test "a review isn't removed if its cook has edited it since the admin looked" with scenarios {
+  play(() => {
+    (id, ann, admin) = (posted(banana_bread()), joined("ann"), signed_in("admin"))
+    rate(ann, id, 1, [], comment: "Buy my pans")
+    seen = Seen.of(admin.send(Server.reviews.list(id, :as_written, 1)).page.items[0])
+    _ = ann.send(
+      Server.reviewing.update(id, calls.Edit.of(entry(1, comment: "Buy my pans"), entry(1)))
+    )
+    expect admin.send(Server.moderation.remove_review(id, seen)) fails e
+      and e.message.contains("changed")
+    dish = ann.send(Server.recipes.get(id))
+    expect dish.removed_reviews == 0 and dish.review_count == 1
+  })
+}
+
+test "a disabled cook's review counts until an admin removes it" with scenarios {
+  play(() => {
+    (id, (ann, ann_id), admin) = (posted(banana_bread()), invited("ann"), signed_in("admin"))
+    rate(ann, id, 1, [])
+    admin.send(Server.people.set_disabled(ann_id, true))
+    expect admin.send(Server.recipes.get(id)).findings.headline.cooks == 1
+    seen = Seen.of(admin.send(Server.reviews.list(id, :as_written, 1)).page.items[0])
+    admin.send(Server.moderation.remove_review(id, seen))
+    expect admin.send(Server.recipes.get(id)).findings.headline.cooks == 0
   })
 }

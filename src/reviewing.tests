@@ -82,6 +82,19 @@ test "a change that's typed again joins the earlier cook's, and the commonest co
   })
 }
 
+test "an edit can respell a cook's own change, but not one that another cook shares"
+    with scenarios {
+  play(() => {
+    (id, ann) = (posted(banana_bread()), joined("ann"))
+    (shouted, plain) = (entry(4, [:other("ADDED RUM")]), entry(4, [:other("Added rum")]))
+    rate(ann, id, 4, [:other("ADDED RUM")])
+    expect ann.send(Server.reviewing.update(id, Edit.of(shouted, plain))) == plain
+    rate(joined("bo"), id, 4, [:other("added rum")])
+    expect ann.send(Server.reviewing.update(id, Edit.of(plain, shouted))) == plain
+    expect ann.send(Server.recipes.get(id)).findings.trials.map(it => it.tally.cooks) == [2]
+  })
+}
+
 test "cooks who add the same new change at once are counted together, and once each"
     with scenarios {
   play(() => {
