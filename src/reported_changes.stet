@@ -87,16 +87,19 @@ fn spelled_out(change: Change, ingredients: [Ingredient], known: [Change]) -> Ch
   claim if result is some(tick) { is_as_reported(tick, change) }
 
   :other(wording) = change else return none
-  ticks = known + ingredients.filter_map(it => as_replacement(wording, it))
+  ticks = known + possible_replacements(wording, ingredients)
   ticks.first_where(tick => tick is not :other(_) and read_alike(tick.label(), wording))
 }
 
-// What these words would mean if they began with "Replaced the", this ingredient and "with".
-fn as_replacement(wording: Str, ingredient: Ingredient) -> Change? {
+// What these words would mean if they began with "Replaced the", an ingredient and "with".
+fn possible_replacements(wording: Str, ingredients: [Ingredient]) -> List<Change> {
   words = recipe.tidy(wording).words().list()
-  skipped = recipe.tidy("Replaced the {ingredient.name} with").words().list().size
-  if words.size <= skipped { return none }
-  replacing(ingredient.name, try Wording.of(words[skipped..].join(" ")))
+  if not read_alike(words.first() else "", "Replaced") { return [] }
+  ingredients.filter_map(ingredient => {
+    skipped = recipe.tidy("Replaced the {ingredient.name} with").words().list().size
+    if words.size <= skipped { return none }
+    some(replacing(ingredient.name, try Wording.of(words[skipped..].join(" "))))
+  })
 }
 
 fn respelled(change: Change, ingredients: [Ingredient], known: [Change]) -> Change {

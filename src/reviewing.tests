@@ -113,6 +113,18 @@ test "cooks who add the same new change at once are counted together, and once e
   })
 }
 
+test "the longest review of the longest recipe is saved whole" with scenarios {
+  play(() => {
+    var content = banana_bread()
+    content.ingredients =
+      List.filled_by(60, id => Ingredient { id, amount: "", name: "{"é".repeat(98)}{id}" })
+    made = List.filled_by(80, at => Change.other("{"û".repeat(98)}{at}"))
+    (id, ann) = (posted(content), joined("ann"))
+    rate(ann, id, 2, made)
+    expect review_by(ann, id) == entry(2, made)
+  })
+}
+
 test "a caller can't send impossible stars, or an empty list of changes" with scenarios {
   play(() => {
     (id, ann) = (posted(banana_bread()), joined("ann"))
