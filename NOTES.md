@@ -23,6 +23,7 @@
 
 ### Reviews
 - A cook counts once for each recipe.
+- What a cook left out, doubled or replaced is saved as that, against that ingredient.
 - Nobody can write or alter a review in someone else's name.
 - Only an admin can remove someone else's review, and the recipe then says how many have been removed.
 - Nobody rates a recipe that they posted.
@@ -30,15 +31,18 @@
 
 ### Recipes
 - Once someone has reviewed a recipe, nobody can alter its ingredients, their amounts or their order, and nobody can delete it.
+- If a reviewed recipe's method changes, the recipe says when it last did.
 
 ## Other rules
 - A cook has to say whether they made it as written or changed something. There's no default.
-- Changes that differ only in capitals or spacing are the same change, and keep the first cook's spelling.
+- Changes that differ only in capitals or spacing are the same change, and keep the first cook's spelling. A review can't list one twice.
+- A "something else" that spells out a change to one of the ingredients, such as "Doubled the sugar" or "Replaced the butter with oil", is saved as that change.
 - An ingredient can't be replaced with itself.
 - A recipe can't list two ingredients with the same name.
 - “Top rated” goes by the headline rating, but recipes that fewer than 3 cooks have made as written come after the rest. “Needs cooks” starts with those that the fewest have made as written.
 - A search looks for each word in a recipe's title and its ingredients' names.
 - To improve a locked recipe, an editor posts a new version. It starts with no reviews, and the two link to each other.
 - An editor can retire a recipe, and bring it back. A retired one leaves the list and takes no new reviews, but its link works, and its cooks can still edit or withdraw theirs.
+- An admin's own review is counted as removed if they use Remove, and not if they withdraw it.
 - A disabled cook's reviews still count, until an admin removes them.
 - The page shrinks a recipe's photo to 1,200 pixels before it's sent, which also drops any record of where it was taken.

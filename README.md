@@ -13,23 +13,42 @@ Open http://127.0.0.1:8080, sign in as that admin, and post a recipe. Make other
     stet prove
 
 ## What's proved
-Of the sums, in src/findings.stet and share/ratings.stet:
-- The headline rating counts exactly the reviews that have no changes.
-- Every change that someone made alone is compared, and counts exactly the reviews that have that change and no other. A review with several changes moves neither the headline nor any change's rating.
+Of the figures that the server sends, from the saved reviews to the query's result (src/findings.stet, recipes.stet, catalog.stet and reviews.stet):
+- A recipe's headline rating, on its page and on its card, counts exactly its saved reviews that have no changes. The bars beneath it and the "As written" count agree with it.
+- A change is listed if someone made it alone, and only then, and just once. It counts exactly that recipe's reviews that have that change and no other. A review with several changes moves neither the headline nor any change's rating.
 - Averages are rounded to the nearest tenth. A change "seems to help" exactly when there are 3 cooks or more on each side and it leads by at least 0.3 stars, and its unrounded average is then higher too.
-- A review that's accepted gets the stars that its cook gave, and as many changes as they reported.
+- The changes that seem to help come first, from the best rated down. A card has the best of them, and has none only if none helps.
+- A review that's listed is a saved one, with its cook's name, in the right group. A recipe comes with its saved count of removals, and the date when its method was revised.
 
-Of every mutation, in src/state.stet:
-- A review locks its recipe, a lock is never lifted, and a locked recipe keeps its ingredients and isn't deleted.
-- Only an editor or an admin changes a recipe, and nobody reviews one that's in their own name.
-- Only its cook writes or alters a review, or changes their saved recipes. Only an admin removes another's review, and that raises the recipe's count of removals.
+Of writing a review (src/reviewing.stet and reported_changes.stet):
+- A review that's added or edited is saved with its cook's stars, their comment and just the changes that they reported, and no other review is touched. Each change keeps its kind, its ingredient and its words, apart from their spelling. The exception is a "something else" that spells out another change, which may be saved as that.
+- A first review of a recipe as written is accepted, unless the recipe is retired, is the cook's own or no longer has the ingredients that they saw.
+- Withdrawing or removing a review takes away that one alone.
+
+Of every mutation, including any that's added later (src/state.stet):
+- A review locks its recipe, and nothing else does. A lock is never lifted, and a locked recipe keeps its ingredients and isn't deleted.
+- An edit to a locked recipe's method sets the date of its revision, and nothing else moves that date.
+- Only an editor or an admin changes a recipe, or someone else's name. A recipe stays in the name of whoever posted it, and they never review it.
+- Only its cook writes or alters a review, or changes their saved recipes.
+- Only an admin removes another's review. The recipe's count of removals rises by one for each, and otherwise only if an admin removes their own.
+- What a review leaves out, doubles or replaces is an ingredient of its recipe, and none is changed twice. No recipe lists an ingredient twice, and a retired one takes no new reviews.
+
+Of saved recipes (src/privacy.stet):
+- Whatever a cook has saved, each query of the store gives everyone else the same reply or refusal. A new query needs its own proof there.
+
+### Where the proofs stop
+- They trust Stet's libraries, such as its store and its sign-in, and say nothing of a call that panics, or of how long one takes.
+- The rules in src/state.stet are about changes, and are also checked on every save. Rows from another release or a backup are only checked for their locks and for whether a review's changes fit, at a start.
+- The claims take the code's word for which spellings are the same (`recipe.read_alike` and `recipe.tidy`), and for a change's label.
 
 ## What's only tested
-- That the sums are given the right recipe's reviews, and that the page shows their results, in the right order. Nothing about the page is proved.
-- Which spellings count as the same change, and whether a review's changes fit its recipe. That fit is checked on every save.
-- That people can do what they're allowed to, and what happens with an outdated screen, two people at once, a lost reply or a restart.
-- That saved recipes and email addresses stay hidden.
-- Searching, retiring, new versions, photos and accounts.
+- That the page shows what the server sends, and sends what a cook ticks. Nothing about the page is proved.
+- Which spellings are the same, and that a cook's change joins an earlier cook's.
+- Which recipes and reviews are in a list or on each of its pages, and in what order.
+- That every other valid request is accepted. src/model.tests plays generated steps on the server and on a plain model.
+- What happens with an outdated screen, several people at once, a lost reply or a restart.
+- That email addresses stay hidden, and that no mutation gives away a cook's saved recipes.
+- Searching, new versions, photos, accounts and who may give a role.
 
 Nothing can check that a cook tells the truth, or has only one account.
 
