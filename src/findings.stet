@@ -118,6 +118,8 @@ pub proof fn first_that_helps_is_best(found: Findings, all: [Rating]) {
 
 // Counts the cooks who made exactly these changes.
 fn tally_with(all: [Rating], made: [Change]) -> Tally {
+  claim is_tally_of(result, all.filter(rating => rating.changes == made))
+
   var tally = Tally { cooks: 0, stars: 0 }
   for rating in all {
     if rating.changes == made {
@@ -133,6 +135,7 @@ fn trial_of(all: [Rating], change: Change, headline: Tally) -> Trial {
   claim result.change == change and is_fair(result, all, headline)
 
   tally = tally_with(all, [change])
+  proof filter_same(all, rating => rating.changes == [change], rating => made_only(rating, change))
   Trial { change, tally, verdict: verdict(tally, headline) }
 }
 
