@@ -22,7 +22,7 @@ Of the figures that the server sends, from the saved reviews to the query's resu
 
 Of writing a review (src/reviewing.stet and reported_changes.stet):
 - A review that's added or edited is saved with its cook's stars, their comment and just the changes that they reported, and no other review is touched. Each change keeps its kind, its ingredient and its words, apart from their spelling. The exception is a "something else" that spells out another change, which may be saved as that.
-- A first review of a recipe as written is accepted, unless the recipe is retired, is the cook's own or no longer has the ingredients that they saw.
+- A cook who made a recipe as written can always add their review, unless they have one already, or the recipe is retired, is their own or no longer has the ingredients that they saw.
 - Withdrawing or removing a review takes away that one alone.
 
 Of every mutation, including any that's added later (src/state.stet):
