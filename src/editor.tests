@@ -165,6 +165,19 @@ test "a cook is stopped once if the ingredients change under their review"
   })
 }
 
+test "a review that's taken up again isn't counted for ingredients that have changed since"
+    with scenarios, test_tabs {
+  play(() => {
+    (id, ann) = (posted(banana_bread()), joined("ann"))
+    tab = begin_review(ann, id, "I made it as written")
+    _ = signed_in("admin")
+      .send(Server.editor.update(id, Edit.of(banana_bread(), with_more_butter())))
+    tab.reload()
+    tab.click("Post review")
+    expect review_by(ann, id) == none and tab.has_text(css(".form-error"), "changed")
+  })
+}
+
 test "a tick on an ingredient that the editor has since removed can be unticked"
     with scenarios, test_tabs {
   play(() => {
