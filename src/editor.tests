@@ -178,6 +178,54 @@ test "a review that's taken up again isn't counted for ingredients that have cha
   })
 }
 
+type Interruption = reload | look_elsewhere | reopen | pause | edit_amount | edit_title
+type Interruptions = List<Interruption> where 1 <= it.size <= 5
+
+test "whatever interrupts a review, its cook is stopped once just if the ingredients changed" (
+  interruptions: Interruptions,
+  is_as_written: Bool,
+) with scenarios, test_tabs {
+  play(() => {
+    (id, ann, admin) = (posted(banana_bread()), joined("ann"), signed_in("admin"))
+    answer = if is_as_written { "I made it as written" } else { "I changed something" }
+    var tab = begin_review(ann, id, answer), content = banana_bread()
+    if not is_as_written { tab.click("Doubled the sugar") }
+    for interruption in interruptions {
+      var edited = copy content
+      match interruption {
+        :reload => tab.reload()
+        :look_elsewhere => {
+          tab.click("My kitchen")
+          tab.back()
+        }
+        :reopen => {
+          tab.close()
+          tab = ann.open_tab("/recipes/{id}/review")
+        }
+        :pause => test_tabs.wait(10s)
+        :edit_amount => edited.ingredients[0].amount += "0"
+        :edit_title => edited.title += "!"
+      }
+
+      if edited != content {
+        content = admin.send(Server.editor.update(id, Edit.of(content, edited)))
+      }
+    }
+
+    tab.click("Post review")
+    if interruptions.has(:edit_amount) {
+      expect review_by(ann, id) == none and tab.has_text(css(".form-error"), "changed")
+      expect tab.has_text(css("form"), content.ingredients[0].label())
+      tab.click("Post review")
+    }
+
+    expect review_by(ann, id)
+      == if is_as_written { entry(4) } else { entry(4, [:doubled("sugar")]) }
+    tab.visit("/recipes/{id}/review")
+    expect not tab.screen().contains("hasn't been saved")
+  })
+}
+
 test "a tick on an ingredient that the editor has since removed can be unticked"
     with scenarios, test_tabs {
   play(() => {
