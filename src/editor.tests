@@ -5,7 +5,7 @@ import ./account { joined, signed_in }
 import ./examples { banana_bread }
 import ./main { play }
 import ./recipes { well_reviewed }
-import ./reviewing { begin_review, entry, rate, review_by }
+import ./reviewing { begin_review, bread_review, entry, rate, review_by }
 import ./catalog
 
 // Has the admin post a recipe, and returns its id.
@@ -54,9 +54,8 @@ test "of a first review and an edit to the ingredients that cross, just one is s
     with scenarios {
   play(() => {
     (id, ann, admin) = (posted(banana_bread()), joined("ann"), signed_in("admin"))
-    cooked: List<recipe.Ingredient> = banana_bread().ingredients
     var calls_to_race: List<scenarios.Call> = [
-      ann.new_call(Server.reviewing.add(id, Seen.of(cooked), entry(4))),
+      ann.new_call(Server.reviewing.add(id, bread_review(4))),
       admin.new_call(Server.editor.update(id, Edit.of(banana_bread(), with_more_butter()))),
     ]
 
@@ -239,6 +238,8 @@ test "a tick on an ingredient that the editor has since removed can be unticked"
     tab.reload()
     tab.click("Left out the walnuts")
     tab.click("Post review")
+    expect tab.has_text(css(".form-error"), "changed the ingredients")
+    tab.click("Post review")
     expect review_by(ann, id) == entry(4, [:doubled("sugar")])
   })
 }
@@ -284,8 +285,7 @@ test "a retired recipe leaves the list and takes no new reviews, until it's brou
     tab.click("Retire recipe")
     expect bo.send(Server.catalog.list()).items.is_empty()
     expect not bo.open_tab("/recipes/{id}").is_visible("I made this")
-    cooked: List<recipe.Ingredient> = banana_bread().ingredients
-    adding = Server.reviewing.add(id, Seen.of(cooked), entry(5))
+    adding = Server.reviewing.add(id, bread_review(5))
     expect bo.send(adding) fails e and e.message.contains("is retired")
     _ = ann.send(Server.reviewing.update(id, Edit.of(entry(4), entry(2))))
 

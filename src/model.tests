@@ -5,7 +5,7 @@ import server/scenarios { Reply, TestClient, anonymous }
 import ../share/changes { Change, replacing }
 import ../share/ratings { Group, Stars, Tally }
 import ../share/recipe { Content, Ingredient }
-import ../share/review { Entry }
+import ../share/review { Entry, NewReview }
 import ./catalog
 import ./editor
 import ./examples { banana_bread }
@@ -113,12 +113,14 @@ fn is_accepted(client: TestClient, step: Step, model: Model) -> Bool {
     .map(it => entry(it.stars, changes_in(it.way)))
   reply: Reply = match step.action {
     :review(stars, way) => {
-      cooked: List<Ingredient> = model.content.ingredients
       written = entry(stars, changes_in(way))
       if own is some(previous) {
         client.post_call(Server.reviewing.update(id, Edit.of(previous, written)))
       } else {
-        client.post_call(Server.reviewing.add(id, Seen.of(cooked), written))
+        client.post_call(Server.reviewing.add(id, NewReview {
+          ingredients: model.content.ingredients,
+          entry: written,
+        }))
       }
     }
     :withdraw => client.post_call(Server.reviewing.withdraw(id, Seen.of(own else entry(1))))

@@ -4,7 +4,7 @@ import server/backend { Tx, User }
 import ../share/changes { Change }
 import ../share/ratings { Rating }
 import ../share/recipe { Ingredient }
-import ../share/review { Entry, SomeChanges }
+import ../share/review { Entry, NewReview, SomeChanges }
 import ./access
 import ./reported_changes
 import ./state { Review, ReviewKey, State }
@@ -33,29 +33,22 @@ export query sheet(user: User, db: State, recipe_id: Text) -> Sheet {
   }
 }
 
-// Until the first review is in, the editor may change the ingredients while this one is being
-// written. `seen` keeps it from being counted for a list that its cook never saw.
-export mutation add(
-  _: User,
-  edit db: State,
-  edit tx: Tx,
-  recipe_id: Text,
-  seen: Seen<List<Ingredient>>,
-  entry: Entry,
-) {
+export mutation add(_: User, edit db: State, edit tx: Tx, recipe_id: Text, written: NewReview) {
   spec key = (recipe_id, old tx.user_id)
   claim if succeeds {
-    (old db).reviews.row(key) is none and is_saved(entry, db, key)
+    (old db).reviews.row(key) is none and is_saved(written.entry, db, key)
   }
 
   claim if succeeds { db.reviews.differs_only_at(old db.reviews, key) }
-  claim if succeeds { db.recipes.row(recipe_id)?.content.ingredients == seen.value }
+  claim if succeeds {
+    db.recipes.row(recipe_id)?.content.ingredients == written.ingredients
+  }
 
   // Nobody who followed the recipe is kept out of the headline, whatever their stars.
   claim if (old db).recipes.row(recipe_id) is some(row) and (old db).reviews.row(key) is none {
     is_open = row.editor_id != key.1 and not row.is_retired
-    is_current = identical(seen, Seen.of(seen.value)) and seen.value == row.content.ingredients
-    if is_open and is_current and entry.cooking is :as_written { succeeds }
+    is_current = written.ingredients == row.content.ingredients
+    if is_open and is_current and written.entry.cooking is :as_written { succeeds }
   }
 
   cooked = access.recipe_to_review(db, tx.user_id, recipe_id)
@@ -63,10 +56,11 @@ export mutation add(
     fail calls.invalid("You've already reviewed this recipe. You can edit that review instead.")
   }
 
-  seen.check_unchanged(
+  Seen.of(written.ingredients).check_unchanged(
     cooked.content.ingredients,
-    message: "The editor has just changed the ingredients. Check them against what you cooked.",
+    message: "The editor has changed the ingredients. Check them against what you cooked.",
   )
+  entry = written.entry
   rating =
     rating_of(entry, cooked.content.ingredients, changes_by_others(db, tx.user_id, recipe_id))
   db.put_review(tx, recipe_id, Review { rating, comment: entry.comment, written_at: tx.now })

@@ -13,10 +13,14 @@ pub fn entry(stars: Stars, made: List<Change> = [], comment: Text = "") -> Entry
   Entry { stars, cooking: if made.is_empty() { :as_written } else { :changed(made) }, comment }
 }
 
+pub fn bread_review(stars: Stars, made: List<Change> = []) -> NewReview {
+  NewReview { ingredients: banana_bread().ingredients, entry: entry(stars, made) }
+}
+
 // Reviews the recipe as it is now.
 pub fn rate(cook: TestClient, id: Str, stars: Stars, made: List<Change>, comment: Text = "") {
-  seen = Seen.of(cook.send(Server.reviewing.sheet(id)).ingredients)
-  cook.send(Server.reviewing.add(id, seen, entry(stars, made, comment)))
+  ingredients = cook.send(Server.reviewing.sheet(id)).ingredients
+  cook.send(Server.reviewing.add(id, NewReview { ingredients, entry: entry(stars, made, comment) }))
 }
 
 pub fn review_by(cook: TestClient, id: Str) -> Entry? { cook.send(Server.reviewing.sheet(id)).mine }
@@ -51,8 +55,7 @@ test "a screen that's out of date can't overwrite or withdraw a newer review" wi
 
 test "neither a visitor nor the recipe's own editor can review it" with scenarios {
   play(() => {
-    ingredients: List<Ingredient> = banana_bread().ingredients
-    adding = Server.reviewing.add(posted(banana_bread()), Seen.of(ingredients), entry(5))
+    adding = Server.reviewing.add(posted(banana_bread()), bread_review(5))
     expect anonymous().send(adding) fails e and e.kind is :signed_out
     expect signed_in("admin").send(adding) fails e and e.message.contains("You posted this recipe")
   })
@@ -99,10 +102,8 @@ test "cooks who add the same new change at once are counted together, and once e
     with scenarios {
   play(() => {
     id = posted(banana_bread())
-    cooked: List<Ingredient> = banana_bread().ingredients
     posts = [("ann", "pecans"), ("bo", "Pecans"), ("cy", "PECANS ")].map(((name, nuts)) => {
-      joined(name)
-        .new_call(Server.reviewing.add(id, Seen.of(cooked), entry(5, [replacing("walnuts", nuts)])))
+      joined(name).new_call(Server.reviewing.add(id, bread_review(5, [replacing("walnuts", nuts)])))
     })
 
     _ = tasks.map(posts + posts, call => call.send())
@@ -128,8 +129,7 @@ test "the longest review of the longest recipe is saved whole" with scenarios {
 test "a caller can't send impossible stars, or an empty list of changes" with scenarios {
   play(() => {
     (id, ann) = (posted(banana_bread()), joined("ann"))
-    cooked: List<Ingredient> = banana_bread().ingredients
-    valid = ann.new_call(Server.reviewing.add(id, Seen.of(cooked), entry(4, [:other("Iced")]))).body
+    valid = ann.new_call(Server.reviewing.add(id, bread_review(4, [:other("Iced")]))).body
     (part, forged) =
       each((`"stars":4`, `"stars":6`), (`"stars":4`, `"stars":0`), (`{"other":"Iced"}`, ""))
     expect ann.post("/_calls/reviewing/add", valid.replace(part, forged)).status() == 400

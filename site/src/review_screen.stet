@@ -5,7 +5,7 @@ import editing { Draft }
 import router
 import widgets/dialog
 import widgets/toasts
-import ../../share/review { Entry }
+import ../../share/review { Entry, NewReview }
 import ../../src/reviewing { Sheet }
 import ./change_picker { tick }
 import ./layout { NarrowPage }
@@ -30,20 +30,35 @@ fn finish(recipe_id: Str, message: Str) {
 }
 
 view AddForm(sheet: Sheet) {
-  var draft = Draft<Entry>.blank()
+  var draft = Draft<NewReview>.blank()
   var question: Question? = none
-  live ingredients = calls.deciding_on(sheet.ingredients)
+  var first_shown = sheet.ingredients
+
+  // This isn't a preset, which would hold back a draft whose ingredients have since changed.
+  fn begin() {
+    if @draft.ingredients.is_empty() { @draft.ingredients.set(@first_shown) }
+  }
 
   <form
     edits={edit @draft}
     key={sheet.recipe_id}
+    on.input={begin()}
     on.submit={
-      await Server.reviewing.add(sheet.recipe_id, @ingredients.seen, form)
+      await Server.reviewing.add(sheet.recipe_id, form) catch error {
+        // The cook is now told that the ingredients have changed, so their next press goes through.
+        if error.code == "changed_elsewhere" {
+          latest = await Server.reviewing.sheet(sheet.recipe_id)
+          @draft.ingredients.set(latest.ingredients)
+        }
+
+        fail error
+      }
+
       finish(sheet.recipe_id, "Thank you. Your review is in.")
     }
   >
     <drafts.Autosave name="review"/>
-    <ReviewFields entry={edit @draft} sheet={sheet} on.ask={@question = value}/>
+    <ReviewFields entry={edit @draft.entry} sheet={sheet} on.ask={@question = value}/>
     <footer>
       <button
         type="button"
@@ -60,7 +75,7 @@ view AddForm(sheet: Sheet) {
   <NewChangeDialog
     question={edit @question}
     earlier={sheet.earlier}
-    on.add={tick(edit @draft, value)}
+    on.add={tick(edit @draft.entry, value)}
   />
 }
 
