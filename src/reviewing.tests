@@ -268,3 +268,16 @@ test "a change that a cook types twice is ticked once, and counts as their only 
     expect review_by(ann, id) == entry(4, [:other("Added rum")])
   })
 }
+
+test "a reload doesn't put a cook who is owning up to a change back in the headline"
+    with scenarios, test_tabs {
+  play(() => {
+    (id, ann) = (posted(banana_bread()), joined("ann"))
+    rate(ann, id, 4, [])
+    tab = begin_review(ann, id, "I changed something")
+    tab.click("Doubled the sugar")
+    tab.reload()
+    tab.click("Save review")
+    expect review_by(ann, id) == entry(4, [:doubled("sugar")])
+  })
+}
