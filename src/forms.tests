@@ -1,0 +1,61 @@
+// Every form that writes a review or a recipe has to keep what's been entered. List a new one here.
+import test_tabs { BrowserTab, css }
+import server/scenarios
+import ./account { joined, signed_in }
+import ./editor { posted }
+import ./examples { banana_bread }
+import ./main { play }
+import ./reviewing { begin_review, rate }
+
+type Form = new_review | edited_review | new_recipe | edited_recipe | new_version
+
+fn half_filled(kind: Form) -> BrowserTab {
+  (id, ann) = (posted(banana_bread()), joined("ann"))
+  match kind {
+    :new_review | :edited_review => {
+      if kind == :edited_review { rate(ann, id, 2, []) }
+      tab = begin_review(ann, id, "I changed something")
+      tab.click("Doubled the sugar")
+      tab.type(css("textarea"), "Unfinished")
+      tab
+    }
+    :new_recipe => begin_recipe("/new")
+    :edited_recipe => begin_recipe("/recipes/{id}/edit")
+    :new_version => begin_recipe("/recipes/{id}/new-version")
+  }
+}
+
+fn begin_recipe(address: Str) -> BrowserTab {
+  tab = signed_in("admin").open_tab(address)
+  tab.type("Method", "Unfinished")
+  tab.click("Add an ingredient")
+  tab.click("Remove ingredient 1")
+  tab.type("Ingredient 1", "rum")
+  tab
+}
+
+test "each form keeps its text, its ticks and its rows" with scenarios, test_tabs {
+  play(() => {
+    tab = half_filled(each(Form.all))
+    entered = tab.screen()
+    if each(false, true) {
+      tab.reload()
+    } else {
+      tab.click("My kitchen")
+      tab.back()
+    }
+
+    shown = tab.screen()
+    expect entered.lines().filter(line => not shown.contains(line)) == []
+  })
+}
+
+test "Cancel throws a draft away" with scenarios, test_tabs {
+  play(() => {
+    tab = half_filled(each(Form.new_review, :edited_review, :edited_recipe))
+    address = tab.address()
+    tab.click("Cancel")
+    tab.visit(address)
+    expect not tab.screen().contains("Unfinished")
+  })
+}
