@@ -148,6 +148,22 @@ test "a review that arrives during an edit locks the ingredients, and the rest i
   })
 }
 
+test "an edit that's taken up again after the first review keeps all but its ingredients"
+    with scenarios, test_tabs {
+  play(() => {
+    id = posted(banana_bread())
+    tab = signed_in("admin").open_tab("/recipes/{id}/edit")
+    if each(false, true) { tab.type("Amount 2", "200 g") } else { tab.click("Add an ingredient") }
+    tab.type("Method", "Mix and bake.")
+    tab.click("My kitchen")
+    rate(joined("ann"), id, 4, [])
+    tab.visit("/recipes/{id}/edit")
+    expect tab.texts(css(".locked li")) == banana_bread().ingredients.map(it => it.label())
+    tab.click("Save recipe")
+    expect tab.texts(css(".steps li")) == ["Mix and bake."]
+  })
+}
+
 test "a cook is stopped once if the ingredients change under their review"
     with scenarios, test_tabs {
   play(() => {

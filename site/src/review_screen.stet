@@ -92,6 +92,7 @@ view EditForm(sheet: Sheet, mine: Entry) {
       finish(sheet.recipe_id, "Your review has been saved.")
     }
   >
+    <drafts.Autosave name="edited review"/>
     <ReviewFields entry={edit @draft} sheet={sheet} on.ask={@question = value}/>
     <footer>
       <button
@@ -110,7 +111,15 @@ view EditForm(sheet: Sheet, mine: Entry) {
       >
         "Withdraw review"
       </button>
-      <button type="button" on.click={router.push("/recipes/{sheet.recipe_id}")}>"Cancel"</button>
+      <button
+        type="button"
+        on.click={
+          form.reset()
+          router.push("/recipes/{sheet.recipe_id}")
+        }
+      >
+        "Cancel"
+      </button>
       <button class="primary">"Save review"</button>
     </footer>
   </form>
