@@ -64,14 +64,14 @@ view NewVersionScreen(id: Text, adopt: Text = "") at "/recipes/{id}/new-version"
   }
   <form
     edits={edit @draft}
-    key={id}
+    key="{id} {adopt}"
     on.submit={
       new_id = await Server.editor.post_version(id, form)
       form.reset()
       router.push("/recipes/{new_id}")
     }
   >
-    <drafts.Autosave name="version"/>
+    <drafts.Autosave name="version {adopt}"/>
     <RecipeFields content={edit @draft}/>
     <footer><button class="primary">"Post new version"</button></footer>
   </form>
