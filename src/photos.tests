@@ -38,3 +38,22 @@ test "a cook's photo, a file that's no picture and a stale removal are refused" 
     expect admin.send(Server.photos.remove(id, "older")) fails e and e.message.contains("replaced")
   })
 }
+
+test "a picture's transparent parts come out white" with scenarios, test_tabs {
+  clear =
+    "iVBORw0KGgoAAAANSUhEUgAAAAEAAAABCAQAAAC1HAwCAAAAC0lEQVR4nGNgYAAAAAMAAbitOmMAAAAASUVORK5CYII="
+  white =
+    "iVBORw0KGgoAAAANSUhEUgAAAAEAAAABCAQAAAC1HAwCAAAAC0lEQVR4nGP4/x8AAwAB//wl3FEAAAAASUVORK5CYII="
+  play(() => {
+    served = [clear, white].map(png => {
+      id = posted(banana_bread())
+      tab = signed_in("admin").open_tab("/recipes/{id}")
+      tab.add_file("loaf.png", "image/png", codec.from_base64(png) else panic("that's Base64"))
+      tab.type(css("input[type=file]"), "loaf.png")
+      expect test_tabs.becomes_true(30s, () => tab.count(css("img.cover")) == 1)
+      anonymous().get("/photos/{id}").bytes()
+    })
+
+    expect served[0] == served[1]
+  })
+}
