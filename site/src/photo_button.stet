@@ -36,6 +36,10 @@ fn shrunk(file: File) -> File {
   height = max(1, picture.height * longest_side / longest)
   canvas = browser.OffscreenCanvas(width, height)
   pen = canvas.get_context("2d") else panic("a new canvas has no other context")
+
+  // A JPEG would turn anything that's transparent black.
+  pen.fill_style = "white"
+  pen.fill_rect(0, 0, width, height)
   pen.draw_image(picture, 0, 0, width, height)
   jpeg = await canvas.convert_to_blob(quality: 0.85, type: "image/jpeg")
   browser.File([jpeg], "photo.jpg", type: "image/jpeg")
