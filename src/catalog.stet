@@ -30,10 +30,11 @@ export query list(
 ) -> Paged<Card> by anyone {
   claim succeeds and every shown in result.items { is_accurate(shown, db) }
 
+  words = words_of(search)
   var cards = access.listed_recipes(db)
     .filter(
       ((_, saved)) => (course is none or course == saved.content.course)
-        and mentions(saved.content, search)
+        and mentions(saved.content, words)
     )
     .map(((id, saved)) => card(db, id, saved))
   match order {
@@ -70,10 +71,21 @@ pub spec fn is_accurate(shown: Card, db: State) -> Bool {
     and findings.is_best(shown.best_change, all, shown.headline)
 }
 
+// A search can be of any length, so it's read just once, and a repeated word is dropped.
+fn words_of(search: Str) -> List<Text> {
+  folded = text_search.fold(search)
+  var seen = Set<Text>(), words = List<Text>()
+  for word in folded.words() {
+    if seen.add(word) { words.push(word) }
+  }
+
+  words
+}
+
 // Each word has to be in the title or in an ingredient's name.
-fn mentions(content: Content, search: Str) -> Bool {
-  text = "{content.title} {content.ingredients.map(it => it.name).join(" ")}"
-  search.words().list().all(word => text_search.contains(text, word))
+fn mentions(content: Content, words: [Text]) -> Bool {
+  text = text_search.fold("{content.title} {content.ingredients.map(it => it.name).join(" ")}")
+  words.all(word => text.contains(word))
 }
 
 // The lowest comes first. One cook's five stars don't put a recipe above those that many have made.

@@ -54,6 +54,7 @@ test "a recipe on a later page is found by its course or its ingredients"
 }
 
 test "a search needs every one of its words" {
-  expect mentions(lentil_soup(), "soup lemon")
-  expect not mentions(lentil_soup(), "lemon bread")
+  expect mentions(lentil_soup(), words_of("soup lemon"))
+  expect mentions(lentil_soup(), words_of("SOUP\u{a0}lémon soup"))
+  expect not mentions(lentil_soup(), words_of("lemon bread"))
 }
