@@ -1,5 +1,5 @@
 // The ways in which a cook can depart from a recipe.
-import ./recipe { Food, Ingredient, is_filled_in, read_alike }
+import ./recipe { Food, Ingredient, is_filled_in, spelling_key }
 
 pub type Wording = Text where is_filled_in(it, 100), "Say what it was, in up to 100 characters."
 
@@ -33,16 +33,19 @@ pub fn Change.label(self) -> Text {
 // Tells changes apart in a link or a table. Their labels don't, since a name can have "with" in it.
 pub fn Change.id(self) -> Text { "{@ingredient()?.size else 0}:{@label()}" }
 
-// Two cooks made the same change if they only differ in capitals and spacing.
-pub fn Change.is_same_as(self, other: Change) -> Bool {
-  match (self, other) {
-    (:left_out(a), :left_out(b)) | (:doubled(a), :doubled(b)) => read_alike(a, b)
-    (:replaced(a), :replaced(b)) =>
-      read_alike(a.ingredient, b.ingredient) and read_alike(a.substitute, b.substitute)
-    (:other(a), :other(b)) => read_alike(a, b)
-    else => false
+// What's left of a change once its spelling is set aside.
+pub type Key = left_out(Text) | doubled(Text) | replaced(Text, Text) | other(Text)
+
+pub fn Change.key(self) -> Key {
+  match self {
+    :left_out(name) => :left_out(spelling_key(name))
+    :doubled(name) => :doubled(spelling_key(name))
+    :replaced(swap) => :replaced(spelling_key(swap.ingredient), spelling_key(swap.substitute))
+    :other(wording) => :other(spelling_key(wording))
   }
 }
+
+pub fn Change.is_same_as(self, other: Change) -> Bool { @key() == other.key() }
 
 // Nobody can both leave an ingredient out and double it.
 pub fn Change.clashes_with(self, other: Change) -> Bool {

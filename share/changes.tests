@@ -30,7 +30,7 @@ test "changes fit a recipe only if it has each ingredient that they name" {
 test "tidying a change never makes it a different one" (pieces: List<u8>, extra: Text) {
   choices = [" ", "\n", "\t", "\u{a0}", "\u{2003}", "\u{200b}", "e", "\u{301}", "É", "Oil"]
   typed: Text = "{pieces.map(piece => choices[piece % 10]).join("")}{extra}"
-  expect read_alike(recipe.tidy(typed), typed)
+  expect recipe.read_alike(recipe.tidy(typed), typed)
 }
 
 test "tidying changes only the spaces" {

@@ -1,7 +1,7 @@
 // Checks the changes that a cook reports, and matches them with earlier cooks'.
 import calls
 import ../share/changes { Change, Wording, replacing }
-import ../share/recipe { Ingredient, read_alike }
+import ../share/recipe { Ingredient, read_alike, spelling_key }
 
 // Returns the changes as they're to be saved. One that's already known takes the known spelling, so
 // that "Olive oil" and "olive oil" are counted together.
@@ -27,7 +27,8 @@ pub fn accept(reported: [Change], ingredients: [Ingredient], earlier: [Change]) 
 
   claim if reported.is_empty() { succeeds }
 
-  known = standard_changes(ingredients) + earlier
+  if reported.is_empty() { return [] }
+  known = (standard_changes(ingredients) + earlier).map(Known.new)
   made = reported.map(change => respelled(change, ingredients, known))
   if made.any(replaces_with_itself) {
     fail calls.invalid("An ingredient can't replace itself. Say what you used instead.")
@@ -67,8 +68,9 @@ spec fn is_as_typed(saved: Str, typed: Str) -> Bool {
 }
 
 fn has_repeats(made: [Change]) -> Bool {
-  for at, change in made {
-    if made[..at].any(other => other.is_same_as(change)) { return true }
+  var seen = Set<changes.Key>()
+  for change in made {
+    if not seen.add(change.key()) { return true }
   }
 
   false
@@ -82,13 +84,27 @@ fn standard_changes(ingredients: [Ingredient]) -> List<Change> {
   ingredients.map(it => Change.left_out(it.name)) + ingredients.map(it => Change.doubled(it.name))
 }
 
+// A change that a reported one may turn out to be. Keys are slow to work out, and every other save
+// waits for this one, so each is worked out once.
+type Known { change: Change, key: changes.Key, label_key: Text? }
+  claim @key == @change.key()
+  claim if @label_key is some(words) { words == spelling_key(@change.label()) }
+
+fn Known.new(change: Change) -> Known {
+  claim result.change == change
+
+  label_key = if change is :other(_) { none } else { some(spelling_key(change.label())) }
+  Known { change, key: change.key(), label_key }
+}
+
 // A cook who types "Doubled the sugar" under "something else" is counted with those who ticked it.
-fn spelled_out(change: Change, ingredients: [Ingredient], known: [Change]) -> Change? {
+fn spelled_out(change: Change, ingredients: [Ingredient], known: [Known]) -> Change? {
   claim if result is some(tick) { is_as_reported(tick, change) }
 
   :other(wording) = change else return none
-  ticks = known + possible_replacements(wording, ingredients)
-  ticks.first_where(tick => tick is not :other(_) and read_alike(tick.label(), wording))
+  words = spelling_key(wording)
+  if known.first_where(it => it.label_key == words) is some(tick) { return tick.change }
+  possible_replacements(wording, ingredients).first_where(it => spelling_key(it.label()) == words)
 }
 
 // What these words would mean if they began with "Replaced the", an ingredient and "with".
@@ -102,14 +118,15 @@ fn possible_replacements(wording: Str, ingredients: [Ingredient]) -> List<Change
   })
 }
 
-fn respelled(change: Change, ingredients: [Ingredient], known: [Change]) -> Change {
+fn respelled(change: Change, ingredients: [Ingredient], known: [Known]) -> Change {
   claim if succeeds { is_as_reported(result, change) }
-  claim if succeeds and known.any(other => other.is_same_as(change)) {
-    known.has(result) or (change is :other(_) and result is :replaced(_))
+  claim if succeeds and known.any(it => it.change.is_same_as(change)) {
+    known.any(it => it.change == result) or (change is :other(_) and result is :replaced(_))
   }
 
   if spelled_out(change, ingredients, known) is some(tick) { return tick }
-  if known.first_where(other => other.is_same_as(change)) is some(same) { return same }
+  key = change.key()
+  if known.first_where(it => it.key == key) is some(same) { return same.change }
   match change {
     :replaced(swap) => replacing(swap.ingredient, tidied(swap.substitute))
     :other(wording) => :other(tidied(wording))

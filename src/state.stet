@@ -102,8 +102,9 @@ fn State.count_others(self, recipe_id: Str, cook_id: Str) -> Int {
 fn have_different_names(ingredients: Ingredients) -> Bool {
   claim result == are_named_apart(ingredients)
 
-  for at, ingredient in ingredients {
-    if ingredients[..at].any(it => recipe.read_alike(it.name, ingredient.name)) { return false }
+  var names = Set<Text>()
+  for ingredient in ingredients {
+    if not names.add(recipe.spelling_key(ingredient.name)) { return false }
   }
 
   true
