@@ -13,8 +13,9 @@ pub fn of(all: [Rating]) -> Findings {
   claim are_trials(result.trials, all, result.headline)
   claim are_in_order(result.trials)
 
-  headline = tally_with(all, [])
-  var trials = single_changes(all).map(change => trial_of(all, change, headline))
+  headline = headline_of(all)
+  var trials = single_changes(all)
+    .map((change, tally) => Trial { change, tally, verdict: verdict(tally, headline) })
   trials.sort_by(trial => (Int(trial.verdict), -(trial.tally.tenths() else 0), -trial.tally.cooks))
   Findings { headline, trials }
 }
@@ -116,46 +117,44 @@ pub proof fn first_that_helps_is_best(found: Findings, all: [Rating]) {
   }
 }
 
-// Counts the cooks who made exactly these changes.
-fn tally_with(all: [Rating], made: [Change]) -> Tally {
-  claim is_tally_of(result, all.filter(rating => rating.changes == made))
+fn headline_of(all: [Rating]) -> Tally {
+  claim is_headline(result, all)
 
-  var tally = Tally { cooks: 0, stars: 0 }
+  var tally = nobody
   for rating in all {
-    if rating.changes == made {
-      tally.cooks += 1
-      tally.stars += rating.stars
-    }
+    if rating.changes.is_empty() { tally = counting(rating, tally) }
   }
 
   tally
 }
 
-fn trial_of(all: [Rating], change: Change, headline: Tally) -> Trial {
-  claim result.change == change and is_fair(result, all, headline)
-
-  tally = tally_with(all, [change])
-  proof filter_same(all, rating => rating.changes == [change], rating => made_only(rating, change))
-  Trial { change, tally, verdict: verdict(tally, headline) }
-}
-
-fn single_changes(all: [Rating]) -> List<Change> {
+// Counts the cooks who made each change alone.
+fn single_changes(all: [Rating]) -> Map<Change, Tally> {
   claim every rating in all {
     if rating.changes.size == 1 { result.has(rating.changes[0]) }
   }
 
-  claim every change in result {
-    any rating in all { made_only(rating, change) }
+  claim every change, tally in result {
+    tally.cooks >= 1 and is_tally_of(tally, all.filter(rating => made_only(rating, change)))
   }
 
-  claim every j in 0..result.size {
-    every i in 0..j { result[i] != result[j] }
-  }
+  var found = Map<Change, Tally>()
+  for at, rating in all {
+    invariant every _, tally in found { 1 <= tally.cooks <= at and tally.stars <= 5 * at }
+    invariant every made: Change {
+      is_tally_of(found.get(made) else nobody, all[..at].filter(it => made_only(it, made)))
+    }
 
-  var found = List<Change>()
-  for rating in all {
-    if rating.changes is [change] and not found.has(change) { found.push(change) }
+    if rating.changes is [change] {
+      found[change] = counting(rating, found.get(change) else nobody)
+    }
   }
 
   found
+}
+
+const nobody = Tally { cooks: 0, stars: 0 }
+
+fn counting(rating: Rating, tally: Tally) -> Tally {
+  Tally { cooks: tally.cooks + 1, stars: tally.stars + rating.stars }
 }
