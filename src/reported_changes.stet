@@ -68,6 +68,10 @@ spec fn is_as_typed(saved: Str, typed: Str) -> Bool {
 }
 
 fn has_repeats(made: [Change]) -> Bool {
+  claim result or every j in 0..made.size {
+    every i in 0..j { not made[i].is_same_as(made[j]) }
+  }
+
   var seen = Set<changes.Key>()
   for change in made {
     if not seen.add(change.key()) { return true }
@@ -87,7 +91,7 @@ fn standard_changes(ingredients: [Ingredient]) -> List<Change> {
 // A change that a reported one may turn out to be. Keys are slow to work out, and every other save
 // waits for this one, so each is worked out once.
 type Known { change: Change, key: changes.Key, label_key: Text? }
-  claim @key == @change.key()
+  claim @change.key() returns _ and @key == @change.key()
   claim if @label_key is some(words) { words == spelling_key(@change.label()) }
 
 fn Known.new(change: Change) -> Known {
@@ -118,6 +122,24 @@ fn possible_replacements(wording: Str, ingredients: [Ingredient]) -> List<Change
   })
 }
 
+proof fn same_key_is_as_reported(saved: Change, reported: Change) {
+  claim if saved.key() returns a and reported.key() returns b and a == b {
+    is_as_reported(saved, reported)
+  }
+}
+
+fn known_spelling(change: Change, known: [Known]) -> Change? {
+  claim (result is none) != known.any(it => it.change.is_same_as(change))
+  claim if result is some(same) {
+    known.any(it => it.change == same) and is_as_reported(same, change)
+  }
+
+  key = change.key()
+  same = try known.first_where(it => it.key == key)
+  proof same_key_is_as_reported(same.change, change)
+  same.change
+}
+
 fn respelled(change: Change, ingredients: [Ingredient], known: [Known]) -> Change {
   claim if succeeds { is_as_reported(result, change) }
   claim if succeeds and known.any(it => it.change.is_same_as(change)) {
@@ -125,8 +147,7 @@ fn respelled(change: Change, ingredients: [Ingredient], known: [Known]) -> Chang
   }
 
   if spelled_out(change, ingredients, known) is some(tick) { return tick }
-  key = change.key()
-  if known.first_where(it => it.key == key) is some(same) { return same.change }
+  if known_spelling(change, known) is some(same) { return same }
   match change {
     :replaced(swap) => replacing(swap.ingredient, tidied(swap.substitute))
     :other(wording) => :other(tidied(wording))
