@@ -43,3 +43,12 @@ test "one change can't be listed twice in different spellings" {
   expect accepted([:other("Added rum"), :other("added  RUM")]) fails e
     and e.message.contains("List each change once")
 }
+
+test "a phone's curly apostrophe doesn't make a different change" {
+  plain = replacing("butter", "goat's butter")
+  expect accepted([replacing("butter", "goat’s butter")], earlier: [plain]) == [plain]
+}
+
+test "a change that nobody could read is refused" {
+  expect accepted([:other("\u{200b}")]) fails e and e.message.contains("Say what you changed")
+}
