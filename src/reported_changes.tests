@@ -1,3 +1,5 @@
+import unicode
+
 fn listed(names: [Str]) -> List<Ingredient> {
   List.filled_by(names.size, at => Ingredient { id: at, amount: "", name: names[at] })
 }
@@ -51,4 +53,63 @@ test "a phone's curly apostrophe doesn't make a different change" {
 
 test "a change that nobody could read is refused" {
   expect accepted([:other("\u{200b}")]) fails e and e.message.contains("Say what you changed")
+}
+
+// What a keyboard or a paste can slip into a text, with nothing to show for it.
+table Unseen       | text: Str {
+  nothing          | ""
+  soft_hyphen      | "\u{ad}"
+  zero_width_space | "\u{200b}"
+  direction_mark   | "\u{200e}"
+  word_joiner      | "\u{2060}"
+  emoji_style      | "\u{fe0f}"
+  byte_order_mark  | "\u{feff}"
+  control_code     | "\u{1}"
+}
+
+table Apostrophe | text: Str {
+  straight       | "'"
+  closing        | "’"
+  opening        | "‘"
+  letter         | "ʼ"
+}
+
+data Keyboard { apostrophe: Apostrophe, shouts: Bool, splits_accents: Bool, slips: List<Unseen> }
+
+fn Keyboard.typing(self, words: Str) -> Text {
+  var plain = words.replace("'", @apostrophe.text), typed = "", at = 0
+  if @shouts { plain = unicode.upper(plain) }
+  if @splits_accents { plain = unicode.nfd(plain) }
+  for character in plain.chars {
+    typed.push_char(character)
+    typed.add((@slips.get(at) else :nothing).text)
+    at += 1
+  }
+
+  typed
+}
+
+test "whatever their keyboards, two cooks share a change just if they typed the same words" (
+  first: Keyboard,
+  second: Keyboard,
+  is_replacement: Bool,
+) {
+  phrases = ["pâté d'olive", "pate d'olive", "1/2 lime", "12 lime", "🌶", "🧄"]
+  for earlier_words in phrases {
+    for words in phrases {
+      typed = [first.typing(earlier_words), second.typing(words)]
+      made =
+        typed.map(it => if is_replacement { replacing("butter", it) } else { Change.other(it) })
+      earlier = accepted([made[0]])
+      expect (accepted([made[1]], earlier: earlier) == earlier) == (words == earlier_words)
+    }
+  }
+}
+
+type FewUnseen = List<Unseen> where it.size <= 20
+
+test "no mix of unseen characters makes a change" (slips: FewUnseen) {
+  typed: Text = "\u{200b}{slips.map(it => it.text).join(" ")}"
+  expect accepted([each(Change.other(typed), replacing("butter", typed))]) fails e
+    and e.message.contains("Say what you changed")
 }
