@@ -51,6 +51,20 @@ pub fn tidy(text: Str) -> Text {
   spaced.words().list().join(" ")
 }
 
-pub fn spelling_key(text: Str) -> Text { unicode.name_key(tidy(text)) }
+// Sets aside capitals, spacing, the shape of an apostrophe, and anything that can't be seen.
+pub fn spelling_key(text: Str) -> Text {
+  var plain = ""
+  for character in text.chars {
+    if is_unseen(character) { continue }
+    plain.push_char(if character is '‘' | '’' | 'ʼ' { '\'' } else { character })
+  }
+
+  unicode.name_key(tidy(plain))
+}
+
+fn is_unseen(character: Char) -> Bool {
+  is_control = character is '\u{0}'..='\u{1f}' | '\u{7f}'..='\u{9f}'
+  (is_control and not character.is_space()) or unicode.is_default_ignorable(character)
+}
 
 pub fn read_alike(a: Str, b: Str) -> Bool { spelling_key(a) == spelling_key(b) }

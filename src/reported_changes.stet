@@ -156,5 +156,6 @@ fn respelled(change: Change, ingredients: [Ingredient], known: [Known]) -> Chang
 }
 
 fn tidied(wording: Wording) -> Wording {
-  Wording.of(recipe.tidy(wording)) else fail calls.invalid("Say what you changed.")
+  if spelling_key(wording).is_empty() { fail calls.invalid("Say what you changed.") }
+  Wording.of(recipe.tidy(wording)) else panic("tidying keeps the words, and adds nothing")
 }
