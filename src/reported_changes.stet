@@ -156,6 +156,8 @@ fn respelled(change: Change, ingredients: [Ingredient], known: [Known]) -> Chang
 }
 
 fn tidied(wording: Wording) -> Wording {
-  if spelling_key(wording).is_empty() { fail calls.invalid("Say what you changed.") }
-  Wording.of(recipe.tidy(wording)) else panic("tidying keeps the words, and adds nothing")
+  match Wording.of(recipe.tidy(wording)) {
+    some(words) if not spelling_key(words).is_empty() => words
+    else => fail calls.invalid("Say what you changed.")
+  }
 }
