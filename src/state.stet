@@ -149,6 +149,13 @@ pub State is saved_state.Stored {
     )
     proved require kept_names
 
+    // This holds because someone who is only invited has no reviews, which the prover can't see.
+    signed_by_cook = names.all_changes(before.names, (member_id, _, _) => {
+      member_id == tx.user_id or reviews.count_by(it => it.cook, member_id) == 0
+    })
+
+    tx.guard_rule("only a cook changes the name on their reviews", signed_by_cook)
+
     by_editor = recipes.all_changes(before.recipes, (_, _, _) => tx.role >= Role.editor.rank())
     kept_by_editor = tx.keeps_rule("only an editor can change a recipe", by_editor)
     proved require kept_by_editor

@@ -42,8 +42,12 @@ fn is_allowed(user_id: Str, role: Int = 0, make_edit: fn(edit State)) -> Bool {
 
 test "only editors can set someone else's name" {
   expect is_allowed("ann", current => current.names.put("ann", "Ann"))
-  expect not is_allowed("bo", current => current.names.put("ann", "Ann"))
-  expect is_allowed("bo", Role.editor.rank(), current => current.names.put("ann", "Ann"))
+  expect not is_allowed("bo", current => current.names.put(each("ann", "cy"), "Ann"))
+  expect is_allowed("bo", Role.editor.rank(), current => current.names.put("cy", "Cy"))
+}
+
+test "only a cook changes the name on their reviews" {
+  expect not is_allowed("edie", each(Role.all).rank(), db => db.names.put("ann", "Shill"))
 }
 
 test "only an editor can change a recipe" {
