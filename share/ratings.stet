@@ -62,10 +62,17 @@ pub fn verdict(changed: Tally, as_written: Tally) -> Verdict {
     changed.stars * as_written.cooks < as_written.stars * changed.cooks
   }
 
+  // Nor does it hide a real lead of 0.3 stars, or pass off one of 0.2 or less as enough.
+  spec pairs = changed.cooks * as_written.cooks
+  spec real_lead = 10 * (changed.stars * as_written.cooks - as_written.stars * changed.cooks)
+  claim if has_enough and real_lead >= 3 * pairs { result == :helps }
+  claim if result == :helps { real_lead > 2 * pairs }
+
   lead = changed.lead_over(as_written) else return :too_early
   if min(changed.cooks, as_written.cooks) < min_cooks { return :too_early }
   proof rounding_keeps_order(changed, as_written)
   proof rounding_keeps_order(as_written, changed)
+  proof rounding_moves_a_lead_little(changed, as_written)
   if lead >= min_lead { :helps } else if lead <= -min_lead { :hurts } else { :no_difference }
 }
 
@@ -83,4 +90,19 @@ proof fn rounding_keeps_order(ahead: Tally, behind: Tally) {
     prove 20 * ahead.stars * behind.cooks >= edge * ahead.cooks * behind.cooks
     prove 20 * behind.stars * ahead.cooks < edge * behind.cooks * ahead.cooks
   }
+}
+
+// A lead between rounded averages is less than a tenth from the real one.
+proof fn rounding_moves_a_lead_little(first: Tally, second: Tally) {
+  require first.cooks > 0 and second.cooks > 0
+
+  spec pairs = first.cooks * second.cooks
+  spec shown = (first.tenths() else 0) - (second.tenths() else 0)
+  spec real = 10 * (first.stars * second.cooks - second.stars * first.cooks)
+  claim (shown - 1) * pairs < real < (shown + 1) * pairs
+
+  spec first_error = 2 * ((first.tenths() else 0) * first.cooks - 10 * first.stars)
+  spec second_error = 2 * ((second.tenths() else 0) * second.cooks - 10 * second.stars)
+  prove -pairs < first_error * second.cooks <= pairs
+  prove -pairs < second_error * first.cooks <= pairs
 }

@@ -22,3 +22,8 @@ test "a change has to move the rating by 0.3 stars" {
   expect verdict(tally([3, 4, 4, 4, 4]), as_written) == :no_difference
   expect verdict(tally([3, 4, 4]), as_written) == :hurts
 }
+
+test "a verdict goes by the averages as they're shown" {
+  // 4.25 is only 0.21 above 4.04, but they're shown as 4.3 and 4.0.
+  expect verdict(tally([5, 4, 4, 4]), Tally { cooks: 25, stars: 101 }) == :helps
+}
