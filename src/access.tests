@@ -3,6 +3,7 @@ import server/access_test { Customer }
 import server/request_search
 import server/scenarios { Reply, TestClient, anonymous, checkpoint }
 import server/two_worlds
+import ../share/recipe { Content, Course }
 import ./account { joined, mailed_code, signed_in }
 import ./examples { banana_bread, lentil_soup }
 import ./kitchen
@@ -147,8 +148,13 @@ fn use_everything(name: Str, cook: TestClient, other_cook: TestClient, admin: Te
   invite_by_mistake(admin, "typo-{name}")
   admin.send(Server.people.invite("Pending", "pending-{name}@example.com", :cook))
   mistake = posted(banana_bread())
-  _ = admin.send(Server.editor.update(mistake, Edit.of(banana_bread(), lentil_soup())))
-  admin.send(Server.editor.delete(mistake, Seen.of(lentil_soup())))
+  var content = banana_bread()
+  for course in Course.all {
+    edited = Content { ..lentil_soup(), course }
+    content = admin.send(Server.editor.update(mistake, Edit.of(content, edited)))
+  }
+
+  admin.send(Server.editor.delete(mistake, Seen.of(content)))
 
   for _ in 0..3 { _ = posted(banana_bread()) }
   cards = cook.send(Server.catalog.list()).items
