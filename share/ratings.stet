@@ -70,26 +70,8 @@ pub fn verdict(changed: Tally, as_written: Tally) -> Verdict {
 
   lead = changed.lead_over(as_written) else return :too_early
   if min(changed.cooks, as_written.cooks) < min_cooks { return :too_early }
-  proof rounding_keeps_order(changed, as_written)
-  proof rounding_keeps_order(as_written, changed)
   proof rounding_moves_a_lead_little(changed, as_written)
   if lead >= min_lead { :helps } else if lead <= -min_lead { :hurts } else { :no_difference }
-}
-
-proof fn rounding_keeps_order(ahead: Tally, behind: Tally) {
-  require ahead.cooks > 0 and behind.cooks > 0
-  claim if (ahead.tenths() else 0) > (behind.tenths() else 0) {
-    ahead.stars * behind.cooks > behind.stars * ahead.cooks
-  }
-
-  // In twentieths of a star, this is the lowest average that rounds to the one that's ahead.
-  spec edge = 2 * (ahead.tenths() else 0) - 1
-  if (ahead.tenths() else 0) > (behind.tenths() else 0) {
-    prove 20 * ahead.stars >= edge * ahead.cooks
-    prove 20 * behind.stars < edge * behind.cooks
-    prove 20 * ahead.stars * behind.cooks >= edge * ahead.cooks * behind.cooks
-    prove 20 * behind.stars * ahead.cooks < edge * behind.cooks * ahead.cooks
-  }
 }
 
 // A lead between rounded averages is less than a tenth from the real one.

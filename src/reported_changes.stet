@@ -122,12 +122,6 @@ fn possible_replacements(wording: Str, ingredients: [Ingredient]) -> List<Change
   })
 }
 
-proof fn same_key_is_as_reported(saved: Change, reported: Change) {
-  claim if saved.key() returns a and reported.key() returns b and a == b {
-    is_as_reported(saved, reported)
-  }
-}
-
 fn known_spelling(change: Change, known: [Known]) -> Change? {
   claim (result is none) != known.any(it => it.change.is_same_as(change))
   claim if result is some(same) {
@@ -135,9 +129,7 @@ fn known_spelling(change: Change, known: [Known]) -> Change? {
   }
 
   key = change.key()
-  same = try known.first_where(it => it.key == key)
-  proof same_key_is_as_reported(same.change, change)
-  same.change
+  known.first_where(it => it.key == key)?.change
 }
 
 fn respelled(change: Change, ingredients: [Ingredient], known: [Known]) -> Change {
