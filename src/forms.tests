@@ -59,3 +59,13 @@ test "Cancel throws a draft away" with scenarios, test_tabs {
     expect not tab.screen().contains("Unfinished")
   })
 }
+
+test "withdrawing a review throws away the draft of an edit to it" with scenarios, test_tabs {
+  play(() => {
+    tab = half_filled(:edited_review)
+    tab.click("Withdraw review")
+    tab.click("Withdraw")
+    tab.click("I made this")
+    expect not tab.screen().contains("Unfinished") and not tab.screen().contains("saved")
+  })
+}

@@ -105,6 +105,7 @@ view EditForm(sheet: Sheet, mine: Entry) {
             is_destructive: true,
           ) {
             await Server.reviewing.withdraw(sheet.recipe_id, @decision.seen)
+            form.reset()
             finish(sheet.recipe_id, "Your review has been withdrawn.")
           }
         }
