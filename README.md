@@ -7,7 +7,7 @@ NOTES.md has the rules, and the questions that SPEC.md leaves open.
 ## Starting it
     ADMIN_EMAIL=you@example.com ADMIN_PASSWORD=a-long-password stet run
 
-Open http://127.0.0.1:8080, sign in as that admin, and post a recipe. Make other editors at /people. Cooks join with a code that's mailed to them, which is printed if there are no mail settings. You'll need a second account to write a review, since nobody rates their own recipe.
+Open http://127.0.0.1:8080, sign in as that admin, and post a recipe. Make other editors at /people, where any admin can also demote or disable any other. Cooks join with a code that's mailed to them, which is printed if there are no mail settings. You'll need a second account to write a review, since nobody rates their own recipe.
 
     stet test     # needs Node 22.15 or later, and Chromium
     stet prove
@@ -16,13 +16,14 @@ Open http://127.0.0.1:8080, sign in as that admin, and post a recipe. Make other
 Of the figures that the server sends, from the saved reviews to the query's result (src/findings.stet, recipes.stet, catalog.stet and reviews.stet):
 - A recipe's headline rating, on its page and on its card, counts exactly its saved reviews that have no changes. The bars beneath it and the "As written" count agree with it.
 - A change is listed if someone made it alone, and only then, and just once. It counts exactly that recipe's reviews that have that change and no other. A review with several changes moves neither the headline nor any change's rating.
-- Averages are rounded to the nearest tenth. A change "seems to help" exactly when there are 3 cooks or more on each side and it leads by at least 0.3 stars, and its unrounded average is then higher too.
+- Averages are rounded to the nearest tenth. A change "seems to help" exactly when there are 3 cooks or more on each side and its rounded average leads by at least 0.3 stars. Its real lead is then over 0.2, and a real lead of 0.3 is always enough.
 - The changes that seem to help come first, from the best rated down. A card has the best of them, and has none only if none helps.
-- A review that's listed is a saved one, with its cook's name, in the right group. A recipe comes with its saved count of removals, and the date when its method was revised.
+- A review that's listed under a recipe is a saved one, with its cook's name, in the right group. A recipe comes with its saved count of removals, and the date when its method was revised.
 
 Of writing a review (src/reviewing.stet and reported_changes.stet):
 - A review that's added or edited is saved with its cook's stars, their comment and just the changes that they reported, and no other review is touched. Each change keeps its kind, its ingredient and its words, apart from their spelling. The exception is a "something else" that spells out another change, which may be saved as that.
 - A cook who made a recipe as written can always add their review, unless they have one already, or the recipe is retired, is their own or no longer has the ingredients that they saw.
+- A new review is only saved if the ingredients that it's sent with are still the recipe's.
 - Withdrawing or removing a review takes away that one alone.
 
 Of every mutation, including any that's added later (src/state.stet):
@@ -34,20 +35,22 @@ Of every mutation, including any that's added later (src/state.stet):
 - What a review leaves out, doubles or replaces is an ingredient of its recipe, and none is changed twice. No recipe lists an ingredient twice, and a retired one takes no new reviews.
 
 Of saved recipes (src/privacy.stet):
-- Whatever a cook has saved, each query of the store gives everyone else the same reply or refusal. A new query needs its own proof there.
+- Whatever a cook has saved, each query that takes `db` gives everyone else the same reply or refusal. That leaves out the list of people and the photos, which are only tested. A new query needs its own proof there.
 
 ### Where the proofs stop
 - They trust Stet's libraries, such as its store and its sign-in, and say nothing of a call that panics, or of how long one takes.
 - The rules in src/state.stet are about changes, and are also checked on every save. Rows from another release or a backup are only checked for their locks and for whether a review's changes fit, at a start.
-- The claims take the code's word for which spellings are the same (`recipe.read_alike` and `recipe.tidy`), and for a change's label.
+- That nobody else changes the name on a cook's reviews isn't proved, but is checked on every save.
+- The claims take the code's word for which spellings are the same (`Change.key`, `recipe.read_alike` and `recipe.tidy`), and for a change's label.
 
 ## What's only tested
-- That the page shows what the server sends, and sends what a cook ticks. Nothing about the page is proved.
+- That the page shows what the server sends, keeps drafts, and sends what a cook ticks with the ingredients that they began from. Nothing about the page is proved.
 - Which spellings are the same, and that a cook's change joins an earlier cook's.
-- Which recipes and reviews are in a list or on each of its pages, and in what order.
+- Which recipes and reviews are in a list or on each of its pages, and in what order, and a cook's own list of their reviews.
 - That every other valid request is accepted. src/model.tests plays generated steps on the server and on a plain model.
 - What happens with an outdated screen, several people at once, a lost reply or a restart.
 - That email addresses stay hidden, and that no mutation gives away a cook's saved recipes.
+- That a long search, or a recipe with thousands of different changes, doesn't tie up the server (src/workload.tests).
 - Searching, new versions, photos, accounts and who may give a role.
 
 Nothing can check that a cook tells the truth, or has only one account.
@@ -57,7 +60,7 @@ Nothing can check that a cook tells the truth, or has only one account.
 - src/ is the server. Start at state.stet, access.stet and findings.stet. The .tests files beside them also drive the page.
 - site/ is the page, which starts in site/src/app.stet.
 
-Ratings are worked out from the reviews at each request. With 500 recipes and 55,000 reviews, the list of recipes took about 30 ms.
+Ratings are worked out from the reviews at each request. With 500 recipes and 55,000 reviews, the list of recipes took about 15 ms. A review is checked against all of its recipe's earlier changes while other saves wait, which took about 50 ms with 3,000 long ones.
 
 The page uses Stet's look, data table, pagination, sortable list, uploads, icons, dialog, toasts, tabs, menus and combobox. It leaves out MultiSelect, since a cook should see the earlier changes beside each ingredient without typing. Recipes and reviews are cards and prose, so they aren't data tables, and People is the starter's list.
 
