@@ -1,16 +1,7 @@
 # Notes
 
 ## Open questions
-- **What about a change that isn't leaving out, doubling or replacing?** A cook who added chili didn't make it as written, and the brief gives them nothing to tick. So there's a fourth kind, "something else", which counts like any other change.
-- **When does a change "seem to help"?** When at least 3 cooks made that change alone, at least 3 made the recipe as written, and the change's average is at least 0.3 stars higher. The averages are rounded first, as they're shown, so a real lead of just over 0.2 can be enough. That's a rule of thumb, and not a test of significance.
-- **Do the ingredients unlock if every review is withdrawn?** No. Someone has reviewed the recipe, and others may have cooked from it.
-- **May the method change after a review?** The brief locks only the ingredients, so it may. The recipe then tells readers when it did. Its title, introduction and servings may change too, and readers aren't told, though an introduction could say "use twice the salt". Those could be dated or locked as well.
-- **What if a recipe is edited while its first cook is at the stove?** They're stopped only if the ingredients change after they've opened the review form. They aren't told of an earlier edit, or of one to the method, and nor are readers. Every edit could be dated instead.
-- **May an editor rate a recipe that they've edited?** Yes, unless they posted it, even if they rewrote all of it. Everyone who has edited it could be barred.
-- **May two cooks have the same name?** Yes, so a cook can sign their reviews "Admin", or as another cook does. Names could be made unique.
-- **May a cook whose review was removed post it again?** Yes, until they're disabled. A removal could bar them from that recipe.
-- **How much may strangers add?** There's no quota, and ann+2@example.com is an account apart from ann@example.com. So one person with three accounts can make a change seem to help, and each review can put 80 boxes on everyone's form until it's removed. Joining could be by invitation (share/joining.stet), or the form could offer only the commonest changes.
-- **Should saved changes be merged when matching improves?** They aren't. A change that an earlier release saved in a spelling of its own, or as "something else", keeps its own row until its cook edits their review. An upgrade could merge them, but would be altering people's reviews.
+None. The owner's answers to the earlier ones are under "Decided by the owner".
 
 ## Rules that must always hold
 ### Who may do what
@@ -31,16 +22,33 @@
 - A cook counts once for each recipe.
 - What a cook left out, doubled or replaced is saved as that, against that ingredient.
 - Nobody can write or alter a review for someone else's account, or change the name on it.
-- A review isn't counted for ingredients that have changed since its cook began it, unless they've been told.
+- A new review isn't counted for ingredients or a method that changed since its cook began it, unless they've been told.
 - Only an admin can remove someone else's review, and the recipe then says how many have been removed.
-- Nobody rates a recipe that they posted.
+- Nobody rates a recipe that they posted, or whose ingredients they changed.
 - What a review left out, doubled or replaced is one of that recipe's ingredients, and no ingredient is changed twice in one review.
 
 ### Recipes
 - Once someone has reviewed a recipe, nobody can alter its ingredients, their amounts or their order, and nobody can delete it.
-- If a reviewed recipe's method changes, the recipe says when it last did.
+- If a reviewed recipe's title, introduction, servings or method changes, the recipe says when that part last did, and nothing else moves that date.
 
 ## Other rules
+### Decided by the owner
+- A change that isn't leaving out, doubling or replacing is "something else", and counts like any other.
+- A change "seems to help" when at least 3 cooks made it alone, at least 3 made the recipe as written, and its average is at least 0.3 stars higher. Verdicts compare the rounded averages, so a real lead of just over 0.2 can be enough.
+- The ingredients stay locked even if every review is withdrawn.
+- A reviewed recipe's title, introduction, servings and method may be edited. Beside the headline rating, the page names each that was, with the date of its latest edit, even if that put the old words back. Course, minutes and photo are never dated.
+- A new review is stopped if the ingredients or the method have changed since its cook began it, and the message says which. The form has the current method and keeps what was entered, and the next press posts it. Editing a review is never stopped for this.
+- A cook isn't told of edits made before they opened the form.
+- Whoever has saved a change to the names, amounts or order of a recipe's ingredients can never review it, even after undoing that or ceasing to be an editor, and the page tells them why. Other edits bar nobody, and nor do those from before this rule was released. A new version inherits no bars.
+- Each row of the review form shows the five earlier replacements, or other changes, that the most other cooks reported, and any that's ticked. "Show N more" reveals the rest of that row. Suggestions draw on every earlier change.
+- Anyone may join, with no quota.
+- Names needn't be unique.
+- A cook whose review was removed may post again, since an admin can disable them.
+- Saved changes aren't merged by an upgrade. One that an earlier release saved in a spelling of its own keeps its own row until its cook edits their review.
+
+### The rest
+- Correcting only the capitals or spacing of an ingredient bars that editor too. Removing a row and typing it again just as it was, in one save, doesn't.
+- A new review isn't stopped for an edit that has been undone by the time it's posted.
 - A cook has to say whether they made it as written or changed something. There's no default.
 - Changes that differ only in capitals, spacing, the shape of an apostrophe or characters that can't be seen are the same change, and keep the first cook's spelling. A review can't list one twice.
 - A "something else" that spells out a change to one of the ingredients, such as "Doubled the sugar" or "Replaced the butter with oil", is saved as that change.
