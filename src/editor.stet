@@ -50,6 +50,9 @@ export mutation update(
       fail calls.invalid("Someone has reviewed this recipe, so its ingredients can't change.")
     }
 
+    if content.title != saved.content.title { saved.title_revised_at = tx.now }
+    if content.summary != saved.content.summary { saved.summary_revised_at = tx.now }
+    if content.servings != saved.content.servings { saved.servings_revised_at = tx.now }
     if content.method != saved.content.method { saved.method_revised_at = tx.now }
   }
 

@@ -1,6 +1,6 @@
 import tasks
 import test_tabs { BrowserTab, css }
-import server/scenarios { anonymous, kill, start }
+import server/scenarios { TestClient, anonymous, kill, start }
 import ./account { joined, signed_in }
 import ./examples { banana_bread }
 import ./main { play }
@@ -10,6 +10,14 @@ import ./catalog
 
 // Has the admin post a recipe, and returns its id.
 pub fn posted(content: Content) -> Text { signed_in("admin").send(Server.editor.post(content)) }
+
+// Saves an edit to the recipe as it is now.
+pub fn revise(staff: TestClient, id: Str, make_edit: fn(edit Content)) {
+  saved = staff.send(Server.editor.manuscript(id)).content
+  var edited = copy saved
+  make_edit(edit edited)
+  _ = staff.send(Server.editor.update(id, Edit.of(saved, edited)))
+}
 
 test "neither a cook nor a visitor can post a recipe" with scenarios {
   play(() => {

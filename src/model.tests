@@ -36,12 +36,14 @@ table changes_in(way: Way) -> List<Change> {
   :both       => [:doubled("sugar"), replacing("butter", "oil")]
 }
 
+type Part = title | summary | course | servings | minutes | method
+
 type Action =
   | review(Stars, Way)
   | withdraw
   | remove_oldest
   | change_amount
-  | change_method
+  | change(Part)
   | set_retired(Bool)
   | power_loss
 
@@ -55,7 +57,7 @@ data Model {
   opinions: List<Opinion> = [],
   removed: Int = 0,
   was_reviewed: Bool = false,
-  was_revised: Bool = false,
+  revised: List<Part> = [],  // the parts that have been edited since the first review
   is_retired: Bool = false,
 }
 
@@ -79,10 +81,10 @@ fn Model.apply(edit self, person: Person, action: Action) -> Bool {
       if person.role == :cook or @was_reviewed { return false }
       @content = edited(@content, action)
     }
-    :change_method => {
+    :change(part) => {
       if person.role == :cook { return false }
       @content = edited(@content, action)
-      @was_revised = @was_reviewed
+      if @was_reviewed { @revised.push(part) }
     }
     :set_retired(is_retired) => {
       if person.role == :cook { return false }
@@ -96,10 +98,15 @@ fn Model.apply(edit self, person: Person, action: Action) -> Bool {
 
 fn edited(content: Content, action: Action) -> Content {
   var next = content
-  if action is :change_amount {
-    next.ingredients[0].amount += "0"
-  } else {
-    next.method += "\nStir."
+  match action {
+    :change_amount => next.ingredients[0].amount += "0"
+    :change(:title) => next.title += "!"
+    :change(:summary) => next.summary += "!"
+    :change(:course) => next.course = if content.course == :baking { :dessert } else { :baking }
+    :change(:servings) => next.servings += 1
+    :change(:minutes) => next.minutes += 1
+    :change(:method) => next.method += "\nStir."
+    else => panic("that isn't an edit")
   }
 
   next
@@ -130,7 +137,7 @@ fn is_accepted(client: TestClient, step: Step, model: Model) -> Bool {
       item = shown.first_where(it => it.cook == oldest.cook.name) else panic("it isn't listed")
       client.post_call(Server.moderation.remove_review(id, Seen.of(item)))
     }
-    :change_amount | :change_method => {
+    :change_amount | :change(_) => {
       change = Edit.of(model.content, edited(model.content, step.action))
       client.post_call(Server.editor.update(id, change))
     }
@@ -149,7 +156,10 @@ fn is_accepted(client: TestClient, step: Step, model: Model) -> Bool {
 fn expect_shown(model: Model) {
   dish = anonymous().send(Server.recipes.get(model.id))
   expect dish.content == model.content and dish.is_locked == model.was_reviewed
-  expect (dish.method_revised_at is not none) == model.was_revised
+  expect (dish.title_revised_at is not none) == model.revised.has(:title)
+  expect (dish.summary_revised_at is not none) == model.revised.has(:summary)
+  expect (dish.servings_revised_at is not none) == model.revised.has(:servings)
+  expect (dish.method_revised_at is not none) == model.revised.has(:method)
   expect dish.removed_reviews == model.removed and dish.review_count == model.opinions.size
 
   found = dish.findings

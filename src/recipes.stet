@@ -17,6 +17,9 @@ pub data RecipePage {
   photo_id: Text?,
   editor: Text,
   posted_at: Moment,
+  title_revised_at: Moment?,
+  summary_revised_at: Moment?,
+  servings_revised_at: Moment?,
   method_revised_at: Moment?,
   original: RecipeLink?,
   versions: List<RecipeLink>,
@@ -56,6 +59,9 @@ export query get(user: User?, db: State, id: Text) -> RecipePage by anyone {
     photo_id: saved.photo?.id,
     editor: account.name_of(db, saved.editor_id),
     posted_at: saved.posted_at,
+    title_revised_at: saved.title_revised_at,
+    summary_revised_at: saved.summary_revised_at,
+    servings_revised_at: saved.servings_revised_at,
     method_revised_at: saved.method_revised_at,
     original: access.original_of(db, saved).map(link_to),
     versions: access.versions_of(db, id).map(link_to),
@@ -87,6 +93,9 @@ spec fn shows_ratings(page: RecipePage, all: [Rating]) -> Bool {
 spec fn shows_recipe(page: RecipePage, saved: Recipe) -> Bool {
   page.content == saved.content
     and page.removed_reviews == saved.removed_reviews
+    and page.title_revised_at == saved.title_revised_at
+    and page.summary_revised_at == saved.summary_revised_at
+    and page.servings_revised_at == saved.servings_revised_at
     and page.method_revised_at == saved.method_revised_at
 }
 

@@ -24,9 +24,14 @@ pub data Recipe {
   posted_at: Moment,
   photo: Photo? = none,
   is_retired: Bool = false,
-  removed_reviews: Int = 0,           // how many an admin has removed
-  based_on: Text? = none,             // the id of the recipe that this is a new version of
-  method_revised_at: Moment? = none,  // when the method was last edited, if that was after a review
+  removed_reviews: Int = 0,  // how many an admin has removed
+  based_on: Text? = none,    // the id of the recipe that this is a new version of
+
+  // When each part that could change the dish was last edited, if that was after a review.
+  title_revised_at: Moment? = none,
+  summary_revised_at: Moment? = none,
+  servings_revised_at: Moment? = none,
+  method_revised_at: Moment? = none,
 }
 
 pub data RecipeIndexes { based_on: store.Index<Text> }
@@ -97,6 +102,21 @@ fn counts_removals(before: State, after: State, tx: saved_state.Tx, recipe_id: S
 
 fn State.count_others(self, recipe_id: Str, cook_id: Str) -> Int {
   @reviews.count_under(recipe_id) - if @reviews.has((recipe_id, cook_id)) { 1 } else { 0 }
+}
+
+// Whether each part that changed after a review is dated `now`, and every other date has stayed.
+fn has_true_dates(old_recipe: Recipe?, saved: Recipe, is_locked: Bool, now: Moment) -> Bool {
+  (was, content) = (old_recipe?.content else saved.content, saved.content)
+  parts = [
+    (content.title != was.title, old_recipe?.title_revised_at, saved.title_revised_at),
+    (content.summary != was.summary, old_recipe?.summary_revised_at, saved.summary_revised_at),
+    (content.servings != was.servings, old_recipe?.servings_revised_at, saved.servings_revised_at),
+    (content.method != was.method, old_recipe?.method_revised_at, saved.method_revised_at),
+  ]
+
+  parts.all(((is_changed, old_date, date)) => {
+    date == if is_locked and is_changed { some(now) } else { old_date }
+  })
 }
 
 fn have_different_names(ingredients: Ingredients) -> Bool {
@@ -170,16 +190,11 @@ pub State is saved_state.Stored {
 
     revised_openly = recipes.all_changes(before.recipes, (id, old_recipe, new_recipe) => {
       saved = new_recipe else return true
-      previous = old_recipe else return saved.method_revised_at is none
-      if locks.has(id) and saved.content.method != previous.content.method {
-        saved.method_revised_at == tx.now
-      } else {
-        saved.method_revised_at == previous.method_revised_at
-      }
+      has_true_dates(old_recipe, saved, locks.has(id), tx.now)
     })
 
     kept_revisions =
-      tx.keeps_rule("a reviewed recipe says when its method last changed", revised_openly)
+      tx.keeps_rule("a reviewed recipe says when each part last changed", revised_openly)
     proved require kept_revisions
 
     same_ingredients = recipes.all_changes(before.recipes, (id, old_recipe, new_recipe) => {

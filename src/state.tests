@@ -16,11 +16,12 @@ fn reviewed(made: List<changes.Change> = []) -> Review {
 // Edie has posted five recipes. Ann has reviewed all but the new one, and two more cooks have
 // reviewed the busy one.
 fn example() -> State {
-  var db = State {}
+  var db = State {}, revised = posted()
+  for part in DatedPart.all { set_date(edit revised, part, yesterday) }
   db.recipes.insert("new", posted())
   db.recipes.insert("old", posted())
   db.recipes.insert("busy", Recipe { ..posted(), removed_reviews: 5 })
-  db.recipes.insert("revised", Recipe { ..posted(), method_revised_at: yesterday })
+  db.recipes.insert("revised", revised)
   db.recipes.insert("retired", Recipe { ..posted(), is_retired: true })
   for id in ["old", "busy", "revised", "retired"] {
     db.reviews.insert((id, "ann"), reviewed())
@@ -73,8 +74,10 @@ test "a reviewed recipe keeps its ingredients, even from an admin" {
 }
 
 test "the rest of a reviewed recipe can still be edited" {
-  var retitled = posted()
+  var retitled = Recipe { ..posted(), title_revised_at: today }
   retitled.content.title = "Banana loaf"
+  retitled.content.course = :dessert
+  retitled.content.minutes = 90
   expect is_allowed("edie", Role.editor.rank(), db => db.recipes.put("old", retitled))
 }
 
@@ -169,23 +172,60 @@ test "a recipe stays in the name of whoever posted it" {
   expect not is_allowed(user_id, admin, db => db.recipes.put(id, as_al))
 }
 
-// Returns which dates Edie may leave on a recipe, if she gives it this method.
-fn allowed_dates(id: Str, method: Text) -> List<Moment?> {
+type DatedPart = title | summary | servings | method
+
+fn rewrite(edit content: Content, part: DatedPart) {
+  match part {
+    :title => content.title = "Banana fritters"
+    :summary => content.summary = ""
+    :servings => content.servings = 12
+    :method => content.method = "Fry it."
+  }
+}
+
+fn set_date(edit saved: Recipe, part: DatedPart, date: Moment?) {
+  match part {
+    :title => saved.title_revised_at = date
+    :summary => saved.summary_revised_at = date
+    :servings => saved.servings_revised_at = date
+    :method => saved.method_revised_at = date
+  }
+}
+
+// Returns which dates Edie may leave on one part of a recipe, if she rewrites these parts.
+fn allowed_dates(id: Str, part: DatedPart, rewritten: [DatedPart]) -> List<Moment?> {
   dates: List<Moment?> = [none, yesterday, today]
   dates.filter(date => is_allowed("edie", Role.editor.rank(), db => {
     _ = db.recipes.update(id, saved => {
-      saved.content.method = method
-      saved.method_revised_at = date
+      for edited in rewritten {
+        rewrite(edit saved.content, edited)
+        set_date(edit saved, edited, today)
+      }
+
+      set_date(edit saved, part, date)
     })
   }))
 }
 
-test "a reviewed recipe says when its method last changed" {
-  same = banana_bread().method
-  expect allowed_dates(each("old", "revised"), "Fry it.") == [some(today)]
-  expect allowed_dates("revised", same) == [some(yesterday)]
-  expect allowed_dates("old", same) == [none]
-  expect allowed_dates("new", "Fry it.") == [none]
+test "a reviewed recipe says when each part last changed" {
+  part = each(DatedPart.all)
+  expect allowed_dates(each("old", "revised"), part, [part]) == [some(today)]
+  expect allowed_dates("revised", part, []) == [some(yesterday)]
+  expect allowed_dates("old", part, []) == [none]
+  expect allowed_dates("new", part, [part]) == [none]
+}
+
+test "edits to the other parts don't move a part's date" {
+  part = each(DatedPart.all)
+  others = DatedPart.all.filter(other => other != part)
+  expect allowed_dates("revised", part, others) == [some(yesterday)]
+  expect allowed_dates("old", part, others) == [none]
+}
+
+test "a recipe starts with no part dated" {
+  var dated = posted()
+  set_date(edit dated, each(DatedPart.all), today)
+  expect not is_allowed("edie", Role.editor.rank(), db => db.recipes.put("other", dated))
 }
 
 test "only a review locks a recipe" {

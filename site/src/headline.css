@@ -19,3 +19,10 @@ p { margin: .15rem 0 0 }
 
 .track { height: .5rem; border-radius: 1rem; background: var(--accent) }
 .track div { height: 100%; border-radius: inherit; background: var(--star) }
+
+.revisions { display: flex; flex-basis: 100%; flex-wrap: wrap; gap: .4rem 1.25rem }
+
+/* Where the rating and the button share a line, this goes under both. */
+@media (min-width: 50rem) {
+  .revisions { order: 1 }
+}

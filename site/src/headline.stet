@@ -34,3 +34,24 @@ pub view Headline(dish: RecipePage) {
     </ul>
   }
 }
+
+// The parts that may no longer be what the cooks rated.
+pub view Revisions(dish: RecipePage) {
+  parts = [
+    ("Title", dish.title_revised_at),
+    ("Introduction", dish.summary_revised_at),
+    ("Servings", dish.servings_revised_at),
+    ("Method", dish.method_revised_at),
+  ]
+
+  notes = parts.filter_map(((part, date)) => date.map(moment => "{part} on {wording.day(moment)}"))
+
+  if not notes.is_empty() {
+    <div class="revisions">
+      <strong>"Edited after the first review:"</strong>
+      <ul class="facts">
+        for note in notes { <li>{note}</li> }
+      </ul>
+    </div>
+  }
+}

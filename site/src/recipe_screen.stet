@@ -7,7 +7,7 @@ import ../../src/reviews
 import ./comparison { Comparison }
 import ./cover { Cover }
 import ./editor_menu { EditorMenu }
-import ./headline { Headline }
+import ./headline { Headline, Revisions }
 import ./improvements { Improvements }
 import ./layout { WidePage }
 import ./photo_button { PhotoButton }
@@ -28,7 +28,11 @@ view RecipeScreen(
     <Introduction dish={@dish}/>
     <Cover recipe_id={id} photo_id={@dish.photo_id} course={@dish.content.course}/>
   </div>
-  <div class="scoreboard"><Headline dish={@dish}/><ReviewPrompt dish={@dish}/></div>
+  <div class="scoreboard">
+    <Headline dish={@dish}/>
+    <Revisions dish={@dish}/>
+    <ReviewPrompt dish={@dish}/>
+  </div>
   <Improvements dish={@dish}/>
   <div class="recipe-text">
     <IngredientList dish={@dish}/>
