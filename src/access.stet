@@ -39,6 +39,10 @@ pub fn versions_of(db: State, id: Str) -> List<(Text, Recipe)> {
 // always correct it.
 pub fn review_refusal(cook_id: Str, saved: Recipe, has_review: Bool) -> Text? {
   if saved.editor_id == cook_id { return "You posted this recipe, so it's for others to rate." }
+  if saved.ingredient_editor_ids.has(cook_id) {
+    return "You changed this recipe's ingredients, so it's for others to rate."
+  }
+
   if saved.is_retired and not has_review {
     return "This recipe is retired, and takes no new reviews."
   }

@@ -56,6 +56,11 @@ export mutation update(
     if content.method != saved.content.method { saved.method_revised_at = tx.now }
   }
 
+  if not recipe.are_same_ingredients(saved.content.ingredients, content.ingredients)
+      and not saved.ingredient_editor_ids.has(tx.user_id) {
+    saved.ingredient_editor_ids.push(tx.user_id)
+  }
+
   saved.content = content
   db.recipes.put(id, saved)
   content

@@ -55,6 +55,7 @@ data Model {
   poster: Person,
   content: Content,
   opinions: List<Opinion> = [],
+  changed_ingredients: List<Person> = [],
   removed: Int = 0,
   was_reviewed: Bool = false,
   revised: List<Part> = [],  // the parts that have been edited since the first review
@@ -66,7 +67,8 @@ fn Model.apply(edit self, person: Person, action: Action) -> Bool {
   own = @opinions.find_where(it => it.cook == person)
   match action {
     :review(stars, way) => {
-      if person == @poster or (@is_retired and own is none) { return false }
+      if person == @poster or @changed_ingredients.has(person) { return false }
+      if @is_retired and own is none { return false }
       opinion = Opinion { cook: person, stars, way }
       if own is some(at) { @opinions[at] = opinion } else { @opinions.push(opinion) }
       @was_reviewed = true
@@ -80,6 +82,7 @@ fn Model.apply(edit self, person: Person, action: Action) -> Bool {
     :change_amount => {
       if person.role == :cook or @was_reviewed { return false }
       @content = edited(@content, action)
+      @changed_ingredients.push(person)
     }
     :change(part) => {
       if person.role == :cook { return false }

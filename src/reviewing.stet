@@ -46,7 +46,8 @@ export mutation add(_: User, edit db: State, edit tx: Tx, recipe_id: Text, writt
 
   // Nobody who followed the recipe is kept out of the headline, whatever their stars.
   claim if (old db).recipes.row(recipe_id) is some(row) and (old db).reviews.row(key) is none {
-    is_open = row.editor_id != key.1 and not row.is_retired
+    is_impartial = row.editor_id != key.1 and not row.ingredient_editor_ids.has(key.1)
+    is_open = is_impartial and not row.is_retired
     is_current = written.ingredients == row.content.ingredients
     if is_open and is_current and written.entry.cooking is :as_written { succeeds }
   }

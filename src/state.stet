@@ -32,6 +32,9 @@ pub data Recipe {
   summary_revised_at: Moment? = none,
   servings_revised_at: Moment? = none,
   method_revised_at: Moment? = none,
+
+  // Everyone who has saved a change to the ingredients, and so may never review this recipe.
+  ingredient_editor_ids: List<Text> = [],
 }
 
 pub data RecipeIndexes { based_on: store.Index<Text> }
@@ -117,6 +120,17 @@ fn has_true_dates(old_recipe: Recipe?, saved: Recipe, is_locked: Bool, now: Mome
   parts.all(((is_changed, old_date, date)) => {
     date == if is_locked and is_changed { some(now) } else { old_date }
   })
+}
+
+// Whether everyone who was listed still is, and the user has joined them just if this edit changed
+// the ingredients.
+fn lists_ingredient_editors(previous: Recipe, saved: Recipe, user_id: Str) -> Bool {
+  (old_ids, ids) = (previous.ingredient_editor_ids, saved.ingredient_editor_ids)
+  is_changed =
+    not recipe.are_same_ingredients(previous.content.ingredients, saved.content.ingredients)
+  old_ids.all(id => ids.has(id))
+    and ids.all(id => old_ids.has(id) or (is_changed and id == user_id))
+    and (ids.has(user_id) or not is_changed)
 }
 
 fn have_different_names(ingredients: Ingredients) -> Bool {
@@ -205,6 +219,16 @@ pub State is saved_state.Stored {
     kept_ingredients = tx.keeps_rule("a reviewed recipe keeps its ingredients", same_ingredients)
     proved require kept_ingredients
 
+    lists_editors = recipes.all_changes(before.recipes, (_, old_recipe, new_recipe) => {
+      saved = new_recipe else return true
+      previous = old_recipe else return saved.ingredient_editor_ids.is_empty()
+      lists_ingredient_editors(previous, saved, tx.user_id)
+    })
+
+    kept_editors =
+      tx.keeps_rule("a recipe lists just those who changed its ingredients", lists_editors)
+    proved require kept_editors
+
     names_differ = recipes.all_new_values(
       before.recipes,
       saved => saved.content.ingredients,
@@ -255,6 +279,14 @@ pub State is saved_state.Stored {
 
     kept_impartial = tx.keeps_rule("nobody rates a recipe that they posted", not_own_recipe)
     proved require kept_impartial
+
+    not_own_ingredients = reviews.all_changes(before.reviews, (key, _, saved) => {
+      saved is none or recipes.get(key.0)?.ingredient_editor_ids.has(key.1) != true
+    })
+
+    kept_barred =
+      tx.keeps_rule("nobody rates a recipe whose ingredients they changed", not_own_ingredients)
+    proved require kept_barred
 
     not_retired = reviews.all_changes(before.reviews, (key, previous, _) => {
       previous is not none or recipes.get(key.0)?.is_retired == false

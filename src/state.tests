@@ -13,12 +13,13 @@ fn reviewed(made: List<changes.Change> = []) -> Review {
   Review { rating: Rating { stars: 4, changes: made }, comment: "", written_at: Moment.epoch() }
 }
 
-// Edie has posted five recipes. Ann has reviewed all but the new one, and two more cooks have
-// reviewed the busy one.
+// Edie has posted six recipes. Ann has reviewed four, and two more cooks have reviewed the busy
+// one. Bo has changed the ingredients of the reworked one.
 fn example() -> State {
   var db = State {}, revised = posted()
   for part in DatedPart.all { set_date(edit revised, part, yesterday) }
   db.recipes.insert("new", posted())
+  db.recipes.insert("reworked", Recipe { ..posted(), ingredient_editor_ids: ["bo"] })
   db.recipes.insert("old", posted())
   db.recipes.insert("busy", Recipe { ..posted(), removed_reviews: 5 })
   db.recipes.insert("revised", revised)
@@ -59,7 +60,7 @@ test "only an editor can change a recipe" {
 }
 
 test "a reviewed recipe keeps its ingredients, even from an admin" {
-  var altered = posted()
+  var altered = Recipe { ..posted(), ingredient_editor_ids: ["al"] }
   match each(0..4) {
     0 => altered.content.ingredients[0].amount = "4"
     1 => altered.content.ingredients[0].name = "plantains"
@@ -100,6 +101,34 @@ test "only its cook can write or alter a review" {
 
 test "nobody rates a recipe that they posted" {
   expect not is_allowed("edie", db => db.reviews.put(("old", "edie"), reviewed()))
+}
+
+test "nobody rates a recipe whose ingredients they changed" {
+  cook_id = each("ann", "bo")
+  allowed = is_allowed(cook_id, each(Role.all).rank(), db => {
+    db.reviews.put(("reworked", cook_id), reviewed())
+    db.locks.put("reworked", today)
+  })
+
+  expect allowed == (cook_id == "ann")
+}
+
+test "a recipe lists just those who changed its ingredients" {
+  is_changed = each(false, true)
+  lists: List<List<Text>> = [[], ["al"], ["bo"], ["bo", "al"], ["bo", "cy"], ["bo", "al", "cy"]]
+  allowed = lists.filter(ids => is_allowed("al", Role.admin.rank(), db => {
+    _ = db.recipes.update("reworked", saved => {
+      if is_changed { saved.content.ingredients[0].amount = "4" }
+      saved.ingredient_editor_ids = ids
+    })
+  }))
+
+  expect allowed.map(ids => ids.join(" ")) == [if is_changed { "bo al" } else { "bo" }]
+}
+
+test "a recipe starts with nobody listed as having changed its ingredients" {
+  version = Recipe { ..posted(), based_on: "reworked", ingredient_editor_ids: ["bo"] }
+  expect not is_allowed("edie", Role.editor.rank(), db => db.recipes.put("other", version))
 }
 
 fn may_report(made: List<changes.Change>) -> Bool {
@@ -245,11 +274,9 @@ test "a retired recipe takes no new reviews, but its cooks can edit or withdraw 
 }
 
 test "a recipe lists each ingredient once" {
-  var altered = posted()
+  id = each("new", "other")
+  editors: List<Text> = if id == "new" { ["edie"] } else { [] }
+  var altered = Recipe { ..posted(), ingredient_editor_ids: editors }
   altered.content.ingredients[5].name = each("butter", " BUTTER")
-  expect not is_allowed(
-    "edie",
-    Role.editor.rank(),
-    db => db.recipes.put(each("new", "other"), altered),
-  )
+  expect not is_allowed("edie", Role.editor.rank(), db => db.recipes.put(id, altered))
 }
