@@ -29,9 +29,9 @@ pub type Ingredients = List<Ingredient> where 1 <= it.size <= 60, "List from 1 t
 
 // Whether two lists have the same names and amounts in the same order, whatever their rows' ids.
 pub fn are_same_ingredients(a: [Ingredient], b: [Ingredient]) -> Bool {
-  claim result == (a.size == b.size and every at in 0..a.size {
-    a[at].name == b[at].name and a[at].amount == b[at].amount
-  })
+  claim result
+    == (a.size == b.size
+      and every at in 0..a.size { a[at].name == b[at].name and a[at].amount == b[at].amount })
 
   if a.size != b.size { return false }
   for at, ingredient in a {

@@ -13,9 +13,17 @@ pub type Cooking = as_written | changed(SomeChanges)
 
 pub data Entry { stars: Stars, cooking: Cooking, comment: Comment }
 
-// Until the first review is in, the editor may change the ingredients while one is being written.
-// So a review, and any draft of it, carries the list that its cook began from.
-pub data NewReview { ingredients: List<Ingredient>, entry: Entry }
+// While a review is being written, the editor may change the method, and the ingredients too if
+// it's the first. So a review, and any draft of it, carries those that its cook began from.
+pub data NewReview { ingredients: List<Ingredient>, method: Text, entry: Entry }
+
+// What a cook has to be told before their review is posted.
+pub table warning(has_new_ingredients: Bool, has_new_method: Bool) -> Text? {
+  true  | true  => "The editor has changed the ingredients and the method. Check them against what you cooked."
+  true  | false => "The editor has changed the ingredients. Check them against what you cooked."
+  false | true  => "The editor has changed the method. Check it against what you cooked."
+  false | false => none
+}
 
 pub fn Cooking.changes(self) -> List<Change> {
   match self {

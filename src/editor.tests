@@ -201,10 +201,18 @@ test "a review that's taken up again isn't counted for ingredients that have cha
   })
 }
 
-type Interruption = reload | look_elsewhere | reopen | pause | edit_amount | edit_title
+type Interruption =
+  | reload
+  | look_elsewhere
+  | reopen
+  | pause
+  | edit_amount
+  | edit_method
+  | edit_title
+
 type Interruptions = List<Interruption> where 1 <= it.size <= 5
 
-test "whatever interrupts a review, its cook is stopped once just if the ingredients changed" (
+test "whatever interrupts a review, it's stopped once just if the ingredients or method changed" (
   interruptions: Interruptions,
   is_as_written: Bool,
 ) with scenarios, test_tabs {
@@ -227,6 +235,7 @@ test "whatever interrupts a review, its cook is stopped once just if the ingredi
         }
         :pause => test_tabs.wait(10s)
         :edit_amount => edited.ingredients[0].amount += "0"
+        :edit_method => edited.method += "\nCool."
         :edit_title => edited.title += "!"
       }
 
@@ -236,8 +245,10 @@ test "whatever interrupts a review, its cook is stopped once just if the ingredi
     }
 
     tab.click("Post review")
-    if interruptions.has(:edit_amount) {
+    if interruptions.has(:edit_amount) or interruptions.has(:edit_method) {
       expect review_by(ann, id) == none and tab.has_text(css(".form-error"), "changed")
+      expect tab.has_text(css(".form-error"), "ingredients") == interruptions.has(:edit_amount)
+      expect tab.has_text(css(".form-error"), "method") == interruptions.has(:edit_method)
       expect tab.has_text(css("form"), content.ingredients[0].label())
       tab.click("Post review")
     }

@@ -129,6 +129,7 @@ fn is_accepted(client: TestClient, step: Step, model: Model) -> Bool {
       } else {
         client.post_call(Server.reviewing.add(id, NewReview {
           ingredients: model.content.ingredients,
+          method: model.content.method,
           entry: written,
         }))
       }

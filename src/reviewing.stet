@@ -14,6 +14,7 @@ pub data Sheet {
   recipe_id: Text,
   title: Text,
   ingredients: List<Ingredient>,
+  method: Text,
   earlier: List<Change>,
   mine: Entry?,
 }
@@ -28,6 +29,7 @@ export query sheet(user: User, db: State, recipe_id: Text) -> Sheet {
     recipe_id,
     title: cooked.content.title,
     ingredients: cooked.content.ingredients,
+    method: cooked.content.method,
     earlier: changes_by_others(db, user.id, recipe_id),
     mine: access.review_by(db, user.id, recipe_id).map(entry_of),
   }
@@ -42,13 +44,15 @@ export mutation add(_: User, edit db: State, edit tx: Tx, recipe_id: Text, writt
   claim if succeeds { db.reviews.differs_only_at(old db.reviews, key) }
   claim if succeeds {
     db.recipes.row(recipe_id)?.content.ingredients == written.ingredients
+      and db.recipes.row(recipe_id)?.content.method == written.method
   }
 
   // Nobody who followed the recipe is kept out of the headline, whatever their stars.
   claim if (old db).recipes.row(recipe_id) is some(row) and (old db).reviews.row(key) is none {
     is_impartial = row.editor_id != key.1 and not row.ingredient_editor_ids.has(key.1)
     is_open = is_impartial and not row.is_retired
-    is_current = written.ingredients == row.content.ingredients
+    is_current =
+      written.ingredients == row.content.ingredients and written.method == row.content.method
     if is_open and is_current and written.entry.cooking is :as_written { succeeds }
   }
 
@@ -57,10 +61,11 @@ export mutation add(_: User, edit db: State, edit tx: Tx, recipe_id: Text, writt
     fail calls.invalid("You've already reviewed this recipe. You can edit that review instead.")
   }
 
-  Seen.of(written.ingredients).check_unchanged(
-    cooked.content.ingredients,
-    message: "The editor has changed the ingredients. Check them against what you cooked.",
+  warning = review.warning(
+    written.ingredients != cooked.content.ingredients,
+    written.method != cooked.content.method,
   )
+  if warning is some(message) { fail calls.invalid(message).with_code("changed_elsewhere") }
   entry = written.entry
   rating =
     rating_of(entry, cooked.content.ingredients, changes_by_others(db, tx.user_id, recipe_id))

@@ -14,13 +14,15 @@ pub fn entry(stars: Stars, made: List<Change> = [], comment: Text = "") -> Entry
 }
 
 pub fn bread_review(stars: Stars, made: List<Change> = []) -> NewReview {
-  NewReview { ingredients: banana_bread().ingredients, entry: entry(stars, made) }
+  bread = banana_bread()
+  NewReview { ingredients: bread.ingredients, method: bread.method, entry: entry(stars, made) }
 }
 
 // Reviews the recipe as it is now.
 pub fn rate(cook: TestClient, id: Str, stars: Stars, made: List<Change>, comment: Text = "") {
-  ingredients = cook.send(Server.reviewing.sheet(id)).ingredients
-  cook.send(Server.reviewing.add(id, NewReview { ingredients, entry: entry(stars, made, comment) }))
+  Sheet { ingredients, method, .. } = cook.send(Server.reviewing.sheet(id))
+  written = NewReview { ingredients, method, entry: entry(stars, made, comment) }
+  cook.send(Server.reviewing.add(id, written))
 }
 
 pub fn review_by(cook: TestClient, id: Str) -> Entry? { cook.send(Server.reviewing.sheet(id)).mine }

@@ -30,17 +30,21 @@ pub view IngredientList(dish: RecipePage) {
 }
 
 pub view MethodSteps(dish: RecipePage) {
-  steps = dish.content.method.lines().filter(line => not line.is_blank())
-
   <section class="stack">
     <h2>"Method"</h2>
-    <ol class="steps">
-      for at, step in steps key at { <li>{step}</li> }
-    </ol>
+    <StepList method={dish.content.method}/>
     if dish.method_revised_at is some(moment) {
       <small class="muted">
         "The method was edited on {wording.day(moment)}, after the first review."
       </small>
     }
   </section>
+}
+
+pub view StepList(method: Text) {
+  steps = method.lines().filter(line => not line.is_blank())
+
+  <ol class="steps">
+    for at, step in steps key at { <li>{step}</li> }
+  </ol>
 }

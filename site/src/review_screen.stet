@@ -10,6 +10,7 @@ import ../../src/reviewing { Sheet }
 import ./change_picker { tick }
 import ./layout { NarrowPage }
 import ./new_change { NewChangeDialog, Question }
+import ./recipe_text { StepList }
 import ./review_fields { ReviewFields }
 
 view ReviewScreen(id: Text) at "/recipes/{id}/review" in NarrowPage {
@@ -32,26 +33,31 @@ fn finish(recipe_id: Str, message: Str) {
 view AddForm(sheet: Sheet) {
   var draft = Draft<NewReview>.blank()
   var question: Question? = none
-  var first_shown = sheet.ingredients
+  var first_shown = sheet
+  var method_warnings = 0
 
-  // This isn't a preset, which would hold back a draft whose ingredients have since changed.
-  fn begin() {
-    if @draft.ingredients.is_empty() { @draft.ingredients.set(@first_shown) }
+  // This isn't a preset, which would hold back a draft whose recipe has since changed.
+  fn begin_from(shown: Sheet) {
+    @draft.ingredients.set(shown.ingredients)
+    @draft.method.set(shown.method)
   }
 
   <form
     edits={edit @draft}
     key={sheet.recipe_id}
-    on.input={begin()}
+    on.input={if @draft.ingredients.is_empty() { begin_from(@first_shown) }}
     on.submit={
       await Server.reviewing.add(sheet.recipe_id, form) catch error {
-        // The cook is now told that the ingredients have changed, so their next press goes through.
-        if error.code == "changed_elsewhere" {
-          latest = await Server.reviewing.sheet(sheet.recipe_id)
-          @draft.ingredients.set(latest.ingredients)
-        }
+        if error.code != "changed_elsewhere" { fail error }
 
-        fail error
+        // The cook's next press will count for the latest recipe. That may have changed again since
+        // the server refused this one, so what they're told is worked out afresh.
+        latest = await Server.reviewing.sheet(sheet.recipe_id)
+        has_new_method = @draft.method.text() != latest.method
+        warning = review.warning(@draft.ingredients.value() != latest.ingredients, has_new_method)
+        begin_from(latest)
+        if has_new_method { @method_warnings += 1 }
+        fail calls.CallError { ..error, message: warning else error.message }
       }
 
       finish(sheet.recipe_id, "Thank you. Your review is in.")
@@ -59,6 +65,11 @@ view AddForm(sheet: Sheet) {
   >
     <drafts.Autosave name="review"/>
     <ReviewFields entry={edit @draft.entry} sheet={sheet} on.ask={@question = value}/>
+    // The key opens this again at each warning, even if the cook has closed it.
+    <details key={@method_warnings} open={@method_warnings > 0}>
+      <summary>"The current method"</summary>
+      <StepList method={sheet.method}/>
+    </details>
     <footer>
       <button
         type="button"
