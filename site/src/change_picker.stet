@@ -1,5 +1,5 @@
 // The changes that a cook can tick. Each ingredient has the two that are always possible, and the
-// replacements that earlier cooks have tried.
+// commonest of the replacements that earlier cooks have tried.
 import editing { Draft }
 import icons { Icon }
 import ../../share/changes { Change }
@@ -7,6 +7,9 @@ import ../../share/recipe { Food }
 import ../../share/review { Entry }
 import ../../src/reviewing { Sheet }
 import ./new_change { Question }
+
+// How many earlier changes a row starts with, besides any that's ticked.
+const short_row = 5
 
 // Ticking a change unticks any other to the same ingredient, and any other spelling of it.
 pub fn tick(edit entry: Draft<Entry>, change: Change) {
@@ -40,7 +43,8 @@ pub view ChangePicker(edit entry: Draft<Entry>, sheet: Sheet, on.ask: Question) 
       <ChangeRow
         entry={edit @entry}
         title={ingredient.label()}
-        offered={offered_for(ingredient.name, @known)}
+        standard={[:left_out(ingredient.name), :doubled(ingredient.name)]}
+        offered={replacements_for(ingredient.name, @known)}
       >
         <button
           type="button"
@@ -65,16 +69,38 @@ pub view ChangePicker(edit entry: Draft<Entry>, sheet: Sheet, on.ask: Question) 
   </fieldset>
 }
 
-fn offered_for(name: Food, known: [Change]) -> List<Change> {
-  standard: List<Change> = [:left_out(name), :doubled(name)]
-  standard + known.filter(change => change is :replaced(swap) and swap.ingredient == name)
+fn replacements_for(name: Food, known: [Change]) -> List<Change> {
+  known.filter(change => change is :replaced(swap) and swap.ingredient == name)
 }
 
-view ChangeRow(edit entry: Draft<Entry>, title: Text, offered: List<Change>, children: view()) {
-  <div class="line" role="group" aria-label={title}>
+fn shortlist(offered: [Change], chosen: [Change]) -> List<Change> {
+  cut = min(short_row, offered.size)
+  offered[..cut] + offered[cut..].filter(change => chosen.has(change))
+}
+
+// `offered` has the commonest first.
+view ChangeRow(
+  edit entry: Draft<Entry>,
+  title: Text,
+  standard: List<Change> = [],
+  offered: List<Change>,
+  children: view(),
+) {
+  var is_expanded = false
+  live shown = if @is_expanded { offered } else { shortlist(offered, ticked(@entry)) }
+
+  // The tabindex lets the row take the focus when its button goes.
+  <div class="line" role="group" aria-label={title} tabindex="-1">
     <span>{title}</span>
     <div class="ticks">
-      for change in offered key change { <ChangeBox entry={edit @entry} change={change}/> }
+      for change in standard + @shown key change {
+        <ChangeBox entry={edit @entry} change={change}/>
+      }
+      if @shown.size < offered.size {
+        <button type="button" class="ghost small" on.click={@is_expanded = true}>
+          "Show {(offered.size - @shown.size).with_commas()} more"
+        </button>
+      }
       children()
     </div>
   </div>
