@@ -121,6 +121,7 @@ test "the longest review of the longest recipe is saved whole" with scenarios {
     var content = banana_bread()
     content.ingredients =
       List.filled_by(60, id => Ingredient { id, amount: "", name: "{"é".repeat(98)}{id}" })
+    content.method = "🍌".repeat(10_000)
     made = List.filled_by(80, at => Change.other("{"û".repeat(98)}{at}"))
     (id, ann) = (posted(content), joined("ann"))
     rate(ann, id, 2, made)
