@@ -48,6 +48,8 @@ None. The owner's answers to the earlier ones are under "Decided by the owner".
 
 ### The rest
 - Correcting only the capitals or spacing of an ingredient bars that editor too. Removing a row and typing it again just as it was, in one save, doesn't.
+- Edits to a title, an introduction or servings from before those were dated have no date, and aren't mentioned.
+- A draft review from before methods were checked doesn't say which method its cook saw. So it's stopped once, as if the method had changed.
 - A new review isn't stopped for an edit that has been undone by the time it's posted.
 - A cook has to say whether they made it as written or changed something. There's no default.
 - Changes that differ only in capitals, spacing, the shape of an apostrophe or characters that can't be seen are the same change, and keep the first cook's spelling. A review can't list one twice.

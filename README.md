@@ -18,18 +18,19 @@ Of the figures that the server sends, from the saved reviews to the query's resu
 - A change is listed if someone made it alone, and only then, and just once. It counts exactly that recipe's reviews that have that change and no other. A review with several changes moves neither the headline nor any change's rating.
 - Averages are rounded to the nearest tenth. A change "seems to help" exactly when there are 3 cooks or more on each side and its rounded average leads by at least 0.3 stars. Its real lead is then over 0.2, and a real lead of 0.3 is always enough.
 - The changes that seem to help come first, from the best rated down. A card has the best of them, and has none only if none helps.
-- A review that's listed under a recipe is a saved one, with its cook's name, in the right group. A recipe comes with its saved count of removals, and the date when its method was revised.
+- A review that's listed under a recipe is a saved one, with its cook's name, in the right group. A recipe comes with its saved count of removals, and the dates when its title, introduction, servings and method were revised.
 
 Of writing a review (src/reviewing.stet and reported_changes.stet):
 - A review that's added or edited is saved with its cook's stars, their comment and just the changes that they reported, and no other review is touched. Each change keeps its kind, its ingredient and its words, apart from their spelling. The exception is a "something else" that spells out another change, which may be saved as that.
-- A cook who made a recipe as written can always add their review, unless they have one already, or the recipe is retired, is their own or no longer has the ingredients that they saw.
-- A new review is only saved if the ingredients that it's sent with are still the recipe's.
+- A cook who made a recipe as written can always add their review, unless they have one already, posted the recipe or changed its ingredients, or it's retired or no longer has the ingredients and method that they saw.
+- A new review is only saved if the ingredients and method that it's sent with are still the recipe's.
 - Withdrawing or removing a review takes away that one alone.
 
 Of every mutation, including any that's added later (src/state.stet):
 - A review locks its recipe, and nothing else does. A lock is never lifted, and a locked recipe keeps its ingredients and isn't deleted.
-- An edit to a locked recipe's method sets the date of its revision, and nothing else moves that date.
+- An edit to a locked recipe's title, introduction, servings or method sets that part's own date, and nothing else moves that date.
 - Only an editor or an admin changes a recipe, or someone else's name. A recipe stays in the name of whoever posted it, and they never review it.
+- Whoever changes the names, amounts or order of a recipe's ingredients is barred from reviewing it, and no review of theirs is saved for it after that. A bar is never lifted, no other edit makes one, and a new recipe or version starts with none.
 - Only its cook writes or alters a review, or changes their saved recipes.
 - Only an admin removes another's review. The recipe's count of removals rises by one for each, and otherwise only if an admin removes their own.
 - What a review leaves out, doubles or replaces is an ingredient of its recipe, and none is changed twice. No recipe lists an ingredient twice, and a retired one takes no new reviews.
@@ -44,7 +45,9 @@ Of saved recipes (src/privacy.stet):
 - The claims take the code's word for which spellings are the same (`Change.key`, `recipe.read_alike` and `recipe.tidy`), and for a change's label.
 
 ## What's only tested
-- That the page shows what the server sends, keeps drafts, and sends what a cook ticks with the ingredients that they began from. Nothing about the page is proved.
+- That the page shows what the server sends, keeps drafts, and sends what a cook ticks with the ingredients and method that they began from. Nothing about the page is proved.
+- That a cook who is stopped is told which of those changed and can read the method, and that a barred one is told why.
+- Which earlier changes the review form shows, and which it keeps behind "Show N more".
 - Which spellings are the same, and that a cook's change joins an earlier cook's.
 - Which recipes and reviews are in a list or on each of its pages, and in what order, and a cook's own list of their reviews.
 - That every other valid request is accepted. src/model.tests plays generated steps on the server and on a plain model.
