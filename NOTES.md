@@ -6,20 +6,24 @@ None. The owner's answers to the earlier ones are under "Decided by the owner".
 ## Rules that must always hold
 ### Who may do what
 - A visitor can read the recipes, their ratings and their reviews, and can change nothing.
-- A cook is anyone who has signed in. They can review a recipe, and edit or withdraw their own review.
+- A cook is anyone who has signed in. They can review a recipe, and edit or withdraw their own reviews.
 - An editor can also post and edit recipes, and invite or disable cooks. Nobody else can change a recipe.
 - An admin can do all that an editor can, gives out the roles, and can remove a review.
 - Nobody else can see or change which recipes a cook has saved.
 - Only editors and admins can see someone's email address.
 
 ### Ratings
-- The headline rating is the average of all the cooks who changed nothing. A review with any change never enters it.
-- A change's rating is the average of all the cooks who made that change and no other. A review with several changes is never evidence for any of them alone.
+- The headline rating is the average of all the reviews that changed nothing. A review with any change never enters it.
+- A change's rating is the average of all the reviews that have that change and no other. A review with several changes is never evidence for any of them alone.
 - A change is never said to help unless its cooks really rated the dish higher than those who changed nothing.
 - Each change is shown with the number of cooks behind it.
+- A cook counts at most once in a recipe's headline rating, and at most once in each change's rating.
+- A change's more, same and fewer count exactly the cooks who now hold both an as-written review and one with that change alone, each against their own stars. A review with several changes never enters them.
+- A change is Confirmed exactly when, by the reviews that are saved now, it seems to help and its "more" is at least four plus twice its "fewer".
 
 ### Reviews
-- A cook counts once for each recipe.
+- A cook holds at most ten reviews of a recipe, and one for each way that they made it. A way is a set of changes, in any order and any spelling, and as written is one.
+- Each review is edited, withdrawn or removed alone, and each removal counts as one.
 - What a cook left out, doubled or replaced is saved as that, against that ingredient.
 - Nobody can write or alter a review for someone else's account, or change the name on it.
 - A new review isn't counted for ingredients or a method that changed since its cook began it, unless they've been told.
@@ -35,12 +39,18 @@ None. The owner's answers to the earlier ones are under "Decided by the owner".
 ### Decided by the owner
 - A change that isn't leaving out, doubling or replacing is "something else", and counts like any other.
 - A change "seems to help" when at least 3 cooks made it alone, at least 3 made the recipe as written, and its average is at least 0.3 stars higher. Verdicts compare the rounded averages, so a real lead of just over 0.2 can be enough.
+- Confirmed changes come before the others that seem to help, and a card shows the first. Either kind can be adopted.
+- The tabs count reviews. "Not counted" counts the cooks who have reviewed the recipe but hold no as-written review.
+- Under "One change", a review also shows its cook's as-written stars, if they have any.
+- An eleventh review is refused, and so is posting or editing into a way that another of the cook's reviews has. The form says why, and keeps what was entered.
+- A recipe's page shows a cook their own reviews, newest first, and My kitchen lists each one. Each has its own draft.
+- A cook who has reviewed a recipe and may add a review gets at most one suggestion. It's to make it as written if they hold no such review, and otherwise the first unconfirmed change that seems to help and that they haven't made alone. The form still starts blank.
 - The ingredients stay locked even if every review is withdrawn.
 - A reviewed recipe's title, introduction, servings and method may be edited. Beside the headline rating, the page names each that was, with the date of its latest edit, even if that put the old words back. Course, minutes and photo are never dated.
 - A new review is stopped if the ingredients or the method have changed since its cook began it, and the message says which. The form has the current method and keeps what was entered, and the next press posts it. Editing a review is never stopped for this.
 - A cook isn't told of edits made before they opened the form.
 - Whoever has saved a change to the names, amounts or order of a recipe's ingredients can never review it, even after undoing that or ceasing to be an editor, and the page tells them why. Other edits bar nobody, and nor do those from before this rule was released. A new version inherits no bars.
-- Each row of the review form shows the five earlier replacements, or other changes, that the most other cooks reported, and any that's ticked. "Show N more" reveals the rest of that row. Suggestions draw on every earlier change.
+- Each row of the review form shows the five earlier replacements, or other changes, that the most cooks reported, and any that's ticked. A cook counts once for a change, and the writer's own other reviews count too, as they do for spelling. "Show N more" reveals the rest of that row. Suggestions draw on every earlier change.
 - Anyone may join, with no quota.
 - Names needn't be unique.
 - A cook whose review was removed may post again, since an admin can disable them.
