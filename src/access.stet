@@ -35,32 +35,28 @@ pub fn versions_of(db: State, id: Str) -> List<(Text, Recipe)> {
   db.recipes.all_with_key(it => it.based_on, id).to_list()
 }
 
-// Returns why this cook may not review the recipe, or none if they may. One who has a review can
-// always correct it.
-pub fn review_refusal(cook_id: Str, saved: Recipe, has_review: Bool) -> Text? {
+// Returns why this cook may not review the recipe, or none if they may. Retiring it doesn't stop
+// them from correcting a review.
+pub fn review_refusal(cook_id: Str, saved: Recipe, is_new: Bool) -> Text? {
   if saved.editor_id == cook_id { return "You posted this recipe, so it's for others to rate." }
   if saved.ingredient_editor_ids.has(cook_id) {
     return "You changed this recipe's ingredients, so it's for others to rate."
   }
 
-  if saved.is_retired and not has_review {
-    return "This recipe is retired, and takes no new reviews."
-  }
+  if saved.is_retired and is_new { return "This recipe is retired, and takes no new reviews." }
 
   none
 }
 
-pub fn recipe_to_review(db: State, cook_id: Str, id: Str) -> Recipe {
+pub fn recipe_to_review(db: State, cook_id: Str, id: Str, is_new: Bool) -> Recipe {
   saved = recipe(db, id)
-  if review_refusal(cook_id, saved, has_review: db.reviews.has((id, cook_id))) is some(reason) {
-    fail calls.forbidden(reason)
-  }
+  if review_refusal(cook_id, saved, is_new) is some(reason) { fail calls.forbidden(reason) }
 
   saved
 }
 
 // Reviews are published too.
-fn review_rows(db: State, recipe_id: Str) -> List<(ReviewKey, Review)> {
+pub fn reviews_of(db: State, recipe_id: Str) -> List<(ReviewKey, Review)> {
   claim identical(result, db.saved_reviews(recipe_id))
 
   rows = db.reviews.all().under(recipe_id).to_list()
@@ -70,29 +66,29 @@ fn review_rows(db: State, recipe_id: Str) -> List<(ReviewKey, Review)> {
   rows
 }
 
-// Each comes with its cook's id.
-pub fn reviews_of(db: State, recipe_id: Str) -> List<(Text, Review)> {
-  claim result == db.saved_reviews(recipe_id).map(row => (row.0.1, row.1))
-
-  review_rows(db, recipe_id).map(((key, saved)) => (key.1, saved))
-}
-
 pub fn ratings_of(db: State, recipe_id: Str) -> List<Rating> {
   claim result == db.saved_ratings(recipe_id)
 
   // The list of recipes reads every review, so this moves each rating where `map` would copy it.
   var found = List<Rating>()
-  for (_, saved) in take review_rows(db, recipe_id) { found.push(take saved.rating) }
+  for (_, saved) in take reviews_of(db, recipe_id) { found.push(take saved.rating) }
   found
 }
 
-pub fn review_by(db: State, cook_id: Str, recipe_id: Str) -> Review? {
-  db.reviews.get((recipe_id, cook_id))
+pub fn review(db: State, key: ReviewKey) -> Review? { db.reviews.get(key) }
+
+pub fn review_to_edit(db: State, key: ReviewKey) -> Review {
+  review(db, key)
+    else fail calls.not_found("You have no such review. It may have been withdrawn or removed.")
 }
 
-// Each comes with its recipe's id.
-pub fn own_reviews(db: State, user: User) -> List<(Text, Review)> {
-  db.reviews.all_with_key(it => it.cook, user.id).map(row => (row.key().0, row.value()))
+// One cook's reviews of one recipe, with the oldest first.
+pub fn reviews_by(db: State, cook_id: Str, recipe_id: Str) -> List<(ReviewKey, Review)> {
+  db.reviews.all().under((recipe_id, cook_id)).to_list()
+}
+
+pub fn own_reviews(db: State, user: User) -> List<(ReviewKey, Review)> {
+  db.reviews.all_with_key(it => it.cook, user.id).to_list()
 }
 
 pub fn saved_ids(db: State, user: User) -> List<Text> {

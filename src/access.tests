@@ -10,7 +10,7 @@ import ./kitchen
 import ./main { play }
 import ./people { id_of, invited }
 import ./photos { one_pixel }
-import ./reviewing { entry, rate }
+import ./reviewing { entry, newest_id, rate, review_by }
 import ./catalog
 import ./editor { posted }
 import ./reset
@@ -102,7 +102,9 @@ test "nobody else can tell which recipes a cook has saved" with scenarios {
 // These are the calls whose arguments two_worlds can't make up.
 fn look_around(outsider: TestClient, id: Str) {
   rate(outsider, id, 4, [])
-  _ = outsider.send(Server.reviewing.update(id, Edit.of(entry(4), entry(5))))
+  _ = outsider.send(
+    Server.reviewing.update(id, newest_id(outsider, id), Edit.of(entry(4), entry(5)))
+  )
   for client in [copy outsider, anonymous()] {
     _ = client.send(Server.reviews.list(id, :as_written, 1))
     _ = client.post_call(Server.photos.set(id, one_pixel()))
@@ -111,7 +113,15 @@ fn look_around(outsider: TestClient, id: Str) {
 
 fn invite_by_mistake(admin: TestClient, name: Str) {
   admin.send(Server.people.invite(name, "{name}@example.com", :cook))
+  admin.send(Server.people.set_role(id_of(admin, name), :editor))
   admin.send(Server.people.withdraw(id_of(admin, name)))
+}
+
+fn review_by_mistake(cook: TestClient, id: Str) {
+  rate(cook, id, 1, [])
+  review_id = newest_id(cook, id)
+  _ = cook.send(Server.reviewing.update(id, review_id, Edit.of(entry(1), entry(2))))
+  cook.send(Server.reviewing.withdraw(id, review_id, Seen.of(entry(2))))
 }
 
 // List what a lower role may use after `except`, so that a route that's added later is refused too.
@@ -145,6 +155,16 @@ fn set_up_users(name: Str) -> Customer {
 
 // The tests above copy these calls, and vary them.
 fn use_everything(name: Str, cook: TestClient, other_cook: TestClient, admin: TestClient) {
+  for _ in 0..3 { _ = posted(banana_bread()) }
+  cards = cook.send(Server.catalog.list()).items
+  rate(cook, cards[0].id, 4, [:doubled("sugar")], comment: "Cooked by {name}")
+  _ = review_by(cook, cards[0].id)
+  review_by_mistake(cook, cards[1].id)
+  rate(cook, cards[1].id, 3, [])
+  rate(other_cook, cards[0].id, 4, [])
+  admin.send(Server.photos.set(cards[0].id, one_pixel()))
+  _ = admin.send(Server.editor.post_version(cards[0].id, banana_bread()))
+
   invite_by_mistake(admin, "typo-{name}")
   admin.send(Server.people.invite("Pending", "pending-{name}@example.com", :cook))
   mistake = posted(banana_bread())
@@ -155,12 +175,4 @@ fn use_everything(name: Str, cook: TestClient, other_cook: TestClient, admin: Te
   }
 
   admin.send(Server.editor.delete(mistake, Seen.of(content)))
-
-  for _ in 0..3 { _ = posted(banana_bread()) }
-  cards = cook.send(Server.catalog.list()).items
-  rate(cook, cards[0].id, 4, [:doubled("sugar")], comment: "Cooked by {name}")
-  rate(cook, cards[1].id, 3, [])
-  rate(other_cook, cards[0].id, 4, [])
-  admin.send(Server.photos.set(cards[0].id, one_pixel()))
-  _ = admin.send(Server.editor.post_version(cards[0].id, banana_bread()))
 }

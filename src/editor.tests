@@ -5,7 +5,7 @@ import ./account { joined, signed_in }
 import ./examples { banana_bread }
 import ./main { play }
 import ./recipes { well_reviewed }
-import ./reviewing { begin_review, bread_review, entry, rate, review_by }
+import ./reviewing { begin_review, bread_review, entry, newest_id, rate, review_by }
 import ./catalog
 
 // Has the admin post a recipe, and returns its id.
@@ -48,7 +48,7 @@ test "a reviewed recipe's ingredients stay locked after a withdrawal and a resta
   play(() => {
     (id, ann, admin) = (posted(banana_bread()), joined("ann"), signed_in("admin"))
     rate(ann, id, 4, [])
-    ann.send(Server.reviewing.withdraw(id, Seen.of(entry(4))))
+    ann.send(Server.reviewing.withdraw(id, newest_id(ann, id), Seen.of(entry(4))))
     kill()
     start([])
     expect admin.send(Server.editor.update(id, Edit.of(banana_bread(), with_more_butter()))) fails e
@@ -322,13 +322,13 @@ test "a retired recipe leaves the list and takes no new reviews, until it's brou
     expect not bo.open_tab("/recipes/{id}").is_visible("I made this")
     adding = Server.reviewing.add(id, bread_review(5))
     expect bo.send(adding) fails e and e.message.contains("is retired")
-    _ = ann.send(Server.reviewing.update(id, Edit.of(entry(4), entry(2))))
+    _ = ann.send(Server.reviewing.update(id, newest_id(ann, id), Edit.of(entry(4), entry(2))))
 
     tab.visit("/retired")
     tab.click("Banana bread")
     tab.click("Manage")
     tab.click("Bring back recipe")
-    bo.send(adding)
+    _ = bo.send(adding)
     expect bo.send(Server.catalog.list()).items[0].headline.tenths() == 35
   })
 }

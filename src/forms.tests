@@ -5,7 +5,7 @@ import ./account { joined, signed_in }
 import ./editor { posted }
 import ./examples { banana_bread }
 import ./main { play }
-import ./reviewing { begin_review, rate }
+import ./reviewing { begin_edit, begin_review, rate }
 
 type Form = new_review | edited_review | new_recipe | edited_recipe | new_version
 
@@ -13,8 +13,13 @@ fn half_filled(kind: Form) -> BrowserTab {
   (id, ann) = (posted(banana_bread()), joined("ann"))
   match kind {
     :new_review | :edited_review => {
-      if kind == :edited_review { rate(ann, id, 2, []) }
-      tab = begin_review(ann, id, "I changed something")
+      tab = if kind == :edited_review {
+        rate(ann, id, 2, [])
+        begin_edit(ann, id, "I changed something")
+      } else {
+        begin_review(ann, id, "I changed something")
+      }
+
       tab.click("Doubled the sugar")
       tab.type(css("textarea"), "Unfinished")
       tab

@@ -6,7 +6,13 @@ import ./access
 import ./catalog { Card }
 import ./state { RecipeBox, State }
 
-pub data Cooked { key recipe_id: Text, title: Text, rating: Rating, written_at: Moment }
+pub data Cooked {
+  recipe_id: Text,
+  review_id: Text,
+  title: Text,
+  rating: Rating,
+  written_at: Moment,
+}
 
 // Both lists have the latest first.
 pub data Kitchen { saved: List<Card>, cooked: List<Cooked> }
@@ -17,9 +23,10 @@ export query mine(user: User, db: State) -> Kitchen {
   }
 
   saved = access.saved_recipes(db, user).map(((id, row)) => catalog.card(db, id, row))
-  cooked = access.own_reviews(db, user).map(((recipe_id, row)) => Cooked {
-    recipe_id,
-    title: access.recipe(db, recipe_id).content.title,
+  cooked = access.own_reviews(db, user).map(((key, row)) => Cooked {
+    recipe_id: key.0,
+    review_id: key.2,
+    title: access.recipe(db, key.0).content.title,
     rating: row.rating,
     written_at: row.written_at,
   })

@@ -14,7 +14,7 @@ import ./main { play }
 import ./moderation
 import ./people { invited }
 import ./recipes
-import ./reviewing { entry }
+import ./reviewing { entry, review_ids }
 import ./reviews
 import ./roles { Role }
 
@@ -121,11 +121,12 @@ fn is_accepted(client: TestClient, step: Step, model: Model) -> Bool {
   own: Entry? = model.opinions
     .first_where(it => it.cook == step.person)
     .map(it => entry(it.stars, changes_in(it.way)))
+  review_id = review_ids(client, id).first() else "gone"
   reply: Reply = match step.action {
     :review(stars, way) => {
       written = entry(stars, changes_in(way))
       if own is some(previous) {
-        client.post_call(Server.reviewing.update(id, Edit.of(previous, written)))
+        client.post_call(Server.reviewing.update(id, review_id, Edit.of(previous, written)))
       } else {
         client.post_call(Server.reviewing.add(id, NewReview {
           ingredients: model.content.ingredients,
@@ -134,7 +135,8 @@ fn is_accepted(client: TestClient, step: Step, model: Model) -> Bool {
         }))
       }
     }
-    :withdraw => client.post_call(Server.reviewing.withdraw(id, Seen.of(own else entry(1))))
+    :withdraw =>
+      client.post_call(Server.reviewing.withdraw(id, review_id, Seen.of(own else entry(1))))
     :remove_oldest => {
       oldest = model.opinions.first() else return true
       shown = Group.all.flat_map(group => client.send(Server.reviews.list(id, group, 1)).page.items)

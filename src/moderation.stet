@@ -5,7 +5,7 @@ import server/backend { Staff, Tx }
 import ./access
 import ./reviews { ShownReview }
 import ./roles
-import ./state { State }
+import ./state { ReviewKey, State }
 
 export mutation remove_review(
   _: Staff,
@@ -14,17 +14,17 @@ export mutation remove_review(
   recipe_id: Text,
   seen: Seen<ShownReview>,
 ) {
-  spec key = (recipe_id, seen.value.cook_id)
+  spec chosen = (recipe_id, seen.value.cook_id, seen.value.id)
   claim if succeeds {
-    db.reviews.row(key) is none and db.reviews.differs_only_at(old db.reviews, key)
+    db.reviews.row(chosen) is none and db.reviews.differs_only_at(old db.reviews, chosen)
   }
 
   roles.check_at_least(tx.role, :admin)
-  cook_id = seen.value.cook_id
-  saved = access.review_by(db, cook_id, recipe_id) else return
-  seen.check_unchanged(reviews.shown(db, cook_id, saved))
+  key: ReviewKey = (recipe_id, seen.value.cook_id, seen.value.id)
+  saved = access.review(db, key) else return
+  seen.check_unchanged(reviews.shown(db, key, saved))
   var reviewed = access.recipe(db, recipe_id)
   reviewed.removed_reviews += 1
   db.recipes.put(recipe_id, reviewed)
-  db.reviews.remove((recipe_id, cook_id))
+  db.reviews.remove(key)
 }

@@ -7,7 +7,7 @@ import ./examples { banana_bread }
 import ./main { play }
 import ./people { invited }
 import ./recipes
-import ./reviewing { entry, rate }
+import ./reviewing { entry, newest_id, rate }
 
 test "an admin removes a review, and the recipe says so" with scenarios, test_tabs {
   play(() => {
@@ -58,7 +58,11 @@ test "a review isn't removed if its cook has edited it since the admin looked" w
     rate(ann, id, 1, [], comment: "Buy my pans")
     seen = Seen.of(admin.send(Server.reviews.list(id, :as_written, 1)).page.items[0])
     _ = ann.send(
-      Server.reviewing.update(id, calls.Edit.of(entry(1, comment: "Buy my pans"), entry(1)))
+      Server.reviewing.update(
+        id,
+        newest_id(ann, id),
+        calls.Edit.of(entry(1, comment: "Buy my pans"), entry(1)),
+      )
     )
     expect admin.send(Server.moderation.remove_review(id, seen)) fails e
       and e.message.contains("changed")

@@ -81,11 +81,16 @@ pub fn reviews_hide_box(
   is_hidden(edit db, swap, asked => reviews.list(asked, id, group, page))
 }
 
-pub fn sheet_hides_box(edit db: State, swap: Swap, user: User, id: Text) -> ProofOnly<Bool>
-    fails nothing {
+pub fn sheet_hides_box(
+  edit db: State,
+  swap: Swap,
+  user: User,
+  id: Text,
+  review_id: Text?,
+) -> ProofOnly<Bool> fails nothing {
   claim result
 
-  is_hidden(edit db, swap, asked => reviewing.sheet(user, asked, id))
+  is_hidden(edit db, swap, asked => reviewing.sheet(user, asked, id, review_id: review_id))
 }
 
 pub fn profile_hides_box(edit db: State, swap: Swap, user: User?) -> ProofOnly<Bool> fails nothing {

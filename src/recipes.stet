@@ -5,6 +5,7 @@ import ../share/recipe { Content }
 import ./access
 import ./account
 import ./findings { Findings }
+import ./reviews { ShownReview }
 import ./state { Recipe, State }
 
 pub data RecipeLink { key id: Text, title: Text }
@@ -32,8 +33,8 @@ pub data RecipePage {
   spread: List<StarCount>,
   review_count: Int,
   removed_reviews: Int,
-  my_rating: Rating?,
-  review_refusal: Text?,
+  my_reviews: List<ShownReview>,  // The newest comes first.
+  review_refusal: Text?,          // why the reader can't add one
 }
 
 export query get(user: User?, db: State, id: Text) -> RecipePage by anyone {
@@ -45,13 +46,11 @@ export query get(user: User?, db: State, id: Text) -> RecipePage by anyone {
   }
 
   claim if succeeds { result.is_locked == (db.locks.row(id) is not none) }
-  claim if succeeds and user is some(cook) {
-    result.my_rating == db.reviews.row((id, cook.id))?.rating
-  }
+  claim if succeeds and user is some(cook) { are_own(result.my_reviews, db, id, cook.id) }
 
   saved = access.recipe(db, id)
   reader_id = user?.id else ""
-  my_rating = access.review_by(db, reader_id, id)?.rating
+  mine = access.reviews_by(db, reader_id, id).map(((key, row)) => reviews.shown(db, key, row))
   all = access.ratings_of(db, id)
   RecipePage {
     id,
@@ -74,8 +73,8 @@ export query get(user: User?, db: State, id: Text) -> RecipePage by anyone {
     spread: spread_of(all),
     review_count: all.size,
     removed_reviews: saved.removed_reviews,
-    my_rating,
-    review_refusal: access.review_refusal(reader_id, saved, has_review: my_rating is not none),
+    my_reviews: mine.reversed(),
+    review_refusal: access.review_refusal(reader_id, saved, is_new: true),
   }
 }
 
@@ -87,6 +86,19 @@ spec fn shows_ratings(page: RecipePage, all: [Rating]) -> Bool {
     and is_spread(page.spread, all)
     and adds_up_to(page.spread, found.headline)
     and page.review_count == all.size
+}
+
+// A cook is shown all of their reviews of the recipe, and no others.
+spec fn are_own(listed: [ShownReview], db: State, recipe_id: Str, cook_id: Str) -> Bool {
+  are_theirs = every item in listed {
+    item.cook_id == cook_id and reviews.is_saved(item, db, recipe_id)
+  }
+
+  are_theirs and every id: Text {
+    if db.reviews.row((recipe_id, cook_id, id)) is not none {
+      any item in listed { item.id == id }
+    }
+  }
 }
 
 // Readers are told of the removals and revisions that could have affected the ratings.

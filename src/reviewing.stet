@@ -19,45 +19,62 @@ pub data Sheet {
   mine: Entry?,
 }
 
-export query sheet(user: User, db: State, recipe_id: Text) -> Sheet {
+// With no `review_id`, this is the sheet for a new review.
+export query sheet(user: User, db: State, recipe_id: Text, review_id: Text? = none) -> Sheet {
   claim if succeeds {
-    result.mine == db.reviews.row((recipe_id, user.id)).map(entry_of)
+    result.mine == match review_id {
+      some(id) => db.reviews.row((recipe_id, user.id, id)).map(entry_of)
+      none => none
+    }
   }
 
-  cooked = access.recipe_to_review(db, user.id, recipe_id)
+  cooked = access.recipe_to_review(db, user.id, recipe_id, is_new: review_id is none)
+  saved = review_id.map(id => access.review_to_edit(db, (recipe_id, user.id, id)))
   Sheet {
     recipe_id,
     title: cooked.content.title,
     ingredients: cooked.content.ingredients,
     method: cooked.content.method,
     earlier: changes_by_others(db, user.id, recipe_id),
-    mine: access.review_by(db, user.id, recipe_id).map(entry_of),
+    mine: saved.map(entry_of),
   }
 }
 
-export mutation add(_: User, edit db: State, edit tx: Tx, recipe_id: Text, written: NewReview) {
-  spec key = (recipe_id, old tx.user_id)
+// Returns the new review's id.
+export mutation add(
+  _: User,
+  edit db: State,
+  edit tx: Tx,
+  recipe_id: Text,
+  written: NewReview,
+) -> Text {
+  spec cook_id = old tx.user_id
   claim if succeeds {
+    key = (recipe_id, cook_id, result)
     (old db).reviews.row(key) is none and is_saved(written.entry, db, key)
   }
 
-  claim if succeeds { db.reviews.differs_only_at(old db.reviews, key) }
+  claim if succeeds {
+    db.reviews.differs_only_at(old db.reviews, (recipe_id, cook_id, result))
+  }
+
   claim if succeeds {
     db.recipes.row(recipe_id)?.content.ingredients == written.ingredients
       and db.recipes.row(recipe_id)?.content.method == written.method
   }
 
   // Nobody who followed the recipe is kept out of the headline, whatever their stars.
-  claim if (old db).recipes.row(recipe_id) is some(row) and (old db).reviews.row(key) is none {
-    is_impartial = row.editor_id != key.1 and not row.ingredient_editor_ids.has(key.1)
+  claim if (old db).recipes.row(recipe_id) is some(row)
+      and (old db).count_held(recipe_id, cook_id) == 0 {
+    is_impartial = row.editor_id != cook_id and not row.ingredient_editor_ids.has(cook_id)
     is_open = is_impartial and not row.is_retired
     is_current =
       written.ingredients == row.content.ingredients and written.method == row.content.method
     if is_open and is_current and written.entry.cooking is :as_written { succeeds }
   }
 
-  cooked = access.recipe_to_review(db, tx.user_id, recipe_id)
-  if access.review_by(db, tx.user_id, recipe_id) is not none {
+  cooked = access.recipe_to_review(db, tx.user_id, recipe_id, is_new: true)
+  if db.count_held(recipe_id, tx.user_id) > 0 {
     fail calls.invalid("You've already reviewed this recipe. You can edit that review instead.")
   }
 
@@ -69,7 +86,10 @@ export mutation add(_: User, edit db: State, edit tx: Tx, recipe_id: Text, writt
   entry = written.entry
   rating =
     rating_of(entry, cooked.content.ingredients, changes_by_others(db, tx.user_id, recipe_id))
-  db.put_review(tx, recipe_id, Review { rating, comment: entry.comment, written_at: tx.now })
+  id = tx.new_id()
+  if db.reviews.has((recipe_id, tx.user_id, id)) { panic("a new id is already in use") }
+  db.put_review(tx, recipe_id, id, Review { rating, comment: entry.comment, written_at: tx.now })
+  id
 }
 
 export mutation update(
@@ -77,9 +97,10 @@ export mutation update(
   edit db: State,
   edit tx: Tx,
   recipe_id: Text,
+  review_id: Text,
   change: Edit<Entry>,
 ) -> Entry {
-  spec key = (recipe_id, old tx.user_id)
+  spec key = (recipe_id, old tx.user_id, review_id)
   claim if succeeds {
     (old db).reviews.row(key) is some(previous)
       and is_saved(change.over(entry_of(previous)), db, key)
@@ -87,26 +108,32 @@ export mutation update(
 
   claim if succeeds { db.reviews.differs_only_at(old db.reviews, key) }
 
-  cooked = access.recipe_to_review(db, tx.user_id, recipe_id)
-  saved = access.review_by(db, tx.user_id, recipe_id)
-    else fail calls.not_found("You have no review of this recipe to edit.")
+  cooked = access.recipe_to_review(db, tx.user_id, recipe_id, is_new: false)
+  saved = access.review_to_edit(db, (recipe_id, tx.user_id, review_id))
   entry = change.over(entry_of(saved))
   rating =
     rating_of(entry, cooked.content.ingredients, changes_by_others(db, tx.user_id, recipe_id))
   edited = Review { ..saved, rating, comment: entry.comment }
-  db.put_review(tx, recipe_id, edited)
+  db.put_review(tx, recipe_id, review_id, edited)
   entry_of(edited)
 }
 
-export mutation withdraw(_: User, edit db: State, edit tx: Tx, recipe_id: Text, seen: Seen<Entry>) {
-  spec key = (recipe_id, old tx.user_id)
+export mutation withdraw(
+  _: User,
+  edit db: State,
+  edit tx: Tx,
+  recipe_id: Text,
+  review_id: Text,
+  seen: Seen<Entry>,
+) {
+  spec key = (recipe_id, old tx.user_id, review_id)
   claim if succeeds {
     db.reviews.row(key) is none and db.reviews.differs_only_at(old db.reviews, key)
   }
 
-  saved = access.review_by(db, tx.user_id, recipe_id) else return
+  saved = access.review(db, (recipe_id, tx.user_id, review_id)) else return
   seen.check_unchanged(entry_of(saved))
-  db.reviews.remove((recipe_id, tx.user_id))
+  db.reviews.remove((recipe_id, tx.user_id, review_id))
 }
 
 spec fn is_saved(entry: Entry, db: State, key: ReviewKey) -> Bool {
@@ -151,7 +178,7 @@ fn entry_of(saved: Review) -> Entry {
 
 fn changes_by_others(db: State, cook_id: Str, recipe_id: Str) -> List<Change> {
   var counts = Map<Change, Int>()
-  for (author_id, saved) in access.reviews_of(db, recipe_id) {
+  for ((_, author_id, _), saved) in access.reviews_of(db, recipe_id) {
     if author_id == cook_id { continue }
     for change in saved.rating.changes { counts.get_or_insert(change, 0) += 1 }
   }

@@ -22,10 +22,28 @@ pub fn bread_review(stars: Stars, made: List<Change> = []) -> NewReview {
 pub fn rate(cook: TestClient, id: Str, stars: Stars, made: List<Change>, comment: Text = "") {
   Sheet { ingredients, method, .. } = cook.send(Server.reviewing.sheet(id))
   written = NewReview { ingredients, method, entry: entry(stars, made, comment) }
-  cook.send(Server.reviewing.add(id, written))
+  _ = cook.send(Server.reviewing.add(id, written))
 }
 
-pub fn review_by(cook: TestClient, id: Str) -> Entry? { cook.send(Server.reviewing.sheet(id)).mine }
+// The newest comes first.
+pub fn review_ids(cook: TestClient, id: Str) -> List<Text> {
+  cook.send(Server.recipes.get(id)).my_reviews.map(it => it.id)
+}
+
+pub fn newest_id(cook: TestClient, id: Str) -> Text { review_ids(cook, id)[0] }
+
+pub fn reviews_by(cook: TestClient, id: Str) -> List<Entry> {
+  review_ids(cook, id).map(review_id => {
+    cook.send(Server.reviewing.sheet(id, review_id: review_id)).mine else panic("it has no sheet")
+  })
+}
+
+// The review of a cook who shouldn't have more than one.
+pub fn review_by(cook: TestClient, id: Str) -> Entry? {
+  held = reviews_by(cook, id)
+  expect held.size <= 1
+  held.first()
+}
 
 test "a cook counts once, and can edit and withdraw their review" with scenarios {
   play(() => {
@@ -33,12 +51,12 @@ test "a cook counts once, and can edit and withdraw their review" with scenarios
     rate(ann, id, 3, [])
     expect rate(ann, id, 5, []) fails e and e.message.contains("already reviewed")
 
-    edited = entry(5, [:doubled("cinnamon")])
-    _ = ann.send(Server.reviewing.update(id, Edit.of(entry(3), edited)))
+    (review_id, edited) = (newest_id(ann, id), entry(5, [:doubled("cinnamon")]))
+    _ = ann.send(Server.reviewing.update(id, review_id, Edit.of(entry(3), edited)))
     expect review_by(ann, id) == edited
-    ann.send(Server.reviewing.withdraw(id, Seen.of(edited)))
+    ann.send(Server.reviewing.withdraw(id, review_id, Seen.of(edited)))
     expect review_by(ann, id) == none
-    expect ann.send(Server.reviewing.update(id, Edit.of(edited, entry(1)))) fails e
+    expect ann.send(Server.reviewing.update(id, review_id, Edit.of(edited, entry(1)))) fails e
       and e.kind is :not_found
   })
 }
@@ -47,11 +65,31 @@ test "a screen that's out of date can't overwrite or withdraw a newer review" wi
   play(() => {
     (id, ann) = (posted(banana_bread()), joined("ann"))
     rate(ann, id, 5, [:left_out("sugar")])
-    expect ann.send(Server.reviewing.update(id, Edit.of(entry(3), entry(4)))) fails e
-      and e.message.contains("changed")
-    expect ann.send(Server.reviewing.withdraw(id, Seen.of(entry(3)))) fails e
+    expect ann.send(
+      Server.reviewing.update(id, newest_id(ann, id), Edit.of(entry(3), entry(4)))
+    ) fails e and e.message.contains("changed")
+    expect ann.send(Server.reviewing.withdraw(id, newest_id(ann, id), Seen.of(entry(3)))) fails e
       and e.message.contains("changed")
     expect review_by(ann, id) == entry(5, [:left_out("sugar")])
+  })
+}
+
+test "a withdrawn review's id doesn't reach the next one, and nor does another cook's"
+    with scenarios {
+  play(() => {
+    (id, ann, bo) = (posted(banana_bread()), joined("ann"), joined("bo"))
+    for cook in [copy ann, copy bo] { rate(cook, id, 3, []) }
+    withdrawn = newest_id(ann, id)
+    ann.send(Server.reviewing.withdraw(id, withdrawn, Seen.of(entry(3))))
+    rate(ann, id, 3, [])
+
+    wrong_id = each(withdrawn, newest_id(bo, id))
+    expect ann.send(Server.reviewing.sheet(id, review_id: wrong_id)) fails e
+      and e.kind is :not_found
+    expect ann.send(Server.reviewing.update(id, wrong_id, Edit.of(entry(3), entry(1)))) fails e
+      and e.kind is :not_found
+    ann.send(Server.reviewing.withdraw(id, wrong_id, Seen.of(entry(3))))
+    expect review_by(ann, id) == entry(3) and review_by(bo, id) == entry(3)
   })
 }
 
@@ -93,9 +131,11 @@ test "an edit can respell a cook's own change, but not one that another cook sha
     (id, ann) = (posted(banana_bread()), joined("ann"))
     (shouted, plain) = (entry(4, [:other("ADDED RUM")]), entry(4, [:other("Added rum")]))
     rate(ann, id, 4, [:other("ADDED RUM")])
-    expect ann.send(Server.reviewing.update(id, Edit.of(shouted, plain))) == plain
+    expect ann.send(Server.reviewing.update(id, newest_id(ann, id), Edit.of(shouted, plain)))
+      == plain
     rate(joined("bo"), id, 4, [:other("added rum")])
-    expect ann.send(Server.reviewing.update(id, Edit.of(plain, shouted))) == plain
+    expect ann.send(Server.reviewing.update(id, newest_id(ann, id), Edit.of(plain, shouted)))
+      == plain
     expect ann.send(Server.recipes.get(id)).findings.trials.map(it => it.tally.cooks) == [2]
   })
 }
@@ -143,7 +183,16 @@ test "a caller can't send impossible stars, or an empty list of changes" with sc
 // ## Through the page
 
 pub fn begin_review(cook: TestClient, id: Str, answer: Str) -> BrowserTab {
-  tab = cook.open_tab("/recipes/{id}/review")
+  begin_at(cook, "/recipes/{id}/review", answer)
+}
+
+// Edits the cook's newest review.
+pub fn begin_edit(cook: TestClient, id: Str, answer: Str) -> BrowserTab {
+  begin_at(cook, "/recipes/{id}/review/{newest_id(cook, id)}", answer)
+}
+
+fn begin_at(cook: TestClient, address: Str, answer: Str) -> BrowserTab {
+  tab = cook.open_tab(address)
   tab.click("4 stars")
   tab.click(answer)
   tab
@@ -195,14 +244,14 @@ test "a cook who owns up to a change leaves the headline, and can then withdraw"
     (id, ann) = (posted(banana_bread()), joined("ann"))
     rate(ann, id, 5, [])
     tab = ann.open_tab("/recipes/{id}")
-    tab.click("Edit your review")
+    tab.click("Edit your review: Made it as written")
     tab.click("I changed something")
     tab.click("Doubled the sugar")
     tab.click("Save review")
     expect tab.is_visible("Nobody has rated it as written yet")
     expect review_by(ann, id) == entry(5, [:doubled("sugar")])
 
-    tab.click("Edit your review")
+    tab.click("Edit your review: Doubled the sugar")
     tab.click("Withdraw review")
     tab.click("Withdraw")
     expect tab.is_visible("I made this") and review_by(ann, id) == none
@@ -277,7 +326,7 @@ test "a reload doesn't put a cook who is owning up to a change back in the headl
   play(() => {
     (id, ann) = (posted(banana_bread()), joined("ann"))
     rate(ann, id, 4, [])
-    tab = begin_review(ann, id, "I changed something")
+    tab = begin_edit(ann, id, "I changed something")
     tab.click("Doubled the sugar")
     tab.reload()
     tab.click("Save review")

@@ -4,10 +4,12 @@ import ./access
 import ./account
 import ./findings
 import ./paging { Paged }
-import ./state { Review, State }
+import ./state { Review, ReviewKey, State }
 
+// The id only tells a review from its cook's others of that recipe.
 pub data ShownReview {
-  key cook_id: Text,
+  id: Text,
+  cook_id: Text,
   cook: Text,
   rating: Rating,
   comment: Text,
@@ -26,7 +28,7 @@ export query list(db: State, recipe_id: Text, group: Group, page: Int) -> Review
     item.rating.group() == group and is_saved(item, db, recipe_id)
   }
 
-  all = access.reviews_of(db, recipe_id).map(((cook_id, saved)) => shown(db, cook_id, saved))
+  all = access.reviews_of(db, recipe_id).map(((key, saved)) => shown(db, key, saved))
   prove every item in all { is_saved(item, db, recipe_id) }
   prove all.map(it => it.rating) == db.saved_ratings(recipe_id)
   in_group = all.filter(it => it.rating.group() == group).sorted_by(it => it.written_at).reversed()
@@ -49,17 +51,18 @@ spec fn are_group_sizes(counts: [Int], all: [Rating]) -> Bool {
     }
 }
 
-spec fn is_saved(item: ShownReview, db: State, recipe_id: Str) -> Bool {
-  saved = db.reviews.row((recipe_id, item.cook_id)) else return false
+pub spec fn is_saved(item: ShownReview, db: State, recipe_id: Str) -> Bool {
+  saved = db.reviews.row((recipe_id, item.cook_id, item.id)) else return false
   item.rating == saved.rating
     and item.comment == saved.comment
     and item.cook == (db.names.row(item.cook_id) else "")
 }
 
-pub fn shown(db: State, cook_id: Str, saved: Review) -> ShownReview {
+pub fn shown(db: State, key: ReviewKey, saved: Review) -> ShownReview {
   ShownReview {
-    cook_id,
-    cook: account.name_of(db, cook_id),
+    id: key.2,
+    cook_id: key.1,
+    cook: account.name_of(db, key.1),
     rating: saved.rating,
     comment: saved.comment,
     written_at: saved.written_at,

@@ -7,7 +7,7 @@ import ./editor { posted, revise }
 import ./examples { lentil_soup }
 import ./main { play }
 import ./photos { one_pixel }
-import ./reviewing { entry, rate }
+import ./reviewing { entry, newest_id, rate }
 
 fn edits_shown(id: Str) -> List<Text> {
   tab = open_tab("/recipes/{id}")
@@ -61,7 +61,7 @@ test "an edit is dated even if the only review has been withdrawn" with scenario
   play(() => {
     (id, ann) = (posted(lentil_soup()), joined("ann"))
     rate(ann, id, 5, [])
-    ann.send(Server.reviewing.withdraw(id, Seen.of(entry(5))))
+    ann.send(Server.reviewing.withdraw(id, newest_id(ann, id), Seen.of(entry(5))))
     revise(signed_in("admin"), id, it => { it.title = "Stew" })
     expect edits_shown(id) == ["Title on Mar 1, 2027"]
   })

@@ -7,7 +7,7 @@ import ./editor { posted }
 import ./examples { banana_bread }
 import ./main { play }
 import ./people { invited }
-import ./reviewing { begin_review, entry, rate, review_by }
+import ./reviewing { begin_review, entry, newest_id, rate, review_by }
 
 const butter = "115 g butter"
 
@@ -68,7 +68,7 @@ test "a cook's own rare change is shown beside the five, and an edit keeps it"
   play(() => {
     id = with_replacements(7)
     cook = signed_in("avocado0")
-    tab = cook.open_tab("/recipes/{id}/review")
+    tab = cook.open_tab("/recipes/{id}/review/{newest_id(cook, id)}")
     expect boxes(tab, butter) == butter_boxes(fats[..5] + fats[6..])
     expect tab.is_checked("Replaced the butter with avocado")
       and show_buttons(tab) == ["Show 1 more"]

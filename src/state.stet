@@ -47,8 +47,11 @@ pub RecipeIndexes is store.Indexes<Text, Recipe> {
 
 pub data Review { rating: Rating, comment: Comment, written_at: Moment }
 
-// A recipe's id and then a cook's, so a cook can't have two reviews of one recipe.
-pub type ReviewKey = (Text, Text)
+// A recipe's id, a cook's, and then the review's own, which sorts after that cook's earlier ones.
+pub type ReviewKey = (Text, Text, Text)
+
+// A cook used to have just one review of a recipe, so it had no id.
+fn with_review_id(key: (Text, Text)) -> ReviewKey? { (key.0, key.1, "0") }
 
 pub data ReviewIndexes { cook: store.Index<Text> }
 
@@ -70,11 +73,17 @@ pub type State {
   pub locks: store.Table<Text, Moment> = store.Table(),
 }
 
-pub State is store.Tables
+pub State is store.Tables { reviews as store.key_version(2, by: with_review_id) }
 
 // Saves the caller's review, and locks the recipe if this is its first.
-pub fn State.put_review(edit self, tx: saved_state.Tx, recipe_id: Str, take saved: Review) {
-  @reviews.put((recipe_id, tx.user_id), saved)
+pub fn State.put_review(
+  edit self,
+  tx: saved_state.Tx,
+  recipe_id: Str,
+  id: Str,
+  take saved: Review,
+) {
+  @reviews.put((recipe_id, tx.user_id, id), saved)
   if not @locks.has(recipe_id) { @locks.insert(recipe_id, tx.now) }
 }
 
@@ -97,14 +106,17 @@ fn State.removed_from(self, recipe_id: Str) -> Int {
 fn counts_removals(before: State, after: State, tx: saved_state.Tx, recipe_id: Str) -> Bool {
   rise = after.removed_from(recipe_id) - before.removed_from(recipe_id)
   gone = before.count_others(recipe_id, tx.user_id) - after.count_others(recipe_id, tx.user_id)
-  own = (recipe_id, tx.user_id)
-  removed_own =
-    tx.role >= Role.admin.rank() and before.reviews.has(own) and not after.reviews.has(own)
-  rise == gone or (removed_own and rise == gone + 1)
+  own_gone = before.count_held(recipe_id, tx.user_id) - after.count_held(recipe_id, tx.user_id)
+  rise == gone or (tx.role >= Role.admin.rank() and gone < rise <= gone + own_gone)
+}
+
+// How many reviews of this recipe the cook holds.
+pub fn State.count_held(self, recipe_id: Str, cook_id: Str) -> Int {
+  @reviews.count_under((recipe_id, cook_id))
 }
 
 fn State.count_others(self, recipe_id: Str, cook_id: Str) -> Int {
-  @reviews.count_under(recipe_id) - if @reviews.has((recipe_id, cook_id)) { 1 } else { 0 }
+  @reviews.count_under(recipe_id) - @count_held(recipe_id, cook_id)
 }
 
 // Whether each part that changed after a review is dated `now`, and every other date has stayed.
@@ -237,7 +249,8 @@ pub State is saved_state.Stored {
     kept_different = tx.keeps_rule("a recipe lists each ingredient once", names_differ)
     proved require kept_different
 
-    locked_by_review = locks.all_changes(before.locks, (id, _, _) => reviews.has((id, tx.user_id)))
+    locked_by_review =
+      locks.all_changes(before.locks, (id, _, _) => after.count_held(id, tx.user_id) > 0)
     kept_open = tx.keeps_rule("only a review locks a recipe", locked_by_review)
     proved require kept_open
 

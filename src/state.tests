@@ -25,11 +25,11 @@ fn example() -> State {
   db.recipes.insert("revised", revised)
   db.recipes.insert("retired", Recipe { ..posted(), is_retired: true })
   for id in ["old", "busy", "revised", "retired"] {
-    db.reviews.insert((id, "ann"), reviewed())
+    db.reviews.insert((id, "ann", "1"), reviewed())
     db.locks.insert(id, Moment.epoch())
   }
 
-  for cook_id in ["al", "bo"] { db.reviews.insert(("busy", cook_id), reviewed()) }
+  for cook_id in ["al", "bo"] { db.reviews.insert(("busy", cook_id, "1"), reviewed()) }
   db
 }
 
@@ -83,30 +83,30 @@ test "the rest of a reviewed recipe can still be edited" {
 }
 
 test "a review locks its recipe, for good" {
-  expect not is_allowed("bo", db => db.reviews.put(("new", "bo"), reviewed()))
+  expect not is_allowed("bo", db => db.reviews.put(("new", "bo", "1"), reviewed()))
   expect not is_allowed("al", Role.admin.rank(), db => db.locks.remove("old"))
   expect not is_allowed("ann", db => db.locks.remove("old"))
 }
 
 test "only its cook can write or alter a review" {
   fried = reviewed([:other("Fried it")])
-  expect is_allowed("ann", db => db.reviews.put(("old", "ann"), fried))
+  expect is_allowed("ann", db => db.reviews.put(("old", "ann", "1"), fried))
   expect not is_allowed(
     "al",
     Role.admin.rank(),
-    db => db.reviews.put(("old", each("ann", "bo")), fried),
+    db => db.reviews.put(("old", each("ann", "bo"), "1"), fried),
   )
-  expect not is_allowed("edie", Role.editor.rank(), db => db.reviews.remove(("old", "ann")))
+  expect not is_allowed("edie", Role.editor.rank(), db => db.reviews.remove(("old", "ann", "1")))
 }
 
 test "nobody rates a recipe that they posted" {
-  expect not is_allowed("edie", db => db.reviews.put(("old", "edie"), reviewed()))
+  expect not is_allowed("edie", db => db.reviews.put(("old", "edie", "1"), reviewed()))
 }
 
 test "nobody rates a recipe whose ingredients they changed" {
   cook_id = each("ann", "bo")
   allowed = is_allowed(cook_id, each(Role.all).rank(), db => {
-    db.reviews.put(("reworked", cook_id), reviewed())
+    db.reviews.put(("reworked", cook_id, "1"), reviewed())
     db.locks.put("reworked", today)
   })
 
@@ -132,7 +132,7 @@ test "a recipe starts with nobody listed as having changed its ingredients" {
 }
 
 fn may_report(made: List<changes.Change>) -> Bool {
-  is_allowed("bo", db => db.reviews.put(("old", "bo"), reviewed(made)))
+  is_allowed("bo", db => db.reviews.put(("old", "bo", "1"), reviewed(made)))
 }
 
 test "a review's changes fit its recipe and each other" {
@@ -151,7 +151,7 @@ test "only its cook can change a recipe box" {
 test "only an admin removes another's review, and it's counted" {
   (role, removed_reviews) = (each(Role.all), each(0, 1))
   allowed = is_allowed("al", role.rank(), db => {
-    db.reviews.remove(("old", "ann"))
+    db.reviews.remove(("old", "ann", "1"))
     db.recipes.put("old", Recipe { ..posted(), removed_reviews })
   })
 
@@ -161,7 +161,7 @@ test "only an admin removes another's review, and it's counted" {
 // Returns which counts Al may leave on the busy recipe, if he removes these cooks' reviews.
 fn allowed_counts(role: Role, cook_ids: [Str]) -> List<Int> {
   [0, 4, 5, 6, 7, 8, 9].filter(removed_reviews => is_allowed("al", role.rank(), db => {
-    for cook_id in cook_ids { db.reviews.remove(("busy", cook_id)) }
+    for cook_id in cook_ids { db.reviews.remove(("busy", cook_id, "1")) }
     db.recipes.put("busy", Recipe { ..posted(), removed_reviews })
   }))
 }
@@ -180,8 +180,8 @@ test "only an admin can count their own review as removed" {
 test "an admin can't hide a removal behind a review of their own" {
   removed_reviews = each(6, 7)
   allowed = is_allowed("cy", Role.admin.rank(), db => {
-    for cook_id in ["ann", "bo"] { db.reviews.remove(("busy", cook_id)) }
-    db.reviews.put(("busy", "cy"), reviewed())
+    for cook_id in ["ann", "bo"] { db.reviews.remove(("busy", cook_id, "1")) }
+    db.reviews.put(("busy", "cy", "1"), reviewed())
     db.recipes.put("busy", Recipe { ..posted(), removed_reviews })
   })
 
@@ -261,16 +261,18 @@ test "only a review locks a recipe" {
   is_reviewed = each(false, true)
   allowed = is_allowed("bo", db => {
     db.locks.put("new", today)
-    if is_reviewed { db.reviews.put(("new", "bo"), reviewed()) }
+    if is_reviewed { db.reviews.put(("new", "bo", "1"), reviewed()) }
   })
 
   expect allowed == is_reviewed
 }
 
 test "a retired recipe takes no new reviews, but its cooks can edit or withdraw theirs" {
-  expect not is_allowed("bo", db => db.reviews.put(("retired", "bo"), reviewed()))
-  expect is_allowed("ann", db => db.reviews.put(("retired", "ann"), reviewed([:doubled("sugar")])))
-  expect is_allowed("ann", db => db.reviews.remove(("retired", "ann")))
+  expect not is_allowed("bo", db => db.reviews.put(("retired", "bo", "1"), reviewed()))
+  expect is_allowed("ann", db => db.reviews.put(("retired", "ann", "1"), reviewed([
+    :doubled("sugar"),
+  ])))
+  expect is_allowed("ann", db => db.reviews.remove(("retired", "ann", "1")))
 }
 
 test "a recipe lists each ingredient once" {

@@ -5,7 +5,7 @@ import ./account { joined, signed_in }
 import ./editor { posted, revise }
 import ./examples { banana_bread }
 import ./main { play }
-import ./reviewing { begin_review, bread_review, entry, rate, review_by }
+import ./reviewing { begin_edit, begin_review, bread_review, entry, rate, review_by }
 
 const about_ingredients =
   "The editor has changed the ingredients. Check them against what you cooked."
@@ -112,7 +112,7 @@ test "a new method doesn't stop an edit to a review" with scenarios, test_tabs {
   play(() => {
     (id, ann) = (posted(banana_bread()), joined("ann"))
     rate(ann, id, 2, [])
-    tab = begin_review(ann, id, "I made it as written")
+    tab = begin_edit(ann, id, "I made it as written")
     revise(signed_in("admin"), id, it => { it.method = "Roast." })
     tab.click("Save review")
     expect review_by(ann, id) == entry(4)

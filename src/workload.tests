@@ -55,7 +55,7 @@ fn crowded(recipe_count: Int, changes_each: Int) -> State {
       written_at: Moment.epoch(),
     }
 
-    db.reviews.insert(("{cook % recipe_count}", "{cook}"), review)
+    db.reviews.insert(("{cook % recipe_count}", "{cook}", "1"), review)
   }
 
   db

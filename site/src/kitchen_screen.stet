@@ -24,7 +24,7 @@ view KitchenScreen() at "/kitchen" in WidePage {
       <p class="empty">"When you've cooked a recipe, press “I made this”."</p>
     }
     <ul class="list">
-      for cooked in @mine.cooked {
+      for cooked in @mine.cooked key (cooked.recipe_id, cooked.review_id) {
         <li>
           <div>
             <a href="/recipes/{cooked.recipe_id}">{cooked.title}</a>

@@ -10,6 +10,7 @@ import ./editor_menu { EditorMenu }
 import ./headline { Headline, Revisions }
 import ./improvements { Improvements }
 import ./layout { WidePage }
+import ./own_reviews { OwnReviews }
 import ./photo_button { PhotoButton }
 import ./recipe_text { IngredientList, MethodSteps }
 import ./review_list { Reviews }
@@ -34,6 +35,7 @@ view RecipeScreen(
     <ReviewPrompt dish={@dish}/>
   </div>
   <Improvements dish={@dish}/>
+  if not @dish.my_reviews.is_empty() { <OwnReviews dish={@dish}/> }
   <div class="recipe-text">
     <IngredientList dish={@dish}/>
     <MethodSteps dish={@dish}/>
@@ -89,10 +91,7 @@ view ReviewPrompt(dish: RecipePage) {
   <div class="prompt">
     if dish.review_refusal is some(reason) {
       <p class="muted">{reason}</p>
-    } else if dish.my_rating is some(mine) {
-      <a class="button" href="/recipes/{dish.id}/review">"Edit your review"</a>
-      <small>"You gave it {mine.stars.with_noun("star", "stars")}."</small>
-    } else {
+    } else if dish.my_reviews.is_empty() {
       <a class="button primary" href="/recipes/{dish.id}/review">
         <Icon name={icons.cooking_pot}/>"I made this"
       </a>

@@ -36,7 +36,7 @@ pub view Reviews(dish: RecipePage, list: ReviewList, edit group: Group, edit pag
       <p class="muted">{how_counted(@group)}</p>
       if list.page.items.is_empty() { <p class="empty">"There are no such reviews yet."</p> }
       <ul class="reviews">
-        for shown in list.page.items {
+        for shown in list.page.items key (shown.cook_id, shown.id) {
           <ReviewItem shown={shown}>
             if dish.may_moderate { <RemoveButton recipe_id={dish.id} shown={shown}/> }
           </ReviewItem>

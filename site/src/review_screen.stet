@@ -13,16 +13,29 @@ import ./new_change { NewChangeDialog, Question }
 import ./recipe_text { StepList }
 import ./review_fields { ReviewFields }
 
-view ReviewScreen(id: Text) at "/recipes/{id}/review" in NarrowPage {
+view NewReviewScreen(id: Text) at "/recipes/{id}/review" in NarrowPage {
   live sheet = await Server.reviewing.sheet(id)
 
-  <title>"Review {@sheet.title}"</title>
-  <div><p class="eyebrow">"Your review"</p><h1>{@sheet.title}</h1></div>
+  <Heading title={@sheet.title}/>
+  <AddForm sheet={@sheet}/>
+}
+
+// A draft belongs to its address, so each review has its own.
+view EditReviewScreen(
+  id: Text,
+  review_id: Text,
+) at "/recipes/{id}/review/{review_id}" in NarrowPage {
+  live sheet = await Server.reviewing.sheet(id, review_id: review_id)
+
+  <Heading title={@sheet.title}/>
   if @sheet.mine is some(mine) {
-    <EditForm sheet={@sheet} mine={mine}/>
-  } else {
-    <AddForm sheet={@sheet}/>
+    <EditForm sheet={@sheet} review_id={review_id} mine={mine}/>
   }
+}
+
+view Heading(title: Text) {
+  <title>"Review {title}"</title>
+  <div><p class="eyebrow">"Your review"</p><h1>{title}</h1></div>
 }
 
 fn finish(recipe_id: Str, message: Str) {
@@ -47,7 +60,7 @@ view AddForm(sheet: Sheet) {
     key={sheet.recipe_id}
     on.input={if @draft.ingredients.is_empty() { begin_from(@first_shown) }}
     on.submit={
-      await Server.reviewing.add(sheet.recipe_id, form) catch error {
+      _ = await Server.reviewing.add(sheet.recipe_id, form) catch error {
         if error.code != "changed_elsewhere" { fail error }
 
         // The cook's next press will count for the latest recipe. That may have changed again since
@@ -90,16 +103,16 @@ view AddForm(sheet: Sheet) {
   />
 }
 
-view EditForm(sheet: Sheet, mine: Entry) {
+view EditForm(sheet: Sheet, review_id: Text, mine: Entry) {
   var draft = Draft.of(mine)
   var question: Question? = none
   live decision = calls.deciding_on(mine)
 
   <form
     edits={edit @draft}
-    key={sheet.recipe_id}
+    key={review_id}
     on.submit={
-      await Server.reviewing.update(sheet.recipe_id, form)
+      await Server.reviewing.update(sheet.recipe_id, review_id, form)
       finish(sheet.recipe_id, "Your review has been saved.")
     }
   >
@@ -115,7 +128,7 @@ view EditForm(sheet: Sheet, mine: Entry) {
             accept: "Withdraw",
             is_destructive: true,
           ) {
-            await Server.reviewing.withdraw(sheet.recipe_id, @decision.seen)
+            await Server.reviewing.withdraw(sheet.recipe_id, review_id, @decision.seen)
             form.reset()
             finish(sheet.recipe_id, "Your review has been withdrawn.")
           }

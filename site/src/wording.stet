@@ -18,6 +18,12 @@ pub fn average(tenths: Int) -> Text { "{tenths / 10}.{tenths % 10}" }
 
 pub fn cooks(count: Int) -> Text { count.with_noun("cook", "cooks") }
 
+pub fn stars(count: Int) -> Text { count.with_noun("star", "stars") }
+
+pub fn way(made: [Change]) -> Text {
+  if made.is_empty() { "Made it as written" } else { made.map(change => change.label()).join("; ") }
+}
+
 pub fn lead(tenths: Int) -> Text {
   sign = if tenths > 0 { "+" } else if tenths < 0 { "−" } else { "" }
   "{sign}{average(tenths.abs())}"
