@@ -60,6 +60,11 @@ pub fn are_compatible(changes: [Change]) -> Bool {
   changes.all(change => changes.count(other => change.clashes_with(other)) == 1)
 }
 
+// Whether two reviews have the very same changes, in any order. Neither may list one twice.
+pub fn are_same(a: [Change], b: [Change]) -> Bool {
+  a.size == b.size and a.all(change => b.has(change)) and b.all(change => a.has(change))
+}
+
 pub fn fit(changes: [Change], ingredients: [Ingredient]) -> Bool {
   claim result == every change in changes {
     change is :other(_) or any ingredient in ingredients { alters(change, ingredient.name) }

@@ -48,6 +48,12 @@ pub fn review_refusal(cook_id: Str, saved: Recipe, is_new: Bool) -> Text? {
   none
 }
 
+// This is apart from the refusals above so that it doesn't take away a form that's being filled in.
+pub fn limit_refusal(db: State, cook_id: Str, recipe_id: Str) -> Text? {
+  if db.count_held(recipe_id, cook_id) < state.max_reviews { return none }
+  "You have {state.max_reviews} reviews of this recipe, which is the limit. Withdraw one to add another."
+}
+
 pub fn recipe_to_review(db: State, cook_id: Str, id: Str, is_new: Bool) -> Recipe {
   saved = recipe(db, id)
   if review_refusal(cook_id, saved, is_new) is some(reason) { fail calls.forbidden(reason) }

@@ -15,7 +15,7 @@ test "an admin removes a review, and the recipe says so" with scenarios, test_ta
     rate(joined("ann"), id, 4, [])
     rate(joined("spammer"), id, 1, [], comment: "Buy my pans")
     tab = signed_in("admin").open_tab("/recipes/{id}")
-    tab.click("Remove the review by spammer")
+    tab.click("Remove the review by spammer: Made it as written")
     tab.click("Remove it")
 
     visitor = open_tab("/recipes/{id}", browser: "visitor")
@@ -28,7 +28,8 @@ test "an editor can't remove a review" with scenarios, test_tabs {
   play(() => {
     (id, (edie, _)) = (posted(banana_bread()), invited("edie", :editor))
     rate(joined("ann"), id, 1, [])
-    expect not edie.open_tab("/recipes/{id}").is_visible("Remove the review by ann")
+    expect not edie.open_tab("/recipes/{id}")
+      .is_visible("Remove the review by ann: Made it as written")
     seen = Seen.of(edie.send(Server.reviews.list(id, :as_written, 1)).page.items[0])
     expect edie.send(Server.moderation.remove_review(id, seen)) fails e and e.kind is :forbidden
   })

@@ -74,7 +74,8 @@ export query get(user: User?, db: State, id: Text) -> RecipePage by anyone {
     review_count: all.size,
     removed_reviews: saved.removed_reviews,
     my_reviews: mine.reversed(),
-    review_refusal: access.review_refusal(reader_id, saved, is_new: true),
+    review_refusal: access.review_refusal(reader_id, saved, is_new: true)
+      else access.limit_refusal(db, reader_id, id),
   }
 }
 

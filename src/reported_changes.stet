@@ -101,6 +101,22 @@ fn Known.new(change: Change) -> Known {
   Known { change, key: change.key(), label_key }
 }
 
+fn Known.matches(self, other: Known) -> Bool {
+  @key == other.key
+    or (@key is :other(words) and other.label_key == words)
+    or (other.key is :other(other_words) and @label_key == other_words)
+}
+
+// Whether two reviews made the recipe the same way. `accept` doesn't settle that, since a review
+// from an earlier release may have kept a spelling of its own.
+pub fn are_same_way(first: [Change], second: [Change]) -> Bool {
+  claim if changes.are_same(first, second) { result }
+
+  if first.size != second.size { return false }
+  (a, b) = (first.map(Known.new), second.map(Known.new))
+  a.all(it => b.any(other => it.matches(other))) and b.all(it => a.any(other => it.matches(other)))
+}
+
 // A cook who types "Doubled the sugar" under "something else" is counted with those who ticked it.
 fn spelled_out(change: Change, ingredients: [Ingredient], known: [Known]) -> Change? {
   claim if result is some(tick) { is_as_reported(tick, change) }

@@ -9,7 +9,7 @@ import ./access
 import ./reported_changes
 import ./state { Review, ReviewKey, State }
 
-// `earlier` has the changes that other cooks have reported, the commonest first.
+// `earlier` has the changes in every other review, with the one that the most cooks made first.
 pub data Sheet {
   recipe_id: Text,
   title: Text,
@@ -35,7 +35,7 @@ export query sheet(user: User, db: State, recipe_id: Text, review_id: Text? = no
     title: cooked.content.title,
     ingredients: cooked.content.ingredients,
     method: cooked.content.method,
-    earlier: changes_by_others(db, user.id, recipe_id),
+    earlier: earlier_changes(db, user.id, recipe_id, review_id),
     mine: saved.map(entry_of),
   }
 }
@@ -65,19 +65,22 @@ export mutation add(
 
   // Nobody who followed the recipe is kept out of the headline, whatever their stars.
   claim if (old db).recipes.row(recipe_id) is some(row)
-      and (old db).count_held(recipe_id, cook_id) == 0 {
+      and (old db).count_held(recipe_id, cook_id) < 10 {
     is_impartial = row.editor_id != cook_id and not row.ingredient_editor_ids.has(cook_id)
     is_open = is_impartial and not row.is_retired
     is_current =
       written.ingredients == row.content.ingredients and written.method == row.content.method
-    if is_open and is_current and written.entry.cooking is :as_written { succeeds }
+    is_first = every id: Text {
+      if (old db).reviews.row((recipe_id, cook_id, id)) is some(held) {
+        held.rating.changes.size > 0
+      }
+    }
+
+    if is_open and is_current and is_first and written.entry.cooking is :as_written { succeeds }
   }
 
   cooked = access.recipe_to_review(db, tx.user_id, recipe_id, is_new: true)
-  if db.count_held(recipe_id, tx.user_id) > 0 {
-    fail calls.invalid("You've already reviewed this recipe. You can edit that review instead.")
-  }
-
+  if access.limit_refusal(db, tx.user_id, recipe_id) is some(reason) { fail calls.invalid(reason) }
   warning = review.warning(
     written.ingredients != cooked.content.ingredients,
     written.method != cooked.content.method,
@@ -85,9 +88,10 @@ export mutation add(
   if warning is some(message) { fail calls.invalid(message).with_code("changed_elsewhere") }
   entry = written.entry
   rating =
-    rating_of(entry, cooked.content.ingredients, changes_by_others(db, tx.user_id, recipe_id))
+    rating_of(entry, cooked.content.ingredients, earlier_changes(db, tx.user_id, recipe_id, none))
   id = tx.new_id()
   if db.reviews.has((recipe_id, tx.user_id, id)) { panic("a new id is already in use") }
+  check_way_is_free(db, (recipe_id, tx.user_id, id), rating.changes)
   db.put_review(tx, recipe_id, id, Review { rating, comment: entry.comment, written_at: tx.now })
   id
 }
@@ -111,8 +115,12 @@ export mutation update(
   cooked = access.recipe_to_review(db, tx.user_id, recipe_id, is_new: false)
   saved = access.review_to_edit(db, (recipe_id, tx.user_id, review_id))
   entry = change.over(entry_of(saved))
-  rating =
-    rating_of(entry, cooked.content.ingredients, changes_by_others(db, tx.user_id, recipe_id))
+  rating = rating_of(
+    entry,
+    cooked.content.ingredients,
+    earlier_changes(db, tx.user_id, recipe_id, review_id),
+  )
+  check_way_is_free(db, (recipe_id, tx.user_id, review_id), rating.changes)
   edited = Review { ..saved, rating, comment: entry.comment }
   db.put_review(tx, recipe_id, review_id, edited)
   entry_of(edited)
@@ -176,12 +184,31 @@ fn entry_of(saved: Review) -> Entry {
   }
 }
 
-fn changes_by_others(db: State, cook_id: Str, recipe_id: Str) -> List<Change> {
-  var counts = Map<Change, Int>()
-  for ((_, author_id, _), saved) in access.reviews_of(db, recipe_id) {
-    if author_id == cook_id { continue }
-    for change in saved.rating.changes { counts.get_or_insert(change, 0) += 1 }
+fn check_way_is_free(db: State, key: ReviewKey, made: [Change]) {
+  is_taken = access.reviews_by(db, key.1, key.0)
+    .any(row => row.0 != key and reported_changes.are_same_way(made, row.1.rating.changes))
+  if is_taken {
+    way = match made.size {
+      0 => "as written"
+      1 => "with just that change"
+      else => "with just those changes"
+    }
+
+    fail calls.invalid(
+      "You've already reviewed this recipe {way}. You can edit that review instead."
+    )
+  }
+}
+
+// This leaves out the review that the cook is editing, so that they can respell it.
+fn earlier_changes(db: State, cook_id: Str, recipe_id: Str, review_id: Text?) -> List<Change> {
+  var cooks = Map<Change, Set<Text>>()
+  for ((_, author_id, id), saved) in access.reviews_of(db, recipe_id) {
+    if author_id == cook_id and id == review_id { continue }
+    for change in saved.rating.changes {
+      _ = cooks.get_or_insert(change, Set<Text>()).add(author_id)
+    }
   }
 
-  counts.keys().sorted_by(change => -(counts.get(change) else 0))
+  cooks.keys().sorted_by(change => -(cooks.get(change)?.size else 0))
 }

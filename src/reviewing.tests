@@ -45,7 +45,7 @@ pub fn review_by(cook: TestClient, id: Str) -> Entry? {
   held.first()
 }
 
-test "a cook counts once, and can edit and withdraw their review" with scenarios {
+test "a cook counts once in the headline, and can edit and withdraw their review" with scenarios {
   play(() => {
     (id, ann) = (posted(banana_bread()), joined("ann"))
     rate(ann, id, 3, [])

@@ -116,3 +116,21 @@ test "five of one review's 80 changes are shown, and a hidden one is still sugge
     expect review_by(ann, id) == entry(4, [:other("Added spice 42")])
   })
 }
+
+test "a cook counts once for a change, and their own other reviews count too"
+    with scenarios, test_tabs {
+  play(() => {
+    (id, ann, bo) = (posted(banana_bread()), joined("ann"), joined("bo"))
+    for spice in ["Mace", "Clove", "Ginger"] {
+      rate(ann, id, 4, [replacing("butter", "avocado"), :other(spice)])
+    }
+
+    for fat in fats[..5] {
+      for cook in [copy ann, copy bo] { rate(cook, id, 4, [replacing("butter", fat)]) }
+    }
+
+    tab = begin_review(ann, id, "I changed something")
+    expect boxes(tab, butter) == butter_boxes(fats[..5]) and show_buttons(tab) == ["Show 1 more"]
+    expect boxes(tab, "Anything else") == ["Mace", "Clove", "Ginger"]
+  })
+}

@@ -47,6 +47,9 @@ pub RecipeIndexes is store.Indexes<Text, Recipe> {
 
 pub data Review { rating: Rating, comment: Comment, written_at: Moment }
 
+// How many reviews a cook may hold of one recipe.
+pub const max_reviews = 10
+
 // A recipe's id, a cook's, and then the review's own, which sorts after that cook's earlier ones.
 pub type ReviewKey = (Text, Text, Text)
 
@@ -117,6 +120,12 @@ pub fn State.count_held(self, recipe_id: Str, cook_id: Str) -> Int {
 
 fn State.count_others(self, recipe_id: Str, cook_id: Str) -> Int {
   @reviews.count_under(recipe_id) - @count_held(recipe_id, cook_id)
+}
+
+// Whether none of that cook's other reviews of the recipe has just these changes.
+fn State.is_only_one_with(self, key: ReviewKey, made: [changes.Change]) -> Bool {
+  held = @reviews.all().under((key.0, key.1)).to_list()
+  held.all(row => row.0 == key or not changes.are_same(made, row.1.rating.changes))
 }
 
 // Whether each part that changed after a review is dated `now`, and every other date has stayed.
@@ -308,6 +317,13 @@ pub State is saved_state.Stored {
     kept_retired = tx.keeps_rule("a retired recipe takes no new reviews", not_retired)
     proved require kept_retired
 
+    within_limit = reviews.all_changes(before.reviews, (key, previous, _) => {
+      previous is not none or after.count_held(key.0, key.1) <= max_reviews
+    })
+
+    kept_limit = tx.keeps_rule("a cook holds at most ten reviews of a recipe", within_limit)
+    proved require kept_limit
+
     only_own_box = boxes.all_changes(before.boxes, (cook_id, _, box) => {
       cook_id == tx.user_id and (box is none or box?.owner == cook_id)
     })
@@ -332,5 +348,13 @@ pub State is saved_state.Stored {
 
     kept_sense = checks.keeps_rule("a review's changes fit its recipe and each other", makes_sense)
     proved require kept_sense
+
+    ways_differ = reviews.all_changes(before.reviews, (key, _, saved) => {
+      made = saved?.rating.changes else return true
+      after.is_only_one_with(key, made)
+    })
+
+    kept_ways = checks.keeps_rule("a cook holds one review for each way", ways_differ)
+    proved require kept_ways
   }
 }

@@ -14,7 +14,7 @@ fn reviewed(made: List<changes.Change> = []) -> Review {
 }
 
 // Edie has posted six recipes. Ann has reviewed four, and two more cooks have reviewed the busy
-// one. Bo has changed the ingredients of the reworked one.
+// one, twice each. Bo has changed the ingredients of the reworked one.
 fn example() -> State {
   var db = State {}, revised = posted()
   for part in DatedPart.all { set_date(edit revised, part, yesterday) }
@@ -29,7 +29,11 @@ fn example() -> State {
     db.locks.insert(id, Moment.epoch())
   }
 
-  for cook_id in ["al", "bo"] { db.reviews.insert(("busy", cook_id, "1"), reviewed()) }
+  for cook_id in ["al", "bo"] {
+    db.reviews.insert(("busy", cook_id, "1"), reviewed())
+    db.reviews.insert(("busy", cook_id, "2"), reviewed([:doubled("sugar"), :left_out("walnuts")]))
+  }
+
   db
 }
 
@@ -175,6 +179,38 @@ test "the count of removals rises by one for each review, and never falls" {
 test "only an admin can count their own review as removed" {
   expect allowed_counts(:admin, ["al"]) == [5, 6]
   expect allowed_counts(:editor, ["al"]) == [5]
+}
+
+test "each of one cook's reviews counts as a removal" {
+  cook_id = each("al", "bo")
+  allowed = [4, 5, 6, 7, 8].filter(removed_reviews => is_allowed("al", Role.admin.rank(), db => {
+    for id in ["1", "2"] { db.reviews.remove(("busy", cook_id, id)) }
+    db.recipes.put("busy", Recipe { ..posted(), removed_reviews })
+  }))
+
+  expect if cook_id == "al" { allowed == [5, 6, 7] } else { allowed == [7] }
+}
+
+test "a cook holds one review for each way" {
+  (sweeter, no_nuts) = (changes.Change.doubled("sugar"), changes.Change.left_out("walnuts"))
+  id = each("1", "3")
+  expect is_allowed("bo", db => db.reviews.put(("busy", "bo", id), reviewed([sweeter])))
+  expect not is_allowed("bo", db => db.reviews.put(("busy", "bo", id), reviewed([
+    no_nuts,
+    sweeter,
+  ])))
+  expect not is_allowed("bo", db => db.reviews.put(("busy", "bo", each("2", "3")), reviewed()))
+}
+
+test "a cook holds at most ten reviews of a recipe" {
+  count = each(10, 11)
+  allowed = is_allowed("bo", db => {
+    for id in 0..count {
+      db.reviews.put(("old", "bo", "{id}"), reviewed([:other("Spice {id}")]))
+    }
+  })
+
+  expect allowed == (count == 10)
 }
 
 test "an admin can't hide a removal behind a review of their own" {

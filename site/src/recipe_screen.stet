@@ -96,6 +96,10 @@ view ReviewPrompt(dish: RecipePage) {
         <Icon name={icons.cooking_pot}/>"I made this"
       </a>
       <small>"Rate it, and tick what you changed."</small>
+    } else {
+      <a class="button primary" href="/recipes/{dish.id}/review">
+        <Icon name={icons.cooking_pot}/>"I made it again"
+      </a>
     }
   </div>
 }

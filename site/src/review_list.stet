@@ -11,6 +11,7 @@ import ../../src/moderation
 import ../../src/recipes { RecipePage }
 import ../../src/reviews { ReviewList, ShownReview }
 import ./stars { StarRow }
+import ./wording
 
 pub view Reviews(dish: RecipePage, list: ReviewList, edit group: Group, edit page: Int) {
   <section id="reviews">
@@ -58,7 +59,7 @@ table title_of(group: Group) -> Str {
 table how_counted(group: Group) -> Str {
   :as_written      => "These cooks changed nothing. They alone make up the headline rating."
   :one_change      => "Each of these is evidence for the one change that its cook made."
-  :several_changes => "These cooks changed several things, so their stars count toward no rating."
+  :several_changes => "These cooks changed several things, so these stars count toward no rating."
 }
 
 view ReviewItem(shown: ShownReview, children: view()) {
@@ -95,7 +96,7 @@ view RemoveButton(recipe_id: Text, shown: ShownReview) {
 
   <button
     class="ghost small end"
-    aria-label="Remove the review by {shown.cook}"
+    aria-label="Remove the review by {shown.cook}: {wording.way(shown.rating.changes)}"
     on.click={remove()}
   >
     "Remove"
