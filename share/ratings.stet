@@ -6,6 +6,14 @@ pub type Stars = Int where 1 <= it <= 5, "Choose from 1 to 5 stars."
 // The part of a review that's counted.
 pub data Rating { stars: Stars, changes: List<Change> }
 
+// A cook may have several ratings of one recipe, so what's counted has to say whose each is.
+pub data SignedRating { cook_id: Text, stars: Stars, changes: List<Change> }
+
+pub fn Rating.signed(take self, take cook_id: Text) -> SignedRating {
+  Rating { stars, changes } = take self
+  SignedRating { cook_id, stars, changes }
+}
+
 pub type Group = as_written | one_change | several_changes
 
 pub fn Rating.group(self) -> Group {

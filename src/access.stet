@@ -3,7 +3,7 @@
 import calls
 import server/backend { Staff, User }
 import server/private_rows
-import ../share/ratings { Rating }
+import ../share/ratings { SignedRating }
 import ./roles { Role }
 import ./state { Photo, Recipe, Review, ReviewKey, State }
 
@@ -72,12 +72,12 @@ pub fn reviews_of(db: State, recipe_id: Str) -> List<(ReviewKey, Review)> {
   rows
 }
 
-pub fn ratings_of(db: State, recipe_id: Str) -> List<Rating> {
+pub fn ratings_of(db: State, recipe_id: Str) -> List<SignedRating> {
   claim result == db.saved_ratings(recipe_id)
 
   // The list of recipes reads every review, so this moves each rating where `map` would copy it.
-  var found = List<Rating>()
-  for (_, saved) in take reviews_of(db, recipe_id) { found.push(take saved.rating) }
+  var found = List<SignedRating>()
+  for (key, saved) in take reviews_of(db, recipe_id) { found.push((take saved.rating).signed(take key.1)) }
   found
 }
 

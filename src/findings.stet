@@ -1,14 +1,14 @@
 // What a recipe's ratings add up to. This is where the cooks who followed it are kept apart from
 // those who changed it.
 import ../share/changes { Change }
-import ../share/ratings { Rating, Tally, Verdict, verdict }
+import ../share/ratings { SignedRating, Stars, Tally, Verdict, verdict }
 
 // How one change fared with the cooks who made it and no other.
 pub data Trial { change: Change, tally: Tally, verdict: Verdict }
 
 pub data Findings { headline: Tally, trials: List<Trial> }
 
-pub fn of(all: [Rating]) -> Findings {
+pub fn of(all: [SignedRating]) -> Findings {
   claim is_headline(result.headline, all)
   claim are_trials(result.trials, all, result.headline)
   claim are_in_order(result.trials)
@@ -20,12 +20,12 @@ pub fn of(all: [Rating]) -> Findings {
   Findings { headline, trials }
 }
 
-pub spec fn is_headline(tally: Tally, all: [Rating]) -> Bool {
+pub spec fn is_headline(tally: Tally, all: [SignedRating]) -> Bool {
   is_tally_of(tally, all.filter(rating => rating.changes.size == 0))
 }
 
 // A change is listed if someone made it alone, and only then, and just once.
-pub spec fn are_trials(trials: [Trial], all: [Rating], headline: Tally) -> Bool {
+pub spec fn are_trials(trials: [Trial], all: [SignedRating], headline: Tally) -> Bool {
   are_fair = every trial in trials { is_fair(trial, all, headline) and trial.tally.cooks >= 1 }
   are_complete = every rating in all {
     if rating.changes.size == 1 {
@@ -50,7 +50,7 @@ pub spec fn are_in_order(trials: [Trial]) -> Bool {
 }
 
 // Of all the changes that seem to help, `best` is rated highest. It's none only if none does.
-pub spec fn is_best(best: Trial?, all: [Rating], headline: Tally) -> Bool {
+pub spec fn is_best(best: Trial?, all: [SignedRating], headline: Tally) -> Bool {
   is_helpful = if best is some(trial) { trial.verdict == :helps and is_fair(trial, all, headline) }
   is_helpful and every other: Trial {
     if other.verdict == :helps and is_fair(other, all, headline) {
@@ -63,26 +63,26 @@ spec fn helps_as_much(trial: Trial, other: Trial) -> Bool {
   trial.verdict == :helps and (trial.tally.tenths() else 0) >= (other.tally.tenths() else 0)
 }
 
-pub spec fn is_fair(trial: Trial, all: [Rating], headline: Tally) -> Bool {
+pub spec fn is_fair(trial: Trial, all: [SignedRating], headline: Tally) -> Bool {
   is_tally_of(trial.tally, all.filter(rating => made_only(rating, trial.change)))
     and trial.verdict == verdict(trial.tally, headline)
 }
 
-spec fn made_only(rating: Rating, change: Change) -> Bool {
+spec fn made_only(rating: SignedRating, change: Change) -> Bool {
   rating.changes.size == 1 and rating.changes[0] == change
 }
 
-spec fn is_tally_of(tally: Tally, group: [Rating]) -> Bool {
+spec fn is_tally_of(tally: Tally, group: [SignedRating]) -> Bool {
   tally.cooks == group.size and tally.stars == group.sum(rating => rating.stars)
 }
 
 // However a cook who changed something rates the dish, the headline stays as it was.
 pub proof fn changes_never_move_the_headline(
-  earlier: [Rating],
-  added: Rating,
-  later: [Rating],
-  with_it: [Rating],
-  without_it: [Rating],
+  earlier: [SignedRating],
+  added: SignedRating,
+  later: [SignedRating],
+  with_it: [SignedRating],
+  without_it: [SignedRating],
 ) {
   require with_it == earlier + [added] + later and without_it == earlier + later
   claim if added.changes.size > 0 { of(with_it).headline == of(without_it).headline }
@@ -90,11 +90,11 @@ pub proof fn changes_never_move_the_headline(
 
 // However a cook who changed several things rates it, no change gains or loses by that.
 pub proof fn several_changes_move_no_trial(
-  earlier: [Rating],
-  added: Rating,
-  later: [Rating],
-  with_it: [Rating],
-  without_it: [Rating],
+  earlier: [SignedRating],
+  added: SignedRating,
+  later: [SignedRating],
+  with_it: [SignedRating],
+  without_it: [SignedRating],
 ) {
   require with_it == earlier + [added] + later and without_it == earlier + later
   claim every trial in of(with_it).trials {
@@ -104,7 +104,7 @@ pub proof fn several_changes_move_no_trial(
   }
 }
 
-pub proof fn first_that_helps_is_best(found: Findings, all: [Rating]) {
+pub proof fn first_that_helps_is_best(found: Findings, all: [SignedRating]) {
   require are_trials(found.trials, all, found.headline) and are_in_order(found.trials)
   claim is_best(found.trials.first_where(trial => trial.verdict == :helps), all, found.headline)
 
@@ -117,7 +117,7 @@ pub proof fn first_that_helps_is_best(found: Findings, all: [Rating]) {
   }
 }
 
-fn headline_of(all: [Rating]) -> Tally {
+fn headline_of(all: [SignedRating]) -> Tally {
   claim is_headline(result, all)
 
   var tally = nobody
@@ -128,8 +128,18 @@ fn headline_of(all: [Rating]) -> Tally {
   tally
 }
 
+// The stars of each cook who made the recipe as written, by their id.
+pub fn as_written_stars(all: [SignedRating]) -> Map<Text, Stars> {
+  var found = Map<Text, Stars>()
+  for rating in all {
+    if rating.changes.is_empty() { found[rating.cook_id] = rating.stars }
+  }
+
+  found
+}
+
 // Counts the cooks who made each change alone.
-fn single_changes(all: [Rating]) -> Map<Change, Tally> {
+fn single_changes(all: [SignedRating]) -> Map<Change, Tally> {
   claim every rating in all {
     if rating.changes.size == 1 { result.has(rating.changes[0]) }
   }
@@ -155,6 +165,6 @@ fn single_changes(all: [Rating]) -> Map<Change, Tally> {
 
 const nobody = Tally { cooks: 0, stars: 0 }
 
-fn counting(rating: Rating, tally: Tally) -> Tally {
+fn counting(rating: SignedRating, tally: Tally) -> Tally {
   Tally { cooks: tally.cooks + 1, stars: tally.stars + rating.stars }
 }

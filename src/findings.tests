@@ -3,8 +3,14 @@ const no_salt = Change.left_out("salt")
 const no_egg = Change.left_out("egg")
 const fried = Change.other("Fried it")
 
-fn rated(stars: [ratings.Stars], made: [Change]) -> List<Rating> {
-  stars.map(given => Rating { stars: given, changes: made })
+// Each of these is by a cook who has made the recipe no other way.
+fn rated(stars: [Stars], made: [Change]) -> List<SignedRating> {
+  way = made.map(change => change.label()).join(", ")
+  List.filled_by(stars.size, at => SignedRating {
+    cook_id: "{way} {stars[at]} {at}",
+    stars: stars[at],
+    changes: made,
+  })
 }
 
 test "a recipe that nobody has reviewed has no findings" {
@@ -32,7 +38,12 @@ test "a review with several changes makes no difference to the findings" (
   stars: ratings.Stars,
 ) {
   choices: List<List<Change>> = [[], [no_egg], [fried], [no_egg, no_salt]]
-  all = picks.map(pick => Rating { stars: pick.0, changes: choices[pick.1 % 4] })
+  all = picks.map(pick => SignedRating {
+    cook_id: "{pick.1 / 4}",
+    stars: pick.0,
+    changes: choices[pick.1 % 4],
+  })
+
   expect of(rated([stars], [fried, no_egg]) + all) == of(all)
 }
 

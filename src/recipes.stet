@@ -1,6 +1,6 @@
 // One recipe and what its reviews show, as anyone may read them.
 import server/backend { User }
-import ../share/ratings { Rating, Tally }
+import ../share/ratings { SignedRating, Tally }
 import ../share/recipe { Content }
 import ./access
 import ./account
@@ -32,6 +32,7 @@ pub data RecipePage {
   findings: Findings,
   spread: List<StarCount>,
   review_count: Int,
+  uncounted_cooks: Int,  // those who have reviewed it, but not as written
   removed_reviews: Int,
   my_reviews: List<ShownReview>,  // The newest comes first.
   review_refusal: Text?,          // why the reader can't add one
@@ -72,6 +73,7 @@ export query get(user: User?, db: State, id: Text) -> RecipePage by anyone {
     findings: findings.of(all),
     spread: spread_of(all),
     review_count: all.size,
+    uncounted_cooks: uncounted_cooks(all).size,
     removed_reviews: saved.removed_reviews,
     my_reviews: mine.reversed(),
     review_refusal: access.review_refusal(reader_id, saved, is_new: true)
@@ -79,7 +81,7 @@ export query get(user: User?, db: State, id: Text) -> RecipePage by anyone {
   }
 }
 
-spec fn shows_ratings(page: RecipePage, all: [Rating]) -> Bool {
+spec fn shows_ratings(page: RecipePage, all: [SignedRating]) -> Bool {
   found = page.findings
   findings.is_headline(found.headline, all)
     and findings.are_trials(found.trials, all, found.headline)
@@ -87,6 +89,9 @@ spec fn shows_ratings(page: RecipePage, all: [Rating]) -> Bool {
     and is_spread(page.spread, all)
     and adds_up_to(page.spread, found.headline)
     and page.review_count == all.size
+    and any cook_ids: Set<Text> {
+      are_uncounted(cook_ids, all) and page.uncounted_cooks == cook_ids.size
+    }
 }
 
 // A cook is shown all of their reviews of the recipe, and no others.
@@ -112,13 +117,13 @@ spec fn shows_recipe(page: RecipePage, saved: Recipe) -> Bool {
     and page.method_revised_at == saved.method_revised_at
 }
 
-spec fn is_spread(spread: [StarCount], all: [Rating]) -> Bool {
+spec fn is_spread(spread: [StarCount], all: [SignedRating]) -> Bool {
   spread.size == 5 and every at in 0..5 {
     spread[at].stars == 5 - at and spread[at].cooks == gave(all, 5 - at)
   }
 }
 
-spec fn gave(all: [Rating], stars: Int) -> Int {
+spec fn gave(all: [SignedRating], stars: Int) -> Int {
   all.count(rating => rating.changes.size == 0 and rating.stars == stars)
 }
 
@@ -127,11 +132,31 @@ spec fn adds_up_to(spread: [StarCount], headline: Tally) -> Bool {
     and spread.sum(bar => bar.stars * bar.cooks) == headline.stars
 }
 
+spec fn are_uncounted(cook_ids: Set<Text>, all: [SignedRating]) -> Bool {
+  every id: Text {
+    has_reviewed = any rating in all { rating.cook_id == id }
+    is_in_headline = any rating in all { rating.cook_id == id and rating.changes.size == 0 }
+    cook_ids.has(id) == (has_reviewed and not is_in_headline)
+  }
+}
+
+fn uncounted_cooks(all: [SignedRating]) -> Set<Text> {
+  claim are_uncounted(result, all)
+
+  as_written = findings.as_written_stars(all)
+  var cook_ids = Set<Text>()
+  for rating in all {
+    if not as_written.has(rating.cook_id) { _ = cook_ids.add(rating.cook_id) }
+  }
+
+  cook_ids
+}
+
 fn link_to(row: (Text, Recipe)) -> RecipeLink {
   RecipeLink { id: row.0, title: row.1.content.title }
 }
 
-fn spread_of(all: [Rating]) -> List<StarCount> {
+fn spread_of(all: [SignedRating]) -> List<StarCount> {
   claim is_spread(result, all)
   claim every headline: Tally {
     if findings.is_headline(headline, all) { adds_up_to(result, headline) }
@@ -144,7 +169,7 @@ fn spread_of(all: [Rating]) -> List<StarCount> {
   })
 }
 
-proof fn bars_cover_the_headline(all: [Rating]) {
+proof fn bars_cover_the_headline(all: [SignedRating]) {
   spec as_written = all.filter(rating => rating.changes.size == 0)
   claim as_written.size == gave(all, 5) + gave(all, 4) + gave(all, 3) + gave(all, 2) + gave(all, 1)
   claim as_written.sum(rating => rating.stars)

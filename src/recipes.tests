@@ -88,7 +88,7 @@ test "a change that helps is listed with the cooks who made it alone" with scena
   })
 }
 
-fn column(tab: test_tabs.BrowserTab, number: Int) -> List<Text> {
+pub fn column(tab: test_tabs.BrowserTab, number: Int) -> List<Text> {
   tab.texts(css("#comparison tbody tr > :nth-child({number})"))
 }
 

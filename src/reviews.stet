@@ -1,5 +1,5 @@
 // Reading a recipe's reviews, in groups that follow how they're counted.
-import ../share/ratings { Group, Rating, Tally }
+import ../share/ratings { Group, Rating, SignedRating, Tally }
 import ./access
 import ./account
 import ./findings
@@ -30,18 +30,18 @@ export query list(db: State, recipe_id: Text, group: Group, page: Int) -> Review
 
   all = access.reviews_of(db, recipe_id).map(((key, saved)) => shown(db, key, saved))
   prove every item in all { is_saved(item, db, recipe_id) }
-  prove all.map(it => it.rating) == db.saved_ratings(recipe_id)
+  prove all.map(it => it.rating.signed(it.cook_id)) == db.saved_ratings(recipe_id)
   in_group = all.filter(it => it.rating.group() == group).sorted_by(it => it.written_at).reversed()
   ReviewList { counts: group_sizes(all), page: paging.page_of(in_group, page, page_size) }
 }
 
 fn group_sizes(all: [ShownReview]) -> List<Int> {
-  claim are_group_sizes(result, all.map(it => it.rating))
+  claim are_group_sizes(result, all.map(it => it.rating.signed(it.cook_id)))
 
   Group.all.map(counted => all.count(it => it.rating.group() == counted))
 }
 
-spec fn are_group_sizes(counts: [Int], all: [Rating]) -> Bool {
+spec fn are_group_sizes(counts: [Int], all: [SignedRating]) -> Bool {
   counts.size == 3
     and counts[0] == all.count(rating => rating.changes.size == 0)
     and counts[1] == all.count(rating => rating.changes.size == 1)

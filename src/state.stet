@@ -6,7 +6,7 @@ import server/private_rows { Private }
 import server/saved_state
 import server/store
 import ../share/changes
-import ../share/ratings { Rating }
+import ../share/ratings { Rating, SignedRating }
 import ../share/recipe { Content, Ingredient, Ingredients }
 import ../share/review { Comment }
 import ./roles { Role }
@@ -96,8 +96,8 @@ pub spec fn State.saved_reviews(self, recipe_id: Str) -> [(ReviewKey, Review)] {
   @reviews.entries().filter(row => row.0.0 == recipe_id)
 }
 
-pub spec fn State.saved_ratings(self, recipe_id: Str) -> [Rating] {
-  @saved_reviews(recipe_id).map(row => row.1.rating)
+pub spec fn State.saved_ratings(self, recipe_id: Str) -> [SignedRating] {
+  @saved_reviews(recipe_id).map(row => row.1.rating.signed(row.0.1))
 }
 
 fn State.removed_from(self, recipe_id: Str) -> Int {

@@ -2,7 +2,7 @@
 // what's sent and what's saved. Code that does takes a small part of the time that's allowed here.
 import tasks
 import ../share/changes { Change, replacing }
-import ../share/ratings { Group, Rating }
+import ../share/ratings { Group, Rating, SignedRating }
 import ../share/recipe { Ingredient }
 import ./catalog
 import ./examples { banana_bread }
@@ -39,7 +39,12 @@ test "a few long reviews don't make the next one hold up every save" {
 }
 
 test "a recipe's ratings are quick to work out, even if each cook made a different change" {
-  all = List.filled_by(30_000, at => Rating { stars: 4, changes: [:other(wording(at))] })
+  all = List.filled_by(30_000, at => SignedRating {
+    cook_id: "{at}",
+    stars: 4,
+    changes: [:other(wording(at))],
+  })
+
   expect tasks.isolated(limits: limits, () => findings.of(all).trials.size) == all.size
 }
 

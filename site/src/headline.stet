@@ -5,7 +5,7 @@ import ./wording
 
 pub view Headline(dish: RecipePage) {
   tally = dish.findings.headline
-  left_out = dish.review_count - tally.cooks
+  left_out = dish.uncounted_cooks
 
   <div class="headline">
     if tally.tenths() is some(tenths) { <strong class="average">{wording.average(tenths)}</strong> }
