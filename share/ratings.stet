@@ -82,6 +82,12 @@ pub fn verdict(changed: Tally, as_written: Tally) -> Verdict {
   if lead >= min_lead { :helps } else if lead <= -min_lead { :hurts } else { :no_difference }
 }
 
+// Of the cooks who made a recipe both as written and with one change alone, how many gave the change
+// more stars than they gave the recipe, the same, and fewer.
+pub data BothWays { more: Size, same: Size, fewer: Size }
+
+pub const untried = BothWays { more: 0, same: 0, fewer: 0 }
+
 // A lead between rounded averages is less than a tenth from the real one.
 proof fn rounding_moves_a_lead_little(first: Tally, second: Tally) {
   require first.cooks > 0 and second.cooks > 0

@@ -49,3 +49,18 @@ test "a cook's kitchen lists each of their reviews" with scenarios, test_tabs {
     ]
   })
 }
+
+test "a cook who tried a change both ways is counted, and shown with both ratings"
+    with scenarios, test_tabs {
+  play(() => {
+    tab = open_tab("/recipes/{made_six_times()}")
+    expect column(tab, 6) == ["1 more, 0 the same, 0 fewer", "Nobody yet"]
+    expect tab.count(css(".as-written")) == 0
+    tab.click("One change (3)")
+    expect tab.texts(css(".reviews strong")) == ["cy", "cy", "ann"]
+      and tab.count(css(".as-written")) == 1
+    expect tab.texts(css(".reviews li:last-child .as-written")) == ["Gave it 3 stars as written"]
+    tab.click("Several (1)")
+    expect tab.count(css(".as-written")) == 0
+  })
+}

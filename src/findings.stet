@@ -1,10 +1,10 @@
 // What a recipe's ratings add up to. This is where the cooks who followed it are kept apart from
 // those who changed it.
 import ../share/changes { Change }
-import ../share/ratings { SignedRating, Stars, Tally, Verdict, verdict }
+import ../share/ratings { BothWays, SignedRating, Stars, Tally, Verdict, untried, verdict }
 
 // How one change fared with the cooks who made it and no other.
-pub data Trial { change: Change, tally: Tally, verdict: Verdict }
+pub data Trial { change: Change, tally: Tally, verdict: Verdict, both_ways: BothWays }
 
 pub data Findings { headline: Tally, trials: List<Trial> }
 
@@ -14,8 +14,14 @@ pub fn of(all: [SignedRating]) -> Findings {
   claim are_in_order(result.trials)
 
   headline = headline_of(all)
-  var trials = single_changes(all)
-    .map((change, tally) => Trial { change, tally, verdict: verdict(tally, headline) })
+  compared = both_ways(all)
+  var trials = single_changes(all).map((change, tally) => Trial {
+    change,
+    tally,
+    verdict: verdict(tally, headline),
+    both_ways: compared.get(change) else untried,
+  })
+
   trials.sort_by(trial => (Int(trial.verdict), -(trial.tally.tenths() else 0), -trial.tally.cooks))
   Findings { headline, trials }
 }
@@ -66,6 +72,21 @@ spec fn helps_as_much(trial: Trial, other: Trial) -> Bool {
 pub spec fn is_fair(trial: Trial, all: [SignedRating], headline: Tally) -> Bool {
   is_tally_of(trial.tally, all.filter(rating => made_only(rating, trial.change)))
     and trial.verdict == verdict(trial.tally, headline)
+    and is_both_ways(trial.both_ways, all.filter(rating => made_only(rating, trial.change)), all)
+}
+
+// Each of the group is set against its own cook's as-written stars, or left out if there are none.
+spec fn is_both_ways(counts: BothWays, group: [SignedRating], all: [SignedRating]) -> Bool {
+  counts.more == group.count(it => own_stars(all, it.cook_id) is some(own) and it.stars > own)
+    and counts.same
+      == group.count(it => own_stars(all, it.cook_id) is some(own) and it.stars == own)
+    and counts.fewer
+      == group.count(it => own_stars(all, it.cook_id) is some(own) and it.stars < own)
+}
+
+// The stars that this cook gave the recipe as written.
+pub spec fn own_stars(all: [SignedRating], cook_id: Str) -> Stars? {
+  all.last_where(rating => rating.cook_id == cook_id and rating.changes.size == 0)?.stars
 }
 
 spec fn made_only(rating: SignedRating, change: Change) -> Bool {
@@ -99,7 +120,7 @@ pub proof fn several_changes_move_no_trial(
   require with_it == earlier + [added] + later and without_it == earlier + later
   claim every trial in of(with_it).trials {
     every other in of(without_it).trials {
-      if added.changes.size > 1 and trial.change == other.change { trial.tally == other.tally }
+      if added.changes.size > 1 and trial.change == other.change { trial == other }
     }
   }
 }
@@ -130,6 +151,8 @@ fn headline_of(all: [SignedRating]) -> Tally {
 
 // The stars of each cook who made the recipe as written, by their id.
 pub fn as_written_stars(all: [SignedRating]) -> Map<Text, Stars> {
+  claim every cook_id: Text { result.get(cook_id) == own_stars(all, cook_id) }
+
   var found = Map<Text, Stars>()
   for rating in all {
     if rating.changes.is_empty() { found[rating.cook_id] = rating.stars }
@@ -157,6 +180,29 @@ fn single_changes(all: [SignedRating]) -> Map<Change, Tally> {
 
     if rating.changes is [change] {
       found[change] = counting(rating, found.get(change) else nobody)
+    }
+  }
+
+  found
+}
+
+fn both_ways(all: [SignedRating]) -> Map<Change, BothWays> {
+  claim every made: Change {
+    is_both_ways(result.get(made) else untried, all.filter(it => made_only(it, made)), all)
+  }
+
+  as_written = as_written_stars(all)
+  var found = Map<Change, BothWays>()
+  for rating in all {
+    if rating.changes is [change] and as_written.get(rating.cook_id) is some(own) {
+      edit counts = found.get_or_insert(change, untried)
+      if rating.stars > own {
+        counts.more += 1
+      } else if rating.stars == own {
+        counts.same += 1
+      } else {
+        counts.fewer += 1
+      }
     }
   }
 

@@ -20,8 +20,14 @@ test "a recipe that nobody has reviewed has no findings" {
 test "each cook is counted in one place at most" {
   found = of(rated([5], [no_egg]) + rated([1, 1], [no_egg, fried]) + rated([3, 4], []))
   expect found.headline == Tally { cooks: 2, stars: 7 }
-  expect found.trials
-    == [Trial { change: no_egg, tally: Tally { cooks: 1, stars: 5 }, verdict: :too_early }]
+  expect found.trials == [
+    Trial {
+      change: no_egg,
+      tally: Tally { cooks: 1, stars: 5 },
+      verdict: :too_early,
+      both_ways: untried,
+    },
+  ]
 }
 
 test "the best change comes first, and one that too few have tried comes last" {
@@ -58,4 +64,24 @@ test "a change is listed once, and only if someone made it alone" {
 test "of two changes with the same rating, the one that more cooks made comes first" {
   all = rated([5, 5, 5], [fried]) + rated([5, 5, 5, 5], [no_egg]) + rated([3, 3, 3], [])
   expect of(all).trials.map(trial => trial.change) == [no_egg, fried]
+}
+
+fn by(cook_id: Text, stars: Stars, made: List<Change> = []) -> SignedRating {
+  SignedRating { cook_id, stars, changes: made }
+}
+
+test "each cook is set against their own stars, whichever review came first" {
+  var all: List<SignedRating> = [
+    by("ann", 1), by("ann", 2, [fried]), by("ann", 1, [no_egg]),
+    by("bo", 4, [fried]), by("bo", 5), by("bo", 1, [fried, no_egg]),
+    by("cy", 5, [fried]), by("cy", 1, [no_egg]),
+    by("di", 3), by("di", 5, [no_egg, fried]),
+    by("ed", 2), by("ed", 3, [fried]),
+  ]
+
+  if each(false, true) { all.reverse() }
+  expect of(all).trials.map(trial => (trial.change, trial.both_ways)) == [
+    (fried, BothWays { more: 2, same: 0, fewer: 1 }),
+    (no_egg, BothWays { more: 0, same: 1, fewer: 0 }),
+  ]
 }

@@ -140,8 +140,9 @@ fn is_accepted(client: TestClient, step: Step, model: Model) -> Bool {
     :remove_oldest => {
       oldest = model.opinions.first() else return true
       shown = Group.all.flat_map(group => client.send(Server.reviews.list(id, group, 1)).page.items)
-      item = shown.first_where(it => it.cook == oldest.cook.name) else panic("it isn't listed")
-      client.post_call(Server.moderation.remove_review(id, Seen.of(item)))
+      item =
+        shown.first_where(it => it.shown.cook == oldest.cook.name) else panic("it isn't listed")
+      client.post_call(Server.moderation.remove_review(id, Seen.of(item.shown)))
     }
     :change_amount | :change(_) => {
       change = Edit.of(model.content, edited(model.content, step.action))

@@ -1,13 +1,14 @@
 import tasks
 import test_tabs { css, open_tab }
 import server/scenarios
+import ../share/ratings { Group }
 import ./account { joined, signed_in }
 import ./editor { posted }
 import ./examples { banana_bread }
 import ./main { play }
 import ./people { invited }
 import ./recipes
-import ./reviewing { entry, newest_id, rate }
+import ./reviewing { entry, newest_id, rate, review_by }
 
 test "an admin removes a review, and the recipe says so" with scenarios, test_tabs {
   play(() => {
@@ -30,7 +31,7 @@ test "an editor can't remove a review" with scenarios, test_tabs {
     rate(joined("ann"), id, 1, [])
     expect not edie.open_tab("/recipes/{id}")
       .is_visible("Remove the review by ann: Made it as written")
-    seen = Seen.of(edie.send(Server.reviews.list(id, :as_written, 1)).page.items[0])
+    seen = Seen.of(edie.send(Server.reviews.list(id, :as_written, 1)).page.items[0].shown)
     expect edie.send(Server.moderation.remove_review(id, seen)) fails e and e.kind is :forbidden
   })
 }
@@ -42,7 +43,7 @@ test "admins who remove reviews at the same time count each of them once"
     for name in ["ann", "bo", "cy"] { rate(joined(name), id, 1, []) }
     shown = first.send(Server.reviews.list(id, :as_written, 1)).page.items
     removals = shown[..2].flat_map(item => {
-      removing = Server.moderation.remove_review(id, Seen.of(item))
+      removing = Server.moderation.remove_review(id, Seen.of(item.shown))
       [first.new_call(removing), second.new_call(removing)]
     })
 
@@ -57,7 +58,7 @@ test "a review isn't removed if its cook has edited it since the admin looked" w
   play(() => {
     (id, ann, admin) = (posted(banana_bread()), joined("ann"), signed_in("admin"))
     rate(ann, id, 1, [], comment: "Buy my pans")
-    seen = Seen.of(admin.send(Server.reviews.list(id, :as_written, 1)).page.items[0])
+    seen = Seen.of(admin.send(Server.reviews.list(id, :as_written, 1)).page.items[0].shown)
     _ = ann.send(
       Server.reviewing.update(
         id,
@@ -78,8 +79,25 @@ test "a disabled cook's review counts until an admin removes it" with scenarios 
     rate(ann, id, 1, [])
     admin.send(Server.people.set_disabled(ann_id, true))
     expect admin.send(Server.recipes.get(id)).findings.headline.cooks == 1
-    seen = Seen.of(admin.send(Server.reviews.list(id, :as_written, 1)).page.items[0])
+    seen = Seen.of(admin.send(Server.reviews.list(id, :as_written, 1)).page.items[0].shown)
     admin.send(Server.moderation.remove_review(id, seen))
     expect admin.send(Server.recipes.get(id)).findings.headline.cooks == 0
+  })
+}
+
+test "each of a cook's reviews is removed alone, and counts as one" with scenarios {
+  play(() => {
+    (id, ann, admin) = (posted(banana_bread()), joined("ann"), signed_in("admin"))
+    rate(ann, id, 1, [])
+    rate(ann, id, 2, [:doubled("sugar")])
+    rate(ann, id, 3, [:doubled("butter")])
+    newest =
+      Group.all[..2].map(group => admin.send(Server.reviews.list(id, group, 1)).page.items[0])
+    for item in newest {
+      admin.send(Server.moderation.remove_review(id, Seen.of(item.shown)))
+    }
+
+    expect admin.send(Server.recipes.get(id)).removed_reviews == 2
+    expect review_by(ann, id) == entry(2, [:doubled("sugar")])
   })
 }

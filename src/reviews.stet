@@ -1,5 +1,5 @@
 // Reading a recipe's reviews, in groups that follow how they're counted.
-import ../share/ratings { Group, Rating, SignedRating, Tally }
+import ../share/ratings { Group, Rating, SignedRating, Stars, Tally }
 import ./access
 import ./account
 import ./findings
@@ -16,8 +16,12 @@ pub data ShownReview {
   written_at: Moment,
 }
 
+// A review with one change comes with its cook's as-written stars. Those belong to another review,
+// so they aren't part of what an admin decides on when they remove this one.
+pub data ListedReview { shown: ShownReview, as_written_stars: Stars? }
+
 // `counts` has the size of each group, in the order of `Group.all`.
-pub data ReviewList { counts: List<Int>, page: Paged<ShownReview> }
+pub data ReviewList { counts: List<Int>, page: Paged<ListedReview> }
 
 const page_size = 10
 
@@ -25,14 +29,42 @@ const page_size = 10
 export query list(db: State, recipe_id: Text, group: Group, page: Int) -> ReviewList by anyone {
   claim succeeds and are_group_sizes(result.counts, db.saved_ratings(recipe_id))
   claim succeeds and every item in result.page.items {
-    item.rating.group() == group and is_saved(item, db, recipe_id)
+    item.shown.rating.group() == group and is_saved(item.shown, db, recipe_id)
+  }
+
+  claim succeeds and every item in result.page.items {
+    if group == :one_change { are_own_stars(item.as_written_stars, db, recipe_id, item.shown.cook_id) }
   }
 
   all = access.reviews_of(db, recipe_id).map(((key, saved)) => shown(db, key, saved))
   prove every item in all { is_saved(item, db, recipe_id) }
   prove all.map(it => it.rating.signed(it.cook_id)) == db.saved_ratings(recipe_id)
   in_group = all.filter(it => it.rating.group() == group).sorted_by(it => it.written_at).reversed()
-  ReviewList { counts: group_sizes(all), page: paging.page_of(in_group, page, page_size) }
+  Paged { items, number, last } = paging.page_of(in_group, page, page_size)
+  listed = items.map(it => ListedReview {
+    shown: it,
+    as_written_stars: if group == :one_change { own_stars(db, recipe_id, it.cook_id) } else { none },
+  })
+
+  ReviewList { counts: group_sizes(all), page: Paged { items: listed, number, last } }
+}
+
+fn own_stars(db: State, recipe_id: Str, cook_id: Str) -> Stars? {
+  claim are_own_stars(result, db, recipe_id, cook_id)
+
+  held = access.reviews_by(db, cook_id, recipe_id)
+  (_, saved) = try held.first_where(row => row.1.rating.changes.is_empty())
+  saved.rating.stars
+}
+
+// These are the stars of the cook's as-written review, and are none only if there isn't one.
+spec fn are_own_stars(stars: Stars?, db: State, recipe_id: Str, cook_id: Str) -> Bool {
+  match stars {
+    some(given) => any id: Text {
+      db.reviews.row((recipe_id, cook_id, id)) is some(saved) and saved.rating.changes.size == 0 and saved.rating.stars == given
+    }
+    none => every id: Text { db.reviews.row((recipe_id, cook_id, id))?.rating.changes.size != 0 }
+  }
 }
 
 fn group_sizes(all: [ShownReview]) -> List<Int> {

@@ -1,12 +1,12 @@
 // A table that sets each single change against the headline rating.
 import fields
 import extra/data_table
-import ../../share/ratings { Tally, Verdict, min_cooks, min_lead }
+import ../../share/ratings { Tally, Verdict, min_cooks, min_lead, untried }
 import ../../src/findings { Findings, Trial }
 import ./wording
 
 // The rating and the lead are in tenths of a star.
-data Line { id: Text, change: Text, cooks: Int, rating: Int?, lead: Int?, verdict: Verdict }
+data Line { id: Text, change: Text, cooks: Int, rating: Int?, lead: Int?, verdict: Verdict, both_ways: Text }
 
 Line is fields.Fields
 
@@ -18,6 +18,7 @@ fn line_for(trial: Trial, headline: Tally) -> Line {
     rating: trial.tally.tenths(),
     lead: trial.tally.lead_over(headline),
     verdict: trial.verdict,
+    both_ways: if trial.both_ways == untried { "Nobody yet" } else { wording.both_ways(trial.both_ways) },
   }
 }
 
@@ -28,6 +29,7 @@ pub view Comparison(found: Findings) {
     data_table.column("rating", "Rating", numeric: true),
     data_table.column("lead", "Against the recipe", numeric: true),
     data_table.column("verdict", "Verdict"),
+    data_table.column("both_ways", "Both ways", sortable: false),
   ]
   live lines = found.trials.map(trial => line_for(trial, found.headline))
   live table = data_table.table(@lines, line => line.id, @columns)
@@ -36,7 +38,7 @@ pub view Comparison(found: Findings) {
     <hgroup>
       <h2>"One change at a time"</h2>
       <p>
-        "Each row counts only the cooks who made that change and no other. A verdict takes {min_cooks} cooks on each side, and a gap under {wording.average(min_lead)} stars counts as no difference."
+        "Each row counts only the cooks who made that change and no other. A verdict takes {min_cooks} cooks on each side, and a gap under {wording.average(min_lead)} stars counts as no difference. “Both ways” counts those who also made it as written, by whether they gave the change more stars than their own as-written review, the same, or fewer."
       </p>
     </hgroup>
     <data_table.Table table={@table} label="Single changes">

@@ -1,6 +1,6 @@
 // The changes that seem to help, which go beneath the headline rating.
 import icons { Icon }
-import ../../share/ratings { Tally, min_cooks }
+import ../../share/ratings { Tally, min_cooks, untried }
 import ../../src/findings { Findings, Trial }
 import ../../src/recipes { RecipePage }
 import ./wording
@@ -62,6 +62,9 @@ view Improvement(trial: Trial, headline: Tally, children: view()) {
       <p>
         "{wording.average(tenths)} stars from {wording.cooks(trial.tally.cooks)} who changed only this"
       </p>
+      if trial.both_ways != untried {
+        <p class="both-ways">"Stars from cooks who tried both ways: {wording.both_ways(trial.both_ways)}"</p>
+      }
     </div>
     children()
   </li>

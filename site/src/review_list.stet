@@ -9,7 +9,7 @@ import widgets/tabs
 import ../../share/ratings { Group, Rating }
 import ../../src/moderation
 import ../../src/recipes { RecipePage }
-import ../../src/reviews { ReviewList, ShownReview }
+import ../../src/reviews { ListedReview, ReviewList, ShownReview }
 import ./stars { StarRow }
 import ./wording
 
@@ -37,9 +37,9 @@ pub view Reviews(dish: RecipePage, list: ReviewList, edit group: Group, edit pag
       <p class="muted">{how_counted(@group)}</p>
       if list.page.items.is_empty() { <p class="empty">"There are no such reviews yet."</p> }
       <ul class="reviews">
-        for shown in list.page.items key (shown.cook_id, shown.id) {
-          <ReviewItem shown={shown}>
-            if dish.may_moderate { <RemoveButton recipe_id={dish.id} shown={shown}/> }
+        for item in list.page.items key (item.shown.cook_id, item.shown.id) {
+          <ReviewItem item={item}>
+            if dish.may_moderate { <RemoveButton recipe_id={dish.id} shown={item.shown}/> }
           </ReviewItem>
         }
       </ul>
@@ -62,7 +62,9 @@ table how_counted(group: Group) -> Str {
   :several_changes => "These cooks changed several things, so these stars count toward no rating."
 }
 
-view ReviewItem(shown: ShownReview, children: view()) {
+view ReviewItem(item: ListedReview, children: view()) {
+  shown = item.shown
+
   <li>
     <Avatar name={shown.cook}/>
     <div class="stack">
@@ -72,6 +74,9 @@ view ReviewItem(shown: ShownReview, children: view()) {
         children()
       </div>
       <RatingLine rating={shown.rating}/>
+      if item.as_written_stars is some(stars) {
+        <small class="muted as-written">"Gave it {wording.stars(stars)} as written"</small>
+      }
       if not shown.comment.is_blank() { <p class="comment">{shown.comment.trim()}</p> }
     </div>
   </li>

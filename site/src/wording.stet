@@ -2,6 +2,7 @@
 import locale
 import time
 import ../../share/changes { Change }
+import ../../share/ratings { BothWays }
 
 pub fn minutes(total: Int) -> Text {
   (hours, rest) = (total / 60, total % 60)
@@ -30,6 +31,10 @@ pub fn lead(tenths: Int) -> Text {
 }
 
 expect [12, 0, -3].map(lead) == ["+1.2", "0.0", "−0.3"]
+
+pub fn both_ways(counts: BothWays) -> Text {
+  "{counts.more.with_commas()} more, {counts.same.with_commas()} the same, {counts.fewer.with_commas()} fewer"
+}
 
 pub fn tip(change: Change) -> Text {
   match change {
