@@ -82,12 +82,6 @@ pub fn verdict(changed: Tally, as_written: Tally) -> Verdict {
   if lead >= min_lead { :helps } else if lead <= -min_lead { :hurts } else { :no_difference }
 }
 
-// Of the cooks who made a recipe both as written and with one change alone, how many gave the change
-// more stars than they gave the recipe, the same, and fewer.
-pub data BothWays { more: Size, same: Size, fewer: Size }
-
-pub const untried = BothWays { more: 0, same: 0, fewer: 0 }
-
 // A lead between rounded averages is less than a tenth from the real one.
 proof fn rounding_moves_a_lead_little(first: Tally, second: Tally) {
   require first.cooks > 0 and second.cooks > 0
@@ -101,4 +95,24 @@ proof fn rounding_moves_a_lead_little(first: Tally, second: Tally) {
   spec second_error = 2 * ((second.tenths() else 0) * second.cooks - 10 * second.stars)
   prove -pairs < first_error * second.cooks <= pairs
   prove -pairs < second_error * first.cooks <= pairs
+}
+
+// Of the cooks who made a recipe both as written and with one change alone, how many gave the
+// change more stars than they gave the recipe, the same, and fewer.
+pub data BothWays { more: Size, same: Size, fewer: Size }
+
+pub const untried = BothWays { more: 0, same: 0, fewer: 0 }
+
+// Confirming a change takes this many cooks who preferred it, and this many more for each who
+// didn't.
+pub const min_more = 4
+pub const more_for_each_fewer = 2
+
+pub fn is_confirmed(judged: Verdict, counts: BothWays) -> Bool {
+  claim result == (judged == :helps and counts.more >= 4 + 2 * counts.fewer)
+
+  // Of the cooks who tasted both and had a preference, over two thirds preferred the change.
+  claim if result { 3 * counts.more > 2 * (counts.more + counts.fewer) }
+
+  judged == :helps and counts.more >= min_more + more_for_each_fewer * counts.fewer
 }

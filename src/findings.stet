@@ -4,7 +4,13 @@ import ../share/changes { Change }
 import ../share/ratings { BothWays, SignedRating, Stars, Tally, Verdict, untried, verdict }
 
 // How one change fared with the cooks who made it and no other.
-pub data Trial { change: Change, tally: Tally, verdict: Verdict, both_ways: BothWays }
+pub data Trial {
+  change: Change,
+  tally: Tally,
+  verdict: Verdict,
+  both_ways: BothWays,
+  is_confirmed: Bool,
+}
 
 pub data Findings { headline: Tally, trials: List<Trial> }
 
@@ -15,14 +21,25 @@ pub fn of(all: [SignedRating]) -> Findings {
 
   headline = headline_of(all)
   compared = both_ways(all)
-  var trials = single_changes(all).map((change, tally) => Trial {
-    change,
-    tally,
-    verdict: verdict(tally, headline),
-    both_ways: compared.get(change) else untried,
+  var trials = single_changes(all).map((change, tally) => {
+    (judged, counts) = (verdict(tally, headline), compared.get(change) else untried)
+    Trial {
+      change,
+      tally,
+      verdict: judged,
+      both_ways: counts,
+      is_confirmed: ratings.is_confirmed(judged, counts),
+    }
   })
 
-  trials.sort_by(trial => (Int(trial.verdict), -(trial.tally.tenths() else 0), -trial.tally.cooks))
+  trials.sort_by(
+    trial => (
+      Int(trial.verdict),
+      not trial.is_confirmed,
+      -(trial.tally.tenths() else 0),
+      -trial.tally.cooks,
+    )
+  )
   Findings { headline, trials }
 }
 
@@ -46,33 +63,39 @@ pub spec fn are_trials(trials: [Trial], all: [SignedRating], headline: Tally) ->
   are_fair and are_complete and are_distinct
 }
 
-// The changes that seem to help come first, with the best rated at their head.
+// The confirmed changes come first and then the others that seem to help, each from the best rated
+// down.
 pub spec fn are_in_order(trials: [Trial]) -> Bool {
   every j in 0..trials.size {
     every i in 0..j {
-      if trials[j].verdict == :helps { helps_as_much(trials[i], trials[j]) }
+      if trials[j].verdict == :helps { ranks_as_high(trials[i], trials[j]) }
     }
   }
 }
 
-// Of all the changes that seem to help, `best` is rated highest. It's none only if none does.
+// `best` is the best rated of the confirmed changes, or else of those that seem to help. It's none
+// only if none does.
 pub spec fn is_best(best: Trial?, all: [SignedRating], headline: Tally) -> Bool {
   is_helpful = if best is some(trial) { trial.verdict == :helps and is_fair(trial, all, headline) }
   is_helpful and every other: Trial {
     if other.verdict == :helps and is_fair(other, all, headline) {
-      best is some(trial) and helps_as_much(trial, other)
+      best is some(trial) and ranks_as_high(trial, other)
     }
   }
 }
 
-spec fn helps_as_much(trial: Trial, other: Trial) -> Bool {
-  trial.verdict == :helps and (trial.tally.tenths() else 0) >= (other.tally.tenths() else 0)
+spec fn ranks_as_high(trial: Trial, other: Trial) -> Bool {
+  is_rated_as_high = (trial.tally.tenths() else 0) >= (other.tally.tenths() else 0)
+  trial.verdict == :helps
+    and if trial.is_confirmed == other.is_confirmed { is_rated_as_high } else { trial.is_confirmed }
 }
 
 pub spec fn is_fair(trial: Trial, all: [SignedRating], headline: Tally) -> Bool {
   is_tally_of(trial.tally, all.filter(rating => made_only(rating, trial.change)))
     and trial.verdict == verdict(trial.tally, headline)
     and is_both_ways(trial.both_ways, all.filter(rating => made_only(rating, trial.change)), all)
+    and trial.is_confirmed
+      == (trial.verdict == :helps and trial.both_ways.more >= 4 + 2 * trial.both_ways.fewer)
 }
 
 // Each of the group is set against its own cook's as-written stars, or left out if there are none.

@@ -26,6 +26,7 @@ test "each cook is counted in one place at most" {
       tally: Tally { cooks: 1, stars: 5 },
       verdict: :too_early,
       both_ways: untried,
+      is_confirmed: false,
     },
   ]
 }

@@ -3,10 +3,12 @@ import fields
 import extra/data_table
 import ../../share/ratings { Tally, Verdict, min_cooks, min_lead, untried }
 import ../../src/findings { Findings, Trial }
+import ./improvements { ConfirmedBadge }
 import ./wording
 
 // The rating and the lead are in tenths of a star.
-data Line { id: Text, change: Text, cooks: Int, rating: Int?, lead: Int?, verdict: Verdict, both_ways: Text }
+data Line { id: Text, change: Text, cooks: Int, rating: Int?, lead: Int?, verdict: Verdict, is_confirmed: Bool,
+  both_ways: Text }
 
 Line is fields.Fields
 
@@ -18,6 +20,7 @@ fn line_for(trial: Trial, headline: Tally) -> Line {
     rating: trial.tally.tenths(),
     lead: trial.tally.lead_over(headline),
     verdict: trial.verdict,
+    is_confirmed: trial.is_confirmed,
     both_ways: if trial.both_ways == untried { "Nobody yet" } else { wording.both_ways(trial.both_ways) },
   }
 }
@@ -46,7 +49,7 @@ pub view Comparison(found: Findings) {
         match field {
           "rating" => if line.rating is some(tenths) { {wording.average(tenths)} }
           "lead" => <LeadBar line={line}/>
-          "verdict" => <VerdictBadge verdict={line.verdict}/>
+          "verdict" => <VerdictBadge line={line}/>
           else => "{@table.cell_text(line, field)}"
         }
       }
@@ -69,8 +72,9 @@ view LeadBar(line: Line) {
   }
 }
 
-view VerdictBadge(verdict: Verdict) {
-  match verdict {
+view VerdictBadge(line: Line) {
+  match line.verdict {
+    :helps if line.is_confirmed => <ConfirmedBadge/>
     :helps => <span class="badge success">"Seems to help"</span>
     :no_difference => <span class="badge">"No clear difference"</span>
     :hurts => <span class="badge danger">"Seems to hurt"</span>

@@ -1,6 +1,6 @@
 // The changes that seem to help, which go beneath the headline rating.
 import icons { Icon }
-import ../../share/ratings { Tally, min_cooks, untried }
+import ../../share/ratings { Tally, min_cooks, min_more, more_for_each_fewer, untried }
 import ../../src/findings { Findings, Trial }
 import ../../src/recipes { RecipePage }
 import ./wording
@@ -34,6 +34,9 @@ pub view Improvements(dish: RecipePage) {
           </Improvement>
         }
       </ul>
+      <small class="muted rule">
+        "A change that seems to help is Confirmed once at least {min_more} cooks who also made the recipe as written gave the change more stars, plus another {more_for_each_fewer} for each who gave it fewer."
+      </small>
       if helpful.size > 1 {
         <small class="muted">"Each was tried on its own, so they may not work together."</small>
       }
@@ -58,7 +61,10 @@ view Improvement(trial: Trial, headline: Tally, children: view()) {
   <li>
     <strong class="lead"><Icon name={icons.trending_up}/>{wording.lead(lead)}</strong>
     <div>
-      <h3>{trial.change.label()}</h3>
+      <div class="row name">
+        <h3>{trial.change.label()}</h3>
+        if trial.is_confirmed { <ConfirmedBadge/> } else { <span class="badge">"Not confirmed yet"</span> }
+      </div>
       <p>
         "{wording.average(tenths)} stars from {wording.cooks(trial.tally.cooks)} who changed only this"
       </p>
@@ -68,4 +74,8 @@ view Improvement(trial: Trial, headline: Tally, children: view()) {
     </div>
     children()
   </li>
+}
+
+pub view ConfirmedBadge() {
+  <span class="badge confirmed"><Icon name={icons.check}/>"Confirmed"</span>
 }

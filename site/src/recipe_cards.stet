@@ -1,6 +1,7 @@
 // A grid of recipes, each with its headline rating and its most helpful change.
 import ../../src/catalog { Card }
 import ./cover { Cover }
+import ./improvements { ConfirmedBadge }
 import ./stars { StarRow }
 import ./wording
 
@@ -28,6 +29,7 @@ view RecipeCard(card: Card) {
       <p class="best">
         "{wording.lead(lead)} {best.change.label()} ({wording.cooks(best.tally.cooks)})"
       </p>
+      if best.is_confirmed { <div><ConfirmedBadge/></div> }
     }
   </li>
 }
