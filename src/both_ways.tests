@@ -126,7 +126,7 @@ test "a change that makes no difference to the averages isn't confirmed" with sc
 }
 
 // Three more cooks only leave out the walnuts, and give 5.
-fn with_better_rated_rival() -> Text {
+pub fn with_better_rated_rival() -> Text {
   id = confirmed_by_four()
   for name in ["ed", "flo", "gus"] { rate(joined(name), id, 5, [no_walnuts]) }
   id

@@ -7,6 +7,7 @@ import ./account
 import ./findings { Findings }
 import ./reviews { ShownReview }
 import ./state { Recipe, State }
+import ./suggestions { Suggestion }
 
 pub data RecipeLink { key id: Text, title: Text }
 pub data StarCount { key stars: Int, cooks: Int }
@@ -36,6 +37,7 @@ pub data RecipePage {
   removed_reviews: Int,
   my_reviews: List<ShownReview>,  // The newest comes first.
   review_refusal: Text?,          // why the reader can't add one
+  suggestion: Suggestion?,
 }
 
 export query get(user: User?, db: State, id: Text) -> RecipePage by anyone {
@@ -53,6 +55,10 @@ export query get(user: User?, db: State, id: Text) -> RecipePage by anyone {
   reader_id = user?.id else ""
   mine = access.reviews_by(db, reader_id, id).map(((key, row)) => reviews.shown(db, key, row))
   all = access.ratings_of(db, id)
+  found = findings.of(all)
+  refusal = access.review_refusal(reader_id, saved, is_new: true)
+    else access.limit_refusal(db, reader_id, id)
+  suggestion = if refusal is none { suggestions.next(mine.map(it => it.rating), found.trials) } else { none }
   RecipePage {
     id,
     content: saved.content,
@@ -70,14 +76,14 @@ export query get(user: User?, db: State, id: Text) -> RecipePage by anyone {
     is_saved: user.map(cook => access.saved_ids(db, cook).has(id)),
     may_edit: user is some(reader) and access.is_editor(reader),
     may_moderate: user is some(reader) and access.is_admin(reader),
-    findings: findings.of(all),
+    findings: found,
     spread: spread_of(all),
     review_count: all.size,
     uncounted_cooks: uncounted_cooks(all).size,
     removed_reviews: saved.removed_reviews,
     my_reviews: mine.reversed(),
-    review_refusal: access.review_refusal(reader_id, saved, is_new: true)
-      else access.limit_refusal(db, reader_id, id),
+    review_refusal: refusal,
+    suggestion,
   }
 }
 

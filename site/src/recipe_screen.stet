@@ -4,6 +4,7 @@ import ../../share/ratings { Group }
 import ../../src/kitchen
 import ../../src/recipes { RecipePage }
 import ../../src/reviews
+import ../../src/suggestions { Suggestion }
 import ./comparison { Comparison }
 import ./cover { Cover }
 import ./editor_menu { EditorMenu }
@@ -100,6 +101,14 @@ view ReviewPrompt(dish: RecipePage) {
       <a class="button primary" href="/recipes/{dish.id}/review">
         <Icon name={icons.cooking_pot}/>"I made it again"
       </a>
+      if dish.suggestion is some(next) { <small class="suggestion">{advice(next)}</small> }
     }
   </div>
+}
+
+fn advice(next: Suggestion) -> Text {
+  match next {
+    :as_written => "Next time, try making it as written."
+    :change(change) => "Next time, try just this change: “{change.label()}”."
+  }
 }
