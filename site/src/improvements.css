@@ -21,8 +21,8 @@ li {
 
 li > div { flex: 1 1 11rem }
 h3 { font: 600 1.05rem var(--font-sans) }
-p { font-size: .9rem; color: var(--muted-foreground) }
-.name { --gap: .2rem .6rem; margin-bottom: .2rem }
+p { margin: .2rem 0 0; font-size: .9rem; color: var(--muted-foreground) }
+.name { --gap: .2rem .6rem }
 .confirmed { background: var(--success); color: var(--paper) }
 .adopt { flex: none; margin-inline-start: auto; background: var(--paper) }
 

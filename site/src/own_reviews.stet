@@ -4,7 +4,7 @@ import ./review_list { RatingLine }
 import ./wording
 
 pub view OwnReviews(dish: RecipePage) {
-  <section id="own-reviews">
+  <section>
     <h2>"Your reviews"</h2>
     <ul class="own">
       for mine in dish.my_reviews key mine.id {
@@ -14,7 +14,7 @@ pub view OwnReviews(dish: RecipePage) {
             if not mine.comment.is_blank() { <p class="excerpt">{mine.comment.trim()}</p> }
             <div class="row muted">
               <small>"You gave it {wording.stars(mine.rating.stars)}."</small>
-              <small class="date">{wording.day(mine.written_at)}</small>
+              <small>{wording.day(mine.written_at)}</small>
             </div>
           </div>
           <a

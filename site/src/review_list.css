@@ -11,5 +11,5 @@
 .reviews li + li { border-top: 1px solid var(--border) }
 .stack { --gap: .35rem }
 .row { --gap: .5rem }
-.badge { height: auto; white-space: normal }
+.badge { max-width: 100%; height: auto; white-space: normal }
 .comment { max-width: 46rem; white-space: pre-line }
