@@ -3,7 +3,7 @@
 import calls { Edit, Seen }
 import server/scenarios { Reply, TestClient, anonymous }
 import ../share/changes { Change, replacing }
-import ../share/ratings { Group, Stars, Tally }
+import ../share/ratings { BothWays, Group, Stars, Tally }
 import ../share/recipe { Content, Ingredient }
 import ../share/review { Entry, NewReview }
 import ./catalog
@@ -17,6 +17,7 @@ import ./recipes
 import ./reviewing { entry, review_ids }
 import ./reviews
 import ./roles { Role }
+import ./suggestions { Suggestion }
 
 table Person | role: Role {
   ann        | :cook
@@ -38,9 +39,13 @@ table changes_in(way: Way) -> List<Change> {
 
 type Part = title | summary | course | servings | minutes | method
 
+// Which of their own reviews a cook means.
+type Pick = oldest | newest
+
 type Action =
   | review(Stars, Way)
-  | withdraw
+  | edit_review(Pick, Stars, Way)
+  | withdraw(Pick)
   | remove_oldest
   | change_amount
   | change(Part)
@@ -62,18 +67,35 @@ data Model {
   is_retired: Bool = false,
 }
 
+fn Model.find(self, person: Person, pick: Pick) -> Int? {
+  match pick {
+    :oldest => @opinions.find_where(it => it.cook == person)
+    :newest => @opinions.find_last_where(it => it.cook == person)
+  }
+}
+
+fn Model.stars(self, person: Person, way: Way) -> Stars? {
+  @opinions.first_where(it => it.cook == person and it.way == way)?.stars
+}
+
+// With four ways, nobody reaches the limit of ten.
+fn Model.may_add(self, person: Person) -> Bool {
+  person != @poster and not @changed_ingredients.has(person) and not @is_retired
+}
+
 // Returns whether the step is allowed.
 fn Model.apply(edit self, person: Person, action: Action) -> Bool {
-  own = @opinions.find_where(it => it.cook == person)
   match action {
     :review(stars, way) => {
-      if person == @poster or @changed_ingredients.has(person) { return false }
-      if @is_retired and own is none { return false }
-      opinion = Opinion { cook: person, stars, way }
-      if own is some(at) { @opinions[at] = opinion } else { @opinions.push(opinion) }
+      if not @may_add(person) or @stars(person, way) is not none { return false }
+      @opinions.push(Opinion { cook: person, stars, way })
       @was_reviewed = true
     }
-    :withdraw => @opinions.retain(it => it.cook != person)
+    :edit_review(pick, stars, way) => if @find(person, pick) is some(at) {
+      if @opinions[at].way != way and @stars(person, way) is not none { return false }
+      @opinions[at] = Opinion { cook: person, stars, way }
+    }
+    :withdraw(pick) => if @find(person, pick) is some(at) { _ = @opinions.remove(at) }
     :remove_oldest => if not @opinions.is_empty() {
       if person.role != :admin { return false }
       _ = @opinions.remove(0)
@@ -115,33 +137,41 @@ fn edited(content: Content, action: Action) -> Content {
   next
 }
 
+// The id of the review that the cook means, and what's in it.
+fn picked(client: TestClient, person: Person, pick: Pick, model: Model) -> (Text, Entry)? {
+  opinion = model.opinions[try model.find(person, pick)]
+  ids = review_ids(client, model.id)
+  (
+    ids[if pick == :newest { 0 } else { ids.size - 1 }],
+    entry(opinion.stars, changes_in(opinion.way)),
+  )
+}
+
 // Sends what a page that's up to date would, and returns whether the server accepted it.
 fn is_accepted(client: TestClient, step: Step, model: Model) -> Bool {
   id = model.id
-  own: Entry? = model.opinions
-    .first_where(it => it.cook == step.person)
-    .map(it => entry(it.stars, changes_in(it.way)))
-  review_id = review_ids(client, id).first() else "gone"
   reply: Reply = match step.action {
-    :review(stars, way) => {
-      written = entry(stars, changes_in(way))
-      if own is some(previous) {
-        client.post_call(Server.reviewing.update(id, review_id, Edit.of(previous, written)))
-      } else {
-        client.post_call(Server.reviewing.add(id, NewReview {
-          ingredients: model.content.ingredients,
-          method: model.content.method,
-          entry: written,
-        }))
-      }
+    :review(stars, way) => client.post_call(Server.reviewing.add(id, NewReview {
+      ingredients: model.content.ingredients,
+      method: model.content.method,
+      entry: entry(stars, changes_in(way)),
+    }))
+    :edit_review(pick, stars, way) => {
+      (review_id, previous) = picked(client, step.person, pick, model) else return true
+      change = Edit.of(previous, entry(stars, changes_in(way)))
+      client.post_call(Server.reviewing.update(id, review_id, change))
     }
-    :withdraw =>
-      client.post_call(Server.reviewing.withdraw(id, review_id, Seen.of(own else entry(1))))
+    :withdraw(pick) => {
+      (review_id, previous) = picked(client, step.person, pick, model) else ("gone", entry(1))
+      client.post_call(Server.reviewing.withdraw(id, review_id, Seen.of(previous)))
+    }
     :remove_oldest => {
       oldest = model.opinions.first() else return true
       shown = Group.all.flat_map(group => client.send(Server.reviews.list(id, group, 1)).page.items)
-      item =
-        shown.first_where(it => it.shown.cook == oldest.cook.name) else panic("it isn't listed")
+      item = shown.first_where(
+        it => it.shown.cook == oldest.cook.name
+          and it.shown.rating.changes == changes_in(oldest.way)
+      ) else panic("it isn't listed")
       client.post_call(Server.moderation.remove_review(id, Seen.of(item.shown)))
     }
     :change_amount | :change(_) => {
@@ -169,12 +199,18 @@ fn expect_shown(model: Model) {
   expect (dish.method_revised_at is not none) == model.revised.has(:method)
   expect dish.removed_reviews == model.removed and dish.review_count == model.opinions.size
 
+  expect dish.uncounted_cooks == Person.all.count(person => {
+    model.find(person, :oldest) is not none and model.stars(person, :as_written) is none
+  })
+
   found = dish.findings
   expect found.headline == model.tally(:as_written)
   tried = [Way.sweeter, :with_oil].filter(way => model.tally(way).cooks > 0)
   trials = found.trials.sorted_by(it => it.change.label())
   expect trials.map(it => (it.change, it.tally))
     == tried.map(way => (changes_in(way)[0], model.tally(way)))
+  expect trials.map(it => (it.both_ways, it.is_confirmed))
+    == tried.map(way => (model.both_ways(way), model.is_confirmed(way)))
 
   card = anonymous().send(Server.catalog.list()).items.first_where(it => it.id == model.id)
   expect card?.headline == if model.is_retired { none } else { some(found.headline) }
@@ -185,9 +221,50 @@ fn Model.tally(self, way: Way) -> Tally {
   Tally { cooks: group.size, stars: group.sum(it => Int(it.stars)) }
 }
 
+fn Model.both_ways(self, way: Way) -> BothWays {
+  gaps = Person.all.filter_map(
+    cook => some(Int(try @stars(cook, way)) - (try @stars(cook, :as_written)))
+  )
+  BothWays {
+    more: gaps.count(it => it > 0),
+    same: gaps.count(it => it == 0),
+    fewer: gaps.count(it => it < 0),
+  }
+}
+
+fn Model.helps(self, way: Way) -> Bool {
+  ratings.verdict(@tally(way), @tally(:as_written)) == :helps
+}
+
+fn Model.is_confirmed(self, way: Way) -> Bool {
+  @helps(way) and @both_ways(way).more >= 4 + 2 * @both_ways(way).fewer
+}
+
+// If both changes would do, their order decides, which src/suggestions.tests covers.
+fn Model.fair_suggestions(self, person: Person) -> List<Suggestion> {
+  if not @may_add(person) or @find(person, :oldest) is none { return [] }
+  if @stars(person, :as_written) is none { return [:as_written] }
+  [Way.sweeter, :with_oil]
+    .filter(way => @helps(way) and not @is_confirmed(way) and @stars(person, way) is none)
+    .map(way => Suggestion.change(changes_in(way)[0]))
+}
+
+fn expect_own_shown(client: TestClient, person: Person, model: Model) {
+  dish = client.send(Server.recipes.get(model.id))
+  own = model.opinions.filter(it => it.cook == person).reversed()
+  expect dish.my_reviews.map(it => (it.rating.stars, it.rating.changes))
+    == own.map(it => (it.stars, changes_in(it.way)))
+  expect (dish.review_refusal is none) == model.may_add(person)
+  fair = model.fair_suggestions(person)
+  expect if dish.suggestion is some(next) { fair.has(next) } else { fair.is_empty() }
+}
+
+// Most steps aren't reviews, so a run begins with some of the loaf.
+type Opening = List<Opinion> where it.size <= 12
 type Steps = List<Step> where 12 <= it.size <= 30
 
-test "the server agrees with a plain model of its rules" (steps: Steps) with scenarios {
+test "the server agrees with a plain model of its rules" (opening: Opening, steps: Steps)
+    with scenarios {
   set_time_limit(5m)
   play(() => {
     clients = Person.all.map(person => invited(person.name, person.role).0)
@@ -196,15 +273,19 @@ test "the server agrees with a plain model of its rules" (steps: Steps) with sce
       Model { id: clients[Int(poster)].send(Server.editor.post(content)), poster, content }
     })
 
-    for step in steps {
+    first_steps =
+      opening.map(it => Step { person: it.cook, dish: :loaf, action: :review(it.stars, it.way) })
+    for step in first_steps + steps {
       (client, at) = (clients[Int(step.person)], Int(step.dish))
       accepted = is_accepted(client, step, models[at])
       allowed = models[at].apply(step.person, step.action)
       expect accepted == allowed
       for model in models { expect_shown(model) }
-      reviewed = models.filter(model => model.opinions.any(it => it.cook == step.person))
-      expect client.send(Server.kitchen.mine()).cooked.map(it => it.recipe_id).sorted()
-        == reviewed.map(it => it.id)
+      expect_own_shown(client, step.person, models[at])
+      reviewed = models.flat_map(
+        model => model.opinions.filter(it => it.cook == step.person).map(_ => model.id)
+      )
+      expect client.send(Server.kitchen.mine()).cooked.map(it => it.recipe_id).sorted() == reviewed
     }
   })
 }
