@@ -62,7 +62,13 @@ pub fn are_compatible(changes: [Change]) -> Bool {
 
 // Whether two reviews have the very same changes, in any order. Neither may list one twice.
 pub fn are_same(a: [Change], b: [Change]) -> Bool {
+  claim result == are_same_set(a, b)
+
   a.size == b.size and a.all(change => b.has(change)) and b.all(change => a.has(change))
+}
+
+pub spec fn are_same_set(a: [Change], b: [Change]) -> Bool {
+  a.size == b.size and every change: Change { a.has(change) == b.has(change) }
 }
 
 pub fn fit(changes: [Change], ingredients: [Ingredient]) -> Bool {

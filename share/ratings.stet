@@ -10,6 +10,9 @@ pub data Rating { stars: Stars, changes: List<Change> }
 pub data SignedRating { cook_id: Text, stars: Stars, changes: List<Change> }
 
 pub fn Rating.signed(take self, take cook_id: Text) -> SignedRating {
+  claim result.cook_id == old cook_id and result.stars == (old self).stars
+  claim identical(result.changes, (old self).changes)
+
   Rating { stars, changes } = take self
   SignedRating { cook_id, stars, changes }
 }

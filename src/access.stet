@@ -68,6 +68,22 @@ pub fn reviews_of(db: State, recipe_id: Str) -> List<(ReviewKey, Review)> {
   rows = db.reviews.all().under(recipe_id).to_list()
 
   // The two lists have the same rows, and each is in the order of their keys.
+  prove every row in rows {
+    row.0.0 == recipe_id and identical(db.reviews.row(row.0), some(row.1))
+  }
+
+  prove every row in rows {
+    any entry in db.reviews.entries() { identical(entry, row) }
+  }
+
+  prove every row in rows {
+    any entry in db.saved_reviews(recipe_id) { identical(entry, row) }
+  }
+
+  prove every entry in db.saved_reviews(recipe_id) {
+    any row in rows { identical(entry, row) }
+  }
+
   proof same_members_sorted(rows, db.saved_reviews(recipe_id), (a, b) => a.0 < b.0)
   rows
 }
@@ -77,7 +93,10 @@ pub fn ratings_of(db: State, recipe_id: Str) -> List<SignedRating> {
 
   // The list of recipes reads every review, so this moves each rating where `map` would copy it.
   var found = List<SignedRating>()
-  for (key, saved) in take reviews_of(db, recipe_id) { found.push((take saved.rating).signed(take key.1)) }
+  for (key, saved) in take reviews_of(db, recipe_id) {
+    found.push((take saved.rating).signed(take key.1))
+  }
+
   found
 }
 
@@ -90,7 +109,7 @@ pub fn review_to_edit(db: State, key: ReviewKey) -> Review {
 
 // One cook's reviews of one recipe, with the oldest first.
 pub fn reviews_by(db: State, cook_id: Str, recipe_id: Str) -> List<(ReviewKey, Review)> {
-  db.reviews.all().under((recipe_id, cook_id)).to_list()
+  db.held(recipe_id, cook_id)
 }
 
 pub fn own_reviews(db: State, user: User) -> List<(ReviewKey, Review)> {

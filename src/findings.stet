@@ -109,10 +109,10 @@ spec fn is_both_ways(counts: BothWays, group: [SignedRating], all: [SignedRating
 
 // The stars that this cook gave the recipe as written.
 pub spec fn own_stars(all: [SignedRating], cook_id: Str) -> Stars? {
-  all.last_where(rating => rating.cook_id == cook_id and rating.changes.size == 0)?.stars
+  all.filter(rating => rating.cook_id == cook_id and rating.changes.size == 0).last()?.stars
 }
 
-spec fn made_only(rating: SignedRating, change: Change) -> Bool {
+pub spec fn made_only(rating: SignedRating, change: Change) -> Bool {
   rating.changes.size == 1 and rating.changes[0] == change
 }
 
@@ -146,6 +146,26 @@ pub proof fn several_changes_move_no_trial(
       if added.changes.size > 1 and trial.change == other.change { trial == other }
     }
   }
+
+  if added.changes.size > 1 {
+    changes_never_move_the_headline(earlier, added, later, with_it, without_it)
+    prove every trial in of(with_it).trials {
+      is_fair(trial, without_it, of(with_it).headline)
+    } by {
+      stays_fair(trial, with_it, without_it, of(with_it).headline)
+    }
+  }
+}
+
+// A trial depends on nothing but the reviews with that change alone, and those with none.
+proof fn stays_fair(trial: Trial, a: [SignedRating], b: [SignedRating], headline: Tally) {
+  require is_fair(trial, a, headline)
+  require every cook_id: Text { own_stars(a, cook_id) == own_stars(b, cook_id) }
+  require identical(
+    a.filter(it => made_only(it, trial.change)),
+    b.filter(it => made_only(it, trial.change)),
+  )
+  claim is_fair(trial, b, headline)
 }
 
 pub proof fn first_that_helps_is_best(found: Findings, all: [SignedRating]) {
@@ -216,16 +236,14 @@ fn both_ways(all: [SignedRating]) -> Map<Change, BothWays> {
 
   as_written = as_written_stars(all)
   var found = Map<Change, BothWays>()
-  for rating in all {
+  for at, rating in all {
+    invariant every _, counts in found { counts.more + counts.same + counts.fewer <= at }
+    invariant every made: Change {
+      is_both_ways(found.get(made) else untried, all[..at].filter(it => made_only(it, made)), all)
+    }
+
     if rating.changes is [change] and as_written.get(rating.cook_id) is some(own) {
-      edit counts = found.get_or_insert(change, untried)
-      if rating.stars > own {
-        counts.more += 1
-      } else if rating.stars == own {
-        counts.same += 1
-      } else {
-        counts.fewer += 1
-      }
+      found[change] = comparing(rating.stars, own, found.get(change) else untried)
     }
   }
 
@@ -236,4 +254,12 @@ const nobody = Tally { cooks: 0, stars: 0 }
 
 fn counting(rating: SignedRating, tally: Tally) -> Tally {
   Tally { cooks: tally.cooks + 1, stars: tally.stars + rating.stars }
+}
+
+fn comparing(stars: Stars, own: Stars, counts: BothWays) -> BothWays {
+  BothWays {
+    more: counts.more + Int(stars > own),
+    same: counts.same + Int(stars == own),
+    fewer: counts.fewer + Int(stars < own),
+  }
 }

@@ -58,7 +58,12 @@ export query get(user: User?, db: State, id: Text) -> RecipePage by anyone {
   found = findings.of(all)
   refusal = access.review_refusal(reader_id, saved, is_new: true)
     else access.limit_refusal(db, reader_id, id)
-  suggestion = if refusal is none { suggestions.next(mine.map(it => it.rating), found.trials) } else { none }
+  suggestion = if refusal is none {
+    suggestions.next(mine.map(it => it.rating), found.trials)
+  } else {
+    none
+  }
+
   RecipePage {
     id,
     content: saved.content,

@@ -110,7 +110,8 @@ fn Known.matches(self, other: Known) -> Bool {
 // Whether two reviews made the recipe the same way. `accept` doesn't settle that, since a review
 // from an earlier release may have kept a spelling of its own.
 pub fn are_same_way(first: [Change], second: [Change]) -> Bool {
-  claim if changes.are_same(first, second) { result }
+  claim if changes.are_same_set(first, second) { result }
+  claim if result { first.size == second.size }
 
   if first.size != second.size { return false }
   (a, b) = (first.map(Known.new), second.map(Known.new))

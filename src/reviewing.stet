@@ -185,6 +185,9 @@ fn entry_of(saved: Review) -> Entry {
 }
 
 fn check_way_is_free(db: State, key: ReviewKey, made: [Change]) {
+  claim if succeeds { db.is_way_free(key, made) }
+  claim if made.size == 0 and db.is_way_free(key, made) { succeeds }
+
   is_taken = access.reviews_by(db, key.1, key.0)
     .any(row => row.0 != key and reported_changes.are_same_way(made, row.1.rating.changes))
   if is_taken {

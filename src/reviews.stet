@@ -33,7 +33,9 @@ export query list(db: State, recipe_id: Text, group: Group, page: Int) -> Review
   }
 
   claim succeeds and every item in result.page.items {
-    if group == :one_change { are_own_stars(item.as_written_stars, db, recipe_id, item.shown.cook_id) }
+    if group == :one_change {
+      are_own_stars(item.as_written_stars, db, recipe_id, item.shown.cook_id)
+    }
   }
 
   all = access.reviews_of(db, recipe_id).map(((key, saved)) => shown(db, key, saved))
@@ -43,7 +45,11 @@ export query list(db: State, recipe_id: Text, group: Group, page: Int) -> Review
   Paged { items, number, last } = paging.page_of(in_group, page, page_size)
   listed = items.map(it => ListedReview {
     shown: it,
-    as_written_stars: if group == :one_change { own_stars(db, recipe_id, it.cook_id) } else { none },
+    as_written_stars: if group == :one_change {
+      own_stars(db, recipe_id, it.cook_id)
+    } else {
+      none
+    },
   })
 
   ReviewList { counts: group_sizes(all), page: Paged { items: listed, number, last } }
@@ -61,9 +67,13 @@ fn own_stars(db: State, recipe_id: Str, cook_id: Str) -> Stars? {
 spec fn are_own_stars(stars: Stars?, db: State, recipe_id: Str, cook_id: Str) -> Bool {
   match stars {
     some(given) => any id: Text {
-      db.reviews.row((recipe_id, cook_id, id)) is some(saved) and saved.rating.changes.size == 0 and saved.rating.stars == given
+      db.reviews.row((recipe_id, cook_id, id)) is some(saved)
+        and saved.rating.changes.size == 0
+        and saved.rating.stars == given
     }
-    none => every id: Text { db.reviews.row((recipe_id, cook_id, id))?.rating.changes.size != 0 }
+    none => every id: Text {
+      db.reviews.row((recipe_id, cook_id, id))?.rating.changes.size != 0
+    }
   }
 }
 

@@ -113,6 +113,21 @@ fn counts_removals(before: State, after: State, tx: saved_state.Tx, recipe_id: S
   rise == gone or (tx.role >= Role.admin.rank() and gone < rise <= gone + own_gone)
 }
 
+// One cook's reviews of one recipe.
+pub fn State.held(self, recipe_id: Str, cook_id: Str) -> List<(ReviewKey, Review)> {
+  claim every row in result {
+    row.0.0 == recipe_id and row.0.1 == cook_id and identical(@reviews.row(row.0), some(row.1))
+  }
+
+  claim every key: ReviewKey {
+    if key.0 == recipe_id and key.1 == cook_id and @reviews.row(key) is not none {
+      any row in result { row.0 == key }
+    }
+  }
+
+  @reviews.all().under((recipe_id, cook_id)).to_list()
+}
+
 // How many reviews of this recipe the cook holds.
 pub fn State.count_held(self, recipe_id: Str, cook_id: Str) -> Int {
   @reviews.count_under((recipe_id, cook_id))
@@ -124,9 +139,41 @@ fn State.count_others(self, recipe_id: Str, cook_id: Str) -> Int {
 
 // Whether none of that cook's other reviews of the recipe has just these changes.
 fn State.is_only_one_with(self, key: ReviewKey, made: [changes.Change]) -> Bool {
-  held = @reviews.all().under((key.0, key.1)).to_list()
-  held.all(row => row.0 == key or not changes.are_same(made, row.1.rating.changes))
+  claim result == @is_way_free(key, made)
+
+  @held(key.0, key.1).all(row => row.0 == key or not changes.are_same(made, row.1.rating.changes))
 }
+
+pub spec fn State.is_way_free(self, key: ReviewKey, made: [changes.Change]) -> Bool {
+  every other: ReviewKey {
+    if other.0 == key.0
+        and other.1 == key.1
+        and other.2 != key.2
+        and @reviews.row(other) is some(saved) {
+      not changes.are_same_set(made, saved.rating.changes)
+    }
+  }
+}
+
+// No cook has two reviews of one recipe with the same changes. `invariants` shows that this is true
+// at a start and after every change.
+pub spec fn State.is_valid(self) -> Bool {
+  every key: ReviewKey {
+    if @reviews.row(key) is some(saved) { @is_way_free(key, saved.rating.changes) }
+  }
+}
+
+fn State.has_different_ways(self) -> Bool {
+  claim if result { @is_valid() }
+
+  for (key, saved) in @reviews.all().to_list() {
+    if not @is_only_one_with(key, saved.rating.changes) { return false }
+  }
+
+  true
+}
+
+pub proof fn new_state_is_valid() { claim State {}.is_valid() }
 
 // Whether each part that changed after a review is dated `now`, and every other date has stayed.
 fn has_true_dates(old_recipe: Recipe?, saved: Recipe, is_locked: Bool, now: Moment) -> Bool {
@@ -356,5 +403,10 @@ pub State is saved_state.Stored {
 
     kept_ways = checks.keeps_rule("a cook holds one review for each way", ways_differ)
     proved require kept_ways
+
+    // At a start, a proof can't get from that rule to all of the rows, so this walks them.
+    starts_valid = before.reviews.size() > 0 or after.has_different_ways()
+    checks.guard_rule("no saved review repeats its cook's way", starts_valid)
+    proved require if before.is_valid() and checks.have_passed() { after.is_valid() }
   }
 }

@@ -7,8 +7,16 @@ import ./improvements { ConfirmedBadge }
 import ./wording
 
 // The rating and the lead are in tenths of a star.
-data Line { id: Text, change: Text, cooks: Int, rating: Int?, lead: Int?, verdict: Verdict, is_confirmed: Bool,
-  both_ways: Text }
+data Line {
+  id: Text,
+  change: Text,
+  cooks: Int,
+  rating: Int?,
+  lead: Int?,
+  verdict: Verdict,
+  is_confirmed: Bool,
+  both_ways: Text,
+}
 
 Line is fields.Fields
 
@@ -21,7 +29,11 @@ fn line_for(trial: Trial, headline: Tally) -> Line {
     lead: trial.tally.lead_over(headline),
     verdict: trial.verdict,
     is_confirmed: trial.is_confirmed,
-    both_ways: if trial.both_ways == untried { "Nobody yet" } else { wording.both_ways(trial.both_ways) },
+    both_ways: if trial.both_ways == untried {
+      "Nobody yet"
+    } else {
+      wording.both_ways(trial.both_ways)
+    },
   }
 }
 

@@ -63,13 +63,19 @@ view Improvement(trial: Trial, headline: Tally, children: view()) {
     <div>
       <div class="row name">
         <h3>{trial.change.label()}</h3>
-        if trial.is_confirmed { <ConfirmedBadge/> } else { <span class="badge">"Not confirmed yet"</span> }
+        if trial.is_confirmed {
+          <ConfirmedBadge/>
+        } else {
+          <span class="badge">"Not confirmed yet"</span>
+        }
       </div>
       <p>
         "{wording.average(tenths)} stars from {wording.cooks(trial.tally.cooks)} who changed only this"
       </p>
       if trial.both_ways != untried {
-        <p class="both-ways">"Stars from cooks who tried both ways: {wording.both_ways(trial.both_ways)}"</p>
+        <p class="both-ways">
+          "Stars from cooks who tried both ways: {wording.both_ways(trial.both_ways)}"
+        </p>
       }
     </div>
     children()
