@@ -48,6 +48,17 @@ test "a recipe's ratings are quick to work out, even if each cook made a differe
   expect tasks.isolated(limits: limits, () => findings.of(all).trials.size) == all.size
 }
 
+test "a recipe's ratings are quick to work out, even if each cook made it ten ways" {
+  all = List.filled_by(30_000, at => SignedRating {
+    cook_id: "{at / 10}",
+    stars: 4,
+    changes: if at % 10 == 9 { [] } else { [:other(wording(at))] },
+  })
+
+  found = tasks.isolated(limits: limits, () => findings.of(all))
+  expect found.trials.sum(trial => trial.both_ways.same) == 27_000
+}
+
 // Shares out 24,000 different changes among this many recipes.
 fn crowded(recipe_count: Int, changes_each: Int) -> State {
   var db = State {}
