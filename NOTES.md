@@ -66,6 +66,12 @@ None. The owner's answers to the earlier ones are under "Decided by the owner".
 - A "something else" that spells out a change to one of the ingredients, such as "Doubled the sugar" or "Replaced the butter with oil", is saved as that change.
 - A new change that has only such unseen characters is refused.
 - An edited review keeps its first date.
+- Ways are matched whatever spelling an earlier release saved. So a cook can't repeat such a change in today's spelling, and isn't told to try it.
+- A cook can respell a change only if no other review has it, including their own.
+- A cook with ten reviews is told so, in place of "I made it again". The form for a new review still opens, and refuses when it's posted.
+- The list of a cook's own reviews shows one line of each comment.
+- In the table, a helpful change that isn't confirmed still says "Seems to help", and one that nobody has tried both ways says "Nobody yet".
+- An unsaved edit from before cooks had several reviews isn't put back in its form. Its comment is shown under the form for a new review, to copy.
 - A review or a recipe that's being written or edited is kept on the device, until it's saved, canceled or discarded.
 - An ingredient can't be replaced with itself.
 - A recipe can't list two ingredients with the same name.

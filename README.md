@@ -1,6 +1,6 @@
 # Made It as Written
 
-Recipe reviews that keep the cooks who followed the recipe apart from those who changed it. Editors post recipes. Cooks rate them, and tick what they left out, doubled or replaced. The headline rating comes from those who changed nothing, each single change is compared with it, and an editor can adopt one that helps in a new version of the recipe. Anyone can read it without signing in.
+Recipe reviews that keep the cooks who followed the recipe apart from those who changed it. Editors post recipes. Cooks rate them, once for each way that they made one, and tick what they left out, doubled or replaced. The headline rating comes from those who changed nothing, and each single change is compared with it. Cooks who tried it both ways can confirm a change, and an editor can adopt one that helps in a new version of the recipe. Anyone can read it without signing in.
 
 NOTES.md has the rules, and the questions that SPEC.md leaves open.
 
@@ -13,16 +13,18 @@ Open http://127.0.0.1:8080, sign in as that admin, and post a recipe. Make other
     stet prove
 
 ## What's proved
-Of the figures that the server sends, from the saved reviews to the query's result (src/findings.stet, recipes.stet, catalog.stet and reviews.stet):
-- A recipe's headline rating, on its page and on its card, counts exactly its saved reviews that have no changes. The bars beneath it and the "As written" count agree with it.
-- A change is listed if someone made it alone, and only then, and just once. It counts exactly that recipe's reviews that have that change and no other. A review with several changes moves neither the headline nor any change's rating.
+Of the figures that the server sends, from the saved reviews to the query's result (src/findings.stet, counted_once.stet, recipes.stet, catalog.stet and reviews.stet):
+- A recipe's headline rating, on its page and on its card, counts exactly its saved reviews that have no changes. The bars beneath it and the "As written" count agree with it. "Not counted" is the number of different cooks who have a review, but none as written.
+- A change is listed if someone made it alone, and only then, and just once. It counts exactly that recipe's reviews that have that change and no other. A review with several changes moves neither the headline nor any of a change's figures.
+- A cook counts at most once in the headline, and at most once in each change's rating.
+- A change's more, same and fewer count exactly the cooks who hold both an as-written review and one with that change alone, each against their own stars. It's Confirmed exactly when it seems to help and "more" is at least four plus twice "fewer".
 - Averages are rounded to the nearest tenth. A change "seems to help" exactly when there are 3 cooks or more on each side and its rounded average leads by at least 0.3 stars. Its real lead is then over 0.2, and a real lead of 0.3 is always enough.
-- The changes that seem to help come first, from the best rated down. A card has the best of them, and has none only if none helps.
-- A review that's listed under a recipe is a saved one, with its cook's name, in the right group. A recipe comes with its saved count of removals, and the dates when its title, introduction, servings and method were revised.
+- The confirmed changes come first and then the others that seem to help, each from the best rated down. A card has the best confirmed one, or else the best of the others, and has none only if none helps.
+- A review that's listed under a recipe is a saved one, with its cook's name, in the right group. One with a single change comes with its cook's as-written stars, if they have any. A cook is sent all of their own reviews of the recipe. A recipe comes with its saved count of removals, and the dates when its title, introduction, servings and method were revised.
 
 Of writing a review (src/reviewing.stet and reported_changes.stet):
 - A review that's added or edited is saved with its cook's stars, their comment and just the changes that they reported, and no other review is touched. Each change keeps its kind, its ingredient and its words, apart from their spelling. The exception is a "something else" that spells out another change, which may be saved as that.
-- A cook who made a recipe as written can always add their review, unless they have one already, posted the recipe or changed its ingredients, or it's retired or no longer has the ingredients and method that they saw.
+- A cook who made a recipe as written can always add their review, unless they already have an as-written one or ten in all, posted the recipe or changed its ingredients, or it's retired or no longer has the ingredients and method that they saw.
 - A new review is only saved if the ingredients and method that it's sent with are still the recipe's.
 - Withdrawing or removing a review takes away that one alone.
 
@@ -32,6 +34,7 @@ Of every mutation, including any that's added later (src/state.stet):
 - Only an editor or an admin changes a recipe, or someone else's name. A recipe stays in the name of whoever posted it, and they never review it.
 - Whoever changes the names, amounts or order of a recipe's ingredients is barred from reviewing it, and no review of theirs is saved for it after that. A bar is never lifted, no other edit makes one, and a new recipe or version starts with none.
 - Only its cook writes or alters a review, or changes their saved recipes.
+- A cook never gets an eleventh review of a recipe, or two that are saved with the same changes in any order.
 - Only an admin removes another's review. The recipe's count of removals rises by one for each, and otherwise only if an admin removes their own.
 - What a review leaves out, doubles or replaces is an ingredient of its recipe, and none is changed twice. No recipe lists an ingredient twice, and a retired one takes no new reviews.
 
@@ -40,7 +43,7 @@ Of saved recipes (src/privacy.stet):
 
 ### Where the proofs stop
 - They trust Stet's libraries, such as its store and its sign-in, and say nothing of a call that panics, or of how long one takes.
-- The rules in src/state.stet are about changes, and are also checked on every save. Rows from another release or a backup are only checked for their locks and for whether a review's changes fit, at a start.
+- The rules in src/state.stet are about changes, and are also checked on every save. Rows from another release or a backup are only checked for their locks, for whether a review's changes fit and for a cook's repeated way, at a start.
 - That nobody else changes the name on a cook's reviews isn't proved, but is checked on every save.
 - The claims take the code's word for which spellings are the same (`Change.key`, `recipe.read_alike` and `recipe.tidy`), and for a change's label.
 
@@ -48,10 +51,11 @@ Of saved recipes (src/privacy.stet):
 - That the page shows what the server sends, keeps drafts, and sends what a cook ticks with the ingredients and method that they began from. Nothing about the page is proved.
 - That a cook who is stopped is told which of those changed and can read the method, and that a barred one is told why.
 - Which earlier changes the review form shows, and which it keeps behind "Show N more".
-- Which spellings are the same, and that a cook's change joins an earlier cook's.
-- Which recipes and reviews are in a list or on each of its pages, and in what order, and a cook's own list of their reviews.
+- Which spellings are the same, that a cook's change joins an earlier one, and that a cook can't repeat a way by spelling it differently.
+- Which change a cook is told to try next, and that one who can't add a review is told nothing. src/suggestions.stet proves only that a suggestion suits the reviews that it's given.
+- Which recipes and reviews are in a list or on each of its pages, and in what order, and the list of reviews in My kitchen.
 - That every other valid request is accepted. src/model.tests plays generated steps on the server and on a plain model.
-- What happens with an outdated screen, several people at once, a lost reply or a restart.
+- What happens with an outdated screen, several people at once, a lost reply or a restart, and that data from when a cook had just one review still opens (src/upgrade.tests).
 - That email addresses stay hidden, and that no mutation gives away a cook's saved recipes.
 - That a long search, or a recipe with thousands of different changes, doesn't tie up the server (src/workload.tests).
 - Searching, new versions, photos, accounts and who may give a role.
@@ -63,7 +67,7 @@ Nothing can check that a cook tells the truth, or has only one account.
 - src/ is the server. Start at state.stet, access.stet and findings.stet. The .tests files beside them also drive the page.
 - site/ is the page, which starts in site/src/app.stet.
 
-Ratings are worked out from the reviews at each request. With 500 recipes and 55,000 reviews, the list of recipes took about 15 ms. A review is checked against all of its recipe's earlier changes while other saves wait, which took about 50 ms with 3,000 long ones.
+Ratings are worked out from the reviews at each request. With 500 recipes and 55,000 reviews, the list of recipes took about 30 ms. A review is checked against all of its recipe's earlier changes and its cook's other reviews while other saves wait, which took about 75 ms with 4,000 long changes and ten of the longest reviews.
 
 The page uses Stet's look, data table, pagination, sortable list, uploads, icons, dialog, toasts, tabs, menus and combobox. It leaves out MultiSelect, since a cook should see the earlier changes beside each ingredient without typing. Recipes and reviews are cards and prose, so they aren't data tables, and People is the starter's list.
 
