@@ -27,6 +27,7 @@ test "each route keeps users apart" with scenarios {
     :shared("/_calls/recipes/get"),
     :shared("GET /photos/:id"),
     :shared("/_calls/reviews/list"),
+    :shared_input("POST /_calls/reviewing/sheet", "recipe_id"),
     :shared_input("POST /_calls/reviewing/add", "recipe_id"),
     :shared_input("POST /_calls/kitchen/set_saved", "recipe_id"),
   ])
