@@ -328,7 +328,7 @@ test "a retired recipe leaves the list and takes no new reviews, until it's brou
     tab.click("Banana bread")
     tab.click("Manage")
     tab.click("Bring back recipe")
-    _ = bo.send(adding)
+    bo.send(adding)
     expect bo.send(Server.catalog.list()).items[0].headline.tenths() == 35
   })
 }

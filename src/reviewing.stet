@@ -40,22 +40,15 @@ export query sheet(user: User, db: State, recipe_id: Text, review_id: Text? = no
   }
 }
 
-// Returns the new review's id.
-export mutation add(
-  _: User,
-  edit db: State,
-  edit tx: Tx,
-  recipe_id: Text,
-  written: NewReview,
-) -> Text {
+export mutation add(_: User, edit db: State, edit tx: Tx, recipe_id: Text, written: NewReview) {
   spec cook_id = old tx.user_id
   claim if succeeds {
-    key = (recipe_id, cook_id, result)
-    (old db).reviews.row(key) is none and is_saved(written.entry, db, key)
-  }
-
-  claim if succeeds {
-    db.reviews.differs_only_at(old db.reviews, (recipe_id, cook_id, result))
+    any id: Text {
+      key = (recipe_id, cook_id, id)
+      (old db).reviews.row(key) is none
+        and is_saved(written.entry, db, key)
+        and db.reviews.differs_only_at(old db.reviews, key)
+    }
   }
 
   claim if succeeds {
@@ -93,7 +86,6 @@ export mutation add(
   if db.reviews.has((recipe_id, tx.user_id, id)) { panic("a new id is already in use") }
   check_way_is_free(db, (recipe_id, tx.user_id, id), rating.changes)
   db.put_review(tx, recipe_id, id, Review { rating, comment: entry.comment, written_at: tx.now })
-  id
 }
 
 export mutation update(

@@ -22,7 +22,7 @@ pub fn bread_review(stars: Stars, made: List<Change> = []) -> NewReview {
 pub fn rate(cook: TestClient, id: Str, stars: Stars, made: List<Change>, comment: Text = "") {
   Sheet { ingredients, method, .. } = cook.send(Server.reviewing.sheet(id))
   written = NewReview { ingredients, method, entry: entry(stars, made, comment) }
-  _ = cook.send(Server.reviewing.add(id, written))
+  cook.send(Server.reviewing.add(id, written))
 }
 
 // The newest comes first.

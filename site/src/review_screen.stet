@@ -60,7 +60,7 @@ view AddForm(sheet: Sheet) {
     key={sheet.recipe_id}
     on.input={if @draft.ingredients.is_empty() { begin_from(@first_shown) }}
     on.submit={
-      _ = await Server.reviewing.add(sheet.recipe_id, form) catch error {
+      await Server.reviewing.add(sheet.recipe_id, form) catch error {
         if error.code != "changed_elsewhere" { fail error }
 
         // The cook's next press will count for the latest recipe. That may have changed again since
