@@ -1,7 +1,9 @@
 # Notes
 
 ## Open questions
-None. The owner's answers to the earlier ones are under "Decided by the owner".
+- Should a review with several changes count in the figures above a change's list? The ticket lists every review that has the change, and says that the figures cover the whole list. But such a review is never evidence for one change alone, and a cook counts once. So it's listed and isn't counted, and the page says how many weren't. The figures are then the same as the table's.
+
+The owner's answers to the earlier ones are under "Decided by the owner".
 
 ## Rules that must always hold
 ### Who may do what
@@ -20,6 +22,7 @@ None. The owner's answers to the earlier ones are under "Decided by the owner".
 - A cook counts at most once in a recipe's headline rating, and at most once in each change's rating.
 - A change's more, same and fewer count exactly the cooks who now hold both an as-written review and one with that change alone, each against their own stars. A review with several changes never enters them.
 - A change is Confirmed exactly when, by the reviews that are saved now, it seems to help and its "more" is at least four plus twice its "fewer".
+- The bars above a change's list add up to the number of cooks beside them, and give the average that's shown.
 
 ### Reviews
 - A cook holds at most ten reviews of a recipe, and one for each way that they made it. A way is a set of changes, in any order and any spelling, and as written is one.
@@ -30,6 +33,7 @@ None. The owner's answers to the earlier ones are under "Decided by the owner".
 - Only an admin can remove someone else's review, and the recipe then says how many have been removed.
 - Nobody rates a recipe that they posted, or whose ingredients they changed.
 - What a review left out, doubled or replaced is one of that recipe's ingredients, and no ingredient is changed twice in one review.
+- A change's list has only that recipe's saved reviews that have that change, and none of them twice.
 
 ### Recipes
 - Once someone has reviewed a recipe, nobody can alter its ingredients, their amounts or their order, and nobody can delete it.
@@ -43,7 +47,9 @@ None. The owner's answers to the earlier ones are under "Decided by the owner".
 - The tabs count reviews. "Not counted" counts the cooks who have reviewed the recipe but hold no as-written review.
 - Under "One change", a review also shows its cook's as-written stars, if they have any.
 - An eleventh review is refused, and so is posting or editing into a way that another of the cook's reviews has. The form says why, and keeps what was entered.
-- A recipe's page shows a cook their own reviews, newest first, and My kitchen lists each one. Each has its own draft.
+- Anyone can choose a change beneath the headline, in the table or on a review, even on a retired recipe. That lists the reviews that have it, newest first and ten to a page, each as it looks under its tab. An admin can remove one from there.
+- Above that list are the change's name, its average, its number of cooks and its bars, which are the same on every page. If no review has the change, the list says so and has no average. It has an address of its own, and a way back to all the reviews.
+- A recipe's page shows a cook their own reviews, newest first, below the ingredients and the method, and My kitchen lists each one. Each has its own draft.
 - A cook who has reviewed a recipe and may add a review gets at most one suggestion. It's to make it as written if they hold no such review, and otherwise the first unconfirmed change that seems to help and that they haven't made alone. The form still starts blank.
 - The ingredients stay locked even if every review is withdrawn.
 - A reviewed recipe's title, introduction, servings and method may be edited. Beside the headline rating, the page names each that was, with the date of its latest edit, even if that put the old words back. Course, minutes and photo are never dated.
@@ -69,6 +75,9 @@ None. The owner's answers to the earlier ones are under "Decided by the owner".
 - Ways are matched whatever spelling an earlier release saved. So a cook can't repeat such a change in today's spelling, and isn't told to try it.
 - A cook can respell a change only if no other review has it, including their own.
 - A cook with ten reviews is told so, in place of "I made it again". The form for a new review still opens, and refuses when it's posted.
+- A change that's only been made along with others has a list, but no average.
+- The table of changes is repeated under a change's list, to choose another from. The change in a cook's suggestion can be chosen too, but not one in My kitchen or a tip beside an ingredient.
+- A change's address still works after the change is respelled. A spelling that has its own row has its own list.
 - The list of a cook's own reviews shows one line of each comment.
 - In the table, a helpful change that isn't confirmed still says "Seems to help", and one that nobody has tried both ways says "Nobody yet".
 - An unsaved edit from before cooks had several reviews isn't put back in its form. Its comment is shown under the form for a new review, to copy.
