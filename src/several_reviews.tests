@@ -231,3 +231,22 @@ test "each review has its own draft, and a new method only stops the new one"
     expect reviews_by(ann, id) == [entry(4, comment: "New"), edited]
   })
 }
+
+test "on a phone, the recipe comes before a cook's own reviews" with scenarios, test_tabs {
+  play(() => {
+    (id, ann, bo) = (posted(banana_bread()), joined("ann"), joined("bo"))
+    rate_with_spices(ann, id, 10)
+    rate(bo, id, 4, [])
+    tab = ann.open_tab("/recipes/{id}")
+    tab.resize(390, 800)
+    expect tab.count(css(".own li")) == 10
+    tops = ["Ingredients", "Method", "Your reviews", "One change at a time"].map(title => {
+      tab.bounding_box(css("h2", text: title)).y
+    })
+
+    expect tops == tops.sorted()
+    other_tab = bo.open_tab("/recipes/{id}")
+    other_tab.resize(390, 800)
+    expect other_tab.texts(css(".scoreboard .prompt a")) == ["I made it again"]
+  })
+}

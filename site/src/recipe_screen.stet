@@ -36,11 +36,11 @@ view RecipeScreen(
     <ReviewPrompt dish={@dish}/>
   </div>
   <Improvements dish={@dish}/>
-  if not @dish.my_reviews.is_empty() { <OwnReviews dish={@dish}/> }
   <div class="recipe-text">
     <IngredientList dish={@dish}/>
     <MethodSteps dish={@dish}/>
   </div>
+  if not @dish.my_reviews.is_empty() { <OwnReviews dish={@dish}/> }
   if not @dish.findings.trials.is_empty() { <Comparison found={@dish.findings}/> }
   <Reviews dish={@dish} list={@listed} group={edit @group} page={edit @page}/>
 }
