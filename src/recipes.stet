@@ -1,16 +1,16 @@
 // One recipe and what its reviews show, as anyone may read them.
 import server/backend { User }
-import ../share/ratings { SignedRating, Tally }
+import ../share/ratings { SignedRating }
 import ../share/recipe { Content }
 import ./access
 import ./account
 import ./findings { Findings }
 import ./reviews { ShownReview }
+import ./spread { StarCount }
 import ./state { Recipe, State }
 import ./suggestions { Suggestion }
 
 pub data RecipeLink { key id: Text, title: Text }
-pub data StarCount { key stars: Int, cooks: Int }
 
 // `spread` breaks down the headline rating, from five stars to one.
 pub data RecipePage {
@@ -82,7 +82,7 @@ export query get(user: User?, db: State, id: Text) -> RecipePage by anyone {
     may_edit: user is some(reader) and access.is_editor(reader),
     may_moderate: user is some(reader) and access.is_admin(reader),
     findings: found,
-    spread: spread_of(all),
+    spread: spread.of(all, []),
     review_count: all.size,
     uncounted_cooks: uncounted_cooks(all).size,
     removed_reviews: saved.removed_reviews,
@@ -97,8 +97,8 @@ spec fn shows_ratings(page: RecipePage, all: [SignedRating]) -> Bool {
   findings.is_headline(found.headline, all)
     and findings.are_trials(found.trials, all, found.headline)
     and findings.are_in_order(found.trials)
-    and is_spread(page.spread, all)
-    and adds_up_to(page.spread, found.headline)
+    and spread.is_spread(page.spread, all, [])
+    and spread.adds_up_to(page.spread, found.headline)
     and page.review_count == all.size
     and any cook_ids: Set<Text> {
       are_uncounted(cook_ids, all) and page.uncounted_cooks == cook_ids.size
@@ -128,21 +128,6 @@ spec fn shows_recipe(page: RecipePage, saved: Recipe) -> Bool {
     and page.method_revised_at == saved.method_revised_at
 }
 
-spec fn is_spread(spread: [StarCount], all: [SignedRating]) -> Bool {
-  spread.size == 5 and every at in 0..5 {
-    spread[at].stars == 5 - at and spread[at].cooks == gave(all, 5 - at)
-  }
-}
-
-spec fn gave(all: [SignedRating], stars: Int) -> Int {
-  all.count(rating => rating.changes.size == 0 and rating.stars == stars)
-}
-
-spec fn adds_up_to(spread: [StarCount], headline: Tally) -> Bool {
-  spread.sum(bar => bar.cooks) == headline.cooks
-    and spread.sum(bar => bar.stars * bar.cooks) == headline.stars
-}
-
 spec fn are_uncounted(cook_ids: Set<Text>, all: [SignedRating]) -> Bool {
   every id: Text {
     has_reviewed = any rating in all { rating.cook_id == id }
@@ -165,26 +150,4 @@ fn uncounted_cooks(all: [SignedRating]) -> Set<Text> {
 
 fn link_to(row: (Text, Recipe)) -> RecipeLink {
   RecipeLink { id: row.0, title: row.1.content.title }
-}
-
-fn spread_of(all: [SignedRating]) -> List<StarCount> {
-  claim is_spread(result, all)
-  claim every headline: Tally {
-    if findings.is_headline(headline, all) { adds_up_to(result, headline) }
-  }
-
-  proof bars_cover_the_headline(all)
-  [5, 4, 3, 2, 1].map(stars => StarCount {
-    stars,
-    cooks: all.count(rating => rating.changes.is_empty() and rating.stars == stars),
-  })
-}
-
-proof fn bars_cover_the_headline(all: [SignedRating]) {
-  spec as_written = all.filter(rating => rating.changes.size == 0)
-  claim as_written.size == gave(all, 5) + gave(all, 4) + gave(all, 3) + gave(all, 2) + gave(all, 1)
-  claim as_written.sum(rating => rating.stars)
-    == 5 * gave(all, 5) + 4 * gave(all, 4) + 3 * gave(all, 3) + 2 * gave(all, 2) + gave(all, 1)
-
-  if all.size > 0 { bars_cover_the_headline(all[..all.size - 1]) }
 }

@@ -1,5 +1,6 @@
 // The rating from the cooks who changed nothing.
 import ../../src/recipes { RecipePage }
+import ../../src/spread { StarCount }
 import ./stars { StarRow }
 import ./wording
 
@@ -23,16 +24,20 @@ pub view Headline(dish: RecipePage) {
     </div>
   </div>
   if tally.cooks > 0 {
-    <ul class="spread" aria-label="Ratings from cooks who changed nothing">
-      for count in dish.spread {
-        <li>
-          <span>"{count.stars} ★"</span>
-          <div class="track"><div style.width="{100 * count.cooks / tally.cooks}%"></div></div>
-          <span class="count">{count.cooks.with_commas()}</span>
-        </li>
-      }
-    </ul>
+    <Bars spread={dish.spread} cooks={tally.cooks} label="Ratings from cooks who changed nothing"/>
   }
+}
+
+view Bars(spread: List<StarCount>, cooks: Int, label: Str) {
+  <ul class="spread" aria-label={label}>
+    for count in spread {
+      <li>
+        <span>"{count.stars} ★"</span>
+        <div class="track"><div style.width="{100 * count.cooks / cooks}%"></div></div>
+        <span class="count">{count.cooks.with_commas()}</span>
+      </li>
+    }
+  </ul>
 }
 
 // The parts that may no longer be what the cooks rated.
