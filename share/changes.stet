@@ -33,6 +33,19 @@ pub fn Change.label(self) -> Text {
 // Tells changes apart in a link or a table. Their labels don't, since a name can have "with" in it.
 pub fn Change.id(self) -> Text { "{@ingredient()?.size else 0}:{@label()}" }
 
+// Reads an id back, so that a link still names its change when no review has it.
+pub fn Change.from_id(id: Str) -> Change? {
+  (digits, some(label)) = id.cut(':') else return none
+  size = try digits.parse_digits(10)
+  if size == 0 { return :other(try Wording.of(label)) }
+  if label.strip_prefix("Left out the ") is some(name) { return :left_out(try Food.of(name)) }
+  if label.strip_prefix("Doubled the ") is some(name) { return :doubled(try Food.of(name)) }
+  rest = try label.strip_prefix("Replaced the ")
+  name = rest.first_bytes(try Size.of(size))
+  substitute = try rest.strip_prefix("{name} with ")
+  replacing(try Food.of(name), try Wording.of(substitute))
+}
+
 // What's left of a change once its spelling is set aside.
 pub type Key = left_out(Text) | doubled(Text) | replaced(Text, Text) | other(Text)
 

@@ -5,6 +5,30 @@ test "a change reads as a cook would say it" {
   expect Change.other("Added chili").label() == "Added chili"
 }
 
+test "any change is read back from its id" (change: Change) {
+  expect Change.from_id(change.id()) == change
+}
+
+test "changes that read alike are read back apart" {
+  alike: List<Change> = [
+    replacing("rice", "beans with chili"),
+    replacing("rice with beans", "chili"),
+    replacing("crème: 30% with rice", " with "),
+    :other("Replaced the rice with beans with chili"),
+    :doubled("rice"),
+    :other("Doubled the rice"),
+    :other("4:Doubled the rice"),
+  ]
+
+  for change in alike { expect Change.from_id(change.id()) == change }
+}
+
+test "an id that's cut short or made up names no change" {
+  id = each("", "0:", "Iced", "x:Iced", "4:Iced", "4:Doubled the ", "4:Replaced the rice with")
+  expect Change.from_id(id) == none
+  expect Change.from_id("{each("1", "99", "9".repeat(30))}:Replaced the épice with salt") == none
+}
+
 test "capitals and spacing don't make a different change" {
   oil = replacing("butter", "olive oil")
   expect oil.is_same_as(replacing("butter", each("Olive Oil", " olive  oil ", "olive\u{a0}oil")))

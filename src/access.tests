@@ -3,6 +3,7 @@ import server/access_test { Customer }
 import server/request_search
 import server/scenarios { Reply, TestClient, anonymous, checkpoint }
 import server/two_worlds
+import ../share/changes { Change }
 import ../share/recipe { Content, Course }
 import ./account { joined, mailed_code, signed_in }
 import ./examples { banana_bread, lentil_soup }
@@ -27,6 +28,7 @@ test "each route keeps users apart" with scenarios {
     :shared("/_calls/recipes/get"),
     :shared("GET /photos/:id"),
     :shared("/_calls/reviews/list"),
+    :shared("/_calls/reviews/with_change"),
     :shared_input("POST /_calls/reviewing/sheet", "recipe_id"),
     :shared_input("POST /_calls/reviewing/add", "recipe_id"),
     :shared_input("POST /_calls/kitchen/set_saved", "recipe_id"),
@@ -83,6 +85,7 @@ fn write_as_ann(admin: TestClient, mailbox: Str, id: Str) -> Reply {
   anonymous().send(Server.reset.set_password(mailed_code(mailbox, since), "a-password"))
   ann = signed_in(mailbox)
   rate(ann, id, 5, [])
+  rate(ann, id, 5, [:doubled("sugar")])
   ann.post_call(Server.editor.post_version(id, lentil_soup()))
 }
 
@@ -106,8 +109,10 @@ fn look_around(outsider: TestClient, id: Str) {
   _ = outsider.send(
     Server.reviewing.update(id, newest_id(outsider, id), Edit.of(entry(4), entry(5)))
   )
+  rate(outsider, id, 4, [:doubled("sugar")])
   for client in [copy outsider, anonymous()] {
     _ = client.send(Server.reviews.list(id, :as_written, 1))
+    _ = client.send(Server.reviews.with_change(id, Change.doubled("sugar").id(), 1))
     _ = client.post_call(Server.photos.set(id, one_pixel()))
   }
 }
@@ -160,6 +165,7 @@ fn use_everything(name: Str, cook: TestClient, other_cook: TestClient, admin: Te
   cards = cook.send(Server.catalog.list()).items
   rate(cook, cards[0].id, 4, [:doubled("sugar")], comment: "Cooked by {name}")
   _ = review_by(cook, cards[0].id)
+  _ = cook.send(Server.reviews.with_change(cards[0].id, Change.doubled("sugar").id(), 1))
   review_by_mistake(cook, cards[1].id)
   rate(cook, cards[1].id, 3, [])
   rate(other_cook, cards[0].id, 4, [])

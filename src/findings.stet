@@ -250,7 +250,7 @@ fn both_ways(all: [SignedRating]) -> Map<Change, BothWays> {
   found
 }
 
-const nobody = Tally { cooks: 0, stars: 0 }
+pub const nobody = Tally { cooks: 0, stars: 0 }
 
 fn counting(rating: SignedRating, tally: Tally) -> Tally {
   Tally { cooks: tally.cooks + 1, stars: tally.stars + rating.stars }

@@ -214,6 +214,27 @@ fn expect_shown(model: Model) {
 
   card = anonymous().send(Server.catalog.list()).items.first_where(it => it.id == model.id)
   expect card?.headline == if model.is_retired { none } else { some(found.headline) }
+  for way in [Way.sweeter, :with_oil] { expect_listed(model, way) }
+}
+
+// A change's list has every review with that change, and its figures are of those with no other.
+// With three cooks who may review, it never needs a second page.
+fn expect_listed(model: Model, way: Way) {
+  change = changes_in(way)[0]
+  list = anonymous().send(Server.reviews.with_change(model.id, change.id(), 1))
+  shown = list.page.items.map(
+    it => (it.shown.cook, it.shown.rating.stars, it.shown.rating.changes, it.as_written_stars)
+  )
+  expected = model.opinions.reversed().filter(it => it.way == way or it.way == :both).map(it => {
+    own = if it.way == way { model.stars(it.cook, :as_written) } else { none }
+    (Text(it.cook.name), it.stars, changes_in(it.way), own)
+  })
+
+  expect shown == expected
+  expect list.change == change and list.tally == model.tally(way)
+  expect list.uncounted_reviews == model.tally(:both).cooks
+  expect list.spread.map(it => it.cooks)
+    == [5, 4, 3, 2, 1].map(stars => model.opinions.count(it => it.way == way and it.stars == stars))
 }
 
 fn Model.tally(self, way: Way) -> Tally {

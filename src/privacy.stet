@@ -81,6 +81,18 @@ pub fn reviews_hide_box(
   is_hidden(edit db, swap, asked => reviews.list(asked, id, group, page))
 }
 
+pub fn change_list_hides_box(
+  edit db: State,
+  swap: Swap,
+  id: Text,
+  change_id: Text,
+  page: Int,
+) -> ProofOnly<Bool> fails nothing {
+  claim result
+
+  is_hidden(edit db, swap, asked => reviews.with_change(asked, id, change_id, page))
+}
+
 pub fn sheet_hides_box(
   edit db: State,
   swap: Swap,

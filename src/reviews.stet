@@ -1,9 +1,13 @@
-// Reading a recipe's reviews, in groups that follow how they're counted.
+// Reading a recipe's reviews, in groups that follow how they're counted, or by one of their
+// changes.
+import calls
+import ../share/changes { Change }
 import ../share/ratings { Group, Rating, SignedRating, Stars, Tally }
 import ./access
 import ./account
 import ./findings
 import ./paging { Paged }
+import ./spread { StarCount }
 import ./state { Review, ReviewKey, State }
 
 // The id only tells a review from its cook's others of that recipe.
@@ -23,6 +27,16 @@ pub data ListedReview { shown: ShownReview, as_written_stars: Stars? }
 // `counts` has the size of each group, in the order of `Group.all`.
 pub data ReviewList { counts: List<Int>, page: Paged<ListedReview> }
 
+// The reviews that have a change. One that has others too is no evidence for this one, so it's
+// listed, but left out of `tally` and `spread`. All of the figures cover every page.
+pub data ChangeList {
+  change: Change,
+  tally: Tally,
+  spread: List<StarCount>,
+  uncounted_reviews: Int,
+  page: Paged<ListedReview>,
+}
+
 const page_size = 10
 
 // Gives the newest first.
@@ -41,18 +55,63 @@ export query list(db: State, recipe_id: Text, group: Group, page: Int) -> Review
   all = access.reviews_of(db, recipe_id).map(((key, saved)) => shown(db, key, saved))
   prove every item in all { is_saved(item, db, recipe_id) }
   prove all.map(it => it.rating.signed(it.cook_id)) == db.saved_ratings(recipe_id)
-  in_group = all.filter(it => it.rating.group() == group).sorted_by(it => it.written_at).reversed()
-  Paged { items, number, last } = paging.page_of(in_group, page, page_size)
+  in_group = newest_first(all.filter(it => it.rating.group() == group))
+  ReviewList { counts: group_sizes(all), page: page_of(db, recipe_id, in_group, page) }
+}
+
+// `change_id` is from `Change.id`. Gives the newest first.
+export query with_change(
+  db: State,
+  recipe_id: Text,
+  change_id: Text,
+  page: Int,
+) -> ChangeList by anyone {
+  asked = Change.from_id(change_id) else fail calls.not_found("That link doesn't name a change.")
+  all = access.ratings_of(db, recipe_id)
+  change = saved_spelling(asked, all)
+  trial = findings.of(all).trials.first_where(it => it.change == change)
+  ChangeList {
+    change,
+    tally: trial?.tally else findings.nobody,
+    spread: spread.of(all, [change]),
+    uncounted_reviews: all.count(it => it.changes.size > 1 and it.changes.has(change)),
+    page: page_of(db, recipe_id, all_with(db, recipe_id, change), page),
+  }
+}
+
+// A change may have been respelled since its link was shared. The exact spelling comes first, since
+// an earlier release may have saved two, and each has its own row in the table.
+fn saved_spelling(asked: Change, all: [SignedRating]) -> Change {
+  if all.any(rating => rating.changes.has(asked)) { return asked }
+  key = asked.key()
+  for rating in all {
+    if rating.changes.first_where(it => it.key() == key) is some(same) { return same }
+  }
+
+  asked
+}
+
+fn all_with(db: State, recipe_id: Str, change: Change) -> List<ShownReview> {
+  rows = access.reviews_of(db, recipe_id).filter(row => row.1.rating.changes.has(change))
+  newest_first(rows.map(((key, saved)) => shown(db, key, saved)))
+}
+
+fn newest_first(items: [ShownReview]) -> List<ShownReview> {
+  items.sorted_by(it => it.written_at).reversed()
+}
+
+fn page_of(db: State, recipe_id: Str, all: [ShownReview], page: Int) -> Paged<ListedReview> {
+  Paged { items, number, last } = paging.page_of(all, page, page_size)
   listed = items.map(it => ListedReview {
     shown: it,
-    as_written_stars: if group == :one_change {
+    as_written_stars: if it.rating.group() == :one_change {
       own_stars(db, recipe_id, it.cook_id)
     } else {
       none
     },
   })
 
-  ReviewList { counts: group_sizes(all), page: Paged { items: listed, number, last } }
+  Paged { items: listed, number, last }
 }
 
 fn own_stars(db: State, recipe_id: Str, cook_id: Str) -> Stars? {

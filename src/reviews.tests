@@ -1,5 +1,6 @@
 import test_tabs { css, open_tab }
 import server/scenarios
+import ../share/changes { replacing }
 import ./account { joined }
 import ./editor { posted }
 import ./examples { banana_bread }
@@ -32,4 +33,25 @@ test "the oldest of eleven reviews is on the second page" with scenarios, test_t
 
     expect open_tab("/recipes/{id}?page=2").texts(css(".comment")) == ["Loaf 1"]
   })
+}
+
+test "a link finds a respelled change, and a spelling with its own row has its own list" {
+  var db = State {}
+  for cook, oil in ["olive oil", "Olive Oil"] {
+    rating = Rating { stars: 4, changes: [replacing("butter", oil)] }
+    db.reviews.insert(("loaf", "{cook}", "0"), Review {
+      rating,
+      comment: "",
+      written_at: Moment.epoch(),
+    })
+  }
+
+  (asked, saved, cook_id) = each(
+    ("olive oil", "olive oil", "0"),
+    ("Olive Oil", "Olive Oil", "1"),
+    ("OLIVE  oil", "olive oil", "0"),
+  )
+  found = with_change(db, "loaf", replacing("butter", asked).id(), 1)
+  expect found.change == replacing("butter", saved) and found.tally == Tally { cooks: 1, stars: 4 }
+  expect found.page.items.map(it => it.shown.cook_id) == [cook_id]
 }
