@@ -30,6 +30,18 @@ main form, main .alert { max-width: none }
 .facts { display: flex; flex-wrap: wrap; gap: .4rem 1.25rem; margin: 0; padding: 0 }
 .facts li { display: flex; align-items: center; gap: .4rem; margin: 0; color: var(--muted-foreground) }
 
+.scoreboard {
+  display: flex;
+  flex-wrap: wrap;
+  align-items: center;
+  justify-content: space-between;
+  gap: 1.25rem 3rem;
+  padding: clamp(1rem, 3vw, 1.75rem);
+  border: 1px solid var(--border);
+  border-radius: 1rem;
+  background: var(--paper);
+}
+
 /* Signing in */
 .sign-in-dialog { width: 24rem; padding: 0; border: 0 }
 .sign-in { width: 100%; max-width: 24rem; margin-inline: auto }

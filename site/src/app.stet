@@ -5,6 +5,7 @@ import site
 import ./layout { NarrowPage }
 import ./account_screen
 import ./catalog_screen
+import ./change_screen
 import ./edit_screen
 import ./kitchen_screen
 import ./people_screen

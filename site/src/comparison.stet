@@ -3,6 +3,7 @@ import fields
 import extra/data_table
 import ../../share/ratings { Tally, Verdict, min_cooks, min_lead, untried }
 import ../../src/findings { Findings, Trial }
+import ./change_link { ChangeLink }
 import ./improvements { ConfirmedBadge }
 import ./wording
 
@@ -37,7 +38,7 @@ fn line_for(trial: Trial, headline: Tally) -> Line {
   }
 }
 
-pub view Comparison(found: Findings) {
+pub view Comparison(recipe_id: Text, found: Findings) {
   live columns = [
     data_table.column("change", "Change"),
     data_table.column("cooks", "Cooks", numeric: true),
@@ -59,6 +60,7 @@ pub view Comparison(found: Findings) {
     <data_table.Table table={@table} label="Single changes">
       view cell(line, field) {
         match field {
+          "change" => <ChangeLink recipe_id={recipe_id} change_id={line.id}>{line.change}</ChangeLink>
           "rating" => if line.rating is some(tenths) { {wording.average(tenths)} }
           "lead" => <LeadBar line={line}/>
           "verdict" => <VerdictBadge line={line}/>

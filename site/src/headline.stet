@@ -1,5 +1,6 @@
-// The rating from the cooks who changed nothing.
+// The rating from the cooks who changed nothing, and one like it for a single change.
 import ../../src/recipes { RecipePage }
+import ../../src/reviews { ChangeList }
 import ../../src/spread { StarCount }
 import ./stars { StarRow }
 import ./wording
@@ -25,6 +26,31 @@ pub view Headline(dish: RecipePage) {
   </div>
   if tally.cooks > 0 {
     <Bars spread={dish.spread} cooks={tally.cooks} label="Ratings from cooks who changed nothing"/>
+  }
+}
+
+pub view ChangeRating(list: ChangeList) {
+  tally = list.tally
+  left_out = list.uncounted_reviews
+
+  <div class="headline">
+    if tally.tenths() is some(tenths) { <strong class="average">{wording.average(tenths)}</strong> }
+    <div>
+      if tally.tenths() is some(tenths) {
+        <div class="large"><StarRow tenths={tenths}/></div>
+        <p>"From {wording.cooks(tally.cooks)} who changed only this"</p>
+      } else {
+        <p class="unrated">"Nobody has rated this change on its own yet"</p>
+      }
+      if left_out > 0 {
+        <p class="muted">
+          "Not counted: {left_out.with_noun("review", "reviews")} with other changes too"
+        </p>
+      }
+    </div>
+  </div>
+  if tally.cooks > 0 {
+    <Bars spread={list.spread} cooks={tally.cooks} label="Ratings from cooks who changed only this"/>
   }
 }
 

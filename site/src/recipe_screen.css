@@ -9,19 +9,7 @@ h1 { font-size: clamp(2rem, 5vw, 2.9rem); line-height: 1.1 }
   gap: 1.25rem 3rem;
 }
 
-.scoreboard {
-  display: flex;
-  flex-wrap: wrap;
-  align-items: center;
-  justify-content: space-between;
-  gap: 1.25rem 3rem;
-  padding: clamp(1rem, 3vw, 1.75rem);
-  border: 1px solid var(--border);
-  margin-block: 1.5rem 2rem;
-  border-radius: 1rem;
-  background: var(--paper);
-}
-
+.scoreboard { margin-block: 1.5rem 2rem }
 .prompt { display: grid; flex: 0 1 15rem; gap: .4rem; text-align: center }
 
 .recipe-text {

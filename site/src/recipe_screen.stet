@@ -41,7 +41,7 @@ view RecipeScreen(
     <MethodSteps dish={@dish}/>
   </div>
   if not @dish.my_reviews.is_empty() { <OwnReviews dish={@dish}/> }
-  if not @dish.findings.trials.is_empty() { <Comparison found={@dish.findings}/> }
+  if not @dish.findings.trials.is_empty() { <Comparison recipe_id={id} found={@dish.findings}/> }
   <Reviews dish={@dish} list={@listed} group={edit @group} page={edit @page}/>
 }
 

@@ -8,6 +8,7 @@ import widgets/relative_time { RelativeTime }
 import widgets/tabs
 import ../../share/ratings { Group, Rating }
 import ../../src/moderation
+import ../../src/paging { Paged }
 import ../../src/recipes { RecipePage }
 import ../../src/reviews { ListedReview, ReviewList, ShownReview }
 import ./stars { StarRow }
@@ -16,11 +17,7 @@ import ./wording
 pub view Reviews(dish: RecipePage, list: ReviewList, edit group: Group, edit page: Int) {
   <section id="reviews">
     <h2>"Reviews"</h2>
-    if dish.removed_reviews > 0 {
-      <p class="muted">
-        "An admin has removed {dish.removed_reviews.with_noun("review", "reviews")} of this recipe."
-      </p>
-    }
+    <Removals dish={dish}/>
     <tabs.Tabs
       id="groups"
       aria-label="Kinds of review"
@@ -36,18 +33,30 @@ pub view Reviews(dish: RecipePage, list: ReviewList, edit group: Group, edit pag
     <tabs.Panel id="groups">
       <p class="muted">{how_counted(@group)}</p>
       if list.page.items.is_empty() { <p class="empty">"There are no such reviews yet."</p> }
-      <ul class="reviews">
-        for item in list.page.items key (item.shown.cook_id, item.shown.id) {
-          <ReviewItem item={item}>
-            if dish.may_moderate { <RemoveButton recipe_id={dish.id} shown={item.shown}/> }
-          </ReviewItem>
-        }
-      </ul>
-      if list.page.last > 1 {
-        <Pagination page={list.page.number} page_count={list.page.last} on.change={@page = value}/>
-      }
+      <ReviewPage dish={dish} listed={list.page} page={edit @page}/>
     </tabs.Panel>
   </section>
+}
+
+pub view Removals(dish: RecipePage) {
+  if dish.removed_reviews > 0 {
+    <p class="muted">
+      "An admin has removed {dish.removed_reviews.with_noun("review", "reviews")} of this recipe."
+    </p>
+  }
+}
+
+pub view ReviewPage(dish: RecipePage, listed: Paged<ListedReview>, edit page: Int) {
+  <ul class="reviews">
+    for item in listed.items key (item.shown.cook_id, item.shown.id) {
+      <ReviewItem item={item}>
+        if dish.may_moderate { <RemoveButton recipe_id={dish.id} shown={item.shown}/> }
+      </ReviewItem>
+    }
+  </ul>
+  if listed.last > 1 {
+    <Pagination page={listed.number} page_count={listed.last} on.change={@page = value}/>
+  }
 }
 
 table title_of(group: Group) -> Str {

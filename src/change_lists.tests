@@ -1,0 +1,172 @@
+// Reading the reviews behind a change.
+import calls { Edit, Seen }
+import test_tabs { BrowserTab, css, open_tab }
+import server/scenarios
+import ../share/changes { Change, replacing }
+import ./account { joined, signed_in }
+import ./editor { posted }
+import ./examples { banana_bread }
+import ./main { play }
+import ./reviewing { entry, newest_id, rate }
+
+const cinnamon: List<Change> = [:doubled("cinnamon")]
+const no_sugar: List<Change> = [:left_out("sugar")]
+
+// Posts a recipe that five cooks have reviewed, and returns its id.
+fn cooked_by_five() -> Text {
+  (id, ann) = (posted(banana_bread()), joined("ann"))
+  rate(ann, id, 3, [])
+  rate(ann, id, 5, cinnamon, comment: "Warmer.")
+  rate(joined("bo"), id, 4, [])
+  rate(joined("cy"), id, 4, cinnamon)
+  rate(joined("di"), id, 4, cinnamon)
+  rate(joined("ed"), id, 2, no_sugar)
+  id
+}
+
+fn choose_in_table(tab: BrowserTab, label: Str) { tab.click(css("#comparison a", text: label)) }
+
+fn cooks(tab: BrowserTab) -> List<Text> { tab.texts(css(".reviews strong")) }
+
+// All that's said above a list, with the bars last.
+fn summary(tab: BrowserTab) -> Text {
+  tab.texts(css("h1, .headline .average, .headline p, .spread .count, main > .empty")).join(" | ")
+}
+
+const cinnamon_summary =
+  "Doubled the cinnamon | 4.3 | From 3 cooks who changed only this | 1 | 2 | 0 | 0 | 0"
+
+test "a visitor chooses a change in the table, reads its reviews and goes back to the rest"
+    with scenarios, test_tabs {
+  play(() => {
+    tab = open_tab("/recipes/{cooked_by_five()}")
+    choose_in_table(tab, "Doubled the cinnamon")
+    expect cooks(tab) == ["di", "cy", "ann"] and summary(tab) == cinnamon_summary
+    expect tab.attribute(css(".spread li:nth-child(2) .track div"), "style")?.contains("66%")
+      == true
+    expect tab.texts(css(".reviews li:last-child :is(.as-written, .comment)"))
+      == ["Gave it 3 stars as written", "Warmer."]
+    expect tab.count(css(".as-written")) == 1 and tab.count(css(".reviews button")) == 0
+    tab.click("All reviews")
+    expect tab.texts(css("[role=tab]")) == ["As written (2)", "One change (4)", "Several (0)"]
+  })
+}
+
+test "a list's figures cover all of its pages, and another list starts on its first"
+    with scenarios, test_tabs {
+  play(() => {
+    id = posted(banana_bread())
+    for number in 1..=12 {
+      (cook, oil) = (joined("cook{number}"), if number == 12 { "Olive Oil" } else { "olive oil" })
+      rate(cook, id, if number <= 2 { 1 } else { 5 }, [replacing("butter", oil)])
+      rate(cook, id, 3, cinnamon)
+    }
+
+    rate(joined("cook13"), posted(banana_bread()), 3, [replacing("butter", "olive oil")])
+    tab = open_tab("/recipes/{id}?group=one_change&page=2")
+    choose_in_table(tab, "Replaced the butter with olive oil")
+    first_page = List.filled_by(10, at => "cook{12 - at}")
+    whole = "Replaced the butter with olive oil | 4.3 | From 12 cooks who changed only this | 10 | 0 | 0 | 0 | 2"
+    expect cooks(tab) == first_page and summary(tab) == whole
+    expect tab.count(css(".reviews [aria-label='5.0 out of 5 stars']")) == 10
+    tab.click("Next page")
+    if each(false, true) { tab.reload() }
+    expect cooks(tab) == ["cook2", "cook1"] and summary(tab) == whole
+    expect tab.count(css(".reviews [aria-label='1.0 out of 5 stars']")) == 2
+
+    choose_in_table(tab, "Doubled the cinnamon")
+    expect tab.texts(css("h1")) == ["Doubled the cinnamon"] and cooks(tab) == first_page
+    tab.back()
+    expect cooks(tab) == ["cook2", "cook1"] and summary(tab) == whole
+  })
+}
+
+test "a list follows removals, edits and withdrawals, and says when nothing is left"
+    with scenarios, test_tabs {
+  play(() => {
+    id = cooked_by_five()
+    (ann, cy, tab) =
+      (signed_in("ann"), signed_in("cy"), signed_in("admin").open_tab("/recipes/{id}"))
+    choose_in_table(tab, "Doubled the cinnamon")
+    address = tab.address()
+    for target in ["Remove the review by di: Doubled the cinnamon", "Remove it"] {
+      tab.click(target)
+    }
+
+    expect cooks(tab) == ["cy", "ann"]
+    expect summary(tab)
+      == "Doubled the cinnamon | 4.5 | From 2 cooks who changed only this | 1 | 1 | 0 | 0 | 0"
+    removal = "An admin has removed 1 review of this recipe."
+    expect tab.is_visible(removal)
+
+    _ = cy.send(
+      Server.reviewing.update(
+        id,
+        newest_id(cy, id),
+        Edit.of(entry(4, cinnamon), entry(4, no_sugar)),
+      )
+    )
+    test_tabs.wait(10s)
+    expect summary(tab)
+      == "Doubled the cinnamon | 5.0 | From 1 cook who changed only this | 1 | 0 | 0 | 0 | 0"
+    choose_in_table(tab, "Left out the sugar")
+    expect cooks(tab) == ["ed", "cy"]
+    expect summary(tab)
+      == "Left out the sugar | 3.0 | From 2 cooks who changed only this | 0 | 1 | 0 | 1 | 0"
+
+    ann.send(
+      Server.reviewing.withdraw(id, newest_id(ann, id), Seen.of(entry(5, cinnamon, "Warmer.")))
+    )
+    tab.visit(address)
+    expect cooks(tab) == []
+      and summary(tab) == "Doubled the cinnamon | No review of this recipe has this change."
+    tab.click("All reviews")
+    expect tab.texts(css("[role=tab]")) == ["As written (2)", "One change (2)", "Several (0)"]
+    expect tab.is_visible(removal)
+  })
+}
+
+test "a list's address can be shared, whatever the change says, and outlasts retirement"
+    with scenarios, test_tabs {
+  play(() => {
+    (id, words) = (
+      posted(banana_bread()),
+      each("Added 50% more rum & lime / zest? #1", "Crème + 🍌 %2F &page=2"),
+    )
+    rate(joined("ann"), id, 4, [:other(words)])
+    tab = open_tab("/recipes/{id}")
+    choose_in_table(tab, words)
+    shared = open_tab(tab.address(), browser: "visitor")
+    expected = "{words} | 4.0 | From 1 cook who changed only this | 0 | 1 | 0 | 0 | 0"
+    expect cooks(shared) == ["ann"] and summary(shared) == expected
+    signed_in("admin").send(Server.editor.set_retired(id, true))
+    shared.reload()
+    expect cooks(shared) == ["ann"] and summary(shared) == expected
+  })
+}
+
+test "an address that names no change, or no recipe, says so" with scenarios, test_tabs {
+  play(() => {
+    tab = open_tab("/recipes/{posted(banana_bread())}/reviews{each("", "?change=7:Doub")}")
+    expect tab.is_visible("That link doesn't name a change.")
+    tab.visit("/recipes/gone/reviews?change=0:Iced")
+    expect tab.is_visible("That recipe isn't here. It may have been deleted.")
+  })
+}
+
+test "two changes that read alike have their own lists" with scenarios, test_tabs {
+  play(() => {
+    var content = banana_bread()
+    content.ingredients[0].name = "rice"
+    content.ingredients[1].name = "rice with beans"
+    id = posted(content)
+    rate(joined("ann"), id, 5, [replacing("rice", "beans with chili")])
+    rate(joined("bo"), id, 2, [replacing("rice with beans", "chili")])
+    tab = open_tab("/recipes/{id}")
+    for row, cook in ["ann", "bo"] {
+      tab.click(css("#comparison tbody tr:nth-child({row + 1}) a"))
+      expect tab.texts(css("h1")) == ["Replaced the rice with beans with chili"]
+      expect cooks(tab) == [cook]
+    }
+  })
+}
