@@ -1,7 +1,7 @@
 // Reading the reviews behind a change.
 import calls { Edit, Seen }
-import test_tabs { BrowserTab, css, open_tab }
-import server/scenarios
+import test_tabs { BrowserTab, css, in_row, open_tab }
+import server/scenarios { anonymous }
 import ../share/changes { Change, replacing }
 import ./account { joined, signed_in }
 import ./editor { posted }
@@ -168,5 +168,66 @@ test "two changes that read alike have their own lists" with scenarios, test_tab
       expect tab.texts(css("h1")) == ["Replaced the rice with beans with chili"]
       expect cooks(tab) == [cook]
     }
+  })
+}
+
+test "a change opens the same list wherever the recipe's page names it" with scenarios, test_tabs {
+  play(() => {
+    (id, fay) = (cooked_by_five(), joined("fay"))
+    rate(fay, id, 3, [])
+    (reader, target) = each(
+      (anonymous(), css(".improvements h3 a")),
+      (anonymous(), in_row("cy", "Doubled the cinnamon")),
+      (signed_in("ann"), css(".own .badge a")),
+      (fay, css(".suggestion a")),
+    )
+    tab = reader.open_tab("/recipes/{id}?group=one_change")
+    tab.click(target)
+    expect cooks(tab) == ["di", "cy", "ann"] and summary(tab) == cinnamon_summary
+    choose_in_table(tab, "Left out the sugar")
+    expect cooks(tab) == ["ed"]
+    expect summary(tab)
+      == "Left out the sugar | 2.0 | From 1 cook who changed only this | 0 | 0 | 0 | 1 | 0"
+  })
+}
+
+test "a review with several changes is listed under each, and counts for none"
+    with scenarios, test_tabs {
+  play(() => {
+    id = cooked_by_five()
+    rate(signed_in("ann"), id, 1, cinnamon + [:other("Added rum")])
+    rate(signed_in("bo"), id, 1, no_sugar + cinnamon)
+    tab = open_tab("/recipes/{id}?group=several_changes")
+    tab.click(in_row("bo", "Doubled the cinnamon"))
+    expect cooks(tab) == ["bo", "ann", "di", "cy", "ann"]
+    expect summary(tab)
+      == "Doubled the cinnamon | 4.3 | From 3 cooks who changed only this | Not counted: 2 reviews with other changes too | 1 | 2 | 0 | 0 | 0"
+
+    // Under its tab, such a review doesn't show its cook's as-written stars either.
+    expect tab.count(css(".as-written")) == 1 and tab.count(css("li:last-child .as-written")) == 1
+    tab.click("Added rum")
+    expect cooks(tab) == ["ann"]
+    expect summary(tab)
+      == "Added rum | Nobody has rated this change on its own yet | Not counted: 1 review with other changes too"
+  })
+}
+
+test "on a phone, a long change fits the screen, and the way back lands at the reviews"
+    with scenarios, test_tabs {
+  play(() => {
+    (id, words) = (cooked_by_five(), "W".repeat(100))
+    rate(signed_in("ann"), id, 4, [:other(words)])
+    tab = signed_in("admin").open_tab("/recipes/{id}?group=one_change")
+    tab.resize(390, 800)
+    expect not tab.overflows_horizontally(css("html"))
+    tab.click(css(".reviews a", text: words))
+    expect cooks(tab) == ["ann"] and not tab.overflows_horizontally(css("html"))
+    expect 0.0 <= tab.bounding_box(css("h1")).y < 400.0
+    for box in tab.bounding_boxes(css("h1, .scoreboard, .reviews a, #comparison a")) {
+      expect box.x >= 0.0 and box.x + box.width <= 390.0
+    }
+
+    tab.click("All reviews")
+    expect 0.0 <= tab.bounding_box(css("[role=tablist]")).y < 700.0
   })
 }

@@ -13,3 +13,8 @@
 
 .bar { position: absolute; inset-block: .3rem; left: 50%; border-radius: 2px; background: currentColor }
 .bar.is-behind { left: auto; right: 50% }
+
+/* Otherwise one long name pushes the other columns out of sight. */
+@media (min-width: 50rem) {
+  .name { max-width: 20rem; white-space: normal; overflow-wrap: break-word }
+}

@@ -60,7 +60,9 @@ pub view Comparison(recipe_id: Text, found: Findings) {
     <data_table.Table table={@table} label="Single changes">
       view cell(line, field) {
         match field {
-          "change" => <ChangeLink recipe_id={recipe_id} change_id={line.id}>{line.change}</ChangeLink>
+          "change" => <div class="name">
+            <ChangeLink recipe_id={recipe_id} change_id={line.id}>{line.change}</ChangeLink>
+          </div>
           "rating" => if line.rating is some(tenths) { {wording.average(tenths)} }
           "lead" => <LeadBar line={line}/>
           "verdict" => <VerdictBadge line={line}/>

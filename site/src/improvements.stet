@@ -3,6 +3,7 @@ import icons { Icon }
 import ../../share/ratings { Tally, min_cooks, min_more, more_for_each_fewer, untried }
 import ../../src/findings { Findings, Trial }
 import ../../src/recipes { RecipePage }
+import ./change_link { ChangeLink }
 import ./wording
 
 pub view Improvements(dish: RecipePage) {
@@ -21,7 +22,7 @@ pub view Improvements(dish: RecipePage) {
     } else {
       <ul class="improvements">
         for trial in helpful key trial.change {
-          <Improvement trial={trial} headline={found.headline}>
+          <Improvement recipe_id={dish.id} trial={trial} headline={found.headline}>
             if dish.may_edit {
               <a
                 class="button small adopt"
@@ -54,7 +55,7 @@ fn why_none(found: Findings) -> Text {
   "None so far. It takes a clearly better average from at least {min_cooks} cooks."
 }
 
-view Improvement(trial: Trial, headline: Tally, children: view()) {
+view Improvement(recipe_id: Text, trial: Trial, headline: Tally, children: view()) {
   lead = trial.tally.lead_over(headline) else return
   tenths = trial.tally.tenths() else return
 
@@ -62,7 +63,9 @@ view Improvement(trial: Trial, headline: Tally, children: view()) {
     <strong class="lead"><Icon name={icons.trending_up}/>{wording.lead(lead)}</strong>
     <div>
       <div class="row name">
-        <h3>{trial.change.label()}</h3>
+        <h3>
+          <ChangeLink recipe_id={recipe_id} change_id={trial.change.id()}>{trial.change.label()}</ChangeLink>
+        </h3>
         if trial.is_confirmed {
           <ConfirmedBadge/>
         } else {

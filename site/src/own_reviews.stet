@@ -10,7 +10,7 @@ pub view OwnReviews(dish: RecipePage) {
       for mine in dish.my_reviews key mine.id {
         <li>
           <div class="stack">
-            <RatingLine rating={mine.rating}/>
+            <RatingLine rating={mine.rating} recipe_id={dish.id}/>
             if not mine.comment.is_blank() { <p class="excerpt">{mine.comment.trim()}</p> }
             <div class="row muted">
               <small>"You gave it {wording.stars(mine.rating.stars)}."</small>

@@ -5,6 +5,7 @@ import ../../src/kitchen
 import ../../src/recipes { RecipePage }
 import ../../src/reviews
 import ../../src/suggestions { Suggestion }
+import ./change_link { ChangeLink }
 import ./comparison { Comparison }
 import ./cover { Cover }
 import ./editor_menu { EditorMenu }
@@ -101,14 +102,20 @@ view ReviewPrompt(dish: RecipePage) {
       <a class="button primary" href="/recipes/{dish.id}/review">
         <Icon name={icons.cooking_pot}/>"I made it again"
       </a>
-      if dish.suggestion is some(next) { <small class="suggestion">{advice(next)}</small> }
+      if dish.suggestion is some(next) { <Advice recipe_id={dish.id} next={next}/> }
     }
   </div>
 }
 
-fn advice(next: Suggestion) -> Text {
-  match next {
-    :as_written => "Next time, try making it as written."
-    :change(change) => "Next time, try just this change: “{change.label()}”."
-  }
+view Advice(recipe_id: Text, next: Suggestion) {
+  <small class="suggestion">
+    match next {
+      :as_written => "Next time, try making it as written."
+      :change(change) => {
+        "Next time, try just this change: “"
+        <ChangeLink recipe_id={recipe_id} change_id={change.id()}>{change.label()}</ChangeLink>
+        "”."
+      }
+    }
+  </small>
 }

@@ -11,6 +11,7 @@ import ../../src/moderation
 import ../../src/paging { Paged }
 import ../../src/recipes { RecipePage }
 import ../../src/reviews { ListedReview, ReviewList, ShownReview }
+import ./change_link { ChangeLink }
 import ./stars { StarRow }
 import ./wording
 
@@ -49,7 +50,7 @@ pub view Removals(dish: RecipePage) {
 pub view ReviewPage(dish: RecipePage, listed: Paged<ListedReview>, edit page: Int) {
   <ul class="reviews">
     for item in listed.items key (item.shown.cook_id, item.shown.id) {
-      <ReviewItem item={item}>
+      <ReviewItem recipe_id={dish.id} item={item}>
         if dish.may_moderate { <RemoveButton recipe_id={dish.id} shown={item.shown}/> }
       </ReviewItem>
     }
@@ -71,7 +72,7 @@ table how_counted(group: Group) -> Str {
   :several_changes => "These cooks changed several things, so these stars count toward no rating."
 }
 
-view ReviewItem(item: ListedReview, children: view()) {
+view ReviewItem(recipe_id: Text, item: ListedReview, children: view()) {
   shown = item.shown
 
   <li>
@@ -82,7 +83,7 @@ view ReviewItem(item: ListedReview, children: view()) {
         <small class="muted"><RelativeTime at={shown.written_at} is_past={true}/></small>
         children()
       </div>
-      <RatingLine rating={shown.rating}/>
+      <RatingLine rating={shown.rating} recipe_id={recipe_id}/>
       if item.as_written_stars is some(stars) {
         <small class="muted as-written">"Gave it {wording.stars(stars)} as written"</small>
       }
@@ -117,12 +118,21 @@ view RemoveButton(recipe_id: Text, shown: ShownReview) {
   </button>
 }
 
-pub view RatingLine(rating: Rating) {
+// With a `recipe_id`, each change leads to its reviews.
+pub view RatingLine(rating: Rating, recipe_id: Text? = none) {
   <div class="row">
     <StarRow tenths={rating.stars * 10}/>
     if rating.changes.is_empty() {
       <span class="badge success"><Icon name={icons.check}/>"Made it as written"</span>
     }
-    for change in rating.changes key change { <span class="badge">{change.label()}</span> }
+    for change in rating.changes key change {
+      <span class="badge">
+        if recipe_id is some(id) {
+          <ChangeLink recipe_id={id} change_id={change.id()}>{change.label()}</ChangeLink>
+        } else {
+          {change.label()}
+        }
+      </span>
+    }
   </div>
 }
