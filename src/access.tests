@@ -11,7 +11,7 @@ import ./kitchen
 import ./main { play }
 import ./people { id_of, invited }
 import ./photos { one_pixel }
-import ./reviewing { entry, newest_id, rate, review_by }
+import ./reviewing { entry, newest_id, rate, review_by, review_ids }
 import ./catalog
 import ./editor { posted }
 import ./reset
@@ -35,6 +35,60 @@ test "each route keeps users apart" with scenarios {
   ])
 }
 
+// Anyone who is signed in may open the form for any recipe, so the test above has to let its
+// `recipe_id` through. This tries that input with recipes that other cooks have reviewed. It
+// compares whole replies, so it covers any field that's added to a form.
+test "a review form has nothing of another cook's but the changes that they reported"
+    with scenarios {
+  play(() => {
+    (first, second) = (posted(banana_bread()), posted(banana_bread()))
+    (ann, bo, cy) = (joined("ann"), joined("bo"), joined("cy"))
+    rate(ann, first, 5, [:doubled("sugar")], comment: "Cooked by Ann")
+    rate(ann, first, 2, [], comment: "Plain")
+    ann.send(Server.kitchen.set_saved(first, true))
+    rate(cy, second, 1, [:doubled("sugar")])
+
+    is_editing = each(false, true)
+    forms = [copy first, copy second].map(id => {
+      if is_editing { rate(bo, id, 3, []) }
+      review_id = review_ids(bo, id).first()
+      opening = Server.reviewing.sheet(id, review_id: review_id)
+      sheet = bo.send(opening)
+      expect sheet.earlier == [:doubled("sugar")] and sheet.mine == review_id.map(_ => entry(3))
+      bo.post_call(opening).body.replace(id, "")
+    })
+
+    expect forms[0] == forms[1]
+  })
+}
+
+test "a review's form opens only for its cook, and none opens for someone who has left"
+    with scenarios {
+  play(() => {
+    (id, other_id, admin) = (posted(banana_bread()), posted(banana_bread()), signed_in("admin"))
+    ((ann, ann_id), (other, _)) = (invited("ann"), invited("bo", each(:cook, :editor, :admin)))
+    rate(ann, id, 5, [])
+    review_id = newest_id(ann, id)
+    for recipe_id in [copy id, other_id] {
+      rate(other, recipe_id, 3, [])
+      expect other.post_call(Server.reviewing.sheet(recipe_id, review_id: review_id)).status()
+        == 404
+    }
+
+    signed_out = signed_in("ann")
+    expect signed_out.post("/_calls/sign_out", "").status() == 204
+    openings = [Server.reviewing.sheet(id), Server.reviewing.sheet(id, review_id: review_id)]
+    for opening in openings {
+      expect [anonymous(), copy signed_out, copy ann].map(it => it.post_call(opening).status())
+        == [401, 401, 200]
+    }
+
+    admin.send(Server.people.set_disabled(ann_id, true))
+    for opening in openings { expect ann.post_call(opening).status() == 401 }
+  })
+}
+
+// This never gets an edit of a review saved, so src/random_edits.tests sends those.
 test "no request breaks a rule or panics" (seed: request_search.Seed) with scenarios {
   set_time_limit(10m)
   request_search.run(play, seed, set_up_users)
