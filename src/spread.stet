@@ -29,14 +29,24 @@ spec fn gave(all: [SignedRating], made: [Change], stars: Int) -> Int {
 }
 
 pub spec fn adds_up_to(bars: [StarCount], tally: Tally) -> Bool {
-  bars.sum(bar => bar.cooks) == tally.cooks and bars.sum(bar => bar.stars * bar.cooks) == tally.stars
+  bars.sum(bar => bar.cooks) == tally.cooks
+    and bars.sum(bar => bar.stars * bar.cooks) == tally.stars
 }
 
 proof fn bars_cover_the_group(all: [SignedRating], made: [Change]) {
   spec group = all.filter(rating => rating.changes == made)
-  claim group.size == gave(all, made, 5) + gave(all, made, 4) + gave(all, made, 3) + gave(all, made, 2) + gave(all, made, 1)
+  claim group.size
+    == gave(all, made, 5)
+      + gave(all, made, 4)
+      + gave(all, made, 3)
+      + gave(all, made, 2)
+      + gave(all, made, 1)
   claim group.sum(rating => rating.stars)
-    == 5 * gave(all, made, 5) + 4 * gave(all, made, 4) + 3 * gave(all, made, 3) + 2 * gave(all, made, 2) + gave(all, made, 1)
+    == 5 * gave(all, made, 5)
+      + 4 * gave(all, made, 4)
+      + 3 * gave(all, made, 3)
+      + 2 * gave(all, made, 2)
+      + gave(all, made, 1)
 
   if all.size > 0 { bars_cover_the_group(all[..all.size - 1], made) }
 }

@@ -8,7 +8,11 @@ import ./layout { WidePage }
 import ./review_list { Removals, ReviewPage }
 
 // `change` is the change's id.
-view ChangeScreen(id: Text, change: Text = "", edit page: Int = 1) at "/recipes/{id}/reviews" in WidePage {
+view ChangeScreen(
+  id: Text,
+  change: Text = "",
+  edit page: Int = 1,
+) at "/recipes/{id}/reviews" in WidePage {
   live dish = await Server.recipes.get(id)
   live listed = await Server.reviews.with_change(id, change, @page)
 

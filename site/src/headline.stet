@@ -50,7 +50,11 @@ pub view ChangeRating(list: ChangeList) {
     </div>
   </div>
   if tally.cooks > 0 {
-    <Bars spread={list.spread} cooks={tally.cooks} label="Ratings from cooks who changed only this"/>
+    <Bars
+      spread={list.spread}
+      cooks={tally.cooks}
+      label="Ratings from cooks who changed only this"
+    />
   }
 }
 

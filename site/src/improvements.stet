@@ -64,7 +64,9 @@ view Improvement(recipe_id: Text, trial: Trial, headline: Tally, children: view(
     <div>
       <div class="row name">
         <h3>
-          <ChangeLink recipe_id={recipe_id} change_id={trial.change.id()}>{trial.change.label()}</ChangeLink>
+          <ChangeLink recipe_id={recipe_id} change_id={trial.change.id()}>
+            {trial.change.label()}
+          </ChangeLink>
         </h3>
         if trial.is_confirmed {
           <ConfirmedBadge/>
