@@ -46,6 +46,8 @@ pub fn Change.from_id(id: Str) -> Change? {
   replacing(try Food.of(name), try Wording.of(substitute))
 }
 
+pub proof fn id_reads_back(change: Change) { claim Change.from_id(change.id()) == change }
+
 // What's left of a change once its spelling is set aside.
 pub type Key = left_out(Text) | doubled(Text) | replaced(Text, Text) | other(Text)
 

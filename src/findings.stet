@@ -116,7 +116,7 @@ pub spec fn made_only(rating: SignedRating, change: Change) -> Bool {
   rating.changes.size == 1 and rating.changes[0] == change
 }
 
-spec fn is_tally_of(tally: Tally, group: [SignedRating]) -> Bool {
+pub spec fn is_tally_of(tally: Tally, group: [SignedRating]) -> Bool {
   tally.cooks == group.size and tally.stars == group.sum(rating => rating.stars)
 }
 

@@ -66,10 +66,33 @@ export query with_change(
   change_id: Text,
   page: Int,
 ) -> ChangeList by anyone {
+  claim succeeds == (Change.from_id(change_id) is not none)
+  claim if succeeds and Change.from_id(change_id) is some(named) {
+    is_spelling_of(result.change, named, db.saved_ratings(recipe_id))
+  }
+
+  claim if succeeds { shows_figures(result, db.saved_ratings(recipe_id)) }
+
+  // Every page is cut from the same list, so no review is on two of them, or on none.
+  claim if succeeds {
+    whole = all_with(db, recipe_id, result.change)
+    are_all_with(whole, db, recipe_id, result.change) and is_page_of(result.page, whole, page)
+  }
+
+  claim if succeeds { are_different(result.page.items.map(it => it.shown)) }
+  claim if succeeds {
+    every item in result.page.items {
+      is_saved(item.shown, db, recipe_id)
+        and item.shown.rating.changes.has(result.change)
+        and has_own_stars(item, db, recipe_id)
+    }
+  }
+
   asked = Change.from_id(change_id) else fail calls.not_found("That link doesn't name a change.")
   all = access.ratings_of(db, recipe_id)
   change = saved_spelling(asked, all)
   trial = findings.of(all).trials.first_where(it => it.change == change)
+  proof each_is_counted_or_not(all, change)
   ChangeList {
     change,
     tally: trial?.tally else findings.nobody,
@@ -79,9 +102,70 @@ export query with_change(
   }
 }
 
+spec fn shows_figures(shown: ChangeList, all: [SignedRating]) -> Bool {
+  findings.is_tally_of(shown.tally, all.filter(it => findings.made_only(it, shown.change)))
+    and spread.is_spread(shown.spread, all, [shown.change])
+    and spread.adds_up_to(shown.spread, shown.tally)
+    and shown.tally.cooks + shown.uncounted_reviews == all.count(it => it.changes.has(shown.change))
+}
+
+proof fn each_is_counted_or_not(all: [SignedRating], change: Change) {
+  claim all.count(it => it.changes.has(change))
+    == all.count(it => findings.made_only(it, change))
+      + all.count(it => it.changes.size > 1 and it.changes.has(change))
+
+  if all.size > 0 { each_is_counted_or_not(all[..all.size - 1], change) }
+}
+
+// These are the recipe's saved reviews that have the change, once each and newest first.
+spec fn are_all_with(items: [ShownReview], db: State, recipe_id: Str, change: Change) -> Bool {
+  are_right = every item in items {
+    is_saved(item, db, recipe_id) and item.rating.changes.has(change)
+  }
+
+  are_complete = every row in db.saved_reviews(recipe_id) {
+    if row.1.rating.changes.has(change) {
+      any item in items { item.cook_id == row.0.1 and item.id == row.0.2 }
+    }
+  }
+
+  are_in_order = every at in 1..items.size { items[at - 1].written_at >= items[at].written_at }
+  are_right and are_complete and are_different(items) and are_in_order
+}
+
+spec fn are_different(items: [ShownReview]) -> Bool {
+  items.all_distinct(it => (it.cook_id, it.id))
+}
+
+spec fn is_page_of(page: Paged<ListedReview>, whole: [ShownReview], wanted: Int) -> Bool {
+  start = (page.number - 1) * 10
+  page.last == max(1, (whole.size + 9) / 10)
+    and page.number == max(1, min(wanted, page.last))
+    and page.items.size == min(10, whole.size - start)
+    and every at in 0..page.items.size { page.items[at].shown == whole[start + at] }
+}
+
+spec fn has_own_stars(item: ListedReview, db: State, recipe_id: Str) -> Bool {
+  if item.shown.rating.changes.size == 1 {
+    are_own_stars(item.as_written_stars, db, recipe_id, item.shown.cook_id)
+  } else {
+    item.as_written_stars is none
+  }
+}
+
+spec fn is_spelling_of(change: Change, asked: Change, all: [SignedRating]) -> Bool {
+  if all.any(rating => rating.changes.has(asked)) {
+    change == asked
+  } else {
+    change.is_same_as(asked)
+  }
+}
+
 // A change may have been respelled since its link was shared. The exact spelling comes first, since
 // an earlier release may have saved two, and each has its own row in the table.
 fn saved_spelling(asked: Change, all: [SignedRating]) -> Change {
+  claim is_spelling_of(result, asked, all)
+
   if all.any(rating => rating.changes.has(asked)) { return asked }
   key = asked.key()
   for rating in all {
@@ -92,15 +176,38 @@ fn saved_spelling(asked: Change, all: [SignedRating]) -> Change {
 }
 
 fn all_with(db: State, recipe_id: Str, change: Change) -> List<ShownReview> {
+  claim are_all_with(result, db, recipe_id, change)
+
   rows = access.reviews_of(db, recipe_id).filter(row => row.1.rating.changes.has(change))
-  newest_first(rows.map(((key, saved)) => shown(db, key, saved)))
+  prove every row in rows {
+    row.0.0 == recipe_id and identical(db.reviews.row(row.0), some(row.1))
+  }
+
+  prove every j in 0..rows.size {
+    every i in 0..j { rows[i].0 != rows[j].0 }
+  }
+
+  found = rows.map(((key, saved)) => shown(db, key, saved))
+  prove every item in found {
+    is_saved(item, db, recipe_id) and item.rating.changes.has(change)
+  }
+
+  prove are_different(found)
+  newest_first(found)
 }
 
 fn newest_first(items: [ShownReview]) -> List<ShownReview> {
+  claim is_permutation(result, items) and are_different(result) == are_different(items)
+  claim every at in 1..result.size { result[at - 1].written_at >= result[at].written_at }
+
   items.sorted_by(it => it.written_at).reversed()
 }
 
 fn page_of(db: State, recipe_id: Str, all: [ShownReview], page: Int) -> Paged<ListedReview> {
+  claim is_page_of(result, all, page)
+  claim if are_different(all) { are_different(result.items.map(it => it.shown)) }
+  claim every item in result.items { all.has(item.shown) and has_own_stars(item, db, recipe_id) }
+
   Paged { items, number, last } = paging.page_of(all, page, page_size)
   listed = items.map(it => ListedReview {
     shown: it,
@@ -156,6 +263,7 @@ pub spec fn is_saved(item: ShownReview, db: State, recipe_id: Str) -> Bool {
   saved = db.reviews.row((recipe_id, item.cook_id, item.id)) else return false
   item.rating == saved.rating
     and item.comment == saved.comment
+    and item.written_at == saved.written_at
     and item.cook == (db.names.row(item.cook_id) else "")
 }
 
