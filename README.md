@@ -1,6 +1,6 @@
 # Made It as Written
 
-Recipe reviews that keep the cooks who followed the recipe apart from those who changed it. Editors post recipes. Cooks rate them, once for each way that they made one, and tick what they left out, doubled or replaced. The headline rating comes from those who changed nothing, and each single change is compared with it. Cooks who tried it both ways can confirm a change, and an editor can adopt one that helps in a new version of the recipe. Anyone can read it without signing in.
+Recipe reviews that keep the cooks who followed the recipe apart from those who changed it. Editors post recipes. Cooks rate them, once for each way that they made one, and tick what they left out, doubled or replaced. The headline rating comes from those who changed nothing, and each single change is compared with it. Cooks who tried it both ways can confirm a change, and an editor can adopt one that helps in a new version of the recipe. Anyone can read it without signing in, and choose a change to read the reviews behind it.
 
 NOTES.md has the rules, and the questions that SPEC.md leaves open.
 
@@ -13,7 +13,7 @@ Open http://127.0.0.1:8080, sign in as that admin, and post a recipe. Make other
     stet prove
 
 ## What's proved
-Of the figures that the server sends, from the saved reviews to the query's result (src/findings.stet, counted_once.stet, recipes.stet, catalog.stet and reviews.stet):
+Of the figures that the server sends, from the saved reviews to the query's result (src/findings.stet, counted_once.stet, spread.stet, recipes.stet, catalog.stet and reviews.stet):
 - A recipe's headline rating, on its page and on its card, counts exactly its saved reviews that have no changes. The bars beneath it and the "As written" count agree with it. "Not counted" is the number of different cooks who have a review, but none as written.
 - A change is listed if someone made it alone, and only then, and just once. It counts exactly that recipe's reviews that have that change and no other. A review with several changes moves neither the headline nor any of a change's figures.
 - A cook counts at most once in the headline, and at most once in each change's rating.
@@ -21,6 +21,8 @@ Of the figures that the server sends, from the saved reviews to the query's resu
 - Averages are rounded to the nearest tenth. A change "seems to help" exactly when there are 3 cooks or more on each side and its rounded average leads by at least 0.3 stars. Its real lead is then over 0.2, and a real lead of 0.3 is always enough.
 - The confirmed changes come first and then the others that seem to help, each from the best rated down. A card has the best confirmed one, or else the best of the others, and has none only if none helps.
 - A review that's listed under a recipe is a saved one, with its cook's name, in the right group. One with a single change comes with its cook's as-written stars, if they have any. A cook is sent all of their own reviews of the recipe. A recipe comes with its saved count of removals, and the dates when its title, introduction, servings and method were revised.
+- A change's list has exactly that recipe's saved reviews that have the change, newest first and ten to a page, with none twice on one page or across them. A change's id, which is in the list's address, reads back as that change and no other.
+- The figures above that list count, over all of its pages, exactly the reviews with that change alone, and the rest are numbered as not counted. The bars add up to the number of cooks, and to the stars that the average comes from.
 
 Of writing a review (src/reviewing.stet and reported_changes.stet):
 - A review that's added or edited is saved with its cook's stars, their comment and just the changes that they reported, and no other review is touched. Each change keeps its kind, its ingredient and its words, apart from their spelling. The exception is a "something else" that spells out another change, which may be saved as that.
@@ -51,12 +53,13 @@ Of saved recipes (src/privacy.stet):
 - That the page shows what the server sends, keeps drafts, and sends what a cook ticks with the ingredients and method that they began from. Nothing about the page is proved.
 - That a cook who is stopped is told which of those changed and can read the method, and that a barred one is told why.
 - Which earlier changes the review form shows, and which it keeps behind "Show N more".
-- Which spellings are the same, that a cook's change joins an earlier one, and that a cook can't repeat a way by spelling it differently.
+- Which spellings are the same, that a cook's change joins an earlier one, that a link finds a change that's been respelled, and that a cook can't repeat a way by spelling it differently.
 - Which change a cook is told to try next, and that one who can't add a review is told nothing. src/suggestions.stet proves only that a suggestion suits the reviews that it's given.
-- Which recipes and reviews are in a list or on each of its pages, and in what order, and the list of reviews in My kitchen.
+- Which recipes are in a list and which reviews are under a tab, on each page and in what order, and the list of reviews in My kitchen.
 - That every other valid request is accepted. src/model.tests plays generated steps on the server and on a plain model.
+- That no request panics. src/access.tests sends random ones, and src/random_edits.tests sends the edits of reviews, which that search can't get saved.
 - What happens with an outdated screen, several people at once, a lost reply or a restart, and that data from when a cook had just one review still opens (src/upgrade.tests).
-- That email addresses stay hidden, and that no mutation gives away a cook's saved recipes.
+- That a review form has nothing of another cook's but the changes that they reported, that email addresses stay hidden, and that no mutation gives away a cook's saved recipes.
 - That a long search, or a recipe with thousands of different changes, doesn't tie up the server (src/workload.tests).
 - Searching, new versions, photos, accounts and who may give a role.
 
@@ -67,7 +70,7 @@ Nothing can check that a cook tells the truth, or has only one account.
 - src/ is the server. Start at state.stet, access.stet and findings.stet. The .tests files beside them also drive the page.
 - site/ is the page, which starts in site/src/app.stet.
 
-Ratings are worked out from the reviews at each request. With 500 recipes and 55,000 reviews, the list of recipes took about 30 ms. A review is checked against all of its recipe's earlier changes and its cook's other reviews while other saves wait, which took about 75 ms with 4,000 long changes and ten of the longest reviews.
+Ratings are worked out from the reviews at each request. With 500 recipes and 55,000 reviews, the list of recipes took about 30 ms. A review is checked against all of its recipe's earlier changes and its cook's other reviews while other saves wait, which took about 75 ms with 4,000 long changes and ten of the longest reviews. With 21,000 long changes on one recipe, a change's list took about 30 ms, or 200 to 300 ms if no review had that spelling and all of the others had to be compared.
 
 The page uses Stet's look, data table, pagination, sortable list, uploads, icons, dialog, toasts, tabs, menus and combobox. It leaves out MultiSelect, since a cook should see the earlier changes beside each ingredient without typing. Recipes and reviews are cards and prose, so they aren't data tables, and People is the starter's list.
 
