@@ -13,24 +13,25 @@ Open http://127.0.0.1:8080, sign in as that admin, and post a recipe. Make other
     stet prove
 
 ## What's proved
-Of the figures that the server sends, from the saved reviews to the query's result (src/findings.stet, counted_once.stet, spread.stet, recipes.stet, catalog.stet and reviews.stet):
-- A recipe's headline rating, on its page and on its card, counts exactly its saved reviews that have no changes. The bars beneath it and the "As written" count agree with it. "Not counted" is the number of different cooks who have a review, but none as written.
-- A change is listed if someone made it alone, and only then, and just once. It counts exactly that recipe's reviews that have that change and no other. A review with several changes moves neither the headline nor any of a change's figures.
+Of the ratings and reviews that the server sends (src/findings.stet, counted_once.stet, spread.stet, recipes.stet, catalog.stet and reviews.stet):
+- A recipe's headline rating, on its page and on its card, counts exactly its saved reviews that have no changes. The bars beneath it and the number on the "As written" tab agree with it. "Not counted" is the number of different cooks who have a review, but none as written.
+- The table has one row for each change that someone made alone, and no others. A row counts exactly that recipe's reviews that have that change and no other. A review with several changes moves neither the headline nor any row.
 - A cook counts at most once in the headline, and at most once in each change's rating.
-- A change's more, same and fewer count exactly the cooks who hold both an as-written review and one with that change alone, each against their own stars. It's Confirmed exactly when it seems to help and "more" is at least four plus twice "fewer".
-- Averages are rounded to the nearest tenth. A change "seems to help" exactly when there are 3 cooks or more on each side and its rounded average leads by at least 0.3 stars. Its real lead is then over 0.2, and a real lead of 0.3 is always enough.
+- Averages are rounded to the nearest tenth. A change "seems to help" exactly when at least 3 cooks made it alone, at least 3 made the recipe as written, and its rounded average is at least 0.3 stars higher. Before rounding, a lead of 0.3 is always enough, and one of 0.2 never is.
+- "Both ways" counts exactly the cooks who reviewed the recipe both as written and with that change alone, by whether they gave the change more stars, the same or fewer. A change is Confirmed exactly when it seems to help and "more" is at least four plus twice "fewer".
 - The confirmed changes come first and then the others that seem to help, each from the best rated down. A card has the best confirmed one, or else the best of the others, and has none only if none helps.
-- A review that's listed under a recipe is a saved one, with its cook's name, in the right group. One with a single change comes with its cook's as-written stars, if they have any. A cook is sent all of their own reviews of the recipe. A recipe comes with its saved count of removals, and the dates when its title, introduction, servings and method were revised.
-- A change's list has exactly that recipe's saved reviews that have the change, newest first and ten to a page, with none twice on one page or across them. A change's id, which is in the list's address, reads back as that change and no other.
-- The figures above that list count, over all of its pages, exactly the reviews with that change alone, and the rest are numbered as not counted. The bars add up to the number of cooks, and to the stars that the average comes from.
+- Each review under a tab is a saved one that belongs under that tab, with its cook's name. One with a single change comes with its cook's as-written stars, if they have any. A cook is sent all of their own reviews of the recipe.
+- A recipe comes with its saved count of removals, and the dates when its title, introduction, servings and method were revised.
+- A change's list has exactly that recipe's saved reviews that have the change, once each, newest first and ten to a page. Two different changes never share an address.
+- The figures above that list cover all of its pages, and count exactly the reviews with that change alone. "Not counted" there is the number that have other changes too. The bars add up to the number of cooks, and give the average.
 
 Of writing a review (src/reviewing.stet and reported_changes.stet):
-- A review that's added or edited is saved with its cook's stars, their comment and just the changes that they reported, and no other review is touched. Each change keeps its kind, its ingredient and its words, apart from their spelling. The exception is a "something else" that spells out another change, which may be saved as that.
-- A cook who made a recipe as written can always add their review, unless they already have an as-written one or ten in all, posted the recipe or changed its ingredients, or it's retired or no longer has the ingredients and method that they saw.
+- A review that's added or edited is saved with its cook's stars, their comment and just the changes that they reported, and no other review is touched. Each change keeps its kind, its ingredient and its words, though it may take an earlier cook's spelling. A "something else" that spells out another change may be saved as that.
 - A new review is only saved if the ingredients and method that it's sent with are still the recipe's.
+- A cook who made a recipe as written can always add their review, unless they already have an as-written one or ten in all, they posted the recipe or changed its ingredients, it's retired, or its ingredients or method have changed since they began. A row that was removed and typed again counts as changed here, even if it reads the same (bug 2 in REVIEWS.md).
 - Withdrawing or removing a review takes away that one alone.
 
-Of every mutation, including any that's added later (src/state.stet):
+Of every save, including any kind that's added later (src/state.stet):
 - A review locks its recipe, and nothing else does. A lock is never lifted, and a locked recipe keeps its ingredients and isn't deleted.
 - An edit to a locked recipe's title, introduction, servings or method sets that part's own date, and nothing else moves that date.
 - Only an editor or an admin changes a recipe, or someone else's name. A recipe stays in the name of whoever posted it, and they never review it.
@@ -41,13 +42,13 @@ Of every mutation, including any that's added later (src/state.stet):
 - What a review leaves out, doubles or replaces is an ingredient of its recipe, and none is changed twice. No recipe lists an ingredient twice, and a retired one takes no new reviews.
 
 Of saved recipes (src/privacy.stet):
-- Whatever a cook has saved, each query that takes `db` gives everyone else the same reply or refusal. That leaves out the list of people and the photos, which are only tested. A new query needs its own proof there.
+- Nothing that someone else reads from the server shows which recipes a cook has saved. For the list of people and the photos, that's only tested. A new query needs its own proof there.
 
 ### Where the proofs stop
 - They trust Stet's libraries, such as its store and its sign-in, and say nothing of a call that panics, or of how long one takes.
-- The rules in src/state.stet are about changes, and are also checked on every save. Rows from another release or a backup are only checked for their locks, for whether a review's changes fit and for a cook's repeated way, at a start.
+- The rules of saving don't cover data from another release or a backup. When the server starts, it only checks that each reviewed recipe is locked, that each review's changes fit its recipe, and that no cook has two reviews of a recipe with the same changes.
 - That nobody else changes the name on a cook's reviews isn't proved, but is checked on every save.
-- The claims take the code's word for which spellings are the same (`Change.key`, `recipe.read_alike` and `recipe.tidy`), and for a change's label.
+- The proofs count two changes as one only if they're saved with the very same spelling. They trust the code that matches spellings (`Change.key`, `recipe.read_alike` and `recipe.tidy`) and words a change's label. So it isn't proved that cooks who made the same change share a row, or that an earlier cook's spelling reads like what a later one typed. Unseen characters can break both (bugs 1 and 3 in REVIEWS.md).
 
 ## What's only tested
 - That the page shows what the server sends, keeps drafts, and sends what a cook ticks with the ingredients and method that they began from. Nothing about the page is proved.
@@ -56,6 +57,7 @@ Of saved recipes (src/privacy.stet):
 - Which spellings are the same, that a cook's change joins an earlier one, that a link finds a change that's been respelled, and that a cook can't repeat a way by spelling it differently.
 - Which change a cook is told to try next, and that one who can't add a review is told nothing. src/suggestions.stet proves only that a suggestion suits the reviews that it's given.
 - Which recipes are in a list and which reviews are under a tab, on each page and in what order, and the list of reviews in My kitchen.
+- That a review's date is when it was first posted, which "newest first" goes by.
 - That every other valid request is accepted. src/model.tests plays generated steps on the server and on a plain model.
 - That no request panics. src/access.tests sends random ones, and src/random_edits.tests sends the edits of reviews, which that search can't get saved.
 - What happens with an outdated screen, several people at once, a lost reply or a restart, and that data from when a cook had just one review still opens (src/upgrade.tests).
