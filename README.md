@@ -42,7 +42,7 @@ Of every save, including any kind that's added later (src/state.stet):
 - What a review leaves out, doubles or replaces is an ingredient of its recipe, and none is changed twice. No recipe lists an ingredient twice, and a retired one takes no new reviews.
 
 Of saved recipes (src/privacy.stet):
-- Nothing that someone else reads from the server shows which recipes a cook has saved. For the list of people and the photos, that's only tested. A new query needs its own proof there.
+- Whichever recipes a cook has saved, each query gives everyone else the same answer. For the list of people, the photos and the replies to saves, that's only tested. A new query needs its own proof there.
 
 ### Where the proofs stop
 - They trust Stet's libraries, such as its store and its sign-in, and say nothing of a call that panics, or of how long one takes.
