@@ -1,9 +1,7 @@
 # Notes
 
 ## Open questions
-- Should a review with several changes count in the figures above a change's list? The ticket lists every review that has the change, and says that the figures cover the whole list. But such a review is never evidence for one change alone, and a cook counts once. So it's listed and isn't counted, and the page says how many weren't. The figures are then the same as the table's.
-
-The owner's answers to the earlier ones are under "Decided by the owner".
+None. The owner's answers to the earlier ones are under "Decided by the owner".
 
 ## Rules that must always hold
 ### Who may do what
@@ -48,12 +46,14 @@ The owner's answers to the earlier ones are under "Decided by the owner".
 - Under "One change", a review also shows its cook's as-written stars, if they have any.
 - An eleventh review is refused, and so is posting or editing into a way that another of the cook's reviews has. The form says why, and keeps what was entered.
 - Anyone can choose a change beneath the headline, in the table or on a review, even on a retired recipe. That lists the reviews that have it, newest first and ten to a page, each as it looks under its tab. An admin can remove one from there.
+- A review with several changes is listed under each, and is never counted in the figures above the list. The page says how many weren't.
 - Above that list are the change's name, its average, its number of cooks and its bars, which are the same on every page. If no review has the change, the list says so and has no average. It has an address of its own, and a way back to all the reviews.
 - A recipe's page shows a cook their own reviews, newest first, below the ingredients and the method, and My kitchen lists each one. Each has its own draft.
 - A cook who has reviewed a recipe and may add a review gets at most one suggestion. It's to make it as written if they hold no such review, and otherwise the first unconfirmed change that seems to help and that they haven't made alone. The form still starts blank.
 - The ingredients stay locked even if every review is withdrawn.
 - A reviewed recipe's title, introduction, servings and method may be edited. Beside the headline rating, the page names each that was, with the date of its latest edit, even if that put the old words back. Course, minutes and photo are never dated.
 - A new review is stopped if the ingredients or the method have changed since its cook began it, and the message says which. The form has the current method and keeps what was entered, and the next press posts it. Editing a review is never stopped for this.
+- A new review isn't stopped for an edit that has been undone by the time it's posted, except that removing an ingredient's row and typing it again may still stop it once.
 - A cook isn't told of edits made before they opened the form.
 - Whoever has saved a change to the names, amounts or order of a recipe's ingredients can never review it, even after undoing that or ceasing to be an editor, and the page tells them why. Other edits bar nobody, and nor do those from before this rule was released. A new version inherits no bars.
 - Each row of the review form shows the five earlier replacements, or other changes, that the most cooks reported, and any that's ticked. A cook counts once for a change, and the writer's own other reviews count too, as they do for spelling. "Show N more" reveals the rest of that row. Suggestions draw on every earlier change.
@@ -61,12 +61,12 @@ The owner's answers to the earlier ones are under "Decided by the owner".
 - Names needn't be unique.
 - A cook whose review was removed may post again, since an admin can disable them.
 - Saved changes aren't merged by an upgrade. One that an earlier release saved in a spelling of its own keeps its own row until its cook edits their review.
+- Whatever else REVIEWS.md raised in its two reviews of 2027-01-08, and these notes don't rule out, stays as it is.
 
 ### The rest
 - Correcting only the capitals or spacing of an ingredient bars that editor too. Removing a row and typing it again just as it was, in one save, doesn't.
 - Edits to a title, an introduction or servings from before those were dated have no date, and aren't mentioned.
 - A draft review from before methods were checked doesn't say which method its cook saw. So it's stopped once, as if the method had changed.
-- A new review isn't stopped for an edit that has been undone by the time it's posted.
 - A cook has to say whether they made it as written or changed something. There's no default.
 - Changes that differ only in capitals, spacing, the shape of an apostrophe or characters that can't be seen are the same change, and keep the first cook's spelling. A review can't list one twice.
 - A "something else" that spells out a change to one of the ingredients, such as "Doubled the sugar" or "Replaced the butter with oil", is saved as that change.

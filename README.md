@@ -28,7 +28,7 @@ Of the ratings and reviews that the server sends (src/findings.stet, counted_onc
 Of writing a review (src/reviewing.stet and reported_changes.stet):
 - A review that's added or edited is saved with its cook's stars, their comment and just the changes that they reported, and no other review is touched. Each change keeps its kind, its ingredient and its words, though it may take an earlier cook's spelling. A "something else" that spells out another change may be saved as that.
 - A new review is only saved if the ingredients and method that it's sent with are still the recipe's.
-- A cook who made a recipe as written can always add their review, unless they already have an as-written one or ten in all, they posted the recipe or changed its ingredients, it's retired, or its ingredients or method have changed since they began. A row that was removed and typed again counts as changed here, even if it reads the same (bug 2 in REVIEWS.md).
+- A cook who made a recipe as written can always add their review, unless they already have an as-written one or ten in all, they posted the recipe or changed its ingredients, it's retired, or its ingredients or method have changed since they began. A row that was removed and typed again counts as changed here, even if it reads the same.
 - Withdrawing or removing a review takes away that one alone.
 
 Of every save, including any kind that's added later (src/state.stet):
