@@ -16,7 +16,7 @@ import ./reviews
 const journal: [u8] = embed "upgrade.journal"
 
 // No password matches a hash from another run of the tests.
-fn returning(name: Str) -> TestClient {
+pub fn returning(name: Str) -> TestClient {
   since = checkpoint()
   anonymous().send(Server.reset.send_link("{name}@example.com"))
   anonymous().send(Server.reset.set_password(mailed_code(name, since), "a-password"))

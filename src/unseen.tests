@@ -1,0 +1,77 @@
+// Characters that can't be seen, in what's typed today and in what an earlier release saved.
+import test_tabs { BrowserTab, css, open_tab }
+import server/scenarios { anonymous }
+import ../share/changes { Change, replacing }
+import ./account { joined, signed_in }
+import ./catalog
+import ./editor { posted }
+import ./examples { banana_bread }
+import ./main { play }
+import ./reviewing { begin_review, rate }
+import ./upgrade { returning }
+
+// The last release that saved such characters as they came wrote this in a scene.
+// - Banana bread: Mal replaced the butter with "\u{202e}olive oil", and Ann with "olive oil".
+// - Muffins: these have "\u{202e}sugar". In three reviews, Mal doubled that, replaced the butter
+//   with "\u{2067}olive \u{200f}oil", and "Baked it for \u{202e}15\u{202c} more minutes".
+// - Lentil soup: its third ingredient is "\u{200b}". Another soup has that as its title and method.
+// - Loaf: Mal replaced the butter with "\u{200b}", and Ann's something else is
+//   "Replaced the \u{200b} butter with lard".
+const journal: [u8] = embed "unseen.journal"
+
+// Runs a scene on that data, and gives it the id of the recipe that has this title.
+fn after_upgrade(title: Str, scene: fn(Text)) {
+  play(files: [("data/state.1", journal)], () => {
+    scenarios.move_clock(72h)
+    card = anonymous().send(Server.catalog.list()).items.first_where(it => it.title == title)
+    scene(card?.id else panic("there's no such recipe"))
+  })
+}
+
+// The change, the cooks and the rating in each row of the table.
+fn rows(tab: BrowserTab) -> List<Text> {
+  tab.texts(css("#comparison tbody tr > :nth-child(-n+3)")).chunks(3).map(row => row.join(" | "))
+}
+
+test "one cook's reversed words don't become other cooks'" with scenarios, test_tabs {
+  play(() => {
+    (id, plain) = (posted(banana_bread()), "Baked it for 15 more minutes")
+    cooks = ["ann", "bo", "cy"].map(name => joined(name))
+    for cook in cooks { rate(cook, id, 3, []) }
+    rate(joined("mal"), id, 1, [:other("Baked it for \u{202e}15\u{202c} more minutes")])
+    for cook in cooks { rate(cook, id, 5, [:other(plain)]) }
+
+    tab = signed_in("admin").open_tab("/recipes/{id}?group=one_change")
+    (count, average, lead) = each((4, "4.0", "+1.0"), (3, "5.0", "+2.0"))
+    if count == 3 {
+      tab.click(css(".reviews li:last-child button"))
+      tab.click("Remove it")
+    }
+
+    expect rows(tab) == ["{plain} | {count} | {average}"]
+    expect tab.texts(css(".improvements h3")) == [plain]
+    expect tab.texts(css(".reviews .badge")) == List.filled(count, Text(plain))
+    tab.click(css("#comparison a"))
+    expect tab.texts(css("h1, .reviews .badge")) == List.filled(count + 1, Text(plain))
+    tab.visit("/")
+    expect tab.texts(css(".best")) == ["{lead} {plain} ({count} cooks)"]
+    form = begin_review(joined("di"), id, "I changed something")
+    expect form.texts(css("[aria-label='Anything else'] .tick")) == [plain]
+  })
+}
+
+test "reversed words that were saved earlier read forward, and keep their row"
+    with scenarios, test_tabs {
+  after_upgrade("Banana bread", id => {
+    (oil, hebrew) = ("Replaced the butter with olive oil", "Replaced the butter with שמן זית")
+    rum = "Added rum 👩\u{200d}🍳"
+    rate(joined("bo"), id, 4, [replacing("butter", "olive oil")])
+    rate(joined("di"), id, 2, [replacing("butter", "שמן זית")])
+    rate(joined("ed"), id, 1, [:other(rum)])
+    tab = open_tab("/recipes/{id}?group=one_change")
+    expect rows(tab) == ["{oil} | 3 | 3.0", "{hebrew} | 1 | 2.0", "{rum} | 1 | 1.0"]
+    expect tab.texts(css(".reviews .badge")) == [rum, hebrew, oil, oil, oil]
+    tab.click(css("#comparison a", text: oil))
+    expect tab.texts(css(".reviews strong")) == ["bo", "ann", "mal"]
+  })
+}
