@@ -1,3 +1,5 @@
+import unicode
+
 test "a change reads as a cook would say it" {
   expect Change.left_out("walnuts").label() == "Left out the walnuts"
   expect Change.doubled("garlic").label() == "Doubled the garlic"
@@ -59,4 +61,60 @@ test "tidying a change never makes it a different one" (pieces: List<u8>, extra:
 
 test "tidying changes only the spaces" {
   expect recipe.tidy("\t Crème\u{a0} fraîche,\n30% ") == "Crème fraîche, 30%"
+}
+
+// Every character that Unicode lets a font leave out, and every control code that isn't a space.
+fn all_unseen() -> List<Text> {
+  ranges = ["Default_Ignorable_Code_Point", "Cc"].flat_map(
+    name => unicode.property_ranges(name) else panic("Unicode has no such property")
+  )
+  var found = List<Text>()
+  for range in ranges.chunks(2) {
+    for code in range[0]..=range[1] {
+      if not Char(code).is_space() { found.push("{Char(code)}") }
+    }
+  }
+
+  found
+}
+
+test "whichever unseen character a change was saved with, its name is just the plain words" {
+  (before, after) = each(("", "15 oil"), ("1", "5 oil"), ("15 ", " oil"), ("15 oil", ""))
+  plain = "{before}{after}".words().list().join(" ")
+  for unseen in all_unseen() {
+    saved: Text = "{before}{unseen}{after}"
+    expect Change.other(saved).label() == plain
+    expect Change.left_out(saved).label() == "Left out the {plain}"
+    expect Change.doubled(saved).label() == "Doubled the {plain}"
+    expect replacing(saved, saved).label() == "Replaced the {plain} with {plain}"
+  }
+}
+
+// Here even a character with no direction would do harm, by making two numbers of one.
+test "no unseen character comes between right-to-left words, or the parts of a number" {
+  (before, after) = each(("שמן ", "זית"), ("حليب 1،", "5"), ("חלב 3−", "5"), ("חלב 1.", "5"))
+  for unseen in all_unseen() {
+    expect Change.other("{before}{unseen}{after}").label() == "{before}{after}"
+  }
+}
+
+const joined_words: List<Text> = [
+  "שֶׁמֶן זַיִת",
+  "سیب\u{200c}زمینی",
+  "ه\u{200d}",
+  "ශ්\u{200d}රී",
+  "葛\u{e0100}粉",
+  "👩🏽\u{200d}🍳",
+  "❤\u{fe0f}\u{200d}🔥",
+  "‼\u{fe0f}",
+  "2\u{fe0f}\u{20e3}",
+  "🏴\u{e0067}\u{e0062}\u{e0073}\u{e0063}\u{e0074}\u{e007f}",
+]
+
+test "a name keeps what joins its letters and emoji, and nothing that has a direction" {
+  words = each(joined_words)
+  expect Change.other(words).label() == words
+  for mark in "\u{61c}\u{200e}\u{200f}\u{202b}\u{202e}\u{2067}\u{2069}\u{3164}\u{1c}".chars {
+    expect Change.other("{mark}{words}{mark}").label() == words
+  }
 }

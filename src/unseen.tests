@@ -1,5 +1,5 @@
 // Characters that can't be seen, in what's typed today and in what an earlier release saved.
-import test_tabs { BrowserTab, css, open_tab }
+import test_tabs { BrowserTab, css, open_tab, role }
 import server/scenarios { anonymous }
 import ../share/changes { Change, replacing }
 import ./account { joined, signed_in }
@@ -73,5 +73,57 @@ test "reversed words that were saved earlier read forward, and keep their row"
     expect tab.texts(css(".reviews .badge")) == [rum, hebrew, oil, oil, oil]
     tab.click(css("#comparison a", text: oil))
     expect tab.texts(css(".reviews strong")) == ["bo", "ann", "mal"]
+  })
+}
+
+// Takes this step, and returns the lines on the screen that have a mark of direction.
+fn marked_lines(tab: BrowserTab, step: fn()) -> List<Text> {
+  step()
+  lines = tab.screen().lines().map(line => Text(line)) + [tab.title()]
+  lines.filter(line => "\u{200f}\u{202c}\u{202e}\u{2067}".chars.any(it => line.contains("{it}")))
+}
+
+// A screen that names a change belongs here.
+test "no screen shows a mark of direction that was saved in a change" with scenarios, test_tabs {
+  after_upgrade("Muffins", id => {
+    ways: List<Change> = [
+      :other("Baked it for 15 more minutes"),
+      replacing("butter", "olive oil"),
+      :doubled("sugar"),
+    ]
+    (way, dialog) = each(
+      (ways[0], "Something else…"),
+      (ways[1], "Replace the butter"),
+      (ways[2], "Replace the sugar"),
+    )
+    for name in ["bo", "cy", "di"] {
+      cook = joined(name)
+      rate(cook, id, 2, [])
+      rate(cook, id, 5, [way])
+    }
+
+    ed = joined("ed")
+    rate(ed, id, 2, [])
+    rate(ed, id, 2, ways)
+    tab = ed.open_tab("/")
+    for address in ["/", "/kitchen", "/recipes/{id}", "/recipes/{id}?group=one_change"] {
+      expect marked_lines(tab, () => tab.visit(address)) == []
+    }
+
+    for target in [css(".suggestion a"), "All reviews", "I made it again", "I changed something"] {
+      expect marked_lines(tab, () => tab.click(target)) == []
+    }
+
+    for target in [way.label(), dialog] { expect marked_lines(tab, () => tab.click(target)) == [] }
+    expect marked_lines(tab, () => tab.press("down")) == []
+    expect tab.count(role(:option)) == Int(way is not :doubled(_))
+
+    editor_tab = returning("admin").open_tab("/recipes/{id}")
+    adopting = marked_lines(editor_tab, () => editor_tab.click("Adopt: {way.label()}"))
+
+    // The sugar's own field has the name that its editor typed.
+    expect adopting.map(line => line.contains("Ingredient 3")) == [true]
+    expect editor_tab.value("Ingredient 2")
+      == if way is :replaced(_) { "olive oil" } else { "butter" }
   })
 }
