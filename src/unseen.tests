@@ -7,7 +7,7 @@ import ./catalog
 import ./editor { posted }
 import ./examples { banana_bread }
 import ./main { play }
-import ./reviewing { begin_review, rate }
+import ./reviewing { begin_review, rate, review_by }
 import ./upgrade { returning }
 
 // The last release that saved such characters as they came wrote this in a scene.
@@ -125,5 +125,59 @@ test "no screen shows a mark of direction that was saved in a change" with scena
     expect adopting.map(line => line.contains("Ingredient 3")) == [true]
     expect editor_tab.value("Ingredient 2")
       == if way is :replaced(_) { "olive oil" } else { "butter" }
+  })
+}
+
+test "an unseen character doesn't give a change a row of its own" with scenarios, test_tabs {
+  play(() => {
+    (id, ann, lard) = (posted(banana_bread()), joined("ann"), replacing("butter", "lard"))
+    rate(ann, id, 5, [:other("Replaced the \u{200b} butter with lard")])
+    rate(joined("bo"), id, 4, [:other("\u{200b} Replaced the butter with lard")])
+    rate(joined("cy"), id, 3, [lard])
+    expect rows(open_tab("/recipes/{id}")) == ["Replaced the butter with lard | 3 | 4.0"]
+    expect rate(ann, id, 2, [lard]) fails e and e.message.contains("already reviewed")
+  })
+}
+
+test "a replacement with nothing is refused, and the form keeps what was entered"
+    with scenarios, test_tabs {
+  play(() => {
+    (id, ann) = (posted(banana_bread()), joined("ann"))
+    tab = begin_review(ann, id, "I changed something")
+    tab.type(css("textarea"), "Lighter.")
+    tab.click("Something else…")
+    tab.type("What else did you change?", "Replaced the butter with \u{200b}")
+    tab.click("Add change")
+    tab.click("Post review")
+    expect review_by(ann, id) == none and tab.has_text(css(".form-error"), "Say what you changed")
+    expect tab.is_checked("Replaced the butter with") and tab.is_checked("4 stars")
+    expect tab.value(css("textarea")) == "Lighter."
+  })
+}
+
+test "a recipe's title, method or ingredient can't be just an unseen character"
+    with scenarios, test_tabs {
+  play(() => {
+    (id, admin) = (posted(banana_bread()), signed_in("admin"))
+    (address, button) = each(
+      ("/new", "Post recipe"),
+      ("/recipes/{id}/edit", "Save recipe"),
+      ("/recipes/{id}/new-version", "Post new version"),
+    )
+    tab = admin.open_tab(address)
+    fields = ["Title", "Serves", "Minutes", "Ingredient 1", "Method"]
+    for field in fields { tab.type(field, "2") }
+    for field in ["Title", "Ingredient 1", "Method"] {
+      tab.type(field, " ")
+      tab.click(button)
+      when_blank = tab.texts(css(".field-error"))
+      tab.type(field, "\u{200b}")
+      tab.click(button)
+      expect tab.texts(css(".field-error")) == when_blank and when_blank.size == 1
+      expect tab.is_focused(field) and tab.value(field) == "\u{200b}"
+      tab.type(field, "2")
+    }
+
+    expect admin.send(Server.catalog.list()).items.map(it => it.title) == ["Banana bread"]
   })
 }
