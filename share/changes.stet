@@ -1,5 +1,6 @@
 // The ways in which a cook can depart from a recipe.
 import ./recipe { Food, Ingredient, is_filled_in, spelling_key }
+import ./unseen { looks_blank }
 
 pub type Wording = Text where is_filled_in(it, 100), "Say what it was, in up to 100 characters."
 
@@ -27,6 +28,15 @@ pub fn Change.label(self) -> Text {
     :doubled(name) => "Doubled the {name}"
     :replaced(swap) => "Replaced the {swap.ingredient} with {swap.substitute}"
     :other(wording) => wording
+  }
+}
+
+// Whether the words that its cook had to type have nothing to see. An earlier release saved some.
+pub fn Change.looks_blank(self) -> Bool {
+  match self {
+    :left_out(_) | :doubled(_) => false
+    :replaced(swap) => looks_blank(swap.substitute)
+    :other(wording) => looks_blank(wording)
   }
 }
 

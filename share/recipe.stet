@@ -1,5 +1,6 @@
 // What an editor writes. A form shows the message that follows each `where`.
 import unicode
+import ./unseen { is_unseen }
 
 pub type Title = Text where is_filled_in(it, 100), "Enter a title of up to 100 characters."
 pub type Summary = Text where it.char_count() <= 400, "Keep the introduction to 400 characters."
@@ -74,11 +75,6 @@ pub fn spelling_key(text: Str) -> Text {
   }
 
   unicode.name_key(tidy(plain))
-}
-
-fn is_unseen(character: Char) -> Bool {
-  is_control = character is '\u{0}'..='\u{1f}' | '\u{7f}'..='\u{9f}'
-  (is_control and not character.is_space()) or unicode.is_default_ignorable(character)
 }
 
 pub fn read_alike(a: Str, b: Str) -> Bool { spelling_key(a) == spelling_key(b) }

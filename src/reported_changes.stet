@@ -18,6 +18,10 @@ pub fn accept(reported: [Change], ingredients: [Ingredient], earlier: [Change]) 
     }
   }
 
+  claim if succeeds {
+    every change in result { not change.looks_blank() }
+  }
+
   // One change in two spellings would count as several, and so as evidence for nothing.
   claim if succeeds {
     every j in 0..result.size {

@@ -78,6 +78,9 @@ table Unseen       | text: Str {
   emoji_style      | "\u{fe0f}"
   byte_order_mark  | "\u{feff}"
   control_code     | "\u{1}"
+  joiner           | "\u{200d}"
+  override         | "\u{202e}"
+  hangul_filler    | "\u{3164}"
 }
 
 table Apostrophe | text: Str {
@@ -124,5 +127,40 @@ type FewUnseen = List<Unseen> where it.size <= 20
 test "no mix of unseen characters makes a change" (slips: FewUnseen) {
   typed: Text = "\u{200b}{slips.map(it => it.text).join(" ")}"
   expect accepted([each(Change.other(typed), replacing("butter", typed))]) fails e
+    and e.message.contains("Say what you changed")
+}
+
+// Spreads out the words, so that an unseen character can stand between two spaces.
+fn with_slips(words: Str, slips: [Unseen]) -> Text {
+  var typed = "", at = 0
+  for character in "  {words.replace(" ", "  ")}  ".chars {
+    typed.push_char(character)
+    typed.add((slips.get(at) else :nothing).text)
+    at += 1
+  }
+
+  typed
+}
+
+test "unseen characters never decide which change is saved" (slips: FewUnseen, start: u8) {
+  (words, meant) = each(
+    ("Replaced the butter with olive oil", replacing("butter", "olive oil")),
+    ("Replaced the tea with milk", replacing("tea", "milk")),
+    ("Left out the tea with milk", Change.left_out("tea with milk")),
+    ("Doubled the butter", Change.doubled("butter")),
+    ("Replaced the lard with", Change.other("Replaced the lard with")),
+  )
+  typed = with_slips(words, List.filled(start % 40, Unseen.nothing) + slips)
+  expect accepted([:other(typed)]) == [meant]
+}
+
+test "a replacement with nothing is refused, however it's put and whatever was saved before" (
+  slips: FewUnseen,
+  start: u8,
+) {
+  earlier = [replacing("butter", "\u{200b}"), Change.other("Replaced the butter with")]
+  typed = with_slips("Replaced the butter with", List.filled(start % 32, Unseen.nothing) + slips)
+  reported = each(Change.other(typed), earlier[0])
+  expect accepted([reported], earlier: each(earlier[..0], earlier[..1], earlier[1..])) fails e
     and e.message.contains("Say what you changed")
 }

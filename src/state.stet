@@ -9,6 +9,7 @@ import ../share/changes
 import ../share/ratings { Rating, SignedRating }
 import ../share/recipe { Content, Ingredient, Ingredients }
 import ../share/review { Comment }
+import ../share/unseen { looks_blank }
 import ./roles { Role }
 
 // A form shows the message that follows each `where`.
@@ -304,6 +305,22 @@ pub State is saved_state.Stored {
     )
     kept_different = tx.keeps_rule("a recipe lists each ingredient once", names_differ)
     proved require kept_different
+
+    // These aren't in the types, since what an earlier release saved has to open.
+    is_titled =
+      recipes.all_new_values(before.recipes, it => it.content.title, it => not looks_blank(it))
+    has_method =
+      recipes.all_new_values(before.recipes, it => it.content.method, it => not looks_blank(it))
+    are_named = recipes.all_new_values(
+      before.recipes,
+      saved => saved.content.ingredients,
+      ingredients => ingredients.all(it => not looks_blank(it.name)),
+    )
+    kept_visible = tx.keeps_rule(
+      "a recipe isn't given a title, a method or an ingredient that looks blank",
+      is_titled and has_method and are_named,
+    )
+    proved require kept_visible
 
     locked_by_review =
       locks.all_changes(before.locks, (id, _, _) => after.count_held(id, tx.user_id) > 0)

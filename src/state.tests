@@ -1,5 +1,6 @@
 // These tests break each rule in `State.rules` on purpose. The mutations never do, so nothing else
 // would notice if a rule were weakened or removed.
+import ../share/recipe { Food, Method, Title }
 import ./examples { banana_bread }
 
 const yesterday = Moment.epoch() + 24h
@@ -309,6 +310,23 @@ test "a retired recipe takes no new reviews, but its cooks can edit or withdraw 
     :doubled("sugar"),
   ])))
   expect is_allowed("ann", db => db.reviews.remove(("retired", "ann", "1")))
+}
+
+test "a recipe isn't given a title, a method or an ingredient that looks blank" {
+  (id, part) = (each("new", "other"), each(0..3))
+  for (words, is_seen) in [("\u{200b}", false), (" \u{2060} \u{1}", false), ("\u{200b}a", true)] {
+    var altered = posted()
+    match part {
+      0 => altered.content.title = Title(words)
+      1 => altered.content.method = Method(words)
+      else => {
+        altered.content.ingredients[5].name = Food(words)
+        if id == "new" { altered.ingredient_editor_ids = ["edie"] }
+      }
+    }
+
+    expect is_allowed("edie", Role.editor.rank(), db => db.recipes.put(id, altered)) == is_seen
+  }
 }
 
 test "a recipe lists each ingredient once" {
