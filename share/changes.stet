@@ -22,7 +22,11 @@ pub fn Change.ingredient(self) -> Text? {
   }
 }
 
-pub fn Change.label(self) -> Text {
+// What a reader is shown. An ingredient's name can have unseen characters that would reorder the
+// words, and so can a change that an earlier release saved. So tidy any part that's shown alone.
+pub fn Change.label(self) -> Text { recipe.tidy(@raw_label()) }
+
+pub fn Change.raw_label(self) -> Text {
   match self {
     :left_out(name) => "Left out the {name}"
     :doubled(name) => "Doubled the {name}"
@@ -41,7 +45,7 @@ pub fn Change.looks_blank(self) -> Bool {
 }
 
 // Tells changes apart in a link or a table. Their labels don't, since a name can have "with" in it.
-pub fn Change.id(self) -> Text { "{@ingredient()?.size else 0}:{@label()}" }
+pub fn Change.id(self) -> Text { "{@ingredient()?.size else 0}:{@raw_label()}" }
 
 // Reads an id back, so that a link still names its change when no review has it.
 pub fn Change.from_id(id: Str) -> Change? {

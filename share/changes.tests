@@ -59,7 +59,7 @@ test "tidying a change never makes it a different one" (pieces: List<u8>, extra:
   expect recipe.read_alike(recipe.tidy(typed), typed)
 }
 
-test "tidying changes only the spaces" {
+test "tidying changes only the spaces of words that have nothing unseen" {
   expect recipe.tidy("\t Crème\u{a0} fraîche,\n30% ") == "Crème fraîche, 30%"
 }
 

@@ -1,6 +1,6 @@
 // What an editor writes. A form shows the message that follows each `where`.
 import unicode
-import ./unseen { is_unseen }
+import ./unseen { is_unseen, without_strays }
 
 pub type Title = Text where is_filled_in(it, 100), "Enter a title of up to 100 characters."
 pub type Summary = Text where it.char_count() <= 400, "Keep the introduction to 400 characters."
@@ -56,8 +56,11 @@ pub fn is_filled_in(text: Str, max_characters: Int) -> Bool {
   not unicode.trim(text).is_empty() and text.char_count() <= max_characters
 }
 
-// Trims the text, and leaves one plain space between its words.
-pub fn tidy(text: Str) -> Text {
+// Drops the unseen characters that shape nothing, trims the text, and leaves one plain space between
+// its words.
+pub fn tidy(text: Str) -> Text { respaced(without_strays(text)) }
+
+fn respaced(text: Str) -> Text {
   var spaced = ""
   for character in unicode.trim(text).chars {
     spaced.push_char(if character.is_space() { ' ' } else { character })
@@ -74,7 +77,7 @@ pub fn spelling_key(text: Str) -> Text {
     plain.push_char(if character is '‘' | '’' | 'ʼ' { '\'' } else { character })
   }
 
-  unicode.name_key(tidy(plain))
+  unicode.name_key(respaced(plain))
 }
 
 pub fn read_alike(a: Str, b: Str) -> Bool { spelling_key(a) == spelling_key(b) }

@@ -9,3 +9,38 @@ pub fn is_unseen(character: Char) -> Bool {
 pub fn looks_blank(text: Str) -> Bool {
   text.chars.all(character => character.is_space() or is_unseen(character))
 }
+
+// Drops the unseen characters, apart from those that join or shape a letter or an emoji. Those have
+// no direction, so what's left can't reorder anything.
+pub fn without_strays(text: Str) -> Text {
+  if not text.chars.any(is_unseen) { return text }
+  var kept = ""
+  for symbol in unicode.graphemes(text) {
+    keeps_joiners = symbol.chars.any(takes_joiners)
+    for character in symbol.chars {
+      if not is_unseen(character) or (keeps_joiners and is_joiner(character)) {
+        kept.push_char(character)
+      }
+    }
+  }
+
+  kept
+}
+
+fn is_joiner(character: Char) -> Bool {
+  match character {
+    '\u{200c}' | '\u{200d}' => true  // the non-joiner and the joiner
+    '\u{180b}'..='\u{180f}' | '\u{fe00}'..='\u{fe0f}' | '\u{e0100}'..='\u{e01ef}' => true  // variants
+    '\u{e0020}'..='\u{e007f}' => true  // the tags that spell a flag
+    else => false
+  }
+}
+
+// The first and the last code point of each range.
+const emoji: List<Int> = unicode.property_ranges("Emoji") else panic("Unicode has emoji")
+
+fn takes_joiners(character: Char) -> Bool {
+  code = Int(character)
+  if code < 128 or is_unseen(character) { return false }
+  unicode.is_word_char(character) or emoji.chunks(2).any(range => range[0] <= code <= range[1])
+}

@@ -1,5 +1,5 @@
 // A reviewed recipe's ingredients are locked, so an editor improves it by posting a new version.
-import ./changes { Change }
+import ./changes { Change, Wording }
 import ./recipe { Amount, Food, Ingredient }
 
 // Returns the ingredients with this change made, for the editor to look over.
@@ -15,10 +15,13 @@ fn changed(ingredient: Ingredient, change: Change) -> Ingredient? {
   match change {
     :left_out(_) => none
     :doubled(_) => Ingredient { ..ingredient, amount: twice(ingredient.amount) }
-    :replaced(swap) => Ingredient { ..ingredient, name: Food(swap.substitute) }
+    :replaced(swap) => Ingredient { ..ingredient, name: tidied(swap.substitute) }
     :other(_) => ingredient
   }
 }
+
+// A substitute that looks blank is left for the form to refuse.
+fn tidied(substitute: Wording) -> Food { Food.of(recipe.tidy(substitute)) else Food(substitute) }
 
 // An amount is free text, such as "1 1/2 cups (360 ml)", so the arithmetic is left to the editor.
 fn twice(amount: Amount) -> Amount {

@@ -62,7 +62,7 @@ spec fn is_as_reported(saved: Change, reported: Change) -> Bool {
     (:left_out(a), :left_out(b)) | (:doubled(a), :doubled(b)) => read_alike(a, b)
     (:replaced(a), :replaced(b)) =>
       read_alike(a.ingredient, b.ingredient) and is_as_typed(a.substitute, b.substitute)
-    (_, :other(wording)) => is_as_typed(saved.label(), wording)
+    (_, :other(wording)) => is_as_typed(saved.raw_label(), wording)
     else => false
   }
 }
@@ -96,12 +96,12 @@ fn standard_changes(ingredients: [Ingredient]) -> List<Change> {
 // waits for this one, so each is worked out once.
 type Known { change: Change, key: changes.Key, label_key: Text? }
   claim @change.key() returns _ and @key == @change.key()
-  claim if @label_key is some(words) { words == spelling_key(@change.label()) }
+  claim if @label_key is some(words) { words == spelling_key(@change.raw_label()) }
 
 fn Known.new(change: Change) -> Known {
   claim result.change == change
 
-  label_key = if change is :other(_) { none } else { some(spelling_key(change.label())) }
+  label_key = if change is :other(_) { none } else { some(spelling_key(change.raw_label())) }
   Known { change, key: change.key(), label_key }
 }
 
@@ -129,7 +129,8 @@ fn spelled_out(change: Change, ingredients: [Ingredient], known: [Known]) -> Cha
   :other(wording) = change else return none
   words = spelling_key(wording)
   if known.first_where(it => it.label_key == words) is some(tick) { return tick.change }
-  possible_replacements(wording, ingredients).first_where(it => spelling_key(it.label()) == words)
+  possible_replacements(wording, ingredients)
+    .first_where(it => spelling_key(it.raw_label()) == words)
 }
 
 // What these words would mean if they began with "Replaced the", an ingredient and "with".

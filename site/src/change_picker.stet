@@ -35,7 +35,7 @@ pub view ChangePicker(edit entry: Draft<Entry>, sheet: Sheet, on.ask: Question) 
     for change in @orphans key change {
       <ChangeRow
         entry={edit @entry}
-        title="{change.ingredient() else ""} (no longer in the recipe)"
+        title="{recipe.tidy(change.ingredient() else "")} (no longer in the recipe)"
         offered={[change]}
       />
     }
@@ -49,7 +49,7 @@ pub view ChangePicker(edit entry: Draft<Entry>, sheet: Sheet, on.ask: Question) 
         <button
           type="button"
           class="ghost small"
-          aria-label="Replace the {ingredient.name}"
+          aria-label="Replace the {recipe.tidy(ingredient.name)}"
           on.click={on.ask(:substitute_for(ingredient.name))}
         >
           <Icon name={icons.arrow_left_right}/>
@@ -120,8 +120,8 @@ view ChangeBox(edit entry: Draft<Entry>, change: Change) {
     match change {
       :left_out(_) => "Left out"
       :doubled(_) => "Doubled"
-      :replaced(swap) => "Replaced with {swap.substitute}"
-      :other(words) => "{words}"
+      :replaced(swap) => "Replaced with {recipe.tidy(swap.substitute)}"
+      :other(_) => <bdi>{change.label()}</bdi>
     }
   </label>
 }

@@ -20,7 +20,7 @@ view ChangeScreen(
   <a class="back" href="/recipes/{id}#reviews"><Icon name={icons.arrow_left}/>"All reviews"</a>
   <div>
     <p class="eyebrow"><a href="/recipes/{id}">{@dish.content.title}</a></p>
-    <h1>{@listed.change.label()}</h1>
+    <h1><bdi>{@listed.change.label()}</bdi></h1>
   </div>
   if @listed.page.items.is_empty() {
     <p class="empty">"No review of this recipe has this change."</p>

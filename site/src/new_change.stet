@@ -49,7 +49,7 @@ view NewChangeForm(question: Question, earlier: List<Change>, on.add: Change, on
       on.pick={@typed = value}
       autofocus
     >
-      view row(answer) { {answer} }
+      view row(answer) { <bdi>{answer}</bdi> }
     </combobox.Combobox>
     <p class="muted">{hint}</p>
     <footer>
@@ -62,7 +62,7 @@ view NewChangeForm(question: Question, earlier: List<Change>, on.add: Change, on
 fn words_for(question: Question) -> (Text, Text) {
   match question {
     :substitute_for(name) => (
-      "What replaced the {name}?",
+      "What replaced the {recipe.tidy(name)}?",
       "Just name it, as in “olive oil”, so that the next cook can tick it too.",
     )
     :anything_else => (
@@ -82,8 +82,8 @@ fn change_from(question: Question, answer: Wording) -> Change {
 fn earlier_answers(question: Question, earlier: [Change]) -> List<Text> {
   earlier.filter_map(change => match (question, change) {
     (:substitute_for(name), :replaced(swap)) if swap.ingredient == name =>
-      some(Text(swap.substitute))
-    (:anything_else, :other(words)) => some(Text(words))
+      some(recipe.tidy(swap.substitute))
+    (:anything_else, :other(_)) => some(change.label())
     else => none
   })
 }

@@ -59,7 +59,11 @@ view NewVersionScreen(id: Text, adopt: Text = "") at "/recipes/{id}/new-version"
   </hgroup>
   if @adopted is some(change) {
     <p class="alert success">
-      "You're adopting “{change.label()}”. Check that both the ingredients and the method say so."
+      <span>
+        "You're adopting “"
+        <bdi>{change.label()}</bdi>
+        "”. Check that both the ingredients and the method say so."
+      </span>
     </p>
   }
   <form

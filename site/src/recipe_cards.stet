@@ -27,7 +27,9 @@ view RecipeCard(card: Card) {
     </div>
     if card.best_change is some(best) and best.tally.lead_over(card.headline) is some(lead) {
       <p class="best">
-        "{wording.lead(lead)} {best.change.label()} ({wording.cooks(best.tally.cooks)})"
+        "{wording.lead(lead)} "
+        <bdi>{best.change.label()}</bdi>
+        " ({wording.cooks(best.tally.cooks)})"
       </p>
       if best.is_confirmed { <div><ConfirmedBadge/></div> }
     }

@@ -1,4 +1,5 @@
 // The recipe as it was written.
+import ../../share/recipe
 import ../../src/recipes { RecipePage }
 import ./wording
 
@@ -12,10 +13,10 @@ pub view IngredientList(dish: RecipePage) {
         <li>
           <strong>{ingredient.amount}</strong>
           <div>
-            <span>{ingredient.name}</span>
+            <span>{recipe.tidy(ingredient.name)}</span>
             for trial in helpful.filter(it => it.change.ingredient() == ingredient.name)
                 key trial.change {
-              <small class="tip">{wording.tip(trial.change)}</small>
+              <small class="tip"><bdi>{wording.tip(trial.change)}</bdi></small>
             }
           </div>
         </li>

@@ -57,14 +57,18 @@ pub view ReviewFields(edit entry: Draft<Entry>, sheet: Sheet, on.ask: Question) 
     </label>
   </div>
   if @entry.cooking.value() is some(cooking) {
-    <p class="alert" role="status">{how_it_counts(cooking)}</p>
+    <p class="alert" role="status"><HowItCounts cooking={cooking}/></p>
   }
 }
 
-fn how_it_counts(cooking: Cooking) -> Text {
+view HowItCounts(cooking: Cooking) {
   match cooking.changes() {
     [] => "Your stars will count toward the headline rating."
-    [change] => "Your stars will count toward “{change.label()}”, and not the headline rating."
+    [change] => <span>
+      "Your stars will count toward “"
+      <bdi>{change.label()}</bdi>
+      "”, and not the headline rating."
+    </span>
     else => "Your review will be shown, but its stars won't be counted, since nobody could tell which change made the difference."
   }
 }

@@ -130,7 +130,7 @@ pub view RatingLine(rating: Rating, recipe_id: Text? = none) {
         if recipe_id is some(id) {
           <ChangeLink recipe_id={id} change_id={change.id()}>{change.label()}</ChangeLink>
         } else {
-          {change.label()}
+          <bdi>{change.label()}</bdi>
         }
       </span>
     }

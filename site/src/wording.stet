@@ -3,6 +3,7 @@ import locale
 import time
 import ../../share/changes { Change }
 import ../../share/ratings { BothWays }
+import ../../share/recipe
 
 pub fn minutes(total: Int) -> Text {
   (hours, rest) = (total / 60, total % 60)
@@ -40,7 +41,7 @@ pub fn tip(change: Change) -> Text {
   match change {
     :left_out(_) => "Try leaving it out"
     :doubled(_) => "Try doubling it"
-    :replaced(swap) => "Try {swap.substitute} instead"
-    :other(words) => words
+    :replaced(swap) => "Try {recipe.tidy(swap.substitute)} instead"
+    :other(_) => change.label()
   }
 }
