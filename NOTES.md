@@ -27,6 +27,8 @@ None. The owner's answers to the earlier ones are under "Decided by the owner".
 - Each review is edited, withdrawn or removed alone, and each removal counts as one.
 - What a cook left out, doubled or replaced is saved as that, against that ingredient.
 - Nobody can write or alter a review for someone else's account, or change the name on it.
+- No unseen character reorders a change's words or the text beside them, wherever it's shown and whenever it was saved.
+- Unseen characters never decide whether a change is blank, or which change it is.
 - A new review isn't counted for ingredients or a method that changed since its cook began it, unless they've been told.
 - Only an admin can remove someone else's review, and the recipe then says how many have been removed.
 - Nobody rates a recipe that they posted, or whose ingredients they changed.
@@ -70,7 +72,8 @@ None. The owner's answers to the earlier ones are under "Decided by the owner".
 - A cook has to say whether they made it as written or changed something. There's no default.
 - Changes that differ only in capitals, spacing, the shape of an apostrophe or characters that can't be seen are the same change, and keep the first cook's spelling. A review can't list one twice.
 - A "something else" that spells out a change to one of the ingredients, such as "Doubled the sugar" or "Replaced the butter with oil", is saved as that change.
-- A new change that has only such unseen characters is refused.
+- A change that has only spaces and unseen characters is refused, and so is a something else that stops at "Replaced the butter with". One that an earlier release saved is still listed, and has to be reworded before its review can be edited. A blank one isn't offered to other cooks.
+- A title, a method or an ingredient's name that has only spaces and unseen characters is refused, as a blank one is. A recipe that was saved with one has to have it filled in at its next edit, unless it's an ingredient that's locked.
 - An edited review keeps its first date.
 - Ways are matched whatever spelling an earlier release saved. So a cook can't repeat such a change in today's spelling, and isn't told to try it.
 - A cook can respell a change only if no other review has it, including their own.

@@ -12,6 +12,11 @@ Open http://127.0.0.1:8080, sign in as that admin, and post a recipe. Make other
     stet test     # needs Node 22.15 or later, and Chromium
     stet prove
 
+## Unseen characters
+These count as unseen: the control codes that aren't spaces (U+0000 to U+001F and U+007F to U+009F), and Unicode's default-ignorable characters. Those include the zero-width space, the joiners, the soft hyphen, the marks and overrides of direction, the byte order mark, the variation selectors, the tags and the Hangul fillers. Others may look blank too, such as the empty Braille cell U+2800, and are treated as ordinary characters.
+
+Unseen characters are ignored when changes are compared, or when a change, a title, a method or an ingredient's name is tested for being blank. They're left out wherever a change is shown, apart from the joiners, variation selectors and tags that belong to an emoji or to a letter outside ASCII.
+
 ## What's proved
 Of the ratings and reviews that the server sends (src/findings.stet, counted_once.stet, spread.stet, recipes.stet, catalog.stet and reviews.stet):
 - A recipe's headline rating, on its page and on its card, counts exactly its saved reviews that have no changes. The bars beneath it and the number on the "As written" tab agree with it. "Not counted" is the number of different cooks who have a review, but none as written.

@@ -2,6 +2,7 @@
 import calls { Edit, Seen }
 import server/backend { Staff, Tx }
 import ../share/recipe { Content }
+import ../share/unseen { looks_blank }
 import ./access
 import ./catalog { Card }
 import ./state { Recipe, State }
@@ -23,6 +24,7 @@ export mutation post_version(
 }
 
 fn insert(edit db: State, edit tx: Tx, content: Content, based_on: Text?) -> Text {
+  check_nothing_is_blank(content, is_locked: false)
   check_ingredients_differ(content)
   id = tx.new_id()
   db.recipes.insert(id, Recipe { content, editor_id: tx.user_id, posted_at: tx.now, based_on })
@@ -44,6 +46,7 @@ export mutation update(
 ) -> Content {
   var saved = access.recipe(db, id)
   content = change.over(saved.content)
+  check_nothing_is_blank(content, is_locked: db.locks.has(id))
   check_ingredients_differ(content)
   if db.locks.has(id) {
     if content.ingredients != saved.content.ingredients {
@@ -85,6 +88,25 @@ export query retired(staff: Staff, db: State) -> List<Card> {
   claim succeeds and every card in result { catalog.is_accurate(card, db) }
 
   access.retired_recipes(db, staff).map(((id, saved)) => catalog.card(db, id, saved))
+}
+
+// The types let unseen characters pass for words, so that what an earlier release saved still opens.
+// If such an ingredient is locked, nobody can name it, and it mustn't stop the rest being edited.
+fn check_nothing_is_blank(content: Content, is_locked: Bool) {
+  if looks_blank(content.title) {
+    fail calls.invalid("Enter a title of up to 100 characters.", field: "title")
+  }
+
+  if not is_locked and content.ingredients.find_where(it => looks_blank(it.name)) is some(at) {
+    fail calls.invalid(
+      "Name an ingredient, in up to 100 characters.",
+      field: "ingredients[{at}].name",
+    )
+  }
+
+  if looks_blank(content.method) {
+    fail calls.invalid("Enter a method of up to 10,000 characters.", field: "method")
+  }
 }
 
 fn check_ingredients_differ(content: Content) {

@@ -34,6 +34,7 @@ pub fn accept(reported: [Change], ingredients: [Ingredient], earlier: [Change]) 
   if reported.is_empty() { return [] }
   known = (standard_changes(ingredients) + earlier).map(Known.new)
   made = reported.map(change => respelled(change, ingredients, known))
+  if has_blank(made, ingredients) { fail calls.invalid("Say what you changed.") }
   if made.any(replaces_with_itself) {
     fail calls.invalid("An ingredient can't replace itself. Say what you used instead.")
   }
@@ -82,6 +83,16 @@ fn has_repeats(made: [Change]) -> Bool {
   }
 
   false
+}
+
+// Words that stop at "Replaced the butter with" are a replacement that's been left blank.
+fn has_blank(made: [Change], ingredients: [Ingredient]) -> Bool {
+  claim result or every change in made { not change.looks_blank() }
+
+  unfinished = Set.of(ingredients.map(it => spelling_key("Replaced the {it.name} with")))
+  made.any(change => {
+    change.looks_blank() or (change is :other(words) and unfinished.has(spelling_key(words)))
+  })
 }
 
 fn replaces_with_itself(change: Change) -> Bool {
@@ -169,9 +180,5 @@ fn respelled(change: Change, ingredients: [Ingredient], known: [Known]) -> Chang
   }
 }
 
-fn tidied(wording: Wording) -> Wording {
-  match Wording.of(recipe.tidy(wording)) {
-    some(words) if not spelling_key(words).is_empty() => words
-    else => fail calls.invalid("Say what you changed.")
-  }
-}
+// A wording that looks blank is left as it is, for `accept` to refuse.
+fn tidied(wording: Wording) -> Wording { Wording.of(recipe.tidy(wording)) else wording }

@@ -36,7 +36,7 @@ test "words that spell out a replacement are saved as one, so the next cook join
 
 test "other words are saved as they were typed" {
   typed = Change.other(
-    each("Replaced the lard with oil", "Replaced the butter with", "Browned the butter with sage")
+    each("Replaced the lard with oil", "Replaced the butter", "Browned the butter with sage")
   )
   expect accepted([typed]) == [typed]
 }

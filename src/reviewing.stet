@@ -201,6 +201,7 @@ fn earlier_changes(db: State, cook_id: Str, recipe_id: Str, review_id: Text?) ->
   for ((_, author_id, id), saved) in access.reviews_of(db, recipe_id) {
     if author_id == cook_id and id == review_id { continue }
     for change in saved.rating.changes {
+      if change.looks_blank() { continue }  // Nobody can report it now, so it isn't offered.
       _ = cooks.get_or_insert(change, Set<Text>()).add(author_id)
     }
   }

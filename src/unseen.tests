@@ -4,11 +4,12 @@ import server/scenarios { anonymous }
 import ../share/changes { Change, replacing }
 import ./account { joined, signed_in }
 import ./catalog
-import ./editor { posted }
+import ./editor { posted, revise }
 import ./examples { banana_bread }
 import ./main { play }
 import ./reviewing { begin_review, rate, review_by }
 import ./upgrade { returning }
+import ./recipes
 
 // The last release that saved such characters as they came wrote this in a scene.
 // - Banana bread: Mal replaced the butter with "\u{202e}olive oil", and Ann with "olive oil".
@@ -179,5 +180,45 @@ test "a recipe's title, method or ingredient can't be just an unseen character"
     }
 
     expect admin.send(Server.catalog.list()).items.map(it => it.title) == ["Banana bread"]
+  })
+}
+
+test "a recipe that was saved with a blank ingredient opens, and can be reviewed and edited"
+    with scenarios, test_tabs {
+  after_upgrade("Lentil soup", id => {
+    admin = returning("admin")
+    expect revise(admin, id, content => { content.minutes = 40 }) fails e
+      and e.message.contains("Name an ingredient")
+    tab = begin_review(joined("bo"), id, "I made it as written")
+    tab.click("Post review")
+    expect tab.texts(css("h1, .headline .average")) == ["Lentil soup", "4.0"]
+
+    revise(admin, id, content => { content.minutes = 40 })
+    expect admin.send(Server.recipes.get(id)).content.minutes == 40
+  })
+}
+
+test "a recipe that was saved with a blank title and method opens, and can be given both"
+    with scenarios, test_tabs {
+  after_upgrade("\u{200b}", id => {
+    tab = returning("admin").open_tab("/recipes/{id}/edit")
+    tab.type("Title", "Dal")
+    tab.type("Method", "Simmer.")
+    tab.click("Save recipe")
+    expect tab.texts(css("h1, .steps li")) == ["Dal", "Simmer."]
+  })
+}
+
+test "a saved blank replacement is listed but isn't offered, and an edit joins a split row"
+    with scenarios, test_tabs {
+  after_upgrade("Loaf", id => {
+    (ann, bo) = (returning("ann"), joined("bo"))
+    (lard, blank) = ("Replaced the butter with lard", "Replaced the butter with")
+    expect bo.send(Server.reviewing.sheet(id)).earlier.map(it => it.label()) == [lard]
+    rate(bo, id, 3, [:other(lard)])
+    tab = ann.open_tab("/recipes/{id}")
+    expect rows(tab) == ["{lard} | 1 | 5.0", "{lard} | 1 | 3.0", "{blank} | 1 | 2.0"]
+    for target in ["Edit your review: {lard}", "Save review"] { tab.click(target) }
+    expect rows(tab) == ["{lard} | 2 | 4.0", "{blank} | 1 | 2.0"]
   })
 }
