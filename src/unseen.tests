@@ -222,3 +222,26 @@ test "a saved blank replacement is listed but isn't offered, and an edit joins a
     expect rows(tab) == ["{lard} | 2 | 4.0", "{blank} | 1 | 2.0"]
   })
 }
+
+test "an earlier cook's joiners don't change how a review reads" with scenarios, test_tabs {
+  play(() => {
+    (id, ed) = (posted(banana_bread()), joined("ed"))
+    (lemon_and_square, lime) = ("Added 🍋🟩", "Added 🍋\u{200d}🟩")
+    rate(joined("mal"), id, 1, [:other(lemon_and_square)])
+    tab = begin_review(ed, id, "I changed something")
+    tab.click("Something else…")
+    tab.type("What else did you change?", lime)
+    for target in ["Add change", "Post review"] { tab.click(target) }
+    if each(false, true) {
+      for target in ["Edit your review: {lime}", "Save review"] { tab.click(target) }
+    }
+
+    tab.visit("/recipes/{id}?group=one_change")
+    expect rows(tab) == ["{lemon_and_square} | 2 | 2.5"]
+    expect tab.texts(css(".own .badge, .reviews .badge")) == [lime, lime, lemon_and_square]
+    tab.click(css(".own .badge a"))
+    expect tab.texts(css(".reviews .badge")) == [lime, lemon_and_square]
+    tab.click("My kitchen")
+    expect tab.texts(css(".list .badge")) == [lime]
+  })
+}
