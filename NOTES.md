@@ -27,6 +27,7 @@ None. The owner's answers to the earlier ones are under "Decided by the owner".
 - Each review is edited, withdrawn or removed alone, and each removal counts as one.
 - What a cook left out, doubled or replaced is saved as that, against that ingredient.
 - Nobody can write or alter a review for someone else's account, or change the name on it.
+- A review's changes read as its cook typed them, apart from capitals, spacing and apostrophes, whatever anyone else has typed.
 - No unseen character reorders a change's words or the text beside them, wherever it's shown and whenever it was saved.
 - Unseen characters never decide whether a change is blank, or which change it is.
 - A new review isn't counted for ingredients or a method that changed since its cook began it, unless they've been told.
@@ -71,6 +72,7 @@ None. The owner's answers to the earlier ones are under "Decided by the owner".
 - A draft review from before methods were checked doesn't say which method its cook saw. So it's stopped once, as if the method had changed.
 - A cook has to say whether they made it as written or changed something. There's no default.
 - Changes that differ only in capitals, spacing, the shape of an apostrophe or characters that can't be seen are the same change, and keep the first cook's spelling. A review can't list one twice.
+- If that spelling doesn't look like what a later cook typed, as when it joins two emoji that they didn't, their own review shows their own words. The row, and the heading of its list, have the first cook's.
 - A "something else" that spells out a change to one of the ingredients, such as "Doubled the sugar" or "Replaced the butter with oil", is saved as that change.
 - A change that has only spaces and unseen characters is refused, and so is a something else that stops at "Replaced the butter with". One that an earlier release saved is still listed, and has to be reworded before its review can be edited. A blank one isn't offered to other cooks.
 - A title, a method or an ingredient's name that has only spaces and unseen characters is refused, as a blank one is. A recipe that was saved with one has to have it filled in at its next edit, unless it's an ingredient that's locked.

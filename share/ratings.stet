@@ -3,8 +3,21 @@ import ./changes { Change }
 
 pub type Stars = Int where 1 <= it <= 5, "Choose from 1 to 5 stars."
 
-// The part of a review that's counted.
-pub data Rating { stars: Stars, changes: List<Change> }
+// The part of a review that's counted. Its changes have the spelling that all their cooks share.
+// Where that doesn't look like what this cook typed, `own_spellings` has theirs, to show instead.
+pub data Rating { stars: Stars, changes: List<Change>, own_spellings: List<Change> = [] }
+
+pub fn Rating.as_typed(self) -> List<Change> {
+  claim result.size == @changes.size
+  claim every at in 0..result.size {
+    result[at] == @changes[at]
+      or (@own_spellings.has(result[at]) and result[at].is_same_as(@changes[at]))
+  }
+
+  if @own_spellings.is_empty() { return @changes }
+  own = Map.of(@own_spellings, change => (change.key(), change))
+  @changes.map(change => own.get(change.key()) else change)
+}
 
 // A cook may have several ratings of one recipe, so what's counted has to say whose each is.
 pub data SignedRating { cook_id: Text, stars: Stars, changes: List<Change> }
@@ -13,7 +26,7 @@ pub fn Rating.signed(take self, take cook_id: Text) -> SignedRating {
   claim result.cook_id == old cook_id and result.stars == (old self).stars
   claim identical(result.changes, (old self).changes)
 
-  Rating { stars, changes } = take self
+  Rating { stars, changes, .. } = take self
   SignedRating { cook_id, stars, changes }
 }
 

@@ -73,11 +73,25 @@ fn respaced(text: Str) -> Text {
 pub fn spelling_key(text: Str) -> Text {
   var plain = ""
   for character in text.chars {
-    if is_unseen(character) { continue }
-    plain.push_char(if character is '‘' | '’' | 'ʼ' { '\'' } else { character })
+    if not is_unseen(character) { plain.push_char(straightened(character)) }
   }
 
   unicode.name_key(respaced(plain))
 }
 
+fn straightened(character: Char) -> Char {
+  if character is '‘' | '’' | 'ʼ' { '\'' } else { character }
+}
+
 pub fn read_alike(a: Str, b: Str) -> Bool { spelling_key(a) == spelling_key(b) }
+
+// Whether they differ in no more than capitals, spacing and apostrophes. Texts that read alike can
+// differ in more, as a joined emoji does from its parts.
+pub fn look_alike(a: Str, b: Str) -> Bool { unicode.equals_no_case(look_of(a), look_of(b)) }
+
+fn look_of(text: Str) -> Text {
+  var plain = ""
+  for character in tidy(text).chars { plain.push_char(straightened(character)) }
+
+  unicode.nfd(plain)
+}

@@ -1,7 +1,7 @@
 // Checks the changes that a cook reports, and matches them with earlier cooks'.
 import calls
 import ../share/changes { Change, Wording, replacing }
-import ../share/recipe { Ingredient, read_alike, spelling_key }
+import ../share/recipe { Food, Ingredient, look_alike, read_alike, spelling_key }
 
 // Returns the changes as they're to be saved. One that's already known takes the known spelling, so
 // that "Olive oil" and "olive oil" are counted together.
@@ -48,6 +48,28 @@ pub fn accept(reported: [Change], ingredients: [Ingredient], earlier: [Change]) 
   }
 
   made
+}
+
+// The cook's own words for each change that `accept` gave a spelling that doesn't look like them.
+pub fn own_spellings(accepted: [Change], reported: [Change]) -> List<Change> {
+  require accepted.size == reported.size
+
+  var found = List<Change>()
+  for at, change in accepted {
+    own = in_own_words(change, reported[at]) else continue
+    if not look_alike(own.raw_label(), change.raw_label()) { found.push(own) }
+  }
+
+  found
+}
+
+fn in_own_words(accepted: Change, reported: Change) -> Change? {
+  match (accepted, reported) {
+    (:other(_), :other(wording)) => :other(tidied(wording))
+    (:replaced(swap), :replaced(typed)) => replacing(swap.ingredient, tidied(typed.substitute))
+    (:replaced(swap), :other(wording)) => possible_replacements(wording, [swap.ingredient]).first()
+    else => none
+  }
 }
 
 pub spec fn are_as_reported(saved: [Change], reported: [Change]) -> Bool {
@@ -140,18 +162,18 @@ fn spelled_out(change: Change, ingredients: [Ingredient], known: [Known]) -> Cha
   :other(wording) = change else return none
   words = spelling_key(wording)
   if known.first_where(it => it.label_key == words) is some(tick) { return tick.change }
-  possible_replacements(wording, ingredients)
+  possible_replacements(wording, ingredients.map(it => it.name))
     .first_where(it => spelling_key(it.raw_label()) == words)
 }
 
 // What these words would mean if they began with "Replaced the", an ingredient and "with".
-fn possible_replacements(wording: Str, ingredients: [Ingredient]) -> List<Change> {
+fn possible_replacements(wording: Str, names: [Food]) -> List<Change> {
   words = recipe.tidy(wording).words().list()
   if not read_alike(words.first() else "", "Replaced") { return [] }
-  ingredients.filter_map(ingredient => {
-    skipped = recipe.tidy("Replaced the {ingredient.name} with").words().list().size
+  names.filter_map(name => {
+    skipped = recipe.tidy("Replaced the {name} with").words().list().size
     if words.size <= skipped { return none }
-    some(replacing(ingredient.name, try Wording.of(words[skipped..].join(" "))))
+    some(replacing(name, try Wording.of(words[skipped..].join(" "))))
   })
 }
 

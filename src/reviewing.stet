@@ -154,10 +154,10 @@ spec fn is_rating_of(rating: Rating, entry: Entry) -> Bool {
 fn rating_of(entry: Entry, ingredients: [Ingredient], earlier: [Change]) -> Rating {
   claim if succeeds { is_rating_of(result, entry) }
 
-  Rating {
-    stars: entry.stars,
-    changes: reported_changes.accept(entry.cooking.changes(), ingredients, earlier),
-  }
+  reported = entry.cooking.changes()
+  accepted = reported_changes.accept(reported, ingredients, earlier)
+  own_spellings = reported_changes.own_spellings(accepted, reported)
+  Rating { stars: entry.stars, changes: accepted, own_spellings }
 }
 
 fn entry_of(saved: Review) -> Entry {
@@ -165,10 +165,10 @@ fn entry_of(saved: Review) -> Entry {
   claim result.stars == saved.rating.stars and result.comment == saved.comment
   claim match result.cooking {
     :as_written => saved.rating.changes.size == 0
-    :changed(made) => saved.rating.changes == made
+    :changed(made) => saved.rating.as_typed() == made
   }
 
-  made = saved.rating.changes
+  made = saved.rating.as_typed()
   Entry {
     stars: saved.rating.stars,
     cooking: if made.is_empty() { :as_written } else { :changed(SomeChanges(made)) },

@@ -34,7 +34,11 @@ view NewChangeForm(question: Question, earlier: List<Change>, on.add: Change, on
     answer = Wording.of(recipe.tidy(@typed))
       else fail calls.invalid("Say what it was, in up to 100 characters.")
     change = change_from(question, answer)
-    on.add(earlier.first_where(other => other.is_same_as(change)) else change)
+    same = earlier.first_where(other => {
+      other.is_same_as(change) and recipe.look_alike(other.label(), change.label())
+    })
+
+    on.add(same else change)
   }
 
   (prompt, hint) = words_for(question)

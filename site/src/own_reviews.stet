@@ -19,7 +19,7 @@ pub view OwnReviews(dish: RecipePage) {
           </div>
           <a
             class="button small"
-            aria-label="Edit your review: {wording.way(mine.rating.changes)}"
+            aria-label="Edit your review: {wording.way(mine.rating.as_typed())}"
             href="/recipes/{dish.id}/review/{mine.id}"
           >
             "Edit"

@@ -111,7 +111,7 @@ view RemoveButton(recipe_id: Text, shown: ShownReview) {
 
   <button
     class="ghost small end"
-    aria-label="Remove the review by {shown.cook}: {wording.way(shown.rating.changes)}"
+    aria-label="Remove the review by {shown.cook}: {wording.way(shown.rating.as_typed())}"
     on.click={remove()}
   >
     "Remove"
@@ -120,17 +120,19 @@ view RemoveButton(recipe_id: Text, shown: ShownReview) {
 
 // With a `recipe_id`, each change leads to its reviews.
 pub view RatingLine(rating: Rating, recipe_id: Text? = none) {
+  typed = rating.as_typed()
+
   <div class="row">
     <StarRow tenths={rating.stars * 10}/>
     if rating.changes.is_empty() {
       <span class="badge success"><Icon name={icons.check}/>"Made it as written"</span>
     }
-    for change in rating.changes key change {
+    for at, change in rating.changes key change {
       <span class="badge">
         if recipe_id is some(id) {
-          <ChangeLink recipe_id={id} change_id={change.id()}>{change.label()}</ChangeLink>
+          <ChangeLink recipe_id={id} change_id={change.id()}>{typed[at].label()}</ChangeLink>
         } else {
-          <bdi>{change.label()}</bdi>
+          <bdi>{typed[at].label()}</bdi>
         }
       </span>
     }
