@@ -90,8 +90,9 @@ export query retired(staff: Staff, db: State) -> List<Card> {
   access.retired_recipes(db, staff).map(((id, saved)) => catalog.card(db, id, saved))
 }
 
-// The types let unseen characters pass for words, so that what an earlier release saved still opens.
-// If such an ingredient is locked, nobody can name it, and it mustn't stop the rest being edited.
+// The types let unseen characters pass for words, so that what an earlier release saved still
+// opens. If such an ingredient is locked, nobody can name it, and it mustn't stop the rest being
+// edited.
 fn check_nothing_is_blank(content: Content, is_locked: Bool) {
   if looks_blank(content.title) {
     fail calls.invalid("Enter a title of up to 100 characters.", field: "title")

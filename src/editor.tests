@@ -172,6 +172,50 @@ test "an edit that's taken up again after the first review keeps all but its ing
   })
 }
 
+fn set_aside(tab: BrowserTab) -> List<Text> { tab.texts(css(".set-aside li")) }
+
+fn says_set_aside(tab: BrowserTab) -> Bool { tab.screen().contains("set aside") }
+
+test "ingredients that the first review sets aside can be read until the edit is over"
+    with scenarios, test_tabs {
+  play(() => {
+    id = posted(banana_bread())
+    (tab, locked) = (
+      signed_in("admin").open_tab("/recipes/{id}/edit"),
+      banana_bread().ingredients.map(it => it.label()),
+    )
+    tab.type("Ingredient 2", "coconut oil")
+    tab.click("Add an ingredient")
+    tab.type("Amount 7", "2 tbsp")
+    tab.type("Ingredient 7", "dark rum")
+    tab.type("Method", "Mash with the coconut oil and rum.")
+    is_away = each(false, true)
+    if is_away { tab.click("My kitchen") }
+    rate(joined("ann"), id, 4, [])
+    if is_away { tab.back() } else { test_tabs.wait(10s) }
+
+    for _ in 0..2 {
+      expect tab.texts(css(".locked li")) == locked
+      expect tab.is_visible(
+        "Your changes to the ingredients were set aside, and won't be saved. Check that the method suits the locked list."
+      )
+      expect set_aside(tab) == [locked[0], "115 g coconut oil"] + locked[2..] + ["2 tbsp dark rum"]
+      tab.reload()
+    }
+
+    ending = each("Save recipe", "Cancel", "Discard")
+    tab.click(ending)
+    expect not says_set_aside(tab)
+    tab.visit("/recipes/{id}")
+    expect tab.texts(css(".ingredients li")).size == 6 and not tab.screen().contains("dark rum")
+    is_saved = ending == "Save recipe"
+    expect tab.is_visible("Mash with the coconut oil and rum.") == is_saved
+    expect tab.is_visible("Method on Mar 1, 2027") == is_saved
+    tab.visit("/recipes/{id}/edit")
+    expect tab.texts(css(".locked li")) == locked and not says_set_aside(tab)
+  })
+}
+
 test "a cook is stopped once if the ingredients change under their review"
     with scenarios, test_tabs {
   play(() => {
