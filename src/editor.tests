@@ -216,6 +216,100 @@ test "ingredients that the first review sets aside can be read until the edit is
   })
 }
 
+// A row may be left half typed, or too long to save.
+table Typing | text: Text {
+  nothing    | ""
+  word       | "rum"
+  too_long   | "m".repeat(101)
+}
+
+type RowEdit = amount(u8, Typing) | name(u8, Typing) | add(Typing, Typing) | remove(u8)
+type RowEdits = List<RowEdit> where it.size <= 4
+
+// Makes the edit in the form, and in a list of each row's amount and name.
+fn RowEdit.make(self, tab: BrowserTab, edit rows: List<(Text, Text)>) {
+  match self {
+    :amount(pick, typing) => {
+      tab.type("Amount {pick % rows.size + 1}", typing.text)
+      rows[pick % rows.size].0 = typing.text
+    }
+    :name(pick, typing) => {
+      tab.type("Ingredient {pick % rows.size + 1}", typing.text)
+      rows[pick % rows.size].1 = typing.text
+    }
+    :add(amount, name) => {
+      tab.click("Add an ingredient")
+      rows.push((amount.text, name.text))
+      tab.type("Amount {rows.size}", amount.text)
+      tab.type("Ingredient {rows.size}", name.text)
+    }
+    :remove(pick) => {
+      tab.click("Remove ingredient {pick % rows.size + 1}")
+      _ = rows.remove(pick % rows.size)
+    }
+  }
+}
+
+type Setback = reload | reopen | invalid_save | refused_save | offline_save | overtaken_save
+type Setbacks = List<Setback> where it.size <= 3
+
+test "whatever an editor had typed, it can be read after each setback, and the rest is saved" (
+  edits: RowEdits,
+  is_away: Bool,
+  setbacks: Setbacks,
+) with scenarios, test_tabs {
+  set_time_limit(2m)
+  play(() => {
+    (id, admin) = (posted(banana_bread()), signed_in("admin"))
+    var tab = admin.open_tab("/recipes/{id}/edit")
+    var rows = banana_bread().ingredients.map(it => (Text(it.amount), Text(it.name)))
+    for row_edit in edits { row_edit.make(tab, edit rows) }
+    tab.type("Method", "Mix.")
+    if is_away { tab.click("My kitchen") }
+    rate(joined("ann"), id, 4, [])
+    if is_away { tab.back() } else { test_tabs.wait(10s) }
+
+    locked = banana_bread().ingredients.map(it => it.label())
+    typed = rows.map(row => Text("{row.0} {row.1}".trim())).filter(line => line != "")
+    expected: List<Text> = if typed == locked { [] } else { typed }
+    expect set_aside(tab) == expected and says_set_aside(tab) == (typed != locked)
+    for setback in setbacks {
+      match setback {
+        :reload => tab.reload()
+        :reopen => {
+          tab.close()
+          tab = admin.open_tab("/recipes/{id}/edit")
+        }
+        :invalid_save | :refused_save => {
+          title = tab.value("Title")
+          tab.type("Title", if setback == :invalid_save { "" } else { "\u{200b}" })
+          tab.click("Save recipe")
+          tab.type("Title", title)
+        }
+        :offline_save => {
+          tab.set_network(:offline)
+          tab.click("Save recipe")
+          test_tabs.wait(1m)
+          tab.set_network(:ok)
+          test_tabs.wait(1m)
+        }
+        :overtaken_save => {
+          revise(admin, id, content => { content.minutes += 1 })
+          tab.click("Save recipe")
+        }
+      }
+
+      expect set_aside(tab) == expected and tab.texts(css(".locked li")) == locked
+    }
+
+    tab.click("Save recipe")
+    saved = admin.send(Server.editor.manuscript(id)).content
+    expect saved.method == "Mix." and saved.ingredients == banana_bread().ingredients
+    tab.visit("/recipes/{id}/edit")
+    expect not says_set_aside(tab) and not tab.is_visible("Discard")
+  })
+}
+
 test "a cook is stopped once if the ingredients change under their review"
     with scenarios, test_tabs {
   play(() => {
