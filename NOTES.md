@@ -38,6 +38,7 @@ None. The owner's answers to the earlier ones are under "Decided by the owner".
 
 ### Recipes
 - Once someone has reviewed a recipe, nobody can alter its ingredients, their amounts or their order, and nobody can delete it.
+- What an editor has typed can be read until they save, cancel or discard it.
 - If a reviewed recipe's title, introduction, servings or method changes, the recipe says when that part last did, and nothing else moves that date.
 
 ## Other rules
@@ -87,6 +88,7 @@ None. The owner's answers to the earlier ones are under "Decided by the owner".
 - In the table, a helpful change that isn't confirmed still says "Seems to help", and one that nobody has tried both ways says "Nobody yet".
 - An unsaved edit from before cooks had several reviews isn't put back in its form. Its comment is shown under the form for a new review, to copy.
 - A review or a recipe that's being written or edited is kept on the device, until it's saved, canceled or discarded.
+- If the first review arrives during an edit that changed the ingredients, the form says that those changes were set aside, and asks the editor to check the method. It shows their whole list, apart from empty rows, and the rest can still be saved.
 - An ingredient can't be replaced with itself.
 - A recipe can't list two ingredients with the same name.
 - “Top rated” goes by the headline rating, but recipes that fewer than 3 cooks have made as written come after the rest. “Needs cooks” starts with those that the fewest have made as written.

@@ -4,6 +4,7 @@ import server/scenarios { TestClient, anonymous, kill, start }
 import ./account { joined, signed_in }
 import ./examples { banana_bread }
 import ./main { play }
+import ./people { invited }
 import ./recipes { well_reviewed }
 import ./reviewing { begin_review, bread_review, entry, newest_id, rate, review_by }
 import ./catalog
@@ -307,6 +308,53 @@ test "whatever an editor had typed, it can be read after each setback, and the r
     expect saved.method == "Mix." and saved.ingredients == banana_bread().ingredients
     tab.visit("/recipes/{id}/edit")
     expect not says_set_aside(tab) and not tab.is_visible("Discard")
+  })
+}
+
+test "another editor's changes to the ingredients aren't taken for one's own"
+    with scenarios, test_tabs {
+  play(() => {
+    (id, admin) = (posted(banana_bread()), signed_in("admin"))
+    tab = admin.open_tab("/recipes/{id}/edit")
+    (has_rival_name, is_away) = (each(false, true), each(false, true))
+    if has_rival_name { tab.type("Ingredient 2", "coconut oil") }
+    tab.type("Method", "Mix.")
+    if is_away { tab.click("My kitchen") }
+    revise(invited("edie", :editor).0, id, content => { content.ingredients[1].name = "lard" })
+    rate(joined("ann"), id, 4, [])
+    if is_away { tab.back() } else { test_tabs.wait(10s) }
+    expect tab.texts(css(".locked li"))[1] == "115 g lard"
+    expect says_set_aside(tab) == has_rival_name
+
+    // The form stops once to point out Edie's edit.
+    if has_rival_name or not is_away { tab.click("Save recipe") }
+    if has_rival_name {
+      tab.click("Keep mine")
+      expect set_aside(tab)[1] == "115 g coconut oil"
+    }
+
+    tab.click("Save recipe")
+    expect tab.texts(css(".ingredients span"))[1] == "lard"
+    expect tab.texts(css(".steps li")) == ["Mix."]
+  })
+}
+
+test "a Save that crosses the first review is refused, and then sets the ingredients aside"
+    with scenarios, test_tabs {
+  play(() => {
+    (id, ann) = (posted(banana_bread()), joined("ann"))
+    tab = signed_in("admin").open_tab("/recipes/{id}/edit")
+    tab.type("Ingredient 2", "coconut oil")
+    tab.type("Method", "Mix.")
+    tab.set_network(:late_request(5s))
+    tab.click("Save recipe")
+    rate(ann, id, 4, [])
+    tab.set_network(:ok)
+    test_tabs.wait(30s)
+    expect tab.has_text(css(".form-error"), "its ingredients can't change")
+    expect set_aside(tab)[1] == "115 g coconut oil"
+    tab.click("Save recipe")
+    expect tab.texts(css(".steps li")) == ["Mix."]
   })
 }
 

@@ -2,21 +2,28 @@
 import drafts
 import editing { Draft }
 import router
+import ../../share/recipe { Ingredients }
 import ../../src/editor
 import ./layout { NarrowPage }
 import ./recipe_fields { RecipeFields }
 
 view EditScreen(id: Text) at "/recipes/{id}/edit" in NarrowPage {
   live saved = await Server.editor.manuscript(id)
-  live is_locked = @saved.is_locked
+  live locked = if @saved.is_locked { some(@saved.content.ingredients) } else { none }
   var draft = Draft.of(@saved.content)
-  live breaks_lock = @is_locked and @draft.ingredients.value() != @saved.content.ingredients
 
-  // If the first review has arrived since the edit was begun, the rest of it can still be saved.
-  task drop_ingredient_edits {
-    restart on @breaks_lock
+  // If the first review has arrived since the edit was begun, the typed ingredients stay in the
+  // draft, so that they last as long as it does. The locked ones stand in just while Save reads it.
+  var held_back: Draft<Ingredients>? = none
 
-    if @breaks_lock { @draft.ingredients.set(@saved.content.ingredients) }
+  // This is a task because a press that's stopped, as by a blank title, ends its handler at once.
+  task put_back {
+    restart on @held_back
+
+    if @held_back is some(typed) {
+      @draft.ingredients = typed
+      @held_back = none
+    }
   }
 
   <title>"Edit {@saved.content.title}"</title>
@@ -25,12 +32,18 @@ view EditScreen(id: Text) at "/recipes/{id}/edit" in NarrowPage {
     edits={edit @draft}
     key={id}
     on.submit={
+      if @locked is some(ingredients) {
+        @held_back = @draft.ingredients
+        @draft.ingredients.set(ingredients)
+      }
+
       await Server.editor.update(id, form)
+      form.reset()
       router.push("/recipes/{id}")
     }
   >
     <drafts.Autosave name="edited recipe"/>
-    <RecipeFields content={edit @draft} is_locked={@is_locked}/>
+    <RecipeFields content={edit @draft} locked={@locked}/>
     <footer>
       <button
         type="button"

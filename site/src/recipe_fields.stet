@@ -2,10 +2,10 @@
 import editing { Draft }
 import icons { Icon }
 import extra/sortable { Sortable }
-import ../../share/recipe { Content, Course, Ingredient }
+import ../../share/recipe { Content, Course, Ingredient, Ingredients }
 import ./layout { Field }
 
-pub view RecipeFields(edit content: Draft<Content>, is_locked: Bool = false) {
+pub view RecipeFields(edit content: Draft<Content>, locked: Ingredients? = none) {
   <Field label="Title" value={edit @content.title} required/>
   <div>
     <label>"Introduction" <textarea rows="2" value={edit @content.summary}></textarea></label>
@@ -22,8 +22,8 @@ pub view RecipeFields(edit content: Draft<Content>, is_locked: Bool = false) {
     <Field label="Serves" inputmode="numeric" value={edit @content.servings} required/>
     <Field label="Minutes" inputmode="numeric" value={edit @content.minutes} required/>
   </div>
-  if is_locked {
-    <LockedIngredients content={@content}/>
+  if locked is some(ingredients) {
+    <LockedIngredients ingredients={ingredients} content={@content}/>
   } else {
     <IngredientRows content={edit @content}/>
   }
@@ -35,17 +35,31 @@ pub view RecipeFields(edit content: Draft<Content>, is_locked: Bool = false) {
   </div>
 }
 
-view LockedIngredients(content: Draft<Content>) {
+view LockedIngredients(ingredients: Ingredients, content: Draft<Content>) {
+  listed = ingredients.map(it => it.label())
+  typed = content.ingredients
+    .map(row => recipe.tidy("{row.amount.text()} {row.name.text()}"))
+    .filter(line => not line.is_empty())
+
   <h2>"Ingredients"</h2>
   <p class="alert warning" role="status">
     <Icon name={icons.lock}/>
     "Someone has reviewed this recipe, so its ingredients are locked. To change them, post a new version."
   </p>
   <ul class="locked">
-    for ingredient in content.ingredients.filter_map(row => row.value()) {
-      <li>{ingredient.label()}</li>
-    }
+    for at, line in listed key at { <li>{line}</li> }
   </ul>
+  if typed != listed {
+    <div class="card stack set-aside">
+      <strong role="alert">
+        "Your changes to the ingredients were set aside, and won't be saved. Check that the method suits the locked list."
+      </strong>
+      <p>"Here's the list as you typed it. Copy it before you save, if you want it for a new version."</p>
+      <ul>
+        for at, line in typed key at { <li>{line}</li> }
+      </ul>
+    </div>
+  }
 }
 
 view IngredientRows(edit content: Draft<Content>) {
