@@ -1,4 +1,4 @@
-import test_tabs { css, open_tab }
+import test_tabs { BrowserTab, css, open_tab }
 import server/scenarios
 import ./account { joined }
 import ./editor { posted }
@@ -57,4 +57,35 @@ test "a search needs every one of its words" {
   expect mentions(lentil_soup(), words_of("soup lemon"))
   expect mentions(lentil_soup(), words_of("SOUP\u{a0}lémon soup"))
   expect not mentions(lentil_soup(), words_of("lemon bread"))
+}
+
+test "punctuation doesn't spoil a search" with scenarios, test_tabs {
+  play(() => {
+    (_, _) = (posted(banana_bread()), posted(lentil_soup()))
+    tab = open_tab("/")
+    for search in [
+      "bananas, walnuts",
+      "bananas,walnuts",
+      `"banana bread"`,
+      "“bread banana”",
+      "(walnuts).",
+    ] {
+      expect titles_found(tab, search) == ["Banana bread"]
+    }
+
+    expect titles_found(tab, "bananas, lentils") == []
+    expect titles_found(tab, ",") == ["Lentil soup", "Banana bread"]
+
+    var scones = Content { ..lentil_soup(), title: "Scones" }
+    scones.ingredients[0].name = "baker's sugar"
+    scones.ingredients[1].name = "all-purpose flour"
+    _ = posted(scones)
+    expect titles_found(tab, "baker's, all-purpose") == ["Scones"]
+  })
+}
+
+fn titles_found(tab: BrowserTab, search: Str) -> List<Text> {
+  tab.type("Search", search)
+  test_tabs.wait(1s)
+  tab.texts(css(".cards h3"))
 }
