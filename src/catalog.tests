@@ -1,4 +1,6 @@
 import test_tabs { BrowserTab, css, open_tab }
+import text_search
+import unicode
 import server/scenarios
 import ./account { joined }
 import ./editor { posted }
@@ -88,4 +90,30 @@ fn titles_found(tab: BrowserTab, search: Str) -> List<Text> {
   tab.type("Search", search)
   test_tabs.wait(1s)
   tab.texts(css(".cards h3"))
+}
+
+test "any mark of punctuation is ignored at a word's ends, and only a comma splits one" {
+  for range in (unicode.category_ranges("P") else panic("Unicode has punctuation")).chunks(2) {
+    for code in range[0]..=range[1] {
+      mark = Char(code)
+      expect words_of("{mark}lemon{mark}{mark} {mark} soup.{mark}") == ["lemon", "soup"]
+      expect words_of("{mark}") == []
+      is_comma = mark is ',' | '،' | '、' | '﹐' | '﹑' | '，' | '､'
+      inner: Text = "lemon{mark}soup"
+      expected: List<Text> = if is_comma { ["lemon", "soup"] } else { [text_search.fold(inner)] }
+      expect words_of(inner) == expected
+    }
+  }
+}
+
+test "an emoji or another symbol is still searched for" {
+  expect words_of("(🌶), 5+") == ["🌶", "5+"]
+}
+
+test "with no recipes, a search of only punctuation says what an empty one does"
+    with scenarios, test_tabs {
+  play(() => {
+    tab = open_tab("/")
+    expect titles_found(tab, "“,”") == [] and tab.is_visible("No recipes have been posted yet.")
+  })
 }
