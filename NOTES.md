@@ -92,7 +92,7 @@ None. The owner's answers to the earlier ones are under "Decided by the owner".
 - An ingredient can't be replaced with itself.
 - A recipe can't list two ingredients with the same name.
 - “Top rated” goes by the headline rating, but recipes that fewer than 3 cooks have made as written come after the rest. “Needs cooks” starts with those that the fewest have made as written.
-- A search looks for each word in a recipe's title and its ingredients' names.
+- A search looks for each word in a recipe's title and its ingredients' names. A comma separates words, and other punctuation is ignored at either end of a word, but has to match inside one. Quotes don't make a phrase, and a search of only punctuation is like an empty one. Symbols, such as emoji, + and $, aren't punctuation.
 - To improve a locked recipe, an editor posts a new version. It starts with no reviews, and the two link to each other.
 - An editor can retire a recipe, and bring it back. A retired one leaves the list and takes no new reviews, but its link works, and its cooks can still edit or withdraw theirs.
 - An admin's own review is counted as removed if they use Remove, and not if they withdraw it.

@@ -2,6 +2,7 @@
 import text_search
 import ../share/ratings { Tally, min_cooks }
 import ../share/recipe { Content, Course }
+import ../share/search { words_of }
 import ./access
 import ./findings { Trial }
 import ./paging { Paged }
@@ -69,17 +70,6 @@ pub spec fn is_accurate(shown: Card, db: State) -> Bool {
   all = db.saved_ratings(shown.id)
   findings.is_headline(shown.headline, all)
     and findings.is_best(shown.best_change, all, shown.headline)
-}
-
-// A search can be of any length, so it's read just once, and a repeated word is dropped.
-fn words_of(search: Str) -> List<Text> {
-  folded = text_search.fold(search)
-  var seen = Set<Text>(), words = List<Text>()
-  for word in folded.words() {
-    if seen.add(word) { words.push(word) }
-  }
-
-  words
 }
 
 // Each word has to be in the title or in an ingredient's name.

@@ -1,6 +1,7 @@
 // The first screen, where people find a recipe, and the editors' list of retired ones.
 import extra/data_table/pagination { Pagination }
 import ../../share/recipe { Course }
+import ../../share/search { words_of }
 import ../../src/catalog { Order }
 import ../../src/editor
 import ./layout { WidePage }
@@ -40,7 +41,7 @@ view CatalogScreen(
   if not @found.items.is_empty() {
     <h2 class="sr-only">"Recipes"</h2>
     <RecipeCards cards={@found.items}/>
-  } else if @search.is_blank() and @course is none {
+  } else if words_of(@search).is_empty() and @course is none {
     <p class="empty">"No recipes have been posted yet."</p>
   } else {
     <p class="empty">"No recipe matches that."</p>
