@@ -154,6 +154,39 @@ test "an address that names no change, or no recipe, says so" with scenarios, te
   })
 }
 
+const no_reviews_summary = "No such reviews | No review of this recipe has this change."
+
+test "a made-up address can't put its own words on the page" with scenarios, test_tabs {
+  play(() => {
+    id = cooked_by_five()
+    made_up = each(
+      Change.other("Call 555 for a prize"),
+      replacing("butter", "Call 555"),
+      Change.doubled("Call 555"),
+    )
+    tab = open_tab("/recipes/{id}/reviews?change={made_up.id()}")
+    expect summary(tab) == no_reviews_summary and tab.title() == "No such reviews · Banana bread"
+    expect not tab.has_text(css("body"), "Call 555")
+    tab.click("All reviews")
+    expect tab.count(css("[role=tab]")) == 3
+  })
+}
+
+test "a list is named for as long as a review has its change, even among others"
+    with scenarios, test_tabs {
+  play(() => {
+    (id, ann) = (posted(banana_bread()), joined("ann"))
+    made: List<Change> = [:doubled("sugar"), :left_out("walnuts")]
+    rate(ann, id, 4, made)
+    tab = open_tab("/recipes/{id}/reviews?change=5:Doubled the {each("sugar", "SUGAR")}")
+    expect tab.texts(css("h1")) == ["Doubled the sugar"]
+    expect tab.title() == "Doubled the sugar · Banana bread"
+    ann.send(Server.reviewing.withdraw(id, newest_id(ann, id), Seen.of(entry(4, made))))
+    test_tabs.wait(10s)
+    expect summary(tab) == no_reviews_summary
+  })
+}
+
 test "two changes that read alike have their own lists" with scenarios, test_tabs {
   play(() => {
     var content = banana_bread()
