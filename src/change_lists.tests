@@ -172,6 +172,36 @@ test "a made-up address can't put its own words on the page" with scenarios, tes
   })
 }
 
+test "no part of a recipe's addresses is repeated on the page or in its title"
+    with scenarios, test_tabs {
+  play(() => {
+    (id, words) = (cooked_by_five(), "Call555")
+    tab = signed_in("admin").open_tab("/")
+    kinds: List<Change> = [
+      :other(words),
+      :left_out(words),
+      :doubled(words),
+      replacing(words, "oil"),
+      replacing("butter", words),
+    ]
+
+    rests = kinds.map(it => "{id}/reviews?change={it.id()}") + [
+      "{id}/reviews?change={words}",
+      "{id}/reviews?change=8:Doubled the cinnamon&page={words}",
+      "{words}/reviews?change=0:{words}",
+      "{id}?group={words}",
+      "{id}/review/{words}",
+      "{id}/new-version?adopt=0:{words}",
+      "{id}/{words}",
+    ]
+
+    for rest in rests {
+      tab.visit("/recipes/{rest}")
+      expect not tab.has_text(css("body"), words) and not tab.title().contains(words)
+    }
+  })
+}
+
 test "a list is named for as long as a review has its change, even among others"
     with scenarios, test_tabs {
   play(() => {

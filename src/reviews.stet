@@ -71,6 +71,8 @@ export query with_change(
     is_spelling_of(result.change, named, db.saved_ratings(recipe_id))
   }
 
+  // Anyone can make up an address, so only a review can give the page a change to name.
+  claim if succeeds { db.saved_ratings(recipe_id).any(it => it.changes.has(result.change)) }
   claim if succeeds { shows_figures(result, db.saved_ratings(recipe_id)) }
 
   // Every page is cut from the same list, so no review is on two of them, or on none.
