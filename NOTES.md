@@ -51,7 +51,8 @@ None. The owner's answers to the earlier ones are under "Decided by the owner".
 - An eleventh review is refused, and so is posting or editing into a way that another of the cook's reviews has. The form says why, and keeps what was entered.
 - Anyone can choose a change beneath the headline, in the table or on a review, even on a retired recipe. That lists the reviews that have it, newest first and ten to a page, each as it looks under its tab. An admin can remove one from there.
 - A review with several changes is listed under each, and is never counted in the figures above the list. The page says how many weren't.
-- Above that list are the change's name, its average, its number of cooks and its bars, which are the same on every page. If no review has the change, the list says so and has no average. It has an address of its own, and a way back to all the reviews.
+- Above that list are the change's name, its average, its number of cooks and its bars, which are the same on every page. It has an address of its own, and a way back to all the reviews.
+- If no review has the change, the list says so under a fixed heading, and none of its address's words are on the page or in the tab's title. Otherwise the change is named as it's saved.
 - A recipe's page shows a cook their own reviews, newest first, below the ingredients and the method, and My kitchen lists each one. Each has its own draft.
 - A cook who has reviewed a recipe and may add a review gets at most one suggestion. It's to make it as written if they hold no such review, and otherwise the first unconfirmed change that seems to help and that they haven't made alone. The form still starts blank.
 - The ingredients stay locked even if every review is withdrawn.

@@ -36,6 +36,8 @@ fn summary(tab: BrowserTab) -> Text {
 const cinnamon_summary =
   "Doubled the cinnamon | 4.3 | From 3 cooks who changed only this | 1 | 2 | 0 | 0 | 0"
 
+const no_reviews_summary = "No such reviews | No review of this recipe has this change."
+
 test "a visitor chooses a change in the table, reads its reviews and goes back to the rest"
     with scenarios, test_tabs {
   play(() => {
@@ -118,8 +120,7 @@ test "a list follows removals, edits and withdrawals, and says when nothing is l
       Server.reviewing.withdraw(id, newest_id(ann, id), Seen.of(entry(5, cinnamon, "Warmer.")))
     )
     tab.visit(address)
-    expect cooks(tab) == []
-      and summary(tab) == "Doubled the cinnamon | No review of this recipe has this change."
+    expect cooks(tab) == [] and summary(tab) == no_reviews_summary
     tab.click("All reviews")
     expect tab.texts(css("[role=tab]")) == ["As written (2)", "One change (2)", "Several (0)"]
     expect tab.is_visible(removal)
@@ -153,8 +154,6 @@ test "an address that names no change, or no recipe, says so" with scenarios, te
     expect tab.is_visible("That recipe isn't here. It may have been deleted.")
   })
 }
-
-const no_reviews_summary = "No such reviews | No review of this recipe has this change."
 
 test "a made-up address can't put its own words on the page" with scenarios, test_tabs {
   play(() => {

@@ -221,7 +221,9 @@ fn expect_shown(model: Model) {
 // With three cooks who may review, it never needs a second page.
 fn expect_listed(model: Model, way: Way) {
   change = changes_in(way)[0]
-  list = anonymous().send(Server.reviews.with_change(model.id, change.id(), 1))
+  found = anonymous().send(Server.reviews.with_change(model.id, change.id(), 1))
+  expect (found is not none) == model.opinions.any(it => it.way == way or it.way == :both)
+  list = found else return
   shown = list.page.items.map(
     it => (it.shown.cook, it.shown.rating.stars, it.shown.rating.changes, it.as_written_stars)
   )

@@ -59,40 +59,44 @@ export query list(db: State, recipe_id: Text, group: Group, page: Int) -> Review
   ReviewList { counts: group_sizes(all), page: page_of(db, recipe_id, in_group, page) }
 }
 
-// `change_id` is from `Change.id`. Gives the newest first.
+// `change_id` is from `Change.id`. Gives the newest first, or none if no review has the change.
 export query with_change(
   db: State,
   recipe_id: Text,
   change_id: Text,
   page: Int,
-) -> ChangeList by anyone {
+) -> ChangeList? by anyone {
+  spec rated = db.saved_ratings(recipe_id)
   claim succeeds == (Change.from_id(change_id) is not none)
   claim if succeeds and Change.from_id(change_id) is some(named) {
-    is_spelling_of(result.change, named, db.saved_ratings(recipe_id))
+    is_spelling_of(result?.change, named, rated)
   }
 
   // Anyone can make up an address, so only a review can give the page a change to name.
-  claim if succeeds { db.saved_ratings(recipe_id).any(it => it.changes.has(result.change)) }
-  claim if succeeds { shows_figures(result, db.saved_ratings(recipe_id)) }
+  claim if succeeds and result is some(found) { rated.any(it => it.changes.has(found.change)) }
+  claim if succeeds and result is some(found) { shows_figures(found, rated) }
 
   // Every page is cut from the same list, so no review is on two of them, or on none.
-  claim if succeeds {
-    whole = all_with(db, recipe_id, result.change)
-    are_all_with(whole, db, recipe_id, result.change) and is_page_of(result.page, whole, page)
+  claim if succeeds and result is some(found) {
+    whole = all_with(db, recipe_id, found.change)
+    are_all_with(whole, db, recipe_id, found.change) and is_page_of(found.page, whole, page)
   }
 
-  claim if succeeds { are_different(result.page.items.map(it => it.shown)) }
-  claim if succeeds {
-    every item in result.page.items {
+  claim if succeeds and result is some(found) {
+    are_different(found.page.items.map(it => it.shown))
+  }
+
+  claim if succeeds and result is some(found) {
+    every item in found.page.items {
       is_saved(item.shown, db, recipe_id)
-        and item.shown.rating.changes.has(result.change)
+        and item.shown.rating.changes.has(found.change)
         and has_own_stars(item, db, recipe_id)
     }
   }
 
   asked = Change.from_id(change_id) else fail calls.not_found("That link doesn't name a change.")
   all = access.ratings_of(db, recipe_id)
-  change = saved_spelling(asked, all)
+  change = try saved_spelling(asked, all)
   trial = findings.of(all).trials.first_where(it => it.change == change)
   proof each_is_counted_or_not(all, change)
   ChangeList {
@@ -155,18 +159,22 @@ spec fn has_own_stars(item: ListedReview, db: State, recipe_id: Str) -> Bool {
   }
 }
 
-spec fn is_spelling_of(change: Change, asked: Change, all: [SignedRating]) -> Bool {
-  if all.any(rating => rating.changes.has(asked)) {
-    change == asked
-  } else {
-    change.is_same_as(asked)
+// It's none only if no review has the change, in any spelling.
+spec fn is_spelling_of(change: Change?, asked: Change, all: [SignedRating]) -> Bool {
+  if all.any(rating => rating.changes.has(asked)) { return change == asked }
+  match change {
+    some(saved) => saved.is_same_as(asked)
+    none => every rating in all {
+      every made in rating.changes { not made.is_same_as(asked) }
+    }
   }
 }
 
 // A change may have been respelled since its link was shared. The exact spelling comes first, since
 // an earlier release may have saved two, and each has its own row in the table.
-fn saved_spelling(asked: Change, all: [SignedRating]) -> Change {
+fn saved_spelling(asked: Change, all: [SignedRating]) -> Change? {
   claim is_spelling_of(result, asked, all)
+  claim if result is some(saved) { all.any(it => it.changes.has(saved)) }
 
   if all.any(rating => rating.changes.has(asked)) { return asked }
   key = asked.key()
@@ -174,7 +182,7 @@ fn saved_spelling(asked: Change, all: [SignedRating]) -> Change {
     if rating.changes.first_where(it => it.key() == key) is some(same) { return same }
   }
 
-  asked
+  none
 }
 
 fn all_with(db: State, recipe_id: Str, change: Change) -> List<ShownReview> {

@@ -51,7 +51,7 @@ test "a link finds a respelled change, and a spelling with its own row has its o
     ("Olive Oil", "Olive Oil", "1"),
     ("OLIVE  oil", "olive oil", "0"),
   )
-  found = with_change(db, "loaf", replacing("butter", asked).id(), 1)
+  found = with_change(db, "loaf", replacing("butter", asked).id(), 1) else panic("it has no list")
   expect found.change == replacing("butter", saved) and found.tally == Tally { cooks: 1, stars: 4 }
   expect found.page.items.map(it => it.shown.cook_id) == [cook_id]
 }

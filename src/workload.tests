@@ -88,10 +88,10 @@ test "whatever shape the reviews have, each of a visitor's queries is quick" {
 
 test "whatever shape the reviews have, a change's list is quick, even if none of them has it" {
   db = crowded(1, each(1, 80))
-  (number, found) = each((0, 1), (24_000, 0))
+  (number, found) = each((0, some(1)), (24_000, none))
   id = Change.other(wording(number)).id()
   list = tasks.isolated(limits: limits, () => reviews.with_change(db, "0", id, 1))
-  expect list.page.items.size == found
+  expect list?.page.items.size == found
 }
 
 test "whatever shape a long search has, it's quick" {

@@ -15,21 +15,22 @@ view ChangeScreen(
 ) at "/recipes/{id}/reviews" in WidePage {
   live dish = await Server.recipes.get(id)
   live listed = await Server.reviews.with_change(id, change, @page)
+  live heading = @listed?.change.label() else "No such reviews"
 
-  <title>"{@listed.change.label()} · {@dish.content.title}"</title>
+  <title>"{@heading} · {@dish.content.title}"</title>
   <a class="back" href="/recipes/{id}#reviews"><Icon name={icons.arrow_left}/>"All reviews"</a>
   <div>
     <p class="eyebrow"><a href="/recipes/{id}">{@dish.content.title}</a></p>
-    <h1><bdi>{@listed.change.label()}</bdi></h1>
+    <h1><bdi>{@heading}</bdi></h1>
   </div>
-  if @listed.page.items.is_empty() {
-    <p class="empty">"No review of this recipe has this change."</p>
+  if @listed is some(list) {
+    <div class="scoreboard"><ChangeRating list={list}/></div>
   } else {
-    <div class="scoreboard"><ChangeRating list={@listed}/></div>
+    <p class="empty">"No review of this recipe has this change."</p>
   }
   <div>
     <Removals dish={@dish}/>
-    <ReviewPage dish={@dish} listed={@listed.page} page={edit @page}/>
+    if @listed is some(list) { <ReviewPage dish={@dish} listed={list.page} page={edit @page}/> }
   </div>
   if not @dish.findings.trials.is_empty() { <Comparison recipe_id={id} found={@dish.findings}/> }
 }
