@@ -56,8 +56,8 @@ pub fn is_filled_in(text: Str, max_characters: Int) -> Bool {
   not unicode.trim(text).is_empty() and text.char_count() <= max_characters
 }
 
-// Drops the unseen characters that shape nothing, trims the text, and leaves one plain space between
-// its words.
+// Drops the unseen characters that shape nothing, trims the text, and leaves one plain space
+// between its words.
 pub fn tidy(text: Str) -> Text { respaced(without_strays(text)) }
 
 fn respaced(text: Str) -> Text {

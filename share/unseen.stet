@@ -30,17 +30,20 @@ pub fn without_strays(text: Str) -> Text {
 fn is_joiner(character: Char) -> Bool {
   match character {
     '\u{200c}' | '\u{200d}' => true  // the non-joiner and the joiner
-    '\u{180b}'..='\u{180f}' | '\u{fe00}'..='\u{fe0f}' | '\u{e0100}'..='\u{e01ef}' => true  // variants
+    // variants
+    '\u{180b}'..='\u{180f}' | '\u{fe00}'..='\u{fe0f}' | '\u{e0100}'..='\u{e01ef}' => true
     '\u{e0020}'..='\u{e007f}' => true  // the tags that spell a flag
     else => false
   }
 }
 
 // The first and the last code point of each range.
-const emoji: List<Int> = unicode.property_ranges("Emoji") else panic("Unicode has emoji")
+const emoji: List<(Int, Int)> = (unicode.property_ranges("Emoji")
+    else panic("Unicode has emoji")).chunks(2)
+  .map(range => (range[0], range[1]))
 
 fn takes_joiners(character: Char) -> Bool {
   code = Int(character)
   if code < 128 or is_unseen(character) { return false }
-  unicode.is_word_char(character) or emoji.chunks(2).any(range => range[0] <= code <= range[1])
+  unicode.is_word_char(character) or emoji.any(((first, last)) => first <= code <= last)
 }

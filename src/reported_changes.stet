@@ -35,7 +35,7 @@ pub fn accept(reported: [Change], ingredients: [Ingredient], earlier: [Change]) 
   known = (standard_changes(ingredients) + earlier).map(Known.new)
   made = reported.map(change => respelled(change, ingredients, known))
   if has_blank(made, ingredients) { fail calls.invalid("Say what you changed.") }
-  if made.any(replaces_with_itself) {
+  if has_self_replacement(made) {
     fail calls.invalid("An ingredient can't replace itself. Say what you used instead.")
   }
 
@@ -117,8 +117,12 @@ fn has_blank(made: [Change], ingredients: [Ingredient]) -> Bool {
   })
 }
 
-fn replaces_with_itself(change: Change) -> Bool {
-  change is :replaced(swap) and read_alike(swap.ingredient, swap.substitute)
+fn has_self_replacement(made: [Change]) -> Bool {
+  claim result or every change in made {
+    if change is :replaced(swap) { not read_alike(swap.ingredient, swap.substitute) }
+  }
+
+  made.any(change => change is :replaced(swap) and read_alike(swap.ingredient, swap.substitute))
 }
 
 fn standard_changes(ingredients: [Ingredient]) -> List<Change> {

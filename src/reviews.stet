@@ -98,10 +98,12 @@ export query with_change(
   all = access.ratings_of(db, recipe_id)
   change = try saved_spelling(asked, all)
   trial = findings.of(all).trials.first_where(it => it.change == change)
+  tally = trial?.tally else findings.nobody
+  prove findings.is_tally_of(tally, all.filter(it => findings.made_only(it, change)))
   proof each_is_counted_or_not(all, change)
   ChangeList {
     change,
-    tally: trial?.tally else findings.nobody,
+    tally,
     spread: spread.of(all, [change]),
     uncounted_reviews: all.count(it => it.changes.size > 1 and it.changes.has(change)),
     page: page_of(db, recipe_id, all_with(db, recipe_id, change), page),

@@ -30,7 +30,9 @@ view ChangeScreen(
   }
   <div>
     <Removals dish={@dish}/>
-    if @listed is some(list) { <ReviewPage dish={@dish} listed={list.page} page={edit @page}/> }
+    if @listed is some(list) {
+      <ReviewPage dish={@dish} listed={list.page} page={edit @page}/>
+    }
   </div>
   if not @dish.findings.trials.is_empty() { <Comparison recipe_id={id} found={@dish.findings}/> }
 }

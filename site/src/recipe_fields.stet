@@ -54,7 +54,9 @@ view LockedIngredients(ingredients: Ingredients, content: Draft<Content>) {
       <strong role="alert">
         "Your changes to the ingredients were set aside, and won't be saved. Check that the method suits the locked list."
       </strong>
-      <p>"Here's the list as you typed it. Copy it before you save, if you want it for a new version."</p>
+      <p>
+        "Here's the list as you typed it. Copy it before you save, if you want it for a new version."
+      </p>
       <ul>
         for at, line in typed key at { <li>{line}</li> }
       </ul>
