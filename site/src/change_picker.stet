@@ -121,7 +121,7 @@ view ChangeBox(edit entry: Draft<Entry>, change: Change) {
       :left_out(_) => "Left out"
       :doubled(_) => "Doubled"
       :replaced(swap) => "Replaced with {recipe.tidy(swap.substitute)}"
-      :other(_) => <bdi>{change.label()}</bdi>
+      :other(_) => <span><bdi>{change.label()}</bdi></span>
     }
   </label>
 }

@@ -16,7 +16,7 @@ pub view IngredientList(dish: RecipePage) {
             <span>{recipe.tidy(ingredient.name)}</span>
             for trial in helpful.filter(it => it.change.ingredient() == ingredient.name)
                 key trial.change {
-              <small class="tip"><bdi>{wording.tip(trial.change)}</bdi></small>
+              <small class="tip">{wording.tip(trial.change)}</small>
             }
           </div>
         </li>
