@@ -27,8 +27,8 @@ pub view NewChangeDialog(edit question: Question?, earlier: List<Change>, on.add
 
 view NewChangeForm(question: Question, earlier: List<Change>, on.add: Change, on.cancel) {
   var typed = ""
-  live suggestions =
-    earlier_answers(question, earlier).filter(answer => text_search.contains(answer, @typed))
+  live answers = earlier_answers(question, earlier)
+  live suggestions = @answers.filter(answer => text_search.contains(answer, @typed))
 
   fn add() {
     answer = Wording.of(recipe.tidy(@typed))
