@@ -47,7 +47,7 @@ pub fn Change.looks_blank(self) -> Bool {
 // Tells changes apart in a link or a table. Their labels don't, since a name can have "with" in it.
 pub fn Change.id(self) -> Text { "{@ingredient()?.size else 0}:{@raw_label()}" }
 
-// Reads an id back, so that a link still names its change when no review has it.
+// Reads an id back, so that a link still finds its change once that has been respelled.
 pub fn Change.from_id(id: Str) -> Change? {
   (digits, some(label)) = id.cut(':') else return none
   size = try digits.parse_digits(10)

@@ -27,20 +27,18 @@ pub fn without_strays(text: Str) -> Text {
   kept
 }
 
-fn is_joiner(character: Char) -> Bool {
-  match character {
-    '\u{200c}' | '\u{200d}' => true  // the non-joiner and the joiner
-    // variants
-    '\u{180b}'..='\u{180f}' | '\u{fe00}'..='\u{fe0f}' | '\u{e0100}'..='\u{e01ef}' => true
-    '\u{e0020}'..='\u{e007f}' => true  // the tags that spell a flag
-    else => false
-  }
+table is_joiner(character: Char) -> Bool {
+  '\u{200c}'..='\u{200d}'   => true  // the non-joiner and the joiner
+  '\u{fe00}'..='\u{fe0f}'   => true  // variation selectors
+  '\u{e0100}'..='\u{e01ef}' => true  // more of those, for Chinese characters
+  '\u{180b}'..='\u{180f}'   => true  // Mongolian's own
+  '\u{e0020}'..='\u{e007f}' => true  // the tags that spell a flag
+  else                      => false
 }
 
-// The first and the last code point of each range.
-const emoji: List<(Int, Int)> = (unicode.property_ranges("Emoji")
-    else panic("Unicode has emoji")).chunks(2)
-  .map(range => (range[0], range[1]))
+// Unicode lists the first and the last code point of each range.
+const emoji_bounds = unicode.property_ranges("Emoji") else panic("Unicode has emoji")
+const emoji: List<(Int, Int)> = emoji_bounds.chunks(2).map(range => (range[0], range[1]))
 
 fn takes_joiners(character: Char) -> Bool {
   code = Int(character)
