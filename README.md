@@ -28,10 +28,11 @@ Of the ratings and reviews that the server sends (src/findings.stet, counted_onc
 - Each review under a tab is a saved one that belongs under that tab, with its cook's name. One with a single change comes with its cook's as-written stars, if they have any. A cook is sent all of their own reviews of the recipe.
 - A recipe comes with its saved count of removals, and the dates when its title, introduction, servings and method were revised.
 - A change's list has exactly that recipe's saved reviews that have the change, once each, newest first and ten to a page. Two different changes never share an address.
+- A list only ever comes with a change that one of the recipe's reviews has, whatever its address says. There's no list only if no review has the change, in any spelling.
 - The figures above that list cover all of its pages, and count exactly the reviews with that change alone. "Not counted" there is the number that have other changes too. The bars add up to the number of cooks, and give the average.
 
 Of writing a review (src/reviewing.stet and reported_changes.stet):
-- A review that's added or edited is saved with its cook's stars, their comment and just the changes that they reported, and no other review is touched. Each change keeps its kind, its ingredient and its words, though it may take an earlier cook's spelling. A "something else" that spells out another change may be saved as that.
+- A review that's added or edited is saved with its cook's stars, their comment and just the changes that they reported, and no other review is touched. Each change keeps its kind, its ingredient and its words, though it may take an earlier cook's spelling. A "something else" that spells out another change may be saved as that. No substitute or something else is saved that has only spaces and unseen characters.
 - A new review is only saved if the ingredients and method that it's sent with are still the recipe's.
 - A cook who made a recipe as written can always add their review, unless they already have an as-written one or ten in all, they posted the recipe or changed its ingredients, it's retired, or its ingredients or method have changed since they began. A row that was removed and typed again counts as changed here, even if it reads the same.
 - Withdrawing or removing a review takes away that one alone.
@@ -45,6 +46,7 @@ Of every save, including any kind that's added later (src/state.stet):
 - A cook never gets an eleventh review of a recipe, or two that are saved with the same changes in any order.
 - Only an admin removes another's review. The recipe's count of removals rises by one for each, and otherwise only if an admin removes their own.
 - What a review leaves out, doubles or replaces is an ingredient of its recipe, and none is changed twice. No recipe lists an ingredient twice, and a retired one takes no new reviews.
+- No recipe is given a title, a method or an ingredient's name that has only spaces and unseen characters.
 
 Of saved recipes (src/privacy.stet):
 - Whichever recipes a cook has saved, each query gives everyone else the same answer. For the list of people, the photos and the replies to saves, that's only tested. A new query needs its own proof there.
@@ -53,13 +55,17 @@ Of saved recipes (src/privacy.stet):
 - They trust Stet's libraries, such as its store and its sign-in, and say nothing of a call that panics, or of how long one takes.
 - The rules of saving don't cover data from another release or a backup. When the server starts, it only checks that each reviewed recipe is locked, that each review's changes fit its recipe, and that no cook has two reviews of a recipe with the same changes.
 - That nobody else changes the name on a cook's reviews isn't proved, but is checked on every save.
-- The proofs count two changes as one only if they're saved with the very same spelling. They trust the code that matches spellings (`Change.key`, `recipe.read_alike` and `recipe.tidy`) and words a change's label. So it isn't proved that cooks who made the same change share a row, or that an earlier cook's spelling reads like what a later one typed. Unseen characters can break both (bugs 1 and 3 in REVIEWS.md).
+- The proofs count two changes as one only if they're saved with the very same spelling. They trust the code that matches spellings (`Change.key`, `recipe.read_alike` and `recipe.tidy`), says which characters are unseen (share/unseen.stet) and words a change's label. So it isn't proved that cooks who made the same change share a row, or that a review reads as its cook typed it.
 
 ## What's only tested
 - That the page shows what the server sends, keeps drafts, and sends what a cook ticks with the ingredients and method that they began from. Nothing about the page is proved.
 - That a cook who is stopped is told which of those changed and can read the method, and that a barred one is told why.
 - Which earlier changes the review form shows, and which it keeps behind "Show N more".
 - Which spellings are the same, that a cook's change joins an earlier one, that a link finds a change that's been respelled, and that a cook can't repeat a way by spelling it differently.
+- That no unseen character reorders a change on any screen, or decides which change it is, that joined emoji and letters stay joined, and that a review shows its cook's own words where the shared spelling looks different. share/changes.tests tries every unseen character, and src/unseen.tests opens data that was saved with some.
+- That "Replaced the butter with" and nothing more is refused.
+- That an editor can read the ingredients that a first review has set aside, and can save the rest.
+- That none of a made-up address's words reach the page or its title.
 - Which change a cook is told to try next, and that one who can't add a review is told nothing. src/suggestions.stet proves only that a suggestion suits the reviews that it's given.
 - Which recipes are in a list and which reviews are under a tab, on each page and in what order, and the list of reviews in My kitchen.
 - That a review's date is when it was first posted, which "newest first" goes by.
