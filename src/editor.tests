@@ -224,6 +224,12 @@ table Typing | text: Text {
   too_long   | "m".repeat(101)
 }
 
+// Pasting is much quicker than a key at a time.
+fn Typing.enter(self, tab: BrowserTab, field: Str) {
+  tab.type(field, "")
+  if self != :nothing { tab.paste(field, @text) }
+}
+
 type RowEdit = amount(u8, Typing) | name(u8, Typing) | add(Typing, Typing) | remove(u8)
 type RowEdits = List<RowEdit> where it.size <= 4
 
@@ -231,18 +237,18 @@ type RowEdits = List<RowEdit> where it.size <= 4
 fn RowEdit.make(self, tab: BrowserTab, edit rows: List<(Text, Text)>) {
   match self {
     :amount(pick, typing) => {
-      tab.type("Amount {pick % rows.size + 1}", typing.text)
+      typing.enter(tab, "Amount {pick % rows.size + 1}")
       rows[pick % rows.size].0 = typing.text
     }
     :name(pick, typing) => {
-      tab.type("Ingredient {pick % rows.size + 1}", typing.text)
+      typing.enter(tab, "Ingredient {pick % rows.size + 1}")
       rows[pick % rows.size].1 = typing.text
     }
     :add(amount, name) => {
       tab.click("Add an ingredient")
       rows.push((amount.text, name.text))
-      tab.type("Amount {rows.size}", amount.text)
-      tab.type("Ingredient {rows.size}", name.text)
+      amount.enter(tab, "Amount {rows.size}")
+      name.enter(tab, "Ingredient {rows.size}")
     }
     :remove(pick) => {
       tab.click("Remove ingredient {pick % rows.size + 1}")
