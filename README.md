@@ -2,7 +2,7 @@
 
 Recipe reviews that keep the cooks who followed the recipe apart from those who changed it. Editors post recipes. Cooks rate them, once for each way that they made one, and tick what they left out, doubled or replaced. The headline rating comes from those who changed nothing, and each single change is compared with it. Cooks who tried it both ways can confirm a change, and an editor can adopt one that helps in a new version of the recipe. Anyone can read it without signing in, and choose a change to read the reviews behind it.
 
-NOTES.md has the rules, and the questions that SPEC.md leaves open.
+A change "seems to help" once at least 3 cooks have made it alone, at least 3 have made the recipe as written, and its average is at least 0.3 stars higher. NOTES.md has the other rules.
 
 ## Starting it
     ADMIN_EMAIL=you@example.com ADMIN_PASSWORD=a-long-password stet run
@@ -76,7 +76,16 @@ Of saved recipes (src/privacy.stet):
 - That a long search, or a recipe with thousands of different changes, doesn't tie up the server (src/workload.tests).
 - Searching, new versions, photos, accounts and who may give a role.
 
-Nothing can check that a cook tells the truth, or has only one account.
+## Limits
+- Anyone may join, with no quota, and nothing can check that a cook tells the truth or has only one account. Names needn't be unique, so an admin can't always tell whom to disable for a review.
+- An editor can rate their own recipe if another editor reposts it as a new version.
+- Several changes that are typed as one "something else" count as one. Near spellings, such as "Doubled the sugar." with a full stop, get rows of their own, and nobody can merge rows.
+- Adopting "Doubled" turns a very long amount into "extra", for the editor to correct.
+- A retired recipe can look current, since it isn't marked in My kitchen or where its original links to it.
+- A comment of many short lines can fill a page of reviews, a change of just U+2800 has a blank row, and one with many combining marks can widen the review form past a phone's screen.
+- On a phone, "Next page" stays at the foot of a change's list, and the suggestions for a new change can cover "Add change".
+- An older recipe can have two ingredients whose names now count as one, such as "baker's sugar" with each shape of apostrophe. A change to the second is saved against the first, and an edit to the recipe is refused as "listed twice".
+- An older, locked recipe with a row that looks wholly blank tells an editor who has typed nothing that their changes were set aside.
 
 ## The code
 - share/ has the types that both sides use: recipes, changes and ratings.
