@@ -5,16 +5,17 @@ import server/scenarios { Reply, TestClient, anonymous, checkpoint }
 import server/two_worlds
 import ../share/changes { Change }
 import ../share/recipe { Content, Course }
-import ./account { joined, mailed_code, signed_in }
-import ./examples { banana_bread, lentil_soup }
+import ./catalog
+import ./editor
+import ./helpers/accounts { id_of, invited, joined, mailed_code, signed_in }
+import ./helpers/examples { banana_bread, entry, lentil_soup, one_pixel }
+import ./helpers/steps { newest_id, posted, rate, review_by, review_ids }
 import ./kitchen
 import ./main { play }
-import ./people { id_of, invited }
-import ./photos { one_pixel }
-import ./reviewing { entry, newest_id, rate, review_by, review_ids }
-import ./catalog
-import ./editor { posted }
+import ./people
+import ./photos
 import ./reset
+import ./reviewing
 import ./reviews
 
 // This fails if a user can see or change what's another's, or use what's only for editors. It finds

@@ -2,13 +2,11 @@
 import test_tabs { BrowserTab, css, open_tab }
 import server/scenarios
 import ../share/changes { Change }
-import ../share/ratings { Stars }
-import ./account { joined, signed_in }
-import ./editor { posted }
-import ./examples { banana_bread }
+import ./helpers/accounts { joined, signed_in }
+import ./helpers/crowds { confirmed_by_four, try_cinnamon, with_better_rated_rival }
+import ./helpers/examples { banana_bread }
+import ./helpers/steps { column, posted, rate }
 import ./main { play }
-import ./recipes { column }
-import ./reviewing { rate }
 
 const cinnamon = Change.doubled("cinnamon")
 const no_walnuts = Change.left_out("walnuts")
@@ -66,24 +64,6 @@ test "a cook who tried a change both ways is counted, and shown with both rating
   })
 }
 
-fn try_cinnamon(name: Str, id: Str, as_written: Stars, changed: Stars) {
-  cook = joined(name)
-  rate(cook, id, as_written, [])
-  rate(cook, id, changed, [cinnamon])
-}
-
-// Four cooks give 3 as written and 4 with the cinnamon, two of them in the other order.
-fn confirmed_by_four() -> Text {
-  id = posted(banana_bread())
-  for name in ["ann", "bo"] { try_cinnamon(name, id, 3, 4) }
-  for cook in [joined("cy"), joined("di")] {
-    rate(cook, id, 4, [cinnamon])
-    rate(cook, id, 3, [])
-  }
-
-  id
-}
-
 // The headline, and then the first row's rating, verdict and counts.
 fn figures(tab: BrowserTab) -> Text {
   tab.reload()
@@ -123,13 +103,6 @@ test "a change that makes no difference to the averages isn't confirmed" with sc
     expect figures(tab) == "4.0 | 4.0 | No clear difference | 4 more, 0 the same, 0 fewer"
     expect marks(tab) == []
   })
-}
-
-// Three more cooks only leave out the walnuts, and give 5.
-pub fn with_better_rated_rival() -> Text {
-  id = confirmed_by_four()
-  for name in ["ed", "flo", "gus"] { rate(joined(name), id, 5, [no_walnuts]) }
-  id
 }
 
 test "a confirmed change comes before a better rated one, until a removal undoes it"

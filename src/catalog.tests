@@ -2,12 +2,11 @@ import test_tabs { BrowserTab, css, open_tab }
 import text_search
 import unicode
 import server/scenarios
-import ./account { joined }
-import ./editor { posted }
-import ./examples { banana_bread, lentil_soup }
+import ./helpers/accounts { joined }
+import ./helpers/crowds { well_reviewed }
+import ./helpers/examples { banana_bread, lentil_soup }
+import ./helpers/steps { posted, rate }
 import ./main { play }
-import ./recipes { well_reviewed }
-import ./reviewing { rate }
 
 test "a new server tells a visitor that it has no recipes" with scenarios, test_tabs {
   play(() => {

@@ -3,11 +3,12 @@ import calls { Edit, Seen }
 import test_tabs { BrowserTab, css, in_row, open_tab }
 import server/scenarios { anonymous }
 import ../share/changes { Change, replacing }
-import ./account { joined, signed_in }
-import ./editor { posted }
-import ./examples { banana_bread }
+import ./editor
+import ./helpers/accounts { joined, signed_in }
+import ./helpers/examples { banana_bread, entry }
+import ./helpers/steps { newest_id, posted, rate }
 import ./main { play }
-import ./reviewing { entry, newest_id, rate }
+import ./reviewing
 
 const cinnamon: List<Change> = [:doubled("cinnamon")]
 const no_sugar: List<Change> = [:left_out("sugar")]

@@ -1,24 +1,13 @@
 import tasks
 import test_tabs { BrowserTab, css }
 import server/scenarios { TestClient, anonymous, kill, start }
-import ./account { joined, signed_in }
-import ./examples { banana_bread }
-import ./main { play }
-import ./people { invited }
-import ./recipes { well_reviewed }
-import ./reviewing { begin_review, bread_review, entry, newest_id, rate, review_by }
 import ./catalog
-
-// Has the admin post a recipe, and returns its id.
-pub fn posted(content: Content) -> Text { signed_in("admin").send(Server.editor.post(content)) }
-
-// Saves an edit to the recipe as it is now.
-pub fn revise(staff: TestClient, id: Str, make_edit: fn(edit Content)) {
-  saved = staff.send(Server.editor.manuscript(id)).content
-  var edited = copy saved
-  make_edit(edit edited)
-  _ = staff.send(Server.editor.update(id, Edit.of(saved, edited)))
-}
+import ./helpers/accounts { invited, joined, signed_in }
+import ./helpers/crowds { well_reviewed }
+import ./helpers/examples { banana_bread, bread_review, entry }
+import ./helpers/steps { begin_review, newest_id, posted, rate, review_by, revise }
+import ./main { play }
+import ./reviewing
 
 test "neither a cook nor a visitor can post a recipe" with scenarios {
   play(() => {

@@ -1,11 +1,10 @@
 // Every form that writes a review or a recipe has to keep what's been entered. List a new one here.
 import test_tabs { BrowserTab, css }
 import server/scenarios
-import ./account { joined, signed_in }
-import ./editor { posted }
-import ./examples { banana_bread }
+import ./helpers/accounts { joined, signed_in }
+import ./helpers/examples { banana_bread }
+import ./helpers/steps { begin_edit, begin_review, posted, rate }
 import ./main { play }
-import ./reviewing { begin_edit, begin_review, rate }
 
 type Form = new_review | edited_review | new_recipe | edited_recipe | new_version
 

@@ -4,13 +4,14 @@ import tasks
 import test_tabs { css }
 import server/scenarios
 import ../share/recipe { Content, Ingredient }
-import ./account { signed_in }
-import ./editor { posted, revise }
-import ./examples { banana_bread, lentil_soup }
+import ./editor
+import ./helpers/accounts { invited, signed_in }
+import ./helpers/examples { banana_bread, bread_review, lentil_soup }
+import ./helpers/steps { posted, rate, revise }
 import ./main { play }
-import ./people { invited }
+import ./people
 import ./recipes
-import ./reviewing { bread_review, rate }
+import ./reviewing
 
 const reason = "You changed this recipe's ingredients, so it's for others to rate."
 

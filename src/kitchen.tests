@@ -1,11 +1,11 @@
 import calls { Seen }
 import test_tabs { css }
 import server/scenarios
-import ./account { joined, signed_in }
-import ./editor { posted }
-import ./examples { banana_bread, lentil_soup }
+import ./editor
+import ./helpers/accounts { joined, signed_in }
+import ./helpers/examples { banana_bread, lentil_soup }
+import ./helpers/steps { posted, rate }
 import ./main { play }
-import ./reviewing { rate }
 
 test "a cook's kitchen has what they've saved and reviewed, and nobody else's"
     with scenarios, test_tabs {

@@ -8,13 +8,14 @@ import ../share/recipe { Content, Ingredient }
 import ../share/review { Entry, NewReview }
 import ./catalog
 import ./editor
-import ./examples { banana_bread }
+import ./helpers/accounts { invited }
+import ./helpers/examples { banana_bread, entry }
+import ./helpers/steps { review_ids }
 import ./kitchen
 import ./main { play }
 import ./moderation
-import ./people { invited }
 import ./recipes
-import ./reviewing { entry, review_ids }
+import ./reviewing
 import ./reviews
 import ./roles { Role }
 import ./suggestions { Suggestion }

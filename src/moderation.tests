@@ -2,13 +2,13 @@ import tasks
 import test_tabs { css, open_tab }
 import server/scenarios
 import ../share/ratings { Group }
-import ./account { joined, signed_in }
-import ./editor { posted }
-import ./examples { banana_bread }
+import ./helpers/accounts { invited, joined, signed_in }
+import ./helpers/examples { banana_bread, entry }
+import ./helpers/steps { newest_id, posted, rate, review_by }
 import ./main { play }
-import ./people { invited }
+import ./people
 import ./recipes
-import ./reviewing { entry, newest_id, rate, review_by }
+import ./reviewing
 
 test "an admin removes a review, and the recipe says so" with scenarios, test_tabs {
   play(() => {

@@ -1,16 +1,10 @@
 import codec
 import test_tabs { css }
 import server/scenarios { anonymous }
-import ./account { joined, signed_in }
-import ./editor { posted }
-import ./examples { banana_bread }
+import ./helpers/accounts { joined, signed_in }
+import ./helpers/examples { banana_bread, one_pixel }
+import ./helpers/steps { posted }
 import ./main { play }
-
-pub fn one_pixel() -> calls.Upload<3_000_000> {
-  png = "iVBORw0KGgoAAAANSUhEUgAAAAEAAAABCAYAAAAfFcSJAAAADUlEQVR42mP8z8DwHwAFBQIAX8jx0gAAAABJRU5ErkJggg=="
-  bytes = codec.from_base64(png) else panic("that's Base64")
-  calls.Upload { client_file_name: "loaf.png", client_content_type: "image/png", bytes }
-}
 
 test "an editor adds a photo that anyone can see, and removes it" with scenarios, test_tabs {
   play(() => {

@@ -6,13 +6,13 @@ import server/scenarios { TestClient, anonymous }
 import ../share/changes { Change, replacing }
 import ../share/ratings { Group, Stars }
 import ../share/review { Comment, Entry }
-import ./account { signed_in }
-import ./editor { posted }
-import ./examples { banana_bread }
+import ./editor
+import ./helpers/accounts { invited, signed_in }
+import ./helpers/examples { banana_bread, bread_review, entry }
+import ./helpers/steps { posted, rate }
 import ./main { play }
 import ./moderation
-import ./people { invited }
-import ./reviewing { bread_review, entry, rate }
+import ./reviewing
 import ./reviews { ShownReview }
 
 // There are few of these, so that ways and ingredients often clash.

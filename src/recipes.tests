@@ -1,34 +1,11 @@
 import test_tabs { css, open_tab }
 import server/scenarios
 import ../share/changes { Change, replacing }
-import ../share/ratings { Stars }
-import ./account { joined, signed_in }
-import ./editor { posted }
-import ./examples { banana_bread }
+import ./helpers/accounts { joined, signed_in }
+import ./helpers/crowds { rate_in_groups, well_reviewed }
+import ./helpers/examples { banana_bread }
+import ./helpers/steps { column, posted, rate }
 import ./main { play }
-import ./reviewing { rate }
-
-// Posts a recipe that 15 cooks have reviewed, and returns its id. All their stars average 3.2.
-pub fn well_reviewed() -> Text {
-  groups: List<(List<Change>, List<Stars>)> = [
-    ([], [4, 3, 4, 4]),                   // 3.75
-    ([:doubled("cinnamon")], [5, 5, 4]),  // 4.67
-    ([:left_out("sugar")], [2, 1, 3]),
-    ([replacing("butter", "olive oil")], [5]),
-    ([:doubled("cinnamon"), :left_out("walnuts")], [1, 2, 2, 3]),
-  ]
-
-  id = posted(banana_bread())
-  rate_in_groups(id, groups)
-  id
-}
-
-// Has a new cook give each of a group's stars, with that group's changes.
-fn rate_in_groups(id: Str, groups: [(List<Change>, List<Stars>)]) {
-  for group, (made, stars) in groups {
-    for at, given in stars { rate(joined("cook{group}{at}"), id, given, made) }
-  }
-}
 
 test "a visitor reads a recipe" with scenarios, test_tabs {
   play(() => {
@@ -86,10 +63,6 @@ test "a change that helps is listed with the cooks who made it alone" with scena
     expect tab.count(css(".tip")) == 1
     expect tab.texts(css(".ingredients li:nth-child(5) .tip")) == ["Try doubling it"]
   })
-}
-
-pub fn column(tab: test_tabs.BrowserTab, number: Int) -> List<Text> {
-  tab.texts(css("#comparison tbody tr > :nth-child({number})"))
 }
 
 test "every single change is compared with the headline" with scenarios, test_tabs {

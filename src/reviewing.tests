@@ -2,48 +2,11 @@ import tasks
 import test_tabs { BrowserTab, css, open_tab }
 import server/scenarios { TestClient, anonymous }
 import ../share/changes { replacing }
-import ../share/ratings { Stars }
-import ./account { joined, sign_in_by_form, signed_in }
-import ./editor { posted }
-import ./examples { banana_bread }
+import ./helpers/accounts { joined, sign_in_by_form, signed_in }
+import ./helpers/examples { banana_bread, bread_review, entry }
+import ./helpers/steps { begin_edit, begin_review, newest_id, posted, rate, review_by }
 import ./main { play }
 import ./recipes
-
-pub fn entry(stars: Stars, made: List<Change> = [], comment: Text = "") -> Entry {
-  Entry { stars, cooking: if made.is_empty() { :as_written } else { :changed(made) }, comment }
-}
-
-pub fn bread_review(stars: Stars, made: List<Change> = []) -> NewReview {
-  bread = banana_bread()
-  NewReview { ingredients: bread.ingredients, method: bread.method, entry: entry(stars, made) }
-}
-
-// Reviews the recipe as it is now.
-pub fn rate(cook: TestClient, id: Str, stars: Stars, made: List<Change>, comment: Text = "") {
-  Sheet { ingredients, method, .. } = cook.send(Server.reviewing.sheet(id))
-  written = NewReview { ingredients, method, entry: entry(stars, made, comment) }
-  cook.send(Server.reviewing.add(id, written))
-}
-
-// The newest comes first.
-pub fn review_ids(cook: TestClient, id: Str) -> List<Text> {
-  cook.send(Server.recipes.get(id)).my_reviews.map(it => it.id)
-}
-
-pub fn newest_id(cook: TestClient, id: Str) -> Text { review_ids(cook, id)[0] }
-
-pub fn reviews_by(cook: TestClient, id: Str) -> List<Entry> {
-  review_ids(cook, id).map(review_id => {
-    cook.send(Server.reviewing.sheet(id, review_id: review_id)).mine else panic("it has no sheet")
-  })
-}
-
-// The review of a cook who shouldn't have more than one.
-pub fn review_by(cook: TestClient, id: Str) -> Entry? {
-  held = reviews_by(cook, id)
-  expect held.size <= 1
-  held.first()
-}
 
 test "a cook counts once in the headline, and can edit and withdraw their review" with scenarios {
   play(() => {
@@ -181,22 +144,6 @@ test "a caller can't send impossible stars, or an empty list of changes" with sc
 }
 
 // ## Through the page
-
-pub fn begin_review(cook: TestClient, id: Str, answer: Str) -> BrowserTab {
-  begin_at(cook, "/recipes/{id}/review", answer)
-}
-
-// Edits the cook's newest review.
-pub fn begin_edit(cook: TestClient, id: Str, answer: Str) -> BrowserTab {
-  begin_at(cook, "/recipes/{id}/review/{newest_id(cook, id)}", answer)
-}
-
-fn begin_at(cook: TestClient, address: Str, answer: Str) -> BrowserTab {
-  tab = cook.open_tab(address)
-  tab.click("4 stars")
-  tab.click(answer)
-  tab
-}
 
 test "a visitor signs in to review, and has to say whether they followed the recipe"
     with scenarios, test_tabs {

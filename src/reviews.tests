@@ -1,12 +1,11 @@
 import test_tabs { css, open_tab }
 import server/scenarios
 import ../share/changes { replacing }
-import ./account { joined }
-import ./editor { posted }
-import ./examples { banana_bread }
+import ./helpers/accounts { joined }
+import ./helpers/crowds { well_reviewed }
+import ./helpers/examples { banana_bread }
+import ./helpers/steps { posted, rate }
 import ./main { play }
-import ./recipes { well_reviewed }
-import ./reviewing { rate }
 
 test "reviews are grouped by how they're counted, with the newest first" with scenarios, test_tabs {
   play(() => {

@@ -2,12 +2,12 @@
 import calls { Seen }
 import test_tabs { css, open_tab, wait }
 import server/scenarios
-import ./account { joined, signed_in }
-import ./editor { posted, revise }
-import ./examples { lentil_soup }
+import ./helpers/accounts { joined, signed_in }
+import ./helpers/examples { entry, lentil_soup, one_pixel }
+import ./helpers/steps { newest_id, posted, rate, revise }
 import ./main { play }
-import ./photos { one_pixel }
-import ./reviewing { entry, newest_id, rate }
+import ./photos
+import ./reviewing
 
 fn edits_shown(id: Str) -> List<Text> {
   tab = open_tab("/recipes/{id}")

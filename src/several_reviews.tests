@@ -4,13 +4,14 @@ import tasks
 import test_tabs { css }
 import server/scenarios { TestClient }
 import ../share/changes { Change, replacing }
-import ./account { joined, signed_in }
-import ./editor { posted, revise }
-import ./examples { banana_bread }
-import ./main { play }
-import ./reviewing {
-  begin_edit, begin_review, bread_review, entry, newest_id, rate, review_ids, reviews_by,
+import ./editor
+import ./helpers/accounts { joined, signed_in }
+import ./helpers/examples { banana_bread, bread_review, entry }
+import ./helpers/steps {
+  begin_edit, begin_review, newest_id, posted, rate, review_ids, reviews_by, revise,
 }
+import ./main { play }
+import ./reviewing
 
 const oil_and_no_nuts: List<Change> = [replacing("butter", "olive oil"), :left_out("walnuts")]
 

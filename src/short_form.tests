@@ -2,12 +2,10 @@
 import test_tabs { BrowserTab, css, role }
 import server/scenarios
 import ../share/changes { Change, replacing }
-import ./account { joined, signed_in }
-import ./editor { posted }
-import ./examples { banana_bread }
+import ./helpers/accounts { invited, joined, signed_in }
+import ./helpers/examples { banana_bread, entry }
+import ./helpers/steps { begin_review, newest_id, posted, rate, review_by }
 import ./main { play }
-import ./people { invited }
-import ./reviewing { begin_review, entry, newest_id, rate, review_by }
 
 const butter = "115 g butter"
 

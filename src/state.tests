@@ -1,14 +1,10 @@
 // These tests break each rule in `State.rules` on purpose. The mutations never do, so nothing else
 // would notice if a rule were weakened or removed.
 import ../share/recipe { Food, Method, Title }
-import ./examples { banana_bread }
+import ./helpers/examples { bread_row }
 
 const yesterday = Moment.epoch() + 24h
 const today = yesterday + 24h
-
-fn posted() -> Recipe {
-  Recipe { content: banana_bread(), editor_id: "edie", posted_at: Moment.epoch() }
-}
 
 fn reviewed(made: List<changes.Change> = []) -> Review {
   Review { rating: Rating { stars: 4, changes: made }, comment: "", written_at: Moment.epoch() }
@@ -17,14 +13,14 @@ fn reviewed(made: List<changes.Change> = []) -> Review {
 // Edie has posted six recipes. Ann has reviewed four, and two more cooks have reviewed the busy
 // one, twice each. Bo has changed the ingredients of the reworked one.
 fn example() -> State {
-  var db = State {}, revised = posted()
+  var db = State {}, revised = bread_row()
   for part in DatedPart.all { set_date(edit revised, part, yesterday) }
-  db.recipes.insert("new", posted())
-  db.recipes.insert("reworked", Recipe { ..posted(), ingredient_editor_ids: ["bo"] })
-  db.recipes.insert("old", posted())
-  db.recipes.insert("busy", Recipe { ..posted(), removed_reviews: 5 })
+  db.recipes.insert("new", bread_row())
+  db.recipes.insert("reworked", Recipe { ..bread_row(), ingredient_editor_ids: ["bo"] })
+  db.recipes.insert("old", bread_row())
+  db.recipes.insert("busy", Recipe { ..bread_row(), removed_reviews: 5 })
   db.recipes.insert("revised", revised)
-  db.recipes.insert("retired", Recipe { ..posted(), is_retired: true })
+  db.recipes.insert("retired", Recipe { ..bread_row(), is_retired: true })
   for id in ["old", "busy", "revised", "retired"] {
     db.reviews.insert((id, "ann", "1"), reviewed())
     db.locks.insert(id, Moment.epoch())
@@ -60,12 +56,12 @@ test "only a cook changes the name on their reviews" {
 test "only an editor can change a recipe" {
   role = each(Role.all)
   is_editor = role != :cook
-  expect is_allowed("edie", role.rank(), db => db.recipes.put("other", posted())) == is_editor
+  expect is_allowed("edie", role.rank(), db => db.recipes.put("other", bread_row())) == is_editor
   expect is_allowed("edie", role.rank(), db => db.recipes.remove("new")) == is_editor
 }
 
 test "a reviewed recipe keeps its ingredients, even from an admin" {
-  var altered = Recipe { ..posted(), ingredient_editor_ids: ["al"] }
+  var altered = Recipe { ..bread_row(), ingredient_editor_ids: ["al"] }
   match each(0..4) {
     0 => altered.content.ingredients[0].amount = "4"
     1 => altered.content.ingredients[0].name = "plantains"
@@ -80,7 +76,7 @@ test "a reviewed recipe keeps its ingredients, even from an admin" {
 }
 
 test "the rest of a reviewed recipe can still be edited" {
-  var retitled = Recipe { ..posted(), title_revised_at: today }
+  var retitled = Recipe { ..bread_row(), title_revised_at: today }
   retitled.content.title = "Banana loaf"
   retitled.content.course = :dessert
   retitled.content.minutes = 90
@@ -132,7 +128,7 @@ test "a recipe lists just those who changed its ingredients" {
 }
 
 test "a recipe starts with nobody listed as having changed its ingredients" {
-  version = Recipe { ..posted(), based_on: "reworked", ingredient_editor_ids: ["bo"] }
+  version = Recipe { ..bread_row(), based_on: "reworked", ingredient_editor_ids: ["bo"] }
   expect not is_allowed("edie", Role.editor.rank(), db => db.recipes.put("other", version))
 }
 
@@ -157,7 +153,7 @@ test "only an admin removes another's review, and it's counted" {
   (role, removed_reviews) = (each(Role.all), each(0, 1))
   allowed = is_allowed("al", role.rank(), db => {
     db.reviews.remove(("old", "ann", "1"))
-    db.recipes.put("old", Recipe { ..posted(), removed_reviews })
+    db.recipes.put("old", Recipe { ..bread_row(), removed_reviews })
   })
 
   expect allowed == (role == :admin and removed_reviews == 1)
@@ -167,7 +163,7 @@ test "only an admin removes another's review, and it's counted" {
 fn allowed_counts(role: Role, cook_ids: [Str]) -> List<Int> {
   [0, 4, 5, 6, 7, 8, 9].filter(removed_reviews => is_allowed("al", role.rank(), db => {
     for cook_id in cook_ids { db.reviews.remove(("busy", cook_id, "1")) }
-    db.recipes.put("busy", Recipe { ..posted(), removed_reviews })
+    db.recipes.put("busy", Recipe { ..bread_row(), removed_reviews })
   }))
 }
 
@@ -186,7 +182,7 @@ test "each of one cook's reviews counts as a removal" {
   cook_id = each("al", "bo")
   allowed = [4, 5, 6, 7, 8].filter(removed_reviews => is_allowed("al", Role.admin.rank(), db => {
     for id in ["1", "2"] { db.reviews.remove(("busy", cook_id, id)) }
-    db.recipes.put("busy", Recipe { ..posted(), removed_reviews })
+    db.recipes.put("busy", Recipe { ..bread_row(), removed_reviews })
   }))
 
   expect if cook_id == "al" { allowed == [5, 6, 7] } else { allowed == [7] }
@@ -219,19 +215,19 @@ test "an admin can't hide a removal behind a review of their own" {
   allowed = is_allowed("cy", Role.admin.rank(), db => {
     for cook_id in ["ann", "bo"] { db.reviews.remove(("busy", cook_id, "1")) }
     db.reviews.put(("busy", "cy", "1"), reviewed())
-    db.recipes.put("busy", Recipe { ..posted(), removed_reviews })
+    db.recipes.put("busy", Recipe { ..bread_row(), removed_reviews })
   })
 
   expect allowed == (removed_reviews == 7)
 }
 
 test "a recipe starts with no removals" {
-  miscounted = Recipe { ..posted(), removed_reviews: each(-1, 1) }
+  miscounted = Recipe { ..bread_row(), removed_reviews: each(-1, 1) }
   expect not is_allowed("edie", Role.admin.rank(), db => db.recipes.put("other", miscounted))
 }
 
 test "a recipe stays in the name of whoever posted it" {
-  (admin, as_al) = (Role.admin.rank(), Recipe { ..posted(), editor_id: "al" })
+  (admin, as_al) = (Role.admin.rank(), Recipe { ..bread_row(), editor_id: "al" })
   expect is_allowed("al", admin, db => db.recipes.put("other", as_al))
   expect not is_allowed("edie", admin, db => db.recipes.put("other", as_al))
   (user_id, id) = (each("al", "edie"), each("new", "old"))
@@ -289,7 +285,7 @@ test "edits to the other parts don't move a part's date" {
 }
 
 test "a recipe starts with no part dated" {
-  var dated = posted()
+  var dated = bread_row()
   set_date(edit dated, each(DatedPart.all), today)
   expect not is_allowed("edie", Role.editor.rank(), db => db.recipes.put("other", dated))
 }
@@ -315,7 +311,7 @@ test "a retired recipe takes no new reviews, but its cooks can edit or withdraw 
 test "a recipe isn't given a title, a method or an ingredient that looks blank" {
   (id, part) = (each("new", "other"), each(0..3))
   for (words, is_seen) in [("\u{200b}", false), (" \u{2060} \u{1}", false), ("\u{200b}a", true)] {
-    var altered = posted()
+    var altered = bread_row()
     match part {
       0 => altered.content.title = Title(words)
       1 => altered.content.method = Method(words)
@@ -332,7 +328,7 @@ test "a recipe isn't given a title, a method or an ingredient that looks blank" 
 test "a recipe lists each ingredient once" {
   id = each("new", "other")
   editors: List<Text> = if id == "new" { ["edie"] } else { [] }
-  var altered = Recipe { ..posted(), ingredient_editor_ids: editors }
+  var altered = Recipe { ..bread_row(), ingredient_editor_ids: editors }
   altered.content.ingredients[5].name = each("butter", " BUTTER")
   expect not is_allowed("edie", Role.editor.rank(), db => db.recipes.put(id, altered))
 }

@@ -1,12 +1,12 @@
 import test_tabs { css, open_tab }
 import server/scenarios
 import ../share/ratings { Tally, Verdict, untried }
-import ./account { joined, signed_in }
-import ./both_ways { with_better_rated_rival }
 import ./editor
+import ./helpers/accounts { joined, signed_in }
+import ./helpers/crowds { with_better_rated_rival }
+import ./helpers/steps { rate }
 import ./main { play }
 import ./recipes
-import ./reviewing { rate }
 
 fn trial(words: Str, verdict: Verdict, is_confirmed: Bool = false) -> Trial {
   tally = Tally { cooks: 4, stars: 16 }

@@ -2,14 +2,13 @@
 import test_tabs { BrowserTab, css, open_tab, role }
 import server/scenarios { anonymous }
 import ../share/changes { Change, replacing }
-import ./account { joined, signed_in }
 import ./catalog
-import ./editor { posted, revise }
-import ./examples { banana_bread }
+import ./helpers/accounts { joined, returning, signed_in }
+import ./helpers/examples { banana_bread }
+import ./helpers/steps { begin_review, posted, rate, review_by, revise, table_rows }
 import ./main { play }
-import ./reviewing { begin_review, rate, review_by }
-import ./upgrade { returning }
 import ./recipes
+import ./reviewing
 
 // The last release that saved such characters as they came wrote this in a scene.
 // - Banana bread: Mal replaced the butter with "\u{202e}olive oil", and Ann with "olive oil".
@@ -29,11 +28,6 @@ fn after_upgrade(title: Str, scene: fn(Text)) {
   })
 }
 
-// The change, the cooks and the rating in each row of the table.
-fn rows(tab: BrowserTab) -> List<Text> {
-  tab.texts(css("#comparison tbody tr > :nth-child(-n+3)")).chunks(3).map(row => row.join(" | "))
-}
-
 test "one cook's reversed words don't become other cooks'" with scenarios, test_tabs {
   play(() => {
     (id, plain) = (posted(banana_bread()), "Baked it for 15 more minutes")
@@ -49,7 +43,7 @@ test "one cook's reversed words don't become other cooks'" with scenarios, test_
       tab.click("Remove it")
     }
 
-    expect rows(tab) == ["{plain} | {count} | {average}"]
+    expect table_rows(tab) == ["{plain} | {count} | {average}"]
     expect tab.texts(css(".improvements h3")) == [plain]
     expect tab.texts(css(".reviews .badge")) == List.filled(count, Text(plain))
     tab.click(css("#comparison a"))
@@ -70,7 +64,7 @@ test "reversed words that were saved earlier read forward, and keep their row"
     rate(joined("di"), id, 2, [replacing("butter", "שמן זית")])
     rate(joined("ed"), id, 1, [:other(rum)])
     tab = open_tab("/recipes/{id}?group=one_change")
-    expect rows(tab) == ["{oil} | 3 | 3.0", "{hebrew} | 1 | 2.0", "{rum} | 1 | 1.0"]
+    expect table_rows(tab) == ["{oil} | 3 | 3.0", "{hebrew} | 1 | 2.0", "{rum} | 1 | 1.0"]
     expect tab.texts(css(".reviews .badge")) == [rum, hebrew, oil, oil, oil]
     tab.click(css("#comparison a", text: oil))
     expect tab.texts(css(".reviews strong")) == ["bo", "ann", "mal"]
@@ -135,7 +129,7 @@ test "an unseen character doesn't give a change a row of its own" with scenarios
     rate(ann, id, 5, [:other("Replaced the \u{200b} butter with lard")])
     rate(joined("bo"), id, 4, [:other("\u{200b} Replaced the butter with lard")])
     rate(joined("cy"), id, 3, [lard])
-    expect rows(open_tab("/recipes/{id}")) == ["Replaced the butter with lard | 3 | 4.0"]
+    expect table_rows(open_tab("/recipes/{id}")) == ["Replaced the butter with lard | 3 | 4.0"]
     expect rate(ann, id, 2, [lard]) fails e and e.message.contains("already reviewed")
   })
 }
@@ -217,9 +211,9 @@ test "a saved blank replacement is listed but isn't offered, and an edit joins a
     expect bo.send(Server.reviewing.sheet(id)).earlier.map(it => it.label()) == [lard]
     rate(bo, id, 3, [:other(lard)])
     tab = ann.open_tab("/recipes/{id}")
-    expect rows(tab) == ["{lard} | 1 | 5.0", "{lard} | 1 | 3.0", "{blank} | 1 | 2.0"]
+    expect table_rows(tab) == ["{lard} | 1 | 5.0", "{lard} | 1 | 3.0", "{blank} | 1 | 2.0"]
     for target in ["Edit your review: {lard}", "Save review"] { tab.click(target) }
-    expect rows(tab) == ["{lard} | 2 | 4.0", "{blank} | 1 | 2.0"]
+    expect table_rows(tab) == ["{lard} | 2 | 4.0", "{blank} | 1 | 2.0"]
   })
 }
 
@@ -237,7 +231,7 @@ test "an earlier cook's joiners don't change how a review reads" with scenarios,
     }
 
     tab.visit("/recipes/{id}?group=one_change")
-    expect rows(tab) == ["{lemon_and_square} | 2 | 2.5"]
+    expect table_rows(tab) == ["{lemon_and_square} | 2 | 2.5"]
     expect tab.texts(css(".own .badge, .reviews .badge")) == [lime, lime, lemon_and_square]
     tab.click(css(".own .badge a"))
     expect tab.texts(css(".reviews .badge")) == [lime, lemon_and_square]
@@ -274,7 +268,7 @@ test "a review reads as its cook typed it, whichever spelling came first"
 
     tab = bo.open_tab("/recipes/{id}")
     expect tab.texts(css(".own .badge")) == typed.reversed()
-    expect rows(tab).map(row => row.ends_with("| 2 | 4.0")) == List.filled(typed.size, true)
+    expect table_rows(tab).map(row => row.ends_with("| 2 | 4.0")) == List.filled(typed.size, true)
   })
 }
 

@@ -3,25 +3,17 @@ import test_tabs { css }
 import time
 import server/scenarios { TestClient, anonymous, checkpoint }
 import ../share/ratings { Group, Tally }
-import ./account { mailed_code, signed_in }
 import ./catalog
+import ./helpers/accounts { returning }
+import ./helpers/examples { entry }
+import ./helpers/steps { rate, reviews_by }
 import ./main { play }
 import ./recipes
-import ./reset
-import ./reviewing { entry, rate, reviews_by }
 import ./reviews
 
 // That release wrote this in a scene. Edie changed a recipe's ingredients, four cooks reviewed it
 // over three days, and then the admin removed the last review and edited the method.
 const journal: [u8] = embed "upgrade.journal"
-
-// No password matches a hash from another run of the tests.
-pub fn returning(name: Str) -> TestClient {
-  since = checkpoint()
-  anonymous().send(Server.reset.send_link("{name}@example.com"))
-  anonymous().send(Server.reset.set_password(mailed_code(name, since), "a-password"))
-  signed_in(name)
-}
 
 fn listed(id: Str) -> List<Text> {
   items =

@@ -1,11 +1,11 @@
 // What a cook is told of the edits that are made while they write a review.
 import test_tabs { css }
 import server/scenarios
-import ./account { joined, signed_in }
-import ./editor { posted, revise }
-import ./examples { banana_bread }
+import ./helpers/accounts { joined, signed_in }
+import ./helpers/examples { banana_bread, bread_review, entry }
+import ./helpers/steps { begin_edit, begin_review, posted, rate, review_by, revise }
 import ./main { play }
-import ./reviewing { begin_edit, begin_review, bread_review, entry, rate, review_by }
+import ./reviewing
 
 const about_ingredients =
   "The editor has changed the ingredients. Check them against what you cooked."

@@ -5,8 +5,8 @@ import ../share/changes { Change, replacing }
 import ../share/ratings { Group, Rating, SignedRating }
 import ../share/recipe { Ingredient }
 import ./catalog
-import ./examples { banana_bread }
 import ./findings
+import ./helpers/examples { banana_bread, bread_row }
 import ./recipes
 import ./reported_changes
 import ./reviews
@@ -17,13 +17,9 @@ const limits = tasks.Limits { cpu: :total(2s) }
 // These are as long as they may be, and only differ at the end.
 fn wording(number: Int) -> Text { "{"û".repeat(94)}{number.zero_pad(6)}" }
 
-fn posted() -> Recipe {
-  Recipe { content: banana_bread(), editor_id: "edie", posted_at: Moment.epoch() }
-}
-
 test "a search that repeats a word doesn't tie up the server" {
   var db = State {}
-  for id in 0..500 { db.recipes.insert("{id}", posted()) }
+  for id in 0..500 { db.recipes.insert("{id}", bread_row()) }
   found = tasks.isolated(limits: limits, () => catalog.list(db, search: "a ".repeat(200_000)))
   expect found.last == 42
 }
@@ -62,7 +58,7 @@ test "a recipe's ratings are quick to work out, even if each cook made it ten wa
 // Shares out 24,000 different changes among this many recipes.
 fn crowded(recipe_count: Int, changes_each: Int) -> State {
   var db = State {}
-  for id in 0..recipe_count { db.recipes.insert("{id}", posted()) }
+  for id in 0..recipe_count { db.recipes.insert("{id}", bread_row()) }
   for cook in 0..24_000 / changes_each {
     made = List.filled_by(changes_each, at => Change.other(wording(cook * changes_each + at)))
     review = Review {
@@ -96,7 +92,7 @@ test "whatever shape the reviews have, a change's list is quick, even if none of
 
 test "whatever shape a long search has, it's quick" {
   var db = State {}
-  for id in 0..2_000 { db.recipes.insert("{id}", posted()) }
+  for id in 0..2_000 { db.recipes.insert("{id}", bread_row()) }
   (word, gap, is_numbered) = (each("bread", "BRÉAD"), each("", " ", "\u{a0}"), each(false, true))
   search = List.filled_by(50_000, at => if is_numbered { "{word}{at}" } else { "{word}" }).join(gap)
   expect tasks.isolated(limits: limits, () => catalog.list(db, search: search)) succeeds

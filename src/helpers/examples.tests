@@ -1,5 +1,11 @@
-// The recipes that the tests cook from.
-import ../share/recipe { Content, Ingredient }
+// The recipes, reviews and photo that the tests use.
+import calls
+import codec
+import ../../share/changes { Change }
+import ../../share/ratings { Stars }
+import ../../share/recipe { Content, Ingredient }
+import ../../share/review { Entry, NewReview }
+import ../state { Recipe }
 
 pub fn banana_bread() -> Content {
   Content {
@@ -34,4 +40,24 @@ pub fn lentil_soup() -> Content {
     ],
     method: "Simmer the lentils until they collapse.\nSeason with the lemon and salt.",
   }
+}
+
+// The banana bread as the store has it, once Edie has posted it.
+pub fn bread_row() -> Recipe {
+  Recipe { content: banana_bread(), editor_id: "edie", posted_at: Moment.epoch() }
+}
+
+pub fn entry(stars: Stars, made: List<Change> = [], comment: Text = "") -> Entry {
+  Entry { stars, cooking: if made.is_empty() { :as_written } else { :changed(made) }, comment }
+}
+
+pub fn bread_review(stars: Stars, made: List<Change> = []) -> NewReview {
+  bread = banana_bread()
+  NewReview { ingredients: bread.ingredients, method: bread.method, entry: entry(stars, made) }
+}
+
+pub fn one_pixel() -> calls.Upload<3_000_000> {
+  png = "iVBORw0KGgoAAAANSUhEUgAAAAEAAAABCAYAAAAfFcSJAAAADUlEQVR42mP8z8DwHwAFBQIAX8jx0gAAAABJRU5ErkJggg=="
+  bytes = codec.from_base64(png) else panic("that's Base64")
+  calls.Upload { client_file_name: "loaf.png", client_content_type: "image/png", bytes }
 }
