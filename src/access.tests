@@ -9,7 +9,9 @@ import ./catalog
 import ./editor
 import ./helpers/accounts { id_of, invited, joined, mailed_code, signed_in }
 import ./helpers/examples { banana_bread, entry, lentil_soup, one_pixel }
-import ./helpers/steps { newest_id, posted, rate, review_by, review_ids }
+import ./helpers/steps {
+  edit_review, newest_id, posted, rate, review_by, review_ids, withdraw_review,
+}
 import ./kitchen
 import ./main { play }
 import ./people
@@ -161,9 +163,7 @@ test "nobody else can tell which recipes a cook has saved" with scenarios {
 // These are the calls whose arguments two_worlds can't make up.
 fn look_around(outsider: TestClient, id: Str) {
   rate(outsider, id, 4, [])
-  _ = outsider.send(
-    Server.reviewing.update(id, newest_id(outsider, id), Edit.of(entry(4), entry(5)))
-  )
+  _ = edit_review(outsider, id, entry(4), entry(5))
   rate(outsider, id, 4, [:doubled("sugar")])
   for client in [copy outsider, anonymous()] {
     _ = client.send(Server.reviews.list(id, :as_written, 1))
@@ -180,9 +180,8 @@ fn invite_by_mistake(admin: TestClient, name: Str) {
 
 fn review_by_mistake(cook: TestClient, id: Str) {
   rate(cook, id, 1, [])
-  review_id = newest_id(cook, id)
-  _ = cook.send(Server.reviewing.update(id, review_id, Edit.of(entry(1), entry(2))))
-  cook.send(Server.reviewing.withdraw(id, review_id, Seen.of(entry(2))))
+  _ = edit_review(cook, id, entry(1), entry(2))
+  withdraw_review(cook, id, entry(2))
 }
 
 // List what a lower role may use after `except`, so that a route that's added later is refused too.

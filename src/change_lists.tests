@@ -1,14 +1,12 @@
 // Reading the reviews behind a change.
-import calls { Edit, Seen }
 import test_tabs { BrowserTab, css, in_row, open_tab }
 import server/scenarios { anonymous }
 import ../share/changes { Change, replacing }
 import ./editor
 import ./helpers/accounts { joined, signed_in }
 import ./helpers/examples { banana_bread, entry }
-import ./helpers/steps { newest_id, posted, rate }
+import ./helpers/steps { edit_review, posted, rate, withdraw_review }
 import ./main { play }
-import ./reviewing
 
 const cinnamon: List<Change> = [:doubled("cinnamon")]
 const no_sugar: List<Change> = [:left_out("sugar")]
@@ -102,13 +100,7 @@ test "a list follows removals, edits and withdrawals, and says when nothing is l
     removal = "An admin has removed 1 review of this recipe."
     expect tab.is_visible(removal)
 
-    _ = cy.send(
-      Server.reviewing.update(
-        id,
-        newest_id(cy, id),
-        Edit.of(entry(4, cinnamon), entry(4, no_sugar)),
-      )
-    )
+    _ = edit_review(cy, id, entry(4, cinnamon), entry(4, no_sugar))
     test_tabs.wait(10s)
     expect summary(tab)
       == "Doubled the cinnamon | 5.0 | From 1 cook who changed only this | 1 | 0 | 0 | 0 | 0"
@@ -117,9 +109,7 @@ test "a list follows removals, edits and withdrawals, and says when nothing is l
     expect summary(tab)
       == "Left out the sugar | 3.0 | From 2 cooks who changed only this | 0 | 1 | 0 | 1 | 0"
 
-    ann.send(
-      Server.reviewing.withdraw(id, newest_id(ann, id), Seen.of(entry(5, cinnamon, "Warmer.")))
-    )
+    withdraw_review(ann, id, entry(5, cinnamon, "Warmer."))
     tab.visit(address)
     expect cooks(tab) == [] and summary(tab) == no_reviews_summary
     tab.click("All reviews")
@@ -211,7 +201,7 @@ test "a list is named for as long as a review has its change, even among others"
     tab = open_tab("/recipes/{id}/reviews?change=5:Doubled the {each("sugar", "SUGAR")}")
     expect tab.texts(css("h1")) == ["Doubled the sugar"]
     expect tab.title() == "Doubled the sugar · Banana bread"
-    ann.send(Server.reviewing.withdraw(id, newest_id(ann, id), Seen.of(entry(4, made))))
+    withdraw_review(ann, id, entry(4, made))
     test_tabs.wait(10s)
     expect summary(tab) == no_reviews_summary
   })

@@ -1,11 +1,13 @@
 import tasks
 import test_tabs { BrowserTab, css }
-import server/scenarios { TestClient, anonymous, kill, start }
+import server/scenarios { anonymous, kill, start }
 import ./catalog
 import ./helpers/accounts { invited, joined, signed_in }
 import ./helpers/crowds { well_reviewed }
 import ./helpers/examples { banana_bread, bread_review, entry }
-import ./helpers/steps { begin_review, newest_id, posted, rate, review_by, revise }
+import ./helpers/steps {
+  begin_review, edit_review, posted, rate, review_by, revise, withdraw_review,
+}
 import ./main { play }
 import ./reviewing
 
@@ -38,7 +40,7 @@ test "a reviewed recipe's ingredients stay locked after a withdrawal and a resta
   play(() => {
     (id, ann, admin) = (posted(banana_bread()), joined("ann"), signed_in("admin"))
     rate(ann, id, 4, [])
-    ann.send(Server.reviewing.withdraw(id, newest_id(ann, id), Seen.of(entry(4))))
+    withdraw_review(ann, id, entry(4))
     kill()
     start([])
     expect admin.send(Server.editor.update(id, Edit.of(banana_bread(), with_more_butter()))) fails e
@@ -503,7 +505,7 @@ test "a retired recipe leaves the list and takes no new reviews, until it's brou
     expect not bo.open_tab("/recipes/{id}").is_visible("I made this")
     adding = Server.reviewing.add(id, bread_review(5))
     expect bo.send(adding) fails e and e.message.contains("is retired")
-    _ = ann.send(Server.reviewing.update(id, newest_id(ann, id), Edit.of(entry(4), entry(2))))
+    _ = edit_review(ann, id, entry(4), entry(2))
 
     tab.visit("/retired")
     tab.click("Banana bread")

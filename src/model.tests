@@ -4,13 +4,13 @@ import calls { Edit, Seen }
 import server/scenarios { Reply, TestClient, anonymous }
 import ../share/changes { Change, replacing }
 import ../share/ratings { BothWays, Group, Stars, Tally }
-import ../share/recipe { Content, Ingredient }
+import ../share/recipe { Content }
 import ../share/review { Entry, NewReview }
 import ./catalog
 import ./editor
 import ./helpers/accounts { invited }
 import ./helpers/examples { banana_bread, entry }
-import ./helpers/steps { review_ids }
+import ./helpers/steps { edit_call, edit_review, review_ids, withdraw_call }
 import ./kitchen
 import ./main { play }
 import ./moderation
@@ -159,12 +159,11 @@ fn is_accepted(client: TestClient, step: Step, model: Model) -> Bool {
     }))
     :edit_review(pick, stars, way) => {
       (review_id, previous) = picked(client, step.person, pick, model) else return true
-      change = Edit.of(previous, entry(stars, changes_in(way)))
-      client.post_call(Server.reviewing.update(id, review_id, change))
+      client.post_call(edit_call(id, review_id, previous, entry(stars, changes_in(way))))
     }
     :withdraw(pick) => {
       (review_id, previous) = picked(client, step.person, pick, model) else ("gone", entry(1))
-      client.post_call(Server.reviewing.withdraw(id, review_id, Seen.of(previous)))
+      client.post_call(withdraw_call(id, review_id, previous))
     }
     :remove_oldest => {
       oldest = model.opinions.first() else return true

@@ -4,11 +4,10 @@ import server/scenarios
 import ../share/ratings { Group }
 import ./helpers/accounts { invited, joined, signed_in }
 import ./helpers/examples { banana_bread, entry }
-import ./helpers/steps { newest_id, posted, rate, review_by }
+import ./helpers/steps { edit_review, posted, rate, review_by }
 import ./main { play }
 import ./people
 import ./recipes
-import ./reviewing
 
 test "an admin removes a review, and the recipe says so" with scenarios, test_tabs {
   play(() => {
@@ -59,13 +58,7 @@ test "a review isn't removed if its cook has edited it since the admin looked" w
     (id, ann, admin) = (posted(banana_bread()), joined("ann"), signed_in("admin"))
     rate(ann, id, 1, [], comment: "Buy my pans")
     seen = Seen.of(admin.send(Server.reviews.list(id, :as_written, 1)).page.items[0].shown)
-    _ = ann.send(
-      Server.reviewing.update(
-        id,
-        newest_id(ann, id),
-        calls.Edit.of(entry(1, comment: "Buy my pans"), entry(1)),
-      )
-    )
+    _ = edit_review(ann, id, entry(1, comment: "Buy my pans"), entry(1))
     expect admin.send(Server.moderation.remove_review(id, seen)) fails e
       and e.message.contains("changed")
     dish = ann.send(Server.recipes.get(id))

@@ -1,7 +1,7 @@
 // Sends random edits of reviews among other requests, and fails if one breaks a rule, panics or
 // saves the wrong thing. The search in src/access.tests can't follow a review's id, so it never
 // gets an edit saved. Unlike src/model.tests, this also sends what no page would.
-import calls { Edit, Seen }
+import calls { Seen }
 import server/scenarios { TestClient, anonymous }
 import ../share/changes { Change, replacing }
 import ../share/ratings { Group, Stars }
@@ -9,7 +9,7 @@ import ../share/review { Comment, Entry }
 import ./editor
 import ./helpers/accounts { invited, signed_in }
 import ./helpers/examples { banana_bread, bread_review, entry }
-import ./helpers/steps { posted, rate }
+import ./helpers/steps { edit_call, posted, rate, withdraw_call }
 import ./main { play }
 import ./moderation
 import ./reviewing
@@ -84,7 +84,7 @@ fn let_happen(event: Event, cook: TestClient, admin: TestClient, id: Str, shown:
       adding = Server.reviewing.add(id, bread_review(3, ticks.map(change_of)))
       expect cook.post_call(adding).status() is 200 | 400 | 403
     }
-    :withdrawn => cook.send(Server.reviewing.withdraw(id, shown.id, Seen.of(entry_in(shown))))
+    :withdrawn => cook.send(withdraw_call(id, shown.id, entry_in(shown)))
     :removed => admin.send(Server.moderation.remove_review(id, Seen.of(shown)))
     :retired(is_retired) => admin.send(Server.editor.set_retired(id, is_retired))
     :day_passed => scenarios.move_clock(24h)
@@ -96,7 +96,7 @@ fn let_happen(event: Event, cook: TestClient, admin: TestClient, id: Str, shown:
 }
 
 fn send_edit(sender: TestClient, id: Str, review_id: Str, was: Entry, typed: Entry) -> Int {
-  sender.post_call(Server.reviewing.update(id, review_id, Edit.of(was, typed))).status()
+  sender.post_call(edit_call(id, review_id, was, typed)).status()
 }
 
 test "no edit of a review breaks a rule, panics or touches another review" (steps: Steps)

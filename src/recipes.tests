@@ -1,6 +1,6 @@
 import test_tabs { css, open_tab }
 import server/scenarios
-import ../share/changes { Change, replacing }
+import ../share/changes { replacing }
 import ./helpers/accounts { joined, signed_in }
 import ./helpers/crowds { rate_in_groups, well_reviewed }
 import ./helpers/examples { banana_bread }

@@ -1,10 +1,13 @@
 import tasks
-import test_tabs { BrowserTab, css, open_tab }
-import server/scenarios { TestClient, anonymous }
+import test_tabs { css, open_tab }
+import server/scenarios { anonymous }
 import ../share/changes { replacing }
 import ./helpers/accounts { joined, sign_in_by_form, signed_in }
 import ./helpers/examples { banana_bread, bread_review, entry }
-import ./helpers/steps { begin_edit, begin_review, newest_id, posted, rate, review_by }
+import ./helpers/steps {
+  begin_edit, begin_review, edit_call, edit_review, newest_id, posted, rate, review_by,
+  withdraw_call, withdraw_review,
+}
 import ./main { play }
 import ./recipes
 
@@ -15,12 +18,11 @@ test "a cook counts once in the headline, and can edit and withdraw their review
     expect rate(ann, id, 5, []) fails e and e.message.contains("already reviewed")
 
     (review_id, edited) = (newest_id(ann, id), entry(5, [:doubled("cinnamon")]))
-    _ = ann.send(Server.reviewing.update(id, review_id, Edit.of(entry(3), edited)))
+    _ = ann.send(edit_call(id, review_id, entry(3), edited))
     expect review_by(ann, id) == edited
-    ann.send(Server.reviewing.withdraw(id, review_id, Seen.of(edited)))
+    ann.send(withdraw_call(id, review_id, edited))
     expect review_by(ann, id) == none
-    expect ann.send(Server.reviewing.update(id, review_id, Edit.of(edited, entry(1)))) fails e
-      and e.kind is :not_found
+    expect ann.send(edit_call(id, review_id, edited, entry(1))) fails e and e.kind is :not_found
   })
 }
 
@@ -28,11 +30,8 @@ test "a screen that's out of date can't overwrite or withdraw a newer review" wi
   play(() => {
     (id, ann) = (posted(banana_bread()), joined("ann"))
     rate(ann, id, 5, [:left_out("sugar")])
-    expect ann.send(
-      Server.reviewing.update(id, newest_id(ann, id), Edit.of(entry(3), entry(4)))
-    ) fails e and e.message.contains("changed")
-    expect ann.send(Server.reviewing.withdraw(id, newest_id(ann, id), Seen.of(entry(3)))) fails e
-      and e.message.contains("changed")
+    expect edit_review(ann, id, entry(3), entry(4)) fails e and e.message.contains("changed")
+    expect withdraw_review(ann, id, entry(3)) fails e and e.message.contains("changed")
     expect review_by(ann, id) == entry(5, [:left_out("sugar")])
   })
 }
@@ -43,15 +42,14 @@ test "a withdrawn review's id doesn't reach the next one, and nor does another c
     (id, ann, bo) = (posted(banana_bread()), joined("ann"), joined("bo"))
     for cook in [copy ann, copy bo] { rate(cook, id, 3, []) }
     withdrawn = newest_id(ann, id)
-    ann.send(Server.reviewing.withdraw(id, withdrawn, Seen.of(entry(3))))
+    ann.send(withdraw_call(id, withdrawn, entry(3)))
     rate(ann, id, 3, [])
 
     wrong_id = each(withdrawn, newest_id(bo, id))
     expect ann.send(Server.reviewing.sheet(id, review_id: wrong_id)) fails e
       and e.kind is :not_found
-    expect ann.send(Server.reviewing.update(id, wrong_id, Edit.of(entry(3), entry(1)))) fails e
-      and e.kind is :not_found
-    ann.send(Server.reviewing.withdraw(id, wrong_id, Seen.of(entry(3))))
+    expect ann.send(edit_call(id, wrong_id, entry(3), entry(1))) fails e and e.kind is :not_found
+    ann.send(withdraw_call(id, wrong_id, entry(3)))
     expect review_by(ann, id) == entry(3) and review_by(bo, id) == entry(3)
   })
 }
@@ -94,11 +92,9 @@ test "an edit can respell a cook's own change, but not one that another cook sha
     (id, ann) = (posted(banana_bread()), joined("ann"))
     (shouted, plain) = (entry(4, [:other("ADDED RUM")]), entry(4, [:other("Added rum")]))
     rate(ann, id, 4, [:other("ADDED RUM")])
-    expect ann.send(Server.reviewing.update(id, newest_id(ann, id), Edit.of(shouted, plain)))
-      == plain
+    expect edit_review(ann, id, shouted, plain) == plain
     rate(joined("bo"), id, 4, [:other("added rum")])
-    expect ann.send(Server.reviewing.update(id, newest_id(ann, id), Edit.of(plain, shouted)))
-      == plain
+    expect edit_review(ann, id, plain, shouted) == plain
     expect ann.send(Server.recipes.get(id)).findings.trials.map(it => it.tally.cooks) == [2]
   })
 }

@@ -1,13 +1,11 @@
 // What readers are told of the edits to a reviewed recipe. A scene starts on 1 March 2027.
-import calls { Seen }
 import test_tabs { css, open_tab, wait }
 import server/scenarios
 import ./helpers/accounts { joined, signed_in }
 import ./helpers/examples { entry, lentil_soup, one_pixel }
-import ./helpers/steps { newest_id, posted, rate, revise }
+import ./helpers/steps { posted, rate, revise, withdraw_review }
 import ./main { play }
 import ./photos
-import ./reviewing
 
 fn edits_shown(id: Str) -> List<Text> {
   tab = open_tab("/recipes/{id}")
@@ -61,7 +59,7 @@ test "an edit is dated even if the only review has been withdrawn" with scenario
   play(() => {
     (id, ann) = (posted(lentil_soup()), joined("ann"))
     rate(ann, id, 5, [])
-    ann.send(Server.reviewing.withdraw(id, newest_id(ann, id), Seen.of(entry(5))))
+    withdraw_review(ann, id, entry(5))
     revise(signed_in("admin"), id, it => { it.title = "Stew" })
     expect edits_shown(id) == ["Title on Mar 1, 2027"]
   })

@@ -8,7 +8,8 @@ import ./editor
 import ./helpers/accounts { joined, signed_in }
 import ./helpers/examples { banana_bread, bread_review, entry }
 import ./helpers/steps {
-  begin_edit, begin_review, newest_id, posted, rate, review_ids, reviews_by, revise,
+  begin_edit, begin_review, edit_call, edit_review, newest_id, posted, rate, review_ids, reviews_by,
+  revise,
 }
 import ./main { play }
 import ./reviewing
@@ -35,8 +36,7 @@ test "a cook can't post or edit into a way that they hold, however it's spelled"
     expect rate(ann, id, 5, []) fails e and e.message == taken("as written")
     expect rate(ann, id, 5, [:other("left out the WALNUTS"), shouted_oil]) fails e
       and e.message == taken("with just those changes")
-    change = Edit.of(entry(4, oil_and_no_nuts), entry(4))
-    expect ann.send(Server.reviewing.update(id, newest_id(ann, id), change)) fails e
+    expect edit_review(ann, id, entry(4, oil_and_no_nuts), entry(4)) fails e
       and e.message == taken("as written")
 
     rate(ann, id, 5, [shouted_oil])
@@ -90,7 +90,7 @@ test "of the posts and edits that reach for one way at once, just one is saved" 
     rate(ann, id, 3, [])
     var racing = List.filled_by(2, _ => ann.new_call(Server.reviewing.add(id, sweeter)))
     if each(false, true) {
-      editing = Server.reviewing.update(id, newest_id(ann, id), Edit.of(entry(3), sweeter.entry))
+      editing = edit_call(id, newest_id(ann, id), entry(3), sweeter.entry)
       racing.insert(each(0, 2), ann.new_call(editing))
     }
 

@@ -1,7 +1,7 @@
 // Opens data from the last release in which a cook had just one review of a recipe.
-import test_tabs { css }
+import test_tabs
 import time
-import server/scenarios { TestClient, anonymous, checkpoint }
+import server/scenarios { anonymous }
 import ../share/ratings { Group, Tally }
 import ./catalog
 import ./helpers/accounts { returning }

@@ -10,7 +10,7 @@ import ./helpers/examples { banana_bread, bread_row }
 import ./recipes
 import ./reported_changes
 import ./reviews
-import ./state { Recipe, Review, State }
+import ./state { Review, State }
 
 const limits = tasks.Limits { cpu: :total(2s) }
 

@@ -1,5 +1,4 @@
 // Recipes that several cooks have reviewed.
-import server/scenarios
 import ../../share/changes { Change, replacing }
 import ../../share/ratings { Stars }
 import ./accounts { joined }

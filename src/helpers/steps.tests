@@ -1,5 +1,5 @@
 // What editors and cooks do in a scene, by calls or through the page.
-import calls { Edit }
+import calls { Edit, ExportCall, Seen }
 import test_tabs { BrowserTab, css }
 import server/scenarios { TestClient }
 import ../../share/changes { Change }
@@ -28,6 +28,25 @@ pub fn rate(cook: TestClient, id: Str, stars: Stars, made: List<Change>, comment
   Sheet { ingredients, method, .. } = cook.send(Server.reviewing.sheet(id))
   written = NewReview { ingredients, method, entry: entry(stars, made, comment) }
   cook.send(Server.reviewing.add(id, written))
+}
+
+// Edits the cook's newest review, from a screen that shows it as `seen`. Returns what was saved.
+pub fn edit_review(cook: TestClient, id: Str, seen: Entry, typed: Entry) -> Entry {
+  cook.send(edit_call(id, newest_id(cook, id), seen, typed))
+}
+
+// Withdraws the cook's newest review.
+pub fn withdraw_review(cook: TestClient, id: Str, seen: Entry) {
+  cook.send(withdraw_call(id, newest_id(cook, id), seen))
+}
+
+// These two are for a test that chooses the review, or how the call is sent.
+pub fn edit_call(id: Str, review_id: Str, seen: Entry, typed: Entry) -> ExportCall<Entry> {
+  Server.reviewing.update(id, review_id, Edit.of(seen, typed))
+}
+
+pub fn withdraw_call(id: Str, review_id: Str, seen: Entry) -> ExportCall<()> {
+  Server.reviewing.withdraw(id, review_id, Seen.of(seen))
 }
 
 // The newest comes first.
