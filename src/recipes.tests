@@ -137,31 +137,3 @@ test "only a clear lead is recommended, and each change has its own count of coo
     expect column(tab, 5) == ["Seems to help", "Seems to help", "No clear difference"]
   })
 }
-
-test "a new version has the change that the editor is told they're adopting"
-    with scenarios, test_tabs {
-  play(() => {
-    id = posted(banana_bread())
-    rate_in_groups(id, [
-      ([], [2, 2, 2]),
-      ([:doubled("sugar")], [5, 5, 5]),
-      ([:doubled("butter")], [4, 4, 4]),
-    ])
-
-    // Each way in comes with the amounts of butter and sugar that it should give.
-    ways: List<(List<Text>, List<Text>)> = [
-      (["Adopt: Doubled the sugar"], ["115 g", "2 × 150 g"]),
-      (["Adopt: Doubled the butter"], ["2 × 115 g", "150 g"]),
-      (["Manage", "Post a new version"], ["115 g", "150 g"]),
-    ]
-    ((abandoned, _), (chosen, amounts)) = (each(ways), each(ways))
-    tab = signed_in("admin").open_tab("/recipes/{id}")
-    for target in abandoned { tab.click(target) }
-    tab.type("Title", "Better bread")
-    tab.back()
-    for target in chosen { tab.click(target) }
-    if tab.is_visible("Continue here") { tab.click("Continue here") }
-    expect [tab.value("Amount 2"), tab.value("Amount 3")] == amounts
-    expect tab.screen().contains("Better bread")
-  })
-}

@@ -132,3 +132,14 @@ test "a cook counts once for a change, and their own other reviews count too"
     expect boxes(tab, "Anything else") == ["Mace", "Clove", "Ginger"]
   })
 }
+
+test "a something else sits beside its box on the review form, as the other ticks do"
+    with scenarios, test_tabs {
+  play(() => {
+    id = posted(banana_bread())
+    rate(joined("ann"), id, 4, [:other("הוספתי רום!")])
+    tab = begin_review(joined("bo"), id, "I changed something")
+    heights = tab.bounding_boxes(css(".tick")).map(box => box.height)
+    expect heights.size == 13 and heights.all(height => height < heights[0] + 5.0)
+  })
+}

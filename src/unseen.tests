@@ -271,14 +271,3 @@ test "a review reads as its cook typed it, whichever spelling came first"
     expect table_rows(tab).map(row => row.ends_with("| 2 | 4.0")) == List.filled(typed.size, true)
   })
 }
-
-test "a something else sits beside its box on the review form, as the other ticks do"
-    with scenarios, test_tabs {
-  play(() => {
-    id = posted(banana_bread())
-    rate(joined("ann"), id, 4, [:other("הוספתי רום!")])
-    tab = begin_review(joined("bo"), id, "I changed something")
-    heights = tab.bounding_boxes(css(".tick")).map(box => box.height)
-    expect heights.size == 13 and heights.all(height => height < heights[0] + 5.0)
-  })
-}

@@ -26,6 +26,12 @@ pub fn banana_bread() -> Content {
   }
 }
 
+pub fn with_more_butter() -> Content {
+  var content = banana_bread()
+  content.ingredients[1].amount = "200 g"
+  content
+}
+
 pub fn lentil_soup() -> Content {
   Content {
     title: "Lentil soup",
