@@ -83,6 +83,18 @@ table Unseen       | text: Str {
   hangul_filler    | "\u{3164}"
 }
 
+// Puts one slip after each character, until they run out.
+fn with_slips(words: Str, slips: [Unseen]) -> Text {
+  var typed = "", at = 0
+  for character in words.chars {
+    typed.push_char(character)
+    typed.add((slips.get(at) else :nothing).text)
+    at += 1
+  }
+
+  typed
+}
+
 table Apostrophe | text: Str {
   straight       | "'"
   closing        | "’"
@@ -93,16 +105,10 @@ table Apostrophe | text: Str {
 data Keyboard { apostrophe: Apostrophe, shouts: Bool, splits_accents: Bool, slips: List<Unseen> }
 
 fn Keyboard.typing(self, words: Str) -> Text {
-  var plain = words.replace("'", @apostrophe.text), typed = "", at = 0
+  var plain = words.replace("'", @apostrophe.text)
   if @shouts { plain = unicode.upper(plain) }
   if @splits_accents { plain = unicode.nfd(plain) }
-  for character in plain.chars {
-    typed.push_char(character)
-    typed.add((@slips.get(at) else :nothing).text)
-    at += 1
-  }
-
-  typed
+  with_slips(plain, @slips)
 }
 
 test "whatever their keyboards, two cooks share a change just if they typed the same words" (
@@ -130,17 +136,8 @@ test "no mix of unseen characters makes a change" (slips: FewUnseen) {
     and e.message.contains("Say what you changed")
 }
 
-// Spreads out the words, so that an unseen character can stand between two spaces.
-fn with_slips(words: Str, slips: [Unseen]) -> Text {
-  var typed = "", at = 0
-  for character in "  {words.replace(" ", "  ")}  ".chars {
-    typed.push_char(character)
-    typed.add((slips.get(at) else :nothing).text)
-    at += 1
-  }
-
-  typed
-}
+// So that an unseen character can stand between two spaces.
+fn spread_out(words: Str) -> Text { "  {words.replace(" ", "  ")}  " }
 
 test "unseen characters never decide which change is saved" (slips: FewUnseen, start: u8) {
   (words, meant) = each(
@@ -150,7 +147,7 @@ test "unseen characters never decide which change is saved" (slips: FewUnseen, s
     ("Doubled the butter", Change.doubled("butter")),
     ("Replaced the lard with", Change.other("Replaced the lard with")),
   )
-  typed = with_slips(words, List.filled(start % 40, Unseen.nothing) + slips)
+  typed = with_slips(spread_out(words), List.filled(start % 40, Unseen.nothing) + slips)
   expect accepted([:other(typed)]) == [meant]
 }
 
@@ -159,7 +156,10 @@ test "a replacement with nothing is refused, however it's put and whatever was s
   start: u8,
 ) {
   earlier = [replacing("butter", "\u{200b}"), Change.other("Replaced the butter with")]
-  typed = with_slips("Replaced the butter with", List.filled(start % 32, Unseen.nothing) + slips)
+  typed = with_slips(
+    spread_out("Replaced the butter with"),
+    List.filled(start % 32, Unseen.nothing) + slips,
+  )
   reported = each(Change.other(typed), earlier[0])
   expect accepted([reported], earlier: each(earlier[..0], earlier[..1], earlier[1..])) fails e
     and e.message.contains("Say what you changed")
