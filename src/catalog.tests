@@ -36,6 +36,28 @@ test "cards show the headline rating and the best change, and can be put in orde
   })
 }
 
+test "only the cooks who made a recipe as written decide its place in a list"
+    with scenarios, test_tabs {
+  play(() => {
+    titles: List<Text> = ["Scones", "Muffins", "Toast", "Flapjacks"]
+    ids = titles.map(title => posted(Content { ..banana_bread(), title }))
+    for at, cook in ["ann", "bo", "cy", "di"].map(name => joined(name)) {
+      rate(cook, ids[0], 4, [])
+      if at < 3 { rate(cook, ids[1], 4, []) }
+      if at < 2 { rate(cook, ids[2], 5, []) }
+      rate(cook, ids[3], 5, [:doubled("sugar")])
+    }
+
+    tab = open_tab("/")
+    tab.type("Order", "Top rated")
+    expect tab.texts(css(".cards h3")) == titles
+    expect tab.texts(css(".cards li:last-child .rating")) == ["Not yet rated as written"]
+    expect tab.count(css(".best")) == 0
+    tab.type("Order", "Needs cooks")
+    expect tab.texts(css(".cards h3")) == titles.reversed()
+  })
+}
+
 test "a recipe on a later page is found by its course or its ingredients"
     with scenarios, test_tabs {
   play(() => {

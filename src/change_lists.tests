@@ -118,6 +118,26 @@ test "a list follows removals, edits and withdrawals, and says when nothing is l
   })
 }
 
+test "a cook's new name is on their earlier reviews, under a tab and in a list"
+    with scenarios, test_tabs {
+  play(() => {
+    (id, ann) = (posted(banana_bread()), joined("ann"))
+    rate(ann, id, 3, [])
+    rate(ann, id, 5, [:doubled("sugar")])
+    own_tab = ann.open_tab("/account")
+    own_tab.type("Name", "Ann Lee")
+    own_tab.click("Change name")
+
+    tab = open_tab("/recipes/{id}", browser: "visitor")
+    expect cooks(tab) == ["Ann Lee"]
+    choose_in_table(tab, "Doubled the sugar")
+    expect summary(tab)
+      == "Doubled the sugar | 5.0 | From 1 cook who changed only this | 1 | 0 | 0 | 0 | 0"
+    expect cooks(tab) == ["Ann Lee"]
+    expect tab.texts(css(".as-written")) == ["Gave it 3 stars as written"]
+  })
+}
+
 test "a list's address can be shared, whatever the change says, and outlasts retirement"
     with scenarios, test_tabs {
   play(() => {

@@ -4,7 +4,7 @@ import server/scenarios
 import ./helpers/accounts { joined, signed_in }
 import ./helpers/crowds { rate_in_groups, well_reviewed }
 import ./helpers/examples { banana_bread }
-import ./helpers/steps { posted }
+import ./helpers/steps { posted, rate }
 import ./main { play }
 
 test "an editor adopts a change in a new version, which has no reviews" with scenarios, test_tabs {
@@ -50,5 +50,32 @@ test "a new version has the change that the editor is told they're adopting"
     if tab.is_visible("Continue here") { tab.click("Continue here") }
     expect [tab.value("Amount 2"), tab.value("Amount 3")] == amounts
     expect tab.screen().contains("Better bread")
+  })
+}
+
+test "a new version and its original link to each other, until the new one is deleted"
+    with scenarios, test_tabs {
+  play(() => {
+    id = posted(banana_bread())
+    for cook in ["ann", "bo", "cy"].map(name => joined(name)) {
+      rate(cook, id, 3, [])
+      rate(cook, id, 5, [:left_out("walnuts")])
+      rate(cook, id, 4, [:other("Added rum")])
+    }
+
+    tab = signed_in("admin").open_tab("/recipes/{id}")
+    tab.click("Adopt: Left out the walnuts")
+    tab.type("Title", "Plain loaf")
+    tab.click("Post new version")
+    expect tab.texts(css(".ingredients span"))
+      == ["ripe bananas", "butter", "sugar", "flour", "cinnamon"]
+    expect tab.is_visible("This is a new version of Banana bread.")
+    tab.click("Banana bread")
+    expect tab.is_visible("There's a newer version: Plain loaf.")
+
+    for target in ["Plain loaf", "Manage", "Delete recipe", "Delete"] { tab.click(target) }
+    tab.visit("/recipes/{id}")
+    expect not tab.screen().contains("newer version")
+    expect tab.texts(css(".headline .average")) == ["3.0"]
   })
 }

@@ -92,6 +92,28 @@ test "the page says why no change can be recommended yet" with scenarios, test_t
   })
 }
 
+test "a change is recommended from its third cook, and a second comes with a caution"
+    with scenarios, test_tabs {
+  play(() => {
+    (id, cooks) = (posted(banana_bread()), ["ann", "bo", "cy"].map(name => joined(name)))
+    for cook in cooks { rate(cook, id, 3, []) }
+    for cook in cooks[..2] { rate(cook, id, 5, [:left_out("walnuts")]) }
+    tab = open_tab("/recipes/{id}")
+    expect tab.is_visible("None so far. It takes a clearly better average from at least 3 cooks.")
+
+    caution = "Each was tried on its own, so they may not work together."
+    rate(cooks[2], id, 5, [:left_out("walnuts")])
+    tab.reload()
+    expect tab.texts(css(".improvements .lead")) == ["+2.0"] and not tab.is_visible(caution)
+    expect tab.texts(css(".ingredients li:last-child .tip")) == ["Try leaving it out"]
+
+    for cook in cooks { rate(cook, id, 4, [:other("Added rum")]) }
+    tab.reload()
+    expect tab.texts(css(".improvements .lead")) == ["+2.0", "+1.0"] and tab.is_visible(caution)
+    expect tab.texts(css(".tip")) == ["Try leaving it out"]
+  })
+}
+
 test "two changes whose labels read the same are rated, shown and adopted apart"
     with scenarios, test_tabs {
   play(() => {

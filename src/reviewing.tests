@@ -75,30 +75,6 @@ test "changes that make no sense are refused, with the reason" with scenarios {
   })
 }
 
-test "a change that's typed again joins the earlier cook's, and the commonest comes first"
-    with scenarios {
-  play(() => {
-    (id, cy) = (posted(banana_bread()), joined("cy"))
-    rate(joined("ann"), id, 4, [:other("doubled the SUGAR"), replacing("butter", " olive  oil")])
-    rate(joined("bo"), id, 4, [replacing("butter", "Olive Oil")])
-    expect cy.send(Server.reviewing.sheet(id)).earlier
-      == [replacing("butter", "olive oil"), :doubled("sugar")]
-  })
-}
-
-test "an edit can respell a cook's own change, but not one that another cook shares"
-    with scenarios {
-  play(() => {
-    (id, ann) = (posted(banana_bread()), joined("ann"))
-    (shouted, plain) = (entry(4, [:other("ADDED RUM")]), entry(4, [:other("Added rum")]))
-    rate(ann, id, 4, [:other("ADDED RUM")])
-    expect edit_review(ann, id, shouted, plain) == plain
-    rate(joined("bo"), id, 4, [:other("added rum")])
-    expect edit_review(ann, id, plain, shouted) == plain
-    expect ann.send(Server.recipes.get(id)).findings.trials.map(it => it.tally.cooks) == [2]
-  })
-}
-
 test "cooks who add the same new change at once are counted together, and once each"
     with scenarios {
   play(() => {

@@ -2,7 +2,7 @@
 import test_tabs { css, open_tab, wait }
 import server/scenarios
 import ./helpers/accounts { joined, signed_in }
-import ./helpers/examples { entry, lentil_soup, one_pixel }
+import ./helpers/examples { banana_bread, entry, lentil_soup, one_pixel }
 import ./helpers/steps { posted, rate, revise, withdraw_review }
 import ./main { play }
 import ./photos
@@ -74,5 +74,27 @@ test "an edit to the method is noted beside the rating, and under the method too
     expect edits_shown(id) == ["Method on Mar 1, 2027"]
     expect open_tab("/recipes/{id}")
       .is_visible("The method was edited on Mar 1, 2027, after the first review.")
+  })
+}
+
+test "one save of a locked recipe dates each part, in a fixed order, and sets nothing aside"
+    with scenarios, test_tabs {
+  play(() => {
+    id = posted(banana_bread())
+    promise = "This list hasn't changed since the first review, and never will."
+    tab = signed_in("admin").open_tab("/recipes/{id}")
+    expect not tab.is_visible(promise)
+    rate(joined("ann"), id, 4, [])
+    tab.reload()
+    expect tab.is_visible(promise)
+
+    for target in ["Manage", "Edit recipe"] { tab.click(target) }
+    for field in ["Method", "Serves", "Introduction", "Title", "Minutes"] { tab.type(field, "12") }
+    expect not tab.screen().contains("set aside")
+    tab.click("Save recipe")
+    expect tab.is_visible("Edited after the first review:")
+    expect edits_shown(id)
+      == ["Title", "Introduction", "Servings", "Method"].map(part => "{part} on Mar 1, 2027")
+    expect tab.texts(css(".headline .average")) == ["4.0"]
   })
 }

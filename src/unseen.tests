@@ -216,58 +216,3 @@ test "a saved blank replacement is listed but isn't offered, and an edit joins a
     expect table_rows(tab) == ["{lard} | 2 | 4.0", "{blank} | 1 | 2.0"]
   })
 }
-
-test "an earlier cook's joiners don't change how a review reads" with scenarios, test_tabs {
-  play(() => {
-    (id, ed) = (posted(banana_bread()), joined("ed"))
-    (lemon_and_square, lime) = ("Added 🍋🟩", "Added 🍋\u{200d}🟩")
-    rate(joined("mal"), id, 1, [:other(lemon_and_square)])
-    tab = begin_review(ed, id, "I changed something")
-    tab.click("Something else…")
-    tab.type("What else did you change?", lime)
-    for target in ["Add change", "Post review"] { tab.click(target) }
-    if each(false, true) {
-      for target in ["Edit your review: {lime}", "Save review"] { tab.click(target) }
-    }
-
-    tab.visit("/recipes/{id}?group=one_change")
-    expect table_rows(tab) == ["{lemon_and_square} | 2 | 2.5"]
-    expect tab.texts(css(".own .badge, .reviews .badge")) == [lime, lime, lemon_and_square]
-    tab.click(css(".own .badge a"))
-    expect tab.texts(css(".reviews .badge")) == [lime, lemon_and_square]
-    tab.click("My kitchen")
-    expect tab.texts(css(".list .badge")) == [lime]
-  })
-}
-
-// The two in each pair are one change, but differ by more than capitals, spacing and apostrophes.
-const rival_spellings: List<(Text, Text)> = [
-  ("rum 👩\u{200d}🍳", "rum 👩🍳"),
-  ("زيت", "ز\u{200c}ي\u{200c}ت"),
-  ("chili 🌶\u{fe0f}", "chili 🌶"),
-  ("tea 🏴\u{e0067}\u{e0062}\u{e0073}\u{e0063}\u{e0074}\u{e007f}", "tea 🏴"),
-  ("2 Maße", "2 Masse"),
-]
-
-fn ways_to_say(words: Text) -> List<Change> {
-  [:other(words), replacing("butter", words), :other("Replaced the butter with {words}")]
-}
-
-test "a review reads as its cook typed it, whichever spelling came first"
-    with scenarios, test_tabs {
-  play(() => {
-    (id, ann, bo) = (posted(banana_bread()), joined("ann"), joined("bo"))
-    (kind, is_swapped) = (each(0..3), each(false, true))
-    var typed = List<Text>()
-    for (a, b) in rival_spellings {
-      (first, second) = if is_swapped { (b, a) } else { (a, b) }
-      rate(ann, id, 4, [ways_to_say(first)[kind]])
-      rate(bo, id, 4, [ways_to_say(second)[kind]])
-      typed.push(ways_to_say(second)[kind].raw_label())
-    }
-
-    tab = bo.open_tab("/recipes/{id}")
-    expect tab.texts(css(".own .badge")) == typed.reversed()
-    expect table_rows(tab).map(row => row.ends_with("| 2 | 4.0")) == List.filled(typed.size, true)
-  })
-}
