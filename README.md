@@ -55,7 +55,7 @@ Of saved recipes (src/privacy.stet):
 - They trust Stet's libraries, such as its store and its sign-in, and say nothing of a call that panics, or of how long one takes.
 - The rules of saving don't cover data from another release or a backup. When the server starts, it only checks that each reviewed recipe is locked, that each review's changes fit its recipe, and that no cook has two reviews of a recipe with the same changes.
 - That nobody else changes the name on a cook's reviews isn't proved, but is checked on every save.
-- The proofs count two changes as one only if they're saved with the very same spelling. They trust the code that matches spellings (`Change.key`, `recipe.read_alike` and `recipe.tidy`), says which characters are unseen (share/unseen.stet) and words a change's label. So it isn't proved that cooks who made the same change share a row, or that a review reads as its cook typed it.
+- The proofs count two changes as one only if they're saved with the very same spelling. They trust the code that matches spellings and says which characters are unseen (share/spelling.stet), and the code that words a change's label. So it isn't proved that cooks who made the same change share a row, or that a review reads as its cook typed it.
 
 ## What's only tested
 - That the page shows what the server sends, keeps drafts, and sends what a cook ticks with the ingredients and method that they began from. Nothing about the page is proved.

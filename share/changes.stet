@@ -1,6 +1,6 @@
 // The ways in which a cook can depart from a recipe.
-import ./recipe { Food, Ingredient, is_filled_in, spelling_key }
-import ./unseen { looks_blank }
+import ./recipe { Food, Ingredient }
+import ./spelling { is_filled_in, looks_blank, loose_key }
 
 pub type Wording = Text where is_filled_in(it, 100), "Say what it was, in up to 100 characters."
 
@@ -24,7 +24,7 @@ pub fn Change.ingredient(self) -> Text? {
 
 // What a reader is shown. An ingredient's name can have unseen characters that would reorder the
 // words, and so can a change that an earlier release saved. So tidy any part that's shown alone.
-pub fn Change.label(self) -> Text { recipe.tidy(@raw_label()) }
+pub fn Change.label(self) -> Text { spelling.tidy(@raw_label()) }
 
 pub fn Change.raw_label(self) -> Text {
   match self {
@@ -67,10 +67,10 @@ pub type Key = left_out(Text) | doubled(Text) | replaced(Text, Text) | other(Tex
 
 pub fn Change.key(self) -> Key {
   match self {
-    :left_out(name) => :left_out(spelling_key(name))
-    :doubled(name) => :doubled(spelling_key(name))
-    :replaced(swap) => :replaced(spelling_key(swap.ingredient), spelling_key(swap.substitute))
-    :other(wording) => :other(spelling_key(wording))
+    :left_out(name) => :left_out(loose_key(name))
+    :doubled(name) => :doubled(loose_key(name))
+    :replaced(swap) => :replaced(loose_key(swap.ingredient), loose_key(swap.substitute))
+    :other(wording) => :other(loose_key(wording))
   }
 }
 

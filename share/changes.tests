@@ -53,16 +53,6 @@ test "changes fit a recipe only if it has each ingredient that they name" {
   expect not fit([replacing("egg", "salt")], ingredients)
 }
 
-test "tidying a change never makes it a different one" (pieces: List<u8>, extra: Text) {
-  choices = [" ", "\n", "\t", "\u{a0}", "\u{2003}", "\u{200b}", "e", "\u{301}", "É", "Oil"]
-  typed: Text = "{pieces.map(piece => choices[piece % 10]).join("")}{extra}"
-  expect recipe.read_alike(recipe.tidy(typed), typed)
-}
-
-test "tidying changes only the spaces of words that have nothing unseen" {
-  expect recipe.tidy("\t Crème\u{a0} fraîche,\n30% ") == "Crème fraîche, 30%"
-}
-
 // Every character that Unicode lets a font leave out, and every control code that isn't a space.
 fn all_unseen() -> List<Text> {
   ranges = ["Default_Ignorable_Code_Point", "Cc"].flat_map(

@@ -1,6 +1,5 @@
 // What an editor writes. A form shows the message that follows each `where`.
-import unicode
-import ./unseen { is_unseen, without_strays }
+import ./spelling { is_filled_in }
 
 pub type Title = Text where is_filled_in(it, 100), "Enter a title of up to 100 characters."
 pub type Summary = Text where it.char_count() <= 400, "Keep the introduction to 400 characters."
@@ -24,7 +23,7 @@ pub table Course | label: Str {
 // The id only tells a form's rows apart. Reviews refer to an ingredient by its name.
 pub data Ingredient { key id: Int, amount: Amount, name: Food }
 
-pub fn Ingredient.label(self) -> Text { tidy("{@amount} {@name}") }
+pub fn Ingredient.label(self) -> Text { spelling.tidy("{@amount} {@name}") }
 
 pub type Ingredients = List<Ingredient> where 1 <= it.size <= 60, "List from 1 to 60 ingredients."
 
@@ -50,48 +49,4 @@ pub data Content {
   minutes: Minutes,
   ingredients: Ingredients,
   method: Method,
-}
-
-pub fn is_filled_in(text: Str, max_characters: Int) -> Bool {
-  not unicode.trim(text).is_empty() and text.char_count() <= max_characters
-}
-
-// Drops the unseen characters that shape nothing, trims the text, and leaves one plain space
-// between its words.
-pub fn tidy(text: Str) -> Text { respaced(without_strays(text)) }
-
-fn respaced(text: Str) -> Text {
-  var spaced = ""
-  for character in unicode.trim(text).chars {
-    spaced.push_char(if character.is_space() { ' ' } else { character })
-  }
-
-  spaced.words().list().join(" ")
-}
-
-// Sets aside capitals, spacing, the shape of an apostrophe, and anything that can't be seen.
-pub fn spelling_key(text: Str) -> Text {
-  var plain = ""
-  for character in text.chars {
-    if not is_unseen(character) { plain.push_char(straightened(character)) }
-  }
-
-  unicode.name_key(respaced(plain))
-}
-
-fn straightened(character: Char) -> Char {
-  if character is '‘' | '’' | 'ʼ' { '\'' } else { character }
-}
-
-pub fn read_alike(a: Str, b: Str) -> Bool { spelling_key(a) == spelling_key(b) }
-
-// Whether they differ in no more than capitals, spacing and apostrophes. Texts that read alike can
-// differ in more, as a joined emoji does from its parts.
-pub fn look_alike(a: Str, b: Str) -> Bool { unicode.equals_no_case(look_of(a), look_of(b)) }
-
-fn look_of(text: Str) -> Text {
-  var plain = ""
-  for character in tidy(text).chars { plain.push_char(straightened(character)) }
-
-  unicode.nfd(plain)
 }

@@ -1,6 +1,7 @@
 // A reviewed recipe's ingredients are locked, so an editor improves it by posting a new version.
 import ./changes { Change, Wording }
 import ./recipe { Amount, Food, Ingredient }
+import ./spelling
 
 // Returns the ingredients with this change made, for the editor to look over.
 pub fn adopt(change: Change, ingredients: [Ingredient]) -> List<Ingredient> {
@@ -21,7 +22,7 @@ fn changed(ingredient: Ingredient, change: Change) -> Ingredient? {
 }
 
 // A substitute that looks blank is left for the form to refuse.
-fn tidied(substitute: Wording) -> Food { Food.of(recipe.tidy(substitute)) else Food(substitute) }
+fn tidied(substitute: Wording) -> Food { Food.of(spelling.tidy(substitute)) else Food(substitute) }
 
 // An amount is free text, such as "1 1/2 cups (360 ml)", so the arithmetic is left to the editor.
 fn twice(amount: Amount) -> Amount {

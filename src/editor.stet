@@ -2,7 +2,7 @@
 import calls { Edit, Seen }
 import server/backend { Staff, Tx }
 import ../share/recipe { Content }
-import ../share/unseen { looks_blank }
+import ../share/spelling { looks_blank }
 import ./access
 import ./catalog { Card }
 import ./state { Recipe, State }
@@ -120,7 +120,7 @@ fn check_ingredients_differ(content: Content) {
   // "Doubled the butter" has to mean just one line of the list.
   var names = Set<Text>()
   for at, ingredient in content.ingredients {
-    if not names.add(recipe.spelling_key(ingredient.name)) {
+    if not names.add(spelling.loose_key(ingredient.name)) {
       fail calls.invalid(
         "That's listed twice. Say what each is for, as in “butter for the topping”.",
         field: "ingredients[{at}].name",

@@ -1,7 +1,8 @@
 // Checks the changes that a cook reports, and matches them with earlier cooks'.
 import calls
 import ../share/changes { Change, Wording, replacing }
-import ../share/recipe { Food, Ingredient, look_alike, read_alike, spelling_key }
+import ../share/recipe { Food, Ingredient }
+import ../share/spelling { loose_key, match_loosely }
 
 // Returns the changes as they're to be saved. One that's already known takes the known spelling, so
 // that "Olive oil" and "olive oil" are counted together.
@@ -14,7 +15,7 @@ pub fn accept(reported: [Change], ingredients: [Ingredient], earlier: [Change]) 
 
   claim if succeeds {
     every change in result {
-      if change is :replaced(swap) { not read_alike(swap.ingredient, swap.substitute) }
+      if change is :replaced(swap) { not match_loosely(swap.ingredient, swap.substitute) }
     }
   }
 
@@ -57,7 +58,7 @@ pub fn own_spellings(accepted: [Change], reported: [Change]) -> List<Change> {
   var found = List<Change>()
   for at, change in accepted {
     own = in_own_words(change, reported[at]) else continue
-    if not look_alike(own.raw_label(), change.raw_label()) { found.push(own) }
+    if not spelling.match_strictly(own.raw_label(), change.raw_label()) { found.push(own) }
   }
 
   found
@@ -82,16 +83,16 @@ pub spec fn are_as_reported(saved: [Change], reported: [Change]) -> Bool {
 spec fn is_as_reported(saved: Change, reported: Change) -> Bool {
   opaque
   match (saved, reported) {
-    (:left_out(a), :left_out(b)) | (:doubled(a), :doubled(b)) => read_alike(a, b)
+    (:left_out(a), :left_out(b)) | (:doubled(a), :doubled(b)) => match_loosely(a, b)
     (:replaced(a), :replaced(b)) =>
-      read_alike(a.ingredient, b.ingredient) and is_as_typed(a.substitute, b.substitute)
+      match_loosely(a.ingredient, b.ingredient) and is_as_typed(a.substitute, b.substitute)
     (_, :other(wording)) => is_as_typed(saved.raw_label(), wording)
     else => false
   }
 }
 
 spec fn is_as_typed(saved: Str, typed: Str) -> Bool {
-  saved == recipe.tidy(typed) or read_alike(saved, typed)
+  saved == spelling.tidy(typed) or match_loosely(saved, typed)
 }
 
 fn has_repeats(made: [Change]) -> Bool {
@@ -111,18 +112,18 @@ fn has_repeats(made: [Change]) -> Bool {
 fn has_blank(made: [Change], ingredients: [Ingredient]) -> Bool {
   claim result or every change in made { not change.looks_blank() }
 
-  unfinished = Set.of(ingredients.map(it => spelling_key("Replaced the {it.name} with")))
+  unfinished = Set.of(ingredients.map(it => loose_key("Replaced the {it.name} with")))
   made.any(change => {
-    change.looks_blank() or (change is :other(words) and unfinished.has(spelling_key(words)))
+    change.looks_blank() or (change is :other(words) and unfinished.has(loose_key(words)))
   })
 }
 
 fn has_self_replacement(made: [Change]) -> Bool {
   claim result or every change in made {
-    if change is :replaced(swap) { not read_alike(swap.ingredient, swap.substitute) }
+    if change is :replaced(swap) { not match_loosely(swap.ingredient, swap.substitute) }
   }
 
-  made.any(change => change is :replaced(swap) and read_alike(swap.ingredient, swap.substitute))
+  made.any(change => change is :replaced(swap) and match_loosely(swap.ingredient, swap.substitute))
 }
 
 fn standard_changes(ingredients: [Ingredient]) -> List<Change> {
@@ -133,12 +134,12 @@ fn standard_changes(ingredients: [Ingredient]) -> List<Change> {
 // waits for this one, so each is worked out once.
 type Known { change: Change, key: changes.Key, label_key: Text? }
   claim @change.key() returns _ and @key == @change.key()
-  claim if @label_key is some(words) { words == spelling_key(@change.raw_label()) }
+  claim if @label_key is some(words) { words == loose_key(@change.raw_label()) }
 
 fn Known.new(change: Change) -> Known {
   claim result.change == change
 
-  label_key = if change is :other(_) { none } else { some(spelling_key(change.raw_label())) }
+  label_key = if change is :other(_) { none } else { some(loose_key(change.raw_label())) }
   Known { change, key: change.key(), label_key }
 }
 
@@ -164,18 +165,18 @@ fn spelled_out(change: Change, ingredients: [Ingredient], known: [Known]) -> Cha
   claim if result is some(tick) { is_as_reported(tick, change) }
 
   :other(wording) = change else return none
-  words = spelling_key(wording)
+  words = loose_key(wording)
   if known.first_where(it => it.label_key == words) is some(tick) { return tick.change }
   possible_replacements(wording, ingredients.map(it => it.name))
-    .first_where(it => spelling_key(it.raw_label()) == words)
+    .first_where(it => loose_key(it.raw_label()) == words)
 }
 
 // What these words would mean if they began with "Replaced the", an ingredient and "with".
 fn possible_replacements(wording: Str, names: [Food]) -> List<Change> {
-  words = recipe.tidy(wording).words().list()
-  if not read_alike(words.first() else "", "Replaced") { return [] }
+  words = spelling.tidy(wording).words().list()
+  if not match_loosely(words.first() else "", "Replaced") { return [] }
   names.filter_map(name => {
-    skipped = recipe.tidy("Replaced the {name} with").words().list().size
+    skipped = spelling.tidy("Replaced the {name} with").words().list().size
     if words.size <= skipped { return none }
     some(replacing(name, try Wording.of(words[skipped..].join(" "))))
   })
@@ -207,4 +208,4 @@ fn respelled(change: Change, ingredients: [Ingredient], known: [Known]) -> Chang
 }
 
 // A wording that looks blank is left as it is, for `accept` to refuse.
-fn tidied(wording: Wording) -> Wording { Wording.of(recipe.tidy(wording)) else wording }
+fn tidied(wording: Wording) -> Wording { Wording.of(spelling.tidy(wording)) else wording }

@@ -9,7 +9,7 @@ import ../share/changes
 import ../share/ratings { Rating, SignedRating }
 import ../share/recipe { Content, Ingredient, Ingredients }
 import ../share/review { Comment }
-import ../share/unseen { looks_blank }
+import ../share/spelling { looks_blank }
 import ./roles { Role }
 
 // A form shows the message that follows each `where`.
@@ -207,7 +207,7 @@ fn have_different_names(ingredients: Ingredients) -> Bool {
 
   var names = Set<Text>()
   for ingredient in ingredients {
-    if not names.add(recipe.spelling_key(ingredient.name)) { return false }
+    if not names.add(spelling.loose_key(ingredient.name)) { return false }
   }
 
   true
@@ -216,7 +216,7 @@ fn have_different_names(ingredients: Ingredients) -> Bool {
 pub spec fn are_named_apart(ingredients: [Ingredient]) -> Bool {
   every j in 0..ingredients.size {
     every i in 0..j {
-      not recipe.read_alike(ingredients[i].name, ingredients[j].name)
+      not spelling.match_loosely(ingredients[i].name, ingredients[j].name)
     }
   }
 }

@@ -6,6 +6,7 @@ import widgets/combobox
 import widgets/dialog
 import ../../share/changes { Change, Wording, replacing }
 import ../../share/recipe { Food }
+import ../../share/spelling
 
 pub type Question = substitute_for(Food) | anything_else
 
@@ -31,11 +32,11 @@ view NewChangeForm(question: Question, earlier: List<Change>, on.add: Change, on
   live suggestions = @answers.filter(answer => text_search.contains(answer, @typed))
 
   fn add() {
-    answer = Wording.of(recipe.tidy(@typed))
+    answer = Wording.of(spelling.tidy(@typed))
       else fail calls.invalid("Say what it was, in up to 100 characters.")
     change = change_from(question, answer)
     same = earlier.first_where(other => {
-      other.is_same_as(change) and recipe.look_alike(other.label(), change.label())
+      other.is_same_as(change) and spelling.match_strictly(other.label(), change.label())
     })
 
     on.add(same else change)
@@ -66,7 +67,7 @@ view NewChangeForm(question: Question, earlier: List<Change>, on.add: Change, on
 fn words_for(question: Question) -> (Text, Text) {
   match question {
     :substitute_for(name) => (
-      "What replaced the {recipe.tidy(name)}?",
+      "What replaced the {spelling.tidy(name)}?",
       "Just name it, as in “olive oil”, so that the next cook can tick it too.",
     )
     :anything_else => (
@@ -86,7 +87,7 @@ fn change_from(question: Question, answer: Wording) -> Change {
 fn earlier_answers(question: Question, earlier: [Change]) -> List<Text> {
   earlier.filter_map(change => match (question, change) {
     (:substitute_for(name), :replaced(swap)) if swap.ingredient == name =>
-      some(recipe.tidy(swap.substitute))
+      some(spelling.tidy(swap.substitute))
     (:anything_else, :other(_)) => some(change.label())
     else => none
   })

@@ -4,6 +4,7 @@ import icons { Icon }
 import extra/sortable { Sortable }
 import ../../share/recipe { Content, Course, Ingredient, Ingredients }
 import ./layout { Field }
+import ../../share/spelling
 
 pub view RecipeFields(edit content: Draft<Content>, locked: Ingredients? = none) {
   <Field label="Title" value={edit @content.title} required/>
@@ -38,7 +39,7 @@ pub view RecipeFields(edit content: Draft<Content>, locked: Ingredients? = none)
 view LockedIngredients(ingredients: Ingredients, content: Draft<Content>) {
   listed = ingredients.map(it => it.label())
   typed = content.ingredients
-    .map(row => recipe.tidy("{row.amount.text()} {row.name.text()}"))
+    .map(row => spelling.tidy("{row.amount.text()} {row.name.text()}"))
     .filter(line => not line.is_empty())
 
   <h2>"Ingredients"</h2>

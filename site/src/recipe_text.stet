@@ -1,7 +1,7 @@
 // The recipe as it was written.
-import ../../share/recipe
 import ../../src/recipes { RecipePage }
 import ./wording
+import ../../share/spelling
 
 pub view IngredientList(dish: RecipePage) {
   helpful = dish.findings.trials.filter(trial => trial.verdict == :helps)
@@ -13,7 +13,7 @@ pub view IngredientList(dish: RecipePage) {
         <li>
           <strong>{ingredient.amount}</strong>
           <div>
-            <span>{recipe.tidy(ingredient.name)}</span>
+            <span>{spelling.tidy(ingredient.name)}</span>
             for trial in helpful.filter(it => it.change.ingredient() == ingredient.name)
                 key trial.change {
               <small class="tip">{wording.tip(trial.change)}</small>
