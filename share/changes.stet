@@ -4,6 +4,11 @@ import ./spelling { is_filled_in, looks_blank, loose_key }
 
 pub type Wording = Text where is_filled_in(it, 100), "Say what it was, in up to 100 characters."
 
+pub fn Wording.label(self) -> Text { spelling.tidy(self) }
+
+// The words as they're to be saved. Any that look blank are left as they are, to be refused.
+pub fn Wording.tidied(self) -> Wording { Wording.of(spelling.tidy(self)) else self }
+
 pub data Replacement { ingredient: Food, substitute: Wording }
 
 // Without `other`, a cook who added chili would have nothing to tick, and would be counted as
@@ -14,7 +19,7 @@ pub fn replacing(ingredient: Food, substitute: Wording) -> Change {
   :replaced(Replacement { ingredient, substitute })
 }
 
-pub fn Change.ingredient(self) -> Text? {
+pub fn Change.ingredient(self) -> Food? {
   match self {
     :left_out(name) | :doubled(name) => name
     :replaced(replacement) => replacement.ingredient
@@ -23,7 +28,7 @@ pub fn Change.ingredient(self) -> Text? {
 }
 
 // What a reader is shown. An ingredient's name can have unseen characters that would reorder the
-// words, and so can a change that an earlier release saved. So tidy any part that's shown alone.
+// words, and so can a change that an earlier release saved.
 pub fn Change.label(self) -> Text { spelling.tidy(@raw_label()) }
 
 pub fn Change.raw_label(self) -> Text {

@@ -23,6 +23,9 @@ pub table Course | label: Str {
 // The id only tells a form's rows apart. Reviews refer to an ingredient by its name.
 pub data Ingredient { key id: Int, amount: Amount, name: Food }
 
+// A label is what a reader is shown, with nothing unseen that could reorder it.
+pub fn Food.label(self) -> Text { spelling.tidy(self) }
+
 pub fn Ingredient.label(self) -> Text { spelling.tidy("{@amount} {@name}") }
 
 pub type Ingredients = List<Ingredient> where 1 <= it.size <= 60, "List from 1 to 60 ingredients."

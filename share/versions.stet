@@ -1,7 +1,6 @@
 // A reviewed recipe's ingredients are locked, so an editor improves it by posting a new version.
-import ./changes { Change, Wording }
+import ./changes { Change }
 import ./recipe { Amount, Food, Ingredient }
-import ./spelling
 
 // Returns the ingredients with this change made, for the editor to look over.
 pub fn adopt(change: Change, ingredients: [Ingredient]) -> List<Ingredient> {
@@ -16,13 +15,10 @@ fn changed(ingredient: Ingredient, change: Change) -> Ingredient? {
   match change {
     :left_out(_) => none
     :doubled(_) => Ingredient { ..ingredient, amount: twice(ingredient.amount) }
-    :replaced(swap) => Ingredient { ..ingredient, name: tidied(swap.substitute) }
+    :replaced(swap) => Ingredient { ..ingredient, name: Food(swap.substitute.tidied()) }
     :other(_) => ingredient
   }
 }
-
-// A substitute that looks blank is left for the form to refuse.
-fn tidied(substitute: Wording) -> Food { Food.of(spelling.tidy(substitute)) else Food(substitute) }
 
 // An amount is free text, such as "1 1/2 cups (360 ml)", so the arithmetic is left to the editor.
 fn twice(amount: Amount) -> Amount {

@@ -66,8 +66,8 @@ pub fn own_spellings(accepted: [Change], reported: [Change]) -> List<Change> {
 
 fn in_own_words(accepted: Change, reported: Change) -> Change? {
   match (accepted, reported) {
-    (:other(_), :other(wording)) => :other(tidied(wording))
-    (:replaced(swap), :replaced(typed)) => replacing(swap.ingredient, tidied(typed.substitute))
+    (:other(_), :other(wording)) => :other(wording.tidied())
+    (:replaced(swap), :replaced(typed)) => replacing(swap.ingredient, typed.substitute.tidied())
     (:replaced(swap), :other(wording)) => possible_replacements(wording, [swap.ingredient]).first()
     else => none
   }
@@ -201,11 +201,8 @@ fn respelled(change: Change, ingredients: [Ingredient], known: [Known]) -> Chang
   if spelled_out(change, ingredients, known) is some(tick) { return tick }
   if known_spelling(change, known) is some(same) { return same }
   match change {
-    :replaced(swap) => replacing(swap.ingredient, tidied(swap.substitute))
-    :other(wording) => :other(tidied(wording))
+    :replaced(swap) => replacing(swap.ingredient, swap.substitute.tidied())
+    :other(wording) => :other(wording.tidied())
     else => change
   }
 }
-
-// A wording that looks blank is left as it is, for `accept` to refuse.
-fn tidied(wording: Wording) -> Wording { Wording.of(spelling.tidy(wording)) else wording }

@@ -7,7 +7,6 @@ import ../../share/recipe { Food }
 import ../../share/review { Entry }
 import ../../src/reviewing { Sheet }
 import ./new_change { Question }
-import ../../share/spelling
 
 // How many earlier changes a row starts with, besides any that's ticked.
 const short_row = 5
@@ -36,7 +35,7 @@ pub view ChangePicker(edit entry: Draft<Entry>, sheet: Sheet, on.ask: Question) 
     for change in @orphans key change {
       <ChangeRow
         entry={edit @entry}
-        title="{spelling.tidy(change.ingredient() else "")} (no longer in the recipe)"
+        title="{change.ingredient()?.label() else ""} (no longer in the recipe)"
         offered={[change]}
       />
     }
@@ -50,7 +49,7 @@ pub view ChangePicker(edit entry: Draft<Entry>, sheet: Sheet, on.ask: Question) 
         <button
           type="button"
           class="ghost small"
-          aria-label="Replace the {spelling.tidy(ingredient.name)}"
+          aria-label="Replace the {ingredient.name.label()}"
           on.click={on.ask(:substitute_for(ingredient.name))}
         >
           <Icon name={icons.arrow_left_right}/>
@@ -121,7 +120,7 @@ view ChangeBox(edit entry: Draft<Entry>, change: Change) {
     match change {
       :left_out(_) => "Left out"
       :doubled(_) => "Doubled"
-      :replaced(swap) => "Replaced with {spelling.tidy(swap.substitute)}"
+      :replaced(swap) => "Replaced with {swap.substitute.label()}"
       :other(_) => <span><bdi>{change.label()}</bdi></span>
     }
   </label>

@@ -67,7 +67,7 @@ view NewChangeForm(question: Question, earlier: List<Change>, on.add: Change, on
 fn words_for(question: Question) -> (Text, Text) {
   match question {
     :substitute_for(name) => (
-      "What replaced the {spelling.tidy(name)}?",
+      "What replaced the {name.label()}?",
       "Just name it, as in “olive oil”, so that the next cook can tick it too.",
     )
     :anything_else => (
@@ -87,7 +87,7 @@ fn change_from(question: Question, answer: Wording) -> Change {
 fn earlier_answers(question: Question, earlier: [Change]) -> List<Text> {
   earlier.filter_map(change => match (question, change) {
     (:substitute_for(name), :replaced(swap)) if swap.ingredient == name =>
-      some(spelling.tidy(swap.substitute))
+      some(swap.substitute.label())
     (:anything_else, :other(_)) => some(change.label())
     else => none
   })

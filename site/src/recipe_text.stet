@@ -1,7 +1,6 @@
 // The recipe as it was written.
 import ../../src/recipes { RecipePage }
 import ./wording
-import ../../share/spelling
 
 pub view IngredientList(dish: RecipePage) {
   helpful = dish.findings.trials.filter(trial => trial.verdict == :helps)
@@ -13,7 +12,7 @@ pub view IngredientList(dish: RecipePage) {
         <li>
           <strong>{ingredient.amount}</strong>
           <div>
-            <span>{spelling.tidy(ingredient.name)}</span>
+            <span>{ingredient.name.label()}</span>
             for trial in helpful.filter(it => it.change.ingredient() == ingredient.name)
                 key trial.change {
               <small class="tip">{wording.tip(trial.change)}</small>

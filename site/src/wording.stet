@@ -3,7 +3,6 @@ import locale
 import time
 import ../../share/changes { Change }
 import ../../share/ratings { BothWays }
-import ../../share/spelling
 
 pub fn minutes(total: Int) -> Text {
   (hours, rest) = (total / 60, total % 60)
@@ -41,7 +40,7 @@ pub fn tip(change: Change) -> Text {
   match change {
     :left_out(_) => "Try leaving it out"
     :doubled(_) => "Try doubling it"
-    :replaced(swap) => "Try {spelling.tidy(swap.substitute)} instead"
+    :replaced(swap) => "Try {swap.substitute.label()} instead"
     :other(_) => change.label()
   }
 }
