@@ -1,4 +1,5 @@
 // The rules for typed words: when they're blank, how they're shown, and when two spellings match.
+import json { Json }
 import unicode
 
 // ## Blank words
@@ -12,6 +13,15 @@ pub fn is_filled_in(text: Str, max_characters: Int) -> Bool {
 // Words that are saved today mustn't look blank either.
 pub fn looks_blank(text: Str) -> Bool {
   text.chars.all(character => character.is_space() or is_unseen(character))
+}
+
+// What a form says when a field of this type is left blank. A `where` can't take its message from a
+// constant, so this has the type refuse an empty text, as the program is built.
+pub const blank_message<T: Json + Owned>: Text = refusal_of_empty<T>()
+
+fn refusal_of_empty<T: Json + Owned>() -> Text {
+  _ = json.decode<T>(`""`) catch error { return "{error.reason}" }
+  panic("that type may be blank")
 }
 
 // Whether it has nothing of its own to show. README.md lists these.

@@ -1,8 +1,8 @@
 // What editors do to recipes.
 import calls { Edit, Seen }
 import server/backend { Staff, Tx }
-import ../share/recipe { Content }
-import ../share/spelling { looks_blank }
+import ../share/recipe { Content, Food, Method, Title }
+import ../share/spelling { blank_message, looks_blank }
 import ./access
 import ./catalog { Card }
 import ./state { Recipe, State }
@@ -90,24 +90,16 @@ export query retired(staff: Staff, db: State) -> List<Card> {
   access.retired_recipes(db, staff).map(((id, saved)) => catalog.card(db, id, saved))
 }
 
-// The types let unseen characters pass for words, so that what an earlier release saved still
-// opens. If such an ingredient is locked, nobody can name it, and it mustn't stop the rest being
-// edited.
+// If an ingredient that looks blank is locked, nobody can name it, and it mustn't stop the rest
+// being edited.
 fn check_nothing_is_blank(content: Content, is_locked: Bool) {
-  if looks_blank(content.title) {
-    fail calls.invalid("Enter a title of up to 100 characters.", field: "title")
-  }
+  if looks_blank(content.title) { fail calls.invalid(blank_message<Title>, field: "title") }
 
   if not is_locked and content.ingredients.find_where(it => looks_blank(it.name)) is some(at) {
-    fail calls.invalid(
-      "Name an ingredient, in up to 100 characters.",
-      field: "ingredients[{at}].name",
-    )
+    fail calls.invalid(blank_message<Food>, field: "ingredients[{at}].name")
   }
 
-  if looks_blank(content.method) {
-    fail calls.invalid("Enter a method of up to 10,000 characters.", field: "method")
-  }
+  if looks_blank(content.method) { fail calls.invalid(blank_message<Method>, field: "method") }
 }
 
 fn check_ingredients_differ(content: Content) {

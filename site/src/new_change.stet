@@ -32,8 +32,8 @@ view NewChangeForm(question: Question, earlier: List<Change>, on.add: Change, on
   live suggestions = @answers.filter(answer => text_search.contains(answer, @typed))
 
   fn add() {
-    answer = Wording.of(spelling.tidy(@typed))
-      else fail calls.invalid("Say what it was, in up to 100 characters.")
+    answer =
+      Wording.of(spelling.tidy(@typed)) else fail calls.invalid(spelling.blank_message<Wording>)
     change = change_from(question, answer)
     same = earlier.first_where(other => {
       other.is_same_as(change) and spelling.match_strictly(other.label(), change.label())
