@@ -27,19 +27,6 @@ pub fn Change.ingredient(self) -> Food? {
   }
 }
 
-// What a reader is shown. An ingredient's name can have unseen characters that would reorder the
-// words, and so can a change that an earlier release saved.
-pub fn Change.label(self) -> Text { spelling.tidy(@raw_label()) }
-
-pub fn Change.raw_label(self) -> Text {
-  match self {
-    :left_out(name) => "Left out the {name}"
-    :doubled(name) => "Doubled the {name}"
-    :replaced(swap) => "Replaced the {swap.ingredient} with {swap.substitute}"
-    :other(wording) => wording
-  }
-}
-
 // Whether the words that its cook had to type have nothing to see. An earlier release saved some.
 pub fn Change.looks_blank(self) -> Bool {
   match self {
@@ -48,6 +35,24 @@ pub fn Change.looks_blank(self) -> Bool {
     :other(wording) => looks_blank(wording)
   }
 }
+
+// ## Putting a change into words, and reading it back
+
+// What a reader is shown. An ingredient's name can have unseen characters that would reorder the
+// words, and so can a change that an earlier release saved.
+pub fn Change.label(self) -> Text { spelling.tidy(@raw_label()) }
+
+pub fn Change.raw_label(self) -> Text {
+  match self {
+    :left_out(name) => "Left out the {name}"
+    :doubled(name) => "Doubled the {name}"
+    :replaced(swap) => "{replacement_opening(swap.ingredient)} {swap.substitute}"
+    :other(wording) => wording
+  }
+}
+
+// All of a replacement's label that comes before its substitute.
+pub fn replacement_opening(name: Str) -> Text { "Replaced the {name} with" }
 
 // Tells changes apart in a link or a table. Their labels don't, since a name can have "with" in it.
 pub fn Change.id(self) -> Text { "{@ingredient()?.size else 0}:{@raw_label()}" }
@@ -61,11 +66,33 @@ pub fn Change.from_id(id: Str) -> Change? {
   if label.strip_prefix("Doubled the ") is some(name) { return :doubled(try Food.of(name)) }
   rest = try label.strip_prefix("Replaced the ")
   name = rest.first_bytes(try Size.of(size))
-  substitute = try rest.strip_prefix("{name} with ")
+  substitute = try label.strip_prefix("{replacement_opening(name)} ")
   replacing(try Food.of(name), try Wording.of(substitute))
 }
 
 pub proof fn id_reads_back(change: Change) { claim Change.from_id(change.id()) == change }
+
+// What these words would mean if they began as a replacement of each of these ingredients does.
+pub fn possible_replacements(wording: Str, names: [Food]) -> List<Change> {
+  words = spelling.tidy(wording).words().list()
+  if not spelling.match_loosely(words.first() else "", "Replaced") { return [] }
+  names.filter_map(name => {
+    skipped = spelling.tidy(replacement_opening(name)).words().list().size
+    if words.size <= skipped { return none }
+    some(replacing(name, try Wording.of(words[skipped..].join(" "))))
+  })
+}
+
+// ## The same change
+//
+// There are three tests of that, and each allows for more than the one before.
+// - `==` asks for the very same spelling. It's right for counting saved changes, since each was
+//   given the spelling of its row as it was saved.
+// - `Change.is_same_as` sets spelling aside. It's right for finding that row from a change that
+//   has just been typed, or from a link.
+// - `Keyed.says_same_as` also takes a "something else" for the change that it spells out. It's
+//   right for asking whether a cook has made a change, since an earlier release may have saved
+//   theirs in either form. It would put a change in the wrong row, since two can share a label.
 
 // What's left of a change once its spelling is set aside.
 pub type Key = left_out(Text) | doubled(Text) | replaced(Text, Text) | other(Text)
@@ -81,17 +108,22 @@ pub fn Change.key(self) -> Key {
 
 pub fn Change.is_same_as(self, other: Change) -> Bool { @key() == other.key() }
 
-// Nobody can both leave an ingredient out and double it.
-pub fn Change.clashes_with(self, other: Change) -> Bool {
-  self == other or (@ingredient() is not none and @ingredient() == other.ingredient())
+// A change with its keys, which are slow to work out, for code that compares it many times.
+pub type Keyed { pub readonly change: Change, pub readonly key: Key, pub readonly label_key: Text? }
+  claim @change.key() returns _ and @key == @change.key()
+  claim if @label_key is some(words) { words == loose_key(@change.raw_label()) }
+
+pub fn Keyed.new(change: Change) -> Keyed {
+  claim result.change == change
+
+  label_key = if change is :other(_) { none } else { some(loose_key(change.raw_label())) }
+  Keyed { change, key: change.key(), label_key }
 }
 
-pub fn are_compatible(changes: [Change]) -> Bool {
-  claim if result {
-    every name: Text { changes.count(change => alters(change, name)) <= 1 }
-  }
-
-  changes.all(change => changes.count(other => change.clashes_with(other)) == 1)
+fn Keyed.says_same_as(self, other: Keyed) -> Bool {
+  @key == other.key
+    or (@key is :other(words) and other.label_key == words)
+    or (other.key is :other(other_words) and @label_key == other_words)
 }
 
 // Whether two reviews have the very same changes, in any order. Neither may list one twice.
@@ -103,6 +135,32 @@ pub fn are_same(a: [Change], b: [Change]) -> Bool {
 
 pub spec fn are_same_set(a: [Change], b: [Change]) -> Bool {
   a.size == b.size and every change: Change { a.has(change) == b.has(change) }
+}
+
+// Whether two reviews made the recipe the same way, whatever form their changes were saved in.
+pub fn are_same_way(first: [Change], second: [Change]) -> Bool {
+  claim if are_same_set(first, second) { result }
+  claim if result { first.size == second.size }
+
+  if first.size != second.size { return false }
+  (a, b) = (first.map(Keyed.new), second.map(Keyed.new))
+  a.all(it => b.any(other => it.says_same_as(other)))
+    and b.all(it => a.any(other => it.says_same_as(other)))
+}
+
+// ## Changes that can go together
+
+// Nobody can both leave an ingredient out and double it.
+pub fn Change.clashes_with(self, other: Change) -> Bool {
+  self == other or (@ingredient() is not none and @ingredient() == other.ingredient())
+}
+
+pub fn are_compatible(changes: [Change]) -> Bool {
+  claim if result {
+    every name: Text { changes.count(change => alters(change, name)) <= 1 }
+  }
+
+  changes.all(change => changes.count(other => change.clashes_with(other)) == 1)
 }
 
 pub fn fit(changes: [Change], ingredients: [Ingredient]) -> Bool {

@@ -38,6 +38,19 @@ test "capitals and spacing don't make a different change" {
   expect not oil.is_same_as(replacing("lard", "olive oil"))
 }
 
+test "a way is the same in any order, and in any spelling that an earlier release saved" {
+  (oil, rum) = (replacing("butter", "goat's oil"), Change.other("Added rum"))
+  respelled_oil =
+    each(replacing("butter", "Goat’s oil"), Change.other("Replaced the butter with goat's oil"))
+  expect are_same_way([oil, rum], [rum, respelled_oil]) and are_same_way([respelled_oil], [oil])
+  expect not are_same_way([oil, rum], [oil]) and not are_same_way([], [oil])
+  expect not are_same_way([oil, respelled_oil], [oil, rum])
+  expect not are_same_way(
+    [replacing("tea", "milk with honey")],
+    [replacing("tea with milk", "honey")],
+  )
+}
+
 test "an ingredient is changed only once, and no change is listed twice" {
   expect are_compatible([])
   expect are_compatible([:doubled("salt"), :left_out("egg"), :other("Fried"), :other("Iced")])

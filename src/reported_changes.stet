@@ -1,6 +1,6 @@
 // Checks the changes that a cook reports, and matches them with earlier cooks'.
 import calls
-import ../share/changes { Change, Wording, replacing }
+import ../share/changes { Change, Keyed, Wording, replacing }
 import ../share/recipe { Food, Ingredient }
 import ../share/spelling { loose_key, match_loosely }
 
@@ -33,7 +33,9 @@ pub fn accept(reported: [Change], ingredients: [Ingredient], earlier: [Change]) 
   claim if reported.is_empty() { succeeds }
 
   if reported.is_empty() { return [] }
-  known = (standard_changes(ingredients) + earlier).map(Known.new)
+
+  // Every other save waits for this one, so each key is worked out once.
+  known = (standard_changes(ingredients) + earlier).map(Keyed.new)
   made = reported.map(change => respelled(change, ingredients, known))
   if has_blank(made, ingredients) { fail calls.invalid("Say what you changed.") }
   if has_self_replacement(made) {
@@ -68,7 +70,8 @@ fn in_own_words(accepted: Change, reported: Change) -> Change? {
   match (accepted, reported) {
     (:other(_), :other(wording)) => :other(wording.tidied())
     (:replaced(swap), :replaced(typed)) => replacing(swap.ingredient, typed.substitute.tidied())
-    (:replaced(swap), :other(wording)) => possible_replacements(wording, [swap.ingredient]).first()
+    (:replaced(swap), :other(wording)) =>
+      changes.possible_replacements(wording, [swap.ingredient]).first()
     else => none
   }
 }
@@ -112,7 +115,7 @@ fn has_repeats(made: [Change]) -> Bool {
 fn has_blank(made: [Change], ingredients: [Ingredient]) -> Bool {
   claim result or every change in made { not change.looks_blank() }
 
-  unfinished = Set.of(ingredients.map(it => loose_key("Replaced the {it.name} with")))
+  unfinished = Set.of(ingredients.map(it => loose_key(changes.replacement_opening(it.name))))
   made.any(change => {
     change.looks_blank() or (change is :other(words) and unfinished.has(loose_key(words)))
   })
@@ -130,59 +133,18 @@ fn standard_changes(ingredients: [Ingredient]) -> List<Change> {
   ingredients.map(it => Change.left_out(it.name)) + ingredients.map(it => Change.doubled(it.name))
 }
 
-// A change that a reported one may turn out to be. Keys are slow to work out, and every other save
-// waits for this one, so each is worked out once.
-type Known { change: Change, key: changes.Key, label_key: Text? }
-  claim @change.key() returns _ and @key == @change.key()
-  claim if @label_key is some(words) { words == loose_key(@change.raw_label()) }
-
-fn Known.new(change: Change) -> Known {
-  claim result.change == change
-
-  label_key = if change is :other(_) { none } else { some(loose_key(change.raw_label())) }
-  Known { change, key: change.key(), label_key }
-}
-
-fn Known.matches(self, other: Known) -> Bool {
-  @key == other.key
-    or (@key is :other(words) and other.label_key == words)
-    or (other.key is :other(other_words) and @label_key == other_words)
-}
-
-// Whether two reviews made the recipe the same way. `accept` doesn't settle that, since a review
-// from an earlier release may have kept a spelling of its own.
-pub fn are_same_way(first: [Change], second: [Change]) -> Bool {
-  claim if changes.are_same_set(first, second) { result }
-  claim if result { first.size == second.size }
-
-  if first.size != second.size { return false }
-  (a, b) = (first.map(Known.new), second.map(Known.new))
-  a.all(it => b.any(other => it.matches(other))) and b.all(it => a.any(other => it.matches(other)))
-}
-
 // A cook who types "Doubled the sugar" under "something else" is counted with those who ticked it.
-fn spelled_out(change: Change, ingredients: [Ingredient], known: [Known]) -> Change? {
+fn spelled_out(change: Change, ingredients: [Ingredient], known: [Keyed]) -> Change? {
   claim if result is some(tick) { is_as_reported(tick, change) }
 
   :other(wording) = change else return none
   words = loose_key(wording)
   if known.first_where(it => it.label_key == words) is some(tick) { return tick.change }
-  possible_replacements(wording, ingredients.map(it => it.name))
+  changes.possible_replacements(wording, ingredients.map(it => it.name))
     .first_where(it => loose_key(it.raw_label()) == words)
 }
 
-// What these words would mean if they began with "Replaced the", an ingredient and "with".
-fn possible_replacements(wording: Str, names: [Food]) -> List<Change> {
-  words = spelling.tidy(wording).words().list()
-  if not match_loosely(words.first() else "", "Replaced") { return [] }
-  names.filter_map(name => {
-    skipped = spelling.tidy("Replaced the {name} with").words().list().size
-    if words.size <= skipped { return none }
-    some(replacing(name, try Wording.of(words[skipped..].join(" "))))
-  })
-}
-
-fn known_spelling(change: Change, known: [Known]) -> Change? {
+fn known_spelling(change: Change, known: [Keyed]) -> Change? {
   claim (result is none) != known.any(it => it.change.is_same_as(change))
   claim if result is some(same) {
     known.any(it => it.change == same) and is_as_reported(same, change)
@@ -192,7 +154,7 @@ fn known_spelling(change: Change, known: [Known]) -> Change? {
   known.first_where(it => it.key == key)?.change
 }
 
-fn respelled(change: Change, ingredients: [Ingredient], known: [Known]) -> Change {
+fn respelled(change: Change, ingredients: [Ingredient], known: [Keyed]) -> Change {
   claim if succeeds { is_as_reported(result, change) }
   claim if succeeds and known.any(it => it.change.is_same_as(change)) {
     known.any(it => it.change == result) or (change is :other(_) and result is :replaced(_))

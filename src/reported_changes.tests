@@ -55,19 +55,6 @@ test "a change that nobody could read is refused" {
   expect accepted([:other("\u{200b}")]) fails e and e.message.contains("Say what you changed")
 }
 
-test "a way is the same in any order, and in any spelling that an earlier release saved" {
-  (oil, rum) = (replacing("butter", "goat's oil"), Change.other("Added rum"))
-  respelled_oil =
-    each(replacing("butter", "Goat’s oil"), Change.other("Replaced the butter with goat's oil"))
-  expect are_same_way([oil, rum], [rum, respelled_oil]) and are_same_way([respelled_oil], [oil])
-  expect not are_same_way([oil, rum], [oil]) and not are_same_way([], [oil])
-  expect not are_same_way([oil, respelled_oil], [oil, rum])
-  expect not are_same_way(
-    [replacing("tea", "milk with honey")],
-    [replacing("tea with milk", "honey")],
-  )
-}
-
 // What a keyboard or a paste can slip into a text, with nothing to show for it.
 table Unseen       | text: Str {
   nothing          | ""

@@ -181,7 +181,7 @@ fn check_way_is_free(db: State, key: ReviewKey, made: [Change]) {
   claim if made.size == 0 and db.is_way_free(key, made) { succeeds }
 
   is_taken = access.reviews_by(db, key.1, key.0)
-    .any(row => row.0 != key and reported_changes.are_same_way(made, row.1.rating.changes))
+    .any(row => row.0 != key and changes.are_same_way(made, row.1.rating.changes))
   if is_taken {
     way = match made.size {
       0 => "as written"

@@ -2,7 +2,6 @@
 import ../share/changes { Change }
 import ../share/ratings { Rating }
 import ./findings { Trial }
-import ./reported_changes
 
 pub type Suggestion = as_written | change(Change)
 
@@ -30,5 +29,5 @@ pub fn next(mine: [Rating], trials: [Trial]) -> Suggestion? {
 
 // This matches as posting does, so that nobody is told to make what they then can't review.
 fn has_made_alone(mine: [Rating], change: Change) -> Bool {
-  mine.any(rating => reported_changes.are_same_way(rating.changes, [change]))
+  mine.any(rating => changes.are_same_way(rating.changes, [change]))
 }
