@@ -88,8 +88,8 @@ pub fn possible_replacements(wording: Str, names: [Food]) -> List<Change> {
 // There are three tests of that, and each allows for more than the one before.
 // - `==` asks for the very same spelling. It's right for counting saved changes, since each was
 //   given the spelling of its row as it was saved.
-// - `Change.is_same_as` sets spelling aside. It's right for finding that row from a change that
-//   has just been typed, or from a link.
+// - `Change.is_same_as` sets spelling aside. It's right for a change that has just been typed or
+//   comes from a link, to find its row or to tell that it's been listed twice.
 // - `Keyed.says_same_as` also takes a "something else" for the change that it spells out. It's
 //   right for asking whether a cook has made a change, since an earlier release may have saved
 //   theirs in either form. It would put a change in the wrong row, since two can share a label.
@@ -107,6 +107,12 @@ pub fn Change.key(self) -> Key {
 }
 
 pub fn Change.is_same_as(self, other: Change) -> Bool { @key() == other.key() }
+
+// Whether a cook who typed `own` can be shown this spelling of it instead, and still see the words
+// that they typed.
+pub fn Change.can_stand_for(self, own: Change) -> Bool {
+  self == own or spelling.match_strictly(@raw_label(), own.raw_label())
+}
 
 // A change with its keys, which are slow to work out, for code that compares it many times.
 pub type Keyed { pub readonly change: Change, pub readonly key: Key, pub readonly label_key: Text? }

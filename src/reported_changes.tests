@@ -5,7 +5,7 @@ fn listed(names: [Str]) -> List<Ingredient> {
 }
 
 fn accepted(reported: [Change], earlier: [Change] = []) -> List<Change> {
-  accept(reported, listed(["butter", "tea", "tea with milk"]), earlier)
+  accept(reported, listed(["butter", "tea", "tea with milk"]), earlier).changes
 }
 
 test "a replacement keeps its ingredient, even if another's label reads the same" {

@@ -154,10 +154,8 @@ spec fn is_rating_of(rating: Rating, entry: Entry) -> Bool {
 fn rating_of(entry: Entry, ingredients: [Ingredient], earlier: [Change]) -> Rating {
   claim if succeeds { is_rating_of(result, entry) }
 
-  reported = entry.cooking.changes()
-  accepted = reported_changes.accept(reported, ingredients, earlier)
-  own_spellings = reported_changes.own_spellings(accepted, reported)
-  Rating { stars: entry.stars, changes: accepted, own_spellings }
+  accepted = reported_changes.accept(entry.cooking.changes(), ingredients, earlier)
+  Rating { stars: entry.stars, changes: accepted.changes, own_spellings: accepted.own_spellings }
 }
 
 fn entry_of(saved: Review) -> Entry {

@@ -31,7 +31,7 @@ test "a few long reviews don't make the next one hold up every save" {
     limits: limits,
     () => reported_changes.accept(reported, banana_bread().ingredients, earlier),
   )
-  expect saved == reported
+  expect saved.changes == reported
 }
 
 test "a recipe's ratings are quick to work out, even if each cook made a different change" {

@@ -35,10 +35,10 @@ view NewChangeForm(question: Question, earlier: List<Change>, on.add: Change, on
     answer =
       Wording.of(spelling.tidy(@typed)) else fail calls.invalid(spelling.blank_message<Wording>)
     change = change_from(question, answer)
-    same = earlier.first_where(other => {
-      other.is_same_as(change) and spelling.match_strictly(other.label(), change.label())
-    })
 
+    // An earlier cook's box is ticked, so that the form doesn't offer one change twice. But if that
+    // looks different, the server has to be sent this cook's words, to show on their review.
+    same = earlier.first_where(it => it.is_same_as(change) and it.can_stand_for(change))
     on.add(same else change)
   }
 
