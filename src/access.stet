@@ -37,7 +37,7 @@ pub fn versions_of(db: State, id: Str) -> List<(Text, Recipe)> {
 
 // Returns why this cook may not review the recipe, or none if they may. Retiring it doesn't stop
 // them from correcting a review.
-pub fn review_refusal(cook_id: Str, saved: Recipe, is_new: Bool) -> Text? {
+pub fn review_refusal(saved: Recipe, cook_id: Str, is_new: Bool) -> Text? {
   if saved.editor_id == cook_id { return "You posted this recipe, so it's for others to rate." }
   if saved.ingredient_editor_ids.has(cook_id) {
     return "You changed this recipe's ingredients, so it's for others to rate."
@@ -49,14 +49,14 @@ pub fn review_refusal(cook_id: Str, saved: Recipe, is_new: Bool) -> Text? {
 }
 
 // This is apart from the refusals above so that it doesn't take away a form that's being filled in.
-pub fn limit_refusal(db: State, cook_id: Str, recipe_id: Str) -> Text? {
+pub fn limit_refusal(db: State, recipe_id: Str, cook_id: Str) -> Text? {
   if db.count_held(recipe_id, cook_id) < state.max_reviews { return none }
   "You have {state.max_reviews} reviews of this recipe, which is the limit. Withdraw one to add another."
 }
 
-pub fn recipe_to_review(db: State, cook_id: Str, id: Str, is_new: Bool) -> Recipe {
+pub fn recipe_to_review(db: State, id: Str, cook_id: Str, is_new: Bool) -> Recipe {
   saved = recipe(db, id)
-  if review_refusal(cook_id, saved, is_new) is some(reason) { fail calls.forbidden(reason) }
+  if review_refusal(saved, cook_id, is_new) is some(reason) { fail calls.forbidden(reason) }
 
   saved
 }
@@ -68,10 +68,7 @@ pub fn reviews_of(db: State, recipe_id: Str) -> List<(ReviewKey, Review)> {
   rows = db.reviews.all().under(recipe_id).to_list()
 
   // The two lists have the same rows, and each is in the order of their keys.
-  prove every row in rows {
-    row.0.0 == recipe_id and identical(db.reviews.row(row.0), some(row.1))
-  }
-
+  prove db.are_reviews_of(recipe_id, rows)
   prove every row in rows {
     any entry in db.reviews.entries() { identical(entry, row) }
   }
@@ -84,7 +81,7 @@ pub fn reviews_of(db: State, recipe_id: Str) -> List<(ReviewKey, Review)> {
     any row in rows { identical(entry, row) }
   }
 
-  proof same_members_sorted(rows, db.saved_reviews(recipe_id), (a, b) => a.0 < b.0)
+  proof same_members_sorted(rows, db.saved_reviews(recipe_id), ((a, _), (b, _)) => a < b)
   rows
 }
 
@@ -93,8 +90,8 @@ pub fn ratings_of(db: State, recipe_id: Str) -> List<SignedRating> {
 
   // The list of recipes reads every review, so this moves each rating where `map` would copy it.
   var found = List<SignedRating>()
-  for (key, saved) in take reviews_of(db, recipe_id) {
-    found.push((take saved.rating).signed(take key.1))
+  for ((_, cook_id, _), saved) in take reviews_of(db, recipe_id) {
+    found.push((take saved.rating).signed(cook_id))
   }
 
   found
@@ -105,11 +102,6 @@ pub fn review(db: State, key: ReviewKey) -> Review? { db.reviews.get(key) }
 pub fn review_to_edit(db: State, key: ReviewKey) -> Review {
   review(db, key)
     else fail calls.not_found("You have no such review. It may have been withdrawn or removed.")
-}
-
-// One cook's reviews of one recipe, with the oldest first.
-pub fn reviews_by(db: State, cook_id: Str, recipe_id: Str) -> List<(ReviewKey, Review)> {
-  db.held(recipe_id, cook_id)
 }
 
 pub fn own_reviews(db: State, user: User) -> List<(ReviewKey, Review)> {

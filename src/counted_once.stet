@@ -33,13 +33,8 @@ proof fn saved_ways_differ(db: State, recipe_id: Str) {
   }
 
   spec rows = db.saved_reviews(recipe_id)
-  prove every row in rows {
-    row.0.0 == recipe_id and identical(db.reviews.row(row.0), some(row.1))
-  }
-
-  prove every j in 0..rows.size {
-    every i in 0..j { rows[i].0 != rows[j].0 }
-  }
+  prove db.are_reviews_of(recipe_id, rows)
+  prove rows.all_distinct(((key, _)) => key)
 }
 
 proof fn at_most_one(all: [SignedRating], is_counted: fn(SignedRating) -> Bool) {

@@ -4,7 +4,7 @@ import server/private_rows { Private }
 import ../share/ratings { Rating }
 import ./access
 import ./catalog { Card }
-import ./state { RecipeBox, State }
+import ./state { RecipeBox, State, recipe_id_of, review_id_of }
 
 pub data Cooked {
   recipe_id: Text,
@@ -24,9 +24,9 @@ export query mine(user: User, db: State) -> Kitchen {
 
   saved = access.saved_recipes(db, user).map(((id, row)) => catalog.card(db, id, row))
   cooked = access.own_reviews(db, user).map(((key, row)) => Cooked {
-    recipe_id: key.0,
-    review_id: key.2,
-    title: access.recipe(db, key.0).content.title,
+    recipe_id: recipe_id_of(key),
+    review_id: review_id_of(key),
+    title: access.recipe(db, recipe_id_of(key)).content.title,
     rating: row.rating,
     written_at: row.written_at,
   })

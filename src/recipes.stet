@@ -53,11 +53,11 @@ export query get(user: User?, db: State, id: Text) -> RecipePage by anyone {
 
   saved = access.recipe(db, id)
   reader_id = user?.id else ""
-  mine = access.reviews_by(db, reader_id, id).map(((key, row)) => reviews.shown(db, key, row))
+  mine = db.held(id, reader_id).map(((key, row)) => reviews.shown(db, key, row))
   all = access.ratings_of(db, id)
   found = findings.of(all)
-  refusal = access.review_refusal(reader_id, saved, is_new: true)
-    else access.limit_refusal(db, reader_id, id)
+  refusal = access.review_refusal(saved, reader_id, is_new: true)
+    else access.limit_refusal(db, id, reader_id)
   suggestion = if refusal is none {
     suggestions.next(mine.map(it => it.rating), found.trials)
   } else {
@@ -149,5 +149,6 @@ fn uncounted_cooks(all: [SignedRating]) -> Set<Text> {
 }
 
 fn link_to(row: (Text, Recipe)) -> RecipeLink {
-  RecipeLink { id: row.0, title: row.1.content.title }
+  (id, saved) = row
+  RecipeLink { id, title: saved.content.title }
 }

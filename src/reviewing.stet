@@ -7,7 +7,7 @@ import ../share/recipe { Ingredient }
 import ../share/review { Entry, NewReview, SomeChanges }
 import ./access
 import ./reported_changes
-import ./state { Review, ReviewKey, State }
+import ./state { Review, ReviewKey, State, cook_id_of, recipe_id_of }
 
 // `earlier` has the changes in every other review, with the one that the most cooks made first.
 pub data Sheet {
@@ -28,14 +28,14 @@ export query sheet(user: User, db: State, recipe_id: Text, review_id: Text? = no
     }
   }
 
-  cooked = access.recipe_to_review(db, user.id, recipe_id, is_new: review_id is none)
+  cooked = access.recipe_to_review(db, recipe_id, user.id, is_new: review_id is none)
   saved = review_id.map(id => access.review_to_edit(db, (recipe_id, user.id, id)))
   Sheet {
     recipe_id,
     title: cooked.content.title,
     ingredients: cooked.content.ingredients,
     method: cooked.content.method,
-    earlier: earlier_changes(db, user.id, recipe_id, review_id),
+    earlier: earlier_changes(db, recipe_id, user.id, review_id),
     mine: saved.map(entry_of),
   }
 }
@@ -72,8 +72,8 @@ export mutation add(_: User, edit db: State, edit tx: Tx, recipe_id: Text, writt
     if is_open and is_current and is_first and written.entry.cooking is :as_written { succeeds }
   }
 
-  cooked = access.recipe_to_review(db, tx.user_id, recipe_id, is_new: true)
-  if access.limit_refusal(db, tx.user_id, recipe_id) is some(reason) { fail calls.invalid(reason) }
+  cooked = access.recipe_to_review(db, recipe_id, tx.user_id, is_new: true)
+  if access.limit_refusal(db, recipe_id, tx.user_id) is some(reason) { fail calls.invalid(reason) }
   warning = review.warning(
     written.ingredients != cooked.content.ingredients,
     written.method != cooked.content.method,
@@ -81,7 +81,7 @@ export mutation add(_: User, edit db: State, edit tx: Tx, recipe_id: Text, writt
   if warning is some(message) { fail calls.invalid(message).with_code("changed_elsewhere") }
   entry = written.entry
   rating =
-    rating_of(entry, cooked.content.ingredients, earlier_changes(db, tx.user_id, recipe_id, none))
+    rating_of(entry, cooked.content.ingredients, earlier_changes(db, recipe_id, tx.user_id, none))
   id = tx.new_id()
   if db.reviews.has((recipe_id, tx.user_id, id)) { panic("a new id is already in use") }
   check_way_is_free(db, (recipe_id, tx.user_id, id), rating.changes)
@@ -104,13 +104,13 @@ export mutation update(
 
   claim if succeeds { db.reviews.differs_only_at(old db.reviews, key) }
 
-  cooked = access.recipe_to_review(db, tx.user_id, recipe_id, is_new: false)
+  cooked = access.recipe_to_review(db, recipe_id, tx.user_id, is_new: false)
   saved = access.review_to_edit(db, (recipe_id, tx.user_id, review_id))
   entry = change.over(entry_of(saved))
   rating = rating_of(
     entry,
     cooked.content.ingredients,
-    earlier_changes(db, tx.user_id, recipe_id, review_id),
+    earlier_changes(db, recipe_id, tx.user_id, review_id),
   )
   check_way_is_free(db, (recipe_id, tx.user_id, review_id), rating.changes)
   edited = Review { ..saved, rating, comment: entry.comment }
@@ -178,8 +178,8 @@ fn check_way_is_free(db: State, key: ReviewKey, made: [Change]) {
   claim if succeeds { db.is_way_free(key, made) }
   claim if made.size == 0 and db.is_way_free(key, made) { succeeds }
 
-  is_taken = access.reviews_by(db, key.1, key.0)
-    .any(row => row.0 != key and changes.are_same_way(made, row.1.rating.changes))
+  is_taken = db.held(recipe_id_of(key), cook_id_of(key))
+    .any(((other, saved)) => other != key and changes.are_same_way(made, saved.rating.changes))
   if is_taken {
     way = match made.size {
       0 => "as written"
@@ -194,7 +194,7 @@ fn check_way_is_free(db: State, key: ReviewKey, made: [Change]) {
 }
 
 // This leaves out the review that the cook is editing, so that they can respell it.
-fn earlier_changes(db: State, cook_id: Str, recipe_id: Str, review_id: Text?) -> List<Change> {
+fn earlier_changes(db: State, recipe_id: Str, cook_id: Str, review_id: Text?) -> List<Change> {
   var cooks = Map<Change, Set<Text>>()
   for ((_, author_id, id), saved) in access.reviews_of(db, recipe_id) {
     if author_id == cook_id and id == review_id { continue }

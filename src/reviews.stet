@@ -8,7 +8,7 @@ import ./account
 import ./findings
 import ./paging { Paged }
 import ./spread { StarCount }
-import ./state { Review, ReviewKey, State }
+import ./state { Review, ReviewKey, State, cook_id_of, review_id_of }
 
 // The id only tells a review from its cook's others of that recipe.
 pub data ShownReview {
@@ -131,9 +131,11 @@ spec fn are_all_with(items: [ShownReview], db: State, recipe_id: Str, change: Ch
     is_saved(item, db, recipe_id) and item.rating.changes.has(change)
   }
 
-  are_complete = every row in db.saved_reviews(recipe_id) {
-    if row.1.rating.changes.has(change) {
-      any item in items { item.cook_id == row.0.1 and item.id == row.0.2 }
+  are_complete = every (key, saved) in db.saved_reviews(recipe_id) {
+    if saved.rating.changes.has(change) {
+      any item in items {
+        item.cook_id == cook_id_of(key) and item.id == review_id_of(key)
+      }
     }
   }
 
@@ -190,15 +192,9 @@ fn saved_spelling(asked: Change, all: [SignedRating]) -> Change? {
 fn all_with(db: State, recipe_id: Str, change: Change) -> List<ShownReview> {
   claim are_all_with(result, db, recipe_id, change)
 
-  rows = access.reviews_of(db, recipe_id).filter(row => row.1.rating.changes.has(change))
-  prove every row in rows {
-    row.0.0 == recipe_id and identical(db.reviews.row(row.0), some(row.1))
-  }
-
-  prove every j in 0..rows.size {
-    every i in 0..j { rows[i].0 != rows[j].0 }
-  }
-
+  rows = access.reviews_of(db, recipe_id).filter(((_, saved)) => saved.rating.changes.has(change))
+  prove db.are_reviews_of(recipe_id, rows)
+  prove rows.all_distinct(((key, _)) => key)
   found = rows.map(((key, saved)) => shown(db, key, saved))
   prove every item in found {
     is_saved(item, db, recipe_id) and item.rating.changes.has(change)
@@ -236,9 +232,9 @@ fn page_of(db: State, recipe_id: Str, all: [ShownReview], page: Int) -> Paged<Li
 fn own_stars(db: State, recipe_id: Str, cook_id: Str) -> Stars? {
   claim are_own_stars(result, db, recipe_id, cook_id)
 
-  held = access.reviews_by(db, cook_id, recipe_id)
-  (_, saved) = try held.first_where(row => row.1.rating.changes.is_empty())
-  saved.rating.stars
+  held = db.held(recipe_id, cook_id)
+  (_, as_written) = try held.first_where(((_, saved)) => saved.rating.changes.is_empty())
+  as_written.rating.stars
 }
 
 // These are the stars of the cook's as-written review, and are none only if there isn't one.
@@ -281,9 +277,9 @@ pub spec fn is_saved(item: ShownReview, db: State, recipe_id: Str) -> Bool {
 
 pub fn shown(db: State, key: ReviewKey, saved: Review) -> ShownReview {
   ShownReview {
-    id: key.2,
-    cook_id: key.1,
-    cook: account.name_of(db, key.1),
+    id: review_id_of(key),
+    cook_id: cook_id_of(key),
+    cook: account.name_of(db, cook_id_of(key)),
     rating: saved.rating,
     comment: saved.comment,
     written_at: saved.written_at,

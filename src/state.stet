@@ -52,7 +52,13 @@ pub data Review { rating: Rating, comment: Comment, written_at: Moment }
 pub const max_reviews = 10
 
 // A recipe's id, a cook's, and then the review's own, which sorts after that cook's earlier ones.
+// It's a tuple because the store can't walk a record's keys by their first parts. Functions take
+// the ids in this order too.
 pub type ReviewKey = (Text, Text, Text)
+
+pub fn recipe_id_of(key: ReviewKey) -> Str { key.0 }
+pub fn cook_id_of(key: ReviewKey) -> Str { key.1 }
+pub fn review_id_of(key: ReviewKey) -> Str { key.2 }
 
 // A cook used to have just one review of a recipe, so it had no id.
 fn with_review_id(key: (Text, Text)) -> ReviewKey? { (key.0, key.1, "0") }
@@ -60,7 +66,7 @@ fn with_review_id(key: (Text, Text)) -> ReviewKey? { (key.0, key.1, "0") }
 pub data ReviewIndexes { cook: store.Index<Text> }
 
 pub ReviewIndexes is store.Indexes<ReviewKey, Review> {
-  fn add_keys(edit self, key: ReviewKey, _review: Review) { @cook.add(key.1) }
+  fn add_keys(edit self, key: ReviewKey, _review: Review) { @cook.add(cook_id_of(key)) }
 }
 
 // The recipes that a cook has saved, in that order. Nobody else may see which.
@@ -94,11 +100,18 @@ pub fn State.put_review(
 // What the claims mean by a recipe's reviews. This looks through the whole table, so it doesn't
 // depend on how src/access.stet finds them.
 pub spec fn State.saved_reviews(self, recipe_id: Str) -> [(ReviewKey, Review)] {
-  @reviews.entries().filter(row => row.0.0 == recipe_id)
+  @reviews.entries().filter(((key, _)) => recipe_id_of(key) == recipe_id)
 }
 
 pub spec fn State.saved_ratings(self, recipe_id: Str) -> [SignedRating] {
-  @saved_reviews(recipe_id).map(row => row.1.rating.signed(row.0.1))
+  @saved_reviews(recipe_id).map(((key, saved)) => saved.rating.signed(cook_id_of(key)))
+}
+
+// Each of these rows is one of that recipe's, just as it's saved.
+pub spec fn State.are_reviews_of(self, recipe_id: Str, rows: [(ReviewKey, Review)]) -> Bool {
+  every (key, saved) in rows {
+    recipe_id_of(key) == recipe_id and identical(@reviews.row(key), some(saved))
+  }
 }
 
 fn State.removed_from(self, recipe_id: Str) -> Int {
@@ -114,15 +127,16 @@ fn counts_removals(before: State, after: State, tx: saved_state.Tx, recipe_id: S
   rise == gone or (tx.role >= Role.admin.rank() and gone < rise <= gone + own_gone)
 }
 
-// One cook's reviews of one recipe.
+// One cook's reviews of one recipe, with the oldest first.
 pub fn State.held(self, recipe_id: Str, cook_id: Str) -> List<(ReviewKey, Review)> {
-  claim every row in result {
-    row.0.0 == recipe_id and row.0.1 == cook_id and identical(@reviews.row(row.0), some(row.1))
-  }
+  claim @are_reviews_of(recipe_id, result)
+  claim every (key, _) in result { cook_id_of(key) == cook_id }
 
   claim every key: ReviewKey {
-    if key.0 == recipe_id and key.1 == cook_id and @reviews.row(key) is not none {
-      any row in result { row.0 == key }
+    if recipe_id_of(key) == recipe_id
+        and cook_id_of(key) == cook_id
+        and @reviews.row(key) is not none {
+      any (found, _) in result { found == key }
     }
   }
 
@@ -142,14 +156,15 @@ fn State.count_others(self, recipe_id: Str, cook_id: Str) -> Int {
 fn State.is_only_one_with(self, key: ReviewKey, made: [changes.Change]) -> Bool {
   claim result == @is_way_free(key, made)
 
-  @held(key.0, key.1).all(row => row.0 == key or not changes.are_same(made, row.1.rating.changes))
+  @held(recipe_id_of(key), cook_id_of(key))
+    .all(((other, saved)) => other == key or not changes.are_same(made, saved.rating.changes))
 }
 
 pub spec fn State.is_way_free(self, key: ReviewKey, made: [changes.Change]) -> Bool {
   every other: ReviewKey {
-    if other.0 == key.0
-        and other.1 == key.1
-        and other.2 != key.2
+    if recipe_id_of(other) == recipe_id_of(key)
+        and cook_id_of(other) == cook_id_of(key)
+        and review_id_of(other) != review_id_of(key)
         and @reviews.row(other) is some(saved) {
       not changes.are_same_set(made, saved.rating.changes)
     }
@@ -331,14 +346,17 @@ pub State is saved_state.Stored {
     kept_locks = tx.keeps_rule("a recipe is never unlocked", stays_locked)
     proved require kept_locks
 
-    only_own_review =
-      reviews.all_changes(before.reviews, (key, _, saved) => saved is none or key.1 == tx.user_id)
+    only_own_review = reviews.all_changes(
+      before.reviews,
+      (key, _, saved) => saved is none or cook_id_of(key) == tx.user_id,
+    )
     kept_authors = tx.keeps_rule("only its cook can write or alter a review", only_own_review)
     proved require kept_authors
 
     removed_openly = reviews.all_changes(before.reviews, (key, _, saved) => {
-      if saved is not none or key.1 == tx.user_id { return true }
-      tx.role >= Role.admin.rank() and after.removed_from(key.0) > before.removed_from(key.0)
+      if saved is not none or cook_id_of(key) == tx.user_id { return true }
+      tx.role >= Role.admin.rank()
+        and after.removed_from(recipe_id_of(key)) > before.removed_from(recipe_id_of(key))
     })
 
     kept_removals =
@@ -346,7 +364,7 @@ pub State is saved_state.Stored {
     proved require kept_removals
 
     is_counted = reviews.all_changes(before.reviews, (key, _, saved) => {
-      saved is not none or counts_removals(before, after, tx, key.0)
+      saved is not none or counts_removals(before, after, tx, recipe_id_of(key))
     })
 
     kept_counted = tx.keeps_rule("each removal adds one to its recipe's count", is_counted)
@@ -360,14 +378,15 @@ pub State is saved_state.Stored {
     proved require kept_count
 
     not_own_recipe = reviews.all_changes(before.reviews, (key, _, saved) => {
-      saved is none or recipes.get(key.0)?.editor_id != key.1
+      saved is none or recipes.get(recipe_id_of(key))?.editor_id != cook_id_of(key)
     })
 
     kept_impartial = tx.keeps_rule("nobody rates a recipe that they posted", not_own_recipe)
     proved require kept_impartial
 
     not_own_ingredients = reviews.all_changes(before.reviews, (key, _, saved) => {
-      saved is none or recipes.get(key.0)?.ingredient_editor_ids.has(key.1) != true
+      saved is none
+        or recipes.get(recipe_id_of(key))?.ingredient_editor_ids.has(cook_id_of(key)) != true
     })
 
     kept_barred =
@@ -375,14 +394,14 @@ pub State is saved_state.Stored {
     proved require kept_barred
 
     not_retired = reviews.all_changes(before.reviews, (key, previous, _) => {
-      previous is not none or recipes.get(key.0)?.is_retired == false
+      previous is not none or recipes.get(recipe_id_of(key))?.is_retired == false
     })
 
     kept_retired = tx.keeps_rule("a retired recipe takes no new reviews", not_retired)
     proved require kept_retired
 
     within_limit = reviews.all_changes(before.reviews, (key, previous, _) => {
-      previous is not none or after.count_held(key.0, key.1) <= max_reviews
+      previous is not none or after.count_held(recipe_id_of(key), cook_id_of(key)) <= max_reviews
     })
 
     kept_limit = tx.keeps_rule("a cook holds at most ten reviews of a recipe", within_limit)
@@ -399,14 +418,16 @@ pub State is saved_state.Stored {
   fn invariants(before: State, after: State, edit checks: saved_state.Checks) {
     State { recipes, reviews, locks, .. } = after
 
-    is_locked =
-      reviews.all_changes(before.reviews, (key, _, saved) => saved is none or locks.has(key.0))
+    is_locked = reviews.all_changes(
+      before.reviews,
+      (key, _, saved) => saved is none or locks.has(recipe_id_of(key)),
+    )
     kept_locked = checks.keeps_rule("a review locks its recipe", is_locked)
     proved require kept_locked
 
     makes_sense = reviews.all_changes(before.reviews, (key, _, saved) => {
       made = saved?.rating.changes else return true
-      cooked = recipes.get(key.0) else return false
+      cooked = recipes.get(recipe_id_of(key)) else return false
       changes.fit(made, cooked.content.ingredients) and changes.are_compatible(made)
     })
 
