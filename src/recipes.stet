@@ -108,7 +108,7 @@ spec fn shows_ratings(page: RecipePage, all: [SignedRating]) -> Bool {
 // A cook is shown all of their reviews of the recipe, and no others.
 spec fn are_own(listed: [ShownReview], db: State, recipe_id: Str, cook_id: Str) -> Bool {
   are_theirs = every item in listed {
-    item.cook_id == cook_id and reviews.is_saved(item, db, recipe_id)
+    item.cook_id == cook_id and reviews.shows_saved_review(item, db, recipe_id)
   }
 
   are_theirs and every id: Text {

@@ -46,7 +46,7 @@ export mutation add(_: User, edit db: State, edit tx: Tx, recipe_id: Text, writt
     any id: Text {
       key = (recipe_id, cook_id, id)
       (old db).reviews.row(key) is none
-        and is_saved(written.entry, db, key)
+        and is_saved_under(written.entry, db, key)
         and db.reviews.differs_only_at(old db.reviews, key)
     }
   }
@@ -99,7 +99,7 @@ export mutation update(
   spec key = (recipe_id, old tx.user_id, review_id)
   claim if succeeds {
     (old db).reviews.row(key) is some(previous)
-      and is_saved(change.over(entry_of(previous)), db, key)
+      and is_saved_under(change.over(entry_of(previous)), db, key)
   }
 
   claim if succeeds { db.reviews.differs_only_at(old db.reviews, key) }
@@ -136,7 +136,7 @@ export mutation withdraw(
   db.reviews.remove((recipe_id, tx.user_id, review_id))
 }
 
-spec fn is_saved(entry: Entry, db: State, key: ReviewKey) -> Bool {
+spec fn is_saved_under(entry: Entry, db: State, key: ReviewKey) -> Bool {
   db.reviews.row(key) is some(saved)
     and saved.comment == entry.comment
     and is_rating_of(saved.rating, entry)

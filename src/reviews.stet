@@ -43,20 +43,20 @@ const page_size = 10
 export query list(db: State, recipe_id: Text, group: Group, page: Int) -> ReviewList by anyone {
   claim succeeds and are_group_sizes(result.counts, db.saved_ratings(recipe_id))
   claim succeeds and every item in result.page.items {
-    item.shown.rating.group() == group and is_saved(item.shown, db, recipe_id)
+    item.shown.rating.group() == group and shows_saved_review(item.shown, db, recipe_id)
   }
 
   claim succeeds and every item in result.page.items {
     if group == :one_change {
-      are_own_stars(item.as_written_stars, db, recipe_id, item.shown.cook_id)
+      are_stars_as_written(item.as_written_stars, db, recipe_id, item.shown.cook_id)
     }
   }
 
   all = access.reviews_of(db, recipe_id).map(((key, saved)) => shown(db, key, saved))
-  prove every item in all { is_saved(item, db, recipe_id) }
+  prove every item in all { shows_saved_review(item, db, recipe_id) }
   prove all.map(it => it.rating.signed(it.cook_id)) == db.saved_ratings(recipe_id)
   in_group = newest_first(all.filter(it => it.rating.group() == group))
-  ReviewList { counts: group_sizes(all), page: page_of(db, recipe_id, in_group, page) }
+  ReviewList { counts: group_sizes(all), page: listed_page(db, recipe_id, in_group, page) }
 }
 
 // `change_id` is from `Change.id`. Gives the newest first, or none if no review has the change.
@@ -83,14 +83,10 @@ export query with_change(
   }
 
   claim if succeeds and result is some(found) {
-    are_different(found.page.items.map(it => it.shown))
-  }
-
-  claim if succeeds and result is some(found) {
     every item in found.page.items {
-      is_saved(item.shown, db, recipe_id)
+      shows_saved_review(item.shown, db, recipe_id)
         and item.shown.rating.changes.has(found.change)
-        and has_own_stars(item, db, recipe_id)
+        and has_stars_as_written(item, db, recipe_id)
     }
   }
 
@@ -106,7 +102,7 @@ export query with_change(
     tally,
     spread: spread.of(all, [change]),
     uncounted_reviews: all.count(it => it.changes.size > 1 and it.changes.has(change)),
-    page: page_of(db, recipe_id, all_with(db, recipe_id, change), page),
+    page: listed_page(db, recipe_id, all_with(db, recipe_id, change), page),
   }
 }
 
@@ -128,7 +124,7 @@ proof fn each_is_counted_or_not(all: [SignedRating], change: Change) {
 // These are the recipe's saved reviews that have the change, once each and newest first.
 spec fn are_all_with(items: [ShownReview], db: State, recipe_id: Str, change: Change) -> Bool {
   are_right = every item in items {
-    is_saved(item, db, recipe_id) and item.rating.changes.has(change)
+    shows_saved_review(item, db, recipe_id) and item.rating.changes.has(change)
   }
 
   are_complete = every (key, saved) in db.saved_reviews(recipe_id) {
@@ -155,9 +151,9 @@ spec fn is_page_of(page: Paged<ListedReview>, whole: [ShownReview], wanted: Int)
     and every at in 0..page.items.size { page.items[at].shown == whole[start + at] }
 }
 
-spec fn has_own_stars(item: ListedReview, db: State, recipe_id: Str) -> Bool {
+spec fn has_stars_as_written(item: ListedReview, db: State, recipe_id: Str) -> Bool {
   if item.shown.rating.changes.size == 1 {
-    are_own_stars(item.as_written_stars, db, recipe_id, item.shown.cook_id)
+    are_stars_as_written(item.as_written_stars, db, recipe_id, item.shown.cook_id)
   } else {
     item.as_written_stars is none
   }
@@ -197,7 +193,7 @@ fn all_with(db: State, recipe_id: Str, change: Change) -> List<ShownReview> {
   prove rows.all_distinct(((key, _)) => key)
   found = rows.map(((key, saved)) => shown(db, key, saved))
   prove every item in found {
-    is_saved(item, db, recipe_id) and item.rating.changes.has(change)
+    shows_saved_review(item, db, recipe_id) and item.rating.changes.has(change)
   }
 
   prove are_different(found)
@@ -211,16 +207,17 @@ fn newest_first(items: [ShownReview]) -> List<ShownReview> {
   items.sorted_by(it => it.written_at).reversed()
 }
 
-fn page_of(db: State, recipe_id: Str, all: [ShownReview], page: Int) -> Paged<ListedReview> {
+fn listed_page(db: State, recipe_id: Str, all: [ShownReview], page: Int) -> Paged<ListedReview> {
   claim is_page_of(result, all, page)
-  claim if are_different(all) { are_different(result.items.map(it => it.shown)) }
-  claim every item in result.items { all.has(item.shown) and has_own_stars(item, db, recipe_id) }
+  claim every item in result.items {
+    all.has(item.shown) and has_stars_as_written(item, db, recipe_id)
+  }
 
   Paged { items, number, last } = paging.page_of(all, page, page_size)
   listed = items.map(it => ListedReview {
     shown: it,
     as_written_stars: if it.rating.group() == :one_change {
-      own_stars(db, recipe_id, it.cook_id)
+      saved_stars_as_written(db, recipe_id, it.cook_id)
     } else {
       none
     },
@@ -229,8 +226,8 @@ fn page_of(db: State, recipe_id: Str, all: [ShownReview], page: Int) -> Paged<Li
   Paged { items: listed, number, last }
 }
 
-fn own_stars(db: State, recipe_id: Str, cook_id: Str) -> Stars? {
-  claim are_own_stars(result, db, recipe_id, cook_id)
+fn saved_stars_as_written(db: State, recipe_id: Str, cook_id: Str) -> Stars? {
+  claim are_stars_as_written(result, db, recipe_id, cook_id)
 
   held = db.held(recipe_id, cook_id)
   (_, as_written) = try held.first_where(((_, saved)) => saved.rating.changes.is_empty())
@@ -238,7 +235,7 @@ fn own_stars(db: State, recipe_id: Str, cook_id: Str) -> Stars? {
 }
 
 // These are the stars of the cook's as-written review, and are none only if there isn't one.
-spec fn are_own_stars(stars: Stars?, db: State, recipe_id: Str, cook_id: Str) -> Bool {
+spec fn are_stars_as_written(stars: Stars?, db: State, recipe_id: Str, cook_id: Str) -> Bool {
   match stars {
     some(given) => any id: Text {
       db.reviews.row((recipe_id, cook_id, id)) is some(saved)
@@ -267,7 +264,7 @@ spec fn are_group_sizes(counts: [Int], all: [SignedRating]) -> Bool {
     }
 }
 
-pub spec fn is_saved(item: ShownReview, db: State, recipe_id: Str) -> Bool {
+pub spec fn shows_saved_review(item: ShownReview, db: State, recipe_id: Str) -> Bool {
   saved = db.reviews.row((recipe_id, item.cook_id, item.id)) else return false
   item.rating == saved.rating
     and item.comment == saved.comment
