@@ -5,6 +5,7 @@ import ../share/recipe { Content, Food, Method, Title }
 import ../share/spelling { blank_message, looks_blank }
 import ./access
 import ./catalog { Card }
+import ./rules
 import ./state { Recipe, State }
 
 export mutation post(_: Staff, edit db: State, edit tx: Tx, content: Content) -> Text {
@@ -103,7 +104,7 @@ fn check_nothing_is_blank(content: Content, is_locked: Bool) {
 }
 
 fn check_ingredients_differ(content: Content) {
-  claim if succeeds { state.are_named_apart(content.ingredients) }
+  claim if succeeds { rules.are_named_apart(content.ingredients) }
 
   if Set.of(content.ingredients.map(it => it.id)).size != content.ingredients.size {
     fail calls.invalid("Each ingredient needs an id of its own.")

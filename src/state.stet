@@ -1,5 +1,5 @@
-// What the server saves, and the rules that it follows. Rows are held in memory, and each change is
-// synced to a log on disk before the reply is sent.
+// What the server saves, and what's true of all its rows. Rows are held in memory, and each change
+// is synced to a log on disk before the reply is sent. src/rules.stet says how they may change.
 import server/backend_uploads { SavedFile }
 import server/members
 import server/private_rows { Private }
@@ -7,10 +7,10 @@ import server/saved_state
 import server/store
 import ../share/changes
 import ../share/ratings { Rating, SignedRating }
-import ../share/recipe { Content, Ingredient, Ingredients }
+import ../share/recipe { Content }
 import ../share/review { Comment }
-import ../share/spelling { looks_blank }
 import ./roles { Role }
+import ./rules
 
 // A form shows the message that follows each `where`.
 pub type UserName = Text
@@ -114,19 +114,6 @@ pub spec fn State.are_reviews_of(self, recipe_id: Str, rows: [(ReviewKey, Review
   }
 }
 
-fn State.removed_from(self, recipe_id: Str) -> Int {
-  @recipes.get(recipe_id)?.removed_reviews else 0
-}
-
-// Whether a change raised a recipe's count of removals by the number of other people's reviews that
-// went. An admin's own may be counted or not, since they can either remove it or withdraw it.
-fn counts_removals(before: State, after: State, tx: saved_state.Tx, recipe_id: Str) -> Bool {
-  rise = after.removed_from(recipe_id) - before.removed_from(recipe_id)
-  gone = before.count_others(recipe_id, tx.user_id) - after.count_others(recipe_id, tx.user_id)
-  own_gone = before.count_held(recipe_id, tx.user_id) - after.count_held(recipe_id, tx.user_id)
-  rise == gone or (tx.role >= Role.admin.rank() and gone < rise <= gone + own_gone)
-}
-
 // One cook's reviews of one recipe, with the oldest first.
 pub fn State.held(self, recipe_id: Str, cook_id: Str) -> List<(ReviewKey, Review)> {
   claim @are_reviews_of(recipe_id, result)
@@ -146,10 +133,6 @@ pub fn State.held(self, recipe_id: Str, cook_id: Str) -> List<(ReviewKey, Review
 // How many reviews of this recipe the cook holds.
 pub fn State.count_held(self, recipe_id: Str, cook_id: Str) -> Int {
   @reviews.count_under((recipe_id, cook_id))
-}
-
-fn State.count_others(self, recipe_id: Str, cook_id: Str) -> Int {
-  @reviews.count_under(recipe_id) - @count_held(recipe_id, cook_id)
 }
 
 // Whether none of that cook's other reviews of the recipe has just these changes.
@@ -191,51 +174,6 @@ fn State.has_different_ways(self) -> Bool {
 
 pub proof fn new_state_is_valid() { claim State {}.is_valid() }
 
-// Whether each part that changed after a review is dated `now`, and every other date has stayed.
-fn has_true_dates(old_recipe: Recipe?, saved: Recipe, is_locked: Bool, now: Moment) -> Bool {
-  (was, content) = (old_recipe?.content else saved.content, saved.content)
-  parts = [
-    (content.title != was.title, old_recipe?.title_revised_at, saved.title_revised_at),
-    (content.summary != was.summary, old_recipe?.summary_revised_at, saved.summary_revised_at),
-    (content.servings != was.servings, old_recipe?.servings_revised_at, saved.servings_revised_at),
-    (content.method != was.method, old_recipe?.method_revised_at, saved.method_revised_at),
-  ]
-
-  parts.all(((is_changed, old_date, date)) => {
-    date == if is_locked and is_changed { some(now) } else { old_date }
-  })
-}
-
-// Whether everyone who was listed still is, and the user has joined them just if this edit changed
-// the ingredients.
-fn lists_ingredient_editors(previous: Recipe, saved: Recipe, user_id: Str) -> Bool {
-  (old_ids, ids) = (previous.ingredient_editor_ids, saved.ingredient_editor_ids)
-  is_changed =
-    not recipe.are_same_ingredients(previous.content.ingredients, saved.content.ingredients)
-  old_ids.all(id => ids.has(id))
-    and ids.all(id => old_ids.has(id) or (is_changed and id == user_id))
-    and (ids.has(user_id) or not is_changed)
-}
-
-fn have_different_names(ingredients: Ingredients) -> Bool {
-  claim result == are_named_apart(ingredients)
-
-  var names = Set<Text>()
-  for ingredient in ingredients {
-    if not names.add(spelling.loose_key(ingredient.name)) { return false }
-  }
-
-  true
-}
-
-pub spec fn are_named_apart(ingredients: [Ingredient]) -> Bool {
-  every j in 0..ingredients.size {
-    every i in 0..j {
-      not spelling.match_loosely(ingredients[i].name, ingredients[j].name)
-    }
-  }
-}
-
 pub const database = saved_state.Database<State>.new()
 
 // Users sign in with an email address that they've shown is theirs. Their session is in a cookie.
@@ -256,161 +194,23 @@ pub State is saved_state.Stored {
   staff_role = Role.editor.rank()  // The lowest rank for an export that takes `Staff`.
 
   // This runs after every change, whichever mutation, job or sign-up made it. If a rule is broken,
-  // nothing is saved. Each `proved require` says that no mutation can break that rule.
+  // nothing is saved.
   fn rules(before: State, after: State, edit tx: saved_state.Tx) {
-    State { names, recipes, reviews, boxes, locks } = after
-
-    only_own_name = names.all_changes(before.names, (member_id, _, _) => member_id == tx.user_id)
-    kept_names = tx.keeps_rule(
-      "only editors can set someone else's name",
-      only_own_name or tx.role >= Role.editor.rank(),
-    )
-    proved require kept_names
-
-    // This holds because someone who is only invited has no reviews, which the prover can't see.
-    signed_by_cook = names.all_changes(before.names, (member_id, _, _) => {
-      member_id == tx.user_id or reviews.count_by(it => it.cook, member_id) == 0
-    })
-
-    tx.guard_rule("only a cook changes the name on their reviews", signed_by_cook)
-
-    by_editor = recipes.all_changes(before.recipes, (_, _, _) => tx.role >= Role.editor.rank())
-    kept_by_editor = tx.keeps_rule("only an editor can change a recipe", by_editor)
-    proved require kept_by_editor
-
-    same_poster = recipes.all_changes(before.recipes, (_, old_recipe, new_recipe) => {
-      saved = new_recipe else return true
-      saved.editor_id == (old_recipe?.editor_id else tx.user_id)
-    })
-
-    kept_poster = tx.keeps_rule("a recipe stays in the name of whoever posted it", same_poster)
-    proved require kept_poster
-
-    revised_openly = recipes.all_changes(before.recipes, (id, old_recipe, new_recipe) => {
-      saved = new_recipe else return true
-      has_true_dates(old_recipe, saved, locks.has(id), tx.now)
-    })
-
-    kept_revisions =
-      tx.keeps_rule("a reviewed recipe says when each part last changed", revised_openly)
-    proved require kept_revisions
-
-    same_ingredients = recipes.all_changes(before.recipes, (id, old_recipe, new_recipe) => {
-      previous = old_recipe else return true
-      not locks.has(id) or new_recipe?.content.ingredients == previous.content.ingredients
-    })
-
-    kept_ingredients = tx.keeps_rule("a reviewed recipe keeps its ingredients", same_ingredients)
-    proved require kept_ingredients
-
-    lists_editors = recipes.all_changes(before.recipes, (_, old_recipe, new_recipe) => {
-      saved = new_recipe else return true
-      previous = old_recipe else return saved.ingredient_editor_ids.is_empty()
-      lists_ingredient_editors(previous, saved, tx.user_id)
-    })
-
-    kept_editors =
-      tx.keeps_rule("a recipe lists just those who changed its ingredients", lists_editors)
-    proved require kept_editors
-
-    names_differ = recipes.all_new_values(
-      before.recipes,
-      saved => saved.content.ingredients,
-      have_different_names,
-    )
-    kept_different = tx.keeps_rule("a recipe lists each ingredient once", names_differ)
-    proved require kept_different
-
-    // These aren't in the types, since what an earlier release saved has to open.
-    is_titled =
-      recipes.all_new_values(before.recipes, it => it.content.title, it => not looks_blank(it))
-    has_method =
-      recipes.all_new_values(before.recipes, it => it.content.method, it => not looks_blank(it))
-    are_named = recipes.all_new_values(
-      before.recipes,
-      saved => saved.content.ingredients,
-      ingredients => ingredients.all(it => not looks_blank(it.name)),
-    )
-    kept_visible = tx.keeps_rule(
-      "a recipe isn't given a title, a method or an ingredient that looks blank",
-      is_titled and has_method and are_named,
-    )
-    proved require kept_visible
-
-    locked_by_review =
-      locks.all_changes(before.locks, (id, _, _) => after.count_held(id, tx.user_id) > 0)
-    kept_open = tx.keeps_rule("only a review locks a recipe", locked_by_review)
-    proved require kept_open
-
-    stays_locked = locks.all_old_rows(before.locks, _ => false)
-    kept_locks = tx.keeps_rule("a recipe is never unlocked", stays_locked)
-    proved require kept_locks
-
-    only_own_review = reviews.all_changes(
-      before.reviews,
-      (key, _, saved) => saved is none or cook_id_of(key) == tx.user_id,
-    )
-    kept_authors = tx.keeps_rule("only its cook can write or alter a review", only_own_review)
-    proved require kept_authors
-
-    removed_openly = reviews.all_changes(before.reviews, (key, _, saved) => {
-      if saved is not none or cook_id_of(key) == tx.user_id { return true }
-      tx.role >= Role.admin.rank()
-        and after.removed_from(recipe_id_of(key)) > before.removed_from(recipe_id_of(key))
-    })
-
-    kept_removals =
-      tx.keeps_rule("only an admin removes another's review, and it's counted", removed_openly)
-    proved require kept_removals
-
-    is_counted = reviews.all_changes(before.reviews, (key, _, saved) => {
-      saved is not none or counts_removals(before, after, tx, recipe_id_of(key))
-    })
-
-    kept_counted = tx.keeps_rule("each removal adds one to its recipe's count", is_counted)
-    proved require kept_counted
-
-    has_true_count = recipes.all_changes(before.recipes, (id, _, new_recipe) => {
-      new_recipe is none or counts_removals(before, after, tx, id)
-    })
-
-    kept_count = tx.keeps_rule("only a removal moves a recipe's count", has_true_count)
-    proved require kept_count
-
-    not_own_recipe = reviews.all_changes(before.reviews, (key, _, saved) => {
-      saved is none or recipes.get(recipe_id_of(key))?.editor_id != cook_id_of(key)
-    })
-
-    kept_impartial = tx.keeps_rule("nobody rates a recipe that they posted", not_own_recipe)
-    proved require kept_impartial
-
-    not_own_ingredients = reviews.all_changes(before.reviews, (key, _, saved) => {
-      saved is none
-        or recipes.get(recipe_id_of(key))?.ingredient_editor_ids.has(cook_id_of(key)) != true
-    })
-
-    kept_barred =
-      tx.keeps_rule("nobody rates a recipe whose ingredients they changed", not_own_ingredients)
-    proved require kept_barred
-
-    not_retired = reviews.all_changes(before.reviews, (key, previous, _) => {
-      previous is not none or recipes.get(recipe_id_of(key))?.is_retired == false
-    })
-
-    kept_retired = tx.keeps_rule("a retired recipe takes no new reviews", not_retired)
-    proved require kept_retired
-
-    within_limit = reviews.all_changes(before.reviews, (key, previous, _) => {
-      previous is not none or after.count_held(recipe_id_of(key), cook_id_of(key)) <= max_reviews
-    })
-
-    kept_limit = tx.keeps_rule("a cook holds at most ten reviews of a recipe", within_limit)
-    proved require kept_limit
+    // A new table won't compile until it's listed here, as a reminder to give it rules.
+    State { names: _, recipes: _, reviews: _, boxes, locks: _ } = after
+    rules.protect_names(before, after, edit tx)
+    rules.protect_recipes(before, after, edit tx)
+    rules.protect_what_was_rated(before, after, edit tx)
+    rules.protect_impartiality(before, after, edit tx)
+    rules.protect_reviews(before, after, edit tx)
+    rules.protect_removals(before, after, edit tx)
 
     only_own_box = boxes.all_changes(before.boxes, (cook_id, _, box) => {
       cook_id == tx.user_id and (box is none or box?.owner == cook_id)
     })
 
+    // This one stays here, since the groups' `proved require` lines are only passed on to the
+    // mutations by a function that has one of its own.
     kept_boxes = tx.keeps_rule("only its cook can change a recipe box", only_own_box)
     proved require kept_boxes
   }
