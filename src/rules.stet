@@ -198,28 +198,26 @@ pub fn protect_reviews(before: State, after: State, edit tx: Tx) {
 // ## No review is removed in secret
 
 pub fn protect_removals(before: State, after: State, edit tx: Tx) {
-  removed_openly = after.reviews.all_changes(before.reviews, (key, _, saved) => {
-    if saved is not none or cook_id_of(key) == tx.user_id { return true }
-    tx.role >= Role.admin.rank()
-      and removed_from(after, recipe_id_of(key)) > removed_from(before, recipe_id_of(key))
+  by_cook_or_admin = after.reviews.all_changes(before.reviews, (key, _, saved) => {
+    saved is not none or cook_id_of(key) == tx.user_id or tx.role >= Role.admin.rank()
   })
 
-  kept_removals =
-    tx.keeps_rule("only an admin removes another's review, and it's counted", removed_openly)
+  kept_removals = tx.keeps_rule("only an admin removes another's review", by_cook_or_admin)
   proved require kept_removals
 
-  is_counted = after.reviews.all_changes(before.reviews, (key, _, saved) => {
+  // A count can go wrong if a review goes, or if its recipe is saved.
+  are_removals_counted = after.reviews.all_changes(before.reviews, (key, _, saved) => {
     saved is not none or counts_removals(before, after, tx, recipe_id_of(key))
   })
 
-  kept_counted = tx.keeps_rule("each removal adds one to its recipe's count", is_counted)
-  proved require kept_counted
-
-  has_true_count = after.recipes.all_changes(before.recipes, (id, _, new_recipe) => {
+  are_counts_true = after.recipes.all_changes(before.recipes, (id, _, new_recipe) => {
     new_recipe is none or counts_removals(before, after, tx, id)
   })
 
-  kept_count = tx.keeps_rule("only a removal moves a recipe's count", has_true_count)
+  kept_count = tx.keeps_rule(
+    "a recipe's count of removals rises by one for each, and for nothing else",
+    are_removals_counted and are_counts_true,
+  )
   proved require kept_count
 }
 

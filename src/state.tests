@@ -221,6 +221,13 @@ test "an admin can't hide a removal behind a review of their own" {
   expect allowed == (removed_reviews == 7)
 }
 
+test "an admin can't hide a removal behind a review in another cook's name" {
+  expect not is_allowed("al", Role.admin.rank(), db => {
+    db.reviews.remove(("old", "ann", "1"))
+    db.reviews.put(("old", each("ann", "bo"), "2"), reviewed())
+  })
+}
+
 test "a recipe starts with no removals" {
   miscounted = Recipe { ..bread_row(), removed_reviews: each(-1, 1) }
   expect not is_allowed("edie", Role.admin.rank(), db => db.recipes.put("other", miscounted))
