@@ -4,7 +4,7 @@ import calls
 
 pub type Role = cook | editor | admin
 
-// The gap is for roles that you add later, since a saved rank can't change its meaning.
+// A saved rank can't change its meaning, so the gap leaves room for a role below an admin.
 pub table Role.rank(self) -> Int {
   :cook   => 0
   :editor => 1
