@@ -1,4 +1,5 @@
 // The rating from the cooks who changed nothing, and one like it for a single change.
+import ../../share/ratings { Tally }
 import ../../src/recipes { RecipePage }
 import ../../src/reviews { ChangeList }
 import ../../src/spread { StarCount }
@@ -6,55 +7,57 @@ import ./stars { StarRow }
 import ./wording
 
 pub view Headline(dish: RecipePage) {
-  tally = dish.findings.headline
-  left_out = dish.uncounted_cooks
+  uncounted = dish.uncounted_cooks
 
-  <div class="headline">
-    if tally.tenths() is some(tenths) { <strong class="average">{wording.average(tenths)}</strong> }
-    <div>
-      <h2 class="eyebrow">"Made as written"</h2>
-      if tally.tenths() is some(tenths) {
-        <div class="large"><StarRow tenths={tenths}/></div>
-        <p>"From {wording.cooks(tally.cooks)} who changed nothing"</p>
-      } else {
-        <p class="unrated">"Nobody has rated it as written yet"</p>
-      }
-      if left_out > 0 {
-        <p class="muted">"Not counted: {left_out.with_commas()} who changed something"</p>
-      }
-    </div>
-  </div>
-  if tally.cooks > 0 {
-    <Bars spread={dish.spread} cooks={tally.cooks} label="Ratings from cooks who changed nothing"/>
-  }
+  <Score
+    heading="Made as written"
+    tally={dish.findings.headline}
+    spread={dish.spread}
+    who="who changed nothing"
+    when_unrated="Nobody has rated it as written yet"
+    uncounted={uncounted}
+    uncounted_in_words="{uncounted.with_commas()} who changed something"
+  />
 }
 
 pub view ChangeRating(list: ChangeList) {
-  tally = list.tally
-  left_out = list.uncounted_reviews
+  uncounted = list.uncounted_reviews
 
+  <Score
+    tally={list.tally}
+    spread={list.spread}
+    who="who changed only this"
+    when_unrated="Nobody has rated this change on its own yet"
+    uncounted={uncounted}
+    uncounted_in_words="{uncounted.with_noun("review", "reviews")} with other changes too"
+  />
+}
+
+// An average and its bars. `who` says which cooks they come from.
+view Score(
+  heading: Text? = none,
+  tally: Tally,
+  spread: List<StarCount>,
+  who: Text,
+  when_unrated: Text,
+  uncounted: Int,
+  uncounted_in_words: Text,
+) {
   <div class="headline">
     if tally.tenths() is some(tenths) { <strong class="average">{wording.average(tenths)}</strong> }
     <div>
+      if heading is some(words) { <h2 class="eyebrow">{words}</h2> }
       if tally.tenths() is some(tenths) {
         <div class="large"><StarRow tenths={tenths}/></div>
-        <p>"From {wording.cooks(tally.cooks)} who changed only this"</p>
+        <p>"From {wording.cooks(tally.cooks)} {who}"</p>
       } else {
-        <p class="unrated">"Nobody has rated this change on its own yet"</p>
+        <p class="unrated">{when_unrated}</p>
       }
-      if left_out > 0 {
-        <p class="muted">
-          "Not counted: {left_out.with_noun("review", "reviews")} with other changes too"
-        </p>
-      }
+      if uncounted > 0 { <p class="muted">"Not counted: {uncounted_in_words}"</p> }
     </div>
   </div>
   if tally.cooks > 0 {
-    <Bars
-      spread={list.spread}
-      cooks={tally.cooks}
-      label="Ratings from cooks who changed only this"
-    />
+    <Bars spread={spread} cooks={tally.cooks} label="Ratings from cooks {who}"/>
   }
 }
 
