@@ -4,7 +4,7 @@ import editing { Draft }
 import router
 import ../../share/recipe { Ingredients }
 import ../../src/editor
-import ./layout { NarrowPage }
+import ./layout { CancelButton, NarrowPage }
 import ./recipe_fields { RecipeFields }
 
 view EditScreen(id: Text) at "/recipes/{id}/edit" in NarrowPage {
@@ -45,15 +45,7 @@ view EditScreen(id: Text) at "/recipes/{id}/edit" in NarrowPage {
     <drafts.Autosave name="edited recipe"/>
     <RecipeFields content={edit @draft} locked={@locked}/>
     <footer>
-      <button
-        type="button"
-        on.click={
-          form.reset()
-          router.push("/recipes/{id}")
-        }
-      >
-        "Cancel"
-      </button>
+      <CancelButton recipe_id={id}/>
       <button class="primary">"Save recipe"</button>
     </footer>
   </form>

@@ -88,3 +88,16 @@ view SignInButton() {
 // An input and its label. If what's typed is refused, Stet puts the reason after the label, inside
 // the div.
 pub view Field(label: Str, ...input) {<div><label>{label} <input .../></label></div>}
+
+// Throws away the draft of the form that it's in, and goes back to the recipe.
+pub view CancelButton(recipe_id: Text) {
+  <button
+    type="button"
+    on.click={
+      form.reset()
+      router.push("/recipes/{recipe_id}")
+    }
+  >
+    "Cancel"
+  </button>
+}

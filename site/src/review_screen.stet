@@ -8,7 +8,7 @@ import widgets/toasts
 import ../../share/review { Entry, NewReview }
 import ../../src/reviewing { Sheet }
 import ./change_picker { tick }
-import ./layout { NarrowPage }
+import ./layout { CancelButton, NarrowPage }
 import ./new_change { NewChangeDialog, Question }
 import ./recipe_text { StepList }
 import ./review_fields { ReviewFields }
@@ -84,15 +84,7 @@ view AddForm(sheet: Sheet) {
       <StepList method={sheet.method}/>
     </details>
     <footer>
-      <button
-        type="button"
-        on.click={
-          form.reset()
-          router.push("/recipes/{sheet.recipe_id}")
-        }
-      >
-        "Cancel"
-      </button>
+      <CancelButton recipe_id={sheet.recipe_id}/>
       <button class="primary">"Post review"</button>
     </footer>
   </form>
@@ -136,15 +128,7 @@ view EditForm(sheet: Sheet, review_id: Text, mine: Entry) {
       >
         "Withdraw review"
       </button>
-      <button
-        type="button"
-        on.click={
-          form.reset()
-          router.push("/recipes/{sheet.recipe_id}")
-        }
-      >
-        "Cancel"
-      </button>
+      <CancelButton recipe_id={sheet.recipe_id}/>
       <button class="primary">"Save review"</button>
     </footer>
   </form>
