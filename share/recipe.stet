@@ -26,7 +26,10 @@ pub data Ingredient { key id: Int, amount: Amount, name: Food }
 // A label is what a reader is shown, with nothing unseen that could reorder it.
 pub fn Food.label(self) -> Text { spelling.tidy(self) }
 
-pub fn Ingredient.label(self) -> Text { spelling.tidy("{@amount} {@name}") }
+pub fn Ingredient.label(self) -> Text { ingredient_label(@amount, @name) }
+
+// This also suits a row of a form, which may be too long or too empty to be an Ingredient.
+pub fn ingredient_label(amount: Str, name: Str) -> Text { spelling.tidy("{amount} {name}") }
 
 pub type Ingredients = List<Ingredient> where 1 <= it.size <= 60, "List from 1 to 60 ingredients."
 

@@ -2,29 +2,16 @@
 import drafts
 import editing { Draft }
 import router
-import ../../share/recipe { Ingredients }
 import ../../src/editor
 import ./layout { CancelButton, NarrowPage }
 import ./recipe_fields { RecipeFields }
+import ./set_aside
 
 view EditScreen(id: Text) at "/recipes/{id}/edit" in NarrowPage {
   live saved = await Server.editor.manuscript(id)
   live locked = if @saved.is_locked { some(@saved.content.ingredients) } else { none }
   var draft = Draft.of(@saved.content)
-
-  // If the first review has arrived since the edit was begun, the typed ingredients stay in the
-  // draft, so that they last as long as it does. The locked ones stand in just while Save reads it.
-  var held_back: Draft<Ingredients>? = none
-
-  // This is a task because a press that's stopped, as by a blank title, ends its handler at once.
-  task put_back {
-    restart on @held_back
-
-    if @held_back is some(typed) {
-      @draft.ingredients = typed
-      @held_back = none
-    }
-  }
+  live stand_in = set_aside.stand_in(@locked, on.replace: @draft.ingredients = value)
 
   <title>"Edit {@saved.content.title}"</title>
   <h1>"Edit recipe"</h1>
@@ -32,11 +19,7 @@ view EditScreen(id: Text) at "/recipes/{id}/edit" in NarrowPage {
     edits={edit @draft}
     key={id}
     on.submit={
-      if @locked is some(ingredients) {
-        @held_back = @draft.ingredients
-        @draft.ingredients.set(ingredients)
-      }
-
+      @stand_in.swap_in(@draft.ingredients)
       await Server.editor.update(id, form)
       form.reset()
       router.push("/recipes/{id}")

@@ -4,7 +4,7 @@ import icons { Icon }
 import extra/sortable { Sortable }
 import ../../share/recipe { Content, Course, Ingredient, Ingredients }
 import ./layout { Field }
-import ../../share/spelling
+import ./set_aside { LockedIngredients }
 
 pub view RecipeFields(edit content: Draft<Content>, locked: Ingredients? = none) {
   <Field label="Title" value={edit @content.title} required/>
@@ -24,7 +24,7 @@ pub view RecipeFields(edit content: Draft<Content>, locked: Ingredients? = none)
     <Field label="Minutes" inputmode="numeric" value={edit @content.minutes} required/>
   </div>
   if locked is some(ingredients) {
-    <LockedIngredients ingredients={ingredients} content={@content}/>
+    <LockedIngredients locked={ingredients} rows={@content.ingredients}/>
   } else {
     <IngredientRows content={edit @content}/>
   }
@@ -34,35 +34,6 @@ pub view RecipeFields(edit content: Draft<Content>, locked: Ingredients? = none)
   <div>
     <textarea class="method" aria-label="Method" value={edit @content.method} required></textarea>
   </div>
-}
-
-view LockedIngredients(ingredients: Ingredients, content: Draft<Content>) {
-  listed = ingredients.map(it => it.label())
-  typed = content.ingredients
-    .map(row => spelling.tidy("{row.amount.text()} {row.name.text()}"))
-    .filter(line => not line.is_empty())
-
-  <h2>"Ingredients"</h2>
-  <p class="alert warning" role="status">
-    <Icon name={icons.lock}/>
-    "Someone has reviewed this recipe, so its ingredients are locked. To change them, post a new version."
-  </p>
-  <ul class="locked">
-    for at, line in listed key at { <li>{line}</li> }
-  </ul>
-  if typed != listed {
-    <div class="card stack set-aside">
-      <strong role="alert">
-        "Your changes to the ingredients were set aside, and won't be saved. Check that the method suits the locked list."
-      </strong>
-      <p>
-        "Here's the list as you typed it. Copy it before you save, if you want it for a new version."
-      </p>
-      <ul>
-        for at, line in typed key at { <li>{line}</li> }
-      </ul>
-    </div>
-  }
 }
 
 view IngredientRows(edit content: Draft<Content>) {
