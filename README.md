@@ -28,9 +28,9 @@ Unseen characters are ignored when changes are compared, or when a change, a tit
 ## What's proved
 `stet prove` shows that these are true of the server, whatever it's sent.
 - **Ratings are kept apart.** The headline counts exactly the reviews with no changes, and a change's rating counts exactly those with that change alone. A cook counts at most once in each. The averages, the bars and the counts of cooks agree with those reviews.
-- **Advice follows the ratings.** A change seems to help, or is confirmed, exactly when its figures say that it should, and a recipe's card names the best one.
+- **Advice follows the ratings.** A change seems to help exactly when it meets the test above. It's confirmed exactly when, besides that, the cooks who preferred it number at least four plus twice those who preferred the recipe as written. A recipe's card names the best such change.
 - **A change's list is complete.** It has every review with that change, once each and newest first, and no others.
-- **A review is saved as it was given,** with its stars, its comment and its changes, apart from their spelling. A new one is only saved if the ingredients and method that it's sent with are still the recipe's.
+- **A review is saved as it was given,** with its stars, its comment and its changes, though a change may take an earlier cook's spelling, and a "something else" may be saved as the change that it spells out. A new review is only saved if the ingredients and method that it's sent with are still the recipe's.
 - **A reviewed recipe keeps its ingredients,** and can't be deleted. A later edit to its title, introduction, servings or method is dated.
 - **People keep to their roles.** Only its cook writes or alters a review, and only an admin removes another's, which is always counted. Only editors and admins change recipes, and nobody rates one that they posted or whose ingredients they changed.
 - **Saved recipes are private.** Only their cook can change them, and they make no difference to what anyone else is sent of recipes, reviews or their own account.
