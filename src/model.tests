@@ -10,7 +10,7 @@ import ./catalog
 import ./editor
 import ./helpers/accounts { invited }
 import ./helpers/examples { banana_bread, entry }
-import ./helpers/steps { edit_call, edit_review, review_ids, withdraw_call }
+import ./helpers/steps { edit_call, review_ids, withdraw_call }
 import ./kitchen
 import ./main { play }
 import ./moderation
